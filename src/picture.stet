@@ -1,0 +1,55 @@
+// A picture in memory, and how far one picture is from another.
+
+// A file of a few bytes can describe a picture of any size, so this bounds the decoder's memory.
+pub const max_side = 8192
+
+pub type Side = Int where 1 <= it <= max_side
+
+// Red, green and blue.
+pub type Color = [u8; 3]
+
+pub const white: Color = [255, 255, 255]
+
+// The samples are each pixel's red, green and blue, row by row from the top left. A pixel's
+// position is `y * width + x`.
+pub data Picture { width: Size, height: Size, samples: List<u8> }
+  where samples.size == 3 * width * height
+
+pub fn Picture.filled(width: Size, height: Size, color: Color) -> Picture {
+  Picture { width, height, samples: color.repeat(width * height) }
+}
+
+pub fn Picture.pixel_count(self) -> Size { @samples.size / 3 }
+
+pub fn Picture.color(self, position: Size) -> Color {
+  [@samples[3 * position], @samples[3 * position + 1], @samples[3 * position + 2]]
+}
+
+pub fn Picture.paint(edit self, position: Size, color: Color) {
+  for channel in 0..3 { @samples[3 * position + channel] = color[channel] }
+}
+
+pub fn Picture.row(self, y: Size) -> [u8] { @samples.chunk(y, 3 * @width) }
+
+// Returns the sum of the squared differences between two pictures' samples.
+pub simd fn squared_error(first: [u8], second: [u8]) -> Int {
+  require first.size == second.size
+
+  // A block's total fits in 32 bits, so a vector has twice the lanes that it would with Ints.
+  block_size = 1 << 15
+  var total = 0
+  for start in 0..first.size by block_size {
+    end = min(start + block_size, first.size)
+    these = first[start..end]
+    those = second[start..end]
+    var block_total = i32(0)
+    for i in 0..these.size {
+      difference = i32(these[i]) - i32(those[i])
+      block_total +%= difference * difference
+    }
+
+    total += block_total
+  }
+
+  total
+}

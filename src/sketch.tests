@@ -1,0 +1,41 @@
+import ./sketch_samples { Recipe }
+
+test "colors spread evenly between kept pixels" {
+  // The nodes are at 0, 2, 4 and 5, so the last gap is a short one.
+  sketch = Sketch {
+    lattice: Lattice { width: 6, height: 1, spacing: 2 },
+    palette: [[0, 240, 9], [120, 0, 9]],
+    kept: [0, none, none, 1],
+    essentials: [],
+  }
+
+  expect sketch.restore().samples
+    == [0, 240, 9, 20, 200, 9, 40, 160, 9, 60, 120, 9, 80, 80, 9, 120, 0, 9]
+}
+
+test "with no kept pixels, the picture is the palette's first color" {
+  sketch = Sketch {
+    lattice: Lattice { width: 2, height: 2, spacing: 5 },
+    palette: [[1, 2, 3], [4, 5, 6]],
+    kept: [none, none, none, none],
+    essentials: [],
+  }
+
+  expect sketch.restore() == Picture.filled(2, 2, [1, 2, 3])
+}
+
+test "kept and essential pixels come out in their stored colors" (recipe: Recipe) {
+  sketch = recipe.sketch()
+  var expected = Map<Int, Color>()
+  for node, shade in sketch.kept {
+    (x, y) = sketch.lattice.pixel_of(node)
+    if shade is some(index) {
+      expected[y * sketch.lattice.width + x] = sketch.palette[index]
+    }
+  }
+
+  for essential in sketch.essentials { expected[essential.position] = essential.color }
+
+  restored = sketch.restore()
+  for position, color in expected { expect restored.color(position) == color }
+}

@@ -1,0 +1,33 @@
+// Generated sketches, for the tests of several modules.
+import ./lattice { Lattice }
+import ./picture { Color }
+import ./sketch { Essential, Sketch }
+
+pub type Small = Int where 1 <= it <= 14
+
+pub data Recipe {
+  width: Small,
+  height: Small,
+  spacing: Small,
+  first_color: Color,
+  colors: List<Color>,
+  kept: List<(u8, u8)>,             // a node and a shade
+  runs: List<(u8, Small, Color?)>,  // of essential pixels, in one color or in many
+}
+
+pub fn Recipe.sketch(self) -> Sketch {
+  lattice = Lattice { width: @width, height: @height, spacing: 1 + @spacing % 4 }
+  palette = [@first_color].list() + @colors.first_items(255)
+  var kept = List<u8?>.filled(lattice.node_count(), none)
+  for (node, shade) in @kept { kept[Int(node) % kept.size] = u8(Int(shade) % palette.size) }
+
+  var marked = Map<Int, Color>()
+  for (start, length, color) in @runs {
+    for at in Int(start)..Int(start) + length {
+      marked[at % (@width * @height)] = color else [u8.wrap(at * 90), 255, u8.wrap(at / 3)]
+    }
+  }
+
+  essentials = marked.map((position, color) => Essential { position, color })
+  Sketch { lattice, palette, kept, essentials: essentials.sorted_by(each => each.position) }
+}

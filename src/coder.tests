@@ -1,0 +1,57 @@
+type Number = Int where 0 <= it <= max_number
+type Item = flag(Bool) | run(u8) | byte(u8) | choice(u8) | count(Number)
+
+// Returns what the coder says is in the file. A Reader is given only the kind of each item.
+fn code_items<C: Coder>(edit coder: C, items: [Item]) -> List<Item> {
+  var flag = Odds {}, choices = [Odds {}; 256], counts = NumberOdds {}
+  items.map(item => match item {
+    :flag(bit) => Item.flag(coder.bit(edit flag, bit))
+    :byte(value) => :byte(u8(plain_bits(edit coder, 8, value)))
+    :choice(value) => :choice(u8(symbol(edit coder, edit choices, value)))
+    :count(value) => :count(number(edit coder, edit counts, value))
+    :run(length) => {
+      var coded = u8(0)
+      while coder.bit(edit flag, coded < length) { coded += 1 }
+      :run(coded)
+    }
+  })
+}
+
+fn blank(item: Item) -> Item {
+  match item {
+    :flag(_) => :flag(false)
+    :run(_) => :run(0)
+    :byte(_) => :byte(0)
+    :choice(_) => :choice(0)
+    :count(_) => :count(0)
+  }
+}
+
+fn written(items: [Item]) -> List<u8> {
+  var writer = Writer.new()
+  expect code_items(edit writer, items) == items
+  writer.finish()
+}
+
+fn expect_round_trip(items: [Item]) {
+  bytes = written(items)
+  var reader = Reader.new(bytes)
+  expect code_items(edit reader, items.map(blank)) == items
+  expect reader.is_at_end()
+}
+
+test "what's written reads back" (items: List<Item>) { expect_round_trip(items) }
+
+test "a long stream reads back, with rare bits and the largest number" {
+  expect_round_trip(List.filled_by(40_000, i => match i % 2003 {
+    0 => Item.flag(false)
+    1 => :count(max_number - i / 2003)
+    2..=300 => :byte(u8.wrap(i * i / 7))
+    else => :flag(true)
+  }))
+}
+
+test "likely bits are cheap, and plain ones cost what they should" {
+  expect written(List.filled(10_000, Item.flag(true))).size <= 8
+  expect written(List.filled_by(100, i => Item.byte(u8(i)))).size == 101
+}

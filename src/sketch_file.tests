@@ -1,0 +1,64 @@
+import ./sketch { Essential }
+import ./sketch_samples { Recipe }
+
+fn sample() -> Sketch {
+  Recipe {
+    width: 13,
+    height: 9,
+    spacing: 1,
+    first_color: [250, 240, 230],
+    colors: [[200, 10, 10], [0, 90, 200]],
+    kept: [(0, 0), (8, 1), (9, 1), (10, 2), (16, 0), (17, 1), (26, 2), (34, 0)],
+    runs: [(20, 3, [0, 0, 0]), (33, 3, [0, 0, 0]), (45, 5, none), (100, 1, [0, 0, 0])],
+  }.sketch()
+}
+
+test "a sketch reads back" (recipe: Recipe) {
+  expect decode(encode(recipe.sketch())) == recipe.sketch()
+}
+
+test "a sketch with every color, on the widest picture, reads back" {
+  sketch = Sketch {
+    lattice: Lattice { width: 8192, height: 2, spacing: 7 },
+    palette: List.filled_by(256, i => [u8(i), u8(255 - i), 7]),
+    kept: List.filled_by(2 * 1172, node => if node % 5 < 3 { u8.wrap(node * 7) } else { none }),
+    essentials: List.filled_by(400, i => {
+      Essential { position: 16_383 - 40 * (399 - i), color: [u8(i % 70), u8(i % 70 * 3), 0] }
+    }),
+  }
+
+  expect decode(encode(sketch)) == sketch
+}
+
+test "a marked rectangle of one color takes only a few bytes" {
+  var marked = sample()
+  marked.essentials = List.filled_by(70, i => {
+    Essential { position: 13 * (1 + i / 10) + i % 10, color: white }
+  })
+
+  expect encode(marked).size <= encode(Sketch { ..marked, essentials: [] }).size + 8
+}
+
+test "a file that's cut short, added to or changed in any bit is refused" {
+  file = encode(sample())
+  expect decode(file + [0]) fails :damaged
+  for at in 0..file.size {
+    expected: Problem = if at < signature.size { :not_a_sketch } else { :damaged }
+    expect decode(file[..at]) fails expected
+    for bit in 0..8 {
+      var changed = copy file
+      changed[at] ^= u8(1) << bit
+      expect decode(changed) fails expected
+    }
+  }
+}
+
+// Random damage never gets past the checksum, so these files have the right one. The bytes that
+// hold the width and the height are left alone, since a huge picture would only make this slow.
+test "a forged file is refused, or can be restored" (recipe: Recipe, changes: List<(u8, u8)>) {
+  file = encode(recipe.sketch())
+  var body = copy file[signature.size..file.size - checksum_size]
+  for (at, byte) in changes { body[4 + Int(at) % (body.size - 4)] = byte }
+  sketch = decode(sealed(body)) catch :damaged { return }
+  expect sketch.restore().width == recipe.width
+}

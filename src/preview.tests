@@ -1,0 +1,35 @@
+import ./lattice { Lattice }
+import ./sketch { Essential }
+import ./sketch_samples { Recipe }
+
+test "the left half is the restored picture" (recipe: Recipe) {
+  restored = recipe.sketch().restore()
+  preview = draw(recipe.sketch())
+  expect preview.width == 2 * restored.width and preview.height == restored.height
+  for y in 0..restored.height { expect preview.row(y).starts_with(restored.row(y)) }
+}
+
+test "the right half shows the kept and essential pixels, and nothing else" {
+  sketch = Sketch {
+    lattice: Lattice { width: 9, height: 5, spacing: 4 },
+    palette: [[128, 128, 128], [70, 70, 90]],
+    kept: [0, none, none, none, 1, none],
+    essentials: [Essential { position: 16, color: [255, 0, 0] }],
+  }
+
+  preview = draw(sketch)
+  letters = List.filled_by(
+    5,
+    y => List
+      .filled_by(9, x => match preview.color(18 * y + 9 + x) {
+        [128, 128, 128] => "a"
+        [70, 70, 90] => "b"
+        [255, 0, 0] => "E"
+        [184, 188, 200] => "."
+        else => "?"
+      })
+      .join(""),
+  )
+
+  expect letters == ["aa.......", "aa.....E.", ".........", "...bbb...", "...bbb..."]
+}

@@ -1,0 +1,39 @@
+import random
+import ./sketch_samples { Small }
+
+test "slopes predict the error over all the pixels" (
+  width: Small,
+  height: Small,
+  is_spaced: Bool,
+  seed: u8,
+) {
+  var rng = random.new(seed)
+  lattice = Lattice { width, height, spacing: if is_spaced { 2 } else { 1 } }
+  original = Picture { width, height, samples: rng.bytes(3 * width * height) }
+
+  // With multiples of 4 at this spacing, enlarging doesn't have to round.
+  before = List.filled_by(3, _ => List.filled_by(lattice.node_count(), _ => F32(4 * rng.below(64))))
+  after = List.filled_by(3, _ => List.filled_by(lattice.node_count(), _ => F32(4 * rng.below(64))))
+  measured = picture.squared_error(lattice.enlarge(after).samples, original.samples)
+    - picture.squared_error(lattice.enlarge(before).samples, original.samples)
+
+  // A quadratic changes by the step times the average of its slopes at the two ends.
+  target = Target.of(original, lattice)
+  var predicted = 0.0
+  for channel in 0..3 {
+    first = target.slopes(channel, before[channel])
+    for node, last in target.slopes(channel, after[channel]) {
+      predicted += F64(after[channel][node] - before[channel][node]) * F64(first[node] + last)
+    }
+  }
+
+  expect predicted == F64(measured)
+}
+
+test "a flat picture's averages are its color" (width: Small, height: Small, spacing: Small) {
+  target =
+    Target.of(Picture.filled(width, height, [9, 99, 255]), Lattice { width, height, spacing })
+  for [red, green, blue] in target.averages() {
+    expect red.round() == 9.0 and green.round() == 99.0 and blue.round() == 255.0
+  }
+}

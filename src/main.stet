@@ -2,32 +2,70 @@
 import cli
 import io
 import system
+import ./judge { Request }
+import ./picture { Picture }
 import ./png
 import ./preview
+import ./search
 import ./sketch_file
 
 // Keeps a few of a picture's pixels in a tiny file, and restores the rest from them.
 type Command =
-  | decode(file: cli.File, picture: cli.File, Decode)  // restore a picture, as a PNG
+  // make FILE from a PNG picture, and a PNG preview of it
+  | encode(picture: cli.File, file: cli.File, preview: cli.File, Encode)
+  // restore FILE as a PNG picture
+  | decode(file: cli.File, picture: cli.File, Decode)
+
+data Encode {
+  budget: Size = 2000,  // the most bytes that FILE may have
+}
 
 data Decode {
   preview: cli.File?,  // also write the preview that `encode` wrote
 }
 
 Command is cli.Cli
+Encode is cli.Cli { budget as "--budget BYTES" }
 Decode is cli.Cli { preview as "--preview PNG" }
 
 // A request that can't be met, for a reason that's in its files or its options.
 data Refusal { message: Text }
 
-fn decode(file: cli.File, picture: cli.File, options: Decode) {
-  check_outputs([file], [picture].list() + [options.preview].filter_map(given => given))
+fn encode(source: cli.File, file: cli.File, preview_file: cli.File, options: Encode) {
+  check_outputs([source], [file, preview_file])
+  request = Request { original: read_picture(source), budget: options.budget, marked: [] }
+  best = search.best_file(request) catch over {
+    fail Refusal {
+      message: "this picture needs at least {over.needed} bytes, and the budget is {request.budget}",
+    }
+  }
+
+  io.save(preview_file.path(), png.encode(preview.draw(best.sketch())))
+  io.save(file.path(), best.file)
+  Console.print(summary(request, best))
+}
+
+fn read_picture(source: cli.File) -> Picture {
+  contents = io.read(source.path())
+  png.decode(contents) catch problem { fail Refusal { message: "{source}: {problem.message}" } }
+}
+
+fn summary(request: Request, best: judge.Best) -> Text {
+  sketch = best.sketch()
+  mean_error = F64(best.error) / F64(request.original.samples.size)
+  "{best.file.size} of {request.budget} bytes: {sketch.kept_count().with_noun("pixel")} kept in "
+    + "{sketch.palette.size.with_noun("color")}, {sketch.essentials.size} essential, "
+    + "error {mean_error.sqrt().to_fixed(2)}"
+}
+
+fn decode(file: cli.File, out: cli.File, options: Decode) {
+  check_outputs([file], [out].list() + [options.preview].filter_map(given => given))
   contents = io.read(file.path())
   sketch = sketch_file.decode(contents) catch problem {
     fail Refusal { message: "{file}: {problem.message}" }
   }
 
-  io.save(picture.path(), png.encode(sketch.restore()))
+  io.save(out.path(), png.encode(sketch.restore()))
   if options.preview is some(wanted) { io.save(wanted.path(), png.encode(preview.draw(sketch))) }
 }
 
@@ -45,7 +83,8 @@ fn check_outputs(inputs: [cli.File], outputs: [cli.File]) {
 
 fn run(command: Command) {
   match command {
-    :decode(file, picture, options) => decode(file, picture, options)
+    :encode(source, file, preview_file, options) => encode(source, file, preview_file, options)
+    :decode(file, out, options) => decode(file, out, options)
   }
 }
 

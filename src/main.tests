@@ -55,3 +55,33 @@ test "decode doesn't write one file over another" with scenarios {
     expect saved("ramp.spx") == ramp_file() and read_file_bytes("out.png") is none
   })
 }
+
+test "a picture of one color comes back exactly, with the same preview" with scenarios {
+  with_tool(() => {
+    original = Picture.filled(5, 4, [10, 120, 230])
+    write_file("sky.png", png.encode(original))
+    expect run_command("encode sky.png sky.spx preview.png --budget 30").stdout
+      == "17 of 30 bytes: 0 pixels kept in 1 color, 0 essential, error 0.00\n"
+    expect run_command("decode sky.spx out.png --preview again.png") == CommandResult {}
+    expect png.decode(saved("out.png")) == original and saved("again.png") == saved("preview.png")
+  })
+}
+
+test "encode refuses what it can't do, and writes nothing" with scenarios {
+  with_tool(() => {
+    original = png.encode(Picture.filled(5, 4, [10, 120, 230]))
+    write_file("sky.png", original)
+    write_file("words.txt", "hello")
+    expect run_command("encode sky.png out.spx preview.png --budget 16")
+      == refusal("this picture needs at least 17 bytes, and the budget is 16")
+    expect run_command("encode words.txt out.spx preview.png")
+      == refusal("words.txt: it isn't a PNG picture")
+    expect run_command("encode sky.png out.spx sky.png")
+      == refusal("writing sky.png would overwrite sky.png")
+    expect run_command("encode sky.png out.spx out.spx")
+      == refusal("writing out.spx would overwrite out.spx")
+    expect run_command("encode sky.png out.spx preview.png --budget -1").exit_code == 2
+    expect read_file_bytes("out.spx") is none and read_file_bytes("preview.png") is none
+    expect saved("sky.png") == original
+  })
+}

@@ -1,0 +1,14 @@
+test "a picture with few colors gets exactly those" (first: Color, others: List<Color>) {
+  colors = [first].list() + others.first_items(7)
+  chosen = choose(colors.repeat(3).map(tone_of), 8)
+  expect Set.of(chosen) == Set.of(colors) and chosen.size == Set.of(colors).size
+}
+
+test "close colors share their average" {
+  tones: [Tone] = [[0.0; 3], [4.0; 3], [200.0, 0.0, 0.0], [210.0, 0.0, 0.0]]
+  expect Set.of(choose(tones, 2)) == Set<Color>.of([[2, 2, 2], [205, 0, 0]])
+}
+
+test "a tone beyond the range is rounded into it" {
+  expect rounded([-9.0, 17.5, 300.0]) == [0, 18, 255]
+}

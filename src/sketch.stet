@@ -19,6 +19,15 @@ pub data Sketch {
 
 pub fn Sketch.kept_count(self) -> Size { @kept.count(shade => shade is not none) }
 
+pub fn Sketch.kept_nodes(self) -> List<Size> {
+  var nodes = List<Size>()
+  for node, shade in @kept {
+    if shade is not none { nodes.push(node) }
+  }
+
+  nodes
+}
+
 pub fn Sketch.spreader(self) -> Spreader {
   Spreader.new(@lattice.columns(), @lattice.rows(), @kept.map(shade => shade is not none))
 }

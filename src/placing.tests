@@ -1,0 +1,42 @@
+import ./lattice { Lattice }
+import ./palette
+import ./picture { squared_error }
+import ./picture_samples { landscape }
+
+const grid = Lattice { width: 24, height: 18, spacing: 2 }
+
+fn empty(target: Target) -> Sketch {
+  Sketch {
+    lattice: grid,
+    palette: palette.choose(target.averages(), 5),
+    kept: List.filled(grid.node_count(), none),
+    essentials: [],
+  }
+}
+
+fn error_of(sketch: Sketch) -> Int {
+  squared_error(sketch.restore().samples, landscape(24, 18).samples)
+}
+
+test "chosen pixels beat as many that are scattered at random" {
+  target = Target.of(landscape(24, 18), grid)
+  var rng = random.new(1), scattered = empty(target)
+  grown = grow(target, empty(target), 55, edit rng)
+  averages = target.averages()
+  for node in rng.sample(List.filled_by(averages.size, node => node), grown.kept_count()) {
+    scattered.kept[node] = palette.nearest(scattered.palette, averages[node])
+  }
+
+  expect error_of(grown) < error_of(scattered)
+}
+
+test "trimming stops close under the budget, or when no pixel is left" {
+  target = Target.of(landscape(24, 18), grid)
+  var rng = random.new(1)
+  var draft = Draft.new(target, grow(target, empty(target), 60, edit rng))
+  trim(edit draft, 45)
+  expect 43 <= sketch_file.encode(draft.sketch).size <= 45
+
+  trim(edit draft, 0)
+  expect draft.sketch.kept_count() == 0
+}

@@ -3,10 +3,10 @@
 // Errors here are measured near the changed pixel only. They drift as changes pile up, so a Draft
 // lasts for one round, and the judge has the last word.
 import ./influence { Influence, free_share }
-import ./palette { nearest, tone_of }
+import ./palette { nearest }
 import ./sketch { Sketch }
 import ./spread { each_neighbor }
-import ./target { Target, Tone }
+import ./target { Target, Tone, tone_by }
 
 pub type Draft {
   target: read Target,
@@ -19,6 +19,16 @@ pub type Draft {
 
 // Gives a node a shade, or with none lets it go. `change` is what that adds to the error.
 pub data Edit { influence: Influence, shade: u8?, shift: Tone, change: F32 }
+
+// Returns the edit that takes this one back, given the shade that the node had before.
+pub fn Edit.undone(take self, shade: u8?) -> Edit {
+  Edit {
+    influence: take @influence,
+    shade,
+    shift: tone_by(channel => -@shift[channel]),
+    change: -@change,
+  }
+}
 
 pub fn Draft.new(target: read Target, take sketch: Sketch) -> Draft {
   columns = sketch.lattice.columns()
@@ -36,14 +46,13 @@ pub fn Draft.badness(self, node: Size) -> F32 { @slopes.sum(plane => plane[node]
 
 // Returns the edit that keeps a node, in the shade that's best for the picture around it. That's
 // often not the nearest to the node's own color.
-pub fn Draft.keeping(self, node: Size) -> Edit {
-  influence = Influence.of(@target, @shares, node)
-  pull = @pull_on(influence)
-  var ideal = [F32(0); 3]
-  for channel in 0..3 {
-    ideal[channel] = @colors[channel][node] - pull[channel] / influence.energy
-  }
+pub fn Draft.keeping(self, node: Size) -> Edit { @keeping_by(Influence.of(@target, @shares, node)) }
 
+// The same, with an influence that's already been worked out.
+pub fn Draft.keeping_by(self, take influence: Influence) -> Edit {
+  node = influence.node
+  pull = @pull_on(influence)
+  ideal = tone_by(channel => @colors[channel][node] - pull[channel] / influence.energy)
   shade = nearest(@sketch.palette, ideal)
   shift = @shift_to(node, shade)
   Edit { change: change_for(shift, pull, influence.energy), influence, shade, shift }
@@ -79,15 +88,11 @@ pub fn Draft.apply(edit self, wanted: Edit) {
 }
 
 fn Draft.shift_to(self, node: Size, shade: u8) -> Tone {
-  var shift = tone_of(@sketch.palette[shade])
-  for channel in 0..3 { shift[channel] -= @colors[channel][node] }
-  shift
+  tone_by(channel => F32(@sketch.palette[shade][channel]) - @colors[channel][node])
 }
 
 fn Draft.pull_on(self, influence: Influence) -> Tone {
-  var pull = [F32(0); 3]
-  for channel in 0..3 { pull[channel] = influence.dot(@slopes[channel], @columns) }
-  pull
+  tone_by(channel => influence.dot(@slopes[channel], @columns))
 }
 
 fn change_for(shift: Tone, pull: Tone, energy: F32) -> F32 {

@@ -5,7 +5,7 @@
 // which makes it an estimate, but hundreds of times quicker than restoring the picture.
 import math
 import ./spread { each_neighbor }
-import ./target { Target, Window }
+import ./target { Target, Window, add_scaled }
 
 // A window's rows are a whole number of vectors.
 const window_side = 32
@@ -110,11 +110,6 @@ pub simd fn Influence.apply(
     add_scaled(edit row_of(edit values, columns, @window, y), @shape[at..], shift)
     add_scaled(edit row_of(edit slopes, columns, @window, y), @weighed[at..], shift)
   }
-}
-
-inline fn add_scaled(edit row: [F32], source: [F32], scale: F32) {
-  added = source[..row.size]
-  for x in 0..row.size { row[x] += scale * added[x] }
 }
 
 // Returns how far the node stands above the average of its neighbors in the shape, times their

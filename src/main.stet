@@ -18,6 +18,7 @@ type Command =
 
 data Encode {
   budget: Size = 2000,  // the most bytes that FILE may have
+  rounds: Size = 20,    // how many rounds of moves to try
 }
 
 data Decode {
@@ -34,7 +35,7 @@ data Refusal { message: Text }
 fn encode(source: cli.File, file: cli.File, preview_file: cli.File, options: Encode) {
   check_outputs([source], [file, preview_file])
   request = Request { original: read_picture(source), budget: options.budget, marked: [] }
-  best = search.best_file(request) catch over {
+  best = search.best_file(request, options.rounds) catch over {
     fail Refusal {
       message: "this picture needs at least {over.needed} bytes, and the budget is {request.budget}",
     }

@@ -2,7 +2,7 @@
 import random
 import ./picture { Color }
 import ./sketch { Palette, max_colors }
-import ./target { Tone }
+import ./target { Tone, tone_by }
 
 // The palette is only a start, which the search tunes, so a sample and a few passes will do.
 const max_samples = 4096
@@ -62,10 +62,5 @@ pub fn choose(tones: [Tone], count: Size) -> Palette {
 }
 
 fn average(tones: [Tone]) -> Tone {
-  var mean = [F32(0); 3]
-  for channel in 0..3 {
-    mean[channel] = tones.sum(tone => tone[channel]) / F32(tones.size)
-  }
-
-  mean
+  tone_by(channel => tones.sum(tone => tone[channel]) / F32(tones.size))
 }

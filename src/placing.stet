@@ -52,6 +52,8 @@ fn add_pixels(edit draft: Draft, count: Size, edit rng: Rng) {
 
 // Tries up to `count` badly restored nodes, and returns those that are worth keeping, best first.
 pub fn best_places(draft: Draft, count: Size, edit rng: Rng) -> List<Prospect> {
+  if count == 0 { return [] }
+
   // Each group of nodes puts forward its worst. Chance has a say, so that a node which no color in
   // the palette would help doesn't win every time.
   var worst = List.filled(min(count, draft.sketch.kept.size), (F32(0), Size(0)))

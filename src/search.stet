@@ -1,27 +1,62 @@
 // Looks for the best file that fits the budget.
-import random
+import random { Rng }
 import ./draft { Draft }
 import ./judge { Best, Request }
 import ./lattice { Lattice }
+import ./moves
 import ./palette
 import ./picture { Side, max_side }
 import ./placing
 import ./sketch { Sketch, max_colors }
 import ./sketch_file
 import ./target { Target }
+import ./tuning
 
 // Even a picture of one color, with the essential pixels on it, takes `needed` bytes.
 pub data OverBudget { needed: Size }
 
-pub fn best_file(request: Request) -> Best fails OverBudget {
+pub fn best_file(request: Request, rounds: Size) -> Best fails OverBudget {
   claim if succeeds { result.meets(request) }
 
   plain = plain_sketch(request)
   var best = Best.of(request, plain) else fail OverBudget { needed: sketch_file.encode(plain).size }
 
   room = request.budget - best.file.size
-  _ = best.offer(request, grown_sketch(request, spacing_for(request, room), colors_for(room)))
+  var trial = Trial.new(request, spacing_for(request, room), colors_for(room)) else return best
+  for _ in 0..rounds { trial.improve(request) }
+  _ = best.offer(request, trial.best.sketch())
   best
+}
+
+// A search on one lattice, with one size of palette.
+type Trial { target: Target, best: Best, rng: Rng }
+
+// Returns none if the palette alone is too much for the budget.
+fn Trial.new(request: Request, spacing: Side, color_count: Size) -> Trial? {
+  original = request.original
+  target = Target.of(original, Lattice { width: original.width, height: original.height, spacing })
+  var rng = random.new(1)
+  sketch = fitted(target, empty_sketch(request, target, color_count), request.budget, edit rng)
+  Trial { target, best: try Best.of(request, sketch), rng }
+}
+
+// Makes a round of moves, and takes them all back unless the whole picture's error falls.
+fn Trial.improve(edit self, request: Request) {
+  var sketch = @best.sketch()
+  tuning.tune_palette(@target, edit sketch)
+  _ = @best.offer(request, sketch)
+
+  var draft = Draft.new(@target, sketch)
+  moves.nudge(edit draft, edit @rng)
+  draft = Draft.new(@target, draft.sketch)
+  moves.relocate(edit draft, edit @rng)
+  _ = @best.offer(request, fitted(@target, draft.sketch, request.budget, edit @rng))
+}
+
+fn fitted(target: Target, take sketch: Sketch, budget: Size, edit rng: Rng) -> Sketch {
+  var draft = Draft.new(target, placing.grow(target, sketch, budget, edit rng))
+  placing.trim(edit draft, budget)
+  draft.sketch
 }
 
 // Kept pixels do best on about a tenth of the nodes, and each takes about a byte.
@@ -31,16 +66,6 @@ fn spacing_for(request: Request, room: Size) -> Side {
 
 // The palette gets a small part of the room.
 fn colors_for(room: Size) -> Size { (room.isqrt() / 2).clamp(2, max_colors) }
-
-fn grown_sketch(request: Request, spacing: Side, color_count: Size) -> Sketch {
-  original = request.original
-  target = Target.of(original, Lattice { width: original.width, height: original.height, spacing })
-  var rng = random.new(1)
-  empty = empty_sketch(request, target, color_count)
-  var draft = Draft.new(target, placing.grow(target, empty, request.budget, edit rng))
-  placing.trim(edit draft, request.budget)
-  draft.sketch
-}
 
 // Returns the smallest sketch that the request allows, which has one color and no kept pixels.
 fn plain_sketch(request: Request) -> Sketch {

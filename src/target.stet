@@ -9,6 +9,14 @@ import ./picture { Picture }
 // Red, green and blue, before rounding. It may be a color, or a change to one.
 pub type Tone = [F32; 3]
 
+pub inline fn tone_by(value_of: fn(Size) -> F32) -> Tone { [value_of(0), value_of(1), value_of(2)] }
+
+// `source` may be longer than the row.
+pub inline fn add_scaled(edit row: [F32], source: [F32], scale: F32) {
+  added = source[..row.size]
+  for x in 0..row.size { row[x] += scale * added[x] }
+}
+
 // For each node of an axis, its tent's product with the tent before it, itself and the one after.
 pub data Overlaps { before: List<F32>, own: List<F32>, after: List<F32> }
 
@@ -127,7 +135,5 @@ pub fn Target.slopes(self, channel: Size, values: [F32]) -> List<F32> {
 // Returns the original's average color around each node.
 pub fn Target.averages(self) -> List<Tone> {
   areas = @weigh(List.filled(@lattice.node_count(), F32(1)))
-  List.filled_by(areas.size, node => {
-    [@sums[0][node] / areas[node], @sums[1][node] / areas[node], @sums[2][node] / areas[node]]
-  })
+  List.filled_by(areas.size, node => tone_by(channel => @sums[channel][node] / areas[node]))
 }

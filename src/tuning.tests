@@ -1,0 +1,27 @@
+import ./lattice { Lattice }
+import ./picture { Color, Picture }
+
+fn ramp(colors: List<Color>) -> Sketch {
+  Sketch {
+    lattice: Lattice { width: 9, height: 1, spacing: 2 },
+    palette: colors,
+    kept: [0, none, none, none, 1],
+    essentials: [],
+  }
+}
+
+test "the colors that made a picture are found again, and an unused one is left alone" {
+  wanted = ramp([[0, 240, 80], [240, 0, 80], [1, 2, 3]])
+  target = Target.of(wanted.restore(), wanted.lattice)
+  var sketch = ramp([[90, 90, 90], [100, 100, 100], [1, 2, 3]])
+  for _ in 0..5 { tune_palette(target, edit sketch) }
+  expect sketch == wanted
+}
+
+test "a kept pixel's color gives way to its surroundings" {
+  var original = Picture.filled(9, 1, [90, 90, 90])
+  original.paint(0, [0, 0, 0])
+  var sketch = Sketch { ..ramp([[0, 0, 0]]), kept: [0, none, none, none, none] }
+  tune_palette(Target.of(original, sketch.lattice), edit sketch)
+  expect sketch.palette == [[80, 80, 80]]
+}

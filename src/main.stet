@@ -3,6 +3,7 @@ import cli
 import io
 import system
 import ./judge { Request }
+import ./marks
 import ./picture { Picture }
 import ./png
 import ./preview
@@ -17,8 +18,10 @@ type Command =
   | decode(file: cli.File, picture: cli.File, Decode)
 
 data Encode {
-  budget: Size = 2000,  // the most bytes that FILE may have
-  rounds: Size = 20,    // how many rounds of moves to try
+  budget: Size = 2000,          // the most bytes that FILE may have
+  rounds: Size = 20,            // how many rounds of moves to try
+  essential: List<marks.Area>,  // keep this pixel or rectangle exactly
+  mask: cli.File?,              // keep exactly each pixel that isn't white in this picture
 }
 
 data Decode {
@@ -26,24 +29,37 @@ data Decode {
 }
 
 Command is cli.Cli
-Encode is cli.Cli { budget as "--budget BYTES" }
+
+Encode is cli.Cli {
+  budget as "--budget BYTES", essential as "--essential X,Y[,W,H]", mask as "--mask PNG"
+}
+
 Decode is cli.Cli { preview as "--preview PNG" }
 
 // A request that can't be met, for a reason that's in its files or its options.
 data Refusal { message: Text }
 
 fn encode(source: cli.File, file: cli.File, preview_file: cli.File, options: Encode) {
-  check_outputs([source], [file, preview_file])
-  request = Request { original: read_picture(source), budget: options.budget, marked: [] }
+  check_outputs(with_option(source, options.mask), [file, preview_file])
+  request = read_request(source, options)
   best = search.best_file(request, options.rounds) catch over {
-    fail Refusal {
-      message: "this picture needs at least {over.needed} bytes, and the budget is {request.budget}",
-    }
+    needer = if request.marked.is_empty() { "a file needs" } else { "the essential pixels need" }
+    fail Refusal { message: "{needer} {over.needed} bytes, and the budget is {request.budget}" }
   }
 
   io.save(preview_file.path(), png.encode(preview.draw(best.sketch())))
   io.save(file.path(), best.file)
   Console.print(summary(request, best))
+}
+
+fn read_request(source: cli.File, options: Encode) -> Request {
+  original = read_picture(source)
+  mask = options.mask.map(painted => read_picture(painted))
+  marked = marks.positions(original, options.essential, mask) catch problem {
+    fail Refusal { message: problem.message() }
+  }
+
+  Request { original, budget: options.budget, marked }
 }
 
 fn read_picture(source: cli.File) -> Picture {
@@ -60,7 +76,7 @@ fn summary(request: Request, best: judge.Best) -> Text {
 }
 
 fn decode(file: cli.File, out: cli.File, options: Decode) {
-  check_outputs([file], [out].list() + [options.preview].filter_map(given => given))
+  check_outputs([file], with_option(out, options.preview))
   contents = io.read(file.path())
   sketch = sketch_file.decode(contents) catch problem {
     fail Refusal { message: "{file}: {problem.message}" }
@@ -68,6 +84,10 @@ fn decode(file: cli.File, out: cli.File, options: Decode) {
 
   io.save(out.path(), png.encode(sketch.restore()))
   if options.preview is some(wanted) { io.save(wanted.path(), png.encode(preview.draw(sketch))) }
+}
+
+fn with_option(operand: cli.File, option: cli.File?) -> List<cli.File> {
+  if option is some(named) { [operand, named] } else { [operand] }
 }
 
 // Refuses an output that would replace an input or another output.

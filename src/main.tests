@@ -2,6 +2,7 @@
 import server/scenarios { CommandResult, read_file_bytes, run_command, write_file }
 import ./lattice { Lattice }
 import ./picture { Picture }
+import ./picture_samples { landscape }
 import ./sketch { Sketch }
 
 fn with_tool(scene: fn()) { scenarios.run(main, autostart: false, scene) }
@@ -73,7 +74,7 @@ test "encode refuses what it can't do, and writes nothing" with scenarios {
     write_file("sky.png", original)
     write_file("words.txt", "hello")
     expect run_command("encode sky.png out.spx preview.png --budget 16")
-      == refusal("this picture needs at least 17 bytes, and the budget is 16")
+      == refusal("a file needs 17 bytes, and the budget is 16")
     expect run_command("encode words.txt out.spx preview.png")
       == refusal("words.txt: it isn't a PNG picture")
     expect run_command("encode sky.png out.spx sky.png")
@@ -83,5 +84,46 @@ test "encode refuses what it can't do, and writes nothing" with scenarios {
     expect run_command("encode sky.png out.spx preview.png --budget -1").exit_code == 2
     expect read_file_bytes("out.spx") is none and read_file_bytes("preview.png") is none
     expect saved("sky.png") == original
+  })
+}
+
+test "essential pixels keep their exact colors, or the request is refused" with scenarios {
+  with_tool(() => {
+    var original = landscape(12, 9), mask = Picture.filled(12, 9, picture.white)
+    marked = [0, 14, 15, 26, 27, 107]
+    for position in marked {
+      original.paint(position, [u8(position), 1, u8(255 - position)])
+    }
+
+    mask.paint(107, [255, 0, 0])
+    write_file("in.png", png.encode(original))
+    write_file("mask.png", png.encode(mask))
+
+    command = "encode in.png out.spx preview.png --rounds 1 --essential 0,0 --essential 2,1,2,2"
+    expect run_command("{command} --mask mask.png --budget 36")
+      == refusal("the essential pixels need 37 bytes, and the budget is 36")
+    expect read_file_bytes("out.spx") is none and read_file_bytes("preview.png") is none
+
+    for budget in [37, 60] {
+      expect run_command("{command} --mask mask.png --budget {budget}").exit_code == 0
+      expect run_command("decode out.spx out.png --preview again.png") == CommandResult {}
+      expect saved("out.spx").size <= budget and saved("again.png") == saved("preview.png")
+      restored = png.decode(saved("out.png"))
+      for position in marked { expect restored.color(position) == original.color(position) }
+    }
+  })
+}
+
+test "marks that don't fit the picture are refused" with scenarios {
+  with_tool(() => {
+    write_file("in.png", png.encode(landscape(4, 3)))
+    write_file("mask.png", png.encode(landscape(3, 4)))
+    expect run_command("encode in.png out.spx preview.png --essential 4,0")
+      == refusal("the essential area 4,0,1,1 isn't all inside the picture")
+    expect run_command("encode in.png out.spx preview.png --mask mask.png")
+      == refusal("the mask isn't the same size as the picture")
+    expect run_command("encode in.png out.spx mask.png --mask mask.png")
+      == refusal("writing mask.png would overwrite mask.png")
+    expect run_command("encode in.png out.spx preview.png --essential 1,2,3").exit_code == 2
   })
 }

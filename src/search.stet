@@ -3,9 +3,10 @@ import random { Rng }
 import ./draft { Draft }
 import ./judge { Best, Request }
 import ./lattice { Lattice }
+import ./marks
 import ./moves
 import ./palette
-import ./picture { Side, max_side }
+import ./picture { Picture, Side, max_side }
 import ./placing
 import ./sketch { Sketch, max_colors }
 import ./sketch_file
@@ -18,11 +19,13 @@ pub data OverBudget { needed: Size }
 pub fn best_file(request: Request, rounds: Size) -> Best fails OverBudget {
   claim if succeeds { result.meets(request) }
 
-  plain = plain_sketch(request)
+  background = marks.background(request.original, request.marked)
+  plain = plain_sketch(request, background)
   var best = Best.of(request, plain) else fail OverBudget { needed: sketch_file.encode(plain).size }
 
   room = request.budget - best.file.size
-  var trial = Trial.new(request, spacing_for(request, room), colors_for(room)) else return best
+  var trial =
+    Trial.new(request, background, spacing_for(request, room), colors_for(room)) else return best
   for _ in 0..rounds { trial.improve(request) }
   _ = best.offer(request, trial.best.sketch())
   best
@@ -32,9 +35,9 @@ pub fn best_file(request: Request, rounds: Size) -> Best fails OverBudget {
 type Trial { target: Target, best: Best, rng: Rng }
 
 // Returns none if the palette alone is too much for the budget.
-fn Trial.new(request: Request, spacing: Side, color_count: Size) -> Trial? {
-  original = request.original
-  target = Target.of(original, Lattice { width: original.width, height: original.height, spacing })
+fn Trial.new(request: Request, background: Picture, spacing: Side, color_count: Size) -> Trial? {
+  target =
+    Target.of(background, Lattice { width: background.width, height: background.height, spacing })
   var rng = random.new(1)
   sketch = fitted(target, empty_sketch(request, target, color_count), request.budget, edit rng)
   Trial { target, best: try Best.of(request, sketch), rng }
@@ -68,10 +71,9 @@ fn spacing_for(request: Request, room: Size) -> Side {
 fn colors_for(room: Size) -> Size { (room.isqrt() / 2).clamp(2, max_colors) }
 
 // Returns the smallest sketch that the request allows, which has one color and no kept pixels.
-fn plain_sketch(request: Request) -> Sketch {
-  original = request.original
-  lattice = Lattice { width: original.width, height: original.height, spacing: max_side }
-  empty_sketch(request, Target.of(original, lattice), 1)
+fn plain_sketch(request: Request, background: Picture) -> Sketch {
+  lattice = Lattice { width: background.width, height: background.height, spacing: max_side }
+  empty_sketch(request, Target.of(background, lattice), 1)
 }
 
 fn empty_sketch(request: Request, target: Target, color_count: Size) -> Sketch {

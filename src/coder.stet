@@ -7,24 +7,31 @@
 
 const certain = 1 << 16
 
-// After this many bits, the odds follow recent bits instead of all that they've seen.
-const memory = 250
+// Past this many bits, the counts are halved, so that the odds follow the part of the picture
+// that's being coded.
+const memory = 1024
 
 // Numbers are below 2 to this power, which covers the pixels of the largest picture.
 const max_bits = 27
 
 pub const max_number = (1 << max_bits) - 2
 
-type Chance = Int where 0 < it < certain
-type Seen = Int where 0 <= it <= memory
+// How often one kind of bit has been true and false.
+pub data Odds { trues: Size = 0, falses: Size = 0 }
 
-// The chance that the next bit of one kind is true.
-pub data Odds { chance: Chance = certain / 2, seen: Seen = 0 }
+// Returns the chance that the next bit is true, out of `certain`. Each side starts with 0.4 of a
+// bit, so neither is ever ruled out.
+fn Odds.chance(self) -> Int { certain * (5 * @trues + 2) / (5 * (@trues + @falses) + 4) }
+
+fn Odds.count(edit self, bit: Bool) {
+  if bit { @trues += 1 } else { @falses += 1 }
+}
 
 fn Odds.learn(edit self, bit: Bool) {
-  goal = if bit { certain - 1 } else { 1 }
-  @chance += 2 * (goal - @chance) / (2 * @seen + 4)
-  @seen = min(@seen + 1, memory)
+  @count(bit)
+  if @trues + @falses > memory {
+    (@trues, @falses) = (@trues.ceil_div(2), @falses.ceil_div(2))
+  }
 }
 
 pub trait Coder { bit(edit self, edit odds: Odds, bit: Bool) -> Bool }
@@ -33,7 +40,7 @@ pub trait Coder { bit(edit self, edit odds: Odds, bit: Bool) -> Bool }
 type Range { low: u32 = 0, high: u32 = 0xffff_ffff } where low <= high
 
 // Returns the highest value that stands for a true bit.
-fn Range.split(self, odds: Odds) -> u32 { @low + u32(Int(@high - @low) * odds.chance / certain) }
+fn Range.split(self, odds: Odds) -> u32 { @low + u32(Int(@high - @low) * odds.chance() / certain) }
 
 // Keeps the bit's part of the range, and calls `settle` with each byte that's now certain.
 inline fn Range.narrow(edit self, split: u32, bit: Bool, settle: fn(u8)) {
@@ -84,6 +91,35 @@ pub Reader is Coder {
 
 // Whether a Writer that finished now would have written exactly as many bytes as there are.
 pub fn Reader.is_at_end(self) -> Bool { @settled + 1 == @bytes.size }
+
+// Writes nothing, and only counts each kind of bit, forgetting none.
+pub data Census {}
+
+pub Census is Coder {
+  fn bit(edit self, edit odds: Odds, bit: Bool) -> Bool {
+    odds.count(bit)
+    bit
+  }
+}
+
+// Writes and learns nothing, and only multiplies up how likely its bits were.
+pub type Meter { likelihood: F64, earlier_bits: F64 }
+
+pub fn Meter.new() -> Meter { Meter { likelihood: 1.0, earlier_bits: 0.0 } }
+
+// Returns what a Writer would spend on those bits, at the same odds.
+pub fn Meter.bits(self) -> F64 { @earlier_bits - @likelihood.log2() }
+
+pub Meter is Coder {
+  fn bit(edit self, edit odds: Odds, bit: Bool) -> Bool {
+    same = if bit { odds.trues } else { odds.falses }
+    @likelihood *= (F64(same) + 0.4) / (F64(odds.trues + odds.falses) + 0.8)
+
+    // Logarithms are slow, so one is taken only before the product could underflow.
+    if @likelihood < 1e-200 { (@earlier_bits, @likelihood) = (@bits(), 1.0) }
+    bit
+  }
+}
 
 // Codes the low `width` bits of a value, at a bit each.
 pub fn plain_bits<C: Coder>(edit coder: C, width: Size, value: Size) -> Size {

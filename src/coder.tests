@@ -55,3 +55,9 @@ test "likely bits are cheap, and plain ones cost what they should" {
   expect written(List.filled(10_000, Item.flag(true))).size <= 8
   expect written(List.filled_by(100, i => Item.byte(u8(i)))).size == 101
 }
+
+test "a meter adds up bits without learning, however many there are" {
+  var meter = Meter.new(), odds = Odds {}
+  for i in 0..5000 { _ = meter.bit(edit odds, i % 3 == 0) }
+  expect meter.bits().round() == 5000.0 and odds == Odds {}
+}

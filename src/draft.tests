@@ -33,7 +33,7 @@ fn is_close(estimate: F32, measured: Int) -> Bool {
 test "an edit's change is close to what the decoder measures" (seed: u8, nodes: [Node; 3]) {
   (original, sketch) = scene(seed)
   target = Target.of(original, sketch.lattice)
-  var draft = Draft.new(target, sketch)
+  var draft = Draft.new(target, sketch, 0.0)
   for node in nodes {
     before = error_of(original, draft.sketch)
     wanted = if draft.sketch.kept[node] is none {
@@ -50,7 +50,8 @@ test "an edit's change is close to what the decoder measures" (seed: u8, nodes: 
 test "a kept pixel gets the shade that's best for its surroundings" (seed: u8, node: Node) {
   (original, sketch) = scene(seed)
   target = Target.of(original, sketch.lattice)
-  chosen = Draft.new(target, sketch).keeping(node).shade else panic("it's kept")
+  var draft = Draft.new(target, sketch, 0.0)
+  chosen = draft.keeping(node).shade else panic("it's kept")
   errors = List.filled_by(4, shade => {
     var changed = copy sketch
     changed.kept[node] = u8(shade)

@@ -4,19 +4,20 @@ import ./sketch { Sketch }
 import ./target { Target }
 
 // The original is one row of black (#) and white (.), and `kept` marks pixels with b, w or a space.
-fn after(original: Str, kept: Str, move: fn(edit Draft, edit Rng)) -> Text {
+fn nudged(original: Str, kept: Str) -> Text {
   samples = original.bytes.flat_map(pixel => List.filled(3, if pixel == '#' { u8(0) } else { 255 }))
   lattice = Lattice { width: original.size, height: 1, spacing: 1 }
   target = Target.of(Picture { width: original.size, height: 1, samples }, lattice)
   var rng = random.new(1)
-  var draft = Draft.new(target, Sketch {
+  sketch = Sketch {
     lattice,
     palette: [[0, 0, 0], white],
     kept: kept.bytes.map(mark => "bw".find(mark).map(shade => u8(shade))),
     essentials: [],
-  })
+  }
 
-  move(edit draft, edit rng)
+  var draft = Draft.new(target, sketch, 0.0)
+  nudge(edit draft, edit rng)
   draft.sketch.kept
     .map(shade => match shade {
       some(0) => "b"
@@ -26,17 +27,12 @@ fn after(original: Str, kept: Str, move: fn(edit Draft, edit Rng)) -> Text {
     .join("")
 }
 
-test "a pixel is nudged up to an edge" { expect after("####....", "  b w   ", nudge) == "   bw   " }
+test "a pixel is nudged up to an edge" { expect nudged("####....", "  b w   ") == "   bw   " }
 
 test "a pixel in the wrong color is given a better one" {
-  expect after("####....", "   bw wb", nudge).count("b") == 1
-}
-
-test "a needless pixel moves to a badly restored place" {
-  expect after("####....#", "b  bw  w ", relocate) == "   bw  wb"
+  expect nudged("####....", "   bw wb").count("b") == 1
 }
 
 test "a move that wouldn't lower the error is taken back" {
-  expect after("####....", "   bw   ", nudge) == "   bw   "
-  expect after("####....#", "   bw  w ", relocate).contains("   bw  ")
+  expect nudged("####....", "   bw   ") == "   bw   "
 }

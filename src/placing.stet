@@ -1,6 +1,9 @@
 // Adds kept pixels where they help most and drops those that help least, to fill a byte budget.
+//
+// A pixel in a line of its own color may take two bits of the file, and a lone one twenty. So each
+// is weighed by its cost: the error that it adds, plus its bits at the draft's price.
 import random { Rng }
-import ./draft { Draft }
+import ./draft { Draft, Edit }
 import ./sketch { Sketch }
 import ./sketch_file
 import ./target { Target }
@@ -8,29 +11,34 @@ import ./target { Target }
 // How many places are tried for each pixel that's wanted.
 const tries_per_pixel = 4
 
-// A typical kept pixel's cost in the file, for guessing how many to add or drop.
-const bits_per_pixel = 8
+// A typical kept pixel's size in the file.
+const bits_per_pixel: F32 = 8.0
 
-// A node, and what keeping or releasing it would add to the error.
-pub data Prospect { node: Size, change: F32 }
+// While a sketch grows, its bits are priced at this part of what the last stage's bits gained.
+const growing_discount: F32 = 0.25
 
-// Adds pixels in stages, each of which sees what the last one left badly restored. The result may
-// be a little over the budget.
-pub fn grow(target: Target, take sketch: Sketch, budget: Size, edit rng: Rng) -> Sketch {
-  var grown = sketch
+// A node, and the cost of keeping or releasing it.
+data Prospect { node: Size, cost: F32 }
+
+// Adds pixels in stages until the budget is nearly spent. Each stage sees what the last one left
+// badly restored. The draft that it returns may be a little over the budget.
+pub fn grow(target: read Target, take sketch: Sketch, budget: Size, edit rng: Rng) -> Draft {
+  var draft = Draft.new(target, sketch, 0.0)
   loop {
-    kept_count = grown.kept_count()
-    room = 8 * (budget - sketch_file.encode(grown).size) / bits_per_pixel
-    if room < 2 { break }
+    room = spare_bits(draft, budget) / bits_per_pixel
+    if room <= F32(budget / 50) { break }
 
-    var draft = Draft.new(target, grown)
     recolor(edit draft)
-    add_pixels(edit draft, min(room, kept_count / 4 + 8), edit rng)
-    grown = draft.sketch
-    if grown.kept_count() <= kept_count { break }
+    count = room.to_int_clamped(1, draft.sketch.kept_count() / 4 + 8)
+    gain = add_pixels(edit draft, count, edit rng) else break
+    draft = Draft.new(target, draft.sketch, growing_discount * gain / bits_per_pixel)
   }
 
-  grown
+  draft
+}
+
+fn spare_bits(draft: Draft, budget: Size) -> F32 {
+  8.0 * F32(budget - sketch_file.encode(draft.sketch).size)
 }
 
 // An early pixel's color has to stand for a wide area, and no longer suits once others join it.
@@ -41,18 +49,30 @@ fn recolor(edit draft: Draft) {
   }
 }
 
-fn add_pixels(edit draft: Draft, count: Size, edit rng: Rng) {
-  prospects = best_places(draft, tries_per_pixel * count, edit rng)
-  for prospect in prospects.first_items(count) {
-    // A pixel that was just added nearby may have done most of this one's work.
-    keeping = draft.keeping(prospect.node)
-    if keeping.change < 0.5 * prospect.change { draft.apply(keeping) }
+// Returns how much error an added pixel removed on average, or none if none was worth adding.
+fn add_pixels(edit draft: Draft, count: Size, edit rng: Rng) -> F32? {
+  var gains = List<F32>()
+  for place in best_places(edit draft, tries_per_pixel * count, edit rng).first_items(count) {
+    if carry_out(edit draft, place) is some(done) { gains.push(max(-done.change, 0.0)) }
   }
+
+  if gains.is_empty() { none } else { gains.sum() / F32(gains.size) }
 }
 
-// Tries up to `count` badly restored nodes, and returns those that are worth keeping, best first.
-pub fn best_places(draft: Draft, count: Size, edit rng: Rng) -> List<Prospect> {
-  if count == 0 { return [] }
+// Keeps a free node or releases a kept one, unless changes nearby have made that much less
+// attractive than it was. Two pixels can each make the other look needless.
+fn carry_out(edit draft: Draft, prospect: Prospect) -> Edit? {
+  node = prospect.node
+  wanted = if draft.sketch.kept[node] is none { draft.keeping(node) } else { draft.releasing(node) }
+  if wanted.cost > prospect.cost + 0.5 * prospect.cost.abs() { return none }
+  draft.apply(wanted)
+  wanted
+}
+
+// Tries up to `count` badly restored nodes, and returns those that would lower the error, best
+// first.
+fn best_places(edit draft: Draft, count: Size, edit rng: Rng) -> List<Prospect> {
+  require count > 0
 
   // Each group of nodes puts forward its worst. Chance has a say, so that a node which no color in
   // the palette would help doesn't win every time.
@@ -63,36 +83,57 @@ pub fn best_places(draft: Draft, count: Size, edit rng: Rng) -> List<Prospect> {
     if badness > worst[node % worst.size].0 { worst[node % worst.size] = (badness, node) }
   }
 
-  worst.retain(((badness, _)) => badness > 0.0)
-  var prospects = worst.map(((_, node)) => Prospect { node, change: draft.keeping(node).change })
+  var prospects = List<Prospect>()
+  for (badness, node) in worst {
+    if badness == 0.0 { continue }
 
-  // An error of 1 is the least that a picture can have, so a smaller gain is only rounding.
-  prospects.retain(prospect => prospect.change < -1.0)
-  prospects.sorted_by(prospect => prospect.change)
+    // An error of 1 is the least that a picture can have, so a smaller gain is only rounding.
+    keeping = draft.keeping(node)
+    if keeping.change < -1.0 { prospects.push(Prospect { node, cost: keeping.cost }) }
+  }
+
+  prospects.sorted_by(prospect => prospect.cost)
 }
 
 // Returns the kept nodes, with the one that would be missed least first.
-pub fn least_useful(draft: Draft) -> List<Prospect> {
+fn least_useful(edit draft: Draft) -> List<Prospect> {
   draft.sketch.kept_nodes()
-    .map(node => Prospect { node, change: draft.releasing(node).change })
-    .sorted_by(prospect => prospect.change)
+    .map(node => Prospect { node, cost: draft.releasing(node).cost })
+    .sorted_by(prospect => prospect.cost)
+}
+
+// Moves the budget from the least useful pixels to the most badly restored places, however far
+// away, for as long as that pays. It then resets the price by the last trade that it looked at.
+pub fn trade(edit draft: Draft, budget: Size, edit rng: Rng) {
+  var sources = least_useful(edit draft).reversed()
+  var spare = spare_bits(draft, budget), price_gap = F32(0)
+  for place in best_places(edit draft, sources.size + 8, edit rng) {
+    while spare < 0.0 and sources.pop() is some(source) {
+      if carry_out(edit draft, source) is some(done) { spare -= done.bits }
+    }
+
+    // At the right price, the last pixel to come and the last to go would both just break even.
+    source_cost = sources.last()?.cost else 0.0
+    price_gap = (source_cost - place.cost) / (2.0 * bits_per_pixel)
+    if place.cost + source_cost >= 0.0 and spare < 2.0 * bits_per_pixel { break }
+    if carry_out(edit draft, place) is some(done) { spare -= done.bits }
+  }
+
+  draft.price = (draft.price + price_gap).clamp(draft.price / 2.0, draft.price * 2.0)
 }
 
 // Drops pixels until the file fits the budget, or there are none left.
 pub fn trim(edit draft: Draft, budget: Size) {
-  var excess = sketch_file.encode(draft.sketch).size - budget
-  while excess > 0 and draft.sketch.kept_count() > 0 {
-    var quota = 0
-    for prospect in least_useful(draft) {
-      if quota == 0 { quota = (8 * excess).ceil_div(bits_per_pixel) }
+  var spare = spare_bits(draft, budget)
+  while spare < 0.0 and draft.sketch.kept_count() > 0 {
+    for source in least_useful(edit draft) {
+      done = carry_out(edit draft, source) else continue
 
-      // Two pixels can each make the other look needless, so the cost is measured again.
-      releasing = draft.releasing(prospect.node)
-      if releasing.change > prospect.change + prospect.change.abs() { continue }
-      draft.apply(releasing)
-      quota -= 1
-      if quota == 0 { excess = sketch_file.encode(draft.sketch).size - budget }
-      if excess <= 0 { return }
+      // An estimate leaves out the bits that the odds take to learn, so it's taken on the high
+      // side, and only says when to encode the file and find out.
+      spare += max(-done.bits, 0.0) + bits_per_pixel
+      if spare >= 0.0 { spare = spare_bits(draft, budget) }
+      if spare >= 0.0 { return }
     }
   }
 }

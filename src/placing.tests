@@ -21,7 +21,7 @@ fn error_of(sketch: Sketch) -> Int {
 test "chosen pixels beat as many that are scattered at random" {
   target = Target.of(landscape(24, 18), grid)
   var rng = random.new(1), scattered = empty(target)
-  grown = grow(target, empty(target), 55, edit rng)
+  grown = grow(target, empty(target), 55, edit rng).sketch
   averages = target.averages()
   for node in rng.sample(List.filled_by(averages.size, node => node), grown.kept_count()) {
     scattered.kept[node] = palette.nearest(scattered.palette, averages[node])
@@ -33,10 +33,26 @@ test "chosen pixels beat as many that are scattered at random" {
 test "trimming stops close under the budget, or when no pixel is left" {
   target = Target.of(landscape(24, 18), grid)
   var rng = random.new(1)
-  var draft = Draft.new(target, grow(target, empty(target), 60, edit rng))
+  var draft = grow(target, empty(target), 60, edit rng)
   trim(edit draft, 45)
   expect 43 <= sketch_file.encode(draft.sketch).size <= 45
 
   trim(edit draft, 0)
   expect draft.sketch.kept_count() == 0
+}
+
+test "trading moves needless pixels to badly restored places" {
+  // All of these pixels are on the flat ground, where one would do.
+  target = Target.of(landscape(24, 18), grid)
+  var rng = random.new(1), crowded = empty(target)
+  for node in 8 * grid.columns()..grid.node_count() by 2 {
+    crowded.kept[node] = palette.nearest(crowded.palette, [60.0, 150.0, 70.0])
+  }
+
+  budget = sketch_file.encode(crowded).size
+  var draft = Draft.new(target, crowded, 100.0)
+  trade(edit draft, budget, edit rng)
+  trim(edit draft, budget)
+  expect draft.sketch.kept_nodes().any(node => node < 7 * grid.columns())
+  expect error_of(draft.sketch) < error_of(crowded)
 }

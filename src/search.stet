@@ -32,15 +32,19 @@ pub fn best_file(request: Request, rounds: Size) -> Best fails OverBudget {
 }
 
 // A search on one lattice, with one size of palette.
-type Trial { target: Target, best: Best, rng: Rng }
+type Trial { target: Target, best: Best, price: F32, rng: Rng }
 
 // Returns none if the palette alone is too much for the budget.
 fn Trial.new(request: Request, background: Picture, spacing: Side, color_count: Size) -> Trial? {
   target =
     Target.of(background, Lattice { width: background.width, height: background.height, spacing })
   var rng = random.new(1)
-  sketch = fitted(target, empty_sketch(request, target, color_count), request.budget, edit rng)
-  Trial { target, best: try Best.of(request, sketch), rng }
+  empty = empty_sketch(request, target, color_count)
+  var draft = placing.grow(target, empty, request.budget, edit rng)
+  placing.trim(edit draft, request.budget)
+  best = try Best.of(request, draft.sketch)
+  price = draft.price
+  Trial { target, best, price, rng }
 }
 
 // Makes a round of moves, and takes them all back unless the whole picture's error falls.
@@ -49,17 +53,13 @@ fn Trial.improve(edit self, request: Request) {
   tuning.tune_palette(@target, edit sketch)
   _ = @best.offer(request, sketch)
 
-  var draft = Draft.new(@target, sketch)
+  var draft = Draft.new(@target, sketch, @price)
   moves.nudge(edit draft, edit @rng)
-  draft = Draft.new(@target, draft.sketch)
-  moves.relocate(edit draft, edit @rng)
-  _ = @best.offer(request, fitted(@target, draft.sketch, request.budget, edit @rng))
-}
-
-fn fitted(target: Target, take sketch: Sketch, budget: Size, edit rng: Rng) -> Sketch {
-  var draft = Draft.new(target, placing.grow(target, sketch, budget, edit rng))
-  placing.trim(edit draft, budget)
-  draft.sketch
+  draft = Draft.new(@target, draft.sketch, @price)
+  placing.trade(edit draft, request.budget, edit @rng)
+  placing.trim(edit draft, request.budget)
+  @price = draft.price
+  _ = @best.offer(request, draft.sketch)
 }
 
 // Kept pixels do best on about a tenth of the nodes, and each takes about a byte.

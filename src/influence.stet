@@ -8,10 +8,10 @@ import ./spread { each_neighbor }
 import ./target { Target, Window, add_scaled }
 
 // A window's rows are a whole number of vectors.
-const window_side = 32
+const window_side = 24
 
 // Each sweep moves a node past its neighbors' average, which settles far sooner (over-relaxation).
-const sweeps = 14
+const sweeps = 18
 const step: F32 = 1.7
 
 // `weighed` is the shape's effect on the error's slopes, and `energy` is the error that it would

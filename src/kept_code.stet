@@ -4,7 +4,7 @@
 // coded with odds that depend on the nodes before it, above and to the left.
 import ./coder { Census, Coder, Meter, Odds, symbol }
 
-const reach = 4
+const reach = 3
 
 // Earlier nodes within reach, nearest first, as steps to the right and down.
 const earlier: List<(Int, Int)> = earlier_steps()

@@ -5,7 +5,7 @@ import ./sketch { Palette, max_colors }
 import ./target { Tone, tone_by }
 
 // The palette is only a start, which the search tunes, so a sample and a few passes will do.
-const max_samples = 4096
+const max_samples = 1 << 15
 const passes = 6
 
 pub fn tone_of(color: Color) -> Tone { [F32(color[0]), F32(color[1]), F32(color[2])] }

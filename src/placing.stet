@@ -15,7 +15,7 @@ const tries_per_pixel = 4
 const bits_per_pixel: F32 = 8.0
 
 // While a sketch grows, its bits are priced at this part of what the last stage's bits gained.
-const growing_discount: F32 = 0.25
+const growing_discount: F32 = 0.5
 
 // A node, and the cost of keeping or releasing it.
 data Prospect { node: Size, cost: F32 }

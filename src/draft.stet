@@ -88,6 +88,14 @@ fn Draft.best_shade(edit self, node: Size, ideal: Tone, energy: F32) -> (u8, F32
   best
 }
 
+// Returns the edit that keeps a node in the shade nearest to the color that it's restored in now.
+pub fn Draft.holding(edit self, node: Size) -> Edit {
+  influence = Influence.of(@target, @shares, node)
+  shade = nearest(@sketch.palette, tone_by(channel => @colors[channel][node]))
+  pull = @pull_on(influence)
+  @priced(influence, shade, @model.bits_with(node, shade), @shift_to(node, shade), pull)
+}
+
 // Returns the edit that lets a kept node go, so that it settles at its neighbors' average.
 pub fn Draft.releasing(edit self, node: Size) -> Edit {
   influence = Influence.of(@target, @shares, node)

@@ -6,6 +6,7 @@ import random { Rng }
 import ./draft { Draft, Edit }
 import ./sketch { Sketch }
 import ./sketch_file
+import ./spread { each_neighbor }
 import ./target { Target }
 
 // How many places are tried for each pixel that's wanted.
@@ -16,6 +17,9 @@ const bits_per_pixel: F32 = 8.0
 
 // While a sketch grows, its bits are priced at this part of what the last stage's bits gained.
 const growing_discount: F32 = 0.5
+
+// An error of 1 is the least that a picture can have, so a smaller gain is only rounding.
+const least_gain: F32 = 1.0
 
 // A node, and the cost of keeping or releasing it.
 data Prospect { node: Size, cost: F32 }
@@ -30,8 +34,14 @@ pub fn grow(target: read Target, take sketch: Sketch, budget: Size, edit rng: Rn
 
     recolor(edit draft)
     count = room.to_int_clamped(1, draft.sketch.kept_count() / 4 + 8)
-    gain = add_pixels(edit draft, count, edit rng) else break
-    draft = Draft.new(target, draft.sketch, growing_discount * gain / bits_per_pixel)
+    was_free = draft.price == 0.0
+    gain = add_pixels(edit draft, count, edit rng)
+
+    // A fence takes several pixels, so it has to gain as much for each bit as single ones just did.
+    draft.price = (gain else 0.0) / bits_per_pixel
+    has_fenced = add_fenced(edit draft, count / 4 + 1, edit rng)
+    if gain is none and not has_fenced and was_free { break }
+    draft = Draft.new(target, draft.sketch, growing_discount * draft.price)
   }
 
   draft
@@ -69,9 +79,8 @@ fn carry_out(edit draft: Draft, prospect: Prospect) -> Edit? {
   wanted
 }
 
-// Tries up to `count` badly restored nodes, and returns those that would lower the error, best
-// first.
-fn best_places(edit draft: Draft, count: Size, edit rng: Rng) -> List<Prospect> {
+// Returns up to `count` free nodes that are badly restored.
+fn bad_nodes(draft: Draft, count: Size, edit rng: Rng) -> List<Size> {
   require count > 0
 
   // Each group of nodes puts forward its worst. Chance has a say, so that a node which no color in
@@ -83,16 +92,48 @@ fn best_places(edit draft: Draft, count: Size, edit rng: Rng) -> List<Prospect> 
     if badness > worst[node % worst.size].0 { worst[node % worst.size] = (badness, node) }
   }
 
-  var prospects = List<Prospect>()
-  for (badness, node) in worst {
-    if badness == 0.0 { continue }
+  worst.filter(((badness, _)) => badness > 0.0).map(((_, node)) => node)
+}
 
-    // An error of 1 is the least that a picture can have, so a smaller gain is only rounding.
+// Tries up to `count` nodes, and returns those that would lower the error, best first.
+fn best_places(edit draft: Draft, count: Size, edit rng: Rng) -> List<Prospect> {
+  var prospects = List<Prospect>()
+  for node in bad_nodes(draft, count, edit rng) {
     keeping = draft.keeping(node)
-    if keeping.change < -1.0 { prospects.push(Prospect { node, cost: keeping.cost }) }
+    if keeping.change < -least_gain { prospects.push(Prospect { node, cost: keeping.cost }) }
   }
 
   prospects.sorted_by(prospect => prospect.cost)
+}
+
+// A thin line on a blank page can't be started with one pixel, whose color would bleed into the
+// page. So this tries up to `count` pixels with a fence around each, which holds its neighbors at
+// the colors that they have now. Returns whether it added any.
+pub fn add_fenced(edit draft: Draft, count: Size, edit rng: Rng) -> Bool {
+  (columns, node_count) = (draft.sketch.lattice.columns(), draft.sketch.kept.size)
+  var has_added = false
+  for node in bad_nodes(draft, count, edit rng) {
+    if draft.sketch.kept[node] is not none { continue }
+
+    var edits = List<Edit>()
+    each_neighbor(node, columns, node_count, neighbor => {
+      if draft.sketch.kept[neighbor] is none {
+        edits.push(draft.holding(neighbor))
+        draft.apply(edits[edits.size - 1])
+      }
+    })
+
+    keeping = draft.keeping(node)
+    change = keeping.change + edits.sum(fence => fence.change)
+    if change < -least_gain and keeping.cost + edits.sum(fence => fence.cost) < 0.0 {
+      draft.apply(keeping)
+      has_added = true
+    } else {
+      while edits.pop() is some(fence) { draft.apply(fence.undone(none)) }
+    }
+  }
+
+  has_added
 }
 
 // Returns the kept nodes, with the one that would be missed least first.
@@ -119,6 +160,8 @@ pub fn trade(edit draft: Draft, budget: Size, edit rng: Rng) {
     if carry_out(edit draft, place) is some(done) { spare -= done.bits }
   }
 
+  // Bits that nothing wanted were priced too high.
+  if spare >= 4.0 * bits_per_pixel { price_gap = -draft.price }
   draft.price = (draft.price + price_gap).clamp(draft.price / 2.0, draft.price * 2.0)
 }
 

@@ -1,17 +1,25 @@
 // Looks for the best file that fits the budget.
-import random { Rng }
-import ./draft { Draft }
+//
+// The best spacing and palette size depend on the picture, so several of each get a short trial, on
+// all cores, and the winner gets the rest of the rounds. The file doesn't depend on how many cores
+// there are.
+import parallel
 import ./judge { Best, Request }
-import ./lattice { Lattice }
 import ./marks
-import ./moves
-import ./palette
 import ./picture { Picture, Side, max_side }
-import ./placing
 import ./sketch { Sketch, max_colors }
 import ./sketch_file
-import ./target { Target }
-import ./tuning
+import ./trial { Settings, Trial, empty_sketch, target_for }
+
+// How many nodes to try for each byte of room. Most pictures do best with one of the usual ones,
+// but a very simple one can afford a finer lattice.
+const usual_densities = [5, 10, 20, 40]
+const fine_densities = [80, 160]
+
+// Other sizes of palette to try, in percent of the first.
+const palette_percents = [30, 60, 150, 220]
+
+const trial_rounds = 3
 
 // Even a picture of one color, with the essential pixels on it, takes `needed` bytes.
 pub data OverBudget { needed: Size }
@@ -22,65 +30,77 @@ pub fn best_file(request: Request, rounds: Size) -> Best fails OverBudget {
   background = marks.background(request.original, request.marked)
   plain = plain_sketch(request, background)
   var best = Best.of(request, plain) else fail OverBudget { needed: sketch_file.encode(plain).size }
+  if best.error == 0 { return best }
 
-  room = request.budget - best.file.size
-  var trial =
-    Trial.new(request, background, spacing_for(request, room), colors_for(room)) else return best
-  for _ in 0..rounds { trial.improve(request) }
-  _ = best.offer(request, trial.best.sketch())
+  var winner = best_trial(request, background, request.budget - best.file.size) else return best
+  for _ in 0..rounds {
+    if winner.best.error == 0 { break }
+    winner.improve(request)
+  }
+
+  _ = best.offer(request, winner.best.sketch())
   best
 }
 
-// A search on one lattice, with one size of palette.
-type Trial { target: Target, best: Best, price: F32, rng: Rng }
-
-// Returns none if the palette alone is too much for the budget.
-fn Trial.new(request: Request, background: Picture, spacing: Side, color_count: Size) -> Trial? {
-  target =
-    Target.of(background, Lattice { width: background.width, height: background.height, spacing })
-  var rng = random.new(1)
-  empty = empty_sketch(request, target, color_count)
-  var draft = placing.grow(target, empty, request.budget, edit rng)
-  placing.trim(edit draft, request.budget)
-  best = try Best.of(request, draft.sketch)
-  price = draft.price
-  Trial { target, best, price, rng }
-}
-
-// Makes a round of moves, and takes them all back unless the whole picture's error falls.
-fn Trial.improve(edit self, request: Request) {
-  var sketch = @best.sketch()
-  tuning.tune_palette(@target, edit sketch)
-  _ = @best.offer(request, sketch)
-
-  var draft = Draft.new(@target, sketch, @price)
-  moves.nudge(edit draft, edit @rng)
-  draft = Draft.new(@target, draft.sketch, @price)
-  placing.trade(edit draft, request.budget, edit @rng)
-  placing.trim(edit draft, request.budget)
-  @price = draft.price
-  _ = @best.offer(request, draft.sketch)
-}
-
-// Kept pixels do best on about a tenth of the nodes, and each takes about a byte.
-fn spacing_for(request: Request, room: Size) -> Side {
-  (request.original.pixel_count() / (10 * max(room, 1))).isqrt().clamp(1, max_side)
-}
-
-// The palette gets a small part of the room.
-fn colors_for(room: Size) -> Size { (room.isqrt() / 2).clamp(2, max_colors) }
-
 // Returns the smallest sketch that the request allows, which has one color and no kept pixels.
 fn plain_sketch(request: Request, background: Picture) -> Sketch {
-  lattice = Lattice { width: background.width, height: background.height, spacing: max_side }
-  empty_sketch(request, Target.of(background, lattice), 1)
+  empty_sketch(request, target_for(background, max_side), 1)
 }
 
-fn empty_sketch(request: Request, target: Target, color_count: Size) -> Sketch {
-  Sketch {
-    lattice: target.lattice,
-    palette: palette.choose(target.averages(), color_count),
-    kept: List.filled(target.lattice.node_count(), none),
-    essentials: request.essentials(),
+// `room` is how many bytes there are for the palette and the kept pixels.
+fn best_trial(request: Request, background: Picture, room: Size) -> Trial? {
+  color_count = (room.isqrt() / 2).clamp(2, max_colors)
+  usual = usual_densities.map(density => Settings {
+    spacing: spacing_for(background, room, density),
+    color_count,
+  })
+
+  var leader = try race(request, background, none, usual)
+
+  if leader.settings == usual[usual.size - 1] {
+    fine = fine_densities.map(density => Settings {
+      spacing: spacing_for(background, room, density),
+      color_count,
+    })
+
+    leader = try race(request, background, leader, fine)
   }
+
+  palettes = palette_percents.map(percent => {
+    Settings { ..leader.settings, color_count: (color_count * percent / 100).clamp(2, max_colors) }
+  })
+
+  race(request, background, leader, palettes)
+}
+
+fn spacing_for(background: Picture, room: Size, density: Int) -> Side {
+  pixels_per_node = F64(background.pixel_count()) / (F64(max(room, 1)) * F64(density))
+  pixels_per_node.sqrt().round().to_int_clamped(1, max_side)
+}
+
+// Gives each new entrant a short trial, and returns whichever has the least error, or the leader.
+fn race(
+  request: Request,
+  background: Picture,
+  take leader: Trial?,
+  entrants: [Settings],
+) -> Trial? {
+  var untried = entrants.filter(settings => settings != leader?.settings)
+  untried.dedup()
+  trials = parallel.map(untried, settings => short_trial(request, background, settings))
+
+  var best = leader
+  for entrant in take trials {
+    finished = entrant else continue
+    if best is some(other) and other.best.error <= finished.best.error { continue }
+    best = finished
+  }
+
+  best
+}
+
+fn short_trial(request: Request, background: Picture, settings: Settings) -> Trial? {
+  var started = try Trial.start(request, background, settings)
+  for _ in 0..trial_rounds { started.improve(request) }
+  started
 }

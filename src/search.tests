@@ -1,4 +1,4 @@
-import ./picture { squared_error }
+import ./picture { Color, squared_error }
 import ./picture_samples { landscape }
 
 fn error_of(best: Best, request: Request) -> Int {
@@ -10,4 +10,38 @@ test "more rounds never give a worse picture, and the first ones give a better o
   errors = [0, 1, 2, 5].map(rounds => error_of(best_file(request, rounds), request))
   expect errors.reversed().is_sorted()
   expect errors[3] < errors[1] < errors[0]
+}
+
+type Tiny = Int where 1 <= it <= 7
+type Budget = Int where 0 <= it <= 120
+
+test "any request is refused with the budget that it needs, or met" (
+  width: Tiny,
+  height: Tiny,
+  dabs: List<(u8, Color)>,
+  marks_at: List<u8>,
+  budget: Budget,
+) {
+  var original = landscape(width, height)
+  for (at, color) in dabs { original.paint(Int(at) % (width * height), color) }
+
+  marked: List<Size> =
+    Set.of(marks_at.map(at => Int(at) % (width * height))).keys().sorted().map(at => at)
+  request = Request { original, budget, marked }
+  best = best_file(request, 1) catch over {
+    expect over.needed > budget
+    expect best_file(Request { ..request, budget: over.needed }, 0).file.size <= over.needed
+    return
+  }
+
+  restored = sketch_file.decode(best.file).restore()
+  expect best.file.size <= budget and best.error == error_of(best, request)
+  for position in marked { expect restored.color(position) == original.color(position) }
+}
+
+test "a drawing of a few colors comes back exactly if there's room" {
+  var original = Picture.filled(16, 12, [255, 255, 255])
+  for i in 0..60 { original.paint(16 * (3 + i / 10) + 2 + i % 10, [200, 0, 0]) }
+  for y in 0..12 { original.paint(17 * y, [0, 0, 90]) }
+  expect best_file(Request { original, budget: each(200, 1 << 56), marked: [] }, 12).error == 0
 }

@@ -1,0 +1,68 @@
+// A search on one lattice, with one size of palette.
+import random { Rng }
+import ./draft { Draft }
+import ./judge { Best, Request }
+import ./lattice { Lattice }
+import ./moves
+import ./palette
+import ./picture { Picture, Side }
+import ./placing
+import ./sketch { Sketch }
+import ./target { Target }
+import ./tuning
+
+pub data Settings { spacing: Side, color_count: Size }
+
+pub type Trial {
+  pub readonly settings: Settings,
+  pub readonly best: Best,
+  target: Target,
+  price: F32,
+  rng: Rng,
+}
+
+// Fills the budget with a first choice of pixels. Returns none if the palette alone is too much.
+pub fn Trial.start(request: Request, background: Picture, settings: Settings) -> Trial? {
+  target = target_for(background, settings.spacing)
+  var rng = random.new(1)
+  empty = empty_sketch(request, target, settings.color_count)
+  var draft = placing.grow(target, empty, request.budget, edit rng)
+  placing.trim(edit draft, request.budget)
+  (best, price) = (try Best.of(request, draft.sketch), draft.price)
+  Trial { settings, best, target, price, rng }
+}
+
+// Tunes the palette, and then makes a round of moves. Each of the two is taken back unless the
+// whole picture's error falls.
+pub fn Trial.improve(edit self, request: Request) {
+  claim identical(@best, old @best) or (@best.error < old @best.error and @best.meets(request))
+
+  var sketch = @best.sketch()
+  tuning.tune_palette(@target, edit sketch)
+  _ = @best.offer(request, sketch)
+
+  var draft = Draft.new(@target, @best.sketch(), @price)
+  moves.nudge(edit draft, edit @rng)
+
+  // The nudges have left the draft's colors a little off, so the trades start from exact ones.
+  draft = Draft.new(@target, draft.sketch, @price)
+  _ = placing.add_fenced(edit draft, draft.sketch.kept_count() / 8 + 8, edit @rng)
+  placing.trade(edit draft, request.budget, edit @rng)
+  placing.trim(edit draft, request.budget)
+  @price = draft.price
+  _ = @best.offer(request, draft.sketch)
+}
+
+pub fn target_for(background: Picture, spacing: Side) -> Target {
+  Target.of(background, Lattice { width: background.width, height: background.height, spacing })
+}
+
+// Returns a sketch with a palette and the essential pixels, but no kept ones.
+pub fn empty_sketch(request: Request, target: Target, color_count: Size) -> Sketch {
+  Sketch {
+    lattice: target.lattice,
+    palette: palette.choose(target.averages(), color_count),
+    kept: List.filled(target.lattice.node_count(), none),
+    essentials: request.essentials(),
+  }
+}

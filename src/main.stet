@@ -19,7 +19,7 @@ type Command =
 
 data Encode {
   budget: Size = 2000,          // the most bytes that FILE may have
-  rounds: Size = 12,            // how many more rounds of moves to try, after the first few
+  rounds: Size = 10,            // how many more rounds of moves to try, after the first few
   essential: List<marks.Area>,  // keep this pixel or rectangle exactly
   mask: cli.File?,              // keep exactly each pixel that isn't white in this picture
 }

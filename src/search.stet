@@ -19,7 +19,7 @@ const fine_densities = [80, 160]
 // Other sizes of palette to try, in percent of the first.
 const palette_percents = [30, 60, 150, 220]
 
-const trial_rounds = 3
+const trial_rounds = 5
 
 // Even a picture of one color, with the essential pixels on it, takes `needed` bytes.
 pub data OverBudget { needed: Size }

@@ -32,25 +32,26 @@ pub fn Trial.start(request: Request, background: Picture, settings: Settings) ->
   Trial { settings, best, target, price, rng }
 }
 
-// Tunes the palette, and then makes a round of moves. Each of the two is taken back unless the
-// whole picture's error falls.
+// Plays one round: it tunes the palette, nudges pixels, and trades them. Each of the three is taken
+// back unless the whole picture's error falls.
 pub fn Trial.improve(edit self, request: Request) {
   claim identical(@best, old @best) or (@best.error < old @best.error and @best.meets(request))
 
-  var sketch = @best.sketch()
-  tuning.tune_palette(@target, edit sketch)
-  _ = @best.offer(request, sketch)
+  var tuned = @best.sketch()
+  tuning.tune_palette(@target, edit tuned)
+  _ = @best.offer(request, tuned)
 
-  var draft = Draft.new(@target, @best.sketch(), @price)
-  moves.nudge(edit draft, edit @rng)
+  var nudged = Draft.new(@target, @best.sketch(), @price)
+  moves.nudge(edit nudged, edit @rng)
+  placing.trim(edit nudged, request.budget)
+  _ = @best.offer(request, nudged.sketch)
 
-  // The nudges have left the draft's colors a little off, so the trades start from exact ones.
-  draft = Draft.new(@target, draft.sketch, @price)
-  _ = placing.add_fenced(edit draft, draft.sketch.kept_count() / 8 + 8, edit @rng)
-  placing.trade(edit draft, request.budget, edit @rng)
-  placing.trim(edit draft, request.budget)
-  @price = draft.price
-  _ = @best.offer(request, draft.sketch)
+  var traded = Draft.new(@target, @best.sketch(), @price)
+  _ = placing.add_fenced(edit traded, traded.sketch.kept_count() / 8 + 8, edit @rng)
+  placing.trade(edit traded, request.budget, edit @rng)
+  placing.trim(edit traded, request.budget)
+  @price = traded.price
+  _ = @best.offer(request, traded.sketch)
 }
 
 pub fn target_for(background: Picture, spacing: Side) -> Target {

@@ -17,44 +17,64 @@ pub fn restored_from(file: [u8]) -> Picture {
   (sketch_file.decode(file) catch _ { panic("the encoder's own file can be read") }).restore()
 }
 
-pub type Best { pub readonly file: List<u8>, pub readonly error: Int }
-
-// Whether the file fits the budget and keeps the marked pixels, and its error is the measured one.
-pub spec fn Best.meets(self, request: Request) -> Bool {
-  @file.size <= request.budget
-    and keeps_marked(restored_from(@file), request)
-    and @error == squared_error(restored_from(@file).samples, request.original.samples)
+// A file that meets the request, and its error over the whole picture.
+pub type Best {
+  pub readonly request: read Request,
+  pub readonly file: List<u8>,
+  pub readonly error: Int,
 }
+  claim @file.size <= @request.budget
+  claim if restored_from(@file) returns restored { is_faithful(restored, @request) }
+  claim if restored_from(@file) returns restored {
+    if squared_error(restored.samples, @request.original.samples) returns measured {
+      @error == measured
+    }
+  }
 
-pub spec fn keeps_marked(restored: Picture, request: Request) -> Bool {
-  every position in request.marked { restored.color(position) == request.original.color(position) }
+// Whether the picture has the original's shape, and its exact samples at every marked pixel.
+pub spec fn is_faithful(restored: Picture, request: Request) -> Bool {
+  original = request.original
+  restored.width == original.width
+    and restored.height == original.height
+    and every position in request.marked {
+      3 * position + 2 < original.samples.size
+        and restored.samples[3 * position] == original.samples[3 * position]
+        and restored.samples[3 * position + 1] == original.samples[3 * position + 1]
+        and restored.samples[3 * position + 2] == original.samples[3 * position + 2]
+    }
 }
 
 // Returns none if the sketch's file is over the budget.
-pub fn Best.of(request: Request, sketch: Sketch) -> Best? {
+pub fn Best.of(request: read Request, sketch: Sketch) -> Best? {
+  from request
   claim (result is none) == (sketch_file.encode(sketch).size > request.budget)
   claim if result is some(best) {
-    best.file == sketch_file.encode(sketch) and best.meets(request)
+    best.file == sketch_file.encode(sketch) and best.request == request
   }
 
   file = sketch_file.encode(sketch)
   if file.size > request.budget { return none }
 
   restored = restored_from(file)
+  if restored.width != request.original.width or restored.height != request.original.height {
+    panic("every sketch has the original's shape")
+  }
+
   for position in request.marked {
     if restored.color(position) != request.original.color(position) {
       panic("every sketch has the request's essential pixels")
     }
   }
 
-  Best { file, error: squared_error(restored.samples, request.original.samples) }
+  Best { request, file, error: squared_error(restored.samples, request.original.samples) }
 }
 
 // Keeps the sketch if it fits and has less error, and returns whether it did.
-pub fn Best.offer(edit self, request: Request, sketch: Sketch) -> Bool {
-  claim if result { @error < old @error and @meets(request) } else { identical(self, old self) }
+pub fn Best.offer(edit self, sketch: Sketch) -> Bool {
+  claim @request == old @request
+  claim if result { @error < old @error } else { identical(self, old self) }
 
-  offered = Best.of(request, sketch) else return false
+  offered = Best.of(@request, sketch) else return false
   if offered.error >= @error { return false }
   self = offered
   true

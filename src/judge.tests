@@ -21,12 +21,15 @@ test "a file may fill the budget, but not pass it" {
 }
 
 test "an offer is kept only if the error falls" {
-  var best = Best.of(request(99), gray(14)) else panic("it fits")
-  expect not best.offer(request(99), gray(15))
-  expect not best.offer(request(99), gray(6))  // This one ties.
-  expect not best.offer(request(9), gray(10))
+  roomy = request(sketch_file.encode(gray(14)).size)
+  var best = Best.of(roomy, gray(14)) else panic("it fits")
+  expect not best.offer(gray(15))
+  expect not best.offer(gray(6))  // This one ties.
+
+  // This one is too large.
+  expect not best.offer(Sketch { ..gray(10), palette: [[10; 3], [0; 3]] })
   expect best.sketch() == gray(14)
 
-  expect best.offer(request(99), gray(11))
+  expect best.offer(gray(11))
   expect best.sketch() == gray(11) and best.error == 3
 }

@@ -8,7 +8,13 @@ import ./picture { Picture }
 import ./png
 import ./preview
 import ./search
+import ./sketch { Sketch }
 import ./sketch_file
+
+// Files are written only by the two commands, and only after the outputs have been checked.
+claim never uses files except [files.read, io.save]
+claim never uses io.save except [encode, decode]
+claim before io.save(_, _, _) { check_outputs returned _ }
 
 // Keeps a few of a picture's pixels in a tiny file, and restores the rest from them.
 type Command =
@@ -40,6 +46,21 @@ Decode is cli.Cli { preview as "--preview PNG" }
 data Refusal { message: Text }
 
 fn encode(source: cli.File, file: cli.File, preview_file: cli.File, options: Encode) {
+  // Nothing is saved but a file that the judge passed, and the preview that's drawn from its bytes.
+  claim before io.save(path, bytes, _) {
+    any read_request(_, _) returned request {
+      any search.best_file(_, _) returned best {
+        best.request == request
+          and if path == file.path() and bytes == best.file {
+            bytes.size <= options.budget
+          } else {
+            path == preview_file.path()
+              and if sketch_file.decode(best.file) returns sketch { bytes == preview_png(sketch) }
+          }
+      }
+    }
+  }
+
   check_outputs(with_option(source, options.mask), [file, preview_file])
   request = read_request(source, options)
   best = search.best_file(request, options.rounds) catch over {
@@ -47,7 +68,7 @@ fn encode(source: cli.File, file: cli.File, preview_file: cli.File, options: Enc
     fail Refusal { message: "{needer} {over.needed} bytes, and the budget is {request.budget}" }
   }
 
-  io.save(preview_file.path(), png.encode(preview.draw(best.sketch())))
+  io.save(preview_file.path(), preview_png(best.sketch()))
   io.save(file.path(), best.file)
   Console.print(summary(request, best))
 }
@@ -76,6 +97,19 @@ fn summary(request: Request, best: judge.Best) -> Text {
 }
 
 fn decode(file: cli.File, out: cli.File, options: Decode) {
+  // Nothing is saved but the picture that the judge measured, and the same preview as `encode`'s.
+  claim before io.save(path, bytes, _) {
+    any io.read(from, _) returned contents {
+      from == file.path()
+        and if sketch_file.decode(contents) returns sketch {
+          (path == out.path() and bytes == png.encode(judge.restored_from(contents)))
+            or (options.preview is some(wanted)
+              and path == wanted.path()
+              and bytes == preview_png(sketch))
+        }
+    }
+  }
+
   check_outputs([file], with_option(out, options.preview))
   contents = io.read(file.path())
   sketch = sketch_file.decode(contents) catch problem {
@@ -83,8 +117,10 @@ fn decode(file: cli.File, out: cli.File, options: Decode) {
   }
 
   io.save(out.path(), png.encode(sketch.restore()))
-  if options.preview is some(wanted) { io.save(wanted.path(), png.encode(preview.draw(sketch))) }
+  if options.preview is some(wanted) { io.save(wanted.path(), preview_png(sketch)) }
 }
+
+fn preview_png(sketch: Sketch) -> List<u8> { png.encode(preview.draw(sketch)) }
 
 fn with_option(operand: cli.File, option: cli.File?) -> List<cli.File> {
   if option is some(named) { [operand, named] } else { [operand] }

@@ -24,8 +24,8 @@ const trial_rounds = 5
 // Even a picture of one color, with the essential pixels on it, takes `needed` bytes.
 pub data OverBudget { needed: Size }
 
-pub fn best_file(request: Request, rounds: Size) -> Best fails OverBudget {
-  claim if succeeds { result.meets(request) }
+pub fn best_file(request: read Request, rounds: Size) -> Best fails OverBudget {
+  claim if succeeds { result.request == request }
 
   background = marks.background(request.original, request.marked)
   plain = plain_sketch(request, background)
@@ -35,10 +35,10 @@ pub fn best_file(request: Request, rounds: Size) -> Best fails OverBudget {
   var winner = best_trial(request, background, request.budget - best.file.size) else return best
   for _ in 0..rounds {
     if winner.best.error == 0 { break }
-    winner.improve(request)
+    winner.improve()
   }
 
-  _ = best.offer(request, winner.best.sketch())
+  _ = best.offer(winner.best.sketch())
   best
 }
 
@@ -48,7 +48,7 @@ fn plain_sketch(request: Request, background: Picture) -> Sketch {
 }
 
 // `room` is how many bytes there are for the palette and the kept pixels.
-fn best_trial(request: Request, background: Picture, room: Size) -> Trial? {
+fn best_trial(request: read Request, background: Picture, room: Size) -> Trial? {
   color_count = (room.isqrt() / 2).clamp(2, max_colors)
   usual = usual_densities.map(density => Settings {
     spacing: spacing_for(background, room, density),
@@ -80,7 +80,7 @@ fn spacing_for(background: Picture, room: Size, density: Int) -> Side {
 
 // Gives each new entrant a short trial, and returns whichever has the least error, or the leader.
 fn race(
-  request: Request,
+  request: read Request,
   background: Picture,
   take leader: Trial?,
   entrants: [Settings],
@@ -99,8 +99,8 @@ fn race(
   best
 }
 
-fn short_trial(request: Request, background: Picture, settings: Settings) -> Trial? {
+fn short_trial(request: read Request, background: Picture, settings: Settings) -> Trial? {
   var started = try Trial.start(request, background, settings)
-  for _ in 0..trial_rounds { started.improve(request) }
+  for _ in 0..trial_rounds { started.improve() }
   started
 }

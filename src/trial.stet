@@ -22,7 +22,9 @@ pub type Trial {
 }
 
 // Fills the budget with a first choice of pixels. Returns none if the palette alone is too much.
-pub fn Trial.start(request: Request, background: Picture, settings: Settings) -> Trial? {
+pub fn Trial.start(request: read Request, background: Picture, settings: Settings) -> Trial? {
+  from request
+
   target = target_for(background, settings.spacing)
   var rng = random.new(1)
   empty = empty_sketch(request, target, settings.color_count)
@@ -34,24 +36,25 @@ pub fn Trial.start(request: Request, background: Picture, settings: Settings) ->
 
 // Plays one round: it tunes the palette, nudges pixels, and trades them. Each of the three is taken
 // back unless the whole picture's error falls.
-pub fn Trial.improve(edit self, request: Request) {
-  claim identical(@best, old @best) or (@best.error < old @best.error and @best.meets(request))
+pub fn Trial.improve(edit self) {
+  claim identical(@best, old @best) or @best.error < old @best.error
 
+  budget = @best.request.budget
   var tuned = @best.sketch()
   tuning.tune_palette(@target, edit tuned)
-  _ = @best.offer(request, tuned)
+  _ = @best.offer(tuned)
 
   var nudged = Draft.new(@target, @best.sketch(), @price)
   moves.nudge(edit nudged, edit @rng)
-  placing.trim(edit nudged, request.budget)
-  _ = @best.offer(request, nudged.sketch)
+  placing.trim(edit nudged, budget)
+  _ = @best.offer(nudged.sketch)
 
   var traded = Draft.new(@target, @best.sketch(), @price)
   _ = placing.add_fenced(edit traded, traded.sketch.kept_count() / 8 + 8, edit @rng)
-  placing.trade(edit traded, request.budget, edit @rng)
-  placing.trim(edit traded, request.budget)
+  placing.trade(edit traded, budget, edit @rng)
+  placing.trim(edit traded, budget)
   @price = traded.price
-  _ = @best.offer(request, traded.sketch)
+  _ = @best.offer(traded.sketch)
 }
 
 pub fn target_for(background: Picture, spacing: Side) -> Target {

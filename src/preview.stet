@@ -3,7 +3,7 @@ import ./picture { Color, Picture, squared_error }
 import ./sketch { Sketch }
 
 // The kept pixels are shown on whichever of these is the least like any color in the palette.
-const backdrops: [Color; 4] = [[128, 128, 128], [72, 76, 88], [184, 188, 200], [112, 88, 120]]
+const backdrops: [Color; 4] = [[128, 128, 128], [72, 76, 88], [184, 188, 200], [64, 104, 120]]
 
 pub fn draw(sketch: Sketch) -> Picture {
   restored = sketch.restore()
@@ -21,9 +21,8 @@ fn draw_carriers(sketch: Sketch) -> Picture {
   lattice = sketch.lattice
   var carriers = Picture.filled(lattice.width, lattice.height, backdrop_for(sketch.palette))
 
-  // A single pixel would be lost in a large picture, so dots grow with the spacing, but never
-  // touch.
-  size = max(1, 3 * lattice.spacing / 4)
+  // A single pixel would be lost in a large picture, so the dots grow with the spacing.
+  size = (3 * lattice.spacing + 2) / 4
   for node, shade in sketch.kept {
     color = sketch.palette[shade else continue]
     (x, y) = lattice.pixel_of(node)

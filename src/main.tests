@@ -1,5 +1,7 @@
 // These tests run the real main on a simulated machine.
-import server/scenarios { CommandResult, read_file_bytes, run_command, write_file }
+import server/scenarios {
+  CommandResult, check_all_or_nothing, read_file_bytes, run_command, write_file,
+}
 import ./lattice { Lattice }
 import ./picture { Picture }
 import ./picture_samples { landscape }
@@ -125,5 +127,13 @@ test "marks that don't fit the picture are refused" with scenarios {
     expect run_command("encode in.png out.spx mask.png --mask mask.png")
       == refusal("writing mask.png would overwrite mask.png")
     expect run_command("encode in.png out.spx preview.png --essential 1,2,3").exit_code == 2
+  })
+}
+
+test "whatever fails, a picture is written whole or not at all" with scenarios {
+  with_tool(() => {
+    write_file("ramp.spx", ramp_file())
+    write_file("out.png", "an older picture")
+    check_all_or_nothing("decode ramp.spx out.png")
   })
 }

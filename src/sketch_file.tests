@@ -1,6 +1,8 @@
 import ./sketch { Essential }
 import ./sketch_samples { Recipe }
 
+const volcano: [u8] = embed "../samples/volcano.spx"
+
 fn sample() -> Sketch {
   Recipe {
     width: 13,
@@ -61,4 +63,10 @@ test "a forged file is refused, or can be restored" (recipe: Recipe, changes: Li
   for (at, byte) in changes { body[4 + Int(at) % (body.size - 4)] = byte }
   sketch = decode(sealed(body)) catch :damaged { return }
   expect sketch.restore().width == recipe.width
+}
+
+// If this fails, files that schools already have would look different, so the format needs a new
+// version. test/lesson.py checks the same file with the optimized build.
+test "a file from version 1 still gives the same pixels" {
+  expect crc.crc32(0, decode(volcano).restore().samples) == 0x62826b34
 }

@@ -1,0 +1,42 @@
+#!/usr/bin/env python3
+"""Sends a real illustration through the built program, and checks the rules from outside."""
+import os
+import zlib
+
+from support import SAMPLES, contents, read_png, run
+
+source = f"{SAMPLES}/volcano.png"
+request = ["--budget", "1000", "--essential", "184,86,32,6"]
+summary = run("encode", source, "lesson.spx", "preview.png", *request)
+assert 990 <= len(contents("lesson.spx")) <= 1000
+
+run("decode", "lesson.spx", "restored.png", "--preview", "again.png")
+original, restored = read_png(source), read_png("restored.png")
+assert contents("again.png") == contents("preview.png")
+assert [row[: 3 * 400] for row in read_png("preview.png")] == restored
+for y in range(86, 92):
+    assert restored[y][3 * 184 : 3 * 216] == original[y][3 * 184 : 3 * 216]
+
+# The error that it reports is the real one. The bound catches a search that has got worse.
+pairs = list(zip(b"".join(original), b"".join(restored)))
+error = (sum((a - b) ** 2 for a, b in pairs) / len(pairs)) ** 0.5
+assert summary.endswith(f"192 essential, error {error:.2f}\n"), summary
+assert error < 7, error
+
+# The number of cores makes no difference to the file.
+run("encode", source, "one-core.spx", "preview.png", *request, STET_CORES="1")
+assert contents("one-core.spx") == contents("lesson.spx")
+
+refusal = run("encode", source, "no.spx", "no.png", "--budget", "500", "--essential", "0,0,400,300", exit_code=1)
+assert "the essential pixels need" in refusal
+assert not os.path.exists("no.spx") and not os.path.exists("no.png")
+
+# A link is the same file under another name.
+os.link("preview.png", "hard.png")
+os.symlink("preview.png", "soft.png")
+for link in ["hard.png", "soft.png"]:
+    assert "would overwrite" in run("encode", "preview.png", "no.spx", link, exit_code=1)
+
+# Vector code gives the same pixels as the plain build does in src/sketch_file.tests.
+run("decode", f"{SAMPLES}/volcano.spx", "sample.png")
+assert zlib.crc32(b"".join(read_png("sample.png"))) == 0x62826b34

@@ -1,7 +1,7 @@
 // A sketch that's being improved, with its restored colors kept up to date around each change.
 //
 // Errors here are measured near the changed pixel only. They drift as changes pile up, so a Draft
-// lasts for one round, and the judge has the last word.
+// lasts for one step of a round, and the judge has the last word.
 import ./influence { Influence, free_share }
 import ./kept_code { Model }
 import ./palette { nearest, squared_distance }
@@ -123,9 +123,9 @@ fn Draft.priced(
   shift: Tone,
   pull: Tone,
 ) -> Edit {
-  change = tone_by(
-    channel => shift[channel] * (2.0 * pull[channel] + shift[channel] * influence.energy)
-  ).sum()
+  energy = influence.energy
+  change =
+    tone_by(channel => shift[channel] * (2.0 * pull[channel] + shift[channel] * energy)).sum()
   bits = bits_after - @model.bits_with(influence.node, @sketch.kept[influence.node])
   Edit { influence, shade, shift, change, bits, cost: change + @price * bits }
 }

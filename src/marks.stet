@@ -1,5 +1,4 @@
 // The teacher's two ways to mark pixels as essential: rectangles, and a painted mask.
-import arrays
 import ./picture { Picture, white }
 import ./spread { each_neighbor }
 
@@ -78,9 +77,10 @@ pub fn background(original: Picture, marked: [Size]) -> Picture {
         count += 1
       })
 
-      if count > 0 {
-        painted.paint(position, arrays.map(sums, sum => u8((sum + count / 2) / count)))
-      }
+      if count == 0 { continue }
+      var average = white
+      for channel, sum in sums { average[channel] = u8((sum + count / 2) / count) }
+      painted.paint(position, average)
     }
   }
 

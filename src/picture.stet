@@ -13,7 +13,7 @@ pub const white: Color = [255, 255, 255]
 // The samples are each pixel's red, green and blue, row by row from the top left. A pixel's
 // position is `y * width + x`.
 pub data Picture { width: Size, height: Size, samples: List<u8> }
-  where samples.size == 3 * width * height
+  where width > 0 and height > 0 and samples.size == 3 * width * height
 
 pub fn Picture.filled(width: Size, height: Size, color: Color) -> Picture {
   Picture { width, height, samples: color.repeat(width * height) }

@@ -38,6 +38,21 @@ test "each filter, worked by hand" {
   expect decode(file_of((1, 1), 8, 0, [5, 0])) fails :damaged
 }
 
+test paeth {
+  10, 20, 19 => 10
+  10, 20, 11 => 20
+  10, 20, 15 => 15
+  30, 0, 10  => 30
+}
+
+test "a missing or unknown header is refused" {
+  expect decode(concat([signature, chunk("IEND", [])])) fails :damaged
+  expect decode(concat([signature, chunk("IHDR", [0, 0, 0, 1])])) fails :damaged
+  expect decode(file_of((1, 1), 8, 5, [0, 0])) fails :damaged
+  expect decode(file_of((1, 1), 3, 0, [0, 0])) fails :damaged
+  expect decode(file_of((0, 1), 8, 0, [0])) fails :damaged
+}
+
 test "other depths are scaled to 8 bits" {
   expect grays(file_of((3, 1), 1, 0, [0, 0b1010_0000])) == [255, 0, 255]
   expect grays(file_of((3, 1), 2, 0, [0, 0b01_10_11_00])) == [85, 170, 255]

@@ -36,7 +36,7 @@ Encoding takes 2 to 3 seconds for each 1,000 bytes on four cores, and decoding a
 **Proved**
 - A file that `encode` saves is never larger than the budget.
 - `encode` saves only that file, and the preview that's drawn from its bytes. `decode` draws its preview from the bytes that it reads, by the same function, so the same file gives the same preview.
-- A round of moves either changes nothing, or lowers the error that's measured on the decoded file. That the measure adds up correctly is only tested.
+- A round of moves either leaves the file as it was, or lowers the error that's measured on the decoded file. That the measure adds up correctly is only tested.
 
 **Checked on every run,** with a proof that no saved file skips the check: the decoded picture has the original's size, and its exact colors at the marked pixels. Finding which pixels the options mark is only tested.
 

@@ -1,5 +1,7 @@
 import ./picture { Color, squared_error }
 import ./picture_samples { landscape }
+import ./plain/judge as plain_judge
+import ./plain/search as plain_search
 
 fn error_of(best: Best, request: Request) -> Int {
   squared_error(judge.restored_from(best.file).samples, request.original.samples)
@@ -44,4 +46,30 @@ test "a drawing of a few colors comes back exactly if there's room" {
   for i in 0..60 { original.paint(16 * (3 + i / 10) + 2 + i % 10, [200, 0, 0]) }
   for y in 0..12 { original.paint(17 * y, [0, 0, 90]) }
   expect best_file(Request { original, budget: each(200, 1 << 56), marked: [] }, 12).error == 0
+}
+
+fn expect_plain_answer(original: Picture, budget: Size, marked: List<Size>, rounds: Size) {
+  plain = plain_search.best_file(plain_judge.Request { original, budget, marked }, rounds)
+  request = Request { original, budget, marked }
+  best = best_file(request, rounds)
+  expect best.file == plain.file and best.error == plain.error
+}
+
+type Length = Int where 1 <= it <= 40
+
+test "the search finds the plain search's file" (
+  width: Length,
+  height: Length,
+  dabs: List<(u16, Color)>,
+  room: u8,
+) {
+  set_time_limit(120s)
+  var original = landscape(width, height)
+  for (at, color) in dabs { original.paint(Int(at) % (width * height), color) }
+  expect_plain_answer(original, 30 + Int(room) % 50, [width * height / 2], 1)
+}
+
+test "the search finds the plain search's file on a lattice that's larger than a window" {
+  set_time_limit(120s)
+  expect_plain_answer(landscape(70, 50), 90, [7, 8, 77, 78], 2)
 }

@@ -1,0 +1,150 @@
+// A sketch that's being improved, with its restored colors kept up to date around each change.
+//
+// Errors here are measured near the changed pixel only. They drift as changes pile up, so a Draft
+// lasts for one step of a round, and the judge has the last word.
+import ./influence { Influence, free_share }
+import ./kept_code { Model }
+import ./palette { nearest, squared_distance }
+import ./sketch { Sketch }
+import ./spread { each_neighbor }
+import ./target { Target, Tone, tone_by }
+
+// The most bits that choosing another shade is expected to save.
+const max_shade_saving: F32 = 10.0
+
+pub type Draft {
+  target: read Target,
+  pub readonly sketch: Sketch,
+  pub price: F32,  // how much error one bit of the file is worth
+  model: Model,
+  columns: Size,
+  shares: List<F32>,  // as `Influence.of` takes them
+  colors: List<List<F32>>,
+  slopes: List<List<F32>>,
+}
+
+// Gives a node a shade, or with none lets it go. `change` is what that adds to the error, `bits` is
+// what it adds to the file, and `cost` is both together, at the draft's price.
+pub data Edit { influence: Influence, shade: u8?, shift: Tone, change: F32, bits: F32, cost: F32 }
+
+// Returns the edit that takes this one back, given the shade that the node had before.
+pub fn Edit.undone(take self, shade: u8?) -> Edit {
+  Edit {
+    influence: take @influence,
+    shade,
+    shift: tone_by(channel => -@shift[channel]),
+    change: -@change,
+    bits: -@bits,
+    cost: -@cost,
+  }
+}
+
+pub fn Draft.new(target: read Target, take sketch: Sketch, price: F32) -> Draft {
+  columns = sketch.lattice.columns()
+  shares = List.filled_by(sketch.kept.size, node => {
+    if sketch.kept[node] is none { free_share(node, columns, sketch.kept.size) } else { 0.0 }
+  })
+
+  colors = sketch.spread_colors()
+  slopes = List.filled_by(3, channel => target.slopes(channel, colors[channel]))
+  model = Model.of(columns, sketch.palette.size, sketch.kept)
+  Draft { target, sketch, price, model, columns, shares, colors, slopes }
+}
+
+// How badly the picture is restored around a node.
+pub fn Draft.badness(self, node: Size) -> F32 { @slopes.sum(plane => plane[node] * plane[node]) }
+
+// Returns the edit that keeps a node, in the shade that's best for the picture around it. That's
+// often not the nearest to the node's own color.
+pub fn Draft.keeping(edit self, node: Size) -> Edit {
+  @keeping_by(Influence.of(@target, @shares, node))
+}
+
+// The same, with an influence that's already been worked out.
+pub fn Draft.keeping_by(edit self, take influence: Influence) -> Edit {
+  node = influence.node
+  pull = @pull_on(influence)
+  ideal = tone_by(channel => @colors[channel][node] - pull[channel] / influence.energy)
+  (shade, bits) = @best_shade(node, ideal, influence.energy)
+  shift = @shift_to(node, shade)
+  @priced(influence, shade, bits, shift, pull)
+}
+
+// Returns the shade that costs least, and the bits with it. One that's nearly as close as the
+// nearest may be much cheaper, if it's in use nearby.
+fn Draft.best_shade(edit self, node: Size, ideal: Tone, energy: F32) -> (u8, F32) {
+  closest = nearest(@sketch.palette, ideal)
+  least_miss = squared_distance(ideal, @sketch.palette[closest])
+  var best = (closest, @model.bits_with(node, closest))
+  var least_cost = @price * best.1
+  for shade in @model.shades_near(node) {
+    added_error = energy * (squared_distance(ideal, @sketch.palette[shade]) - least_miss)
+    if shade == closest or added_error > @price * max_shade_saving { continue }
+    bits = @model.bits_with(node, shade)
+    cost = added_error + @price * bits
+    if cost < least_cost { (best, least_cost) = ((shade, bits), cost) }
+  }
+
+  best
+}
+
+// Returns the edit that keeps a node in the shade nearest to the color that it's restored in now.
+pub fn Draft.holding(edit self, node: Size) -> Edit {
+  influence = Influence.of(@target, @shares, node)
+  shade = nearest(@sketch.palette, tone_by(channel => @colors[channel][node]))
+  pull = @pull_on(influence)
+  @priced(influence, shade, @model.bits_with(node, shade), @shift_to(node, shade), pull)
+}
+
+// Returns the edit that lets a kept node go, so that it settles at its neighbors' average.
+pub fn Draft.releasing(edit self, node: Size) -> Edit {
+  influence = Influence.of(@target, @shares, node)
+  stiffness = influence.stiffness(@columns, @shares.size)
+  var shift = [F32(0); 3]
+
+  // With no stiffness, nothing else in reach pulls on the node, and it stays as it is.
+  if stiffness > 0.01 {
+    for channel, values in @colors {
+      each_neighbor(node, @columns, values.size, neighbor => {
+        shift[channel] += (values[neighbor] - values[node]) / stiffness
+      })
+    }
+  }
+
+  pull = @pull_on(influence)
+  @priced(influence, none, @model.bits_with(node, none), shift, pull)
+}
+
+fn Draft.priced(
+  edit self,
+  take influence: Influence,
+  shade: u8?,
+  bits_after: F32,
+  shift: Tone,
+  pull: Tone,
+) -> Edit {
+  energy = influence.energy
+  change =
+    tone_by(channel => shift[channel] * (2.0 * pull[channel] + shift[channel] * energy)).sum()
+  bits = bits_after - @model.bits_with(influence.node, @sketch.kept[influence.node])
+  Edit { influence, shade, shift, change, bits, cost: change + @price * bits }
+}
+
+pub fn Draft.apply(edit self, wanted: Edit) {
+  node = wanted.influence.node
+  for channel, shift in wanted.shift {
+    wanted.influence.apply(shift, edit @colors[channel], edit @slopes[channel], @columns)
+  }
+
+  @sketch.kept[node] = wanted.shade
+  @model.set(node, wanted.shade)
+  @shares[node] = if wanted.shade is none { free_share(node, @columns, @shares.size) } else { 0.0 }
+}
+
+fn Draft.shift_to(self, node: Size, shade: u8) -> Tone {
+  tone_by(channel => F32(@sketch.palette[shade][channel]) - @colors[channel][node])
+}
+
+fn Draft.pull_on(self, influence: Influence) -> Tone {
+  tone_by(channel => influence.dot(@slopes[channel], @columns))
+}

@@ -1,0 +1,88 @@
+// The teacher's two ways to mark pixels as essential: rectangles, and a painted mask.
+import ../picture { Picture, white }
+import ./spread { each_neighbor }
+
+// Enough to smooth over lines and lettering.
+const background_sweeps = 16
+
+// Written as X,Y for one pixel, or as X,Y,WIDTH,HEIGHT. The top left pixel is 0,0.
+pub data Area { left: Size, top: Size, width: Size, height: Size } where width > 0 and height > 0
+
+pub Area is Shown {
+  fn text(self) -> Text { "{@left},{@top},{@width},{@height}" }
+}
+
+pub Area is FromText {
+  misfit = "must be X,Y or X,Y,WIDTH,HEIGHT"
+
+  fn read(text: Str) -> Area? {
+    var numbers = List<Size>()
+    for part in text.split(',') { numbers.push(try Size.of(try part.parse_digits(10))) }
+    match numbers {
+      [left, top] => Area { left, top, width: 1, height: 1 }
+      [left, top, width, height] if width > 0 and height > 0 => Area { left, top, width, height }
+      else => none
+    }
+  }
+}
+
+pub type Problem = outside(Area) | mask_size
+
+pub fn Problem.message(self) -> Text {
+  match self {
+    :outside(area) => "the essential area {area} isn't all inside the picture"
+    :mask_size => "the mask isn't the same size as the picture"
+  }
+}
+
+// Returns, in order, the position of each pixel that's in an area or isn't white in the mask.
+pub fn positions(original: Picture, areas: [Area], mask: Picture?) -> List<Size> fails Problem {
+  var is_marked = List.filled(original.pixel_count(), false)
+  if mask is some(painted) {
+    if painted.width != original.width or painted.height != original.height { fail :mask_size }
+    for position in 0..is_marked.size { is_marked[position] = painted.color(position) != white }
+  }
+
+  for area in areas {
+    if area.left + area.width > original.width or area.top + area.height > original.height {
+      fail :outside(area)
+    }
+
+    for y in area.top..area.top + area.height {
+      is_marked[y * original.width + area.left..][..area.width].fill(true)
+    }
+  }
+
+  var marked = List<Size>()
+  for position in 0..is_marked.size {
+    if is_marked[position] { marked.push(position) }
+  }
+
+  marked
+}
+
+// Returns the picture with its marked pixels painted over in the colors around them. The marked
+// pixels go on top in the end, so the search aims for this, and wastes nothing on what they hide.
+pub fn background(original: Picture, marked: [Size]) -> Picture {
+  var painted = original
+  for position in marked {
+    if position > 0 { painted.paint(position, painted.color(position - 1)) }
+  }
+
+  for _ in 0..background_sweeps {
+    for position in marked {
+      var sums = [0; 3], count = 0
+      each_neighbor(position, painted.width, painted.pixel_count(), neighbor => {
+        for channel, sample in painted.color(neighbor) { sums[channel] += sample }
+        count += 1
+      })
+
+      if count == 0 { continue }
+      var average = white
+      for channel, sum in sums { average[channel] = u8((sum + count / 2) / count) }
+      painted.paint(position, average)
+    }
+  }
+
+  painted
+}

@@ -1,0 +1,210 @@
+// Reads any PNG as 8-bit color on a white page, and writes 8-bit color PNGs.
+import crc
+import gzip
+import ../picture { Color, Picture, Side, max_side }
+
+const signature: [u8] = [0x89, 'P', 'N', 'G', '\r', '\n', 0x1a, '\n']
+
+pub table Problem | message: Str {
+  not_png         | "it isn't a PNG picture"
+  damaged         | "the PNG picture is damaged or incomplete"
+  too_large       | "the picture is over {max_side} pixels wide or high"
+}
+
+table Layout | code: u8 | channels: Size | min_depth: u8 | max_depth: u8 {
+  gray       | 0        | 1              | 1             | 16
+  rgb        | 2        | 3              | 8             | 16
+  indexed    | 3        | 1              | 1             | 8
+  gray_alpha | 4        | 2              | 8             | 16
+  rgb_alpha  | 6        | 4              | 8             | 16
+}
+
+type Depth = Int where 1 <= it <= 16
+
+data Header { width: Side, height: Side, depth: Depth, layout: Layout, is_interlaced: Bool }
+
+// The chunks that say what the pixels are. All others, such as color profiles, are ignored.
+data Chunks { header: Header, palette: [u8], transparency: [u8], compressed: List<u8> }
+
+// The pixels that are stored together: from (left, top), every `across` and `down` pixels.
+data Pass { left: Size, top: Size, across: Side, down: Side }
+
+pub fn encode(picture: Picture) -> List<u8> {
+  // Restored pictures are smooth, so each sample is stored as its step from the one above.
+  var filtered = List<u8>(), above = List.filled(3 * picture.width, u8(0))
+  for y in 0..picture.height {
+    filtered.push(2)
+    for i, sample in picture.row(y) { filtered.push(sample -% above[i]) }
+    above.copy_from(picture.row(y))
+  }
+
+  var header = List<u8>()
+  header.put_be32(u32(picture.width))
+  header.put_be32(u32(picture.height))
+  header.extend([8, Layout.rgb.code, 0, 0, 0])
+
+  var file = copy signature
+  put_chunk(edit file, "IHDR", header)
+  put_chunk(edit file, "IDAT", gzip.compress(filtered, :zlib))
+  put_chunk(edit file, "IEND", [])
+  file
+}
+
+fn put_chunk(edit file: List<u8>, name: [u8], body: [u8]) {
+  file.put_be32(u32(body.size))
+  file.extend(name)
+  file.extend(body)
+  file.put_be32(crc.crc32(crc.crc32(0, name), body))
+}
+
+pub fn decode(file: [u8]) -> Picture fails Problem {
+  chunks = read_chunks(file)
+  header = chunks.header
+  passes = header.passes()
+  size = passes.sum(pass => header.rows(pass) * (1 + header.row_size(pass)))
+  filtered = gzip.decompress(chunks.compressed, size, :zlib) catch _ { fail Problem.damaged }
+  if filtered.size != size { fail Problem.damaged }
+
+  var decoded = Picture.filled(header.width, header.height, picture.white), at: Size = 0
+  for pass in passes {
+    var row = List.filled(header.row_size(pass), u8(0))
+    for y in pass.top..header.height by pass.down {
+      row = unfilter(filtered[at], filtered[at + 1..at + 1 + row.size], row, header.pixel_size())
+      at += 1 + row.size
+      for column in 0..header.columns(pass) {
+        decoded.paint(
+          y * header.width + pass.left + column * pass.across,
+          chunks.color(row, column),
+        )
+      }
+    }
+  }
+
+  decoded
+}
+
+fn read_chunks(file: [u8]) -> Chunks fails Problem {
+  var rest = file.strip_prefix(signature) else fail Problem.not_png
+  var header: Header? = none, palette = rest[..0], transparency = rest[..0]
+  var compressed = List<u8>()
+  loop {
+    size = Int(rest.be32(0) else fail Problem.damaged)
+    checksum = rest.be32(8 + size) else fail Problem.damaged
+    if crc.crc32(0, rest[4..8 + size]) != checksum { fail Problem.damaged }
+
+    name = rest[4..8]
+    body = rest[8..8 + size]
+    rest = rest[12 + size..]
+    if name == "IHDR" { header = read_header(body) }
+    if name == "PLTE" { palette = body }
+    if name == "tRNS" { transparency = body }
+    if name == "IDAT" { compressed.extend(body) }
+    if name == "IEND" { break }
+  }
+
+  Chunks { header: header else fail Problem.damaged, palette, transparency, compressed }
+}
+
+fn read_header(body: [u8]) -> Header fails Problem {
+  [_, _, _, _, _, _, _, _, depth, code, 0, 0, interlace] = body else fail Problem.damaged
+  width = Int(body.load_be32(0))
+  height = Int(body.load_be32(4))
+  layout = Layout.all.first_where(layout => layout.code == code) else fail Problem.damaged
+  is_known = depth.is_power_of_two() and layout.min_depth <= depth <= layout.max_depth
+  if width == 0 or height == 0 or interlace > 1 or not is_known { fail Problem.damaged }
+  if width > max_side or height > max_side { fail Problem.too_large }
+  Header { width, height, depth: Int(depth), layout, is_interlaced: interlace == 1 }
+}
+
+// Returns the passes that have any pixels.
+fn Header.passes(self) -> List<Pass> {
+  if not @is_interlaced { return [Pass { left: 0, top: 0, across: 1, down: 1 }] }
+  adam7 = [
+    Pass { left: 0, top: 0, across: 8, down: 8 },
+    Pass { left: 4, top: 0, across: 8, down: 8 },
+    Pass { left: 0, top: 4, across: 4, down: 8 },
+    Pass { left: 2, top: 0, across: 4, down: 4 },
+    Pass { left: 0, top: 2, across: 2, down: 4 },
+    Pass { left: 1, top: 0, across: 2, down: 2 },
+    Pass { left: 0, top: 1, across: 1, down: 2 },
+  ]
+
+  adam7.filter(pass => pass.left < @width and pass.top < @height)
+}
+
+fn Header.columns(self, pass: Pass) -> Size { (@width - pass.left).ceil_div(pass.across) }
+fn Header.rows(self, pass: Pass) -> Size { (@height - pass.top).ceil_div(pass.down) }
+fn Header.pixel_size(self) -> Size { (@layout.channels * @depth).ceil_div(8) }
+
+fn Header.row_size(self, pass: Pass) -> Size {
+  (@columns(pass) * @layout.channels * @depth).ceil_div(8)
+}
+
+fn unfilter(filter: u8, stored: [u8], above: [u8], pixel_size: Size) -> List<u8> fails Problem {
+  var row = copy stored
+  for i in 0..row.size {
+    left = if i >= pixel_size { row[i - pixel_size] } else { 0 }
+    row[i] +%= match filter {
+      0 => 0
+      1 => left
+      2 => above[i]
+      3 => u8((Int(left) + Int(above[i])) / 2)
+      4 => paeth(left, above[i], if i >= pixel_size { above[i - pixel_size] } else { 0 })
+      else => fail Problem.damaged
+    }
+  }
+
+  row
+}
+
+fn paeth(left: u8, above: u8, corner: u8) -> u8 {
+  guess = Int(left) + Int(above) - Int(corner)
+  var nearest = left
+  if (guess - above).abs() < (guess - nearest).abs() { nearest = above }
+  if (guess - corner).abs() < (guess - nearest).abs() { nearest = corner }
+  nearest
+}
+
+fn Chunks.color(self, row: [u8], column: Size) -> Color fails Problem {
+  channels = @header.layout.channels
+  full = (1 << @header.depth) - 1
+  var samples = [0; 4]
+  for k in 0..channels {
+    samples[k] = sample_at(row, column * channels + k, @header.depth)
+  }
+
+  // Without an alpha channel or a palette, the transparency chunk names one color that's clear.
+  is_clear = @transparency.size == 2 * channels
+    and samples[..channels] == @transparency.chunks(2).map(pair => Int(pair.load_be16(0)))
+  opacity = if is_clear { 0 } else { full }
+
+  [first, second, third, fourth] = samples
+  match @header.layout {
+    :gray => on_white([first; 3], opacity, full)
+    :rgb => on_white([first, second, third], opacity, full)
+    :gray_alpha => on_white([first; 3], second, full)
+    :rgb_alpha => on_white([first, second, third], fourth, full)
+    :indexed => {
+      [red, green, blue] = @palette.slice(3 * first, 3 * first + 3) else fail Problem.damaged
+      on_white([Int(red), Int(green), Int(blue)], Int(@transparency.get(first) else 255), 255)
+    }
+  }
+}
+
+fn sample_at(row: [u8], index: Size, depth: Depth) -> Int {
+  if depth == 16 { return Int(row.load_be16(2 * index)) }
+  bit = index * depth
+  (Int(row[bit / 8]) >> (8 - depth - bit % 8)) & ((1 << depth) - 1)
+}
+
+// The samples and the opacity run from 0 to `full`.
+fn on_white(samples: [Int; 3], opacity: Int, full: Int) -> Color {
+  if full == 255 and opacity == full { return [u8(samples[0]), u8(samples[1]), u8(samples[2])] }
+  var color = picture.white
+  for channel in 0..3 {
+    blended = samples[channel] * opacity + full * (full - opacity)
+    color[channel] = u8((255 * blended + full * full / 2) / (full * full))
+  }
+
+  color
+}

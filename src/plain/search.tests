@@ -1,0 +1,104 @@
+// Looks for the best file that fits the budget.
+//
+// The best spacing and palette size depend on the picture, so several of each get a short trial, on
+// all cores, and the winner gets the rest of the rounds. The file doesn't depend on how many cores
+// there are.
+import parallel
+import ./judge { Best, Request }
+import ./marks
+import ../picture { Picture, Side, max_side }
+import ./sketch { Sketch, max_colors }
+import ./sketch_file
+import ./trial { Settings, Trial, empty_sketch, target_for }
+
+// How many nodes to try for each byte of room. Most pictures do best with one of the usual ones,
+// but a very simple one can afford a finer lattice.
+const usual_densities = [5, 10, 20, 40]
+const fine_densities = [80, 160]
+
+// Other sizes of palette to try, in percent of the first.
+const palette_percents = [30, 60, 150, 220]
+
+const trial_rounds = 5
+
+// Even a picture of one color, with the essential pixels on it, takes `needed` bytes.
+pub data OverBudget { needed: Size }
+
+pub fn best_file(request: read Request, rounds: Size) -> Best fails OverBudget {
+  background = marks.background(request.original, request.marked)
+  plain = plain_sketch(request, background)
+  var best = Best.of(request, plain) else fail OverBudget { needed: sketch_file.encode(plain).size }
+  if best.error == 0 { return best }
+
+  var winner = best_trial(request, background, request.budget - best.file.size) else return best
+  for _ in 0..rounds {
+    if winner.best.error == 0 { break }
+    winner.improve()
+  }
+
+  _ = best.offer(winner.best.sketch())
+  best
+}
+
+// Returns the smallest sketch that the request allows, which has one color and no kept pixels.
+fn plain_sketch(request: Request, background: Picture) -> Sketch {
+  empty_sketch(request, target_for(background, max_side), 1)
+}
+
+// `room` is how many bytes there are for the palette and the kept pixels.
+fn best_trial(request: read Request, background: Picture, room: Size) -> Trial? {
+  color_count = (room.isqrt() / 2).clamp(2, max_colors)
+  usual = usual_densities.map(density => Settings {
+    spacing: spacing_for(background, room, density),
+    color_count,
+  })
+
+  var leader = try race(request, background, none, usual)
+
+  if leader.settings == usual[usual.size - 1] {
+    fine = fine_densities.map(density => Settings {
+      spacing: spacing_for(background, room, density),
+      color_count,
+    })
+
+    leader = try race(request, background, leader, fine)
+  }
+
+  palettes = palette_percents.map(percent => {
+    Settings { ..leader.settings, color_count: (color_count * percent / 100).clamp(2, max_colors) }
+  })
+
+  race(request, background, leader, palettes)
+}
+
+fn spacing_for(background: Picture, room: Size, density: Int) -> Side {
+  pixels_per_node = F64(background.pixel_count()) / (F64(max(room, 1)) * F64(density))
+  pixels_per_node.sqrt().round().to_int_clamped(1, max_side)
+}
+
+// Gives each new entrant a short trial, and returns whichever has the least error, or the leader.
+fn race(
+  request: read Request,
+  background: Picture,
+  take leader: Trial?,
+  entrants: [Settings],
+) -> Trial? {
+  var untried = entrants.filter(settings => settings != leader?.settings)
+  untried.dedup()
+  trials = parallel.map(untried, settings => short_trial(request, background, settings))
+
+  var best = leader
+  for entrant in take trials {
+    finished = entrant else continue
+    if best is some(other) and other.best.error <= finished.best.error { continue }
+    best = finished
+  }
+
+  best
+}
+
+fn short_trial(request: read Request, background: Picture, settings: Settings) -> Trial? {
+  var started = try Trial.start(request, background, settings)
+  for _ in 0..trial_rounds { started.improve() }
+  started
+}

@@ -1,0 +1,82 @@
+// The file that's sent to the school.
+//
+//   3 bytes   "SP" and the format's version, 1
+//   the body  one stream of the arithmetic coder:
+//               the width, height and spacing, each less one, in 13 bits
+//               the number of colors less one, in 8 bits, and each color's 3 bytes
+//               the kept pixels (kept_code.stet)
+//               the essential pixels (essential_code.stet)
+//   4 bytes   the CRC-32 of all that's before it, high byte first
+import crc
+import ./coder { Coder, Reader, Writer, plain_bits }
+import ./essential_code
+import ./kept_code
+import ./lattice { Lattice }
+import ../picture { Color, white }
+import ./sketch { Palette, Sketch }
+
+const signature: [u8] = ['S', 'P', 1]
+const checksum_size = 4
+const side_bits = 13
+
+pub table Problem | message: Str {
+  not_a_sketch    | "it isn't a file that this version of sparsepix can decode"
+  damaged         | "the file is damaged or incomplete"
+}
+
+pub fn encode(sketch: Sketch) -> List<u8> {
+  var writer = Writer.new()
+  _ = code_lattice(edit writer, sketch.lattice)
+  _ = code_palette(edit writer, sketch.palette)
+  _ = kept_code.code(edit writer, sketch.lattice.columns(), sketch.palette.size, sketch.kept)
+  _ = essential_code.code(
+    edit writer,
+    sketch.lattice.width,
+    sketch.lattice.height,
+    sketch.essentials,
+  )
+  sealed(writer.finish())
+}
+
+fn sealed(body: [u8]) -> List<u8> {
+  var file = concat([signature, body])
+  file.put_be32(crc.crc32(0, file))
+  file
+}
+
+pub fn decode(file: [u8]) -> Sketch fails Problem {
+  if not file.starts_with(signature) { fail Problem.not_a_sketch }
+  end = file.size - checksum_size
+  body = file.slice(signature.size, end) else fail Problem.damaged
+  if file.be32(end) != crc.crc32(0, file[..end]) { fail Problem.damaged }
+
+  var reader = Reader.new(body)
+  lattice = code_lattice(edit reader, Lattice { width: 1, height: 1, spacing: 1 })
+  palette = code_palette(edit reader, [white])
+  unknown = List<u8?>.filled(lattice.node_count(), none)
+  kept = kept_code.code(edit reader, lattice.columns(), palette.size, unknown)
+  if kept.any(shade => shade is some(index) and index >= palette.size) { fail Problem.damaged }
+
+  essentials =
+    essential_code.code(edit reader, lattice.width, lattice.height, []) else fail Problem.damaged
+  if not reader.is_at_end() { fail Problem.damaged }
+  Sketch { lattice, palette, kept, essentials }
+}
+
+fn code_lattice<C: Coder>(edit coder: C, given: Lattice) -> Lattice {
+  width = 1 + plain_bits(edit coder, side_bits, given.width - 1)
+  height = 1 + plain_bits(edit coder, side_bits, given.height - 1)
+  spacing = 1 + plain_bits(edit coder, side_bits, given.spacing - 1)
+  Lattice { width, height, spacing }
+}
+
+fn code_palette<C: Coder>(edit coder: C, given: Palette) -> Palette {
+  var palette = List<Color>()
+  for index in 0..1 + plain_bits(edit coder, 8, given.size - 1) {
+    var color = given.get(index) else white
+    for edit sample in color { sample = u8(plain_bits(edit coder, 8, sample)) }
+    palette.push(color)
+  }
+
+  palette
+}

@@ -1,4 +1,5 @@
 // All that a file holds of a picture, and how the picture is restored from it.
+import parallel
 import ./lattice { Lattice }
 import ./picture { Color, Picture }
 import ./spread { Spreader }
@@ -29,17 +30,21 @@ pub fn Sketch.kept_nodes(self) -> List<Size> {
 }
 
 pub fn Sketch.spreader(self) -> Spreader {
-  Spreader.new(@lattice.columns(), @lattice.rows(), @kept.map(shade => shade is not none))
+  Spreader.new(@lattice.columns(), @lattice.rows(), @kept_nodes())
 }
 
 // Returns the red, green and blue of every node. With no kept pixels, they're all the first color.
 pub fn Sketch.spread_colors(self) -> List<List<F32>> {
   spreader = @spreader()
-  List.filled_by(3, channel => {
-    var values = @kept.map(shade => F32(@palette[shade else 0][channel]))
-    spreader.spread(edit values)
-    values
-  })
+  parallel.filled_by(3, channel => @spread(spreader, @palette.map(color => color[channel])))
+}
+
+// Returns the value of every node, given one for each shade.
+pub fn Sketch.spread(self, spreader: Spreader, shade_values: [u8]) -> List<F32> {
+  if spreader.held.is_empty() { return List.filled(@kept.size, F32(shade_values[0])) }
+  spreader.spread(spreader.held.map(node => {
+    shade_values[@kept[node] else panic("the spreader holds the kept nodes")]
+  }))
 }
 
 // Essential pixels are laid on top and don't spread, so that a marked label stays crisp.

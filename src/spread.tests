@@ -1,18 +1,16 @@
+import random
+import ./plain/spread as plain
+
 type Small = Int where 1 <= it <= 12
 
 fn spread_from(columns: Size, rows: Size, held: [(Size, u8)]) -> List<F32> {
-  var is_held = List.filled(columns * rows, false), values = List.filled(columns * rows, F32(0))
-  for (node, value) in held {
-    is_held[node] = true
-    values[node] = F32(value)
-  }
-
-  Spreader.new(columns, rows, is_held).spread(edit values)
-  values
+  values = Map.of_pairs(held)
+  nodes = values.keys().sorted()
+  Spreader.new(columns, rows, nodes).spread(nodes.map(node => values.get(node) else 0))
 }
 
-// The plain version averages neighbors on the one grid, until nothing changes.
-fn plain_spread(columns: Size, rows: Size, held: [(Size, u8)]) -> List<F64> {
+// Averages neighbors on the one grid, until nothing changes.
+fn averaged(columns: Size, rows: Size, held: [(Size, u8)]) -> List<F64> {
   fixed = Map.of_pairs(held)
   var values = List.filled_by(columns * rows, node => F64(fixed.get(node) else 0))
   var change = 1.0
@@ -46,9 +44,9 @@ test "it comes within half a shade of plain averaging" (
   held: List<(Size, u8)> =
     ([first].list() + others).map(((node, value)) => { (Int(node) % (columns * rows), value) })
 
-  plain = plain_spread(columns, rows, held)
+  expected = averaged(columns, rows, held)
   for node, value in spread_from(columns, rows, held) {
-    expect (F64(value) - plain[node]).abs() < 0.5
+    expect (F64(value) - expected[node]).abs() < 0.5
   }
 }
 
@@ -62,6 +60,31 @@ test "one color fills the grid exactly" {
   expect spread_from(33, 7, [(5, 201), (99, 201)]).all(value => value == 201.0)
 }
 
-test "with nothing held, nothing changes" {
-  expect spread_from(3, 2, []).all(value => value == 0.0)
+fn expect_plain_values(columns: Size, rows: Size, one_in: Size, seed: u8) {
+  var rng = random.new(seed), held = List<(Size, u8)>()
+  var expected = List.filled(columns * rows, F32(0)), is_held = List.filled(columns * rows, false)
+  for _ in 0..=columns * rows / one_in {
+    (node, value) = (rng.below(columns * rows), u8(rng.below(256)))
+    (expected[node], is_held[node]) = (F32(value), true)
+    held.push((node, value))
+  }
+
+  plain.Spreader.new(columns, rows, is_held).spread(edit expected)
+  expect spread_from(columns, rows, held) == expected
+}
+
+type Length = Int where 1 <= it <= 70
+
+test "it gives exactly the plain version's values" (
+  columns: Length,
+  rows: Length,
+  one_in: Length,
+  seed: u8,
+) {
+  expect_plain_values(columns, rows, one_in, seed)
+}
+
+test "it gives them at the ends of vectors and of bands" {
+  (columns, rows) = each((1, 1), (1, 300), (16, 67), (31, 69), (32, 45), (1100, 9), (290, 41))
+  expect_plain_values(columns, rows, 30, 1)
 }

@@ -11,8 +11,8 @@ pub fn tune_palette(target: Target, edit sketch: Sketch) {
   var slopes = List.filled_by(3, channel => target.slopes(channel, colors[channel]))
   for shade in 0..sketch.palette.size {
     // How much of each node's color comes from this shade.
-    var reach = sketch.kept.map(kept => F32(Int((kept else 0) == shade)))
-    spreader.spread(edit reach)
+    reach =
+      sketch.spread(spreader, List.filled_by(sketch.palette.size, other => u8(other == shade)))
     weighed = target.weigh(reach)
     energy = math.dot(reach, weighed)
     if energy == 0.0 { continue }

@@ -16,21 +16,29 @@ const max_bits = 27
 
 pub const max_number = (1 << max_bits) - 2
 
-// How often one kind of bit has been true and false.
-pub data Odds { trues: Size = 0, falses: Size = 0 }
+type Count = Int where 0 <= it <= memory
+
+// How often one kind of bit has been seen, and how often it was true.
+pub data Odds { trues: Count = 0, total: Count = 0 }
+
+// Multiplying by one of these and shifting gives exactly what dividing by `5 * total + 4` would.
+const reciprocal_bits = 42
+
+const reciprocals: List<u64> =
+  List.filled_by(memory + 1, total => u64((1 << reciprocal_bits) / (5 * total + 4) + 1))
 
 // Returns the chance that the next bit is true, out of `certain`. Each side starts with 0.4 of a
 // bit, so neither is ever ruled out.
-fn Odds.chance(self) -> Int { certain * (5 * @trues + 2) / (5 * (@trues + @falses) + 4) }
-
-fn Odds.count(edit self, bit: Bool) {
-  if bit { @trues += 1 } else { @falses += 1 }
+inline fn Odds.chance(self) -> Int {
+  (certain * (5 * @trues + 2) * Int(reciprocals[@total])) >> reciprocal_bits
 }
 
-fn Odds.learn(edit self, bit: Bool) {
-  @count(bit)
-  if @trues + @falses > memory {
-    (@trues, @falses) = (@trues.ceil_div(2), @falses.ceil_div(2))
+inline fn Odds.learn(edit self, bit: Bool) {
+  trues = @trues + Int(bit)
+  if @total < memory {
+    (@trues, @total) = (trues, @total + 1)
+  } else {
+    (@trues, @total) = (trues.ceil_div(2), trues.ceil_div(2) + (memory + 1 - trues).ceil_div(2))
   }
 }
 
@@ -40,7 +48,9 @@ pub trait Coder { bit(edit self, edit odds: Odds, bit: Bool) -> Bool }
 type Range { low: u32 = 0, high: u32 = 0xffff_ffff } where low <= high
 
 // Returns the highest value that stands for a true bit.
-fn Range.split(self, odds: Odds) -> u32 { @low + u32(Int(@high - @low) * odds.chance() / certain) }
+inline fn Range.split(self, odds: Odds) -> u32 {
+  @low + u32(Int(@high - @low) * odds.chance() / certain)
+}
 
 // Keeps the bit's part of the range, and calls `settle` with each byte that's now certain.
 inline fn Range.narrow(edit self, split: u32, bit: Bool, settle: fn(u8)) {
@@ -57,7 +67,7 @@ pub type Writer { range: Range, bytes: List<u8> }
 pub fn Writer.new() -> Writer { Writer { range: Range {}, bytes: [] } }
 
 pub Writer is Coder {
-  fn bit(edit self, edit odds: Odds, bit: Bool) -> Bool {
+  inline fn bit(edit self, edit odds: Odds, bit: Bool) -> Bool {
     @range.narrow(@range.split(odds), bit, byte => @bytes.push(byte))
     odds.learn(bit)
     bit
@@ -76,7 +86,7 @@ pub fn Reader.new(bytes: [u8]) -> Reader {
 }
 
 pub Reader is Coder {
-  fn bit(edit self, edit odds: Odds, _unknown: Bool) -> Bool {
+  inline fn bit(edit self, edit odds: Odds, _unknown: Bool) -> Bool {
     split = @range.split(odds)
     bit = @window <= split
     @range.narrow(split, bit, _ => {
@@ -92,35 +102,6 @@ pub Reader is Coder {
 // Whether a Writer that finished now would have written exactly as many bytes as there are.
 pub fn Reader.is_at_end(self) -> Bool { @settled + 1 == @bytes.size }
 
-// Writes nothing, and only counts each kind of bit, forgetting none.
-pub data Census {}
-
-pub Census is Coder {
-  fn bit(edit self, edit odds: Odds, bit: Bool) -> Bool {
-    odds.count(bit)
-    bit
-  }
-}
-
-// Writes and learns nothing, and only multiplies up how likely its bits were.
-pub type Meter { likelihood: F64, earlier_bits: F64 }
-
-pub fn Meter.new() -> Meter { Meter { likelihood: 1.0, earlier_bits: 0.0 } }
-
-// Returns what a Writer would spend on those bits, at the same odds.
-pub fn Meter.bits(self) -> F64 { @earlier_bits - @likelihood.log2() }
-
-pub Meter is Coder {
-  fn bit(edit self, edit odds: Odds, bit: Bool) -> Bool {
-    same = if bit { odds.trues } else { odds.falses }
-    @likelihood *= (F64(same) + 0.4) / (F64(odds.trues + odds.falses) + 0.8)
-
-    // Logarithms are slow, so one is taken only before the product could underflow.
-    if @likelihood < 1e-200 { (@earlier_bits, @likelihood) = (@bits(), 1.0) }
-    bit
-  }
-}
-
 // Codes the low `width` bits of a value, at a bit each.
 pub fn plain_bits<C: Coder>(edit coder: C, width: Size, value: Size) -> Size {
   require width <= max_bits
@@ -132,16 +113,6 @@ pub fn plain_bits<C: Coder>(edit coder: C, width: Size, value: Size) -> Size {
   }
 
   coded
-}
-
-// Codes a value that's below `odds.size`, which is a power of two, and learns how common each is.
-pub fn symbol<C: Coder>(edit coder: C, edit odds: [Odds], value: Size) -> Size {
-  var branch = 1
-  for place in reverse 0..u64(odds.size - 1).bit_width() {
-    branch = 2 * branch + Int(coder.bit(edit odds[branch], (value >> place) & 1 == 1))
-  }
-
-  branch - odds.size
 }
 
 // What's been learned about the sizes of one kind of number.

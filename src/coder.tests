@@ -1,13 +1,12 @@
 type Number = Int where 0 <= it <= max_number
-type Item = flag(Bool) | run(u8) | byte(u8) | choice(u8) | count(Number)
+type Item = flag(Bool) | run(u8) | byte(u8) | count(Number)
 
 // Returns what the coder says is in the file. A Reader is given only the kind of each item.
 fn code_items<C: Coder>(edit coder: C, items: [Item]) -> List<Item> {
-  var flag = Odds {}, choices = [Odds {}; 256], counts = NumberOdds {}
+  var flag = Odds {}, counts = NumberOdds {}
   items.map(item => match item {
     :flag(bit) => Item.flag(coder.bit(edit flag, bit))
     :byte(value) => :byte(u8(plain_bits(edit coder, 8, value)))
-    :choice(value) => :choice(u8(symbol(edit coder, edit choices, value)))
     :count(value) => :count(number(edit coder, edit counts, value))
     :run(length) => {
       var coded = u8(0)
@@ -22,7 +21,6 @@ fn blank(item: Item) -> Item {
     :flag(_) => :flag(false)
     :run(_) => :run(0)
     :byte(_) => :byte(0)
-    :choice(_) => :choice(0)
     :count(_) => :count(0)
   }
 }
@@ -56,8 +54,10 @@ test "likely bits are cheap, and plain ones cost what they should" {
   expect written(List.filled_by(100, i => Item.byte(u8(i)))).size == 101
 }
 
-test "a meter adds up bits without learning, however many there are" {
-  var meter = Meter.new(), odds = Odds {}
-  for i in 0..5000 { _ = meter.bit(edit odds, i % 3 == 0) }
-  expect meter.bits().round() == 5000.0 and odds == Odds {}
+test "the chance is what dividing gives, for all odds" {
+  for total in 0..=memory {
+    for trues in 0..=total {
+      expect Odds { trues, total }.chance() == certain * (5 * trues + 2) / (5 * total + 4)
+    }
+  }
 }

@@ -56,12 +56,10 @@ pub fn Draft.badness(self, node: Size) -> F32 { @slopes.sum(plane => plane[node]
 
 // Returns the edit that keeps a node, in the shade that's best for the picture around it. That's
 // often not the nearest to the node's own color.
-pub fn Draft.keeping(edit self, node: Size) -> Edit {
-  @keeping_by(Influence.of(@target, @shares, node))
-}
+pub fn Draft.keeping(self, node: Size) -> Edit { @keeping_by(Influence.of(@target, @shares, node)) }
 
 // The same, with an influence that's already been worked out.
-pub fn Draft.keeping_by(edit self, take influence: Influence) -> Edit {
+pub fn Draft.keeping_by(self, take influence: Influence) -> Edit {
   node = influence.node
   pull = @pull_on(influence)
   ideal = tone_by(channel => @colors[channel][node] - pull[channel] / influence.energy)
@@ -72,24 +70,24 @@ pub fn Draft.keeping_by(edit self, take influence: Influence) -> Edit {
 
 // Returns the shade that costs least, and the bits with it. One that's nearly as close as the
 // nearest may be much cheaper, if it's in use nearby.
-fn Draft.best_shade(edit self, node: Size, ideal: Tone, energy: F32) -> (u8, F32) {
+simd fn Draft.best_shade(self, node: Size, ideal: Tone, energy: F32) -> (u8, F32) {
   closest = nearest(@sketch.palette, ideal)
   least_miss = squared_distance(ideal, @sketch.palette[closest])
   var best = (closest, @model.bits_with(node, closest))
   var least_cost = @price * best.1
-  for shade in @model.shades_near(node) {
+  @model.each_shade_near(node, shade => {
     added_error = energy * (squared_distance(ideal, @sketch.palette[shade]) - least_miss)
-    if shade == closest or added_error > @price * max_shade_saving { continue }
+    if shade == closest or added_error > @price * max_shade_saving { return }
     bits = @model.bits_with(node, shade)
     cost = added_error + @price * bits
     if cost < least_cost { (best, least_cost) = ((shade, bits), cost) }
-  }
+  })
 
   best
 }
 
 // Returns the edit that keeps a node in the shade nearest to the color that it's restored in now.
-pub fn Draft.holding(edit self, node: Size) -> Edit {
+pub fn Draft.holding(self, node: Size) -> Edit {
   influence = Influence.of(@target, @shares, node)
   shade = nearest(@sketch.palette, tone_by(channel => @colors[channel][node]))
   pull = @pull_on(influence)
@@ -97,7 +95,7 @@ pub fn Draft.holding(edit self, node: Size) -> Edit {
 }
 
 // Returns the edit that lets a kept node go, so that it settles at its neighbors' average.
-pub fn Draft.releasing(edit self, node: Size) -> Edit {
+pub fn Draft.releasing(self, node: Size) -> Edit {
   influence = Influence.of(@target, @shares, node)
   stiffness = influence.stiffness(@columns, @shares.size)
   var shift = [F32(0); 3]
@@ -116,7 +114,7 @@ pub fn Draft.releasing(edit self, node: Size) -> Edit {
 }
 
 fn Draft.priced(
-  edit self,
+  self,
   take influence: Influence,
   shade: u8?,
   bits_after: F32,

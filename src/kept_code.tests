@@ -1,9 +1,22 @@
+import random
+import ./coder { Reader, Writer }
+import ./plain/coder as plain_coder
+import ./plain/kept_code as plain
+
 type Node = Int where 0 <= it < 60
 
 // Prices every node, and not just those that depend on one.
-fn total_bits(edit model: Model) -> F32 {
-  var meter = Meter.new()
-  for node in 0..model.kept.size { _ = model.code_node(edit meter, node, model.kept[node]) }
+fn total_bits(model: Model) -> F32 {
+  nodes = model.nodes
+  var meter = Meter {}
+  for node in 0..nodes.columns * nodes.rows {
+    at = nodes.place(node)
+    meter.add(model.chances[2 * context_of(nodes.cells[at]) + Int(nodes.is_kept(at))])
+    if nodes.is_kept(at) {
+      model.meter_shade(edit meter, nodes.cells[at], nodes.shades_before(at), nodes.shades[at])
+    }
+  }
+
   F32(meter.bits())
 }
 
@@ -18,11 +31,60 @@ test "a change's price is what it does to the price of all the nodes" (
   for (node, any_shade) in changes {
     shade = any_shade.map(number => number % 5)
     price = model.bits_with(node, shade) - model.bits_with(node, kept[node])
-    before = total_bits(edit model)
+    before = total_bits(model)
     model.set(node, shade)
     kept[node] = shade
-    expect (total_bits(edit model) - before - price).abs() < 0.01
+    expect (total_bits(model) - before - price).abs() < 0.01
   }
 
-  expect model.surroundings == Model.of(10, 5, kept).surroundings
+  expect model.nodes.cells == Model.of(10, 5, kept).nodes.cells
+}
+
+test "a meter adds up bits, however many there are" {
+  var meter = Meter {}
+  for _ in 0..5000 { meter.add(0.5) }
+  expect meter.bits().round() == 5000.0
+}
+
+type Length = Int where 1 <= it <= 20
+type ColorCount = Int where 1 <= it <= 256
+
+data Scatter { columns: Length, rows: Length, color_count: ColorCount, one_in: Length, seed: u8 }
+
+fn Scatter.kept(self) -> List<u8?> {
+  var rng = random.new(@seed)
+  List.filled_by(@columns * @rows, _ => {
+    if rng.below(@one_in) == 0 { u8(rng.below(@color_count)) } else { none }
+  })
+}
+
+test "nodes are written as the plain version writes them, and read back" (scatter: Scatter) {
+  (columns, color_count, kept) = (scatter.columns, scatter.color_count, scatter.kept())
+  var writer = Writer.new(), plain_writer = plain_coder.Writer.new()
+  _ = code(edit writer, columns, color_count, kept)
+  _ = plain.code(edit plain_writer, columns, color_count, kept)
+  bytes = writer.finish()
+  expect bytes == plain_writer.finish()
+
+  var reader = Reader.new(bytes)
+  expect code(edit reader, columns, color_count, List<u8?>.filled(kept.size, none)) == kept
+}
+
+test "prices and nearby shades are exactly the plain version's" (
+  scatter: Scatter,
+  changes: List<(u16, u8?)>,
+) {
+  var model = Model.of(scatter.columns, scatter.color_count, scatter.kept())
+  var expected = plain.Model.of(scatter.columns, scatter.color_count, scatter.kept())
+  for (any_node, any_shade) in changes {
+    node = Int(any_node) % (scatter.columns * scatter.rows)
+    shade = any_shade.map(number => u8(Int(number) % scatter.color_count))
+    expect model.bits_with(node, shade) == expected.bits_with(node, shade)
+
+    var nearby = List<u8>()
+    model.each_shade_near(node, seen => nearby.push(seen))
+    expect nearby == expected.shades_near(node)
+    model.set(node, shade)
+    expected.set(node, shade)
+  }
 }

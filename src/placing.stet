@@ -62,7 +62,7 @@ fn recolor(edit draft: Draft) {
 // Returns how much error an added pixel removed on average, or none if none was worth adding.
 fn add_pixels(edit draft: Draft, count: Size, edit rng: Rng) -> F32? {
   var gains = List<F32>()
-  for place in best_places(edit draft, tries_per_pixel * count, edit rng).first_items(count) {
+  for place in best_places(draft, tries_per_pixel * count, edit rng).first_items(count) {
     if carry_out(edit draft, place) is some(done) { gains.push(max(-done.change, 0.0)) }
   }
 
@@ -96,7 +96,7 @@ fn bad_nodes(draft: Draft, count: Size, edit rng: Rng) -> List<Size> {
 }
 
 // Tries up to `count` nodes, and returns those that would lower the error, best first.
-fn best_places(edit draft: Draft, count: Size, edit rng: Rng) -> List<Prospect> {
+fn best_places(draft: Draft, count: Size, edit rng: Rng) -> List<Prospect> {
   var prospects = List<Prospect>()
   for node in bad_nodes(draft, count, edit rng) {
     keeping = draft.keeping(node)
@@ -137,7 +137,7 @@ pub fn add_fenced(edit draft: Draft, count: Size, edit rng: Rng) -> Bool {
 }
 
 // Returns the kept nodes, with the one that would be missed least first.
-fn least_useful(edit draft: Draft) -> List<Prospect> {
+fn least_useful(draft: Draft) -> List<Prospect> {
   draft.sketch.kept_nodes()
     .map(node => Prospect { node, cost: draft.releasing(node).cost })
     .sorted_by(prospect => prospect.cost)
@@ -146,9 +146,9 @@ fn least_useful(edit draft: Draft) -> List<Prospect> {
 // Moves the budget from the least useful pixels to the most badly restored places, however far
 // away, for as long as that pays. It then resets the price by the last trade that it looked at.
 pub fn trade(edit draft: Draft, budget: Size, edit rng: Rng) {
-  var sources = least_useful(edit draft).reversed()
+  var sources = least_useful(draft).reversed()
   var spare = spare_bits(draft, budget), price_gap = F32(0)
-  for place in best_places(edit draft, sources.size + 8, edit rng) {
+  for place in best_places(draft, sources.size + 8, edit rng) {
     while spare < 0.0 and sources.pop() is some(source) {
       if carry_out(edit draft, source) is some(done) { spare -= done.bits }
     }
@@ -169,7 +169,7 @@ pub fn trade(edit draft: Draft, budget: Size, edit rng: Rng) {
 pub fn trim(edit draft: Draft, budget: Size) {
   var spare = spare_bits(draft, budget)
   while spare < 0.0 and draft.sketch.kept_count() > 0 {
-    for source in least_useful(edit draft) {
+    for source in least_useful(draft) {
       done = carry_out(edit draft, source) else continue
 
       // An estimate leaves out the bits that the odds take to learn, so it's taken on the high

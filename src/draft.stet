@@ -2,12 +2,13 @@
 //
 // Errors here are measured near the changed pixel only. They drift as changes pile up, so a Draft
 // lasts for one step of a round, and the judge has the last word.
-import ./influence { Influence, free_share }
+import ./free_nodes { FreeNodes, window_side }
+import ./influence { Influence }
 import ./kept_code { Model }
 import ./palette { nearest, squared_distance }
 import ./sketch { Sketch }
 import ./spread { each_neighbor }
-import ./target { Target, Tone, tone_by }
+import ./target { Planes, Target, Tone, tone_by }
 
 // The most bits that choosing another shade is expected to save.
 const max_shade_saving: F32 = 10.0
@@ -18,9 +19,9 @@ pub type Draft {
   pub price: F32,  // how much error one bit of the file is worth
   model: Model,
   columns: Size,
-  shares: List<F32>,  // as `Influence.of` takes them
-  colors: List<List<F32>>,
-  slopes: List<List<F32>>,
+  free: FreeNodes,
+  colors: Planes,
+  slopes: Planes,
 }
 
 // Gives a node a shade, or with none lets it go. `change` is what that adds to the error, `bits` is
@@ -41,14 +42,17 @@ pub fn Edit.undone(take self, shade: u8?) -> Edit {
 
 pub fn Draft.new(target: read Target, take sketch: Sketch, price: F32) -> Draft {
   columns = sketch.lattice.columns()
-  shares = List.filled_by(sketch.kept.size, node => {
-    if sketch.kept[node] is none { free_share(node, columns, sketch.kept.size) } else { 0.0 }
-  })
+  var free = FreeNodes.new(columns, sketch.lattice.rows())
+  for node in sketch.kept_nodes() { free.set(node, false) }
 
-  colors = sketch.spread_colors()
-  slopes = List.filled_by(3, channel => target.slopes(channel, colors[channel]))
+  var colors = sketch.spread_colors()
+  var slopes = List.filled_by(3, channel => target.slopes(channel, colors[channel]))
+
+  // An influence works on whole rows of a window, even where a narrow lattice cuts them short.
+  for edit plane in colors { plane.grow_by(window_side, 0.0) }
+  for edit plane in slopes { plane.grow_by(window_side, 0.0) }
   model = Model.of(columns, sketch.palette.size, sketch.kept)
-  Draft { target, sketch, price, model, columns, shares, colors, slopes }
+  Draft { target, sketch, price, model, columns, free, colors, slopes }
 }
 
 // How badly the picture is restored around a node.
@@ -56,12 +60,12 @@ pub fn Draft.badness(self, node: Size) -> F32 { @slopes.sum(plane => plane[node]
 
 // Returns the edit that keeps a node, in the shade that's best for the picture around it. That's
 // often not the nearest to the node's own color.
-pub fn Draft.keeping(self, node: Size) -> Edit { @keeping_by(Influence.of(@target, @shares, node)) }
+pub fn Draft.keeping(self, node: Size) -> Edit { @keeping_by(Influence.of(@target, @free, node)) }
 
 // The same, with an influence that's already been worked out.
 pub fn Draft.keeping_by(self, take influence: Influence) -> Edit {
   node = influence.node
-  pull = @pull_on(influence)
+  pull = influence.dot(@slopes)
   ideal = tone_by(channel => @colors[channel][node] - pull[channel] / influence.energy)
   (shade, bits) = @best_shade(node, ideal, influence.energy)
   shift = @shift_to(node, shade)
@@ -88,28 +92,28 @@ simd fn Draft.best_shade(self, node: Size, ideal: Tone, energy: F32) -> (u8, F32
 
 // Returns the edit that keeps a node in the shade nearest to the color that it's restored in now.
 pub fn Draft.holding(self, node: Size) -> Edit {
-  influence = Influence.of(@target, @shares, node)
+  influence = Influence.of(@target, @free, node)
   shade = nearest(@sketch.palette, tone_by(channel => @colors[channel][node]))
-  pull = @pull_on(influence)
+  pull = influence.dot(@slopes)
   @priced(influence, shade, @model.bits_with(node, shade), @shift_to(node, shade), pull)
 }
 
 // Returns the edit that lets a kept node go, so that it settles at its neighbors' average.
 pub fn Draft.releasing(self, node: Size) -> Edit {
-  influence = Influence.of(@target, @shares, node)
-  stiffness = influence.stiffness(@columns, @shares.size)
+  influence = Influence.of(@target, @free, node)
+  stiffness = influence.stiffness
   var shift = [F32(0); 3]
 
   // With no stiffness, nothing else in reach pulls on the node, and it stays as it is.
   if stiffness > 0.01 {
     for channel, values in @colors {
-      each_neighbor(node, @columns, values.size, neighbor => {
+      each_neighbor(node, @columns, @sketch.kept.size, neighbor => {
         shift[channel] += (values[neighbor] - values[node]) / stiffness
       })
     }
   }
 
-  pull = @pull_on(influence)
+  pull = influence.dot(@slopes)
   @priced(influence, none, @model.bits_with(node, none), shift, pull)
 }
 
@@ -130,19 +134,12 @@ fn Draft.priced(
 
 pub fn Draft.apply(edit self, wanted: Edit) {
   node = wanted.influence.node
-  for channel, shift in wanted.shift {
-    wanted.influence.apply(shift, edit @colors[channel], edit @slopes[channel], @columns)
-  }
-
+  wanted.influence.apply(wanted.shift, edit @colors, edit @slopes)
   @sketch.kept[node] = wanted.shade
   @model.set(node, wanted.shade)
-  @shares[node] = if wanted.shade is none { free_share(node, @columns, @shares.size) } else { 0.0 }
+  @free.set(node, wanted.shade is none)
 }
 
 fn Draft.shift_to(self, node: Size, shade: u8) -> Tone {
   tone_by(channel => F32(@sketch.palette[shade][channel]) - @colors[channel][node])
-}
-
-fn Draft.pull_on(self, influence: Influence) -> Tone {
-  tone_by(channel => influence.dot(@slopes[channel], @columns))
 }

@@ -1,6 +1,10 @@
 import random
 import ./lattice { Lattice }
 import ./picture { Picture, squared_error }
+import ./plain/draft as plain
+import ./plain/sketch_file as plain_file
+import ./plain/target as plain_target
+import ./sketch_file
 
 type Node = Int where 0 <= it < 40 * 9
 
@@ -59,4 +63,60 @@ test "a kept pixel gets the shade that's best for its surroundings" (seed: u8, n
   })
 
   expect errors.all(error => errors[chosen] <= error + 15_000)
+}
+
+type Length = Int where 1 <= it <= 60
+type Step = toggle(u16) | hold(u16)
+
+fn expect_plain_edits(lattice: Lattice, one_in: Size, seed: u8, steps: [Step]) {
+  var rng = random.new(seed)
+  (width, height, node_count) = (lattice.width, lattice.height, lattice.node_count())
+  original = Picture { width, height, samples: rng.bytes(3 * width * height) }
+  sketch = Sketch {
+    lattice,
+    palette: List.filled_by(19, i => [u8(13 * i), u8(rng.below(256)), 100]),
+    kept: List.filled_by(node_count, _ => if rng.below(one_in) == 0 {
+      u8(rng.below(19))
+    } else {
+      none
+    }),
+    essentials: [],
+  }
+
+  plain_sketch = plain_file.decode(sketch_file.encode(sketch))
+  (target, other) =
+    (Target.of(original, lattice), plain_target.Target.of(original, plain_sketch.lattice))
+  var draft = Draft.new(target, sketch, 900.0), model = plain.Draft.new(other, plain_sketch, 900.0)
+  for step in steps {
+    (wanted, expected) = match step {
+      :hold(at) => (draft.holding(Int(at) % node_count), model.holding(Int(at) % node_count))
+      :toggle(at) if draft.sketch.kept[Int(at) % node_count] is none =>
+        (draft.keeping(Int(at) % node_count), model.keeping(Int(at) % node_count))
+      :toggle(at) => (draft.releasing(Int(at) % node_count), model.releasing(Int(at) % node_count))
+    }
+
+    expect wanted.shade == expected.shade and wanted.shift == expected.shift
+    expect wanted.change == expected.change and wanted.cost == expected.cost
+    draft.apply(wanted)
+    model.apply(expected)
+  }
+
+  for node in 0..node_count { expect draft.badness(node) == model.badness(node) }
+}
+
+test "edits are exactly the plain version's" (
+  width: Length,
+  height: Length,
+  is_spaced: Bool,
+  one_in: Length,
+  seed: u8,
+  steps: List<Step>,
+) {
+  lattice = Lattice { width, height, spacing: if is_spaced { 3 } else { 1 } }
+  expect_plain_edits(lattice, one_in, seed, steps.first_items(12))
+}
+
+test "they're the same at the edges and in the middle of a large lattice, sparse or crowded" {
+  steps = List.filled_by(90, i => Step.toggle(u16(i % 60 * 37)))
+  expect_plain_edits(Lattice { width: 92, height: 93, spacing: 2 }, each(2, 30), 1, steps)
 }

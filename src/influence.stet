@@ -4,128 +4,169 @@
 // 1 at the node and 0 at the other kept nodes. It's worked out only in a window around the node,
 // which makes it an estimate, but hundreds of times quicker than restoring the picture.
 import math
-import ./spread { each_neighbor }
-import ./target { Target, Window, add_scaled }
+import cpu/simd512
+import ./free_nodes { FreeNodes, Pattern, window_side }
+import ./picture { Side }
+import ./settling { Shape, settle }
+import ./target { Planes, Target, Tone, tone_by }
+import ./vectors { Vector, lanes, lefts, load, rights, vector_by, zeros }
 
-// A window's rows are a whole number of vectors.
-const window_side = 24
+// A row of a window, padded with zeros.
+type Row = [Vector; 2]
 
-// Each sweep moves a node past its neighbors' average, which settles far sooner (over-relaxation).
-const sweeps = 18
-const step: F32 = 1.7
+// `weighed` is the shape's effect on the error's slopes.
+data Line { shape: Row, weighed: Row }
 
-// `weighed` is the shape's effect on the error's slopes, and `energy` is the error that it would
-// add to a perfect picture.
-pub data Influence { node: Size, window: Window, shape: List<F32>, weighed: List<F32>, energy: F32 }
-
-// `shares` has 0 for each kept node, and for any other, 1 over its number of neighbors.
-pub simd fn Influence.of(target: Target, shares: [F32], node: Size) -> Influence {
-  (columns, rows) = (target.lattice.columns(), target.lattice.rows())
-  window = window_around(node % columns, node / columns, columns, rows)
-  var shape = window.blank()
-  for y in 0..window.rows {
-    shape[window.row_start(y)..][..window.columns].copy_from(row_of(shares, columns, window, y))
-  }
-
-  center = window.row_start(node / columns - window.top) + node % columns - window.left
-  shape[center] = 0.0
-  settle(edit shape, window.stride(), center)
-  weighed = target.weigh_window(window, shape)
-  Influence { node, window, shape, weighed, energy: math.dot(shape, weighed) }
+// `energy` is the error that the shape would add to a perfect picture. `stiffness` is how far the
+// node stands above the average of its neighbors in the shape, times their number.
+pub type Influence {
+  pub readonly node: Size,
+  pub readonly energy: F32,
+  pub readonly stiffness: F32,
+  columns: Side,
+  corner: Size,       // the node where the first line starts
+  lines: List<Line>,  // the window's rows, apart from any at the top and bottom that are all zeros
 }
 
-fn window_around(x: Size, y: Size, columns: Size, rows: Size) -> Window {
-  (wide, high) = (min(window_side, columns), min(window_side, rows))
-  left = (x - wide / 2).clamp(0, columns - wide)
-  Window { left, top: (y - high / 2).clamp(0, rows - high), columns: wide, rows: high }
-}
+pub simd fn Influence.of(target: Target, free: FreeNodes, node: Size) -> Influence {
+  pattern = free.around(node)
+  shape = settle(pattern)
 
-inline fn row_of(plane: [F32], columns: Size, window: Window, y: Size) -> edit [F32] {
-  plane[(window.top + y) * columns + window.left..][..window.columns]
-}
+  var reached = u32(0)
+  for y in 0..window_side {
+    var is_reached = false
+    for k in 0..lanes {
+      is_reached |= (shape[y][0][k] != 0.0) | (shape[y][1][k] != 0.0)
+    }
 
-// Takes a window's shares, and replaces them with the values that spread from 1 at `center`.
-//
-// The nodes at even and at odd indexes are the two colors of a checkerboard. Each color depends
-// only on the other, so they're kept in two halves, where a sweep is a plain loop over vectors.
-inline fn settle(edit cells: [F32], stride: Size, center: Size) {
-  half = cells.size / 2
-  first = stride / 2 + 1
-  count = (half - 2 * first + 1).round_up(32)
-  blank = List.filled(count + 2 * first + 1, F32(0))
-  var even_shares = copy blank, odd_shares = copy blank, even = copy blank, odd = copy blank
-  for i in 0..half {
-    even_shares[i] = cells[2 * i]
-    odd_shares[i] = cells[2 * i + 1]
+    reached |= u32(is_reached) << y
   }
 
-  if center % 2 == 0 { even[center / 2] = 1.0 } else { odd[center / 2] = 1.0 }
-  for _ in 0..sweeps {
-    sweep(edit even[first..][..count], even_shares[first..], odd, stride, first - 1)
-    sweep(edit odd[first..][..count], odd_shares[first..], even, stride, first)
+  first = max(reached.trailing_zeros() - 1, 0)
+  end = min(reached.bit_width() + 1, pattern.height)
+  var lines = List<Line>(), sums = [zeros; 2]
+  lines.reserve(end - first)
+
+  before = row_from(target.across.before, pattern.left)
+  own = row_from(target.across.own, pattern.left)
+  after = row_from(target.across.after, pattern.left)
+  var above = [zeros; 2], middle = weigh_across(shape[first], before, own, after)
+  for y in first..end {
+    below = if y + 1 < end { weigh_across(shape[y + 1], before, own, after) } else { [zeros; 2] }
+    row = pattern.top + y
+    (to_above, to_own) = (target.down.before[row], target.down.own[row])
+    to_below = target.down.after[row]
+    weighed =
+      row_by((i, k) => to_above * above[i][k] + to_own * middle[i][k] + to_below * below[i][k])
+    lines.push(Line { shape: shape[y], weighed })
+    (above, middle) = (middle, below)
+
+    // See `plain_energy` for why the sums are turned.
+    sums = row_by((i, k) => {
+      turned = (lanes * i + k + window_side + 1) % (2 * lanes)
+      sums[turned / lanes][turned % lanes] + shape[y][i][k] * weighed[i][k]
+    })
   }
 
-  for i in 0..half {
-    cells[2 * i] = even[i]
-    cells[2 * i + 1] = odd[i]
-  }
-}
-
-// The first of `own` has its left neighbor at `others[start]`.
-inline fn sweep(edit own: [F32], all_shares: [F32], others: [F32], stride: Size, start: Size) {
-  count = own.size
-  shares = all_shares[..count]
-  (left, right) = (others[start..][..count], others[start + 1..][..count])
-  above = others[start - stride / 2..][..count]
-  below = others[start + stride / 2 + 1..][..count]
-  for i in 0..count {
-    average = shares[i] * ((left[i] + right[i]) + (above[i] + below[i]))
-    own[i] = if shares[i] == 0.0 { own[i] } else { own[i] + step * (average - own[i]) }
+  is_whole = pattern.width == window_side and pattern.height == window_side
+  Influence {
+    node,
+    energy: if is_whole { folded(sums) } else { plain_energy(pattern, first, lines) },
+    stiffness: stiffness_of(shape, pattern),
+    columns: free.columns,
+    corner: (pattern.top + first) * free.columns + pattern.left,
+    lines,
   }
 }
 
-// Returns the sum of the shape times a plane, which has a value for each node of the lattice.
-pub simd fn Influence.dot(self, plane: [F32], columns: Size) -> F32 {
-  var totals = [F32(0); window_side]
-  for y in 0..@window.rows {
-    values = row_of(plane, columns, @window, y)
-    shape = @shape[@window.row_start(y)..][..values.size]
-    edit sums = totals[..values.size]
-    for x in 0..values.size { sums[x] += shape[x] * values[x] }
-  }
-
-  math.sum(totals)
+inline fn row_by(value_of: fn(Size, Size) -> F32) -> Row {
+  [vector_by(k => value_of(0, k)), vector_by(k => value_of(1, k))]
 }
 
-// Changes one channel's values and slopes, as moving the node's value by `shift` would.
-pub simd fn Influence.apply(
-  self,
-  shift: F32,
-  edit values: [F32],
-  edit slopes: [F32],
-  columns: Size,
-) {
-  for y in 0..@window.rows {
-    at = @window.row_start(y)
-    add_scaled(edit row_of(edit values, columns, @window, y), @shape[at..], shift)
-    add_scaled(edit row_of(edit slopes, columns, @window, y), @weighed[at..], shift)
-  }
+inline fn row_from(values: [F32], start: Size) -> Row {
+  last = load(values, start + window_side - lanes)
+  [load(values, start), vector_by(k => if k < lanes / 2 { last[k + lanes / 2] } else { 0.0 })]
 }
 
-// Returns how far the node stands above the average of its neighbors in the shape, times their
-// number.
-pub fn Influence.stiffness(self, columns: Size, node_count: Size) -> F32 {
+inline fn weigh_across(row: Row, before: Row, own: Row, after: Row) -> Row {
+  left = [lefts(zeros, row[0]), lefts(row[0], row[1])]
+  right = [rights(row[0], row[1]), rights(row[1], zeros)]
+  row_by((i, k) => before[i][k] * left[i][k] + own[i][k] * row[i][k] + after[i][k] * right[i][k])
+}
+
+// The order of this sum decides its last bits, and so the file. `math.dot` keeps 32 running sums,
+// and in a whole window each row starts 25 of them further on.
+fn plain_energy(pattern: Pattern, first: Size, lines: [Line]) -> F32 {
+  stride = (pattern.width + 1) | 1
+  var products = List.filled((pattern.height + 2) * stride + 2, F32(0))
+  for y, line in lines {
+    for x in 0..pattern.width {
+      products[(first + y + 1) * stride + 1 + x] =
+        line.shape[x / lanes][x % lanes] * line.weighed[x / lanes][x % lanes]
+    }
+  }
+
+  math.sum(products)
+}
+
+// Adds one half to the other until one number is left, which is the same however they're turned.
+inline fn folded(sums: Row) -> F32 {
+  var left = vector_by(k => sums[0][k] + sums[1][k])
+  left = vector_by(k => left[k] + left[k ^ 8])
+  left = vector_by(k => left[k] + left[k ^ 4])
+  left = vector_by(k => left[k] + left[k ^ 2])
+  left[0] + left[1]
+}
+
+inline fn stiffness_of(shape: Shape, pattern: Pattern) -> F32 {
+  (x, y) = (pattern.x, pattern.y)
   var total = F32(0)
-  each_neighbor(@node, columns, node_count, neighbor => {
-    at = @window.row_start(neighbor / columns - @window.top) + neighbor % columns - @window.left
-    total += 1.0 - @shape[at]
-  })
-
+  if x > 0 { total += 1.0 - shape[y][(x - 1) / lanes][(x - 1) % lanes] }
+  if x + 1 < pattern.width { total += 1.0 - shape[y][(x + 1) / lanes][(x + 1) % lanes] }
+  if y > 0 { total += 1.0 - shape[y - 1][x / lanes][x % lanes] }
+  if y + 1 < pattern.height { total += 1.0 - shape[y + 1][x / lanes][x % lanes] }
   total
 }
 
-pub fn free_share(node: Size, columns: Size, node_count: Size) -> F32 {
-  var neighbors = 0
-  each_neighbor(node, columns, node_count, _ => { neighbors += 1 })
-  1.0 / F32(max(neighbors, 1))  // Only the node of a one-pixel picture has none.
+// Returns the sum of the shape times each plane.
+pub simd fn Influence.dot(self, planes: Planes) -> Tone {
+  var totals = [[zeros; 2]; 3]
+  for y, line in @lines {
+    for channel in 0..3 {
+      values = row_from(planes[channel], @corner + y * @columns)
+      totals[channel] = row_by((i, k) => totals[channel][i][k] + line.shape[i][k] * values[i][k])
+    }
+  }
+
+  tone_by(channel => {
+    [first, second] = totals[channel]
+    fours = vector_by(k => {
+      first[k % 4]
+        + first[4 + k % 4]
+        + first[8 + k % 4]
+        + first[12 + k % 4]
+        + second[k % 4]
+        + second[4 + k % 4]
+    })
+
+    (fours[0] + fours[2]) + (fours[1] + fours[3])
+  })
+}
+
+// Changes the colors and the slopes, as moving the node's color by `shift` would.
+pub simd fn Influence.apply(self, shift: Tone, edit colors: Planes, edit slopes: Planes) {
+  simd512.enable()
+  for channel in 0..3 {
+    edit color_plane = colors[channel][@corner..]
+    edit slope_plane = slopes[channel][@corner..]
+    for y, line in @lines {
+      add_row(edit color_plane[y * @columns..][..window_side], line.shape, shift[channel])
+      add_row(edit slope_plane[y * @columns..][..window_side], line.weighed, shift[channel])
+    }
+  }
+}
+
+inline fn add_row(edit values: [F32], row: Row, scale: F32) {
+  for k in 0..lanes { values[k] += scale * row[0][k] }
+  for k in 0..window_side - lanes { values[lanes + k] += scale * row[1][k] }
 }

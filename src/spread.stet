@@ -146,7 +146,7 @@ pub simd fn Spreader.spread(self, held_values: [u8]) -> List<F32> {
   }
 
   var values = List<F32>()
-  values.reserve(@columns * @grid.rows + lanes)
+  values.reserve(@columns * @grid.rows + 2 * lanes)
   for y in 0..@grid.rows {
     for solved in work.values.chunk(y + 1, @grid.width) {
       values.extend(vector_by(k => base + solved[k]))

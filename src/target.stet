@@ -3,6 +3,8 @@
 // Each node colors a tent of pixels around it. So the squared error of a picture that's enlarged
 // from node values `v` is exactly `v·weigh(v) - 2 v·sums + a constant`, apart from rounding, where
 // `sums` adds up the original under each tent, and `weigh` accounts for how the tents overlap.
+import cpu/simd512
+import ./free_nodes { window_side }
 import ./lattice { Axis, Lattice }
 import ./picture { Picture }
 
@@ -11,6 +13,9 @@ pub type Tone = [F32; 3]
 
 pub inline fn tone_by(value_of: fn(Size) -> F32) -> Tone { [value_of(0), value_of(1), value_of(2)] }
 
+// A list for each channel, with a value for each node.
+pub type Planes = List<List<F32>>
+
 // `source` may be longer than the row.
 pub inline fn add_scaled(edit row: [F32], source: [F32], scale: F32) {
   added = source[..row.size]
@@ -18,6 +23,7 @@ pub inline fn add_scaled(edit row: [F32], source: [F32], scale: F32) {
 }
 
 // For each node of an axis, its tent's product with the tent before it, itself and the one after.
+// An axis that's shorter than a window is padded with zeros.
 pub data Overlaps { before: List<F32>, own: List<F32>, after: List<F32> }
 
 pub data Target { lattice: Lattice, across: Overlaps, down: Overlaps, sums: List<List<F32>> }
@@ -55,7 +61,7 @@ simd fn add_samples(samples: [u8], weight: F32, edit sums: [F32]) {
 }
 
 fn overlaps(axis: Axis) -> Overlaps {
-  blank = List.filled(axis.node_count(), F32(0))
+  blank = List.filled(max(axis.node_count(), window_side), F32(0))
   var found = Overlaps { before: blank, own: blank, after: blank }
   for span in axis.spans() {
     (near, far) = (1.0 - span.toward_after, span.toward_after)
@@ -68,68 +74,65 @@ fn overlaps(axis: Axis) -> Overlaps {
   found
 }
 
-// A rectangle of nodes. Its values are kept in rows of `stride`, inside a border of zeros.
-pub data Window { left: Size, top: Size, columns: Size, rows: Size }
-
-// The stride is odd, so that a node's neighbors are all at indexes of the other parity.
-pub fn Window.stride(self) -> Size { (@columns + 1) | 1 }
-pub fn Window.row_start(self, y: Int) -> Size { (y + 1) * @stride() + 1 }
-pub fn Window.blank(self) -> List<F32> { List.filled((@rows + 2) * @stride() + 2, F32(0)) }
-
-// Returns, for each node of the window, the sum under its tent of the picture that `values` makes.
-pub simd fn Target.weigh_window(self, window: Window, values: [F32]) -> List<F32> {
-  columns = window.columns
-  before = @across.before[window.left..][..columns]
-  own = @across.own[window.left..][..columns]
-  after = @across.after[window.left..][..columns]
-  var wide = window.blank(), weighed = window.blank()
-  for y in 0..window.rows {
-    at = window.row_start(y)
-    (left, middle) = (values[at - 1..][..columns], values[at..][..columns])
-    right = values[at + 1..][..columns]
-    edit out = wide[at..][..columns]
-    for x in 0..columns {
-      out[x] = before[x] * left[x] + own[x] * middle[x] + after[x] * right[x]
-    }
-  }
-
-  for y in 0..window.rows {
-    row = window.top + y
-    (to_above, to_own, to_below) = (@down.before[row], @down.own[row], @down.after[row])
-    above = wide[window.row_start(y - 1)..][..columns]
-    middle = wide[window.row_start(y)..][..columns]
-    below = wide[window.row_start(y + 1)..][..columns]
-    edit out = weighed[window.row_start(y)..][..columns]
-    for x in 0..columns {
-      out[x] = to_above * above[x] + to_own * middle[x] + to_below * below[x]
-    }
-  }
-
-  weighed
-}
-
-// The same, for the whole lattice and with no border.
-pub fn Target.weigh(self, values: [F32]) -> List<F32> {
-  whole = Window { left: 0, top: 0, columns: @lattice.columns(), rows: @lattice.rows() }
-  var bordered = whole.blank(), weighed = List<F32>()
-  for y in 0..whole.rows {
-    bordered[whole.row_start(y)..][..whole.columns].copy_from(values.chunk(y, whole.columns))
-  }
-
-  bordered = @weigh_window(whole, bordered)
-  for y in 0..whole.rows {
-    weighed.extend(bordered[whole.row_start(y)..][..whole.columns])
-  }
-
+// Returns, for each node, the sum under its tent of the picture that `values` makes.
+pub simd fn Target.weigh(self, values: [F32]) -> List<F32> {
+  var weighed = List<F32>()
+  weighed.reserve(values.size + window_side)
+  @each_weighed_row(values, (_, row) => weighed.extend(row))
   weighed
 }
 
 // Returns half of how fast the error grows with each node's value. It's large where the picture is
 // badly restored.
-pub fn Target.slopes(self, channel: Size, values: [F32]) -> List<F32> {
+pub simd fn Target.slopes(self, channel: Size, values: [F32]) -> List<F32> {
   var slopes = @weigh(values)
-  for node, sum in @sums[channel] { slopes[node] -= sum }
+  sums = @sums[channel][..slopes.size]
+  for node in 0..slopes.size { slopes[node] -= sums[node] }
   slopes
+}
+
+inline fn Target.each_weighed_row(self, values: [F32], visit: fn(Size, [F32])) {
+  simd512.enable()
+  (columns, rows) = (@lattice.columns(), @lattice.rows())
+  blank = List.filled(columns, F32(0))
+  var above = copy blank, middle = copy blank, below = copy blank
+  @across.weigh(values[..columns], edit middle)
+  for y in 0..rows {
+    if y + 1 < rows {
+      @across.weigh(values.chunk(y + 1, columns), edit below)
+    } else {
+      below.fill(0.0)
+    }
+
+    (to_above, to_own, to_below) = (@down.before[y], @down.own[y], @down.after[y])
+    edit out = above[..columns]
+    (own, next) = (middle[..columns], below[..columns])
+    for x in 0..columns {
+      out[x] = to_above * out[x] + to_own * own[x] + to_below * next[x]
+    }
+
+    visit(y, above)
+    swap(edit above, edit middle)
+    swap(edit middle, edit below)
+  }
+}
+
+inline fn Overlaps.weigh(self, row: [F32], edit out: [F32]) {
+  require row.size > 0, out.size == row.size
+
+  last = row.size - 1
+  if last == 0 {
+    out[0] = @own[0] * row[0]
+    return
+  }
+
+  (before, own, after) = (@before[..row.size], @own[..row.size], @after[..row.size])
+  out[0] = own[0] * row[0] + after[0] * row[1]
+  for x in 1..last {
+    out[x] = before[x] * row[x - 1] + own[x] * row[x] + after[x] * row[x + 1]
+  }
+
+  out[last] = before[last] * row[last - 1] + own[last] * row[last]
 }
 
 // Returns the original's average color around each node.

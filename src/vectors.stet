@@ -12,6 +12,11 @@ pub inline fn vector_by(value_of: fn(Size) -> F32) -> Vector {
   vector
 }
 
+pub inline fn load(values: [F32], start: Size) -> Vector {
+  loaded = values[start..][..lanes]
+  vector_by(k => loaded[k])
+}
+
 // Returns what's on the left of each lane of `own`, in a row where it follows `before`.
 pub inline fn lefts(before: Vector, own: Vector) -> Vector {
   vector_by(k => if k == 0 { before[lanes - 1] } else { own[k - 1] })

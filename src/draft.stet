@@ -5,7 +5,7 @@
 import ./free_nodes { FreeNodes, window_side }
 import ./influence { Influence }
 import ./kept_code { Model }
-import ./palette { nearest, squared_distance }
+import ./palette { Swatches, squared_distance }
 import ./sketch { Sketch }
 import ./spread { each_neighbor }
 import ./target { Planes, Target, Tone, tone_by }
@@ -17,6 +17,7 @@ pub type Draft {
   target: read Target,
   pub readonly sketch: Sketch,
   pub price: F32,  // how much error one bit of the file is worth
+  swatches: Swatches,
   model: Model,
   columns: Size,
   free: FreeNodes,
@@ -24,9 +25,12 @@ pub type Draft {
   slopes: Planes,
 }
 
-// Gives a node a shade, or with none lets it go. `change` is what that adds to the error, `bits` is
-// what it adds to the file, and `cost` is both together, at the draft's price.
-pub data Edit { influence: Influence, shade: u8?, shift: Tone, change: F32, bits: F32, cost: F32 }
+// Gives a node a shade, or with none lets it go. `change` is what that adds to the error. Most
+// edits are dropped on that alone, so `bits_after` is there only if choosing the shade needed it.
+pub data Edit { influence: Influence, shade: u8?, shift: Tone, change: F32, bits_after: F32? }
+
+// What an edit adds to the file, and its bits and its error together, at the draft's price.
+pub data Toll { bits: F32, cost: F32 }
 
 // Returns the edit that takes this one back, given the shade that the node had before.
 pub fn Edit.undone(take self, shade: u8?) -> Edit {
@@ -35,8 +39,7 @@ pub fn Edit.undone(take self, shade: u8?) -> Edit {
     shade,
     shift: tone_by(channel => -@shift[channel]),
     change: -@change,
-    bits: -@bits,
-    cost: -@cost,
+    bits_after: none,
   }
 }
 
@@ -52,7 +55,8 @@ pub fn Draft.new(target: read Target, take sketch: Sketch, price: F32) -> Draft 
   for edit plane in colors { plane.grow_by(window_side, 0.0) }
   for edit plane in slopes { plane.grow_by(window_side, 0.0) }
   model = Model.of(columns, sketch.palette.size, sketch.kept)
-  Draft { target, sketch, price, model, columns, free, colors, slopes }
+  swatches = Swatches.of(sketch.palette)
+  Draft { target, sketch, price, swatches, model, columns, free, colors, slopes }
 }
 
 // How badly the picture is restored around a node.
@@ -69,33 +73,41 @@ pub fn Draft.keeping_by(self, take influence: Influence) -> Edit {
   ideal = tone_by(channel => @colors[channel][node] - pull[channel] / influence.energy)
   (shade, bits) = @best_shade(node, ideal, influence.energy)
   shift = @shift_to(node, shade)
-  @priced(influence, shade, bits, shift, pull)
+  edit_of(influence, shade, shift, pull, bits)
 }
 
-// Returns the shade that costs least, and the bits with it. One that's nearly as close as the
-// nearest may be much cheaper, if it's in use nearby.
-simd fn Draft.best_shade(self, node: Size, ideal: Tone, energy: F32) -> (u8, F32) {
-  closest = nearest(@sketch.palette, ideal)
+// Returns the shade that costs least, and the bits with it if there was a choice. One that's nearly
+// as close as the nearest may be much cheaper, if it's in use nearby.
+simd fn Draft.best_shade(self, node: Size, ideal: Tone, energy: F32) -> (u8, F32?) {
+  closest = @swatches.nearest(ideal)
+  if @price == 0.0 { return (closest, none) }
+
   least_miss = squared_distance(ideal, @sketch.palette[closest])
-  var best = (closest, @model.bits_with(node, closest))
-  var least_cost = @price * best.1
+  var best = closest, best_bits: F32? = none, least_cost = F32(0)
   @model.each_shade_near(node, shade => {
     added_error = energy * (squared_distance(ideal, @sketch.palette[shade]) - least_miss)
     if shade == closest or added_error > @price * max_shade_saving { return }
+    if best_bits is none {
+      closest_bits = @model.bits_with(node, closest)
+      (best_bits, least_cost) = (closest_bits, @price * closest_bits)
+    }
+
+    // Bits never cost less than nothing.
+    if added_error >= least_cost { return }
     bits = @model.bits_with(node, shade)
     cost = added_error + @price * bits
-    if cost < least_cost { (best, least_cost) = ((shade, bits), cost) }
+    if cost < least_cost { (best, best_bits, least_cost) = (shade, bits, cost) }
   })
 
-  best
+  (best, best_bits)
 }
 
 // Returns the edit that keeps a node in the shade nearest to the color that it's restored in now.
 pub fn Draft.holding(self, node: Size) -> Edit {
   influence = Influence.of(@target, @free, node)
-  shade = nearest(@sketch.palette, tone_by(channel => @colors[channel][node]))
+  shade = @swatches.nearest(tone_by(channel => @colors[channel][node]))
   pull = influence.dot(@slopes)
-  @priced(influence, shade, @model.bits_with(node, shade), @shift_to(node, shade), pull)
+  edit_of(influence, shade, @shift_to(node, shade), pull, none)
 }
 
 // Returns the edit that lets a kept node go, so that it settles at its neighbors' average.
@@ -114,23 +126,32 @@ pub fn Draft.releasing(self, node: Size) -> Edit {
   }
 
   pull = influence.dot(@slopes)
-  @priced(influence, none, @model.bits_with(node, none), shift, pull)
+  edit_of(influence, none, shift, pull, none)
 }
 
-fn Draft.priced(
-  self,
+fn edit_of(
   take influence: Influence,
   shade: u8?,
-  bits_after: F32,
   shift: Tone,
   pull: Tone,
+  bits_after: F32?,
 ) -> Edit {
   energy = influence.energy
   change =
     tone_by(channel => shift[channel] * (2.0 * pull[channel] + shift[channel] * energy)).sum()
-  bits = bits_after - @model.bits_with(influence.node, @sketch.kept[influence.node])
-  Edit { influence, shade, shift, change, bits, cost: change + @price * bits }
+  Edit { influence, shade, shift, change, bits_after }
 }
+
+// Prices an edit that hasn't been applied.
+pub fn Draft.toll(self, wanted: Edit) -> Toll {
+  node = wanted.influence.node
+  bits_after = wanted.bits_after else @bits_with(node, wanted.shade)
+  bits = bits_after - @bits_with(node, @sketch.kept[node])
+  Toll { bits, cost: @cost_of(wanted.change, bits) }
+}
+
+pub fn Draft.cost_of(self, change: F32, bits: F32) -> F32 { change + @price * bits }
+pub fn Draft.bits_with(self, node: Size, shade: u8?) -> F32 { @model.bits_with(node, shade) }
 
 pub fn Draft.apply(edit self, wanted: Edit) {
   node = wanted.influence.node

@@ -96,7 +96,7 @@ fn expect_plain_edits(lattice: Lattice, one_in: Size, seed: u8, steps: [Step]) {
     }
 
     expect wanted.shade == expected.shade and wanted.shift == expected.shift
-    expect wanted.change == expected.change and wanted.cost == expected.cost
+    expect wanted.change == expected.change and draft.toll(wanted).cost == expected.cost
     draft.apply(wanted)
     model.apply(expected)
   }

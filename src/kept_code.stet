@@ -2,6 +2,10 @@
 //
 // Kept pixels gather along edges, and tend to have a color that's already close by. So each node is
 // coded with odds that depend on the nodes before it, above and to the left.
+part pricing
+
+import hint
+import cpu/simd512
 import ./coder { Coder, Odds }
 import ./picture { Side }
 
@@ -17,11 +21,12 @@ const near = 10
 
 // How many nearby shades are offered before a shade is spelled out.
 const max_guesses = 3
+const max_votes = 3
 
 // Each kind of bit has a context, which is the place of its odds. There's a range of them for
 // whether a node is kept, one for the guesses at its shade, and one for spelling the shade out.
 const first_guess_context = 4 << touching
-const first_spelling_context = first_guess_context + max_guesses * 4 * 3
+const first_spelling_context = first_guess_context + max_guesses * 4 * max_votes
 const context_count = first_spelling_context + 256
 
 // A node's cell has a bit for each `earlier` step that finds a kept node, and these two.
@@ -67,7 +72,7 @@ type Nodes {
 }
 
 fn Nodes.new(columns: Side, rows: Side, color_count: Size) -> Nodes {
-  size = (rows + 2 * reach + 1) * (columns + reach) + 8
+  size = (rows + 2 * reach + 1) * (columns + reach) + 16
   var nodes = Nodes {
     columns,
     rows,
@@ -138,17 +143,32 @@ inline fn Nodes.code_shade(
     if unoffered == 0 { break }
     step = unoffered.trailing_zeros()
     guess = nearby[step]
-    var votes = u32(0)
-    for k in 0..32 {
-      votes |= if nearby[k] == guess { u32(1) << k } else { 0 }
-    }
-
-    distance = Int(step >= 2) + Int(step >= touching) + Int(step >= near)
-    context = (rank * 4 + distance) * 3 + min((votes & unoffered).count_ones(), 3) - 1
-    if code_bit(first_guess_context + context, shade == guess) { return guess }
+    votes = steps_with(nearby, guess)
+    context = guess_context(rank, step, min((votes & unoffered).count_ones(), max_votes))
+    if code_bit(context, shade == guess) { return guess }
     unoffered &= ~votes
   }
 
+  @spell(shade, code_bit)
+}
+
+// Returns a bit for each step that has this shade.
+inline fn steps_with(nearby: [u8; 32], shade: u8) -> u32 {
+  var steps = u32(0)
+  for k in 0..32 {
+    steps |= if nearby[k] == shade { u32(1) << k } else { 0 }
+  }
+
+  steps
+}
+
+// `step` is where the guess was first seen, and `votes` is how often.
+inline fn guess_context(rank: Size, step: Size, votes: Size) -> Size {
+  distance = Int(step >= 2) + Int(step >= touching) + Int(step >= near)
+  first_guess_context + (rank * 4 + distance) * max_votes + votes - 1
+}
+
+inline fn Nodes.spell(self, shade: u8, code_bit: fn(Size, Bool) -> Bool) -> u8 {
   var branch = 1
   for place in reverse 0..@shade_bits {
     branch = 2 * branch + Int(code_bit(first_spelling_context + branch, (shade >> place) & 1 == 1))
@@ -185,125 +205,4 @@ pub simd fn code<C: Coder>(
   }
 
   coded
-}
-
-// The nodes of a draft, and odds for pricing changes to them.
-pub type Model {
-  nodes: Nodes,
-  chances: List<F64>,  // of a false bit and of a true one, in each context
-}
-
-// Returns a model whose odds are those of all these nodes.
-pub simd fn Model.of(columns: Side, color_count: Size, kept: [u8?]) -> Model {
-  var model = Model { nodes: Nodes.new(columns, kept.size / columns, color_count), chances: [] }
-  for node, shade in kept {
-    if shade is not none { model.set(node, shade) }
-  }
-
-  model.recount()
-  model
-}
-
-// Leaves the odds as they are.
-pub inline fn Model.set(edit self, node: Size, shade: u8?) { @nodes.set(@nodes.place(node), shade) }
-
-// Makes the odds those of the nodes as they are now.
-pub simd fn Model.recount(edit self) {
-  var counts = [u32(0); 2 * context_count]
-  for y in 0..@nodes.rows {
-    start = @nodes.row_start(y)
-    for x, cell in @nodes.cells[start..][..@nodes.columns] {
-      is_kept = cell & kept_bit != 0
-      counts[2 * context_of(cell) + Int(is_kept)] += 1
-      if not is_kept { continue }
-      nearby = @nodes.shades_before(start + x)
-      _ = @nodes.code_shade(cell, nearby, @nodes.shades[start + x], (context, bit) => {
-        counts[2 * context + Int(bit)] += 1
-        bit
-      })
-    }
-  }
-
-  @chances = List.filled_by(counts.size, i => {
-    (F64(counts[i]) + 0.4) / (F64(counts[i] + counts[i ^ 1]) + 0.8)
-  })
-}
-
-// Multiplies up how likely some bits are.
-data Meter { likelihood: F64 = 1.0, earlier_bits: F64 = 0.0 }
-
-inline fn Meter.bits(self) -> F64 { @earlier_bits - @likelihood.log2() }
-
-inline fn Meter.add(edit self, chance: F64) {
-  @likelihood *= chance
-
-  // Logarithms are slow, so one is taken only before the product could underflow.
-  if @likelihood < 1e-200 { (@earlier_bits, @likelihood) = (@bits(), 1.0) }
-}
-
-// Returns about how many bits this node and those that depend on it would take, if it had this
-// shade.
-pub simd fn Model.bits_with(self, node: Size, shade: u8?) -> F32 {
-  at = @nodes.place(node)
-  chances = @chances[..2 * context_count]
-  var meter = Meter {}
-  cell = @nodes.cells[at]
-  meter.add(chances[2 * context_of(cell) + Int(shade is not none)])
-  if shade is some(index) {
-    @meter_shade(edit meter, cell, @nodes.shades_before(at), index)
-  }
-
-  flip = u32(@nodes.is_kept(at) != (shade is not none))
-  for step, (right, down) in earlier {
-    later = at - down * @nodes.stride() - right
-    later_cell = @nodes.cells[later] ^ (flip << step)
-    if later_cell & margin_bit != 0 { continue }
-    is_kept = later_cell & kept_bit != 0
-    meter.add(chances[2 * context_of(later_cell) + Int(is_kept)])
-    if not is_kept { continue }
-
-    var nearby = @nodes.shades_before(later)
-    (own_step, own_shade) = (u8(step), shade else 0)
-    for k in 0..32 {
-      nearby[k] = if u8(k) == own_step { own_shade } else { nearby[k] }
-    }
-
-    @meter_shade(edit meter, later_cell, nearby, @nodes.shades[later])
-  }
-
-  F32(meter.bits())
-}
-
-inline fn Model.meter_shade(self, edit meter: Meter, cell: u32, nearby: [u8; 32], shade: u8) {
-  _ = @nodes.code_shade(cell, nearby, shade, (context, bit) => {
-    meter.add(@chances[2 * context + Int(bit)])
-    bit
-  })
-}
-
-// Calls `visit` once with each shade that's within two steps of a node, in any direction.
-pub inline fn Model.each_shade_near(self, node: Size, visit: fn(u8)) {
-  corner = @nodes.place(node) - 2 * @nodes.stride() - 2
-  var shades = [u8(0); 64], unvisited = u64(0)
-  for y in 0..5 {
-    shades[8 * y..][..8].copy_from(@nodes.shades[corner + y * @nodes.stride()..][..8])
-    cells = @nodes.cells[corner + y * @nodes.stride()..][..8]
-    var kept = u8(0)
-    for k in 0..8 {
-      kept |= if cells[k] & kept_bit != 0 { u8(1) << k } else { 0 }
-    }
-
-    unvisited |= u64(kept & 0b11111) << (8 * y)
-  }
-
-  while unvisited != 0 {
-    shade = shades[unvisited.trailing_zeros()]
-    var same = u64(0)
-    for k in 0..64 {
-      same |= if shades[k] == shade { u64(1) << k } else { 0 }
-    }
-
-    unvisited &= ~same
-    visit(shade)
-  }
 }

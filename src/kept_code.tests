@@ -11,10 +11,7 @@ fn total_bits(model: Model) -> F32 {
   var meter = Meter {}
   for node in 0..nodes.columns * nodes.rows {
     at = nodes.place(node)
-    meter.add(model.chances[2 * context_of(nodes.cells[at]) + Int(nodes.is_kept(at))])
-    if nodes.is_kept(at) {
-      model.meter_shade(edit meter, nodes.cells[at], nodes.shades_before(at), nodes.shades[at])
-    }
+    model.meter_node(edit meter, nodes.cells[at], nodes.shades_before(at), nodes.shades[at])
   }
 
   F32(meter.bits())
@@ -80,6 +77,7 @@ test "prices and nearby shades are exactly the plain version's" (
     node = Int(any_node) % (scatter.columns * scatter.rows)
     shade = any_shade.map(number => u8(Int(number) % scatter.color_count))
     expect model.bits_with(node, shade) == expected.bits_with(node, shade)
+    expect model.metered_bits(model.nodes.place(node), shade) == expected.bits_with(node, shade)
 
     var nearby = List<u8>()
     model.each_shade_near(node, seen => nearby.push(seen))

@@ -1,6 +1,6 @@
 // Moves kept pixels toward badly restored places, keeping a move only if it lowers the error.
 import random { Rng }
-import ./draft { Draft }
+import ./draft { Draft, Edit }
 
 // How many of the eight nodes around a pixel are tried in one nudge.
 const nudge_tries = 2
@@ -18,15 +18,34 @@ fn try_move(edit draft: Draft, from: Size, edit rng: Rng) {
   lifting = draft.releasing(from)
   draft.apply(lifting)
 
-  var best = draft.keeping_by(lifting.influence)
-  for place in worst_beside(draft, from, edit rng) {
-    keeping = draft.keeping(place)
-    if keeping.cost < best.cost { best = keeping }
+  var choices: List<Edit> = [draft.keeping_by(lifting.influence)]
+  for place in worst_beside(draft, from, edit rng) { choices.push(draft.keeping(place)) }
+
+  if best_choice(draft, lifting, before, choices) is some(best) {
+    draft.apply(choices[best])
+  } else {
+    draft.apply(lifting.undone(before))
+  }
+}
+
+// Returns the choice that costs least, if it's better than where the pixel was lifted from. The
+// error has to fall, and by enough to pay for any more bits that the move takes.
+fn best_choice(draft: Draft, lifting: Edit, before: u8, choices: [Edit]) -> Size? {
+  if choices.all(choice => lifting.change + choice.change >= 0.0) { return none }
+
+  // The first choice is in the old place, and often in the old shade.
+  from = lifting.influence.node
+  lifted_bits = draft.bits_with(from, none)
+  staying_bits = choices[0].bits_after else draft.bits_with(from, choices[0].shade)
+  var best: Size = 0, least_cost = draft.cost_of(choices[0].change, staying_bits - lifted_bits)
+  for index in 1..choices.size {
+    cost = draft.toll(choices[index]).cost
+    if cost < least_cost { (best, least_cost) = (index, cost) }
   }
 
-  // The error has to fall, and by enough to pay for any more bits that the move takes.
-  is_better = lifting.change + best.change < 0.0 and lifting.cost + best.cost < 0.0
-  draft.apply(if is_better { best } else { lifting.undone(before) })
+  if lifting.change + choices[best].change >= 0.0 { return none }
+  old_bits = if choices[0].shade == before { staying_bits } else { draft.bits_with(from, before) }
+  if draft.cost_of(lifting.change, lifted_bits - old_bits) + least_cost < 0.0 { best } else { none }
 }
 
 fn worst_beside(draft: Draft, node: Size, edit rng: Rng) -> List<Size> {

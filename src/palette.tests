@@ -1,3 +1,5 @@
+import ./plain/palette as plain
+
 test "a picture with few colors gets exactly those" (first: Color, others: List<Color>) {
   colors = [first].list() + others.first_items(7)
   chosen = choose(colors.repeat(3).map(tone_of), 8)
@@ -11,4 +13,22 @@ test "close colors share their average" {
 
 test "a tone beyond the range is rounded into it" {
   expect rounded([-9.0, 17.5, 300.0]) == [0, 18, 255]
+}
+
+type Count = Int where 1 <= it <= 40
+
+test "it chooses the plain version's palette, and the same shades" (
+  count: Count,
+  size: u8,
+  seed: u8,
+) {
+  var rng = random.new(seed)
+  tones = List.filled_by(1 + Int(size), _ => tone_by(_ => 42.5 * F32(rng.below(7))))
+  colors = choose(tones, count)
+  expect colors == plain.choose(tones, count)
+
+  twice = colors.repeat(2)
+  for tone in tones {
+    expect Swatches.of(twice).nearest(tone) == plain.nearest(twice, tone)
+  }
 }

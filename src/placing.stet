@@ -24,6 +24,9 @@ const least_gain: F32 = 1.0
 // A node, and the cost of keeping or releasing it.
 data Prospect { node: Size, cost: F32 }
 
+// What an edit added to the error and to the file.
+data Outcome { change: F32, bits: F32 }
+
 // Adds pixels in stages until the budget is nearly spent. Each stage sees what the last one left
 // badly restored. The draft that it returns may be a little over the budget.
 pub fn grow(target: read Target, take sketch: Sketch, budget: Size, edit rng: Rng) -> Draft {
@@ -71,12 +74,13 @@ fn add_pixels(edit draft: Draft, count: Size, edit rng: Rng) -> F32? {
 
 // Keeps a free node or releases a kept one, unless changes nearby have made that much less
 // attractive than it was. Two pixels can each make the other look needless.
-fn carry_out(edit draft: Draft, prospect: Prospect) -> Edit? {
+fn carry_out(edit draft: Draft, prospect: Prospect) -> Outcome? {
   node = prospect.node
   wanted = if draft.sketch.kept[node] is none { draft.keeping(node) } else { draft.releasing(node) }
-  if wanted.cost > prospect.cost + 0.5 * prospect.cost.abs() { return none }
+  toll = draft.toll(wanted)
+  if toll.cost > prospect.cost + 0.5 * prospect.cost.abs() { return none }
   draft.apply(wanted)
-  wanted
+  Outcome { change: wanted.change, bits: toll.bits }
 }
 
 // Returns up to `count` free nodes that are badly restored.
@@ -100,7 +104,9 @@ fn best_places(draft: Draft, count: Size, edit rng: Rng) -> List<Prospect> {
   var prospects = List<Prospect>()
   for node in bad_nodes(draft, count, edit rng) {
     keeping = draft.keeping(node)
-    if keeping.change < -least_gain { prospects.push(Prospect { node, cost: keeping.cost }) }
+    if keeping.change < -least_gain {
+      prospects.push(Prospect { node, cost: draft.toll(keeping).cost })
+    }
   }
 
   prospects.sorted_by(prospect => prospect.cost)
@@ -115,17 +121,19 @@ pub fn add_fenced(edit draft: Draft, count: Size, edit rng: Rng) -> Bool {
   for node in bad_nodes(draft, count, edit rng) {
     if draft.sketch.kept[node] is not none { continue }
 
-    var edits = List<Edit>()
+    var edits = List<Edit>(), fence_cost = F32(0)
     each_neighbor(node, columns, node_count, neighbor => {
       if draft.sketch.kept[neighbor] is none {
-        edits.push(draft.holding(neighbor))
-        draft.apply(edits[edits.size - 1])
+        holding = draft.holding(neighbor)
+        fence_cost += draft.toll(holding).cost
+        draft.apply(holding)
+        edits.push(holding)
       }
     })
 
     keeping = draft.keeping(node)
     change = keeping.change + edits.sum(fence => fence.change)
-    if change < -least_gain and keeping.cost + edits.sum(fence => fence.cost) < 0.0 {
+    if change < -least_gain and draft.toll(keeping).cost + fence_cost < 0.0 {
       draft.apply(keeping)
       has_added = true
     } else {
@@ -139,7 +147,7 @@ pub fn add_fenced(edit draft: Draft, count: Size, edit rng: Rng) -> Bool {
 // Returns the kept nodes, with the one that would be missed least first.
 fn least_useful(draft: Draft) -> List<Prospect> {
   draft.sketch.kept_nodes()
-    .map(node => Prospect { node, cost: draft.releasing(node).cost })
+    .map(node => Prospect { node, cost: draft.toll(draft.releasing(node)).cost })
     .sorted_by(prospect => prospect.cost)
 }
 

@@ -24,7 +24,7 @@ test "chosen pixels beat as many that are scattered at random" {
   grown = grow(target, empty(target), 55, edit rng).sketch
   averages = target.averages()
   for node in rng.sample(List.filled_by(averages.size, node => node), grown.kept_count()) {
-    scattered.kept[node] = palette.nearest(scattered.palette, averages[node])
+    scattered.kept[node] = palette.Swatches.of(scattered.palette).nearest(averages[node])
   }
 
   expect error_of(grown) < error_of(scattered)
@@ -46,7 +46,7 @@ test "trading moves needless pixels to badly restored places" {
   target = Target.of(landscape(24, 18), grid)
   var rng = random.new(1), crowded = empty(target)
   for node in 8 * grid.columns()..grid.node_count() by 2 {
-    crowded.kept[node] = palette.nearest(crowded.palette, [60.0, 150.0, 70.0])
+    crowded.kept[node] = palette.Swatches.of(crowded.palette).nearest([60.0, 150.0, 70.0])
   }
 
   budget = sketch_file.encode(crowded).size

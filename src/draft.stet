@@ -2,13 +2,15 @@
 //
 // Errors here are measured near the changed pixel only. They drift as changes pile up, so a Draft
 // lasts for one step of a round, and the judge has the last word.
+import parallel
 import ./free_nodes { FreeNodes, window_side }
 import ./influence { Influence }
 import ./kept_code { Model }
+import ./lattice { Planes }
 import ./palette { Swatches, squared_distance }
 import ./sketch { Sketch }
 import ./spread { each_neighbor }
-import ./target { Planes, Target, Tone, tone_by }
+import ./target { Target, Tone, tone_by }
 
 // The most bits that choosing another shade is expected to save.
 const max_shade_saving: F32 = 10.0
@@ -44,20 +46,64 @@ pub fn Edit.undone(take self, shade: u8?) -> Edit {
 }
 
 pub fn Draft.new(target: read Target, take sketch: Sketch, price: F32) -> Draft {
+  colors = sketch.spread_colors()
+  Draft.with_colors(target, sketch, colors, price)
+}
+
+// The same, for a sketch whose colors have been spread already.
+pub fn Draft.with_colors(
+  target: read Target,
+  take sketch: Sketch,
+  colors: Planes,
+  price: F32,
+) -> Draft {
+  from target
+
   columns = sketch.lattice.columns()
   var free = FreeNodes.new(columns, sketch.lattice.rows())
   for node in sketch.kept_nodes() { free.set(node, false) }
 
-  var colors = sketch.spread_colors()
-  var slopes = List.filled_by(3, channel => target.slopes(channel, colors[channel]))
-
-  // An influence works on whole rows of a window, even where a narrow lattice cuts them short.
-  for edit plane in colors { plane.grow_by(window_side, 0.0) }
-  for edit plane in slopes { plane.grow_by(window_side, 0.0) }
   model = Model.of(columns, sketch.palette.size, sketch.kept)
   swatches = Swatches.of(sketch.palette)
-  Draft { target, sketch, price, swatches, model, columns, free, colors, slopes }
+  var draft = Draft {
+    target,
+    sketch,
+    price,
+    swatches,
+    model,
+    columns,
+    free,
+    colors: [],
+    slopes: [],
+  }
+
+  draft.set_colors(colors.map(plane => {
+    var own = List<F32>()
+    own.reserve(plane.size + window_side)
+    own.extend(plane)
+    own
+  }))
+
+  draft
 }
+
+// Starts again from the sketch as it is now, which takes away the drift.
+pub fn Draft.refresh(edit self) {
+  (@colors, @slopes) = ([], [])
+  @model.recount()
+  @set_colors(@sketch.spread_colors())
+}
+
+fn Draft.set_colors(edit self, take colors: Planes) {
+  @slopes = parallel.filled_by(3, channel => @target.slopes(channel, colors[channel]))
+  @colors = colors
+
+  // An influence works on whole rows of a window, even where a narrow lattice cuts them short.
+  for edit plane in @colors { plane.grow_by(window_side, 0.0) }
+  for edit plane in @slopes { plane.grow_by(window_side, 0.0) }
+}
+
+pub fn Draft.into_sketch(take self) -> Sketch { take @sketch }
 
 // How badly the picture is restored around a node.
 pub fn Draft.badness(self, node: Size) -> F32 { @slopes.sum(plane => plane[node] * plane[node]) }

@@ -6,9 +6,10 @@
 import math
 import cpu/simd512
 import ./free_nodes { FreeNodes, Pattern, window_side }
+import ./lattice { Planes }
 import ./picture { Side }
 import ./settling { Shape, settle }
-import ./target { Planes, Target, Tone, tone_by }
+import ./target { Target, Tone, tone_by }
 import ./vectors { Vector, lanes, lefts, load, rights, vector_by, zeros }
 
 // A row of a window, padded with zeros.

@@ -16,7 +16,11 @@ test "enlarging a slope gives the same slope" (width: Small, height: Small, spac
     })
   })
 
-  for i, sample in lattice.enlarge(channels).samples {
-    expect sample == 3 * (i / 3 % width) + 11 * (i / 3 / width) + i % 3
-  }
+  var row_count = 0
+  Enlarger.new(lattice, channels).each_row(0, height, (y, edit row) => {
+    expect row == List.filled_by(3 * width, i => u8(3 * (i / 3) + 11 * y + i % 3))
+    row_count += 1
+  })
+
+  expect row_count == height
 }

@@ -9,15 +9,10 @@ import ./vectors { Vector, lanes, vector_by }
 const max_samples = 1 << 15
 const passes = 6
 
-pub fn tone_of(color: Color) -> Tone { [F32(color[0]), F32(color[1]), F32(color[2])] }
+pub fn rounded_sample(value: F32) -> u8 { u8((value + 0.5).to_int_clamped(0, 255)) }
 
-pub fn rounded(tone: Tone) -> Color {
-  var color = picture.white
-  for channel in 0..3 {
-    color[channel] = u8((tone[channel] + 0.5).to_int_clamped(0, 255))
-  }
-
-  color
+fn rounded(tone: Tone) -> Color {
+  [rounded_sample(tone[0]), rounded_sample(tone[1]), rounded_sample(tone[2])]
 }
 
 pub fn squared_distance(tone: Tone, color: Color) -> F32 {

@@ -2,7 +2,7 @@ import ./plain/palette as plain
 
 test "a picture with few colors gets exactly those" (first: Color, others: List<Color>) {
   colors = [first].list() + others.first_items(7)
-  chosen = choose(colors.repeat(3).map(tone_of), 8)
+  chosen = choose(colors.repeat(3).map(plain.tone_of), 8)
   expect Set.of(chosen) == Set.of(colors) and chosen.size == Set.of(colors).size
 }
 

@@ -1,4 +1,5 @@
 // A picture in memory, and how far one picture is from another.
+import cpu/simd512
 
 // A file of a few bytes can describe a picture of any size, so this bounds the decoder's memory.
 pub const max_side = 8192
@@ -34,6 +35,8 @@ pub fn Picture.row(self, y: Size) -> [u8] { @samples.chunk(y, 3 * @width) }
 // Returns the sum of the squared differences between two pictures' samples.
 pub simd fn squared_error(first: [u8], second: [u8]) -> Int {
   require first.size == second.size
+
+  simd512.enable()
 
   // A block's total fits in 32 bits, so a vector has twice the lanes that it would with Ints.
   block_size = 1 << 15

@@ -44,7 +44,8 @@ pub fn grow(target: read Target, take sketch: Sketch, budget: Size, edit rng: Rn
     draft.price = (gain else 0.0) / bits_per_pixel
     has_fenced = add_fenced(edit draft, count / 4 + 1, edit rng)
     if gain is none and not has_fenced and was_free { break }
-    draft = Draft.new(target, draft.sketch, growing_discount * draft.price)
+    draft.price *= growing_discount
+    draft.refresh()
   }
 
   draft
@@ -173,8 +174,8 @@ pub fn trade(edit draft: Draft, budget: Size, edit rng: Rng) {
   draft.price = (draft.price + price_gap).clamp(draft.price / 2.0, draft.price * 2.0)
 }
 
-// Drops pixels until the file fits the budget, or there are none left.
-pub fn trim(edit draft: Draft, budget: Size) {
+// Drops pixels until the file fits the budget, or there are none left. Returns whether it fits.
+pub fn trim(edit draft: Draft, budget: Size) -> Bool {
   var spare = spare_bits(draft, budget)
   while spare < 0.0 and draft.sketch.kept_count() > 0 {
     for source in least_useful(draft) {
@@ -184,7 +185,9 @@ pub fn trim(edit draft: Draft, budget: Size) {
       // side, and only says when to encode the file and find out.
       spare += max(-done.bits, 0.0) + bits_per_pixel
       if spare >= 0.0 { spare = spare_bits(draft, budget) }
-      if spare >= 0.0 { return }
+      if spare >= 0.0 { return true }
     }
   }
+
+  spare >= 0.0 or spare_bits(draft, budget) >= 0.0
 }

@@ -38,7 +38,7 @@ pub fn best_file(request: read Request, rounds: Size) -> Best fails OverBudget {
     winner.improve()
   }
 
-  _ = best.offer(winner.best.sketch())
+  _ = best.offer(winner.best.sketch)
   best
 }
 

@@ -1,6 +1,6 @@
 // All that a file holds of a picture, and how the picture is restored from it.
 import parallel
-import ./lattice { Lattice }
+import ./lattice { Enlarger, Lattice, Planes }
 import ./picture { Color, Picture }
 import ./spread { Spreader }
 
@@ -34,7 +34,7 @@ pub fn Sketch.spreader(self) -> Spreader {
 }
 
 // Returns the red, green and blue of every node. With no kept pixels, they're all the first color.
-pub fn Sketch.spread_colors(self) -> List<List<F32>> {
+pub fn Sketch.spread_colors(self) -> Planes {
   spreader = @spreader()
   parallel.filled_by(3, channel => @spread(spreader, @palette.map(color => color[channel])))
 }
@@ -47,9 +47,38 @@ pub fn Sketch.spread(self, spreader: Spreader, shade_values: [u8]) -> List<F32> 
   }))
 }
 
-// Essential pixels are laid on top and don't spread, so that a marked label stays crisp.
 pub fn Sketch.restore(self) -> Picture {
-  var restored = @lattice.enlarge(@spread_colors())
-  for essential in @essentials { restored.paint(essential.position, essential.color) }
-  restored
+  (width, height) = (@lattice.width, @lattice.height)
+  colors = @spread_colors()
+  enlarger = Enlarger.new(@lattice, colors)
+  var samples = List.filled(3 * width * height, u8(0))
+  samples.parallel_chunks(3 * width * @lattice.band_height(), (start, edit band) => {
+    top = start / (3 * width)
+    @each_row(enlarger, top, top + band.size / (3 * width), (y, row) => {
+      band.chunk(y - top, row.size).copy_from(row)
+    })
+  })
+
+  Picture { width, height, samples }
+}
+
+// Calls `visit` with each row of one band of the restored picture. Essential pixels are laid on top
+// and don't spread, so that a marked label stays crisp.
+pub inline fn Sketch.each_row(
+  self,
+  enlarger: Enlarger,
+  top: Size,
+  bottom: Size,
+  visit: fn(Size, [u8]),
+) {
+  width = @lattice.width
+  var next = @essentials.partition_point(essential => essential.position < top * width)
+  enlarger.each_row(top, bottom, (y, edit row) => {
+    while @essentials.get(next) is some(essential) and essential.position < (y + 1) * width {
+      row.chunk(essential.position - y * width, 3).copy_from(essential.color)
+      next += 1
+    }
+
+    visit(y, row)
+  })
 }

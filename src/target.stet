@@ -5,16 +5,13 @@
 // `sums` adds up the original under each tent, and `weigh` accounts for how the tents overlap.
 import cpu/simd512
 import ./free_nodes { window_side }
-import ./lattice { Axis, Lattice }
+import ./lattice { Axis, Lattice, Planes }
 import ./picture { Picture }
 
 // Red, green and blue, before rounding. It may be a color, or a change to one.
 pub type Tone = [F32; 3]
 
 pub inline fn tone_by(value_of: fn(Size) -> F32) -> Tone { [value_of(0), value_of(1), value_of(2)] }
-
-// A list for each channel, with a value for each node.
-pub type Planes = List<List<F32>>
 
 // `source` may be longer than the row.
 pub inline fn add_scaled(edit row: [F32], source: [F32], scale: F32) {
@@ -26,7 +23,7 @@ pub inline fn add_scaled(edit row: [F32], source: [F32], scale: F32) {
 // An axis that's shorter than a window is padded with zeros.
 pub data Overlaps { before: List<F32>, own: List<F32>, after: List<F32> }
 
-pub data Target { lattice: Lattice, across: Overlaps, down: Overlaps, sums: List<List<F32>> }
+pub data Target { lattice: Lattice, across: Overlaps, down: Overlaps, sums: Planes }
 
 pub fn Target.of(original: Picture, lattice: Lattice) -> Target {
   columns = lattice.columns()

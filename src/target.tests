@@ -1,5 +1,12 @@
 import random
+import ./lattice { Enlarger }
 import ./sketch_samples { Small }
+
+fn enlarged(lattice: Lattice, colors: Planes) -> List<u8> {
+  var samples = List<u8>()
+  Enlarger.new(lattice, colors).each_row(0, lattice.height, (_, edit row) => samples.extend(row))
+  samples
+}
 
 test "slopes predict the error over all the pixels" (
   width: Small,
@@ -14,8 +21,8 @@ test "slopes predict the error over all the pixels" (
   // With multiples of 4 at this spacing, enlarging doesn't have to round.
   before = List.filled_by(3, _ => List.filled_by(lattice.node_count(), _ => F32(4 * rng.below(64))))
   after = List.filled_by(3, _ => List.filled_by(lattice.node_count(), _ => F32(4 * rng.below(64))))
-  measured = picture.squared_error(lattice.enlarge(after).samples, original.samples)
-    - picture.squared_error(lattice.enlarge(before).samples, original.samples)
+  measured = picture.squared_error(enlarged(lattice, after), original.samples)
+    - picture.squared_error(enlarged(lattice, before), original.samples)
 
   // A quadratic changes by the step times the average of its slopes at the two ends.
   target = Target.of(original, lattice)

@@ -1,13 +1,15 @@
 // A search on one lattice, with one size of palette.
 import random { Rng }
 import ./draft { Draft }
-import ./judge { Best, Request }
+import ./judge { Request }
 import ./lattice { Lattice }
 import ./moves
 import ./palette
 import ./picture { Picture, Side }
 import ./placing
 import ./sketch { Sketch }
+import ./sketch_file
+import ./standing { Standing }
 import ./target { Target }
 import ./tuning
 
@@ -15,7 +17,8 @@ pub data Settings { spacing: Side, color_count: Size }
 
 pub type Trial {
   pub readonly settings: Settings,
-  pub readonly best: Best,
+  pub readonly best: Standing,
+  budget: Size,
   target: Target,
   price: F32,
   rng: Rng,
@@ -29,9 +32,10 @@ pub fn Trial.start(request: read Request, background: Picture, settings: Setting
   var rng = random.new(1)
   empty = empty_sketch(request, target, settings.color_count)
   var draft = placing.grow(target, empty, request.budget, edit rng)
-  placing.trim(edit draft, request.budget)
-  (best, price) = (try Best.of(request, draft.sketch), draft.price)
-  Trial { settings, best, target, price, rng }
+  if not placing.trim(edit draft, request.budget) { return none }
+  price = draft.price
+  best = Standing.of(request.original, draft.into_sketch())
+  Trial { settings, best, budget: request.budget, target, price, rng }
 }
 
 // Plays one round: it tunes the palette, nudges pixels, and trades them. Each of the three is taken
@@ -39,22 +43,18 @@ pub fn Trial.start(request: read Request, background: Picture, settings: Setting
 pub fn Trial.improve(edit self) {
   claim identical(@best, old @best) or @best.error < old @best.error
 
-  budget = @best.request.budget
-  var tuned = @best.sketch()
-  tuning.tune_palette(@target, edit tuned)
-  _ = @best.offer(tuned)
+  tuned = tuning.tune_palette(@target, @best.sketch, @best.colors)
+  if sketch_file.encode(tuned).size <= @budget { @best.offer(tuned) }
 
-  var nudged = Draft.new(@target, @best.sketch(), @price)
+  var nudged = Draft.with_colors(@target, @best.sketch, @best.colors, @price)
   moves.nudge(edit nudged, edit @rng)
-  placing.trim(edit nudged, budget)
-  _ = @best.offer(nudged.sketch)
+  if placing.trim(edit nudged, @budget) { @best.offer(nudged.into_sketch()) }
 
-  var traded = Draft.new(@target, @best.sketch(), @price)
+  var traded = Draft.with_colors(@target, @best.sketch, @best.colors, @price)
   _ = placing.add_fenced(edit traded, traded.sketch.kept_count() / 8 + 8, edit @rng)
-  placing.trade(edit traded, budget, edit @rng)
-  placing.trim(edit traded, budget)
+  placing.trade(edit traded, @budget, edit @rng)
   @price = traded.price
-  _ = @best.offer(traded.sketch)
+  if placing.trim(edit traded, @budget) { @best.offer(traded.into_sketch()) }
 }
 
 pub fn target_for(background: Picture, spacing: Side) -> Target {

@@ -14,14 +14,17 @@ test "the colors that made a picture are found again, and an unused one is left 
   wanted = ramp([[0, 240, 80], [240, 0, 80], [1, 2, 3]])
   target = Target.of(wanted.restore(), wanted.lattice)
   var sketch = ramp([[90, 90, 90], [100, 100, 100], [1, 2, 3]])
-  for _ in 0..5 { tune_palette(target, edit sketch) }
+  for _ in 0..5 {
+    sketch = tune_palette(target, sketch, sketch.spread_colors())
+  }
+
   expect sketch == wanted
 }
 
 test "a kept pixel's color gives way to its surroundings" {
   var original = Picture.filled(9, 1, [90, 90, 90])
   original.paint(0, [0, 0, 0])
-  var sketch = Sketch { ..ramp([[0, 0, 0]]), kept: [0, none, none, none, none] }
-  tune_palette(Target.of(original, sketch.lattice), edit sketch)
-  expect sketch.palette == [[80, 80, 80]]
+  sketch = Sketch { ..ramp([[0, 0, 0]]), kept: [0, none, none, none, none] }
+  target = Target.of(original, sketch.lattice)
+  expect tune_palette(target, sketch, sketch.spread_colors()).palette == [[80, 80, 80]]
 }

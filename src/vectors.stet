@@ -17,6 +17,11 @@ pub inline fn load(values: [F32], start: Size) -> Vector {
   vector_by(k => loaded[k])
 }
 
+pub inline fn store(edit values: [F32], start: Size, vector: Vector) {
+  edit stored = values[start..][..lanes]
+  for k in 0..lanes { stored[k] = vector[k] }
+}
+
 // Returns what's on the left of each lane of `own`, in a row where it follows `before`.
 pub inline fn lefts(before: Vector, own: Vector) -> Vector {
   vector_by(k => if k == 0 { before[lanes - 1] } else { own[k - 1] })

@@ -3,6 +3,8 @@
 // Errors here are measured near the changed pixel only. They drift as changes pile up, so a Draft
 // lasts for one step of a round, and the judge has the last word.
 import parallel
+import random { Rng }
+import cpu/simd512
 import ./free_nodes { FreeNodes, window_side }
 import ./influence { Influence }
 import ./kept_code { Model }
@@ -106,7 +108,55 @@ fn Draft.set_colors(edit self, take colors: Planes) {
 pub fn Draft.into_sketch(take self) -> Sketch { take @sketch }
 
 // How badly the picture is restored around a node.
-pub fn Draft.badness(self, node: Size) -> F32 { @slopes.sum(plane => plane[node] * plane[node]) }
+pub fn Draft.badness(self, node: Size) -> F32 {
+  squared_length(@slopes[0][node], @slopes[1][node], @slopes[2][node])
+}
+
+inline fn squared_length(red: F32, green: F32, blue: F32) -> F32 {
+  red * red + green * green + blue * blue
+}
+
+// Returns up to `count` free nodes that are badly restored.
+pub simd fn Draft.bad_nodes(self, count: Size, edit rng: Rng) -> List<Size> {
+  require count > 0
+
+  simd512.enable()
+
+  // Each group of nodes puts forward its worst. Chance has a say, so that a node which no color in
+  // the palette would help doesn't win every time.
+  group_count = min(count, @sketch.kept.size)
+  var worst = List.filled(group_count, F32(0)), nodes = List.filled(group_count, u32(0))
+  var draws = List.filled(group_count, u64(0)), own_rng = rng
+  for start in 0..@sketch.kept.size by group_count {
+    size = min(group_count, @sketch.kept.size - start)
+    edit chances = draws[..size]
+    for i, shade in @sketch.kept[start..][..size] {
+      chances[i] = if shade is none { own_rng.next() } else { 0 }
+    }
+
+    (reds, greens) = (@slopes[0][start..][..size], @slopes[1][start..][..size])
+    blues = @slopes[2][start..][..size]
+    edit highest = worst[..size]
+    edit winners = nodes[..size]
+    first = u32(start)
+    for i in 0..size {
+      badness = squared_length(reds[i], greens[i], blues[i]) * fraction_of(chances[i])
+      winners[i] = if badness > highest[i] { first +% u32(i) } else { winners[i] }
+      highest[i] = if badness > highest[i] { badness } else { highest[i] }
+    }
+  }
+
+  rng = own_rng
+  var found = List<Size>()
+  for i, node in nodes {
+    if worst[i] > 0.0 { found.push(node) }
+  }
+
+  found
+}
+
+// Returns what `Rng.float` makes of these bits.
+inline fn fraction_of(bits: u64) -> F32 { F32(Int(bits >> 11)) * (1.0 / F32(1 << 53)) }
 
 // Returns the edit that keeps a node, in the shade that's best for the picture around it. That's
 // often not the nearest to the node's own color.

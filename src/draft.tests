@@ -1,4 +1,3 @@
-import random
 import ./lattice { Lattice }
 import ./picture { Picture, squared_error }
 import ./plain/draft as plain
@@ -119,4 +118,9 @@ test "edits are exactly the plain version's" (
 test "they're the same at the edges and in the middle of a large lattice, sparse or crowded" {
   steps = List.filled_by(90, i => Step.toggle(u16(i % 60 * 37)))
   expect_plain_edits(Lattice { width: 92, height: 93, spacing: 2 }, each(2, 30), 1, steps)
+}
+
+test "a draw's fraction is the one that Rng.float gives" (seed: u8) {
+  var first = random.new(seed), second = random.new(seed)
+  for _ in 0..100 { expect fraction_of(first.next()) == F32(second.float()) }
 }

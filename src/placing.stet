@@ -2,6 +2,7 @@
 //
 // A pixel in a line of its own color may take two bits of the file, and a lone one twenty. So each
 // is weighed by its cost: the error that it adds, plus its bits at the draft's price.
+import parallel
 import random { Rng }
 import ./draft { Draft, Edit }
 import ./sketch { Sketch }
@@ -84,33 +85,18 @@ fn carry_out(edit draft: Draft, prospect: Prospect) -> Outcome? {
   Outcome { change: wanted.change, bits: toll.bits }
 }
 
-// Returns up to `count` free nodes that are badly restored.
-fn bad_nodes(draft: Draft, count: Size, edit rng: Rng) -> List<Size> {
-  require count > 0
-
-  // Each group of nodes puts forward its worst. Chance has a say, so that a node which no color in
-  // the palette would help doesn't win every time.
-  var worst = List.filled(min(count, draft.sketch.kept.size), (F32(0), Size(0)))
-  for node, shade in draft.sketch.kept {
-    if shade is not none { continue }
-    badness = draft.badness(node) * F32(rng.float())
-    if badness > worst[node % worst.size].0 { worst[node % worst.size] = (badness, node) }
-  }
-
-  worst.filter(((badness, _)) => badness > 0.0).map(((_, node)) => node)
-}
-
 // Tries up to `count` nodes, and returns those that would lower the error, best first.
 fn best_places(draft: Draft, count: Size, edit rng: Rng) -> List<Prospect> {
-  var prospects = List<Prospect>()
-  for node in bad_nodes(draft, count, edit rng) {
+  tried = parallel.map(draft.bad_nodes(count, edit rng), node => {
     keeping = draft.keeping(node)
     if keeping.change < -least_gain {
-      prospects.push(Prospect { node, cost: draft.toll(keeping).cost })
+      Prospect { node, cost: draft.toll(keeping).cost }
+    } else {
+      none
     }
-  }
+  })
 
-  prospects.sorted_by(prospect => prospect.cost)
+  tried.filter_map(prospect => prospect).sorted_by(prospect => prospect.cost)
 }
 
 // A thin line on a blank page can't be started with one pixel, whose color would bleed into the
@@ -119,7 +105,7 @@ fn best_places(draft: Draft, count: Size, edit rng: Rng) -> List<Prospect> {
 pub fn add_fenced(edit draft: Draft, count: Size, edit rng: Rng) -> Bool {
   (columns, node_count) = (draft.sketch.lattice.columns(), draft.sketch.kept.size)
   var has_added = false
-  for node in bad_nodes(draft, count, edit rng) {
+  for node in draft.bad_nodes(count, edit rng) {
     if draft.sketch.kept[node] is not none { continue }
 
     var edits = List<Edit>(), fence_cost = F32(0)
@@ -147,8 +133,11 @@ pub fn add_fenced(edit draft: Draft, count: Size, edit rng: Rng) -> Bool {
 
 // Returns the kept nodes, with the one that would be missed least first.
 fn least_useful(draft: Draft) -> List<Prospect> {
-  draft.sketch.kept_nodes()
-    .map(node => Prospect { node, cost: draft.toll(draft.releasing(node)).cost })
+  parallel
+    .map(draft.sketch.kept_nodes(), node => Prospect {
+      node,
+      cost: draft.toll(draft.releasing(node)).cost,
+    })
     .sorted_by(prospect => prospect.cost)
 }
 

@@ -29,9 +29,8 @@ pub type Draft {
   slopes: Planes,
 }
 
-// Gives a node a shade, or with none lets it go. `change` is what that adds to the error. Most
-// edits are dropped on that alone, so `bits_after` is there only if choosing the shade needed it.
-pub data Edit { influence: Influence, shade: u8?, shift: Tone, change: F32, bits_after: F32? }
+// Gives a node a shade, or with none lets it go. `change` is what that adds to the error.
+pub data Edit { influence: Influence, shade: u8?, shift: Tone, change: F32 }
 
 // What an edit adds to the file, and its bits and its error together, at the draft's price.
 pub data Toll { bits: F32, cost: F32 }
@@ -43,7 +42,6 @@ pub fn Edit.undone(take self, shade: u8?) -> Edit {
     shade,
     shift: tone_by(channel => -@shift[channel]),
     change: -@change,
-    bits_after: none,
   }
 }
 
@@ -167,35 +165,32 @@ pub fn Draft.keeping_by(self, take influence: Influence) -> Edit {
   node = influence.node
   pull = influence.dot(@slopes)
   ideal = tone_by(channel => @colors[channel][node] - pull[channel] / influence.energy)
-  (shade, bits) = @best_shade(node, ideal, influence.energy)
+  shade = @best_shade(node, ideal, influence.energy)
   shift = @shift_to(node, shade)
-  edit_of(influence, shade, shift, pull, bits)
+  edit_of(influence, shade, shift, pull)
 }
 
-// Returns the shade that costs least, and the bits with it if there was a choice. One that's nearly
-// as close as the nearest may be much cheaper, if it's in use nearby.
-simd fn Draft.best_shade(self, node: Size, ideal: Tone, energy: F32) -> (u8, F32?) {
+// Returns the shade that costs least. One that's nearly as close as the nearest may be much
+// cheaper, if it's in use nearby.
+simd fn Draft.best_shade(self, node: Size, ideal: Tone, energy: F32) -> u8 {
   closest = @swatches.nearest(ideal)
-  if @price == 0.0 { return (closest, none) }
+  if @price == 0.0 { return closest }
 
   least_miss = squared_distance(ideal, @sketch.palette[closest])
-  var best = closest, best_bits: F32? = none, least_cost = F32(0)
+  var best = closest, least_cost = F32.infinity()
   @model.each_shade_near(node, shade => {
     added_error = energy * (squared_distance(ideal, @sketch.palette[shade]) - least_miss)
-    if shade == closest or added_error > @price * max_shade_saving { return }
-    if best_bits is none {
-      closest_bits = @model.bits_with(node, closest)
-      (best_bits, least_cost) = (closest_bits, @price * closest_bits)
+    if shade == closest or added_error > @price * max_shade_saving or added_error >= least_cost {
+      return
     }
 
-    // Bits never cost less than nothing.
-    if added_error >= least_cost { return }
-    bits = @model.bits_with(node, shade)
+    (closest_bits, bits) = @model.bits_with(node, closest, shade)
+    least_cost = min(least_cost, @price * closest_bits)
     cost = added_error + @price * bits
-    if cost < least_cost { (best, best_bits, least_cost) = (shade, bits, cost) }
+    if cost < least_cost { (best, least_cost) = (shade, cost) }
   })
 
-  (best, best_bits)
+  best
 }
 
 // Returns the edit that keeps a node in the shade nearest to the color that it's restored in now.
@@ -203,7 +198,7 @@ pub fn Draft.holding(self, node: Size) -> Edit {
   influence = Influence.of(@target, @free, node)
   shade = @swatches.nearest(tone_by(channel => @colors[channel][node]))
   pull = influence.dot(@slopes)
-  edit_of(influence, shade, @shift_to(node, shade), pull, none)
+  edit_of(influence, shade, @shift_to(node, shade), pull)
 }
 
 // Returns the edit that lets a kept node go, so that it settles at its neighbors' average.
@@ -222,32 +217,28 @@ pub fn Draft.releasing(self, node: Size) -> Edit {
   }
 
   pull = influence.dot(@slopes)
-  edit_of(influence, none, shift, pull, none)
+  edit_of(influence, none, shift, pull)
 }
 
-fn edit_of(
-  take influence: Influence,
-  shade: u8?,
-  shift: Tone,
-  pull: Tone,
-  bits_after: F32?,
-) -> Edit {
+fn edit_of(take influence: Influence, shade: u8?, shift: Tone, pull: Tone) -> Edit {
   energy = influence.energy
   change =
     tone_by(channel => shift[channel] * (2.0 * pull[channel] + shift[channel] * energy)).sum()
-  Edit { influence, shade, shift, change, bits_after }
+  Edit { influence, shade, shift, change }
 }
 
-// Prices an edit that hasn't been applied.
+// Prices an edit that hasn't been applied. Most are dropped for their error alone, and never get
+// here.
 pub fn Draft.toll(self, wanted: Edit) -> Toll {
-  node = wanted.influence.node
-  bits_after = wanted.bits_after else @bits_with(node, wanted.shade)
-  bits = bits_after - @bits_with(node, @sketch.kept[node])
-  Toll { bits, cost: @cost_of(wanted.change, bits) }
+  @toll_from(@sketch.kept[wanted.influence.node], wanted)
 }
 
-pub fn Draft.cost_of(self, change: F32, bits: F32) -> F32 { change + @price * bits }
-pub fn Draft.bits_with(self, node: Size, shade: u8?) -> F32 { @model.bits_with(node, shade) }
+// The same, whether or not it has been, given the shade that the node had before.
+pub fn Draft.toll_from(self, before: u8?, wanted: Edit) -> Toll {
+  (bits_before, bits_after) = @model.bits_with(wanted.influence.node, before, wanted.shade)
+  bits = bits_after - bits_before
+  Toll { bits, cost: wanted.change + @price * bits }
+}
 
 pub fn Draft.apply(edit self, wanted: Edit) {
   node = wanted.influence.node

@@ -5,7 +5,6 @@
 part pricing
 
 import hint
-import cpu/simd512
 import ./coder { Coder, Odds }
 import ./picture { Side }
 
@@ -32,6 +31,9 @@ const context_count = first_spelling_context + 256
 // A node's cell has a bit for each `earlier` step that finds a kept node, and these two.
 const kept_bit = u32(1) << step_count
 const margin_bit = u32(2) << step_count
+
+// Only the largest palette has this shade, and then only the cells can tell whether a node is kept.
+const no_shade: u8 = 255
 
 // A kept bit's context, by the cell's `near` bits and whether it has any further one.
 const kept_contexts: List<u8> = List.filled_by(2 << near, around => kept_context(around))
@@ -68,17 +70,17 @@ type Nodes {
   rows: Side,
   shade_bits: Size,
   cells: List<u32>,
-  shades: List<u8>,  // which mean nothing where a node isn't kept
+  shades: List<u8>,  // with `no_shade` where a node isn't kept
 }
 
 fn Nodes.new(columns: Side, rows: Side, color_count: Size) -> Nodes {
-  size = (rows + 2 * reach + 1) * (columns + reach) + 16
+  size = (rows + 2 * reach + 1) * (columns + reach) + 32
   var nodes = Nodes {
     columns,
     rows,
     shade_bits: u64(color_count - 1).bit_width(),
     cells: List.filled(size, margin_bit),
-    shades: List.filled(size, u8(0)),
+    shades: List.filled(size, no_shade),
   }
 
   for y in 0..rows {
@@ -90,12 +92,12 @@ fn Nodes.new(columns: Side, rows: Side, color_count: Size) -> Nodes {
 }
 
 inline fn Nodes.stride(self) -> Size { @columns + reach }
-inline fn Nodes.row_start(self, y: Size) -> Size { (y + reach) * @stride() + reach }
+inline fn Nodes.row_start(self, y: Size) -> Size { (y + reach) * @stride() + 2 * reach }
 inline fn Nodes.place(self, node: Size) -> Size { @row_start(node / @columns) + node % @columns }
 inline fn Nodes.is_kept(self, at: Size) -> Bool { @cells[at] & kept_bit != 0 }
 
 inline fn Nodes.set(edit self, at: Size, shade: u8?) {
-  if shade is some(index) { @shades[at] = index }
+  @shades[at] = shade else no_shade
   if @is_kept(at) == (shade is not none) { return }
   stride = @stride()
   for down in 0..=reach {
@@ -144,7 +146,8 @@ inline fn Nodes.code_shade(
     step = unoffered.trailing_zeros()
     guess = nearby[step]
     votes = steps_with(nearby, guess)
-    context = guess_context(rank, step, min((votes & unoffered).count_ones(), max_votes))
+    context =
+      guess_context(rank, distance_of(step), min((votes & unoffered).count_ones(), max_votes))
     if code_bit(context, shade == guess) { return guess }
     unoffered &= ~votes
   }
@@ -162,9 +165,12 @@ inline fn steps_with(nearby: [u8; 32], shade: u8) -> u32 {
   steps
 }
 
-// `step` is where the guess was first seen, and `votes` is how often.
-inline fn guess_context(rank: Size, step: Size, votes: Size) -> Size {
-  distance = Int(step >= 2) + Int(step >= touching) + Int(step >= near)
+inline fn distance_of(step: Size) -> Size {
+  Int(step >= 2) + Int(step >= touching) + Int(step >= near)
+}
+
+// `distance` is how far away the guess was first seen, and `votes` is how often it was.
+inline fn guess_context(rank: Size, distance: Size, votes: Size) -> Size {
   first_guess_context + (rank * 4 + distance) * max_votes + votes - 1
 }
 

@@ -27,7 +27,8 @@ test "a change's price is what it does to the price of all the nodes" (
   var model = Model.of(10, 5, kept)
   for (node, any_shade) in changes {
     shade = any_shade.map(number => number % 5)
-    price = model.bits_with(node, shade) - model.bits_with(node, kept[node])
+    (bits_after, bits_before) = model.bits_with(node, shade, kept[node])
+    price = bits_after - bits_before
     before = total_bits(model)
     model.set(node, shade)
     kept[node] = shade
@@ -76,7 +77,9 @@ test "prices and nearby shades are exactly the plain version's" (
   for (any_node, any_shade) in changes {
     node = Int(any_node) % (scatter.columns * scatter.rows)
     shade = any_shade.map(number => u8(Int(number) % scatter.color_count))
-    expect model.bits_with(node, shade) == expected.bits_with(node, shade)
+    other = if node % 3 == 0 { none } else { u8(scatter.color_count - 1) }
+    expect model.bits_with(node, shade, other)
+      == (expected.bits_with(node, shade), expected.bits_with(node, other))
     expect model.metered_bits(model.nodes.place(node), shade) == expected.bits_with(node, shade)
 
     var nearby = List<u8>()

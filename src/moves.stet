@@ -33,19 +33,10 @@ fn try_move(edit draft: Draft, from: Size, edit rng: Rng) {
 fn best_choice(draft: Draft, lifting: Edit, before: u8, choices: [Edit]) -> Size? {
   if choices.all(choice => lifting.change + choice.change >= 0.0) { return none }
 
-  // The first choice is in the old place, and often in the old shade.
-  from = lifting.influence.node
-  lifted_bits = draft.bits_with(from, none)
-  staying_bits = choices[0].bits_after else draft.bits_with(from, choices[0].shade)
-  var best: Size = 0, least_cost = draft.cost_of(choices[0].change, staying_bits - lifted_bits)
-  for index in 1..choices.size {
-    cost = draft.toll(choices[index]).cost
-    if cost < least_cost { (best, least_cost) = (index, cost) }
-  }
-
+  costs = choices.map(choice => draft.toll(choice).cost)
+  best = try costs.find_min_by(cost => cost)
   if lifting.change + choices[best].change >= 0.0 { return none }
-  old_bits = if choices[0].shade == before { staying_bits } else { draft.bits_with(from, before) }
-  if draft.cost_of(lifting.change, lifted_bits - old_bits) + least_cost < 0.0 { best } else { none }
+  if draft.toll_from(before, lifting).cost + costs[best] < 0.0 { best } else { none }
 }
 
 fn worst_beside(draft: Draft, node: Size, edit rng: Rng) -> List<Size> {

@@ -9,22 +9,29 @@ pub type Model {
   nodes: Nodes,
   chances: List<F64>,  // of a false bit and of a true one, in each context
   prices: Box<Prices>,
+  has_every_shade: Bool,
 }
 
-// The same odds as bits, arranged so that looking one up needs no test.
+// The same odds as bits. The first two lists have a false bit and a true one for each context, and
+// then zeros, for bits that aren't coded.
 data Prices {
-  kept: [F64; 256] = [0.0; 256],  // by context and bit, and then 0 for a node that doesn't count
-  spelling: [F64; 256] = [0.0; 256],
-
-  // By rank, step, votes and bit. A guess with no votes isn't made, and costs nothing.
-  guesses: [[[[F64; 2]; max_votes + 1]; 32]; max_guesses] =
-    [[[[0.0; 2]; max_votes + 1]; 32]; max_guesses],
+  kept: [F64; 256] = [0.0; 256],
+  guesses: [F64; 256] = [0.0; 256],
+  spelling: [F64; 256] = [0.0; 256],  // by shade, and 0 for `no_shade`
 }
+
+const not_coded = 254
 
 // Returns a model whose odds are those of all these nodes.
 pub simd fn Model.of(columns: Side, color_count: Size, kept: [u8?]) -> Model {
   nodes = Nodes.new(columns, kept.size / columns, color_count)
-  var model = Model { nodes, chances: [], prices: Box.of(Prices {}) }
+  var model = Model {
+    nodes,
+    chances: [],
+    prices: Box.of(Prices {}),
+    has_every_shade: color_count > no_shade,
+  }
+
   for node, shade in kept {
     if shade is not none { model.set(node, shade) }
   }
@@ -77,16 +84,11 @@ pub simd fn Model.recount(edit self) {
 }
 
 fn Prices.fill_in(edit self, nodes: Nodes, bits: [F64]) {
-  @kept[..2 * first_guess_context].copy_from(bits[..2 * first_guess_context])
-  for rank in 0..max_guesses {
-    for step in 0..step_count {
-      for votes in 1..=max_votes {
-        @guesses[rank][step][votes].copy_from(bits.chunk(guess_context(rank, step, votes), 2))
-      }
-    }
-  }
-
-  for shade in 0..1 << nodes.shade_bits {
+  (kept, guesses) =
+    (bits[..2 * first_guess_context], bits[2 * first_guess_context..2 * first_spelling_context])
+  @kept[..kept.size].copy_from(kept)
+  @guesses[..guesses.size].copy_from(guesses)
+  for shade in 0..min(1 << nodes.shade_bits, Int(no_shade)) {
     var total = 0.0
     _ = nodes.spell(u8(shade), (context, bit) => {
       total += bits[2 * context + Int(bit)]
@@ -104,80 +106,138 @@ inline fn kept_place(cell: u32) -> u32 {
   has_further = cell & (kept_bit - (1 << near)) != 0
   crowd: u32 = if nearby != 0 { 2 + u32(is_crowded) } else { u32(has_further) }
   place = ((cell & ((1 << touching) - 1)) << 3) | (crowd << 1) | ((cell >> step_count) & 1)
-  if cell & margin_bit != 0 { 2 * first_guess_context } else { place }
+  if cell & margin_bit != 0 { not_coded } else { place }
 }
 
-// Returns about how many bits this node and those that depend on it would take, if it had this
-// shade.
-pub simd fn Model.bits_with(self, node: Size, shade: u8?) -> F32 {
-  simd512.enable()
-  (at, stride) = (@nodes.place(node), @nodes.stride())
+// A byte for each cell that `flips` covers, for the first of two shades and then for the second.
+type Lanes = [u8; 64]
 
-  // Each lane is a cell that `flips` covers, as it would be.
-  flip: u32 = if @nodes.is_kept(at) == (shade is none) { 0xffff_ffff } else { 0 }
-  var cells = [u32(0); 32], places = [u8(0); 32], kept = u32(0)
-  for down in 0..=reach {
-    row = @nodes.cells[at + down * stride - reach..][..8]
-    for k in 0..8 {
-      cells[8 * down + k] = if flips[down][k] == 0 {
-        margin_bit
-      } else {
-        row[k] ^ (flips[down][k] & flip)
-      }
+// Returns about how many bits this node and those that depend on it would take, with each of these
+// shades.
+pub simd fn Model.bits_with(self, node: Size, first: u8?, second: u8?) -> (F32, F32) {
+  (at, stride) = (@nodes.place(node), @nodes.stride())
+  if @has_every_shade { return (@metered_bits(at, first), @metered_bits(at, second)) }
+
+  // The shades from 6 to the left and 3 above, and then the node's own row again, for `second`.
+  var tile = [u8(0); 128]
+  for y in 0..8 {
+    row = @nodes.shades[at + (if y == 7 { 0 } else { y - reach }) * stride - 2 * reach..][..16]
+    for k in 0..16 { tile[16 * y + k] = row[k] }
+  }
+
+  (first_shade, second_shade) = (first else no_shade, second else no_shade)
+  for k in 0..128 {
+    tile[k] = if k == first_place {
+      first_shade
+    } else if k == second_place {
+      second_shade
+    } else {
+      tile[k]
     }
   }
 
-  for k in 0..32 { places[k] = u8.wrap(kept_place(cells[k])) }
-  for k in 0..32 {
-    kept |= if cells[k] & kept_bit != 0 { u32(1) << k } else { 0 }
+  var own = [u8(0); 64], seen = [[u8(0); 64]; step_count]
+  for k in 0..64 { own[k] = tile[tile_places[step_count][k]] }
+  for step in 0..step_count {
+    for k in 0..64 { seen[step][k] = tile[tile_places[step][k]] }
   }
+
+  // Each lane follows `Nodes.code_shade`, with no branch, since none of them could be predicted.
+  var guess_places = [[u8(0); 64]; max_guesses], spelled = copy own
+  for rank in 0..max_guesses {
+    var guess = [no_shade; 64], distance = [u8(0); 64], votes = [u8(0); 64]
+    for step in reverse 0..step_count {
+      for k in 0..64 {
+        distance[k] = if seen[step][k] != no_shade { u8(distance_of(step)) } else { distance[k] }
+        guess[k] = if seen[step][k] != no_shade { seen[step][k] } else { guess[k] }
+      }
+    }
+
+    for step in 0..step_count {
+      for k in 0..64 {
+        votes[k] +%= u8(seen[step][k] == guess[k])
+        seen[step][k] = if seen[step][k] == guess[k] { no_shade } else { seen[step][k] }
+      }
+    }
+
+    for k in 0..64 {
+      context = (u8(4 * rank) +% distance[k]) *% max_votes +% min(votes[k], max_votes) -% 1
+      is_made = (guess[k] != no_shade) & (spelled[k] != no_shade)
+      is_right = guess[k] == own[k]
+      guess_places[rank][k] = if is_made { 2 *% context +% u8(is_right) } else { not_coded }
+      spelled[k] = if is_right { no_shade } else { spelled[k] }
+    }
+  }
+
+  var kept = u64(0)
+  for k in 0..64 {
+    kept |= if own[k] != no_shade { u64(1) << k } else { 0 }
+  }
+
+  var totals = [@kept_bits(at, first is not none), 0.0]
+  totals[1] = if (first is none) == (second is none) {
+    totals[0]
+  } else {
+    @kept_bits(at, first is none)
+  }
+
+  for half in 0..2 {
+    var left = u32.wrap(kept >> (32 * half)) & counted_lanes
+    while left != 0 {
+      k = 32 * half + left.trailing_zeros()
+      left &= left - 1
+      guesses = @prices.guesses[guess_places[0][k]] + @prices.guesses[guess_places[1][k]]
+      totals[half] += guesses + (@prices.guesses[guess_places[2][k]] + @prices.spelling[spelled[k]])
+    }
+  }
+
+  (@rounded(totals[0], at, first), @rounded(totals[1], at, second))
+}
+
+// The node itself and those that depend on it.
+const counted_lanes: u32 = 0x7f7f_7f78
+
+const first_place = 16 * reach + 2 * reach
+const second_place = 16 * 7 + 2 * reach
+
+// Where each lane finds the shade at each `earlier` step, and then its own.
+const tile_places: [Lanes; step_count + 1] = places_in_tile()
+
+fn places_in_tile() -> [Lanes; step_count + 1] {
+  var places = [[u8(0); 64]; step_count + 1]
+  for step, (right, down) in earlier[..] + [(0, 0)] {
+    for k in 0..64 {
+      place = 16 * (reach + k % 32 / 8 + down) + reach + k % 8 + right
+      places[step][k] = u8(if place == first_place and k >= 32 { second_place } else { place })
+    }
+  }
+
+  places
+}
+
+// Prices the bits that say whether this node and those that depend on it are kept.
+inline fn Model.kept_bits(self, at: Size, is_kept: Bool) -> F64 {
+  flip: u32 = if @nodes.is_kept(at) == is_kept { 0 } else { 0xffff_ffff }
+  var cells = [u32(0); 32], places = [u8(0); 32]
+  for down in 0..=reach {
+    row = @nodes.cells[at + down * @nodes.stride() - reach..][..8]
+    for k in 0..8 { cells[8 * down + k] = row[k] ^ (flips[down][k] & flip) }
+  }
+
+  for k in 0..32 { places[k] = u8.wrap(kept_place(cells[k])) }
 
   var totals = [0.0; 2]
-  for k in reach..31 { totals[k % 2] += @prices.kept[places[k]] }
-
-  var bits = totals[0] + totals[1]
-  own_shade = shade else 0
-  while kept != 0 {
-    lane = kept.trailing_zeros()
-    kept &= kept - 1
-    later = at + lane / 8 * stride + lane % 8 - reach
-    nearby = with_shade(@nodes.shades_before(later), lane_steps[lane], own_shade)
-    later_shade = if later == at { own_shade } else { @nodes.shades[later] }
-    bits += @prices.of_shade(cells[lane], nearby, later_shade)
+  for k in 0..32 {
+    if (counted_lanes >> k) & 1 == 1 { totals[k % 2] += @prices.kept[places[k]] }
   }
 
-  // The file depends on how this rounds, so the rare close call is settled in the plain order.
+  totals[0] + totals[1]
+}
+
+// The file depends on how a price rounds, so the rare close call is settled in the plain order.
+inline fn Model.rounded(self, bits: F64, at: Size, shade: u8?) -> F32 {
   low = F32(bits - rounding * (bits + 1.0))
   if low == F32(bits + rounding * (bits + 1.0)) { low } else { @metered_bits(at, shade) }
-}
-
-// The step from each of those lanes back to the node, or past the last step if there's none.
-const lane_steps: List<u8> =
-  List.filled_by(32, lane => u8(flips[lane / 8][lane % 8].trailing_zeros()))
-
-inline fn with_shade(nearby: [u8; 32], step: u8, shade: u8) -> [u8; 32] {
-  var changed = nearby
-  for k in 0..32 {
-    changed[k] = if u8(k) == step { shade } else { nearby[k] }
-  }
-
-  changed
-}
-
-// Prices `Nodes.code_shade` with no branch, since none of them could be predicted.
-inline fn Prices.of_shade(self, cell: u32, nearby: [u8; 32], shade: u8) -> F64 {
-  var unoffered = cell & (kept_bit - 1), bits = 0.0, guessed = u32(0)
-  right_steps = steps_with(nearby, shade)
-  for rank in 0..max_guesses {
-    step = (unoffered | kept_bit).trailing_zeros()
-    votes = steps_with(nearby, nearby[step]) & unoffered
-    is_right = votes & right_steps != 0
-    bits += @guesses[rank][step][min(votes.count_ones(), max_votes)][Int(is_right)]
-    guessed |= u32(is_right)
-    unoffered = (unoffered ^ votes) & (guessed -% 1)
-  }
-
-  bits + F64(1 - guessed) * @spelling[shade]
 }
 
 // Multiplies up how likely some bits are.
@@ -192,8 +252,8 @@ fn Meter.add(edit self, chance: F64) {
   if @likelihood < 1e-200 { (@earlier_bits, @likelihood) = (@bits(), 1.0) }
 }
 
-// The same as `bits_with`, a bit at a time.
-fn Model.metered_bits(self, at: Size, shade: u8?) -> F32 {
+// The same as `bits_with`, for one shade and a bit at a time.
+simd fn Model.metered_bits(self, at: Size, shade: u8?) -> F32 {
   hint.no_inline()
   flip = u32(@nodes.is_kept(at) == (shade is none))
   var meter = Meter {}
@@ -205,7 +265,8 @@ fn Model.metered_bits(self, at: Size, shade: u8?) -> F32 {
   )
   for step, (right, down) in earlier {
     later = at - down * @nodes.stride() - right
-    nearby = with_shade(@nodes.shades_before(later), u8(step), shade else 0)
+    var nearby = @nodes.shades_before(later)
+    nearby[step] = shade else no_shade
     @meter_node(edit meter, @nodes.cells[later] ^ (flip << step), nearby, @nodes.shades[later])
   }
 

@@ -17,7 +17,7 @@ const short_step: F32 = 0.5625
 const long_step: F32 = 1.375
 
 // About how many vectors go through all of a cycle's steps together, while they're in the cache.
-const band_size = 64
+const band_size = 32
 
 // How a grid's planes are laid out. A row is `width` vectors, padded with zeros, and there's a
 // spare row above and below, so that a sweep needs no test for the edges.

@@ -67,3 +67,10 @@ pub inline fn FreeNodes.around(self, node: Size) -> Pattern {
 
   Pattern { left, top, width, height, x: x - left, y: y - top, touches, free }
 }
+
+// Whether all of the node's neighbors are kept.
+pub inline fn Pattern.is_fenced(self) -> Bool {
+  above = if @y > 0 { @free[@y - 1] } else { 0 }
+  below = if @y + 1 < window_side { @free[@y + 1] } else { 0 }
+  (((@free[@y] <<% 1) | (@free[@y] >> 1) | above | below) >> @x) & 1 == 0
+}

@@ -31,16 +31,11 @@ pub type Influence {
 
 pub simd fn Influence.of(target: Target, free: FreeNodes, node: Size) -> Influence {
   pattern = free.around(node)
-  shape = settle(pattern)
-
-  var reached = u32(0)
-  for y in 0..window_side {
-    var is_reached = false
-    for k in 0..lanes {
-      is_reached |= (shape[y][0][k] != 0.0) | (shape[y][1][k] != 0.0)
-    }
-
-    reached |= u32(is_reached) << y
+  var shape = [[zeros; 2]; window_side], reached = u32(1) << pattern.y
+  if pattern.is_fenced() {
+    shape[pattern.y][pattern.x / lanes][pattern.x % lanes] = 1.0
+  } else {
+    reached = settle(pattern, edit shape)
   }
 
   first = max(reached.trailing_zeros() - 1, 0)

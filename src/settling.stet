@@ -19,38 +19,85 @@ type Blocks = [[Vector; block_side]; block_side]
 // The window's rows, each padded with zeros.
 pub type Shape = [[Vector; 2]; window_side]
 
-pub inline fn settle(pattern: Pattern) -> Shape {
+// Fills in the shape, and returns a bit for each row that isn't all zeros.
+pub inline fn settle(pattern: Pattern, edit shape: Shape) -> u32 {
   // A node that's held takes steps of 0.
   var steps = [[zeros; block_side]; block_side], values = [[zeros; block_side]; block_side]
-  (own_row, own_bit) = (u32(pattern.y), u32(1) << pattern.x)
   for i in 0..block_side {
-    var free = [u32(0); lanes], own = [u32(0); lanes]
+    var free = [u32(0); lanes]
     for k in 0..lanes { free[k] = pattern.free[row_of(i, k)] >> column_of(0, k) }
-    for k in 0..lanes {
-      own[k] = if u32(row_of(i, k)) == own_row { own_bit >> column_of(0, k) } else { 0 }
-    }
-
     for j in 0..block_side {
       steps[i][j] = vector_by(k => if free[k] & (u32(1) << j) != 0 { step } else { 0.0 })
-      values[i][j] = vector_by(k => if own[k] & (u32(1) << j) != 0 { 1.0 } else { 0.0 })
     }
   }
 
   touches = pattern.touches
   if touches.left or touches.right or touches.top or touches.bottom {
-    shares = shares_of(pattern)
-    relax(edit values, steps, (i, j, k, sum, own) => shares[i][j][k] * sum - own)
+    relax_at_edge(edit values, steps, pattern)
   } else {
-    // A quarter of a float is exact, so fusing this changes nothing.
-    relax(edit values, steps, (_, _, _, sum, own) => sum.mul_add(0.25, -own))
+    relax_inside(edit values, steps)
   }
 
-  in_rows(values)
+  put_in_rows(values, edit shape)
+  reached_rows(values)
+}
+
+inline fn reached_rows(values: Blocks) -> u32 {
+  var rows = [u32(0); lanes]
+  for i in 0..block_side {
+    for j in 0..block_side {
+      for k in 0..lanes {
+        rows[k] |= if values[i][j][k] != 0.0 { u32(1) << row_of(i, k) } else { 0 }
+      }
+    }
+  }
+
+  var reached = u32(0)
+  for k in 0..lanes { reached |= rows[k] }
+  reached
+}
+
+inline fn relax_at_edge(edit values: Blocks, steps: Blocks, pattern: Pattern) {
+  (x, y) = (F32(pattern.x), F32(pattern.y))
+  for i in 0..block_side {
+    for j in 0..block_side {
+      values[i][j] = vector_by(k => {
+        if (F32(row_of(i, k)) == y) & (F32(column_of(j, k)) == x) { 1.0 } else { 0.0 }
+      })
+    }
+  }
+
+  shares = shares_of(pattern)
+  for _ in 0..sweeps {
+    for color in 0..2 {
+      relax(
+        edit values,
+        steps,
+        color,
+        block_side,
+        (i, j, k, sum, own) => shares[i][j][k] * sum - own,
+      )
+    }
+  }
+}
+
+// Here the node is at the top left of a block, and each half sweep reaches one node further from
+// it.
+inline fn relax_inside(edit values: Blocks, steps: Blocks) {
+  values[0][0] = vector_by(k => if k == 2 * 4 + 2 { 1.0 } else { 0.0 })
+  for reach in 1..4 { relax(edit values, steps, reach % 2, reach, inner_gap) }
+  for _ in 2..sweeps {
+    for color in 0..2 { relax(edit values, steps, color, block_side, inner_gap) }
+  }
+}
+
+// A quarter of a float is exact, so fusing this changes nothing.
+inline fn inner_gap(_i: Size, _j: Size, _k: Size, sum: F32, own: F32) -> F32 {
+  sum.mul_add(0.25, -own)
 }
 
 // Pairing the columns first takes half as many shuffles.
-inline fn in_rows(values: Blocks) -> Shape {
-  var shape = [[zeros; 2]; window_side]
+inline fn put_in_rows(values: Blocks, edit shape: Shape) {
   for i in 0..block_side {
     for half in 0..2 {
       var pairs = [zeros; block_side / 2]
@@ -66,8 +113,6 @@ inline fn in_rows(values: Blocks) -> Shape {
       }
     }
   }
-
-  shape
 }
 
 inline fn paired(pairs: [Vector; block_side / 2], band: Size, x: Size) -> F32 {
@@ -106,25 +151,24 @@ inline fn beside(place: F32, first_edge: F32, last_edge: F32) -> F32 {
   if place == last_edge { inner - 1.0 } else { inner }
 }
 
+// Moves the nodes on one color of a checkerboard, which depend only on those on the other. It
+// leaves out those that are further than `reach` from every block's top left.
+//
 // `gap` takes a node's row, column and lane, its neighbors' sum and its value, and returns how far
 // it is below their average.
-inline fn relax(edit values: Blocks, steps: Blocks, gap: fn(Size, Size, Size, F32, F32) -> F32) {
-  for _ in 0..sweeps {
-    relax_color(edit values, steps, 0, gap)
-    relax_color(edit values, steps, 1, gap)
-  }
-}
-
-// Moves the nodes on one color of a checkerboard, which depend only on those on the other.
-inline fn relax_color(
+inline fn relax(
   edit values: Blocks,
   steps: Blocks,
   color: Size,
+  reach: Size,
   gap: fn(Size, Size, Size, F32, F32) -> F32,
 ) {
   for i in 0..block_side {
     for j in 0..block_side {
-      if (i + j) % 2 != color { continue }
+      if (i + j) % 2 != color or min(i, block_side - i) + min(j, block_side - j) > reach {
+        continue
+      }
+
       left = if j > 0 { values[i][j - 1] } else { from_block(values[i][last], -1, 0) }
       right = if j < last { values[i][j + 1] } else { from_block(values[i][0], 1, 0) }
       above = if i > 0 { values[i - 1][j] } else { from_block(values[last][j], 0, -1) }

@@ -5,7 +5,8 @@
 // apart. Each call passes the value to write, which a Reader ignores, and returns the value that's
 // in the file.
 
-const certain = 1 << 16
+const certain_bits = 16
+const certain = 1 << certain_bits
 
 // Past this many bits, the counts are halved, so that the odds follow the part of the picture
 // that's being coded.
@@ -16,25 +17,26 @@ const max_bits = 27
 
 pub const max_number = (1 << max_bits) - 2
 
-type Count = Int where 0 <= it <= memory
+type Count = u32 where it <= memory
 
 // How often one kind of bit has been seen, and how often it was true.
 pub data Odds { trues: Count = 0, total: Count = 0 }
 
 // Multiplying by one of these and shifting gives exactly what dividing by `5 * total + 4` would.
 const reciprocal_bits = 42
+type Reciprocal = Int where 0 <= it <= 1 << reciprocal_bits
 
-const reciprocals: List<u64> =
-  List.filled_by(memory + 1, total => u64((1 << reciprocal_bits) / (5 * total + 4) + 1))
+const reciprocals: List<Reciprocal> =
+  List.filled_by(memory + 1, total => (1 << reciprocal_bits) / (5 * total + 4) + 1)
 
 // Returns the chance that the next bit is true, out of `certain`. Each side starts with 0.4 of a
 // bit, so neither is ever ruled out.
 inline fn Odds.chance(self) -> Int {
-  (certain * (5 * @trues + 2) * Int(reciprocals[@total])) >> reciprocal_bits
+  ((5 * Int(@trues) + 2) * reciprocals[@total]) >> (reciprocal_bits - certain_bits)
 }
 
 inline fn Odds.learn(edit self, bit: Bool) {
-  trues = @trues + Int(bit)
+  trues = @trues + u32(bit)
   if @total < memory {
     (@trues, @total) = (trues, @total + 1)
   } else {
@@ -45,18 +47,17 @@ inline fn Odds.learn(edit self, bit: Bool) {
 pub trait Coder { bit(edit self, edit odds: Odds, bit: Bool) -> Bool }
 
 // The values that the next four bytes of the file may still have.
-type Range { low: u32 = 0, high: u32 = 0xffff_ffff } where low <= high
+data Range { low: u32 = 0, high: u32 = 0xffff_ffff }
 
 // Returns the highest value that stands for a true bit.
 inline fn Range.split(self, odds: Odds) -> u32 {
-  @low + u32(Int(@high - @low) * odds.chance() / certain)
+  @low + u32((Int(@high - @low) * odds.chance()) >> certain_bits)
 }
 
 // Keeps the bit's part of the range, and calls `settle` with each byte that's now certain.
 inline fn Range.narrow(edit self, split: u32, bit: Bool, settle: fn(u8)) {
   if bit { @high = split } else { @low = split + 1 }
-  for _ in 0..4 {
-    if @low >> 24 != @high >> 24 { break }
+  while @low ^ @high < 1 << 24 {
     settle(u8(@low >> 24))
     (@low, @high) = (@low <<% 8, (@high <<% 8) | 0xff)
   }
@@ -72,6 +73,18 @@ pub Writer is Coder {
     odds.learn(bit)
     bit
   }
+}
+
+// Writes a false bit in each of these contexts. Most of a file's bits go through this loop.
+pub inline fn Writer.falses(edit self, edit odds: [Odds], contexts: [u8]) {
+  var range = @range
+  for context in contexts {
+    edit used = odds[context]
+    range.narrow(range.split(used), false, byte => @bytes.push(byte))
+    used.learn(false)
+  }
+
+  @range = range
 }
 
 // A Reader sees zeros past the end, and this byte followed by zeros is inside the range.

@@ -11,6 +11,7 @@ import ./kept_code { Model }
 import ./lattice { Planes }
 import ./palette { Swatches, squared_distance }
 import ./sketch { Sketch }
+import ./sketch_file
 import ./spread { each_neighbor }
 import ./target { Target, Tone, tone_by }
 
@@ -63,7 +64,7 @@ pub fn Draft.with_colors(
   var free = FreeNodes.new(columns, sketch.lattice.rows())
   for node in sketch.kept_nodes() { free.set(node, false) }
 
-  model = Model.of(columns, sketch.palette.size, sketch.kept)
+  model = Model.of(sketch)
   swatches = Swatches.of(sketch.palette)
   var draft = Draft {
     target,
@@ -104,6 +105,8 @@ fn Draft.set_colors(edit self, take colors: Planes) {
 }
 
 pub fn Draft.into_sketch(take self) -> Sketch { take @sketch }
+
+pub fn Draft.file_size(self) -> Size { sketch_file.encode_with(@sketch, @model.nodes).size }
 
 // How badly the picture is restored around a node.
 pub fn Draft.badness(self, node: Size) -> F32 {

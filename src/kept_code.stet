@@ -5,8 +5,10 @@
 part pricing
 
 import hint
-import ./coder { Coder, Odds }
+import cpu/simd512
+import ./coder { Odds, Reader, Writer }
 import ./picture { Side }
+import ./sketch { Sketch }
 
 const reach = 3
 
@@ -35,9 +37,6 @@ const margin_bit = u32(2) << step_count
 // Only the largest palette has this shade, and then only the cells can tell whether a node is kept.
 const no_shade: u8 = 255
 
-// A kept bit's context, by the cell's `near` bits and whether it has any further one.
-const kept_contexts: List<u8> = List.filled_by(2 << near, around => kept_context(around))
-
 // What keeping or releasing a node flips in the cells from `reach` to its left, row by row.
 const flips: [[u32; 8]; reach + 1] = flipped_bits()
 
@@ -51,12 +50,6 @@ fn earlier_steps() -> [(Int, Int); step_count] {
   steps
 }
 
-fn kept_context(around: Size) -> u8 {
-  near_count = ((around & ((1 << near) - 1)) >> touching).count_ones()
-  crowd = if near_count > 0 { 1 + min(near_count, 2) } else { around >> near }
-  u8(4 * (around & ((1 << touching) - 1)) + crowd)
-}
-
 fn flipped_bits() -> [[u32; 8]; reach + 1] {
   var bits = [[u32(0); 8]; reach + 1]
   bits[0][reach] = kept_bit
@@ -65,7 +58,7 @@ fn flipped_bits() -> [[u32; 8]; reach + 1] {
 }
 
 // The nodes, inside a margin that's `reach` wide. A node's place is its index in these lists.
-type Nodes {
+pub type Nodes {
   columns: Side,
   rows: Side,
   shade_bits: Size,
@@ -91,6 +84,12 @@ fn Nodes.new(columns: Side, rows: Side, color_count: Size) -> Nodes {
   nodes
 }
 
+pub simd fn Nodes.of(sketch: Sketch) -> Nodes {
+  var nodes = Nodes.new(sketch.lattice.columns(), sketch.lattice.rows(), sketch.palette.size)
+  for node in sketch.kept_nodes() { nodes.set(nodes.place(node), sketch.kept[node]) }
+  nodes
+}
+
 inline fn Nodes.stride(self) -> Size { @columns + reach }
 inline fn Nodes.row_start(self, y: Size) -> Size { (y + reach) * @stride() + 2 * reach }
 inline fn Nodes.place(self, node: Size) -> Size { @row_start(node / @columns) + node % @columns }
@@ -106,9 +105,13 @@ inline fn Nodes.set(edit self, at: Size, shade: u8?) {
   }
 }
 
-inline fn context_of(cell: u32) -> Size {
+// Returns the context of the bit that says whether a node is kept.
+inline fn context_of(cell: u32) -> u32 {
+  nearby = cell & ((1 << near) - (1 << touching))
+  is_crowded = nearby & (nearby -% 1) != 0
   has_further = cell & (kept_bit - (1 << near)) != 0
-  kept_contexts[Int(cell & ((1 << near) - 1)) + (Int(has_further) << near)]
+  crowd: u32 = if nearby != 0 { 2 + u32(is_crowded) } else { u32(has_further) }
+  ((cell & ((1 << touching) - 1)) << 2) | crowd
 }
 
 // Returns the shade at each `earlier` step from a place.
@@ -183,32 +186,87 @@ inline fn Nodes.spell(self, shade: u8, code_bit: fn(Size, Bool) -> Bool) -> u8 {
   u8(branch - (1 << @shade_bits))
 }
 
-// Returns the nodes that are in the file. `given` is ignored by a Reader, but has to be as long.
-// A damaged file can give shades up to the next power of two above the palette's.
-pub simd fn code<C: Coder>(
-  edit coder: C,
-  columns: Side,
-  color_count: Size,
-  given: [u8?],
-) -> List<u8?> {
-  var nodes = Nodes.new(columns, given.size / columns, color_count)
-  var odds = [Odds {}; context_count], coded = List<u8?>.filled(given.size, none)
-  for y in 0..nodes.rows {
+// Takes a file's bits, with their contexts. Most come in runs of false ones, for free nodes.
+trait Sink {
+  bit(edit self, context: Size, bit: Bool)
+  falses(edit self, contexts: [u8])
+}
+
+inline fn Nodes.send_to<S: Sink>(self, edit sink: S) {
+  var contexts = List.filled(@columns.round_up(32), u8(0))
+  var kept = List.filled(@columns.ceil_div(32), u32(0))
+  for y in 0..@rows {
+    start = @row_start(y)
+    for i, edit bits in kept {
+      cells = @cells[start + 32 * i..][..32]
+      edit found = contexts[32 * i..][..32]
+      for k in 0..32 { found[k] = u8.wrap(context_of(cells[k])) }
+
+      bits = 0
+      for k in 0..32 {
+        bits |= if cells[k] & kept_bit != 0 { u32(1) << k } else { 0 }
+      }
+    }
+
+    var done: Size = 0
+    for i, bits in kept {
+      var left = bits
+      while left != 0 {
+        x = 32 * i + left.trailing_zeros()
+        if x >= @columns { break }
+        left &= left - 1
+        sink.falses(contexts[done..x])
+        sink.bit(contexts[x], true)
+        _ = @code_shade(
+          @cells[start + x],
+          @shades_before(start + x),
+          @shades[start + x],
+          (context, bit) => {
+            sink.bit(context, bit)
+            bit
+          },
+        )
+
+        done = x + 1
+      }
+    }
+
+    sink.falses(contexts[done..@columns])
+  }
+}
+
+data Writing { writer: Writer, odds: [Odds; context_count] = [Odds {}; context_count] }
+
+Writing is Sink {
+  inline fn bit(edit self, context: Size, bit: Bool) { _ = @writer.bit(edit @odds[context], bit) }
+  inline fn falses(edit self, contexts: [u8]) { @writer.falses(edit @odds, contexts) }
+}
+
+pub simd fn Nodes.write(self, edit writer: Writer) {
+  simd512.enable()
+  var writing = Writing { writer: replace(edit writer, Writer.new()) }
+  @send_to(edit writing)
+  writer = take writing.writer
+}
+
+// Returns the nodes that are in the file. A damaged one can give shades up to the next power of two
+// above the palette's.
+pub simd fn read(edit reader: Reader, columns: Side, rows: Side, color_count: Size) -> List<u8?> {
+  var nodes = Nodes.new(columns, rows, color_count)
+  var odds = [Odds {}; context_count], kept = List<u8?>.filled(columns * rows, none)
+  for y in 0..rows {
     start = nodes.row_start(y)
-    for x, wanted in given.chunk(y, columns) {
+    for x in 0..columns {
       cell = nodes.cells[start + x]
-      if not coder.bit(edit odds[context_of(cell)], wanted is not none) { continue }
-      shade = nodes.code_shade(
-        cell,
-        nodes.shades_before(start + x),
-        wanted else 0,
-        (context, bit) => { coder.bit(edit odds[context], bit) },
-      )
+      if not reader.bit(edit odds[context_of(cell)], false) { continue }
+      shade = nodes.code_shade(cell, nodes.shades_before(start + x), 0, (context, bit) => {
+        reader.bit(edit odds[context], bit)
+      })
 
       nodes.set(start + x, shade)
-      coded[y * columns + x] = shade
+      kept[y * columns + x] = shade
     }
   }
 
-  coded
+  kept
 }

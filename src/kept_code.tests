@@ -1,9 +1,14 @@
 import random
-import ./coder { Reader, Writer }
+import ./lattice { Lattice }
 import ./plain/coder as plain_coder
 import ./plain/kept_code as plain
 
 type Node = Int where 0 <= it < 60
+
+fn sketch_of(columns: Side, color_count: Size, kept: List<u8?>) -> Sketch {
+  lattice = Lattice { width: columns, height: kept.size / columns, spacing: 1 }
+  Sketch { lattice, palette: List.filled(color_count, [0; 3]), kept, essentials: [] }
+}
 
 // Prices every node, and not just those that depend on one.
 fn total_bits(model: Model) -> F32 {
@@ -24,7 +29,7 @@ test "a change's price is what it does to the price of all the nodes" (
   var kept = List<u8?>.filled(60, none)
   for (node, shade) in start { kept[node] = shade % 5 }
 
-  var model = Model.of(10, 5, kept)
+  var model = Model.of(sketch_of(10, 5, kept))
   for (node, any_shade) in changes {
     shade = any_shade.map(number => number % 5)
     (bits_after, bits_before) = model.bits_with(node, shade, kept[node])
@@ -35,7 +40,7 @@ test "a change's price is what it does to the price of all the nodes" (
     expect (total_bits(model) - before - price).abs() < 0.01
   }
 
-  expect model.nodes.cells == Model.of(10, 5, kept).nodes.cells
+  expect model.nodes.cells == Model.of(sketch_of(10, 5, kept)).nodes.cells
 }
 
 test "a meter adds up bits, however many there are" {
@@ -44,7 +49,7 @@ test "a meter adds up bits, however many there are" {
   expect meter.bits().round() == 5000.0
 }
 
-type Length = Int where 1 <= it <= 20
+type Length = Int where 1 <= it <= 40
 type ColorCount = Int where 1 <= it <= 256
 
 data Scatter { columns: Length, rows: Length, color_count: ColorCount, one_in: Length, seed: u8 }
@@ -59,20 +64,20 @@ fn Scatter.kept(self) -> List<u8?> {
 test "nodes are written as the plain version writes them, and read back" (scatter: Scatter) {
   (columns, color_count, kept) = (scatter.columns, scatter.color_count, scatter.kept())
   var writer = Writer.new(), plain_writer = plain_coder.Writer.new()
-  _ = code(edit writer, columns, color_count, kept)
+  Nodes.of(sketch_of(columns, color_count, kept)).write(edit writer)
   _ = plain.code(edit plain_writer, columns, color_count, kept)
   bytes = writer.finish()
   expect bytes == plain_writer.finish()
 
   var reader = Reader.new(bytes)
-  expect code(edit reader, columns, color_count, List<u8?>.filled(kept.size, none)) == kept
+  expect read(edit reader, columns, scatter.rows, color_count) == kept
 }
 
 test "prices and nearby shades are exactly the plain version's" (
   scatter: Scatter,
   changes: List<(u16, u8?)>,
 ) {
-  var model = Model.of(scatter.columns, scatter.color_count, scatter.kept())
+  var model = Model.of(sketch_of(scatter.columns, scatter.color_count, scatter.kept()))
   var expected = plain.Model.of(scatter.columns, scatter.color_count, scatter.kept())
   for (any_node, any_shade) in changes {
     node = Int(any_node) % (scatter.columns * scatter.rows)

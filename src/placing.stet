@@ -6,7 +6,6 @@ import parallel
 import random { Rng }
 import ./draft { Draft, Edit }
 import ./sketch { Sketch }
-import ./sketch_file
 import ./spread { each_neighbor }
 import ./target { Target }
 
@@ -52,9 +51,7 @@ pub fn grow(target: read Target, take sketch: Sketch, budget: Size, edit rng: Rn
   draft
 }
 
-fn spare_bits(draft: Draft, budget: Size) -> F32 {
-  8.0 * F32(budget - sketch_file.encode(draft.sketch).size)
-}
+fn spare_bits(draft: Draft, budget: Size) -> F32 { 8.0 * F32(budget - draft.file_size()) }
 
 // An early pixel's color has to stand for a wide area, and no longer suits once others join it.
 fn recolor(edit draft: Draft) {

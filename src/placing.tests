@@ -2,6 +2,7 @@ import ./lattice { Lattice }
 import ./palette
 import ./picture { squared_error }
 import ./picture_samples { landscape }
+import ./sketch_file
 
 const grid = Lattice { width: 24, height: 18, spacing: 2 }
 

@@ -6,7 +6,7 @@ const rounding = 1e-12
 
 // The nodes of a draft, and odds for pricing changes to them.
 pub type Model {
-  nodes: Nodes,
+  pub readonly nodes: Nodes,
   chances: List<F64>,  // of a false bit and of a true one, in each context
   prices: Box<Prices>,
   has_every_shade: Bool,
@@ -22,18 +22,14 @@ data Prices {
 
 const not_coded = 254
 
-// Returns a model whose odds are those of all these nodes.
-pub simd fn Model.of(columns: Side, color_count: Size, kept: [u8?]) -> Model {
-  nodes = Nodes.new(columns, kept.size / columns, color_count)
+// Returns a model whose odds are those of all the sketch's nodes.
+pub fn Model.of(sketch: Sketch) -> Model {
+  has_every_shade = sketch.palette.size > no_shade
   var model = Model {
-    nodes,
+    nodes: Nodes.of(sketch),
     chances: [],
     prices: Box.of(Prices {}),
-    has_every_shade: color_count > no_shade,
-  }
-
-  for node, shade in kept {
-    if shade is not none { model.set(node, shade) }
+    has_every_shade,
   }
 
   model.recount()
@@ -43,39 +39,23 @@ pub simd fn Model.of(columns: Side, color_count: Size, kept: [u8?]) -> Model {
 // Leaves the odds as they are.
 pub inline fn Model.set(edit self, node: Size, shade: u8?) { @nodes.set(@nodes.place(node), shade) }
 
+// How many false bits and how many true ones there are in each context.
+data Census { counts: [u32; 2 * context_count] = [0; 2 * context_count] }
+
+Census is Sink {
+  inline fn bit(edit self, context: Size, bit: Bool) { @counts[2 * context + Int(bit)] += 1 }
+
+  inline fn falses(edit self, contexts: [u8]) {
+    for context in contexts { @counts[2 * Int(context)] += 1 }
+  }
+}
+
 // Makes the odds those of the nodes as they are now.
 pub simd fn Model.recount(edit self) {
-  // Most nodes are counted in the same context, so each of several sets of counts takes its turn.
-  var kept_counts = [[u32(0); 256]; 4], counts = [u32(0); 2 * context_count]
-  for start in @nodes.row_start(0)..@nodes.row_start(@nodes.rows) by 16 {
-    cells = @nodes.cells[start..][..16]
-    var places = [u8(0); 16], kept = u16(0)
-    for k in 0..16 { places[k] = u8.wrap(kept_place(cells[k])) }
-    for k in 0..16 {
-      kept |= if cells[k] & kept_bit != 0 { u16(1) << k } else { 0 }
-    }
-
-    for k, place in places { kept_counts[k % 4][place] += 1 }
-
-    while kept != 0 {
-      at = start + kept.trailing_zeros()
-      kept &= kept - 1
-      _ = @nodes.code_shade(
-        @nodes.cells[at],
-        @nodes.shades_before(at),
-        @nodes.shades[at],
-        (context, bit) => {
-          counts[2 * context + Int(bit)] += 1
-          bit
-        },
-      )
-    }
-  }
-
-  for place in 0..2 * first_guess_context {
-    counts[place] = u32(kept_counts.sum(set => set[place]))
-  }
-
+  simd512.enable()
+  var census = Census {}
+  @nodes.send_to(edit census)
+  counts = census.counts
   @chances = List.filled_by(2 * (first_spelling_context + (1 << @nodes.shade_bits)), place => {
     (F64(counts[place]) + 0.4) / (F64(counts[place] + counts[place ^ 1]) + 0.8)
   })
@@ -99,13 +79,9 @@ fn Prices.fill_in(edit self, nodes: Nodes, bits: [F64]) {
   }
 }
 
-// Returns the place of a cell's kept bit in `Prices.kept`. This is `context_of` for vectors.
+// Returns the place of a cell's kept bit in `Prices.kept`.
 inline fn kept_place(cell: u32) -> u32 {
-  nearby = cell & ((1 << near) - (1 << touching))
-  is_crowded = nearby & (nearby -% 1) != 0
-  has_further = cell & (kept_bit - (1 << near)) != 0
-  crowd: u32 = if nearby != 0 { 2 + u32(is_crowded) } else { u32(has_further) }
-  place = ((cell & ((1 << touching) - 1)) << 3) | (crowd << 1) | ((cell >> step_count) & 1)
+  place = (context_of(cell) <<% 1) | ((cell >> step_count) & 1)
   if cell & margin_bit != 0 { not_coded } else { place }
 }
 
@@ -275,7 +251,7 @@ simd fn Model.metered_bits(self, at: Size, shade: u8?) -> F32 {
 
 fn Model.meter_node(self, edit meter: Meter, cell: u32, nearby: [u8; 32], shade: u8) {
   if cell & margin_bit != 0 { return }
-  meter.add(@chances[2 * context_of(cell) + Int(cell & kept_bit != 0)])
+  meter.add(@chances[kept_place(cell)])
   if cell & kept_bit == 0 { return }
   _ = @nodes.code_shade(cell, nearby, shade, (context, bit) => {
     meter.add(@chances[2 * context + Int(bit)])

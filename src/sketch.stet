@@ -21,9 +21,17 @@ pub data Sketch {
 pub fn Sketch.kept_count(self) -> Size { @kept.count(shade => shade is not none) }
 
 pub fn Sketch.kept_nodes(self) -> List<Size> {
-  var nodes = List<Size>()
-  for node, shade in @kept {
-    if shade is not none { nodes.push(node) }
+  // Storing every node and counting only the kept ones needs no branch.
+  var nodes = List<Size>(), block = [Size(0); 256]
+  for start in 0..@kept.size by 255 {
+    var count = u8(0)
+    shades = @kept[start..min(start + 255, @kept.size)]
+    for i, shade in shades {
+      block[count] = start + i
+      count += u8(shade is not none)
+    }
+
+    nodes.extend(block[..count])
   }
 
   nodes

@@ -10,7 +10,7 @@
 import crc
 import ./coder { Coder, Reader, Writer, plain_bits }
 import ./essential_code
-import ./kept_code
+import ./kept_code { Nodes }
 import ./lattice { Lattice }
 import ./picture { Color, white }
 import ./sketch { Palette, Sketch }
@@ -24,11 +24,14 @@ pub table Problem | message: Str {
   damaged         | "the file is damaged or incomplete"
 }
 
-pub fn encode(sketch: Sketch) -> List<u8> {
+pub fn encode(sketch: Sketch) -> List<u8> { encode_with(sketch, Nodes.of(sketch)) }
+
+// The same, for a caller that has the sketch's nodes already.
+pub fn encode_with(sketch: Sketch, nodes: Nodes) -> List<u8> {
   var writer = Writer.new()
   _ = code_lattice(edit writer, sketch.lattice)
   _ = code_palette(edit writer, sketch.palette)
-  _ = kept_code.code(edit writer, sketch.lattice.columns(), sketch.palette.size, sketch.kept)
+  nodes.write(edit writer)
   _ = essential_code.code(
     edit writer,
     sketch.lattice.width,
@@ -53,8 +56,7 @@ pub fn decode(file: [u8]) -> Sketch fails Problem {
   var reader = Reader.new(body)
   lattice = code_lattice(edit reader, Lattice { width: 1, height: 1, spacing: 1 })
   palette = code_palette(edit reader, [white])
-  unknown = List<u8?>.filled(lattice.node_count(), none)
-  kept = kept_code.code(edit reader, lattice.columns(), palette.size, unknown)
+  kept = kept_code.read(edit reader, lattice.columns(), lattice.rows(), palette.size)
   if kept.any(shade => shade is some(index) and index >= palette.size) { fail Problem.damaged }
 
   essentials =

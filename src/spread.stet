@@ -15,12 +15,15 @@ const cycles = 10
 // (Chebyshev's) remove the most of the ripples that a coarser grid can't see.
 const short_step: F32 = 0.5625
 const long_step: F32 = 1.375
+const pairs_of_sweeps = 2
 
 // About how many vectors go through all of a cycle's steps together, while they're in the cache.
-const band_size = 32
+const band_size = 512
 
-// How a grid's planes are laid out. A row is `width` vectors, padded with zeros, and there's a
-// spare row above and below, so that a sweep needs no test for the edges.
+// How many rows of zeros a plane has above and below, so that a sweep needs no test for the edges.
+const margin = 3
+
+// How a grid's planes are laid out. A row is `width` vectors, padded with zeros.
 data Grid { width: Width, rows: Width }
 
 type Width = Int where 1 <= it <= 1 << 16
@@ -30,7 +33,7 @@ type Width = Int where 1 <= it <= 1 << 16
 data Level { grid: Grid, east: List<Vector>, south: List<Vector>, inverse: List<Vector> }
 
 // A level's part of one solution. `pull` is what the held values or the finer grid ask of a node.
-data Work { values: List<Vector>, pull: List<Vector>, spare: List<Vector> }
+data Work { values: List<Vector>, pull: List<Vector> }
 
 // The grids for one set of held nodes. It can spread any values from those nodes.
 //
@@ -49,7 +52,7 @@ pub simd fn Spreader.new(columns: Width, rows: Width, take held: List<Size>) -> 
   grid = Grid { width: columns / lanes + 1, rows }
   var free = grid.blank(), leak = grid.blank()
   for y in 0..rows {
-    for i, edit vector in free.chunk(y + 1, grid.width) {
+    for i, edit vector in free.chunk(y + margin, grid.width) {
       end = i32(columns - lanes * i)
       vector = vector_by(k => if i32(k) < end { 1.0 } else { 0.0 })
     }
@@ -62,7 +65,7 @@ pub simd fn Spreader.new(columns: Width, rows: Width, take held: List<Size>) -> 
   }
 
   var east = grid.blank(), south = grid.blank()
-  for i in grid.width..grid.width * (rows + 1) {
+  for i in grid.start(0)..grid.start(rows) {
     (own, right, below) = (free[i], rights(free[i], free[i + 1]), free[i + grid.width])
     east[i] = vector_by(k => own[k] * right[k])
     south[i] = vector_by(k => own[k] * below[k])
@@ -71,7 +74,7 @@ pub simd fn Spreader.new(columns: Width, rows: Width, take held: List<Size>) -> 
   for i, own in free { leak[i] = vector_by(k => own[k] * leak[i][k]) }
 
   var totals = List.filled(free.size, [u8(0); lanes])
-  for i in grid.width..grid.width * (rows + 1) {
+  for i in grid.start(0)..grid.start(rows) {
     total = grid.total_ties(east, south, leak, i)
     for k in 0..lanes { totals[i][k] = u8(total[k].to_int_clamped(0, 4)) }
     free[i] = inverted(total)
@@ -93,10 +96,10 @@ simd fn coarser_levels(
   if count == 0 { return [] }
   grid = fine.coarser()
   var east = grid.blank(), south = grid.blank(), leak = grid.blank(), inverse = grid.blank()
-  fine.each_block(fine_east, 0, fine.rows, edit east, (_, b, _, d) => 0.5 * b + 0.5 * d)
-  fine.each_block(fine_south, 0, fine.rows, edit south, (_, _, c, d) => 0.5 * c + 0.5 * d)
-  fine.gather(fine_leak, 0, fine.rows, edit leak)
-  for i in grid.width..grid.width * (grid.rows + 1) {
+  fine.each_block(fine_east, edit east, (_, b, _, d) => 0.5 * b + 0.5 * d)
+  fine.each_block(fine_south, edit south, (_, _, c, d) => 0.5 * c + 0.5 * d)
+  fine.gather(fine_leak, edit leak)
+  for i in grid.start(0)..grid.start(grid.rows) {
     inverse[i] = inverted(grid.total_ties(east, south, leak, i))
   }
 
@@ -138,17 +141,18 @@ pub simd fn Spreader.spread(self, held_values: [u8]) -> List<F32> {
   }
 
   if coarse.size > 0 {
-    @grid.gather(work.pull, 0, @grid.rows, edit coarse[0].pull)
+    var scratch = List.filled(3 * @grid.ring_size(), zeros)
+    @grid.gather(work.pull, edit coarse[0].pull)
     for cycle in 1..=cycles {
-      @solve_coarse(edit coarse)
-      @smooth(edit work, edit coarse[0], cycle < cycles)
+      @solve_coarse(edit coarse, edit scratch)
+      @smooth(edit work, edit coarse[0], edit scratch, cycle < cycles)
     }
   }
 
   var values = List<F32>()
   values.reserve(@columns * @grid.rows + 2 * lanes)
   for y in 0..@grid.rows {
-    for solved in work.values.chunk(y + 1, @grid.width) {
+    for solved in work.values.chunk(y + margin, @grid.width) {
       values.extend(vector_by(k => base + solved[k]))
     }
 
@@ -168,147 +172,173 @@ pub inline fn each_neighbor(node: Size, columns: Size, node_count: Size, visit: 
 }
 
 // Finds the first coarse level's values from its pull.
-simd fn Spreader.solve_coarse(self, edit works: [Work]) {
+simd fn Spreader.solve_coarse(self, edit works: [Work], edit scratch: [Vector]) {
   for depth in 1..works.size {
     grid = @coarse[depth - 1].grid
     works.edit_two(depth - 1, depth, (edit fine, edit coarse) => {
-      grid.gather(fine.pull, 0, grid.rows, edit coarse.pull)
+      grid.gather(fine.pull, edit coarse.pull)
     })
   }
 
-  last = works.size - 1
-  works[last].values.fill(zeros)
-  @coarse[last].sweep_band(edit works[last], 0, 6)
-  for depth in reverse 0..last {
+  for depth in reverse 0..works.size {
     level = @coarse[depth]
-    works.edit_two(depth, depth + 1, (edit work, edit coarse) => {
-      level.grid.each_band((top, bottom) => {
-        level.grid.each_correction(coarse.values, top, bottom, (i, correction) => {
+    if depth + 1 == works.size {
+      works[depth].values.fill(zeros)
+    } else {
+      works.edit_two(depth, depth + 1, (edit work, edit coarse) => {
+        level.grid.each_correction(coarse.values, 0, level.grid.rows, (i, correction) => {
           work.values[i] = correction
         })
-
-        level.sweep_band(edit work, top, bottom)
       })
-    })
+    }
+
+    for _ in 0..pairs_of_sweeps { level.sweep_twice(edit works[depth], edit scratch) }
   }
+}
+
+inline fn Level.sweep_twice(self, edit work: Work, edit scratch: [Vector]) {
+  size = work.values.size
+  (pull, inverse) = (work.pull[..size], @inverse[..size])
+  (east, south) = (@east[..size], @south[..size])
+  edit ring = scratch[..@grid.ring_size()]
+  ring.fill(zeros)
+  @grid.sweep_twice(edit work.values, edit ring, 0, @grid.rows + 2, (i, near) => {
+    (left_ties, right_ties) = (lefts(east[i - 1], east[i]), east[i])
+    (above_ties, below_ties) = (south[i - @grid.width], south[i])
+    vector_by(k => {
+      across = left_ties[k] * near.left[k] + right_ties[k] * near.right[k]
+      down = above_ties[k] * near.above[k] + below_ties[k] * near.below[k]
+      (pull[i][k] + across + down) * inverse[i][k]
+    })
+  })
 }
 
 // Corrects the finest grid and sweeps it. If another cycle follows, it then gathers what's still
 // out of balance.
-simd fn Spreader.smooth(self, edit work: Work, edit coarse: Work, has_next: Bool) {
-  grid = @grid
-  grid.each_band((top, bottom) => {
+simd fn Spreader.smooth(
+  self,
+  edit work: Work,
+  edit coarse: Work,
+  edit scratch: [Vector],
+  has_next: Bool,
+) {
+  (grid, ring_size) = (@grid, @grid.ring_size())
+  (pull, inverse) = (work.pull[..work.values.size], @inverse[..work.values.size])
+  scratch.fill(zeros)
+
+  // Each step lags behind the one before it, by the rows that that one hasn't finished.
+  height = (band_size / grid.width + 1).round_up(2)
+  for top in 0..grid.rows + 8 by height {
+    bottom = top + height
     grid.each_correction(coarse.values, top, bottom, (i, correction) => {
-      (value, inverse) = (work.values[i], @inverse[i])
+      value = work.values[i]
       work.values[i] =
-        vector_by(k => if inverse[k] == 0.0 { 0.0 } else { value[k] + correction[k] })
+        vector_by(k => if inverse[i][k] == 0.0 { 0.0 } else { value[k] + correction[k] })
     })
 
-    for lag in [1, 3] {
-      @sweep(work.values, work.pull, short_step, top - lag, bottom - lag, edit work.spare)
-      @sweep(work.spare, work.pull, long_step, top - lag - 1, bottom - lag - 1, edit work.values)
+    for pair in 0..pairs_of_sweeps {
+      lag = 3 * pair + 1
+      grid.sweep_twice(
+        edit work.values,
+        edit scratch.chunk(pair, ring_size),
+        top - lag,
+        bottom - lag,
+        (i, near) => { vector_by(k => near.sum(pull[i], k) * inverse[i][k]) },
+      )
     }
 
-    if has_next {
-      @imbalance(work.values, work.pull, top - 5, bottom - 5, edit work.spare)
-      grid.gather(work.spare, top - 6, bottom - 6, edit coarse.pull)
+    if not has_next { continue }
+    edit left_over = scratch.chunk(pairs_of_sweeps, ring_size)[..2 * grid.width]
+    for y in max(top - 8, 0)..min(bottom - 8, grid.rows) by 2 {
+      @imbalance(work, grid.start(y), edit left_over)
+      edit sums = coarse.pull.chunk(y / 2 + margin, (grid.width + 1) / 2)
+      combine_rows(left_over[..grid.width], left_over[grid.width..], edit sums, block_sum)
     }
-  })
-}
-
-// Moves each node of these rows toward the average of its neighbors, by `step` times the way there.
-inline fn Spreader.sweep(
-  self,
-  values: [Vector],
-  pull: [Vector],
-  step: F32,
-  top: Int,
-  bottom: Int,
-  edit out: [Vector],
-) {
-  (first, count) = @grid.span(top, bottom)
-  (pulls, inverses) = (pull[first..][..count], @inverse[first..][..count])
-  @grid.map_nodes(
-    values,
-    first,
-    edit out[first..][..count],
-    (i, own, left, right, above, below) => {
-      vector_by(k => {
-        sum = pulls[i][k] + (left[k] + right[k]) + (above[k] + below[k])
-        own[k] + step * (sum * inverses[i][k] - own[k])
-      })
-    },
-  )
-}
-
-// Finds how far each node is from that average, times the sum of its ties.
-inline fn Spreader.imbalance(
-  self,
-  values: [Vector],
-  pull: [Vector],
-  top: Int,
-  bottom: Int,
-  edit out: [Vector],
-) {
-  (first, count) = @grid.span(top, bottom)
-  (pulls, totals) = (pull[first..][..count], @totals[first..][..count])
-  @grid.map_nodes(
-    values,
-    first,
-    edit out[first..][..count],
-    (i, own, left, right, above, below) => {
-      vector_by(k => {
-        sum = pulls[i][k] + (left[k] + right[k]) + (above[k] + below[k])
-        total = F32(totals[i][k])
-        if total == 0.0 { 0.0 } else { sum - total * own[k] }
-      })
-    },
-  )
-}
-
-// Sweeps four times, each a row behind the last, which leaves the result in `work.values`.
-inline fn Level.sweep_band(self, edit work: Work, top: Int, bottom: Int) {
-  for lag in [1, 3] {
-    @sweep(work.values, work.pull, short_step, top - lag, bottom - lag, edit work.spare)
-    @sweep(work.spare, work.pull, long_step, top - lag - 1, bottom - lag - 1, edit work.values)
   }
 }
 
-inline fn Level.sweep(
+// Finds how far each node is from its neighbors' average, times their number, from `first` on.
+inline fn Spreader.imbalance(self, work: Work, first: Size, edit out: [Vector]) {
+  (count, values) = (out.size, work.values[..])
+  (pull, totals) = (work.pull[first..][..count], @totals[first..][..count])
+  (above, below) = (values[first - @grid.width..][..count], values[first + @grid.width..][..count])
+  following = values[first + 1..][..count]
+  var before = values[first - 1], own = values[first]
+  for i in 0..count {
+    after = following[i]
+    near = Near {
+      left: lefts(before, own),
+      right: rights(own, after),
+      above: above[i],
+      below: below[i],
+    }
+
+    out[i] = vector_by(k => {
+      total = F32(totals[i][k])
+      if total == 0.0 { 0.0 } else { near.sum(pull[i], k) - total * own[k] }
+    })
+
+    (before, own) = (own, after)
+  }
+}
+
+// The values on the four sides of a vector's nodes.
+data Near { left: Vector, right: Vector, above: Vector, below: Vector }
+
+inline fn Near.sum(self, pull: Vector, k: Size) -> F32 {
+  pull[k] + (@left[k] + @right[k]) + (@above[k] + @below[k])
+}
+
+// Moves each node of these rows toward the average that `average_at` gives, by a short step and
+// then a long one. The long one follows just over a row behind, so the short one's results go only
+// to a ring, which starts as zeros and is kept from one band of rows to the next.
+inline fn Grid.sweep_twice(
   self,
-  values: [Vector],
-  pull: [Vector],
-  step: F32,
+  edit values: [Vector],
+  edit ring: [Vector],
   top: Int,
   bottom: Int,
-  edit out: [Vector],
+  average_at: fn(Size, Near) -> Vector,
 ) {
-  (first, count) = @grid.span(top, bottom)
-  (pulls, inverses) = (pull[first..][..count], @inverse[first..][..count])
-  (before_ties, right_ties) = (@east[first - 1..][..count], @east[first..][..count])
-  (above_ties, below_ties) = (@south[first - @grid.width..][..count], @south[first..][..count])
-  @grid.map_nodes(
-    values,
-    first,
-    edit out[first..][..count],
-    (i, own, left, right, above, below) => {
-      left_ties = lefts(before_ties[i], right_ties[i])
-      vector_by(k => {
-        across = left_ties[k] * left[k] + right_ties[i][k] * right[k]
-        down = above_ties[i][k] * above[k] + below_ties[i][k] * below[k]
-        own[k] + step * ((pulls[i][k] + across + down) * inverses[i][k] - own[k])
-      })
-    },
-  )
+  require ring.size.is_power_of_two()
+
+  (width, mask) = (@width, ring.size - 1)
+  (first, end) = (@start(max(top, 0)), min(@start(max(bottom, 0)), @start(@rows + 1) + 1))
+  if first >= end { return }
+  var before = values[first - 1], own = values[first], latest = ring[(first - 1) & mask]
+  var halfway_before = ring[(first - width - 2) & mask], halfway = ring[(first - width - 1) & mask]
+  for i in first..end {
+    late = i - width - 1
+    halfway_after = ring[(late + 1) & mask]
+    later_average = average_at(late, Near {
+      left: lefts(halfway_before, halfway),
+      right: rights(halfway, halfway_after),
+      above: ring[(late - width) & mask],
+      below: latest,
+    })
+
+    after = values[i + 1]
+    average = average_at(i, Near {
+      left: lefts(before, own),
+      right: rights(own, after),
+      above: values[i - width],
+      below: values[i + width],
+    })
+
+    values[late] = vector_by(k => halfway[k] + long_step * (later_average[k] - halfway[k]))
+    latest = vector_by(k => own[k] + short_step * (average[k] - own[k]))
+    ring[i & mask] = latest
+    (before, own, halfway_before, halfway) = (own, after, halfway, halfway_after)
+  }
 }
 
 fn Grid.coarser(self) -> Grid { Grid { width: @width.ceil_div(2), rows: @rows.ceil_div(2) } }
-fn Grid.blank(self) -> List<Vector> { List.filled(@width * (@rows + 2), zeros) }
-fn Grid.blank_work(self) -> Work { Work { values: @blank(), pull: @blank(), spare: @blank() } }
+fn Grid.blank(self) -> List<Vector> { List.filled(@width * (@rows + 2 * margin), zeros) }
+fn Grid.blank_work(self) -> Work { Work { values: @blank(), pull: @blank() } }
 
 // Returns where a node is in a plane, counting in lanes.
 fn Grid.place(self, node: Size, columns: Width) -> Size {
-  (node / columns + 1) * lanes * @width + node % columns
+  (node / columns + margin) * lanes * @width + node % columns
 }
 
 inline fn Grid.add_beside(self, edit plane: [Vector], at: Size, amount: F32) {
@@ -317,68 +347,48 @@ inline fn Grid.add_beside(self, edit plane: [Vector], at: Size, amount: F32) {
   }
 }
 
-// Returns the first vector of those of these rows that exist, and how many vectors they have.
-inline fn Grid.span(self, top: Int, bottom: Int) -> (Size, Size) {
-  first = top.clamp(0, @rows)
-  (@width * (first + 1), @width * (bottom.clamp(first, @rows) - first))
-}
+// A power of two that's enough for two rows and two vectors.
+fn Grid.ring_size(self) -> Size { 2 << u64(@width).bit_width() }
 
-// Calls `visit` with each band's first row and its end, which are even. The last ends six rows or
-// more past the grid, so that the steps which lag behind can finish.
-inline fn Grid.each_band(self, visit: fn(Size, Size)) {
-  height = (band_size / @width + 1).round_up(2)
-  for top in 0..@rows by height {
-    visit(top, if top + height < @rows { top + height } else { top + height + 6 })
-  }
-}
+// Returns the index of a row's first vector.
+inline fn Grid.start(self, y: Size) -> Size { (y + margin) * @width }
 
-// Sets each vector of `out` from its index, and from the values at `first` plus that index and on
-// their four sides.
-inline fn Grid.map_nodes(
-  self,
-  values: [Vector],
-  first: Size,
-  edit out: [Vector],
-  result_for: fn(Size, Vector, Vector, Vector, Vector, Vector) -> Vector,
-) {
-  count = out.size
-  (above, below) = (values[first - @width..][..count], values[first + @width..][..count])
-  following = values[first + 1..][..count]
-  var before = values[first - 1], own = values[first]
-  for i in 0..count {
-    after = following[i]
-    out[i] = result_for(i, own, lefts(before, own), rights(own, after), above[i], below[i])
-    (before, own) = (own, after)
-  }
-}
+inline fn block_sum(a: F32, b: F32, c: F32, d: F32) -> F32 { (a + b) + (c + d) }
 
-// Sets each coarse node to the sum of its block, for the blocks that start in these rows.
-inline fn Grid.gather(self, fine: [Vector], top: Int, bottom: Int, edit coarse: [Vector]) {
-  @each_block(fine, top, bottom, edit coarse, (a, b, c, d) => (a + b) + (c + d))
+// Sets each coarse node to the sum of its block.
+inline fn Grid.gather(self, fine: [Vector], edit coarse: [Vector]) {
+  @each_block(fine, edit coarse, block_sum)
 }
 
 // The same for any function of a block's four nodes, in reading order.
 inline fn Grid.each_block(
   self,
   fine: [Vector],
-  top: Int,
-  bottom: Int,
   edit coarse: [Vector],
   combine: fn(F32, F32, F32, F32) -> F32,
 ) {
-  for y in max(top, 0) / 2..(min(bottom, @rows) + 1) / 2 {
-    (upper, lower) = (fine.chunk(2 * y + 1, @width), fine.chunk(2 * y + 2, @width))
-    for i, edit out in coarse.chunk(y + 1, (@width + 1) / 2) {
-      (next_upper, next_lower) = if 2 * i + 1 < @width {
-        (upper[2 * i + 1], lower[2 * i + 1])
-      } else {
-        (zeros, zeros)
-      }
+  for y in 0..(@rows + 1) / 2 {
+    (upper, lower) = (fine.chunk(2 * y + margin, @width), fine.chunk(2 * y + margin + 1, @width))
+    combine_rows(upper, lower, edit coarse.chunk(y + margin, (@width + 1) / 2), combine)
+  }
+}
 
-      (a, b) = (alternate(upper[2 * i], next_upper, 0), alternate(upper[2 * i], next_upper, 1))
-      (c, d) = (alternate(lower[2 * i], next_lower, 0), alternate(lower[2 * i], next_lower, 1))
-      out = vector_by(k => combine(a[k], b[k], c[k], d[k]))
+inline fn combine_rows(
+  upper: [Vector],
+  lower: [Vector],
+  edit coarse: [Vector],
+  combine: fn(F32, F32, F32, F32) -> F32,
+) {
+  for i, edit out in coarse {
+    (next_upper, next_lower) = if 2 * i + 1 < upper.size {
+      (upper[2 * i + 1], lower[2 * i + 1])
+    } else {
+      (zeros, zeros)
     }
+
+    (a, b) = (alternate(upper[2 * i], next_upper, 0), alternate(upper[2 * i], next_upper, 1))
+    (c, d) = (alternate(lower[2 * i], next_lower, 0), alternate(lower[2 * i], next_lower, 1))
+    out = vector_by(k => combine(a[k], b[k], c[k], d[k]))
   }
 }
 
@@ -391,8 +401,8 @@ inline fn Grid.each_correction(
   visit: fn(Size, Vector),
 ) {
   for y in top / 2..(min(bottom, @rows) + 1) / 2 {
-    for i, corrections in coarse.chunk(y + 1, (@width + 1) / 2) {
-      at = (2 * y + 1) * @width + 2 * i
+    for i, corrections in coarse.chunk(y + margin, (@width + 1) / 2) {
+      at = @start(2 * y) + 2 * i
       visit(at, doubled(corrections, 0))
       visit(at + @width, doubled(corrections, 0))
       if 2 * i + 1 < @width {

@@ -85,6 +85,6 @@ test "it gives exactly the plain version's values" (
 }
 
 test "it gives them at the ends of vectors and of bands" {
-  (columns, rows) = each((1, 1), (1, 300), (16, 67), (31, 69), (32, 45), (1100, 9), (290, 41))
+  (columns, rows) = each((1, 1), (1, 300), (16, 67), (31, 69), (32, 45), (1100, 29), (290, 61))
   expect_plain_values(columns, rows, 30, 1)
 }

@@ -29,25 +29,39 @@ data Chunks { header: Header, palette: [u8], transparency: [u8], compressed: Lis
 // The pixels that are stored together: from (left, top), every `across` and `down` pixels.
 data Pass { left: Size, top: Size, across: Side, down: Side }
 
-pub fn encode(picture: Picture) -> List<u8> {
-  // Restored pictures are smooth, so each sample is stored as its step from the one above.
-  var filtered = List<u8>(), above = List.filled(3 * picture.width, u8(0))
-  for y in 0..picture.height {
-    filtered.push(2)
-    for i, sample in picture.row(y) { filtered.push(sample -% above[i]) }
-    above.copy_from(picture.row(y))
-  }
-
+pub fn encode(take picture: Picture) -> List<u8> {
   var header = List<u8>()
   header.put_be32(u32(picture.width))
   header.put_be32(u32(picture.height))
   header.extend([8, Layout.rgb.code, 0, 0, 0])
 
+  compressed = gzip.compress(filtered(picture), :zlib)
   var file = copy signature
   put_chunk(edit file, "IHDR", header)
-  put_chunk(edit file, "IDAT", gzip.compress(filtered, :zlib))
+  put_chunk(edit file, "IDAT", compressed)
   put_chunk(edit file, "IEND", [])
   file
+}
+
+// Restored pictures are smooth, so each sample is stored as its step from the one above. The rows
+// move up in the picture's own memory, last first, to make room for the bytes that say so.
+simd fn filtered(take picture: Picture) -> List<u8> {
+  (size, height) = (3 * picture.width, picture.height)
+  Picture { samples, .. } = take picture
+  var stored = samples, steps = List.filled(size + 1, u8(2))
+  stored.grow_by(height, 0)
+  for y in reverse 0..height {
+    edit out = steps[1..][..size]
+    out.copy_from(stored.chunk(y, size))
+    if y > 0 {
+      above = stored.chunk(y - 1, size)
+      for i in 0..size { out[i] -%= above[i] }
+    }
+
+    stored.chunk(y, size + 1).copy_from(steps)
+  }
+
+  stored
 }
 
 fn put_chunk(edit file: List<u8>, name: [u8], body: [u8]) {
@@ -62,25 +76,36 @@ pub fn decode(file: [u8]) -> Picture fails Problem {
   header = chunks.header
   passes = header.passes()
   size = passes.sum(pass => header.rows(pass) * (1 + header.row_size(pass)))
-  filtered = gzip.decompress(chunks.compressed, size, :zlib) catch _ { fail Problem.damaged }
-  if filtered.size != size { fail Problem.damaged }
+  var stored = gzip.decompress(chunks.compressed, size, :zlib) catch _ { fail Problem.damaged }
+  if stored.size != size { fail Problem.damaged }
+  (width, height, colors) = (header.width, header.height, chunks.color_table())
 
-  var decoded = Picture.filled(header.width, header.height, picture.white), at: Size = 0
+  // If the stored rows are no shorter than the decoded ones, they're replaced where they are.
+  is_in_place = not header.is_interlaced and header.pixel_size() >= 3
+  var samples = List.filled(if is_in_place { 0 } else { 3 * width * height }, u8(0)), at: Size = 0
   for pass in passes {
-    var row = List.filled(header.row_size(pass), u8(0))
-    for y in pass.top..header.height by pass.down {
-      row = unfilter(filtered[at], filtered[at + 1..at + 1 + row.size], row, header.pixel_size())
+    var above = List.filled(header.row_size(pass), u8(0)), row = List.filled(above.size, u8(0))
+    var pixels = List.filled(3 * header.columns(pass), u8(0))
+    for y in pass.top..height by pass.down {
+      row.copy_from(stored[at + 1..][..row.size])
+      unfilter(stored[at], edit row, above, header.pixel_size())
       at += 1 + row.size
-      for column in 0..header.columns(pass) {
-        decoded.paint(
-          y * header.width + pass.left + column * pass.across,
-          chunks.color(row, column),
-        )
+      chunks.convert(row, colors, edit pixels)
+      swap(edit row, edit above)
+
+      edit line = if is_in_place { stored.chunk(y, 3 * width) } else { samples.chunk(y, 3 * width) }
+      if pass.across == 1 {
+        line.copy_from(pixels)
+      } else {
+        for x in 0..header.columns(pass) {
+          line.chunk(pass.left + x * pass.across, 3).copy_from(pixels.chunk(x, 3))
+        }
       }
     }
   }
 
-  decoded
+  stored.truncate(3 * width * height)
+  Picture { width, height, samples: if is_in_place { stored } else { samples } }
 }
 
 fn read_chunks(file: [u8]) -> Chunks fails Problem {
@@ -140,29 +165,95 @@ fn Header.row_size(self, pass: Pass) -> Size {
   (@columns(pass) * @layout.channels * @depth).ceil_div(8)
 }
 
-fn unfilter(filter: u8, stored: [u8], above: [u8], pixel_size: Size) -> List<u8> fails Problem {
-  var row = copy stored
-  for i in 0..row.size {
-    left = if i >= pixel_size { row[i - pixel_size] } else { 0 }
-    row[i] +%= match filter {
-      0 => 0
-      1 => left
-      2 => above[i]
-      3 => u8((Int(left) + Int(above[i])) / 2)
-      4 => paeth(left, above[i], if i >= pixel_size { above[i - pixel_size] } else { 0 })
-      else => fail Problem.damaged
-    }
-  }
+simd fn unfilter(filter: u8, edit row: [u8], above: [u8], pixel_size: Size) fails Problem {
+  require above.size == row.size
 
-  row
+  match filter {
+    0 => {}
+    1 => add_guesses(edit row, above, pixel_size, (left, _, _) => left)
+    2 => for i in 0..row.size { row[i] +%= above[i] }
+    3 => add_guesses(
+      edit row,
+      above,
+      pixel_size,
+      (left, over, _) => u8((u16(left) + u16(over)) / 2),
+    )
+    4 => add_guesses(edit row, above, pixel_size, paeth)
+    else => fail Problem.damaged
+  }
 }
 
-fn paeth(left: u8, above: u8, corner: u8) -> u8 {
-  guess = Int(left) + Int(above) - Int(corner)
-  var nearest = left
-  if (guess - above).abs() < (guess - nearest).abs() { nearest = above }
-  if (guess - corner).abs() < (guess - nearest).abs() { nearest = corner }
-  nearest
+// `guess` takes the bytes on the left, above and at the corner between them.
+inline fn add_guesses(edit row: [u8], above: [u8], pixel_size: Size, guess: fn(u8, u8, u8) -> u8) {
+  require above.size == row.size
+
+  match pixel_size {
+    3 => add_pixel_guesses<3>(edit row, above, guess)
+    4 => add_pixel_guesses<4>(edit row, above, guess)
+    else => for i in 0..row.size {
+      (left, corner) = if i >= pixel_size {
+        (row[i - pixel_size], above[i - pixel_size])
+      } else {
+        (0, 0)
+      }
+
+      row[i] +%= guess(left, above[i], corner)
+    }
+  }
+}
+
+// The same for the usual sizes, with the last pixel in registers.
+inline fn add_pixel_guesses<size>(edit row: [u8], above: [u8], guess: fn(u8, u8, u8) -> u8) {
+  var left = [u8(0); size], corner = [u8(0); size]
+  for x in 0..row.size / size {
+    edit pixel = row.chunk(x, size)
+    over = above.chunk(x, size)
+    for k in 0..size {
+      left[k] = pixel[k] +% guess(left[k], over[k], corner[k])
+      (pixel[k], corner[k]) = (left[k], over[k])
+    }
+  }
+}
+
+// Returns whichever is nearest to `left + above - corner`, with no branch.
+inline fn paeth(left: u8, above: u8, corner: u8) -> u8 {
+  (rise, run) = (i32(above) - i32(corner), i32(left) - i32(corner))
+  (to_left, to_above, to_corner) = (rise.abs(), run.abs(), (rise + run).abs())
+  other = pick(to_corner < to_above, corner, above)
+  pick(min(to_above, to_corner) < to_left, other, left)
+}
+
+inline fn pick(is_first: Bool, first: u8, second: u8) -> u8 {
+  second ^ ((first ^ second) & (0 -% u8(is_first)))
+}
+
+// If a pixel is one sample of up to 8 bits, returns the color of each, or none if it has none.
+fn Chunks.color_table(self) -> List<Color?> {
+  if @header.layout.channels > 1 or @header.depth > 8 { return [] }
+  List.filled_by(1 << @header.depth, sample => {
+    @color([u8(sample << (8 - @header.depth))], 0) catch _ { return none }
+  })
+}
+
+// Turns a row of the file into red, green and blue.
+simd fn Chunks.convert(self, row: [u8], colors: [Color?], edit pixels: [u8]) fails Problem {
+  (layout, depth) = (@header.layout, @header.depth)
+  if layout is :rgb and depth == 8 and @transparency.is_empty() {
+    pixels.copy_from(row)
+  } else if layout is :rgb_alpha and depth == 8 {
+    paint_by(edit pixels, x => {
+      [red, green, blue, opacity] = row.chunk(x, 4) else panic("a chunk has its size")
+      on_white([Int(red), Int(green), Int(blue)], Int(opacity), 255)
+    })
+  } else if not colors.is_empty() {
+    paint_by(edit pixels, x => colors[sample_at(row, x, depth)] else fail Problem.damaged)
+  } else {
+    paint_by(edit pixels, x => @color(row, x))
+  }
+}
+
+inline fn paint_by<E>(edit pixels: [u8], color_at: fn(Size) -> Color fails E) {
+  for x in 0..pixels.size / 3 { pixels.chunk(x, 3).copy_from(color_at(x)) }
 }
 
 fn Chunks.color(self, row: [u8], column: Size) -> Color fails Problem {
@@ -191,14 +282,14 @@ fn Chunks.color(self, row: [u8], column: Size) -> Color fails Problem {
   }
 }
 
-fn sample_at(row: [u8], index: Size, depth: Depth) -> Int {
+inline fn sample_at(row: [u8], index: Size, depth: Depth) -> Int {
   if depth == 16 { return Int(row.load_be16(2 * index)) }
   bit = index * depth
   (Int(row[bit / 8]) >> (8 - depth - bit % 8)) & ((1 << depth) - 1)
 }
 
 // The samples and the opacity run from 0 to `full`.
-fn on_white(samples: [Int; 3], opacity: Int, full: Int) -> Color {
+inline fn on_white(samples: [Int; 3], opacity: Int, full: Int) -> Color {
   if full == 255 and opacity == full { return [u8(samples[0]), u8(samples[1]), u8(samples[2])] }
   var color = picture.white
   for channel in 0..3 {

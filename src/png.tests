@@ -1,3 +1,6 @@
+import random
+import ./plain/png as plain
+
 type Small = Int where 1 <= it <= 9
 
 // Returns a file with these rows, each of which begins with its filter. `extra` has more chunks.
@@ -112,4 +115,40 @@ test "no header or pixel data makes it panic" (
 
   decoded = decode(file) catch _ { return }
   expect decoded.width == width and decoded.height == height
+}
+
+test "any picture is read and written as the plain version does it" (
+  width: Small,
+  height: Small,
+  depth: u8,
+  layout: Layout,
+  is_interlaced: Bool,
+  has_transparency: Bool,
+  seed: u8,
+) {
+  var rng = random.new(seed), rows = List<u8>()
+  bits = (u8(1) << (depth % 5)).clamp(layout.min_depth, layout.max_depth)
+  header = Header { width: 3 * width, height, depth: Int(bits), layout, is_interlaced }
+  for pass in header.passes() {
+    for _ in 0..header.rows(pass) {
+      rows.push(u8(rng.below(5)))
+      for byte in rng.bytes(header.row_size(pass)) {
+        rows.push(if seed % 2 == 0 { byte } else { byte / 250 })
+      }
+    }
+  }
+
+  var extra = chunk("PLTE", rng.bytes(3 * (250 + rng.below(7))))
+  if has_transparency {
+    extra += chunk("tRNS", List.filled(2 * layout.channels, u8(0)))
+  }
+
+  file =
+    file_of((u32(header.width), u32(height)), bits, layout.code, rows, extra, u8(is_interlaced))
+  expected = plain.decode(file) catch _ {
+    expect decode(file) fails :damaged
+    return
+  }
+
+  expect decode(file) == expected and encode(expected) == plain.encode(expected)
 }

@@ -6,20 +6,14 @@ import ./sketch { Sketch }
 const backdrops: [Color; 4] = [[128, 128, 128], [72, 76, 88], [184, 188, 200], [64, 104, 120]]
 
 pub fn draw(sketch: Sketch) -> Picture {
-  restored = sketch.restore()
-  carriers = draw_carriers(sketch)
-  var samples = List<u8>()
-  for y in 0..restored.height {
-    samples.extend(restored.row(y))
-    samples.extend(carriers.row(y))
-  }
-
-  Picture { width: 2 * restored.width, height: restored.height, samples }
+  backdrop = backdrop_for(sketch.palette).repeat(sketch.lattice.width)
+  var preview = sketch.restore_beside(backdrop)
+  draw_carriers(sketch, edit preview)
+  preview
 }
 
-fn draw_carriers(sketch: Sketch) -> Picture {
+fn draw_carriers(sketch: Sketch, edit preview: Picture) {
   lattice = sketch.lattice
-  var carriers = Picture.filled(lattice.width, lattice.height, backdrop_for(sketch.palette))
 
   // A single pixel would be lost in a large picture, so the dots grow with the spacing.
   size = (3 * lattice.spacing + 2) / 4
@@ -29,13 +23,15 @@ fn draw_carriers(sketch: Sketch) -> Picture {
     (left, top) = (x - size / 2, y - size / 2)
     for dot_y in max(top, 0)..min(top + size, lattice.height) {
       for dot_x in max(left, 0)..min(left + size, lattice.width) {
-        carriers.paint(dot_y * lattice.width + dot_x, color)
+        preview.paint((2 * dot_y + 1) * lattice.width + dot_x, color)
       }
     }
   }
 
-  for essential in sketch.essentials { carriers.paint(essential.position, essential.color) }
-  carriers
+  for essential in sketch.essentials {
+    y = essential.position / lattice.width
+    preview.paint(essential.position + (y + 1) * lattice.width, essential.color)
+  }
 }
 
 fn backdrop_for(palette: [Color]) -> Color {

@@ -1,5 +1,8 @@
 import ./lattice { Lattice }
+import ./plain/preview as plain
+import ./plain/sketch_file as plain_file
 import ./sketch { Essential }
+import ./sketch_file
 import ./sketch_samples { Recipe }
 
 test "the left half is the restored picture" (recipe: Recipe) {
@@ -32,4 +35,8 @@ test "the right half shows the kept and essential pixels, and nothing else" {
   )
 
   expect letters == ["aa.......", "aa.....E.", ".........", "...bbb...", "...bbb..."]
+}
+
+test "it's the plain version's preview" (recipe: Recipe) {
+  expect draw(recipe.sketch()) == plain.draw(plain_file.decode(sketch_file.encode(recipe.sketch())))
 }

@@ -55,19 +55,27 @@ pub fn Sketch.spread(self, spreader: Spreader, shade_values: [u8]) -> List<F32> 
   }))
 }
 
-pub fn Sketch.restore(self) -> Picture {
-  (width, height) = (@lattice.width, @lattice.height)
+pub fn Sketch.restore(self) -> Picture { @restore_beside([]) }
+
+// Returns the restored picture, with these samples after each of its rows.
+pub fn Sketch.restore_beside(self, extra: [u8]) -> Picture {
+  (size, height) = (3 * @lattice.width + extra.size, @lattice.height)
   colors = @spread_colors()
   enlarger = Enlarger.new(@lattice, colors)
-  var samples = List.filled(3 * width * height, u8(0))
-  samples.parallel_chunks(3 * width * @lattice.band_height(), (start, edit band) => {
-    top = start / (3 * width)
-    @each_row(enlarger, top, top + band.size / (3 * width), (y, row) => {
-      band.chunk(y - top, row.size).copy_from(row)
+
+  // Writing a PNG takes another byte for each row, and would otherwise have to move the picture.
+  var samples = List.filled((size + 1) * height, u8(0))
+  samples.truncate(size * height)
+  samples.parallel_chunks(size * @lattice.band_height(), (start, edit band) => {
+    top = start / size
+    @each_row(enlarger, top, top + band.size / size, (y, row) => {
+      edit line = band.chunk(y - top, size)
+      line[..row.size].copy_from(row)
+      line[row.size..].copy_from(extra)
     })
   })
 
-  Picture { width, height, samples }
+  Picture { width: size / 3, height, samples }
 }
 
 // Calls `visit` with each row of one band of the restored picture. Essential pixels are laid on top

@@ -4,6 +4,7 @@ import ./plain/draft as plain
 import ./plain/sketch_file as plain_file
 import ./plain/target as plain_target
 import ./sketch_file
+import ./target_samples { target_of }
 
 type Node = Int where 0 <= it < 40 * 9
 
@@ -35,7 +36,7 @@ fn is_close(estimate: F32, measured: Int) -> Bool {
 
 test "an edit's change is close to what the decoder measures" (seed: u8, nodes: [Node; 3]) {
   (original, sketch) = scene(seed)
-  target = Target.of(original, sketch.lattice)
+  target = target_of(original, sketch.lattice)
   var draft = Draft.new(target, sketch, 0.0)
   for node in nodes {
     before = error_of(original, draft.sketch)
@@ -52,7 +53,7 @@ test "an edit's change is close to what the decoder measures" (seed: u8, nodes: 
 
 test "a kept pixel gets the shade that's best for its surroundings" (seed: u8, node: Node) {
   (original, sketch) = scene(seed)
-  target = Target.of(original, sketch.lattice)
+  target = target_of(original, sketch.lattice)
   var draft = Draft.new(target, sketch, 0.0)
   chosen = draft.keeping(node).shade else panic("it's kept")
   errors = List.filled_by(4, shade => {
@@ -84,7 +85,7 @@ fn expect_plain_edits(lattice: Lattice, one_in: Size, seed: u8, steps: [Step]) {
 
   plain_sketch = plain_file.decode(sketch_file.encode(sketch))
   (target, other) =
-    (Target.of(original, lattice), plain_target.Target.of(original, plain_sketch.lattice))
+    (target_of(original, lattice), plain_target.Target.of(original, plain_sketch.lattice))
   var draft = Draft.new(target, sketch, 900.0), model = plain.Draft.new(other, plain_sketch, 900.0)
   for step in steps {
     (wanted, expected) = match step {

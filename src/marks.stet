@@ -1,5 +1,5 @@
 // The teacher's two ways to mark pixels as essential: rectangles, and a painted mask.
-import ./picture { Picture, white }
+import ./picture { Color, Picture, white }
 import ./spread { each_neighbor }
 
 // Enough to smooth over lines and lettering.
@@ -37,52 +37,85 @@ pub fn Problem.message(self) -> Text {
 
 // Returns, in order, the position of each pixel that's in an area or isn't white in the mask.
 pub fn positions(original: Picture, areas: [Area], mask: Picture?) -> List<Size> fails Problem {
-  var is_marked = List.filled(original.pixel_count(), false)
-  if mask is some(painted) {
-    if painted.width != original.width or painted.height != original.height { fail :mask_size }
-    for position in 0..is_marked.size { is_marked[position] = painted.color(position) != white }
+  if mask is some(painted)
+      and (painted.width != original.width or painted.height != original.height) {
+    fail :mask_size
   }
 
   for area in areas {
     if area.left + area.width > original.width or area.top + area.height > original.height {
       fail :outside(area)
     }
-
-    for y in area.top..area.top + area.height {
-      is_marked[y * original.width + area.left..][..area.width].fill(true)
-    }
   }
 
-  var marked = List<Size>()
-  for position in 0..is_marked.size {
-    if is_marked[position] { marked.push(position) }
+  var marked = List<Size>(), is_marked = List.filled(original.width, false)
+  blank = white.repeat(original.width)
+  for y in 0..original.height {
+    is_marked.fill(false)
+    if mask is some(painted) and painted.row(y) != blank {
+      for x in 0..is_marked.size {
+        is_marked[x] = painted.color(y * original.width + x) != white
+      }
+    }
+
+    for area in areas {
+      if area.top <= y < area.top + area.height { is_marked[area.left..][..area.width].fill(true) }
+    }
+
+    if not is_marked.has(true) { continue }
+    for x in 0..is_marked.size {
+      if is_marked[x] { marked.push(y * original.width + x) }
+    }
   }
 
   marked
 }
 
-// Returns the picture with its marked pixels painted over in the colors around them. The marked
-// pixels go on top in the end, so the search aims for this, and wastes nothing on what they hide.
-pub fn background(original: Picture, marked: [Size]) -> Picture {
-  var painted = original
+// A picture with its marked pixels painted over in the colors around them. The marked pixels go on
+// top in the end, so the search aims for this, and wastes nothing on what they hide.
+pub type Background {
+  pub readonly original: read Picture,
+  // a copy of each row that has a marked pixel, and nothing for the others
+  painted: List<List<u8>>,
+}
+
+pub fn Background.of(original: read Picture, marked: [Size]) -> Background {
+  from original
+
+  var background = Background { original, painted: List.filled(original.height, []) }
   for position in marked {
-    if position > 0 { painted.paint(position, painted.color(position - 1)) }
+    y = position / original.width
+    if background.painted[y].is_empty() { background.painted[y].extend(original.row(y)) }
+    if position > 0 { background.paint(position, background.color(position - 1)) }
   }
 
   for _ in 0..background_sweeps {
     for position in marked {
       var sums = [0; 3], count = 0
-      each_neighbor(position, painted.width, painted.pixel_count(), neighbor => {
-        for channel, sample in painted.color(neighbor) { sums[channel] += sample }
+      each_neighbor(position, original.width, original.pixel_count(), neighbor => {
+        for channel, sample in background.color(neighbor) { sums[channel] += sample }
         count += 1
       })
 
       if count == 0 { continue }
       var average = white
       for channel, sum in sums { average[channel] = u8((sum + count / 2) / count) }
-      painted.paint(position, average)
+      background.paint(position, average)
     }
   }
 
-  painted
+  background
+}
+
+pub fn Background.row(self, y: Size) -> [u8] {
+  if @painted[y].is_empty() { @original.row(y) } else { @painted[y] }
+}
+
+fn Background.color(self, position: Size) -> Color {
+  samples = @row(position / @original.width).chunk(position % @original.width, 3)
+  [samples[0], samples[1], samples[2]]
+}
+
+fn Background.paint(edit self, position: Size, color: Color) {
+  @painted[position / @original.width].chunk(position % @original.width, 3).copy_from(color)
 }

@@ -1,3 +1,6 @@
+import random
+import ./plain/marks as plain
+
 type Near = Int where 0 <= it <= 6
 type Length = Int where 1 <= it <= 4
 
@@ -42,5 +45,16 @@ test "a mask of another shape is refused" {
 test "the background has no trace of a marked line" {
   var original = Picture.filled(4, 3, [200, 100, 0])
   for position in [0, 5, 10, 11] { original.paint(position, [0, 0, 0]) }
-  expect background(original, [0, 5, 10, 11]) == Picture.filled(4, 3, [200, 100, 0])
+  background = Background.of(original, [0, 5, 10, 11])
+  for y in 0..3 {
+    expect background.row(y) == Picture.filled(4, 3, [200, 100, 0]).row(y)
+  }
+}
+
+test "the background is the plain version's" (width: Length, height: Length, picks: u16, seed: u8) {
+  var rng = random.new(seed)
+  original = Picture { width, height, samples: rng.bytes(3 * width * height) }
+  marked = List<Size>.filled_by(width * height, at => at).filter(at => (picks >> at) & 1 == 1)
+  (background, expected) = (Background.of(original, marked), plain.background(original, marked))
+  for y in 0..height { expect background.row(y) == expected.row(y) }
 }

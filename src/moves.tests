@@ -1,13 +1,13 @@
 import ./lattice { Lattice }
 import ./picture { Picture, white }
 import ./sketch { Sketch }
-import ./target { Target }
+import ./target_samples { target_of }
 
 // The original is one row of black (#) and white (.), and `kept` marks pixels with b, w or a space.
 fn nudged(original: Str, kept: Str) -> Text {
   samples = original.bytes.flat_map(pixel => List.filled(3, if pixel == '#' { u8(0) } else { 255 }))
   lattice = Lattice { width: original.size, height: 1, spacing: 1 }
-  target = Target.of(Picture { width: original.size, height: 1, samples }, lattice)
+  target = target_of(Picture { width: original.size, height: 1, samples }, lattice)
   var rng = random.new(1)
   sketch = Sketch {
     lattice,

@@ -3,6 +3,7 @@ import ./palette
 import ./picture { squared_error }
 import ./picture_samples { landscape }
 import ./sketch_file
+import ./target_samples { target_of }
 
 const grid = Lattice { width: 24, height: 18, spacing: 2 }
 
@@ -20,7 +21,7 @@ fn error_of(sketch: Sketch) -> Int {
 }
 
 test "chosen pixels beat as many that are scattered at random" {
-  target = Target.of(landscape(24, 18), grid)
+  target = target_of(landscape(24, 18), grid)
   var rng = random.new(1), scattered = empty(target)
   grown = grow(target, empty(target), 55, edit rng).sketch
   averages = target.averages()
@@ -32,7 +33,7 @@ test "chosen pixels beat as many that are scattered at random" {
 }
 
 test "trimming stops close under the budget, or when no pixel is left" {
-  target = Target.of(landscape(24, 18), grid)
+  target = target_of(landscape(24, 18), grid)
   var rng = random.new(1)
   var draft = grow(target, empty(target), 60, edit rng)
   expect trim(edit draft, 45)
@@ -44,7 +45,7 @@ test "trimming stops close under the budget, or when no pixel is left" {
 
 test "trading moves needless pixels to badly restored places" {
   // All of these pixels are on the flat ground, where one would do.
-  target = Target.of(landscape(24, 18), grid)
+  target = target_of(landscape(24, 18), grid)
   var rng = random.new(1), crowded = empty(target)
   for node in 8 * grid.columns()..grid.node_count() by 2 {
     crowded.kept[node] = palette.Swatches.of(crowded.palette).nearest([60.0, 150.0, 70.0])

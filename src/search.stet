@@ -5,8 +5,8 @@
 // there are.
 import parallel
 import ./judge { Best, Request }
-import ./marks
-import ./picture { Picture, Side, max_side }
+import ./marks { Background }
+import ./picture { Side, max_side }
 import ./sketch { Sketch, max_colors }
 import ./sketch_file
 import ./trial { Settings, Trial, empty_sketch, target_for }
@@ -27,7 +27,7 @@ pub data OverBudget { needed: Size }
 pub fn best_file(request: read Request, rounds: Size) -> Best fails OverBudget {
   claim if succeeds { result.request == request }
 
-  background = marks.background(request.original, request.marked)
+  background = Background.of(request.original, request.marked)
   plain = plain_sketch(request, background)
   var best = Best.of(request, plain) else fail OverBudget { needed: sketch_file.encode(plain).size }
   if best.error == 0 { return best }
@@ -43,12 +43,12 @@ pub fn best_file(request: read Request, rounds: Size) -> Best fails OverBudget {
 }
 
 // Returns the smallest sketch that the request allows, which has one color and no kept pixels.
-fn plain_sketch(request: Request, background: Picture) -> Sketch {
+fn plain_sketch(request: Request, background: Background) -> Sketch {
   empty_sketch(request, target_for(background, max_side), 1)
 }
 
 // `room` is how many bytes there are for the palette and the kept pixels.
-fn best_trial(request: read Request, background: Picture, room: Size) -> Trial? {
+fn best_trial(request: read Request, background: Background, room: Size) -> Trial? {
   color_count = (room.isqrt() / 2).clamp(2, max_colors)
   usual = usual_densities.map(density => Settings {
     spacing: spacing_for(background, room, density),
@@ -73,15 +73,15 @@ fn best_trial(request: read Request, background: Picture, room: Size) -> Trial? 
   race(request, background, leader, palettes)
 }
 
-fn spacing_for(background: Picture, room: Size, density: Int) -> Side {
-  pixels_per_node = F64(background.pixel_count()) / (F64(max(room, 1)) * F64(density))
+fn spacing_for(background: Background, room: Size, density: Int) -> Side {
+  pixels_per_node = F64(background.original.pixel_count()) / (F64(max(room, 1)) * F64(density))
   pixels_per_node.sqrt().round().to_int_clamped(1, max_side)
 }
 
 // Gives each new entrant a short trial, and returns whichever has the least error, or the leader.
 fn race(
   request: read Request,
-  background: Picture,
+  background: Background,
   take leader: Trial?,
   entrants: [Settings],
 ) -> Trial? {
@@ -99,7 +99,7 @@ fn race(
   best
 }
 
-fn short_trial(request: read Request, background: Picture, settings: Settings) -> Trial? {
+fn short_trial(request: read Request, background: Background, settings: Settings) -> Trial? {
   var started = try Trial.start(request, background, settings)
   for _ in 0..trial_rounds { started.improve() }
   started

@@ -1,4 +1,4 @@
-import ./picture { Color, squared_error }
+import ./picture { Color, Picture, squared_error }
 import ./picture_samples { landscape }
 import ./plain/judge as plain_judge
 import ./plain/search as plain_search

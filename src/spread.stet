@@ -129,12 +129,30 @@ pub simd fn Spreader.spread(self, held_values: [u8]) -> List<F32> {
 
   // It works on differences from one held value, so that a single color comes out exactly flat.
   base = F32(held_values[0])
+  differences = @solve(held_values)
+  var values = List<F32>()
+  values.reserve(@columns * @grid.rows + 2 * lanes)
+  for y in 0..@grid.rows {
+    for solved in differences.chunk(y + margin, @grid.width) {
+      values.extend(vector_by(k => base + solved[k]))
+    }
+
+    values.truncate((y + 1) * @columns)
+  }
+
+  for i, node in @held { values[node] = F32(held_values[i]) }
+  values
+}
+
+simd fn Spreader.solve(self, held_values: [u8]) -> List<Vector> {
+  base = F32(held_values[0])
   var work = @grid.blank_work(), coarse = @coarse.map(level => level.grid.blank_work())
   for i, value in held_values {
     if value == held_values[0] { continue }
     @grid.add_beside(edit work.pull, @grid.place(@held[i], @columns), F32(value) - base)
   }
 
+  // That may have pulled on held nodes and on the padding, which have to stay at 0.
   for i, edit pull in work.pull {
     inverse = @inverse[i]
     pull = vector_by(k => if inverse[k] == 0.0 { 0.0 } else { pull[k] })
@@ -149,18 +167,7 @@ pub simd fn Spreader.spread(self, held_values: [u8]) -> List<F32> {
     }
   }
 
-  var values = List<F32>()
-  values.reserve(@columns * @grid.rows + 2 * lanes)
-  for y in 0..@grid.rows {
-    for solved in work.values.chunk(y + margin, @grid.width) {
-      values.extend(vector_by(k => base + solved[k]))
-    }
-
-    values.truncate((y + 1) * @columns)
-  }
-
-  for i, node in @held { values[node] = F32(held_values[i]) }
-  values
+  take work.values
 }
 
 pub inline fn each_neighbor(node: Size, columns: Size, node_count: Size, visit: fn(Size)) {

@@ -5,8 +5,8 @@
 // `sums` adds up the original under each tent, and `weigh` accounts for how the tents overlap.
 import cpu/simd512
 import ./free_nodes { window_side }
-import ./lattice { Axis, Lattice, Planes }
-import ./picture { Picture }
+import ./lattice { Axis, Lattice, Planes, Span }
+import ./marks { Background }
 
 // Red, green and blue, before rounding. It may be a color, or a change to one.
 pub type Tone = [F32; 3]
@@ -25,36 +25,51 @@ pub data Overlaps { before: List<F32>, own: List<F32>, after: List<F32> }
 
 pub data Target { lattice: Lattice, across: Overlaps, down: Overlaps, sums: Planes }
 
-pub fn Target.of(original: Picture, lattice: Lattice) -> Target {
-  columns = lattice.columns()
-  var tall_sums = List.filled(lattice.rows() * 3 * original.width, F32(0))
+pub fn Target.of(background: Background, lattice: Lattice) -> Target {
+  (columns, spans) = (lattice.columns(), lattice.across().spans())
+  var sums = List.filled(3, List<F32>())
+  for edit plane in sums { plane.reserve(lattice.node_count()) }
+
+  // These add up each column of samples under the tents of one row of nodes, and of the next.
+  var own = List.filled(3 * lattice.width, F32(0)), next = List.filled(3 * lattice.width, F32(0))
   for y, span in lattice.down().spans() {
-    row = original.row(y)
-    add_samples(row, 1.0 - span.toward_after, edit tall_sums.chunk(span.before, row.size))
-    add_samples(row, span.toward_after, edit tall_sums.chunk(span.after, row.size))
+    add_samples(background.row(y), span.toward_after, edit own, edit next)
+    if (y + 1) % lattice.spacing != 0 and y + 1 < lattice.height { continue }
+    add_row(own, spans, columns, edit sums)
+    swap(edit own, edit next)
+    next.fill(0.0)
   }
 
-  spans = lattice.across().spans()
-  sums = List.filled_by(3, channel => {
-    var nodes = List.filled(lattice.node_count(), F32(0))
-    for row in 0..lattice.rows() {
-      for x, span in spans {
-        sum = tall_sums[3 * (row * original.width + x) + channel]
-        nodes[row * columns + span.before] += (1.0 - span.toward_after) * sum
-        nodes[row * columns + span.after] += span.toward_after * sum
-      }
-    }
-
-    nodes
-  })
-
+  if sums[0].size < lattice.node_count() { add_row(own, spans, columns, edit sums) }
   Target { lattice, across: overlaps(lattice.across()), down: overlaps(lattice.down()), sums }
 }
 
-simd fn add_samples(samples: [u8], weight: F32, edit sums: [F32]) {
-  require samples.size == sums.size
+simd fn add_samples(samples: [u8], toward_next: F32, edit own: [F32], edit next: [F32]) {
+  require own.size == samples.size, next.size == samples.size
 
-  for i in 0..sums.size { sums[i] += weight * F32(samples[i]) }
+  simd512.enable()
+  for i in 0..samples.size {
+    own[i] += (1.0 - toward_next) * F32(samples[i])
+    next[i] += toward_next * F32(samples[i])
+  }
+}
+
+// Adds a row of nodes to the sums, given the totals of its columns of samples.
+fn add_row(totals: [F32], spans: [Span], columns: Size, edit sums: Planes) {
+  end = sums[0].size + columns
+  var own = [F32(0); 3], next = [F32(0); 3]
+  for x, span in spans {
+    total = totals.chunk(x, 3)
+    own = tone_by(channel => own[channel] + (1.0 - span.toward_after) * total[channel])
+    next = tone_by(channel => next[channel] + span.toward_after * total[channel])
+    if x + 1 < spans.size and spans[x + 1].before == span.before { continue }
+    for channel in 0..3 { sums[channel].push(own[channel]) }
+    (own, next) = (next, [0.0; 3])
+  }
+
+  if sums[0].size < end {
+    for channel in 0..3 { sums[channel].push(own[channel]) }
+  }
 }
 
 fn overlaps(axis: Axis) -> Overlaps {
@@ -75,20 +90,25 @@ fn overlaps(axis: Axis) -> Overlaps {
 pub simd fn Target.weigh(self, values: [F32]) -> List<F32> {
   var weighed = List<F32>()
   weighed.reserve(values.size + window_side)
-  @each_weighed_row(values, (_, row) => weighed.extend(row))
+  @each_weighed_row(values, (_, edit row) => weighed.extend(row))
   weighed
 }
 
 // Returns half of how fast the error grows with each node's value. It's large where the picture is
 // badly restored.
 pub simd fn Target.slopes(self, channel: Size, values: [F32]) -> List<F32> {
-  var slopes = @weigh(values)
-  sums = @sums[channel][..slopes.size]
-  for node in 0..slopes.size { slopes[node] -= sums[node] }
+  var slopes = List<F32>()
+  slopes.reserve(values.size + window_side)
+  @each_weighed_row(values, (y, edit row) => {
+    sums = @sums[channel].chunk(y, row.size)
+    for x in 0..row.size { row[x] -= sums[x] }
+    slopes.extend(row)
+  })
+
   slopes
 }
 
-inline fn Target.each_weighed_row(self, values: [F32], visit: fn(Size, [F32])) {
+inline fn Target.each_weighed_row(self, values: [F32], visit: fn(Size, edit [F32])) {
   simd512.enable()
   (columns, rows) = (@lattice.columns(), @lattice.rows())
   blank = List.filled(columns, F32(0))
@@ -108,7 +128,7 @@ inline fn Target.each_weighed_row(self, values: [F32], visit: fn(Size, [F32])) {
       out[x] = to_above * out[x] + to_own * own[x] + to_below * next[x]
     }
 
-    visit(y, above)
+    visit(y, edit above)
     swap(edit above, edit middle)
     swap(edit middle, edit below)
   }

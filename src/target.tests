@@ -1,6 +1,10 @@
 import random
 import ./lattice { Enlarger }
+import ./picture { Picture }
+import ./plain/lattice as plain_lattice
+import ./plain/target as plain
 import ./sketch_samples { Small }
+import ./target_samples { target_of }
 
 fn enlarged(lattice: Lattice, colors: Planes) -> List<u8> {
   var samples = List<u8>()
@@ -25,7 +29,7 @@ test "slopes predict the error over all the pixels" (
     - picture.squared_error(enlarged(lattice, before), original.samples)
 
   // A quadratic changes by the step times the average of its slopes at the two ends.
-  target = Target.of(original, lattice)
+  target = target_of(original, lattice)
   var predicted = 0.0
   for channel in 0..3 {
     first = target.slopes(channel, before[channel])
@@ -39,8 +43,21 @@ test "slopes predict the error over all the pixels" (
 
 test "a flat picture's averages are its color" (width: Small, height: Small, spacing: Small) {
   target =
-    Target.of(Picture.filled(width, height, [9, 99, 255]), Lattice { width, height, spacing })
+    target_of(Picture.filled(width, height, [9, 99, 255]), Lattice { width, height, spacing })
   for [red, green, blue] in target.averages() {
     expect red.round() == 9.0 and green.round() == 99.0 and blue.round() == 255.0
   }
+}
+
+test "the sums are exactly the plain version's" (
+  width: Small,
+  height: Small,
+  spacing: Small,
+  seed: u8,
+) {
+  var rng = random.new(seed)
+  original = Picture { width, height, samples: rng.bytes(3 * width * height) }
+  expected = plain.Target.of(original, plain_lattice.Lattice { width, height, spacing })
+  target = target_of(original, Lattice { width, height, spacing })
+  expect target.sums == expected.sums and target.averages() == expected.averages()
 }

@@ -3,9 +3,10 @@ import random { Rng }
 import ./draft { Draft }
 import ./judge { Request }
 import ./lattice { Lattice }
+import ./marks { Background }
 import ./moves
 import ./palette
-import ./picture { Picture, Side }
+import ./picture { Side }
 import ./placing
 import ./sketch { Sketch }
 import ./sketch_file
@@ -25,7 +26,7 @@ pub type Trial {
 }
 
 // Fills the budget with a first choice of pixels. Returns none if the palette alone is too much.
-pub fn Trial.start(request: read Request, background: Picture, settings: Settings) -> Trial? {
+pub fn Trial.start(request: read Request, background: Background, settings: Settings) -> Trial? {
   from request
 
   target = target_for(background, settings.spacing)
@@ -57,8 +58,9 @@ pub fn Trial.improve(edit self) {
   if placing.trim(edit traded, @budget) { @best.offer(traded.into_sketch()) }
 }
 
-pub fn target_for(background: Picture, spacing: Side) -> Target {
-  Target.of(background, Lattice { width: background.width, height: background.height, spacing })
+pub fn target_for(background: Background, spacing: Side) -> Target {
+  original = background.original
+  Target.of(background, Lattice { width: original.width, height: original.height, spacing })
 }
 
 // Returns a sketch with a palette and the essential pixels, but no kept ones.

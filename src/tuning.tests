@@ -1,5 +1,6 @@
 import ./lattice { Lattice }
 import ./picture { Color, Picture }
+import ./target_samples { target_of }
 
 fn ramp(colors: List<Color>) -> Sketch {
   Sketch {
@@ -12,7 +13,7 @@ fn ramp(colors: List<Color>) -> Sketch {
 
 test "the colors that made a picture are found again, and an unused one is left alone" {
   wanted = ramp([[0, 240, 80], [240, 0, 80], [1, 2, 3]])
-  target = Target.of(wanted.restore(), wanted.lattice)
+  target = target_of(wanted.restore(), wanted.lattice)
   var sketch = ramp([[90, 90, 90], [100, 100, 100], [1, 2, 3]])
   for _ in 0..5 {
     sketch = tune_palette(target, sketch, sketch.spread_colors())
@@ -25,6 +26,6 @@ test "a kept pixel's color gives way to its surroundings" {
   var original = Picture.filled(9, 1, [90, 90, 90])
   original.paint(0, [0, 0, 0])
   sketch = Sketch { ..ramp([[0, 0, 0]]), kept: [0, none, none, none, none] }
-  target = Target.of(original, sketch.lattice)
+  target = target_of(original, sketch.lattice)
   expect tune_palette(target, sketch, sketch.spread_colors()).palette == [[80, 80, 80]]
 }

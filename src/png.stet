@@ -104,8 +104,10 @@ pub fn decode(file: [u8]) -> Picture fails Problem {
     }
   }
 
+  if not is_in_place { return Picture { width, height, samples } }
   stored.truncate(3 * width * height)
-  Picture { width, height, samples: if is_in_place { stored } else { samples } }
+  if header.pixel_size() > 3 { stored.shrink_to_fit() }
+  Picture { width, height, samples: stored }
 }
 
 fn read_chunks(file: [u8]) -> Chunks fails Problem {

@@ -61,7 +61,7 @@ pub simd fn Spreader.new(columns: Width, rows: Width, take held: List<Size>) -> 
   for node in held {
     at = grid.place(node, columns)
     free[at / lanes][at % lanes] = 0.0
-    grid.add_beside(edit leak, at, 1.0)
+    grid.each_beside(at, (vector, lane) => { leak[vector][lane] += 1.0 })
   }
 
   var east = grid.blank(), south = grid.blank()
@@ -145,17 +145,14 @@ pub simd fn Spreader.spread(self, held_values: [u8]) -> List<F32> {
 }
 
 simd fn Spreader.solve(self, held_values: [u8]) -> List<Vector> {
-  base = F32(held_values[0])
   var work = @grid.blank_work(), coarse = @coarse.map(level => level.grid.blank_work())
   for i, value in held_values {
     if value == held_values[0] { continue }
-    @grid.add_beside(edit work.pull, @grid.place(@held[i], @columns), F32(value) - base)
-  }
-
-  // That may have pulled on held nodes and on the padding, which have to stay at 0.
-  for i, edit pull in work.pull {
-    inverse = @inverse[i]
-    pull = vector_by(k => if inverse[k] == 0.0 { 0.0 } else { pull[k] })
+    @grid.each_beside(@grid.place(@held[i], @columns), (vector, lane) => {
+      work.pull[vector][lane] += F32(
+        Int(@totals[vector][lane] != 0) * (Int(value) - held_values[0])
+      )
+    })
   }
 
   if coarse.size > 0 {
@@ -348,9 +345,10 @@ fn Grid.place(self, node: Size, columns: Width) -> Size {
   (node / columns + margin) * lanes * @width + node % columns
 }
 
-inline fn Grid.add_beside(self, edit plane: [Vector], at: Size, amount: F32) {
+// Calls `visit` with the vector and the lane on each side of a place.
+inline fn Grid.each_beside(self, at: Size, visit: fn(Size, Size)) {
   for beside in [at - lanes * @width, at - 1, at + 1, at + lanes * @width] {
-    plane[beside / lanes][beside % lanes] += amount
+    visit(beside / lanes, beside % lanes)
   }
 }
 

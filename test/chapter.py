@@ -1,0 +1,49 @@
+#!/usr/bin/env python3
+"""Times both commands on a chapter of twelve illustrations, and checks that no answer has changed.
+
+To see the times, run `PROGRAM=$PWD/tmp/main test/chapter.py` after `stet build`.
+"""
+import os
+import tempfile
+import time
+import zlib
+
+from illustrations import draw_chapter
+from support import contents, run
+
+# The checksums of the file and of the preview's rows, as the plain version in src/plain makes them.
+CHECKSUMS = {
+    "diagram-400": (0x2229dcf8, 0x2dbf7589),
+    "diagram-800": (0x12a88995, 0xc5c7d476),
+    "diagram-1600": (0xfcfccafc, 0xad740533),
+    "graph-640": (0x024072ad, 0x70859909),
+    "graph-1000": (0x980ef6f8, 0xb3904398),
+    "graph-1200": (0x9435264f, 0x4e840203),
+    "drawing-400": (0x773c73f6, 0xa4d60f64),
+    "drawing-1024": (0x6e571fae, 0x84d24af9),
+    "drawing-1400": (0x29c8b796, 0xd97640bf),
+    "photograph-600": (0x26994925, 0x682c5dd5),
+    "photograph-800": (0xda871064, 0x8322a2f0),
+    "photograph-1600": (0xb75b1334, 0xfdbd57ca),
+}
+
+
+def seconds_for(*arguments):
+    start = time.monotonic()
+    run(*arguments)
+    return time.monotonic() - start
+
+
+with tempfile.TemporaryDirectory() as folder:
+    os.chdir(folder)
+    total = 0
+    for name, options in list(draw_chapter()):
+        encoding = seconds_for("encode", f"{name}.png", "out.spx", "preview.png", *options)
+        decoding = seconds_for("decode", "out.spx", "out.png", "--preview", "again.png")
+        rows = zlib.decompressobj().decompress(contents("preview.png")[41:])
+        assert (zlib.crc32(contents("out.spx")[:-4]), zlib.crc32(rows)) == CHECKSUMS[name], name
+        assert contents("again.png") == contents("preview.png"), name
+        print(f"{name:16} encode {encoding:6.3f} s, decode {decoding:5.3f} s")
+        total += encoding + decoding
+
+    print(f"{total:.2f} s in all")

@@ -6,7 +6,6 @@
 // in the file.
 
 const certain_bits = 16
-const certain = 1 << certain_bits
 
 // Past this many bits, the counts are halved, so that the odds follow the part of the picture
 // that's being coded.
@@ -29,8 +28,8 @@ type Reciprocal = Int where 0 <= it <= 1 << reciprocal_bits
 const reciprocals: List<Reciprocal> =
   List.filled_by(memory + 1, total => (1 << reciprocal_bits) / (5 * total + 4) + 1)
 
-// Returns the chance that the next bit is true, out of `certain`. Each side starts with 0.4 of a
-// bit, so neither is ever ruled out.
+// Returns the chance that the next bit is true, out of 2 to the `certain_bits`. Each side starts
+// with 0.4 of a bit, so neither is ever ruled out.
 inline fn Odds.chance(self) -> Int {
   ((5 * Int(@trues) + 2) * reciprocals[@total]) >> (reciprocal_bits - certain_bits)
 }

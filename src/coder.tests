@@ -58,7 +58,7 @@ test "the chance is what dividing gives, for all odds" {
   for total in 0..=memory {
     for trues in 0..=total {
       expect Odds { trues: u32(trues), total: u32(total) }.chance()
-        == certain * (5 * trues + 2) / (5 * total + 4)
+        == 65_536 * (5 * trues + 2) / (5 * total + 4)
     }
   }
 }

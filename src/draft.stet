@@ -1,7 +1,7 @@
 // A sketch that's being improved, with its restored colors kept up to date around each change.
 //
 // Errors here are measured near the changed pixel only. They drift as changes pile up, so a Draft
-// lasts for one step of a round, and the judge has the last word.
+// lasts for one step of a round, and the whole picture's error has the last word.
 import parallel
 import random { Rng }
 import cpu/simd512

@@ -57,7 +57,7 @@ pub simd fn Influence.of(target: Target, free: FreeNodes, node: Size) -> Influen
     lines.push(Line { shape: shape[y], weighed })
     (above, middle) = (middle, below)
 
-    // See `plain_energy` for why the sums are turned.
+    // See `short_energy` for why the sums are turned.
     sums = row_by((i, k) => {
       turned = (lanes * i + k + window_side + 1) % (2 * lanes)
       sums[turned / lanes][turned % lanes] + shape[y][i][k] * weighed[i][k]
@@ -67,7 +67,7 @@ pub simd fn Influence.of(target: Target, free: FreeNodes, node: Size) -> Influen
   is_whole = pattern.width == window_side and pattern.height == window_side
   Influence {
     node,
-    energy: if is_whole { folded(sums) } else { plain_energy(pattern, first, lines) },
+    energy: if is_whole { folded(sums) } else { short_energy(pattern, first, lines) },
     stiffness: stiffness_of(shape, pattern),
     columns: free.columns,
     corner: (pattern.top + first) * free.columns + pattern.left,
@@ -90,9 +90,11 @@ inline fn weigh_across(row: Row, before: Row, own: Row, after: Row) -> Row {
   row_by((i, k) => before[i][k] * left[i][k] + own[i][k] * row[i][k] + after[i][k] * right[i][k])
 }
 
-// The order of this sum decides its last bits, and so the file. `math.dot` keeps 32 running sums,
-// and in a whole window each row starts 25 of them further on.
-fn plain_energy(pattern: Pattern, first: Size, lines: [Line]) -> F32 {
+// Returns the energy in a window that a small lattice cuts short.
+//
+// The order of a sum decides its last bits, and so the file. This one goes over the window in a
+// border. `math.sum` keeps 32 running sums, so in a whole window each row starts 25 further on.
+fn short_energy(pattern: Pattern, first: Size, lines: [Line]) -> F32 {
   stride = (pattern.width + 1) | 1
   var products = List.filled((pattern.height + 2) * stride + 2, F32(0))
   for y, line in lines {
@@ -134,6 +136,7 @@ pub simd fn Influence.dot(self, planes: Planes) -> Tone {
     }
   }
 
+  // This is the order in which `math.sum` adds 24 columns.
   tone_by(channel => {
     [first, second] = totals[channel]
     fours = vector_by(k => {

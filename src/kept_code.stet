@@ -4,7 +4,6 @@
 // coded with odds that depend on the nodes before it, above and to the left.
 part pricing
 
-import hint
 import cpu/simd512
 import ./coder { Odds, Reader, Writer }
 import ./picture { Side }

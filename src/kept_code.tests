@@ -94,3 +94,11 @@ test "prices and nearby shades are exactly the plain version's" (
     expected.set(node, shade)
   }
 }
+
+test "the last shade of the largest palette isn't taken for a free node" {
+  kept: List<u8?> = [255, none, 255, 7, 255, none]
+  var expected = plain.Model.of(3, 256, kept)
+  node = each(0..6)
+  expect Model.of(sketch_of(3, 256, kept)).bits_with(node, 255, none)
+    == (expected.bits_with(node, 255), expected.bits_with(node, none))
+}

@@ -230,7 +230,6 @@ fn Meter.add(edit self, chance: F64) {
 
 // The same as `bits_with`, for one shade and a bit at a time.
 simd fn Model.metered_bits(self, at: Size, shade: u8?) -> F32 {
-  hint.no_inline()
   flip = u32(@nodes.is_kept(at) == (shade is none))
   var meter = Meter {}
   @meter_node(

@@ -38,7 +38,10 @@ pub fn best_file(request: read Request, rounds: Size) -> Best fails OverBudget {
     winner.improve()
   }
 
-  _ = best.offer(winner.best.sketch)
+  if best.offer(winner.best.sketch) and best.error != winner.best.error {
+    panic("a trial measures the error that the judge does")
+  }
+
   best
 }
 

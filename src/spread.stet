@@ -130,6 +130,8 @@ pub simd fn Spreader.spread(self, held_values: [u8]) -> List<F32> {
   // It works on differences from one held value, so that a single color comes out exactly flat.
   base = F32(held_values[0])
   differences = @solve(held_values)
+
+  // The room to spare is for the last row's padding, and then for a draft's.
   var values = List<F32>()
   values.reserve(@columns * @grid.rows + 2 * lanes)
   for y in 0..@grid.rows {
@@ -144,6 +146,7 @@ pub simd fn Spreader.spread(self, held_values: [u8]) -> List<F32> {
   values
 }
 
+// Returns the finest grid's differences from the first held value.
 simd fn Spreader.solve(self, held_values: [u8]) -> List<Vector> {
   var work = @grid.blank_work(), coarse = @coarse.map(level => level.grid.blank_work())
   for i, value in held_values {
@@ -156,7 +159,8 @@ simd fn Spreader.solve(self, held_values: [u8]) -> List<Vector> {
   }
 
   if coarse.size > 0 {
-    var scratch = List.filled(3 * @grid.ring_size(), zeros)
+    // This has a ring for each pair of sweeps, and room for two rows of imbalance.
+    var scratch = List.filled((pairs_of_sweeps + 1) * @grid.ring_size(), zeros)
     @grid.gather(work.pull, edit coarse[0].pull)
     for cycle in 1..=cycles {
       @solve_coarse(edit coarse, edit scratch)

@@ -3,9 +3,9 @@
 // It measures a sketch a row at a time, as the decoder would restore it, and keeps the nodes'
 // colors for the next draft. The judge decodes the winner's real file.
 import parallel
+import ./lattice { Enlarger, Planes }
 import ./picture { Picture, squared_error }
 import ./sketch { Sketch }
-import ./lattice { Enlarger, Planes }
 
 pub type Standing {
   original: read Picture,

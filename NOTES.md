@@ -2,9 +2,9 @@
 
 ## Open questions about the spec
 - **What is "the preview"?** The spec says that it shows which pixels carry the picture, and that the decoder reproduces it. Here it's one picture with both: the restored picture on the left, and the kept pixels on the right. The decoder writes the left half, and the whole preview if it's asked to.
-- **What is "the measured error", and how large is "a move"?** The error is the sum of the squared differences from the original, over the red, green and blue of every pixel. Decoding the whole picture after each pixel's move would take minutes. So one pixel's step is kept only if the error falls in a window around it, and a batch of steps, or of trades between distant pixels, only if the whole decoded picture's error falls. A kept batch may include a change that wouldn't have helped by itself.
+- **What is "the measured error", and how large is "a move"?** The error is the sum of the squared differences from the original, over the red, green and blue of every pixel. Decoding the whole picture after each pixel's move would take minutes. So one pixel's step is kept only if the error falls in a window around it, and a batch of steps, or of trades between distant pixels, only if the whole restored picture's error falls. A kept batch may include a change that wouldn't have helped by itself.
 - **Should essential pixels spread?** Here they don't. They're laid on top of the restored picture, so that a marked label stays crisp and has no halo.
-- **How large may a picture be?** The spec gives no limit, but a tiny file could otherwise ask the decoder for any amount of memory. Here it's 8192 pixels each way. A forged file of that size can still take 4 GB and 15 seconds.
+- **How large may a picture be?** The spec gives no limit, but a tiny file could otherwise ask the decoder for any amount of memory. Here it's 8192 pixels each way. A forged file of that size can still take gigabytes and several seconds.
 
 ## Rules that must always hold
 1. The file is never larger than the budget that I gave.

@@ -23,24 +23,28 @@ Fits a textbook illustration into a kilobyte or two. It keeps a few well-chosen 
 
 The exit code is 1 if a request is refused or a file is damaged, and 2 for a wrong command line or a file that can't be read or written. If the essential pixels don't fit, the message says how many bytes they need.
 
-Encoding takes 2 to 3 seconds for each 1,000 bytes on four cores, and decoding about 10 ms. The largest picture, 8192 × 8192, takes 12 seconds and 1 GB to encode in 2,000 bytes, and a quarter of a second to decode.
+Encoding takes about half a second for each 1,000 bytes on four cores with AVX-512, and under twice that with AVX2. Decoding takes 5 to 35 ms with the preview. A chapter of twelve illustrations, up to 1600 × 1200, takes 11 seconds and at most 67 MB (test/chapter.py). The largest picture, 8192 × 8192, takes 4 seconds and 600 MB to encode in 2,000 bytes, and a tenth of a second to decode.
 
 ## How it works
 
 - **Restoring.** Pixels are kept on a lattice. Its other nodes are filled by averaging neighbors, on coarse grids first (`spread`), and the pixels between nodes are blended from them (`lattice`, `sketch`).
-- **Choosing.** The encoder adds pixels where the picture is badly restored (`placing`). Then, in rounds, it tunes the palette (`tuning`), nudges pixels to better places and colors (`moves`), and trades the least useful ones for better ones. It measures each change in a window around it (`draft`), and each batch by decoding the real file (`judge`). Several lattices and palette sizes compete (`search`, `trial`).
+- **Choosing.** The encoder adds pixels where the picture is badly restored (`placing`). Then, in rounds, it tunes the palette (`tuning`), nudges pixels to better places and colors (`moves`), and trades the least useful ones for better ones. It measures each change in a window around it (`draft`, `influence`, `settling`), prices its bits (`pricing`), and measures each batch on the whole restored picture (`standing`). Several lattices and palette sizes compete (`search`, `trial`), and the winner's real file is decoded and checked (`judge`).
 - **Writing.** An arithmetic coder stores positions and colors in about 4 to 6 bits a pixel. The format is at the top of src/sketch_file.stet.
+
+The busy parts are vector code. src/plain has a plain version of the same method, which is easier to read, and which only the tests use.
 
 ## How far it can be trusted
 
 **Proved**
 - A file that `encode` saves is never larger than the budget.
 - `encode` saves only that file, and the preview that's drawn from its bytes. `decode` draws its preview from the bytes that it reads, by the same function, so the same file gives the same preview.
-- A round of moves either leaves the file as it was, or lowers the error that's measured on the decoded file. That the measure adds up correctly is only tested.
+- A round of moves either leaves the kept pixels and the palette as they were, or lowers the error that the search measures. That this is the decoded file's error isn't proved. It's tested, and checked on every run for the winner.
 
 **Checked on every run,** with a proof that no saved file skips the check: the decoded picture has the original's size, and its exact colors at the marked pixels. Finding which pixels the options mark is only tested.
 
 **Only tested**
+- The fast code gives the same files and pictures as the plain version, bit for bit.
+- The error adds up correctly.
 - A request whose essential pixels fit is met, the budget is well used, and the pictures are good.
 - Spreading comes within half a shade of plain averaging on small grids, and a window's measure is close to the decoder's.
 - Files read back, a damaged one is refused, and a forged one doesn't make the decoder panic.

@@ -1,6 +1,6 @@
 // Decides which file is the best so far. The search may propose anything, but a file gets past here
 // only by what the real decoder makes of its bytes.
-import ./picture { Picture, squared_error }
+import ./picture { Picture, exact_error, squared_error }
 import ./sketch { Essential, Sketch }
 import ./sketch_file
 
@@ -26,9 +26,7 @@ pub type Best {
   claim @file.size <= @request.budget
   claim if restored_from(@file) returns restored { is_faithful(restored, @request) }
   claim if restored_from(@file) returns restored {
-    if squared_error(restored.samples, @request.original.samples) returns measured {
-      @error == measured
-    }
+    @error == exact_error(restored.samples, @request.original.samples)
   }
 
 // Whether the picture has the original's shape, and its exact samples at every marked pixel.

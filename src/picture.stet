@@ -32,9 +32,23 @@ pub fn Picture.paint(edit self, position: Size, color: Color) {
 
 pub fn Picture.row(self, y: Size) -> [u8] { @samples.chunk(y, 3 * @width) }
 
-// Returns the sum of the squared differences between two pictures' samples.
+// The sum of the squared differences between two pictures' samples.
+pub spec fn exact_error(first: [u8], second: [u8]) -> Int {
+  range_list(0, min(first.size, second.size)).sum(i => squared_difference(first[i], second[i]))
+}
+
+spec fn squared_difference(first: Int, second: Int) -> Int { (first - second) * (first - second) }
+
+// No wrong sample goes uncounted, or makes up for another.
+pub proof fn only_a_copy_has_no_error(first: [u8], second: [u8]) {
+  require first.size == second.size
+  claim exact_error(first, second) >= 0
+  claim (exact_error(first, second) == 0) == (first == second)
+}
+
 pub simd fn squared_error(first: [u8], second: [u8]) -> Int {
   require first.size == second.size
+  claim result == exact_error(first, second)
 
   simd512.enable()
 
@@ -42,11 +56,16 @@ pub simd fn squared_error(first: [u8], second: [u8]) -> Int {
   block_size = 1 << 15
   var total = 0
   for start in 0..first.size by block_size {
+    invariant total == exact_error(first[..start], second[..start])
+
     end = min(start + block_size, first.size)
     these = first[start..end]
     those = second[start..end]
     var block_total = i32(0)
     for i in 0..these.size {
+      invariant 0 <= block_total <= 255 * 255 * i
+      invariant block_total == exact_error(these[..i], those[..i])
+
       difference = i32(these[i]) - i32(those[i])
       block_total +%= difference * difference
     }

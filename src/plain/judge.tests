@@ -1,6 +1,7 @@
 // Decides which file is the best so far. The search may propose anything, but a file gets past here
 // only by what the real decoder makes of its bytes.
-import ../picture { Picture, squared_error }
+import ../picture { Picture }
+import ./error { squared_error }
 import ./sketch { Essential, Sketch }
 import ./sketch_file
 

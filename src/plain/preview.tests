@@ -1,5 +1,6 @@
 // The teacher's preview: the restored picture, and beside it the pixels that carry it.
-import ../picture { Color, Picture, squared_error }
+import ../picture { Color, Picture }
+import ./error { squared_error }
 import ./sketch { Sketch }
 
 // The kept pixels are shown on whichever of these is the least like any color in the palette.

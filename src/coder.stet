@@ -19,18 +19,27 @@ pub const max_number = (1 << max_bits) - 2
 type Count = u32 where it <= memory
 
 // How often one kind of bit has been seen, and how often it was true.
-pub data Odds { trues: Count = 0, total: Count = 0 }
+pub type Odds { trues: Count = 0, total: Count = 0 }
+  claim @trues <= @total
+
+pub fn Odds.new() -> Odds { Odds {} }
 
 // Multiplying by one of these and shifting gives exactly what dividing by `5 * total + 4` would.
 const reciprocal_bits = 42
 type Reciprocal = Int where 0 <= it <= 1 << reciprocal_bits
 
-const reciprocals: List<Reciprocal> =
+type Reciprocals = List<Reciprocal>
+  where it.size == memory + 1
+    and every total, reciprocal in it { reciprocal == (1 << reciprocal_bits) / (5 * total + 4) + 1 }
+
+const reciprocals: Reciprocals =
   List.filled_by(memory + 1, total => (1 << reciprocal_bits) / (5 * total + 4) + 1)
 
 // Returns the chance that the next bit is true, out of 2 to the `certain_bits`. Each side starts
 // with 0.4 of a bit, so neither is ever ruled out.
 inline fn Odds.chance(self) -> Int {
+  claim 0 < result < 1 << certain_bits
+
   ((5 * Int(@trues) + 2) * reciprocals[@total]) >> (reciprocal_bits - certain_bits)
 }
 
@@ -46,17 +55,25 @@ inline fn Odds.learn(edit self, bit: Bool) {
 pub trait Coder { bit(edit self, edit odds: Odds, bit: Bool) -> Bool }
 
 // The values that the next four bytes of the file may still have.
-data Range { low: u32 = 0, high: u32 = 0xffff_ffff }
+type Range { low: u32 = 0, high: u32 = 0xffff_ffff }
+  // Their first bytes differ, so there's always a value for each bit.
+  claim @low >> 24 < @high >> 24
 
 // Returns the highest value that stands for a true bit.
 inline fn Range.split(self, odds: Odds) -> u32 {
+  claim @low <= result < @high
+
   @low + u32((Int(@high - @low) * odds.chance()) >> certain_bits)
 }
 
 // Keeps the bit's part of the range, and calls `settle` with each byte that's now certain.
 inline fn Range.narrow(edit self, split: u32, bit: Bool, settle: fn(u8)) {
+  proved require @low <= split < @high
+
   if bit { @high = split } else { @low = split + 1 }
   while @low ^ @high < 1 << 24 {
+    invariant @low <= @high
+
     settle(u8(@low >> 24))
     (@low, @high) = (@low <<% 8, (@high <<% 8) | 0xff)
   }

@@ -62,3 +62,12 @@ test "the chance is what dividing gives, for all odds" {
     }
   }
 }
+
+test "a range of only two values still has one for each bit" {
+  odds = Odds { trues: each(0, memory), total: memory }
+  var range = Range { low: 0x00ff_ffff, high: 0x0100_0000 }, bytes = List<u8>()
+  bit = each(true, false)
+  range.narrow(range.split(odds), bit, byte => bytes.push(byte))
+  expect bytes.be32(0) == if bit { 0x00ff_ffff } else { 0x0100_0000 }
+  expect range == Range {}
+}

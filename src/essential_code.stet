@@ -9,9 +9,9 @@ const max_recent_colors = 64
 data Run { gap: Size, length: Size }
 
 type ColorOdds {
-  is_previous: [Odds; 3] = [Odds {}; 3],
-  is_above: Odds = Odds {},
-  is_recent: Odds = Odds {},
+  is_previous: [Odds; 3] = [Odds.new(); 3],
+  is_above: Odds = Odds.new(),
+  is_recent: Odds = Odds.new(),
   age: NumberOdds = NumberOdds {},
   steps: [NumberOdds; 3] = [NumberOdds {}; 3],
 }
@@ -63,7 +63,7 @@ fn runs_of(essentials: [Essential]) -> List<Run> {
 
 // A rectangle's rows are all the same run, so a run that repeats the last one costs very little.
 fn code_positions<C: Coder>(edit coder: C, pixel_count: Size, given: [Run]) -> List<Size>? {
-  var counts = NumberOdds {}, gaps = NumberOdds {}, lengths = NumberOdds {}, repeats = Odds {}
+  var counts = NumberOdds {}, gaps = NumberOdds {}, lengths = NumberOdds {}, repeats = Odds.new()
   var positions = List<Size>(), run = Run { gap: 0, length: 1 }, end: Size = 0
   for index in 0..number(edit coder, edit counts, given.size) {
     next = given.get(index) else run

@@ -234,7 +234,7 @@ inline fn Nodes.send_to<S: Sink>(self, edit sink: S) {
   }
 }
 
-data Writing { writer: Writer, odds: [Odds; context_count] = [Odds {}; context_count] }
+data Writing { writer: Writer, odds: [Odds; context_count] = [Odds.new(); context_count] }
 
 Writing is Sink {
   inline fn bit(edit self, context: Size, bit: Bool) { _ = @writer.bit(edit @odds[context], bit) }
@@ -252,7 +252,7 @@ pub simd fn Nodes.write(self, edit writer: Writer) {
 // above the palette's.
 pub simd fn read(edit reader: Reader, columns: Side, rows: Side, color_count: Size) -> List<u8?> {
   var nodes = Nodes.new(columns, rows, color_count)
-  var odds = [Odds {}; context_count], kept = List<u8?>.filled(columns * rows, none)
+  var odds = [Odds.new(); context_count], kept = List<u8?>.filled(columns * rows, none)
   for y in 0..rows {
     start = nodes.row_start(y)
     for x in 0..columns {

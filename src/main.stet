@@ -48,9 +48,12 @@ data Refusal { message: Text }
 fn encode(source: cli.File, file: cli.File, preview_file: cli.File, options: Encode) {
   // Nothing is saved but a file that the judge passed, and the preview that's drawn from its bytes.
   claim before io.save(path, bytes, _) {
-    any read_request(_, _) returned request {
-      any search.best_file(_, _) returned best {
-        best.request == request
+    any read_request(from, asked) returned request {
+      any search.best_file(_, rounds) returned best {
+        from == source
+          and asked == options
+          and rounds == options.rounds
+          and best.request == request
           and if path == file.path() and bytes == best.file {
             bytes.size <= options.budget
           } else {
@@ -73,7 +76,32 @@ fn encode(source: cli.File, file: cli.File, preview_file: cli.File, options: Enc
   Console.print(summary(request, best))
 }
 
+// Whether this picture was read from this file.
+spec fn was_read(picture: Picture, file: cli.File) -> Bool {
+  any io.read(path, _) returned contents {
+    path == file.path() and png.decode(contents) returns decoded and decoded == picture
+  }
+}
+
+// Whether the request has just the pixels that the options' areas and this mask mark.
+spec fn has_marks(request: Request, options: Encode, mask: Picture?) -> Bool {
+  (width, height) = (request.original.width, request.original.height)
+  request.marked == marks.essential_positions(options.essential, mask, width, width * height)
+}
+
 fn read_request(source: cli.File, options: Encode) -> Request {
+  claim if succeeds {
+    was_read(result.original, source) and result.budget == options.budget
+  }
+
+  claim if succeeds {
+    if options.mask is some(painted) {
+      any read_picture(file) returned mask { file == painted and has_marks(result, options, mask) }
+    } else {
+      has_marks(result, options, none)
+    }
+  }
+
   original = read_picture(source)
   mask = options.mask.map(painted => read_picture(painted))
   marked = marks.positions(original, options.essential, mask) catch problem {
@@ -84,6 +112,8 @@ fn read_request(source: cli.File, options: Encode) -> Request {
 }
 
 fn read_picture(source: cli.File) -> Picture {
+  claim if succeeds { was_read(result, source) }
+
   contents = io.read(source.path())
   png.decode(contents) catch problem { fail Refusal { message: "{source}: {problem.message}" } }
 }

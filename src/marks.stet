@@ -35,8 +35,57 @@ pub fn Problem.message(self) -> Text {
   }
 }
 
-// Returns, in order, the position of each pixel that's in an area or isn't white in the mask.
+// Whether the teacher marked this pixel: it's in an area, or it isn't white in the mask.
+pub spec fn is_essential(areas: [Area], mask: Picture?, x: Int, y: Int) -> Bool {
+  (any area in areas { covers(area, x, y) })
+    or (mask is some(painted) and is_painted(painted.samples, y * painted.width + x))
+}
+
+spec fn covers(area: Area, x: Int, y: Int) -> Bool {
+  area.left <= x < area.left + area.width and area.top <= y < area.top + area.height
+}
+
+spec fn is_painted(samples: [u8], position: Int) -> Bool {
+  0 <= 3 * position < samples.size - 2
+    and (samples[3 * position] != 255
+      or samples[3 * position + 1] != 255
+      or samples[3 * position + 2] != 255)
+}
+
+// The position of every essential pixel before `end`, in order.
+pub spec fn essential_positions(areas: [Area], mask: Picture?, width: Int, end: Int) -> [Int] {
+  require width > 0
+
+  range_list(0, end).filter(at => is_essential(areas, mask, at % width, at / width))
+}
+
+// No pixel that the teacher marked is left out of that list.
+pub proof fn no_mark_is_lost(original: Picture, areas: [Area], mask: Picture?, x: Size, y: Size) {
+  require x < original.width, y < original.height, is_essential(areas, mask, x, y)
+  claim essential_positions(areas, mask, original.width, original.width * original.height)
+    .has(y * original.width + x)
+
+  spec at = y * original.width + x
+  prove at % original.width == x and at / original.width == y
+  prove range_list(0, original.width * original.height)[at] == at
+}
+
+// Whether every area is inside the picture, and any mask is the same size.
+pub spec fn marks_fit(original: Picture, areas: [Area], mask: Picture?) -> Bool {
+  (every area in areas {
+    area.left + area.width <= original.width and area.top + area.height <= original.height
+  })
+    and if mask is some(painted) {
+      painted.width == original.width and painted.height == original.height
+    }
+}
+
 pub fn positions(original: Picture, areas: [Area], mask: Picture?) -> List<Size> fails Problem {
+  claim succeeds == marks_fit(original, areas, mask)
+  claim if succeeds {
+    result == essential_positions(areas, mask, original.width, original.width * original.height)
+  }
+
   if mask is some(painted)
       and (painted.width != original.width or painted.height != original.height) {
     fail :mask_size
@@ -50,25 +99,52 @@ pub fn positions(original: Picture, areas: [Area], mask: Picture?) -> List<Size>
 
   var marked = List<Size>(), is_marked = List.filled(original.width, false)
   blank = white.repeat(original.width)
+  spec width = original.width
   for y in 0..original.height {
-    is_marked.fill(false)
-    if mask is some(painted) and painted.row(y) != blank {
-      for x in 0..is_marked.size {
-        is_marked[x] = painted.color(y * original.width + x) != white
+    invariant is_marked.size == width
+    invariant marked == essential_positions(areas, mask, width, width * y)
+
+    mark_row(areas, mask, blank, y, edit is_marked)
+    prove every at in width * y..width * y + width {
+      at % width == at - width * y and at / width == y
+    }
+
+    if not is_marked.has(true) {
+      prove every end in width * y..width * y + width + 1 {
+        marked == essential_positions(areas, mask, width, end)
       }
+
+      continue
     }
 
-    for area in areas {
-      if area.top <= y < area.top + area.height { is_marked[area.left..][..area.width].fill(true) }
-    }
-
-    if not is_marked.has(true) { continue }
     for x in 0..is_marked.size {
+      invariant marked == essential_positions(areas, mask, width, width * y + x)
+
       if is_marked[x] { marked.push(y * original.width + x) }
     }
   }
 
   marked
+}
+
+// `blank` is a white row, since most of a mask's rows can be passed over whole.
+fn mark_row(areas: [Area], mask: Picture?, blank: [u8], y: Size, edit is_marked: [Bool]) {
+  proved require every sample in blank { sample == 255 }
+  proved require if mask is some(painted) { painted.width == is_marked.size }
+  claim every x in 0..is_marked.size { is_marked[x] == is_essential(areas, mask, x, y) }
+
+  is_marked.fill(false)
+  if mask is some(painted) and painted.row(y) != blank {
+    for x in 0..is_marked.size { is_marked[x] = painted.color(y * painted.width + x) != white }
+  }
+
+  for done, area in areas {
+    invariant every x in 0..is_marked.size {
+      is_marked[x] == is_essential(areas[..done], mask, x, y)
+    }
+
+    if area.top <= y < area.top + area.height { is_marked[area.left..][..area.width].fill(true) }
+  }
 }
 
 // A picture with its marked pixels painted over in the colors around them. The marked pixels go on

@@ -11,10 +11,24 @@ import ./search
 import ./sketch { Sketch }
 import ./sketch_file
 
-// Files are written only by the two commands, and only after the outputs have been checked.
-claim never uses files except [files.read, io.save]
+// Files are written only by the two commands, and read only whole, by name.
+claim never uses files except [io.read, io.save, io.is_same_file, io.is_within]
 claim never uses io.save except [encode, decode]
-claim before io.save(_, _, _) { check_outputs returned _ }
+
+// Nothing is saved over an input, or over another output.
+claim before io.read(_, _) { not io.save called }
+
+claim before io.save(path, _, _) { overwrites_nothing(path) }
+
+spec fn overwrites_nothing(path: Path) -> Bool {
+  (every io.read(other, _) returned _ { are_apart(path, other) })
+    and every io.save(other, _, _) returned _ { are_apart(path, other) or are_apart(other, path) }
+}
+
+// Whether the system has said that these paths lead to different files.
+spec fn are_apart(output: Path, other: Path) -> Bool {
+  io.is_same_file(output, other) returned false and io.is_within(output, other) returned false
+}
 
 // Keeps a few of a picture's pixels in a tiny file, and restores the rest from them.
 type Command =
@@ -46,6 +60,8 @@ Decode is cli.Cli { preview as "--preview PNG" }
 data Refusal { message: Text }
 
 fn encode(source: cli.File, file: cli.File, preview_file: cli.File, options: Encode) {
+  claim before io.save(path, _, _) { overwrites_nothing(path) }
+
   // Nothing is saved but a file that the judge passed, and the preview that's drawn from its bytes.
   claim before io.save(path, bytes, _) {
     any read_request(from, asked) returned request {
@@ -65,6 +81,8 @@ fn encode(source: cli.File, file: cli.File, preview_file: cli.File, options: Enc
   }
 
   check_outputs(with_option(source, options.mask), [file, preview_file])
+  prove are_apart(file.path(), source.path()) and are_apart(preview_file.path(), source.path())
+  prove are_apart(preview_file.path(), file.path())
   request = read_request(source, options)
   best = search.best_file(request, options.rounds) catch over {
     needer = if request.marked.is_empty() { "a file needs" } else { "the essential pixels need" }
@@ -112,6 +130,7 @@ fn read_request(source: cli.File, options: Encode) -> Request {
 }
 
 fn read_picture(source: cli.File) -> Picture {
+  claim every io.read(path, _) returned _ { path == source.path() }
   claim if succeeds { was_read(result, source) }
 
   contents = io.read(source.path())
@@ -127,6 +146,8 @@ fn summary(request: Request, best: judge.Best) -> Text {
 }
 
 fn decode(file: cli.File, out: cli.File, options: Decode) {
+  claim before io.save(path, _, _) { overwrites_nothing(path) }
+
   // Nothing is saved but the picture that the judge measured, and the same preview as `encode`'s.
   claim before io.save(path, bytes, _) {
     any io.read(from, _) returned contents {
@@ -158,14 +179,37 @@ fn with_option(operand: cli.File, option: cli.File?) -> List<cli.File> {
 
 // Refuses an output that would replace an input or another output.
 fn check_outputs(inputs: [cli.File], outputs: [cli.File]) {
-  for index, output in outputs {
-    for other in inputs + outputs[..index] {
-      // Only `is_within` can compare files that don't exist yet.
-      if io.is_same_file(output.path(), other.path()) or io.is_within(output.path(), other.path()) {
-        fail Refusal { message: "writing {output} would overwrite {other}" }
-      }
+  claim if succeeds {
+    every index, output in outputs {
+      is_apart_from(output, inputs) and is_apart_from(output, outputs[..index])
     }
   }
+
+  for index, output in outputs {
+    invariant every done in 0..index {
+      is_apart_from(outputs[done], inputs) and is_apart_from(outputs[done], outputs[..done])
+    }
+
+    check_output(output, inputs)
+    check_output(output, outputs[..index])
+  }
+}
+
+fn check_output(output: cli.File, others: [cli.File]) {
+  claim if succeeds { is_apart_from(output, others) }
+
+  for done, other in others {
+    invariant is_apart_from(output, others[..done])
+
+    // Only `is_within` can compare files that don't exist yet.
+    if io.is_same_file(output.path(), other.path()) or io.is_within(output.path(), other.path()) {
+      fail Refusal { message: "writing {output} would overwrite {other}" }
+    }
+  }
+}
+
+spec fn is_apart_from(output: cli.File, others: [cli.File]) -> Bool {
+  every other in others { are_apart(output.path(), other.path()) }
 }
 
 fn run(command: Command) {

@@ -137,3 +137,21 @@ test "whatever fails, a picture is written whole or not at all" with scenarios {
     check_all_or_nothing("decode ramp.spx out.png")
   })
 }
+
+test "neither of encode's outputs may be either of its inputs" with scenarios {
+  with_tool(() => {
+    (original, mask) =
+      (png.encode(landscape(4, 3)), png.encode(Picture.filled(4, 3, picture.white)))
+    write_file("in.png", original)
+    write_file("mask.png", mask)
+    for input in ["in.png", "mask.png"] {
+      for outputs in ["./{input} preview.png", "out.spx ./{input}"] {
+        expect run_command("encode in.png {outputs} --mask mask.png")
+          == refusal("writing ./{input} would overwrite {input}")
+      }
+    }
+
+    expect saved("in.png") == original and saved("mask.png") == mask
+    expect read_file_bytes("out.spx") is none and read_file_bytes("preview.png") is none
+  })
+}

@@ -23,3 +23,4 @@
 - In the preview, kept pixels are drawn as dots that grow with the lattice's spacing, and essential pixels at their true size.
 - The same picture and options always give the same file.
 - An output replaces an older file of its name, whole or not at all. `encode` saves the preview first, so if it then can't save the file, the new preview stays.
+- Two outputs that are the same file are refused before anything is written. If that shows only once the file exists, as with a link to a missing file, the first is saved and the second is refused.

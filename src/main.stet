@@ -22,7 +22,7 @@ claim before io.save(path, _, _) { overwrites_nothing(path) }
 
 spec fn overwrites_nothing(path: Path) -> Bool {
   (every io.read(other, _) returned _ { are_apart(path, other) })
-    and every io.save(other, _, _) returned _ { are_apart(path, other) or are_apart(other, path) }
+    and after io.save(other, _, _) returned _ { are_apart(path, other) }
 }
 
 // Whether the system has said that these paths lead to different files.
@@ -90,6 +90,7 @@ fn encode(source: cli.File, file: cli.File, preview_file: cli.File, options: Enc
   }
 
   io.save(preview_file.path(), preview_png(best.sketch()))
+  check_output(file, [preview_file])
   io.save(file.path(), best.file)
   Console.print(summary(request, best))
 }
@@ -168,7 +169,10 @@ fn decode(file: cli.File, out: cli.File, options: Decode) {
   }
 
   io.save(out.path(), png.encode(sketch.restore()))
-  if options.preview is some(wanted) { io.save(wanted.path(), preview_png(sketch)) }
+  if options.preview is some(wanted) {
+    check_output(wanted, [out])
+    io.save(wanted.path(), preview_png(sketch))
+  }
 }
 
 fn preview_png(sketch: Sketch) -> List<u8> { png.encode(preview.draw(sketch)) }
@@ -178,6 +182,9 @@ fn with_option(operand: cli.File, option: cli.File?) -> List<cli.File> {
 }
 
 // Refuses an output that would replace an input or another output.
+//
+// Two names for a file that isn't there yet may look different, as when one is a link to the other.
+// So a command checks its second output again, once it has saved the first.
 fn check_outputs(inputs: [cli.File], outputs: [cli.File]) {
   claim if succeeds {
     every index, output in outputs {

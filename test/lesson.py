@@ -3,7 +3,7 @@
 import os
 import zlib
 
-from support import SAMPLES, contents, read_png, run
+from support import SAMPLES, contents, png_size, read_png, run
 
 source = f"{SAMPLES}/volcano.png"
 request = ["--budget", "1000", "--essential", "184,86,32,6"]
@@ -36,6 +36,14 @@ os.link("preview.png", "hard.png")
 os.symlink("preview.png", "soft.png")
 for link in ["hard.png", "soft.png"]:
     assert "would overwrite" in run("encode", "preview.png", "no.spx", link, exit_code=1)
+
+# A link to an output that isn't there yet is found out once the first output has been saved.
+os.symlink("first.png", "second.spx")
+assert "would overwrite" in run("encode", source, "second.spx", "first.png", "--budget", "50", exit_code=1)
+assert png_size("first.png") == (800, 300)
+os.symlink("second.png", "link.png")
+assert "would overwrite" in run("decode", "lesson.spx", "link.png", "--preview", "second.png", exit_code=1)
+assert contents("second.png") == contents("restored.png")
 
 # Vector code gives the same pixels as the plain build does in src/sketch_file.tests.
 run("decode", f"{SAMPLES}/volcano.spx", "sample.png")

@@ -74,10 +74,16 @@ fn encode(source: cli.File, file: cli.File, preview_file: cli.File, options: Enc
             bytes.size <= options.budget
           } else {
             path == preview_file.path()
-              and if sketch_file.decode(best.file) returns sketch { bytes == preview_png(sketch) }
+              and sketch_file.decode(best.file) returns sketch
+              and bytes == preview_png(sketch)
           }
       }
     }
+  }
+
+  // It doesn't succeed with an output left unsaved.
+  claim if succeeds {
+    io.save(file.path()) returned _ and io.save(preview_file.path()) returned _
   }
 
   check_outputs(with_option(source, options.mask), [file, preview_file])
@@ -153,13 +159,19 @@ fn decode(file: cli.File, out: cli.File, options: Decode) {
   claim before io.save(path, bytes, _) {
     any io.read(from, _) returned contents {
       from == file.path()
-        and if sketch_file.decode(contents) returns sketch {
-          (path == out.path() and bytes == png.encode(judge.restored_from(contents)))
-            or (options.preview is some(wanted)
-              and path == wanted.path()
-              and bytes == preview_png(sketch))
-        }
+        and sketch_file.is_sealed(contents)
+        and sketch_file.decode(contents) returns sketch
+        and ((path == out.path() and bytes == png.encode(judge.restored_from(contents)))
+          or (options.preview is some(wanted)
+            and path == wanted.path()
+            and bytes == preview_png(sketch)))
     }
+  }
+
+  // It doesn't succeed with an output left unsaved.
+  claim if succeeds {
+    io.save(out.path()) returned _
+      and if options.preview is some(wanted) { io.save(wanted.path()) returned _ }
   }
 
   check_outputs([file], with_option(out, options.preview))

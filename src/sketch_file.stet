@@ -47,7 +47,32 @@ fn sealed(body: [u8]) -> List<u8> {
   file
 }
 
+// Whether the file starts with the signature, and ends with the checksum of all the rest.
+pub spec fn is_sealed(file: [u8]) -> Bool {
+  file.size >= 7
+    and file[..3] == ['S', 'P', 1]
+    and big_endian(file[file.size - 4..]) == crc.crc32_of(0, file[..file.size - 4])
+}
+
+// A file that the decoder would take can't be turned into another by damage to one byte.
+pub proof fn a_changed_byte_breaks_the_seal(file: [u8], at: Size, byte: u8) {
+  require is_sealed(file), at < file.size, byte != file[at]
+  claim not is_sealed(file.with_item_at(at, byte))
+
+  spec end = file.size - 4
+  spec changed = file.with_item_at(at, byte)
+  if at < end {
+    crc.crc32_shows_change(0, file[..end], at, byte)
+    prove changed[..end] == file[..end].with_item_at(at, byte)
+    prove changed[end..] == file[end..]
+  } else {
+    prove changed[..end] == file[..end]
+  }
+}
+
 pub fn decode(file: [u8]) -> Sketch fails Problem {
+  claim if succeeds { is_sealed(file) }
+
   if not file.starts_with(signature) { fail Problem.not_a_sketch }
   end = file.size - checksum_size
   body = file.slice(signature.size, end) else fail Problem.damaged

@@ -55,6 +55,14 @@ test "a file that's cut short, added to or changed in any bit is refused" {
   }
 }
 
+test "a real file is refused wherever it's cut short, or loses or repeats a byte" {
+  for at in signature.size..volcano.size {
+    expect decode(volcano[..at]) fails :damaged
+    expect decode(concat([volcano[..at], volcano[at + 1..]])) fails :damaged
+    expect decode(concat([volcano[..=at], volcano[at..]])) fails :damaged
+  }
+}
+
 // Random damage never gets past the checksum, so these files have the right one. The bytes that
 // hold the width and the height are left alone, since a huge picture would only make this slow.
 test "a forged file is refused, or can be restored" (recipe: Recipe, changes: List<(u8, u8)>) {

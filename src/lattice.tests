@@ -16,11 +16,12 @@ test "enlarging a slope gives the same slope" (width: Small, height: Small, spac
     })
   })
 
-  var row_count = 0
-  Enlarger.new(lattice, channels).each_row(0, height, (y, edit row) => {
-    expect row == List.filled_by(3 * width, i => u8(3 * (i / 3) + 11 * y + i % 3))
-    row_count += 1
-  })
-
-  expect row_count == height
+  enlarger = Enlarger.new(lattice, channels)
+  for top in 0..height {
+    var band = Band.new(enlarger, top), row = List.filled(3 * width, u8(0))
+    for y in top..height {
+      band.fill_row(y, edit row)
+      expect row == List.filled_by(3 * width, i => u8(3 * (i / 3) + 11 * y + i % 3))
+    }
+  }
 }

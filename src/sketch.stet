@@ -1,6 +1,6 @@
 // All that a file holds of a picture, and how the picture is restored from it.
 import parallel
-import ./lattice { Enlarger, Lattice, Planes }
+import ./lattice { Band, Enlarger, Lattice, Planes }
 import ./picture { Color, Picture }
 import ./spread { Spreader }
 
@@ -89,12 +89,14 @@ pub inline fn Sketch.each_row(
 ) {
   width = @lattice.width
   var next = @essentials.partition_point(essential => essential.position < top * width)
-  enlarger.each_row(top, bottom, (y, edit row) => {
+  var band = Band.new(enlarger, top), row = List.filled(3 * width, u8(0))
+  for y in top..bottom {
+    band.fill_row(y, edit row)
     while @essentials.get(next) is some(essential) and essential.position < (y + 1) * width {
       row.chunk(essential.position - y * width, 3).copy_from(essential.color)
       next += 1
     }
 
     visit(y, row)
-  })
+  }
 }

@@ -1,5 +1,5 @@
 import random
-import ./lattice { Enlarger }
+import ./lattice { Band, Enlarger }
 import ./picture { Picture }
 import ./plain/lattice as plain_lattice
 import ./plain/target as plain
@@ -8,7 +8,13 @@ import ./target_samples { target_of }
 
 fn enlarged(lattice: Lattice, colors: Planes) -> List<u8> {
   var samples = List<u8>()
-  Enlarger.new(lattice, colors).each_row(0, lattice.height, (_, edit row) => samples.extend(row))
+  enlarger = Enlarger.new(lattice, colors)
+  var band = Band.new(enlarger, 0), row = List.filled(3 * lattice.width, u8(0))
+  for y in 0..lattice.height {
+    band.fill_row(y, edit row)
+    samples.extend(row)
+  }
+
   samples
 }
 

@@ -1,6 +1,6 @@
 // All that a file holds of a picture, and how the picture is restored from it.
 import parallel
-import ./lattice { Band, Enlarger, Lattice, Planes }
+import ./lattice { Band, Enlarger, Lattice, Planes, enlarged }
 import ./picture { Color, Picture }
 import ./spread { Spreader }
 
@@ -11,11 +11,14 @@ pub type Palette = List<Color> where 1 <= it.size <= max_colors
 // A pixel that the teacher marked. It can be anywhere, and its color isn't rounded.
 pub data Essential { position: Size, color: Color }
 
+pub type Essentials = List<Essential>
+  where every i in 1..it.size { it[i - 1].position < it[i].position }
+
 pub data Sketch {
   lattice: Lattice,
   palette: Palette,
   kept: List<u8?>,  // for each node, its color's place in the palette, or none if it isn't kept
-  essentials: List<Essential>,  // in order of position
+  essentials: Essentials,
 }
 
 pub fn Sketch.kept_count(self) -> Size { @kept.count(shade => shade is not none) }
@@ -55,10 +58,42 @@ pub fn Sketch.spread(self, spreader: Spreader, shade_values: [u8]) -> List<F32> 
   }))
 }
 
-pub fn Sketch.restore(self) -> Picture { @restore_beside([]) }
+// The samples of the picture that's restored from these colors of the nodes.
+pub spec fn Sketch.samples(self, colors: Planes) -> [u8] {
+  claim result.size == 3 * @lattice.width * @lattice.height
+
+  size = 3 * @lattice.width
+  range_list(0, size * @lattice.height).map(at => @sample(colors, at / size, at % size))
+}
+
+// Essential pixels are laid on top and don't spread, so that a marked label stays crisp.
+pub spec fn Sketch.sample(self, colors: Planes, y: Int, i: Int) -> u8 {
+  if not (0 <= y < @lattice.height and 0 <= i < 3 * @lattice.width) { return 0 }
+  match @essentials.find_where(essential => essential.position == y * @lattice.width + i / 3) {
+    some(found) => @essentials[found].color[i % 3]
+    none => enlarged(@lattice, colors, y, i)
+  }
+}
+
+// Whether rows of `size` samples each start with a row of the restored picture, from row `top` on.
+pub spec fn Sketch.starts_rows(self, colors: Planes, rows: [u8], size: Int, top: Int) -> Bool {
+  size > 0 and every at in 0..rows.size {
+    if at % size < 3 * @lattice.width { rows[at] == @sample(colors, top + at / size, at % size) }
+  }
+}
+
+pub fn Sketch.restore(self) -> Picture {
+  claim result.width == @lattice.width and result.height == @lattice.height
+  claim result.samples == @samples(@spread_colors())
+
+  @restore_beside([])
+}
 
 // Returns the restored picture, with these samples after each of its rows.
 pub fn Sketch.restore_beside(self, extra: [u8]) -> Picture {
+  claim 3 * result.width == 3 * @lattice.width + extra.size and result.height == @lattice.height
+  claim @starts_rows(@spread_colors(), result.samples, 3 * result.width, 0)
+
   (size, height) = (3 * @lattice.width + extra.size, @lattice.height)
   colors = @spread_colors()
   enlarger = Enlarger.new(@lattice, colors)
@@ -66,37 +101,81 @@ pub fn Sketch.restore_beside(self, extra: [u8]) -> Picture {
   // Writing a PNG takes another byte for each row, and would otherwise have to move the picture.
   var samples = List.filled((size + 1) * height, u8(0))
   samples.truncate(size * height)
-  samples.parallel_chunks(size * @lattice.band_height(), (start, edit band) => {
-    top = start / size
-    @each_row(enlarger, top, top + band.size / size, (y, row) => {
-      edit line = band.chunk(y - top, size)
-      line[..row.size].copy_from(row)
-      line[row.size..].copy_from(extra)
-    })
+  band_height = @lattice.band_height()
+  samples.parallel_chunks(size * band_height, (start, edit rows) => {
+    invariant samples.size == size * height
+    invariant @starts_rows(colors, samples[..min(start, samples.size)], size, 0)
+
+    proof whole_rows(start, rows.size, size, band_height, height)
+    @fill_band(enlarger, start / size, extra, edit rows)
+    prove every at in start..start + rows.size {
+      (at - start) % size == at % size and start / size + (at - start) / size == at / size
+    }
   })
 
   Picture { width: size / 3, height, samples }
 }
 
-// Calls `visit` with each row of one band of the restored picture. Essential pixels are laid on top
-// and don't spread, so that a marked label stays crisp.
-pub inline fn Sketch.each_row(
-  self,
-  enlarger: Enlarger,
-  top: Size,
-  bottom: Size,
-  visit: fn(Size, [u8]),
-) {
-  width = @lattice.width
-  var next = @essentials.partition_point(essential => essential.position < top * width)
-  var band = Band.new(enlarger, top), row = List.filled(3 * width, u8(0))
-  for y in top..bottom {
-    band.fill_row(y, edit row)
-    while @essentials.get(next) is some(essential) and essential.position < (y + 1) * width {
-      row.chunk(essential.position - y * width, 3).copy_from(essential.color)
-      next += 1
+fn Sketch.fill_band(self, enlarger: Enlarger, top: Size, extra: [u8], edit rows: [u8]) {
+  proved require enlarger.lattice == @lattice
+  proved require rows.size % (3 * @lattice.width + extra.size) == 0
+  claim @starts_rows(enlarger.colors, rows, 3 * @lattice.width + extra.size, top)
+
+  row_size = 3 * @lattice.width
+  size = row_size + extra.size
+  var band = Band.new(enlarger, top)
+  for y in 0..rows.size / size {
+    invariant identical(band.enlarger, enlarger)
+    invariant @starts_rows(enlarger.colors, rows[..y * size], size, top)
+
+    edit line = rows.chunk(y, size)
+    @fill_row(edit band, top + y, edit line[..row_size])
+    line[row_size..].copy_from(extra)
+    prove every at in y * size..y * size + size { at % size == at - y * size and at / size == y }
+  }
+}
+
+// Fills in a band's next row of the restored picture.
+pub fn Sketch.fill_row(self, edit band: Band, y: Size, edit row: [u8]) {
+  proved require band.enlarger.lattice == @lattice
+  claim identical(band.enlarger, old band.enlarger)
+  claim y < @lattice.height and row.size == 3 * @lattice.width
+  claim every i in 0..row.size { row[i] == @sample(band.enlarger.colors, y, i) }
+
+  band.fill_row(y, edit row)
+  (start, end) = (y * @lattice.width, (y + 1) * @lattice.width)
+  proof in_order(@essentials)
+  var next = @essentials.partition_point(essential => essential.position < start)
+  while @essentials.get(next) is some(essential) and essential.position < end {
+    invariant 0 <= next <= @essentials.size
+    invariant every later in next..@essentials.size { @essentials[later].position >= start }
+    invariant every i in 0..row.size {
+      row[i]
+        == if next < @essentials.size and start + i / 3 >= @essentials[next].position {
+          enlarged(@lattice, band.enlarger.colors, y, i)
+        } else {
+          @sample(band.enlarger.colors, y, i)
+        }
     }
 
-    visit(y, row)
+    row.chunk(essential.position - start, 3).copy_from(essential.color)
+    next += 1
   }
+}
+
+proof fn in_order(essentials: Essentials) {
+  claim every j in 0..essentials.size {
+    every i in 0..j { essentials[i].position < essentials[j].position }
+  }
+}
+
+// A picture that's cut into bands is cut between its rows.
+proof fn whole_rows(start: Int, length: Int, size: Int, band_height: Int, height: Int) {
+  require size > 0, band_height > 0, start >= 0, start % (size * band_height) == 0
+  require start < size * height, length == min(size * band_height, size * height - start)
+  claim start % size == 0 and length % size == 0
+
+  spec top = start / (size * band_height) * band_height
+  prove start == size * top
+  prove length == size * min(band_height, height - top)
 }

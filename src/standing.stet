@@ -3,7 +3,7 @@
 // It measures a sketch a row at a time, as the decoder would restore it, and keeps the nodes'
 // colors for the next draft. The judge decodes the winner's real file.
 import parallel
-import ./lattice { Enlarger, Planes }
+import ./lattice { Band, Enlarger, Planes }
 import ./picture { Picture, squared_error }
 import ./sketch { Sketch }
 
@@ -35,16 +35,29 @@ fn error_of(sketch: Sketch, colors: Planes, original: Picture) -> Int {
   enlarger = Enlarger.new(sketch.lattice, colors)
   height = sketch.lattice.band_height()
   errors = parallel.filled_by(original.height.ceil_div(height), band => {
-    var error = 0
-    sketch.each_row(
-      enlarger,
-      band * height,
-      min((band + 1) * height, original.height),
-      (y, row) => { error += squared_error(row, original.row(y)) },
-    )
-
-    error
+    band_error(sketch, enlarger, original, band * height, min((band + 1) * height, original.height))
   })
 
   errors.sum()
+}
+
+fn band_error(
+  sketch: Sketch,
+  enlarger: Enlarger,
+  original: Picture,
+  top: Size,
+  bottom: Size,
+) -> Int {
+  proved require enlarger.lattice == sketch.lattice
+
+  var band = Band.new(enlarger, top), row = List.filled(3 * original.width, u8(0))
+  var error = 0
+  for y in top..bottom {
+    invariant identical(band.enlarger, enlarger)
+
+    sketch.fill_row(edit band, y, edit row)
+    error += squared_error(row, original.row(y))
+  }
+
+  error
 }

@@ -6,32 +6,86 @@ import ./sketch { Sketch }
 const backdrops: [Color; 4] = [[128, 128, 128], [72, 76, 88], [184, 188, 200], [64, 104, 120]]
 
 pub fn draw(sketch: Sketch) -> Picture {
+  // Its left half is the picture that the pupils get, and no dot strays onto it.
+  claim if sketch.restore() returns restored { is_left_half(restored, result) }
+
   backdrop = backdrop_for(sketch.palette).repeat(sketch.lattice.width)
   var preview = sketch.restore_beside(backdrop)
+  spec (width, colors) = (sketch.lattice.width, sketch.spread_colors())
   draw_carriers(sketch, edit preview)
+  prove every y in 0..preview.height {
+    every i in 0..3 * width {
+      preview.samples[y * 6 * width + i] == sketch.samples(colors)[y * 3 * width + i]
+    }
+  } by {
+    prove (y * 6 * width + i) / (6 * width) == y and (y * 6 * width + i) % (6 * width) == i
+    prove (y * 3 * width + i) / (3 * width) == y and (y * 3 * width + i) % (3 * width) == i
+  }
+
   preview
 }
 
+spec fn is_left_half(half: Picture, whole: Picture) -> Bool {
+  whole.width == 2 * half.width and whole.height == half.height and every y in 0..half.height {
+    every i in 0..3 * half.width {
+      whole.samples[y * 6 * half.width + i] == half.samples[y * 3 * half.width + i]
+    }
+  }
+}
+
+spec fn keeps_left_half(before: Picture, after: Picture) -> Bool {
+  after.width == before.width
+    and after.height == before.height
+    and every at in 0..before.samples.size {
+      if 2 * (at % (3 * before.width)) < 3 * before.width {
+        after.samples[at] == before.samples[at]
+      }
+    }
+}
+
 fn draw_carriers(sketch: Sketch, edit preview: Picture) {
+  proved require preview.width == 2 * sketch.lattice.width
+  claim keeps_left_half(old preview, preview)
+
   lattice = sketch.lattice
 
   // A single pixel would be lost in a large picture, so the dots grow with the spacing.
   size = (3 * lattice.spacing + 2) / 4
   for node, shade in sketch.kept {
+    invariant keeps_left_half(old preview, preview)
+
     color = sketch.palette[shade else continue]
     (x, y) = lattice.pixel_of(node)
     (left, top) = (x - size / 2, y - size / 2)
     for dot_y in max(top, 0)..min(top + size, lattice.height) {
+      invariant keeps_left_half(old preview, preview)
+
       for dot_x in max(left, 0)..min(left + size, lattice.width) {
-        preview.paint((2 * dot_y + 1) * lattice.width + dot_x, color)
+        invariant keeps_left_half(old preview, preview)
+
+        paint_on_right(edit preview, dot_x, dot_y, color)
       }
     }
   }
 
   for essential in sketch.essentials {
-    y = essential.position / lattice.width
-    preview.paint(essential.position + (y + 1) * lattice.width, essential.color)
+    invariant keeps_left_half(old preview, preview)
+
+    (x, y) = (essential.position % lattice.width, essential.position / lattice.width)
+    paint_on_right(edit preview, x, y, essential.color)
   }
+}
+
+inline fn paint_on_right(edit preview: Picture, x: Size, y: Size, color: Color) {
+  proved require preview.width % 2 == 0 and x < preview.width / 2
+  claim keeps_left_half(old preview, preview)
+
+  position = y * preview.width + preview.width / 2 + x
+  prove every at in 3 * position..3 * position + 3 {
+    at % (3 * preview.width) == at - 3 * y * preview.width
+  }
+
+  preview.paint(position, color)
 }
 
 fn backdrop_for(palette: [Color]) -> Color {

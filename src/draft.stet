@@ -104,9 +104,7 @@ fn Draft.set_colors(edit self, take colors: Planes) {
   for edit plane in @slopes { plane.grow_by(window_side, 0.0) }
 }
 
-pub fn Draft.into_sketch(take self) -> Sketch { take @sketch }
-
-pub fn Draft.file_size(self) -> Size { sketch_file.encode_with(@sketch, @model.nodes).size }
+pub fn Draft.file(self) -> List<u8> { sketch_file.encode_with(@sketch, @model.nodes) }
 
 // How badly the picture is restored around a node.
 pub fn Draft.badness(self, node: Size) -> F32 {

@@ -12,9 +12,18 @@ pub fn Request.essentials(self) -> List<Essential> {
   @marked.map(position => Essential { position, color: @original.color(position) })
 }
 
+pub fn sketch_in(file: [u8]) -> Sketch {
+  sketch_file.decode(file) catch _ { panic("the encoder's own file can be read") }
+}
+
 // Returns what the pupils will see.
-pub fn restored_from(file: [u8]) -> Picture {
-  (sketch_file.decode(file) catch _ { panic("the encoder's own file can be read") }).restore()
+pub fn restored_from(file: [u8]) -> Picture { sketch_in(file).restore() }
+
+// Whether what the pupils will see is this far from the original.
+pub spec fn has_error(file: [u8], request: Request, error: Int) -> Bool {
+  if restored_from(file) returns restored {
+    error == exact_error(restored.samples, request.original.samples)
+  }
 }
 
 // A file that meets the request, and its error over the whole picture.
@@ -25,9 +34,7 @@ pub type Best {
 }
   claim @file.size <= @request.budget
   claim if restored_from(@file) returns restored { is_faithful(restored, @request) }
-  claim if restored_from(@file) returns restored {
-    @error == exact_error(restored.samples, @request.original.samples)
-  }
+  claim has_error(@file, @request, @error)
 
 // Whether the picture has the original's shape, and its exact samples at every marked pixel.
 pub spec fn is_faithful(restored: Picture, request: Request) -> Bool {
@@ -42,15 +49,12 @@ pub spec fn is_faithful(restored: Picture, request: Request) -> Bool {
     }
 }
 
-// Returns none if the sketch's file is over the budget.
-pub fn Best.of(request: read Request, sketch: Sketch) -> Best? {
+// Returns none if the file is over the budget.
+pub fn Best.of(request: read Request, take file: List<u8>) -> Best? {
   from request
-  claim (result is none) == (sketch_file.encode(sketch).size > request.budget)
-  claim if result is some(best) {
-    best.file == sketch_file.encode(sketch) and best.request == request
-  }
+  claim (result is none) == (file.size > request.budget)
+  claim if result is some(best) { best.file == file and best.request == request }
 
-  file = sketch_file.encode(sketch)
   if file.size > request.budget { return none }
 
   restored = restored_from(file)
@@ -67,17 +71,15 @@ pub fn Best.of(request: read Request, sketch: Sketch) -> Best? {
   Best { request, file, error: squared_error(restored.samples, request.original.samples) }
 }
 
-// Keeps the sketch if it fits and has less error, and returns whether it did.
-pub fn Best.offer(edit self, sketch: Sketch) -> Bool {
+// Keeps the file if it fits and has less error, and returns whether it did.
+pub fn Best.offer(edit self, take file: List<u8>) -> Bool {
   claim @request == old @request
-  claim if result { @error < old @error } else { identical(self, old self) }
+  claim if result { @file == file and @error < old @error } else { identical(self, old self) }
 
-  offered = Best.of(@request, sketch) else return false
+  offered = Best.of(@request, file) else return false
   if offered.error >= @error { return false }
   self = offered
   true
 }
 
-pub fn Best.sketch(self) -> Sketch {
-  sketch_file.decode(@file) catch _ { panic("the encoder's own file can be read") }
-}
+pub fn Best.sketch(self) -> Sketch { sketch_in(@file) }

@@ -46,6 +46,14 @@ pub proof fn only_a_copy_has_no_error(first: [u8], second: [u8]) {
   claim (exact_error(first, second) == 0) == (first == second)
 }
 
+// An error can be measured a piece at a time.
+pub proof fn errors_add_up(first: [u8], second: [u8], start: Int, end: Int) {
+  require 0 <= start <= end <= min(first.size, second.size)
+  claim exact_error(first[..end], second[..end])
+    == exact_error(first[..start], second[..start])
+      + exact_error(first[start..end], second[start..end])
+}
+
 pub simd fn squared_error(first: [u8], second: [u8]) -> Int {
   require first.size == second.size
   claim result == exact_error(first, second)

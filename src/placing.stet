@@ -32,7 +32,7 @@ data Outcome { change: F32, bits: F32 }
 pub fn grow(target: read Target, take sketch: Sketch, budget: Size, edit rng: Rng) -> Draft {
   var draft = Draft.new(target, sketch, 0.0)
   loop {
-    room = spare_bits(draft, budget) / bits_per_pixel
+    room = spare_bits(draft.file(), budget) / bits_per_pixel
     if room <= F32(budget / 50) { break }
 
     recolor(edit draft)
@@ -51,7 +51,7 @@ pub fn grow(target: read Target, take sketch: Sketch, budget: Size, edit rng: Rn
   draft
 }
 
-fn spare_bits(draft: Draft, budget: Size) -> F32 { 8.0 * F32(budget - draft.file_size()) }
+fn spare_bits(file: [u8], budget: Size) -> F32 { 8.0 * F32(budget - file.size) }
 
 // An early pixel's color has to stand for a wide area, and no longer suits once others join it.
 fn recolor(edit draft: Draft) {
@@ -142,7 +142,7 @@ fn least_useful(draft: Draft) -> List<Prospect> {
 // away, for as long as that pays. It then resets the price by the last trade that it looked at.
 pub fn trade(edit draft: Draft, budget: Size, edit rng: Rng) {
   var sources = least_useful(draft).reversed()
-  var spare = spare_bits(draft, budget), price_gap = F32(0)
+  var spare = spare_bits(draft.file(), budget), price_gap = F32(0)
   for place in best_places(draft, sources.size + 8, edit rng) {
     while spare < 0.0 and sources.pop() is some(source) {
       if carry_out(edit draft, source) is some(done) { spare -= done.bits }
@@ -160,20 +160,27 @@ pub fn trade(edit draft: Draft, budget: Size, edit rng: Rng) {
   draft.price = (draft.price + price_gap).clamp(draft.price / 2.0, draft.price * 2.0)
 }
 
-// Drops pixels until the file fits the budget, or there are none left. Returns whether it fits.
-pub fn trim(edit draft: Draft, budget: Size) -> Bool {
-  var spare = spare_bits(draft, budget)
-  while spare < 0.0 and draft.sketch.kept_count() > 0 {
+// Drops pixels until the file fits the budget, and returns that file. Returns none if it still
+// doesn't fit when there are no pixels left.
+pub fn trim(edit draft: Draft, budget: Size) -> List<u8>? {
+  claim if result is some(file) { file.size <= budget }
+
+  var file = draft.file(), spare = spare_bits(file, budget)
+  if file.size <= budget { return file }
+  while draft.sketch.kept_count() > 0 {
     for source in least_useful(draft) {
       done = carry_out(edit draft, source) else continue
 
       // An estimate leaves out the bits that the odds take to learn, so it's taken on the high
       // side, and only says when to encode the file and find out.
       spare += max(-done.bits, 0.0) + bits_per_pixel
-      if spare >= 0.0 { spare = spare_bits(draft, budget) }
-      if spare >= 0.0 { return true }
+      if spare < 0.0 { continue }
+      file = draft.file()
+      if file.size <= budget { return file }
+      spare = spare_bits(file, budget)
     }
   }
 
-  spare >= 0.0 or spare_bits(draft, budget) >= 0.0
+  file = draft.file()
+  if file.size <= budget { file } else { none }
 }

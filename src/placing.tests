@@ -36,10 +36,10 @@ test "trimming stops close under the budget, or when no pixel is left" {
   target = target_of(landscape(24, 18), grid)
   var rng = random.new(1)
   var draft = grow(target, empty(target), 60, edit rng)
-  expect trim(edit draft, 45)
+  expect trim(edit draft, 45) == sketch_file.encode(draft.sketch)
   expect 43 <= sketch_file.encode(draft.sketch).size <= 45
 
-  expect not trim(edit draft, 0)
+  expect trim(edit draft, 0) is none
   expect draft.sketch.kept_count() == 0
 }
 
@@ -54,7 +54,7 @@ test "trading moves needless pixels to badly restored places" {
   budget = sketch_file.encode(crowded).size
   var draft = Draft.new(target, crowded, 100.0)
   trade(edit draft, budget, edit rng)
-  expect trim(edit draft, budget)
+  expect trim(edit draft, budget) == sketch_file.encode(draft.sketch)
   expect draft.sketch.kept_nodes().any(node => node < 7 * grid.columns())
   expect error_of(draft.sketch) < error_of(crowded)
 }

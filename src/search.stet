@@ -28,8 +28,8 @@ pub fn best_file(request: read Request, rounds: Size) -> Best fails OverBudget {
   claim if succeeds { result.request == request }
 
   background = Background.of(request.original, request.marked)
-  plain = plain_sketch(request, background)
-  var best = Best.of(request, plain) else fail OverBudget { needed: sketch_file.encode(plain).size }
+  plain = sketch_file.encode(plain_sketch(request, background))
+  var best = Best.of(request, plain) else fail OverBudget { needed: plain.size }
   if best.error == 0 { return best }
 
   var winner = best_trial(request, background, request.budget - best.file.size) else return best
@@ -38,7 +38,7 @@ pub fn best_file(request: read Request, rounds: Size) -> Best fails OverBudget {
     winner.improve()
   }
 
-  if best.offer(winner.best.sketch) and best.error != winner.best.error {
+  if best.offer(winner.best.file) and best.error != winner.best.error {
     panic("a trial measures the error that the judge does")
   }
 

@@ -1,42 +1,60 @@
-// A trial's best sketch so far, which gives way only to one with less error.
+// A trial's best file so far, which gives way only to one that fits and has less error.
 //
-// It measures a sketch a row at a time, as the decoder would restore it, and keeps the nodes'
-// colors for the next draft. The judge decodes the winner's real file.
+// It measures what the decoder reads from the file, but a row at a time, with no whole picture. It
+// keeps the sketch and its nodes' colors for the next draft.
 import parallel
+import ./judge { Request, has_error, sketch_in }
 import ./lattice { Band, Enlarger, Planes }
-import ./picture { Picture, squared_error }
+import ./picture { Picture, exact_error, squared_error }
 import ./sketch { Sketch }
 
 pub type Standing {
-  original: read Picture,
+  pub readonly request: read Request,
+  pub readonly file: List<u8>,
   pub readonly sketch: Sketch,
   pub readonly colors: Planes,
   pub readonly error: Int,
 }
+  claim @file.size <= @request.budget
+  claim has_error(@file, @request, @error)
 
-pub fn Standing.of(original: read Picture, take sketch: Sketch) -> Standing {
-  from original
+// Returns none if the file is over the budget.
+pub fn Standing.of(request: read Request, take file: List<u8>) -> Standing? {
+  from request
+  claim (result is none) == (file.size > request.budget)
+  claim if result is some(standing) { standing.file == file and standing.request == request }
 
+  if file.size > request.budget { return none }
+  sketch = sketch_in(file)
   colors = sketch.spread_colors()
-  error = error_of(sketch, colors, original)
-  Standing { original, sketch, colors, error }
+  error = error_of(sketch, colors, request.original)
+  Standing { request, file, sketch, colors, error }
 }
 
-// Keeps the sketch if it has less error.
-pub fn Standing.offer(edit self, take sketch: Sketch) {
-  claim identical(self, old self) or @error < old @error
+// Keeps the file if it fits and has less error.
+pub fn Standing.offer(edit self, take file: List<u8>) {
+  claim @request == old @request
+  claim identical(self, old self) or (@file == file and @error < old @error)
 
-  if sketch == @sketch { return }
-  offered = Standing.of(@original, sketch)
+  if file == @file { return }
+  offered = Standing.of(@request, file) else return
   if offered.error < @error { self = offered }
 }
 
 fn error_of(sketch: Sketch, colors: Planes, original: Picture) -> Int {
+  require sketch.lattice.width == original.width, sketch.lattice.height == original.height
+  claim result == exact_error(sketch.samples(colors), original.samples)
+
   enlarger = Enlarger.new(sketch.lattice, colors)
   height = sketch.lattice.band_height()
   errors = parallel.filled_by(original.height.ceil_div(height), band => {
     band_error(sketch, enlarger, original, band * height, min((band + 1) * height, original.height))
   })
+
+  spec restored = sketch.samples(colors)
+  prove every count in 0..errors.size + 1 {
+    errors[..count].sum() == error_above(restored, original, min(count * height, original.height))
+  }
 
   errors.sum()
 }
@@ -48,16 +66,35 @@ fn band_error(
   top: Size,
   bottom: Size,
 ) -> Int {
-  proved require enlarger.lattice == sketch.lattice
+  proved require enlarger.lattice == sketch.lattice and top <= bottom <= original.height
+  proved require sketch.lattice.width == original.width and sketch.lattice.height == original.height
+  claim result
+    == error_above(sketch.samples(enlarger.colors), original, bottom)
+      - error_above(sketch.samples(enlarger.colors), original, top)
 
-  var band = Band.new(enlarger, top), row = List.filled(3 * original.width, u8(0))
-  var error = 0
+  spec restored = sketch.samples(enlarger.colors)
+  size = 3 * original.width
+  var band = Band.new(enlarger, top), row = List.filled(size, u8(0)), error = 0
   for y in top..bottom {
     invariant identical(band.enlarger, enlarger)
+    invariant error == error_above(restored, original, y) - error_above(restored, original, top)
 
     sketch.fill_row(edit band, y, edit row)
+    prove every i in 0..size { row[i] == restored[y * size + i] } by {
+      prove (y * size + i) / size == y and (y * size + i) % size == i
+    }
+
+    prove row == restored[y * size..y * size + size]
+    proof picture.errors_add_up(restored, original.samples, y * size, y * size + size)
     error += squared_error(row, original.row(y))
   }
 
   error
+}
+
+// The error of the rows above row `y`.
+spec fn error_above(restored: [u8], original: Picture, y: Int) -> Int {
+  end = y * 3 * original.width
+  if not (0 <= end <= min(restored.size, original.samples.size)) { return 0 }
+  exact_error(restored[..end], original.samples[..end])
 }

@@ -9,9 +9,11 @@ fn expect_decoded_error(sketch: Sketch, seed: u8) {
   var rng = random.new(seed)
   (width, height) = (sketch.lattice.width, sketch.lattice.height)
   original = Picture { width, height, samples: rng.bytes(3 * width * height) }
-  restored = plain_judge.restored_from(sketch_file.encode(sketch))
+  file = sketch_file.encode(sketch)
+  restored = plain_judge.restored_from(file)
   expect sketch.restore() == restored
-  expect Standing.of(original, sketch).error == squared_error(restored.samples, original.samples)
+  expect Standing.of(Request { original, budget: file.size, marked: [] }, file)?.error
+    == squared_error(restored.samples, original.samples)
 }
 
 test "the error is that of the file, as the plain decoder restores it" (recipe: Recipe, seed: u8) {
@@ -42,13 +44,18 @@ fn gray(shade: u8) -> Sketch {
   Sketch { lattice, palette: [[shade; 3]], kept: [none], essentials: [] }
 }
 
-test "an offer is kept only if the error falls" {
-  original = Picture.filled(1, 1, [10; 3])
-  var standing = Standing.of(original, gray(14))
-  standing.offer(gray(15))
-  standing.offer(gray(6))  // This one ties.
-  expect standing.sketch == gray(14)
+test "an offer is kept only if it fits, and the error falls" {
+  file = sketch_file.encode(gray(14))
+  request = Request { original: Picture.filled(1, 1, [10; 3]), budget: file.size, marked: [] }
+  var standing = Standing.of(request, file) else panic("it fills the budget exactly")
+  standing.offer(sketch_file.encode(gray(15)))
+  standing.offer(sketch_file.encode(gray(6)))  // This one ties.
 
-  standing.offer(gray(11))
+  // This one is perfect, but too large.
+  standing.offer(sketch_file.encode(Sketch { ..gray(10), palette: [[10; 3], [0; 3]] }))
+  expect standing.sketch == gray(14) and standing.file == file
+
+  standing.offer(sketch_file.encode(gray(11)))
   expect standing.sketch == gray(11) and standing.error == 3 and standing.colors[0] == [11.0]
+  expect Standing.of(Request { ..request, budget: file.size - 1 }, file) is none
 }

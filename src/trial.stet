@@ -19,7 +19,6 @@ pub data Settings { spacing: Side, color_count: Size }
 pub type Trial {
   pub readonly settings: Settings,
   pub readonly best: Standing,
-  budget: Size,
   target: Target,
   price: F32,
   rng: Rng,
@@ -28,34 +27,35 @@ pub type Trial {
 // Fills the budget with a first choice of pixels. Returns none if the palette alone is too much.
 pub fn Trial.start(request: read Request, background: Background, settings: Settings) -> Trial? {
   from request
+  claim if result is some(started) { started.best.request == request }
 
   target = target_for(background, settings.spacing)
   var rng = random.new(1)
   empty = empty_sketch(request, target, settings.color_count)
   var draft = placing.grow(target, empty, request.budget, edit rng)
-  if not placing.trim(edit draft, request.budget) { return none }
+  file = try placing.trim(edit draft, request.budget)
   price = draft.price
-  best = Standing.of(request.original, draft.into_sketch())
-  Trial { settings, best, budget: request.budget, target, price, rng }
+  Trial { settings, best: try Standing.of(request, file), target, price, rng }
 }
 
 // Plays one round: it tunes the palette, nudges pixels, and trades them. Each of the three is taken
-// back unless the whole picture's error falls.
+// back unless its file fits, and the whole decoded picture's error falls.
 pub fn Trial.improve(edit self) {
+  claim @best.request == old @best.request
   claim identical(@best, old @best) or @best.error < old @best.error
 
-  tuned = tuning.tune_palette(@target, @best.sketch, @best.colors)
-  if sketch_file.encode(tuned).size <= @budget { @best.offer(tuned) }
+  budget = @best.request.budget
+  @best.offer(sketch_file.encode(tuning.tune_palette(@target, @best.sketch, @best.colors)))
 
   var nudged = Draft.with_colors(@target, @best.sketch, @best.colors, @price)
   moves.nudge(edit nudged, edit @rng)
-  if placing.trim(edit nudged, @budget) { @best.offer(nudged.into_sketch()) }
+  if placing.trim(edit nudged, budget) is some(file) { @best.offer(file) }
 
   var traded = Draft.with_colors(@target, @best.sketch, @best.colors, @price)
   _ = placing.add_fenced(edit traded, traded.sketch.kept_count() / 8 + 8, edit @rng)
-  placing.trade(edit traded, @budget, edit @rng)
+  placing.trade(edit traded, budget, edit @rng)
   @price = traded.price
-  if placing.trim(edit traded, @budget) { @best.offer(traded.into_sketch()) }
+  if placing.trim(edit traded, budget) is some(file) { @best.offer(file) }
 }
 
 pub fn target_for(background: Background, spacing: Side) -> Target {

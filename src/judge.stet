@@ -75,6 +75,11 @@ pub fn Best.of(request: read Request, take file: List<u8>) -> Best? {
 pub fn Best.offer(edit self, take file: List<u8>) -> Bool {
   claim @request == old @request
   claim if result { @file == file and @error < old @error } else { identical(self, old self) }
+  claim if file.size <= @request.budget {
+    restored_from(file) returns _
+      and @error
+        == min(old @error, exact_error(restored_from(file).samples, @request.original.samples))
+  }
 
   offered = Best.of(@request, file) else return false
   if offered.error >= @error { return false }

@@ -7,7 +7,7 @@ import parallel
 import ./judge { Best, Request }
 import ./marks { Background }
 import ./picture { Side, max_side }
-import ./sketch { Sketch, max_colors }
+import ./sketch { max_colors }
 import ./sketch_file
 import ./trial { Settings, Trial, empty_sketch, target_for }
 
@@ -24,34 +24,88 @@ const trial_rounds = 5
 // Even a picture of one color, with the essential pixels on it, takes `needed` bytes.
 pub data OverBudget { needed: Size }
 
+// What's known before the last rounds: the plainest file, and the trial that won, if one could.
+data Start { plain: Best, leader: Trial? }
+
 pub fn best_file(request: read Request, rounds: Size) -> Best fails OverBudget {
   claim if succeeds { result.request == request }
 
-  background = Background.of(request.original, request.marked)
-  plain = sketch_file.encode(plain_sketch(request, background))
-  var best = Best.of(request, plain) else fail OverBudget { needed: plain.size }
-  if best.error == 0 { return best }
-
-  var winner = best_trial(request, background, request.budget - best.file.size) else return best
-  for _ in 0..rounds {
-    if winner.best.error == 0 { break }
-    winner.improve()
+  // It refuses only if even the plainest file is too large, and says how large that is.
+  claim if plainest(request) returns plain {
+    if plain.size > request.budget { fails OverBudget { needed: plain.size } } else { succeeds }
   }
 
-  if best.offer(winner.best.file) and best.error != winner.best.error {
-    panic("a trial measures the error that the judge does")
+  // The judge never drops the winner, unless the plainest file is as good.
+  claim if succeeds {
+    Start.of(request) returns start and result.error == start.error_after(rounds)
   }
 
+  Start { plain, leader } = Start.of(request)
+  var best = plain
+  if take leader is some(winner) { _ = best.offer(winner.play(rounds).best.file) }
   best
 }
 
-// Returns the smallest sketch that the request allows, which has one color and no kept pixels.
-fn plain_sketch(request: Request, background: Background) -> Sketch {
-  empty_sketch(request, target_for(background, max_side), 1)
+spec fn Start.error_after(self, rounds: Int) -> Int? {
+  leader = @leader else return @plain.error
+  min(@plain.error, (try leader.after_rounds(rounds)).best.error)
+}
+
+pub proof fn more_rounds_are_never_worse(request: Request, fewer: Size, more: Size) {
+  require fewer <= more
+  claim if best_file(request, fewer) returns short {
+    if best_file(request, more) returns long { long.error <= short.error }
+  }
+
+  if Start.of(request) returns start and start.leader is some(leader) {
+    trial.later_is_no_worse(leader, fewer, more)
+  }
+}
+
+// A teacher who's refused can ask again with the budget that the refusal named.
+pub proof fn the_needed_budget_is_enough(request: Request) {
+  claim if plainest(request) returns plain {
+    if plainest(Request { ..request, budget: plain.size }) returns again { again == plain }
+  }
+}
+
+fn Start.of(request: read Request) -> Start fails OverBudget {
+  from request
+  claim if succeeds {
+    result.plain.request == request
+      and if result.leader is some(leader) { leader.best.request == request }
+  }
+
+  claim if plainest(request) returns plain {
+    if plain.size > request.budget {
+      fails OverBudget { needed: plain.size }
+    } else {
+      succeeds and result.plain.file == plain
+    }
+  }
+
+  background = Background.of(request.original, request.marked)
+  file = plain_file(request, background)
+  plain = Best.of(request, file) else fail OverBudget { needed: file.size }
+  room = request.budget - plain.file.size
+  leader = if plain.error == 0 { none } else { best_trial(request, background, room) }
+  Start { plain, leader }
+}
+
+fn plainest(request: Request) -> List<u8> {
+  plain_file(request, Background.of(request.original, request.marked))
+}
+
+// Returns the smallest file that the request allows, which has one color and no kept pixels.
+fn plain_file(request: Request, background: Background) -> List<u8> {
+  sketch_file.encode(empty_sketch(request, target_for(background, max_side), 1))
 }
 
 // `room` is how many bytes there are for the palette and the kept pixels.
 fn best_trial(request: read Request, background: Background, room: Size) -> Trial? {
+  from request
+  claim if result is some(winner) { winner.best.request == request }
+
   color_count = (room.isqrt() / 2).clamp(2, max_colors)
   usual = usual_densities.map(density => Settings {
     spacing: spacing_for(background, room, density),
@@ -88,6 +142,10 @@ fn race(
   take leader: Trial?,
   entrants: [Settings],
 ) -> Trial? {
+  from request, leader
+  proved require if leader is some(given) { given.best.request == request }
+  claim if result is some(winner) { winner.best.request == request }
+
   var untried = entrants.filter(settings => settings != leader?.settings)
   untried.dedup()
   trials = parallel.map(untried, settings => short_trial(request, background, settings))
@@ -103,6 +161,9 @@ fn race(
 }
 
 fn short_trial(request: read Request, background: Background, settings: Settings) -> Trial? {
+  from request
+  claim if result is some(finished) { finished.best.request == request }
+
   var started = try Trial.start(request, background, settings)
   for _ in 0..trial_rounds { started.improve() }
   started

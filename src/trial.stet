@@ -58,6 +58,51 @@ pub fn Trial.improve(edit self) {
   if placing.trim(edit traded, budget) is some(file) { @best.offer(file) }
 }
 
+// Plays this many rounds, or until the picture is perfect.
+pub fn Trial.play(take self, rounds: Size) -> Trial {
+  claim result.best.request == @best.request
+  claim @after_rounds(rounds) is some(expected) and identical(result, expected)
+
+  spec start = self
+  var played = self
+  for done in 0..rounds {
+    invariant played.best.request == start.best.request
+    invariant start.after_rounds(done) is some(expected) and identical(played, expected)
+
+    if played.best.error == 0 {
+      prove every later in done..rounds + 1 {
+        identical(start.after_rounds(later), start.after_rounds(done))
+      }
+
+      break
+    }
+
+    played.improve()
+  }
+
+  played
+}
+
+// A longer search starts with all of a shorter one's rounds. None means that a round panicked.
+pub spec fn Trial.after_rounds(self, rounds: Int) -> Trial? {
+  if rounds <= 0 { return self }
+  before = try @after_rounds(rounds - 1)
+  if before.best.error == 0 { before } else { before.improved() }
+}
+
+fn Trial.improved(self) -> Trial? {
+  var next = self
+  next.improve()
+  next
+}
+
+pub proof fn later_is_no_worse(trial: Trial, fewer: Int, more: Int) {
+  require fewer <= more
+  claim if trial.after_rounds(more) is some(long) {
+    trial.after_rounds(fewer) is some(short) and long.best.error <= short.best.error
+  }
+}
+
 pub fn target_for(background: Background, spacing: Side) -> Target {
   original = background.original
   Target.of(background, Lattice { width: original.width, height: original.height, spacing })

@@ -72,6 +72,9 @@ fn encode(source: cli.File, file: cli.File, preview_file: cli.File, options: Enc
           and best.request == request
           and if path == file.path() and bytes == best.file {
             bytes.size <= options.budget
+              and if judge.restored_from(bytes) returns restored {
+                judge.is_faithful(restored, request)
+              }
           } else {
             path == preview_file.path()
               and sketch_file.decode(best.file) returns sketch
@@ -86,9 +89,20 @@ fn encode(source: cli.File, file: cli.File, preview_file: cli.File, options: Enc
     io.save(file.path()) returned _ and io.save(preview_file.path()) returned _
   }
 
+  // It has no other reasons to refuse than these.
+  claim if fails Refusal(_) {
+    check_output failed _
+      or png.decode failed _
+      or marks.positions failed _
+      or search.best_file failed _
+  }
+
   check_outputs(with_option(source, options.mask), [file, preview_file])
   prove are_apart(file.path(), source.path()) and are_apart(preview_file.path(), source.path())
-  prove are_apart(preview_file.path(), file.path())
+  prove if options.mask is some(mask) {
+    are_apart(file.path(), mask.path()) and are_apart(preview_file.path(), mask.path())
+  }
+
   request = read_request(source, options)
   best = search.best_file(request, options.rounds) catch over {
     needer = if request.marked.is_empty() { "a file needs" } else { "the essential pixels need" }

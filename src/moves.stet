@@ -31,12 +31,14 @@ fn try_move(edit draft: Draft, from: Size, edit rng: Rng) {
 // Returns the choice that costs least, if it's better than where the pixel was lifted from. The
 // error has to fall, and by enough to pay for any more bits that the move takes.
 fn best_choice(draft: Draft, lifting: Edit, before: u8, choices: [Edit]) -> Size? {
+  claim if result is some(best) { lifting.change + choices[best].change < 0.0 }
+
   if choices.all(choice => lifting.change + choice.change >= 0.0) { return none }
 
   costs = choices.map(choice => draft.toll(choice).cost)
   best = try costs.find_min_by(cost => cost)
-  if lifting.change + choices[best].change >= 0.0 { return none }
-  if draft.toll_from(before, lifting).cost + costs[best] < 0.0 { best } else { none }
+  does_fall = lifting.change + choices[best].change < 0.0
+  if does_fall and draft.toll_from(before, lifting).cost + costs[best] < 0.0 { best } else { none }
 }
 
 fn worst_beside(draft: Draft, node: Size, edit rng: Rng) -> List<Size> {

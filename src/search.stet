@@ -105,6 +105,7 @@ fn plain_file(request: Request, background: Background) -> List<u8> {
 fn best_trial(request: read Request, background: Background, room: Size) -> Trial? {
   from request
   claim if result is some(winner) { winner.best.request == request }
+  claim race called and every race(_, _, _, _) returned winner { is_no_worse(result, winner) }
 
   color_count = (room.isqrt() / 2).clamp(2, max_colors)
   usual = usual_densities.map(density => Settings {
@@ -145,19 +146,48 @@ fn race(
   from request, leader
   proved require if leader is some(given) { given.best.request == request }
   claim if result is some(winner) { winner.best.request == request }
+  claim every settings in entrants {
+    settings == leader?.settings
+      or if short_trial(request, background, settings) returns entrant {
+        is_no_worse(result, entrant)
+      }
+  }
+
+  claim is_no_worse(result, leader)
 
   var untried = entrants.filter(settings => settings != leader?.settings)
   untried.dedup()
   trials = parallel.map(untried, settings => short_trial(request, background, settings))
 
+  prove every settings in entrants { settings == leader?.settings or untried.has(settings) }
+  best_of(leader, trials)
+}
+
+// The earlier one wins a tie.
+fn best_of(take leader: Trial?, take trials: List<Trial?>) -> Trial? {
+  claim identical(result, leader) or any entrant in trials { identical(result, entrant) }
+  claim is_no_worse(result, leader) and every entrant in trials { is_no_worse(result, entrant) }
+
+  spec (first, all) = (leader, trials)
   var best = leader
-  for entrant in take trials {
+  for done, entrant in take trials {
+    invariant identical(best, first) or any earlier in all[..done] { identical(best, earlier) }
+    invariant is_no_worse(best, first)
+      and every earlier in all[..done] { is_no_worse(best, earlier) }
+
     finished = entrant else continue
     if best is some(other) and other.best.error <= finished.best.error { continue }
     best = finished
   }
 
   best
+}
+
+// None is a trial that couldn't start.
+spec fn is_no_worse(one: Trial?, other: Trial?) -> Bool {
+  if other is some(beaten) {
+    one is some(winner) and winner.best.error <= beaten.best.error
+  }
 }
 
 fn short_trial(request: read Request, background: Background, settings: Settings) -> Trial? {

@@ -73,3 +73,14 @@ test "the search finds the plain search's file on a lattice that's larger than a
   set_time_limit(120s)
   expect_plain_answer(landscape(70, 50), 90, [7, 8, 77, 78], 2)
 }
+
+test "every budget is nearly filled, and buys more than a picture of one color" {
+  set_time_limit(120s)
+  original = landscape(20, 14)
+  flat = best_file(Request { original, budget: 17, marked: [] }, 0)
+  for budget in 30..=50 {
+    request = Request { original, budget, marked: [] }
+    best = best_file(request, 1)
+    expect budget - 2 <= best.file.size <= budget and error_of(best, request) < flat.error
+  }
+}

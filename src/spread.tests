@@ -1,5 +1,9 @@
+import codec
+import math
 import random
 import ./plain/spread as plain
+import ./sketch { Sketch }
+import ./sketch_file
 
 type Small = Int where 1 <= it <= 12
 
@@ -48,6 +52,80 @@ test "it comes within half a shade of plain averaging" (
   for node, value in spread_from(columns, rows, held) {
     expect (F64(value) - expected[node]).abs() < 0.5
   }
+}
+
+// How far each free node is above its neighbors' average, times their number.
+fn excess(columns: Size, is_held: [Bool], values: [F64]) -> List<F64> {
+  List.filled_by(values.size, node => {
+    var sum = 0.0
+    if is_held[node] { return sum }
+    if node % columns > 0 { sum += values[node] - values[node - 1] }
+    if node % columns < columns - 1 { sum += values[node] - values[node + 1] }
+    if node >= columns { sum += values[node] - values[node - columns] }
+    if node < values.size - columns { sum += values[node] - values[node + columns] }
+    sum
+  })
+}
+
+// Returns what `averaged` would, which is too slow for a real lattice. This gets there from any
+// values of the free nodes by conjugate gradients, and checks that each is then an average.
+fn exactly_averaged(columns: Size, is_held: [Bool], start: [F32]) -> List<F64> {
+  var values = start.map(value => F64(value))
+  var left = excess(columns, is_held, values), direction = copy left, size = math.dot(left, left)
+  while size > 1e-10 {
+    change = excess(columns, is_held, direction)
+    step = size / math.dot(direction, change)
+    for node in 0..values.size {
+      values[node] -= step * direction[node]
+      left[node] -= step * change[node]
+    }
+
+    shrinking = math.dot(left, left) / size
+    for node in 0..values.size { direction[node] = left[node] + shrinking * direction[node] }
+    size *= shrinking
+  }
+
+  expect excess(columns, is_held, values).all(sum => sum.abs() < 1e-5)
+  values
+}
+
+test "the quick way to the exact averages agrees with the slow one" {
+  held: List<(Size, u8)> = [(3, 255), (40, 0), (41, 90), (131, 17)]
+  start = List.filled_by(132, node => F32(held.first_where(pair => pair.0 == node)?.1 else 128))
+  is_held = List.filled_by(132, node => held.any(pair => pair.0 == node))
+  slow = averaged(12, 11, held)
+  for node, value in exactly_averaged(12, is_held, start) {
+    expect (value - slow[node]).abs() < 0.02
+  }
+}
+
+// Returns how many shades the worst node of one channel is from plain averaging, before rounding.
+fn worst_miss(sketch: Sketch, channel: Size) -> F64 {
+  values = sketch.spread_colors()[channel]
+  is_held = sketch.kept.map(shade => shade is not none)
+  var worst = 0.0
+  for node, exact in exactly_averaged(sketch.lattice.columns(), is_held, values) {
+    if sketch.kept[node] is some(shade) { expect exact == F64(sketch.palette[shade][channel]) }
+    worst = max(worst, (F64(values[node]) - exact).abs())
+  }
+
+  worst
+}
+
+const volcano: [u8] = embed "../samples/volcano.spx"
+
+test "a real picture's 30,000 nodes come within a tenth of a shade" {
+  set_time_limit(120s)
+  expect worst_miss(sketch_file.decode(volcano), each(0..3)) < 0.1
+}
+
+// The owner accepts this file, whose worst pixel is 1.3 shades away once it's rounded.
+test "a file that's slow to settle comes within one shade" {
+  hex = "535001fd7fec7ffffdbb1d20abfecbe937c4a450ce77663234b33fc265dfdbf0489a4dad30aaa8763e84ee1005fe6c6d"
+    + "ff44745c454c7613014ba8250d8cfd9f6262c8e68d0a466c37f130641cfbdbe71b06cac21a107d63a4789d5d58949621"
+  sketch = sketch_file.decode(codec.from_hex(hex) else panic("it's hex"))
+  expect sketch.lattice.columns() == 81 and sketch.lattice.rows() == 79
+  expect worst_miss(sketch, each(0..3)) < 1.0
 }
 
 test "two held columns give an even ramp across a wide gap" {

@@ -14,11 +14,18 @@ pub data Essential { position: Size, color: Color }
 pub type Essentials = List<Essential>
   where every i in 1..it.size { it[i - 1].position < it[i].position }
 
+// The file format's versions differ only in how many extra cycles a spread may take to settle.
+pub table Version | number: u8 | extra_cycles: Size {
+  first           | 1          | 0
+  settling        | 2          | 60
+}
+
 pub data Sketch {
   lattice: Lattice,
   palette: Palette,
   kept: List<u8?>,  // for each node, its color's place in the palette, or none if it isn't kept
   essentials: Essentials,
+  version: Version = :first,
 }
 
 pub fn Sketch.kept_count(self) -> Size { @kept.count(shade => shade is not none) }
@@ -53,9 +60,11 @@ pub fn Sketch.spread_colors(self) -> Planes {
 // Returns the value of every node, given one for each shade.
 pub fn Sketch.spread(self, spreader: Spreader, shade_values: [u8]) -> List<F32> {
   if spreader.held.is_empty() { return List.filled(@kept.size, F32(shade_values[0])) }
-  spreader.spread(spreader.held.map(node => {
+  held_values = spreader.held.map(node => {
     shade_values[@kept[node] else panic("the spreader holds the kept nodes")]
-  }))
+  })
+
+  spreader.spread(held_values, @version.extra_cycles)
 }
 
 // The samples of the picture that's restored from these colors of the nodes.

@@ -45,7 +45,7 @@ test "a file that's cut short, added to or changed in any bit is refused" {
   file = encode(sample())
   expect decode(file + [0]) fails :damaged
   for at in 0..file.size {
-    expected: Problem = if at < signature.size { :not_a_sketch } else { :damaged }
+    expected: Problem = if at < header_size { :not_a_sketch } else { :damaged }
     expect decode(file[..at]) fails expected
     for bit in 0..8 {
       var changed = copy file
@@ -56,7 +56,7 @@ test "a file that's cut short, added to or changed in any bit is refused" {
 }
 
 test "a real file is refused wherever it's cut short, or loses or repeats a byte" {
-  for at in signature.size..volcano.size {
+  for at in header_size..volcano.size {
     expect decode(volcano[..at]) fails :damaged
     expect decode(concat([volcano[..at], volcano[at + 1..]])) fails :damaged
     expect decode(concat([volcano[..=at], volcano[at..]])) fails :damaged
@@ -67,9 +67,9 @@ test "a real file is refused wherever it's cut short, or loses or repeats a byte
 // hold the width and the height are left alone, since a huge picture would only make this slow.
 test "a forged file is refused, or can be restored" (recipe: Recipe, changes: List<(u8, u8)>) {
   file = encode(recipe.sketch())
-  var body = copy file[signature.size..file.size - checksum_size]
+  var body = copy file[header_size..file.size - checksum_size]
   for (at, byte) in changes { body[4 + Int(at) % (body.size - 4)] = byte }
-  sketch = decode(sealed(body)) catch :damaged { return }
+  sketch = decode(sealed(recipe.version, body)) catch :damaged { return }
   expect sketch.restore().width == recipe.width
 }
 
@@ -77,4 +77,20 @@ test "a forged file is refused, or can be restored" (recipe: Recipe, changes: Li
 // version. test/lesson.py checks the same file with the optimized build.
 test "a file from version 1 still gives the same pixels" {
   expect crc.crc32(0, decode(volcano).restore().samples) == 0x62826b34
+}
+
+const unsettled: [u8] = embed "../samples/unsettled.spx"
+
+test "a file that hasn't settled keeps its pixels in version 1, and gets others in version 2" {
+  sketch = decode(unsettled)
+  expect crc.crc32(0, sketch.restore().samples) == 0x685c70b3
+  expect crc.crc32(0, decode(encode(Sketch { ..sketch, version: :settling })).restore().samples)
+    == 0x5b7f2459
+}
+
+test "a later version's file is refused" {
+  var file = copy volcano[..volcano.size - checksum_size]
+  file[2] = each(0, 3, 255)
+  file.put_be32(crc.crc32(0, file))
+  expect decode(file) fails :not_a_sketch
 }

@@ -1,7 +1,7 @@
 // Generated sketches, for the tests of several modules.
 import ./lattice { Lattice }
 import ./picture { Color }
-import ./sketch { Essential, Sketch }
+import ./sketch { Essential, Sketch, Version }
 
 pub type Small = Int where 1 <= it <= 14
 
@@ -13,6 +13,7 @@ pub data Recipe {
   colors: List<Color>,
   kept: List<(u8, u8)>,             // a node and a shade
   runs: List<(u8, Small, Color?)>,  // of essential pixels, in one color or in many
+  version: Version = :first,
 }
 
 pub fn Recipe.sketch(self) -> Sketch {
@@ -29,5 +30,11 @@ pub fn Recipe.sketch(self) -> Sketch {
   }
 
   essentials = marked.map((position, color) => Essential { position, color })
-  Sketch { lattice, palette, kept, essentials: essentials.sorted_by(each => each.position) }
+  Sketch {
+    lattice,
+    palette,
+    kept,
+    essentials: essentials.sorted_by(each => each.position),
+    version: @version,
+  }
 }

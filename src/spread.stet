@@ -11,6 +11,11 @@ import ./vectors { Vector, alternate, doubled, lanes, lefts, rights, vector_by, 
 
 const cycles = 10
 
+// Beside a long fence of held nodes, the coarse grids can overshoot, so that the values swing from
+// cycle to cycle and may even grow. So if the last cycle still asked for a correction of more than
+// this many shades, extra ones follow, which make only half of each correction.
+const settled_correction: F32 = 0.25
+
 // How far each sweep of a pair moves a node toward its neighbors' average. Together these two
 // (Chebyshev's) remove the most of the ripples that a coarser grid can't see.
 const short_step: F32 = 0.5625
@@ -124,12 +129,12 @@ inline fn inverted(total: Vector) -> Vector {
 }
 
 // Returns the value of every node, given those of the held ones, of which there's at least one.
-pub simd fn Spreader.spread(self, held_values: [u8]) -> List<F32> {
+pub simd fn Spreader.spread(self, held_values: [u8], extra_cycles: Size) -> List<F32> {
   require held_values.size == @held.size, held_values.size > 0
 
   // It works on differences from one held value, so that a single color comes out exactly flat.
   base = F32(held_values[0])
-  differences = @solve(held_values)
+  differences = @solve(held_values, extra_cycles)
 
   // The room to spare is for the last row's padding, and then for a draft's.
   var values = List<F32>()
@@ -147,7 +152,7 @@ pub simd fn Spreader.spread(self, held_values: [u8]) -> List<F32> {
 }
 
 // Returns the finest grid's differences from the first held value.
-simd fn Spreader.solve(self, held_values: [u8]) -> List<Vector> {
+simd fn Spreader.solve(self, held_values: [u8], extra_cycles: Size) -> List<Vector> {
   var work = @grid.blank_work(), coarse = @coarse.map(level => level.grid.blank_work())
   for i, value in held_values {
     if value == held_values[0] { continue }
@@ -162,13 +167,33 @@ simd fn Spreader.solve(self, held_values: [u8]) -> List<Vector> {
     // This has a ring for each pair of sweeps, and room for two rows of imbalance.
     var scratch = List.filled((pairs_of_sweeps + 1) * @grid.ring_size(), zeros)
     @grid.gather(work.pull, edit coarse[0].pull)
-    for cycle in 1..=cycles {
+    for cycle in 1..=cycles + extra_cycles {
       @solve_coarse(edit coarse, edit scratch)
-      @smooth(edit work, edit coarse[0], edit scratch, cycle < cycles)
+      is_last = cycle >= cycles and @coarse[0].is_settled(coarse[0].values)
+      if cycle > cycles {
+        for edit vector in coarse[0].values { vector = vector_by(k => 0.5 * vector[k]) }
+      }
+
+      @smooth(edit work, edit coarse[0], edit scratch, not is_last)
+      if is_last { break }
     }
   }
 
   take work.values
+}
+
+// Whether these corrections are all small. Those of nodes with no ties mean nothing.
+inline fn Level.is_settled(self, corrections: [Vector]) -> Bool {
+  var largest = zeros
+  for i, correction in corrections {
+    inverse = @inverse[i]
+    largest = vector_by(k => {
+      size = if inverse[k] == 0.0 { 0.0 } else { correction[k].abs() }
+      if size > largest[k] { size } else { largest[k] }
+    })
+  }
+
+  largest.all(size => size <= settled_correction)
 }
 
 pub inline fn each_neighbor(node: Size, columns: Size, node_count: Size, visit: fn(Size)) {

@@ -1,16 +1,19 @@
 import codec
 import math
 import random
+import ./lattice { Lattice }
+import ./plain/sketch_file as plain_file
 import ./plain/spread as plain
-import ./sketch { Sketch }
+import ./sketch { Sketch, Version }
 import ./sketch_file
 
 type Small = Int where 1 <= it <= 12
 
-fn spread_from(columns: Size, rows: Size, held: [(Size, u8)]) -> List<F32> {
+fn spread_from(columns: Size, rows: Size, held: [(Size, u8)], version: Version) -> List<F32> {
   values = Map.of_pairs(held)
   nodes = values.keys().sorted()
-  Spreader.new(columns, rows, nodes).spread(nodes.map(node => values.get(node) else 0))
+  Spreader.new(columns, rows, nodes)
+    .spread(nodes.map(node => values.get(node) else 0), version.extra_cycles)
 }
 
 // Averages neighbors on the one grid, until nothing changes.
@@ -44,12 +47,13 @@ test "it comes within half a shade of plain averaging" (
   rows: Small,
   first: (u8, u8),
   others: List<(u8, u8)>,
+  version: Version,
 ) {
   held: List<(Size, u8)> =
     ([first].list() + others).map(((node, value)) => { (Int(node) % (columns * rows), value) })
 
   expected = averaged(columns, rows, held)
-  for node, value in spread_from(columns, rows, held) {
+  for node, value in spread_from(columns, rows, held, version) {
     expect (F64(value) - expected[node]).abs() < 0.5
   }
 }
@@ -128,14 +132,51 @@ test "a file that's slow to settle comes within one shade" {
   expect worst_miss(sketch, each(0..3)) < 1.0
 }
 
+// The encoder made this from the chapter's smallest graph, when it only had the first version.
+const unsettled: [u8] = embed "../samples/unsettled.spx"
+
+fn expect_to_settle(sketch: Sketch, channel: Size) {
+  settling = Sketch { ..sketch, version: :settling }
+  expect worst_miss(settling, channel) < 1.0
+  expect settling.spread_colors() == plain_file.decode(sketch_file.encode(settling)).spread_colors()
+}
+
+test "a real file that the first version leaves far from the averages settles in the second" {
+  set_time_limit(120s)
+  (sketch, channel) = (sketch_file.decode(unsettled), each(0..3))
+  expect sketch.version == :first and worst_miss(sketch, channel) > 20.0
+  expect_to_settle(sketch, channel)
+}
+
+// Diagrams and graphs keep their pixels in long lines, with wide gaps between them.
+fn fences(seed: u8) -> Sketch {
+  var rng = random.new(seed)
+  lattice = Lattice { width: 60 + rng.below(270), height: 40 + rng.below(200), spacing: 1 }
+  var kept = List<u8?>.filled(lattice.node_count(), none)
+  for _ in 0..=rng.below(10) {
+    (left, top, shade) = (rng.below(lattice.width), rng.below(lattice.height), u8(rng.below(3)))
+    for x in left..=left + rng.below(lattice.width - left) { kept[top * lattice.width + x] = shade }
+    for y in top..=top + rng.below(lattice.height - top) { kept[y * lattice.width + left] = shade }
+  }
+
+  Sketch { lattice, palette: [[0; 3], [255; 3], [90; 3]], kept, essentials: [] }
+}
+
+test "fences on lattices of real sizes come within one shade" {
+  set_time_limit(120s)
+  expect_to_settle(fences(u8(each(0..40))), 0)
+}
+
 test "two held columns give an even ramp across a wide gap" {
   var held = List<(Size, u8)>()
   for y in 0..40 { held.extend([(256 * y, 0), (256 * y + 255, 255)]) }
-  for node, value in spread_from(256, 40, held) { expect (value - F32(node % 256)).abs() < 0.5 }
+  for node, value in spread_from(256, 40, held, each(Version.all)) {
+    expect (value - F32(node % 256)).abs() < 0.5
+  }
 }
 
 test "one color fills the grid exactly" {
-  expect spread_from(33, 7, [(5, 201), (99, 201)]).all(value => value == 201.0)
+  expect spread_from(33, 7, [(5, 201), (99, 201)], each(Version.all)).all(value => value == 201.0)
 }
 
 fn expect_plain_values(columns: Size, rows: Size, one_in: Size, seed: u8) {
@@ -147,8 +188,10 @@ fn expect_plain_values(columns: Size, rows: Size, one_in: Size, seed: u8) {
     held.push((node, value))
   }
 
-  plain.Spreader.new(columns, rows, is_held).spread(edit expected)
-  expect spread_from(columns, rows, held) == expected
+  for version in Version.all {
+    plain.Spreader.new(columns, rows, is_held).spread(edit expected, version.extra_cycles)
+    expect spread_from(columns, rows, held, version) == expected
+  }
 }
 
 type Length = Int where 1 <= it <= 70

@@ -48,3 +48,11 @@ assert contents("second.png") == contents("restored.png")
 # Vector code gives the same pixels as the plain build does in src/sketch_file.tests.
 run("decode", f"{SAMPLES}/volcano.spx", "sample.png")
 assert zlib.crc32(b"".join(read_png("sample.png"))) == 0x62826b34
+
+# So it does for a file that needs version 2's extra cycles, with them and without.
+for version, checksum in [(1, 0x685c70b3), (2, 0x5b7f2459)]:
+    unsealed = b"SP" + bytes([version]) + contents(f"{SAMPLES}/unsettled.spx")[3:-4]
+    with open("graph.spx", "wb") as file:
+        file.write(unsealed + zlib.crc32(unsealed).to_bytes(4, "big"))
+    run("decode", "graph.spx", "graph.png")
+    assert zlib.crc32(b"".join(read_png("graph.png"))) == checksum, version

@@ -10,11 +10,18 @@ pub type Palette = List<Color> where 1 <= it.size <= max_colors
 // A pixel that the teacher marked. It can be anywhere, and its color isn't rounded.
 pub data Essential { position: Size, color: Color }
 
+// The file format's versions differ only in how many extra cycles a spread may take to settle.
+pub table Version | number: u8 | extra_cycles: Size {
+  first           | 1          | 0
+  settling        | 2          | 60
+}
+
 pub data Sketch {
   lattice: Lattice,
   palette: Palette,
   kept: List<u8?>,  // for each node, its color's place in the palette, or none if it isn't kept
   essentials: List<Essential>,  // in order of position
+  version: Version = :first,
 }
 
 pub fn Sketch.kept_count(self) -> Size { @kept.count(shade => shade is not none) }
@@ -37,7 +44,7 @@ pub fn Sketch.spread_colors(self) -> List<List<F32>> {
   spreader = @spreader()
   List.filled_by(3, channel => {
     var values = @kept.map(shade => F32(@palette[shade else 0][channel]))
-    spreader.spread(edit values)
+    spreader.spread(edit values, @version.extra_cycles)
     values
   })
 }

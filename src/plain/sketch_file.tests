@@ -1,6 +1,6 @@
 // The file that's sent to the school.
 //
-//   3 bytes   "SP" and the format's version, 1
+//   3 bytes   "SP" and the format's version, 1 or 2 (sketch.stet)
 //   the body  one stream of the arithmetic coder:
 //               the width, height and spacing, each less one, in 13 bits
 //               the number of colors less one, in 8 bits, and each color's 3 bytes
@@ -13,9 +13,10 @@ import ./essential_code
 import ./kept_code
 import ./lattice { Lattice }
 import ../picture { Color, white }
-import ./sketch { Palette, Sketch }
+import ./sketch { Palette, Sketch, Version }
 
-const signature: [u8] = ['S', 'P', 1]
+const signature: [u8] = ['S', 'P']
+const header_size = 3
 const checksum_size = 4
 const side_bits = 13
 
@@ -35,19 +36,21 @@ pub fn encode(sketch: Sketch) -> List<u8> {
     sketch.lattice.height,
     sketch.essentials,
   )
-  sealed(writer.finish())
+  sealed(sketch.version, writer.finish())
 }
 
-fn sealed(body: [u8]) -> List<u8> {
-  var file = concat([signature, body])
+fn sealed(version: Version, body: [u8]) -> List<u8> {
+  var file = concat([signature, [version.number], body])
   file.put_be32(crc.crc32(0, file))
   file
 }
 
 pub fn decode(file: [u8]) -> Sketch fails Problem {
   if not file.starts_with(signature) { fail Problem.not_a_sketch }
+  version = Version.all.first_where(known => known.number == file.get(signature.size))
+    else fail Problem.not_a_sketch
   end = file.size - checksum_size
-  body = file.slice(signature.size, end) else fail Problem.damaged
+  body = file.slice(header_size, end) else fail Problem.damaged
   if file.be32(end) != crc.crc32(0, file[..end]) { fail Problem.damaged }
 
   var reader = Reader.new(body)
@@ -60,7 +63,7 @@ pub fn decode(file: [u8]) -> Sketch fails Problem {
   essentials =
     essential_code.code(edit reader, lattice.width, lattice.height, []) else fail Problem.damaged
   if not reader.is_at_end() { fail Problem.damaged }
-  Sketch { lattice, palette, kept, essentials }
+  Sketch { lattice, palette, kept, essentials, version }
 }
 
 fn code_lattice<C: Coder>(edit coder: C, given: Lattice) -> Lattice {

@@ -10,6 +10,11 @@
 
 const cycles = 10
 
+// Beside a long fence of held nodes, the coarse grids can overshoot, so that the values swing from
+// cycle to cycle and may even grow. So if the last cycle still asked for a correction of more than
+// this many shades, extra ones follow, which make only half of each correction.
+const settled_correction: F32 = 0.25
+
 // How far each sweep of a pair moves a node toward its neighbors' average. Together these two
 // (Chebyshev's) remove the most of the ripples that a coarser grid can't see.
 const short_step: F32 = 0.5625
@@ -54,7 +59,7 @@ pub fn Spreader.new(columns: Size, rows: Size, take is_held: List<Bool>) -> Spre
 }
 
 // Replaces the value of each node that isn't held. If none is held, it changes nothing.
-pub fn Spreader.spread(self, edit values: [F32]) {
+pub fn Spreader.spread(self, edit values: [F32], extra_cycles: Size) {
   require values.size == @is_held.size
 
   // It works on differences from one held value, so that a single color comes out exactly flat.
@@ -68,7 +73,12 @@ pub fn Spreader.spread(self, edit values: [F32]) {
     })
   }
 
-  for _ in 0..cycles { @cycle(edit works) }
+  var correction = F32(0)
+  for _ in 0..cycles { correction = @cycle(edit works, 1.0) }
+  for _ in 0..extra_cycles {
+    if correction <= settled_correction { break }
+    correction = @cycle(edit works, 0.5)
+  }
 
   solved = works[0].values[columns..]
   for node, is_held in @is_held {
@@ -84,7 +94,9 @@ pub inline fn each_neighbor(node: Size, columns: Size, node_count: Size, visit: 
   if node + columns < node_count { visit(node + columns) }
 }
 
-fn Spreader.cycle(self, edit works: [Work]) {
+// Makes this share of the coarse grids' correction, and returns the largest that they asked for.
+fn Spreader.cycle(self, edit works: [Work], share: F32) -> F32 {
+  var largest = F32(0)
   edit finest = works[0]
   @levels[0].imbalance(finest.values, finest.pull, edit finest.spare)
   for depth in 1..works.size {
@@ -108,7 +120,15 @@ fn Spreader.cycle(self, edit works: [Work]) {
       level.sweep(work.values, work.pull, short_step, edit work.spare)
       level.sweep(work.spare, work.pull, long_step, edit work.values)
     }
+
+    if depth != 1 { continue }
+    for at, edit value in work.values {
+      if level.total[at] > 0.0 { largest = max(largest, value.abs()) }
+      value *= share
+    }
   }
+
+  largest
 }
 
 fn zeros(columns: Size, rows: Size) -> List<F32> { List.filled(columns * (rows + 2), F32(0)) }

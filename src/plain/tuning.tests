@@ -12,7 +12,7 @@ pub fn tune_palette(target: Target, edit sketch: Sketch) {
   for shade in 0..sketch.palette.size {
     // How much of each node's color comes from this shade.
     var reach = sketch.kept.map(kept => F32(Int((kept else 0) == shade)))
-    spreader.spread(edit reach)
+    spreader.spread(edit reach, sketch.version.extra_cycles)
     weighed = target.weigh(reach)
     energy = math.dot(reach, weighed)
     if energy == 0.0 { continue }

@@ -7,7 +7,7 @@ import parallel
 import ./judge { Best, Request }
 import ./marks { Background }
 import ./picture { Side, max_side }
-import ./sketch { max_colors }
+import ./sketch { Sketch, max_colors }
 import ./sketch_file
 import ./trial { Settings, Trial, empty_sketch, target_for }
 
@@ -42,7 +42,7 @@ pub fn best_file(request: read Request, rounds: Size) -> Best fails OverBudget {
 
   Start { plain, leader } = Start.of(request)
   var best = plain
-  if take leader is some(winner) { _ = best.offer(winner.play(rounds).best.file) }
+  if take leader is some(winner) { _ = best.offer(winner.play(rounds).best.file_to_send()) }
   best
 }
 
@@ -98,7 +98,8 @@ fn plainest(request: Request) -> List<u8> {
 
 // Returns the smallest file that the request allows, which has one color and no kept pixels.
 fn plain_file(request: Request, background: Background) -> List<u8> {
-  sketch_file.encode(empty_sketch(request, target_for(background, max_side), 1))
+  empty = empty_sketch(request, target_for(background, max_side), 1)
+  sketch_file.encode(Sketch { ..empty, version: :first })
 }
 
 // `room` is how many bytes there are for the palette and the kept pixels.

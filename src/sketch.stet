@@ -25,7 +25,7 @@ pub data Sketch {
   palette: Palette,
   kept: List<u8?>,  // for each node, its color's place in the palette, or none if it isn't kept
   essentials: Essentials,
-  version: Version = :first,
+  version: Version = :settling,
 }
 
 pub fn Sketch.kept_count(self) -> Size { @kept.count(shade => shade is not none) }

@@ -13,7 +13,7 @@ pub data Recipe {
   colors: List<Color>,
   kept: List<(u8, u8)>,             // a node and a shade
   runs: List<(u8, Small, Color?)>,  // of essential pixels, in one color or in many
-  version: Version = :first,
+  version: Version = :settling,
 }
 
 pub fn Recipe.sketch(self) -> Sketch {

@@ -7,6 +7,7 @@ import ./judge { Request, has_error, sketch_in }
 import ./lattice { Band, Enlarger, Planes }
 import ./picture { Picture, exact_error, squared_error }
 import ./sketch { Sketch }
+import ./sketch_file
 
 pub type Standing {
   pub readonly request: read Request,
@@ -39,6 +40,15 @@ pub fn Standing.offer(edit self, take file: List<u8>) {
   if file == @file { return }
   offered = Standing.of(@request, file) else return
   if offered.error < @error { self = offered }
+}
+
+// Returns the file in the first version if that makes no difference to its error, as it usually
+// doesn't, so that a school with an older decoder can read it.
+pub fn Standing.file_to_send(self) -> List<u8> {
+  claim result.size <= @request.budget and has_error(result, @request, @error)
+
+  older = Standing.of(@request, sketch_file.encode(Sketch { ..@sketch, version: :first }))
+  if older is some(same) and same.error == @error { same.file } else { @file }
 }
 
 fn error_of(sketch: Sketch, colors: Planes, original: Picture) -> Int {

@@ -59,3 +59,18 @@ test "an offer is kept only if it fits, and the error falls" {
   expect standing.sketch == gray(11) and standing.error == 3 and standing.colors[0] == [11.0]
   expect Standing.of(Request { ..request, budget: file.size - 1 }, file) is none
 }
+
+const unsettled: [u8] = embed "../samples/unsettled.spx"
+
+test "a file is sent in the first version, unless it needs the second to settle" {
+  request = Request { original: Picture.filled(1, 1, [10; 3]), budget: 99, marked: [] }
+  expect gray(14).version == :settling
+  expect Standing.of(request, sketch_file.encode(gray(14)))?.file_to_send()
+    == sketch_file.encode(Sketch { ..gray(14), version: :first })
+
+  graph = Sketch { ..sketch_file.decode(unsettled), version: :settling }
+  file = sketch_file.encode(graph)
+  expect Standing.of(Request { original: graph.restore(), budget: 1000, marked: [] }, file)
+      ?.file_to_send()
+    == file
+}

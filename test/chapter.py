@@ -14,9 +14,9 @@ from support import contents, run
 # The checksums of the file and of the preview's rows, as the plain version in src/plain makes them.
 CHECKSUMS = {
     "diagram-400": (0x2229dcf8, 0x2dbf7589),
-    "diagram-800": (0x12a88995, 0xc5c7d476),
-    "diagram-1600": (0xfcfccafc, 0xad740533),
-    "graph-640": (0x024072ad, 0x70859909),
+    "diagram-800": (0xdf612a68, 0xa8e45f48),
+    "diagram-1600": (0x5a4c1802, 0x1b44b323),
+    "graph-640": (0x8458d160, 0xd679df01),
     "graph-1000": (0x980ef6f8, 0xb3904398),
     "graph-1200": (0x9435264f, 0x4e840203),
     "drawing-400": (0x773c73f6, 0xa4d60f64),

@@ -36,13 +36,16 @@ pub fn best_file(request: read Request, rounds: Size) -> Best fails OverBudget {
     winner.improve()
   }
 
-  _ = best.offer(winner.best.sketch())
+  // An older decoder can read the first version, which usually gives the same picture.
+  older = Sketch { ..winner.best.sketch(), version: :first }
+  is_same = Best.of(request, older)?.error == winner.best.error
+  _ = best.offer(if is_same { older } else { winner.best.sketch() })
   best
 }
 
 // Returns the smallest sketch that the request allows, which has one color and no kept pixels.
 fn plain_sketch(request: Request, background: Picture) -> Sketch {
-  empty_sketch(request, target_for(background, max_side), 1)
+  Sketch { ..empty_sketch(request, target_for(background, max_side), 1), version: :first }
 }
 
 // `room` is how many bytes there are for the palette and the kept pixels.

@@ -90,14 +90,7 @@ pub fn Enlarger.new(lattice: Lattice, colors: read Planes) -> Enlarger {
   claim result.lattice == lattice and identical(result.colors, colors)
 
   var shares = List.filled(3 * lattice.width + lanes, F32(0))
-  for x, span in lattice.across().spans() {
-    invariant shares.size == 3 * lattice.width + lanes
-    invariant every i in 0..3 * x {
-      identical(shares[i], lattice.across().span_of(i / 3).toward_after)
-    }
-
-    shares.chunk(x, 3).fill(span.toward_after)
-  }
+  for x, span in lattice.across().spans() { shares.chunk(x, 3).fill(span.toward_after) }
 
   Enlarger { lattice, colors, shares }
 }
@@ -158,6 +151,7 @@ simd fn Enlarger.widen(self, y: Size, edit out: [F32]) {
   blues = @colors[2].chunk(y, columns)
   var from = in_turn(reds[0], greens[0], blues[0])
   for x in 0..columns {
+    // The spans so far are right, since a vector never reaches back.
     invariant every i in 0..min(x * span_size, size) {
       identical(out[i], widened(@lattice, @colors, y, i))
     }
@@ -185,7 +179,6 @@ simd fn Enlarger.widen(self, y: Size, edit out: [F32]) {
         identical(out[i], widened(@lattice, @colors, y, i))
       } by {
         prove (i / 3) / @lattice.spacing == x
-        prove (i - at) % 3 == i % 3
         prove identical(out[i], blend(from[i - at], to[i - at], @shares[i]))
       }
 

@@ -66,7 +66,6 @@ pub proof fn no_mark_is_lost(original: Picture, areas: [Area], mask: Picture?, x
     .has(y * original.width + x)
 
   spec at = y * original.width + x
-  prove at % original.width == x and at / original.width == y
   prove range_list(0, original.width * original.height)[at] == at
 }
 
@@ -138,11 +137,7 @@ fn mark_row(areas: [Area], mask: Picture?, blank: [u8], y: Size, edit is_marked:
     for x in 0..is_marked.size { is_marked[x] = painted.color(y * painted.width + x) != white }
   }
 
-  for done, area in areas {
-    invariant every x in 0..is_marked.size {
-      is_marked[x] == is_essential(areas[..done], mask, x, y)
-    }
-
+  for area in areas {
     if area.top <= y < area.top + area.height { is_marked[area.left..][..area.width].fill(true) }
   }
 }

@@ -52,25 +52,17 @@ fn draw_carriers(sketch: Sketch, edit preview: Picture) {
   // A single pixel would be lost in a large picture, so the dots grow with the spacing.
   size = (3 * lattice.spacing + 2) / 4
   for node, shade in sketch.kept {
-    invariant keeps_left_half(old preview, preview)
-
     color = sketch.palette[shade else continue]
     (x, y) = lattice.pixel_of(node)
     (left, top) = (x - size / 2, y - size / 2)
     for dot_y in max(top, 0)..min(top + size, lattice.height) {
-      invariant keeps_left_half(old preview, preview)
-
       for dot_x in max(left, 0)..min(left + size, lattice.width) {
-        invariant keeps_left_half(old preview, preview)
-
         paint_on_right(edit preview, dot_x, dot_y, color)
       }
     }
   }
 
   for essential in sketch.essentials {
-    invariant keeps_left_half(old preview, preview)
-
     (x, y) = (essential.position % lattice.width, essential.position / lattice.width)
     paint_on_right(edit preview, x, y, essential.color)
   }
@@ -81,9 +73,6 @@ inline fn paint_on_right(edit preview: Picture, x: Size, y: Size, color: Color) 
   claim keeps_left_half(old preview, preview)
 
   position = y * preview.width + preview.width / 2 + x
-  prove every at in 3 * position..3 * position + 3 {
-    at % (3 * preview.width) == at - 3 * y * preview.width
-  }
 
   preview.paint(position, color)
 }

@@ -169,13 +169,8 @@ fn best_of(take leader: Trial?, take trials: List<Trial?>) -> Trial? {
   claim identical(result, leader) or any entrant in trials { identical(result, entrant) }
   claim is_no_worse(result, leader) and every entrant in trials { is_no_worse(result, entrant) }
 
-  spec (first, all) = (leader, trials)
   var best = leader
-  for done, entrant in take trials {
-    invariant identical(best, first) or any earlier in all[..done] { identical(best, earlier) }
-    invariant is_no_worse(best, first)
-      and every earlier in all[..done] { is_no_worse(best, earlier) }
-
+  for entrant in take trials {
     finished = entrant else continue
     if best is some(other) and other.best.error <= finished.best.error { continue }
     best = finished

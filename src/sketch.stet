@@ -112,14 +112,10 @@ pub fn Sketch.restore_beside(self, extra: [u8]) -> Picture {
   samples.truncate(size * height)
   band_height = @lattice.band_height()
   samples.parallel_chunks(size * band_height, (start, edit rows) => {
-    invariant samples.size == size * height
     invariant @starts_rows(colors, samples[..min(start, samples.size)], size, 0)
 
     proof whole_rows(start, rows.size, size, band_height, height)
     @fill_band(enlarger, start / size, extra, edit rows)
-    prove every at in start..start + rows.size {
-      (at - start) % size == at % size and start / size + (at - start) / size == at / size
-    }
   })
 
   Picture { width: size / 3, height, samples }
@@ -134,13 +130,11 @@ fn Sketch.fill_band(self, enlarger: Enlarger, top: Size, extra: [u8], edit rows:
   size = row_size + extra.size
   var band = Band.new(enlarger, top)
   for y in 0..rows.size / size {
-    invariant identical(band.enlarger, enlarger)
     invariant @starts_rows(enlarger.colors, rows[..y * size], size, top)
 
     edit line = rows.chunk(y, size)
     @fill_row(edit band, top + y, edit line[..row_size])
     line[row_size..].copy_from(extra)
-    prove every at in y * size..y * size + size { at % size == at - y * size and at / size == y }
   }
 }
 
@@ -156,8 +150,6 @@ pub fn Sketch.fill_row(self, edit band: Band, y: Size, edit row: [u8]) {
   proof in_order(@essentials)
   var next = @essentials.partition_point(essential => essential.position < start)
   while @essentials.get(next) is some(essential) and essential.position < end {
-    invariant 0 <= next <= @essentials.size
-    invariant every later in next..@essentials.size { @essentials[later].position >= start }
     invariant every i in 0..row.size {
       row[i]
         == if next < @essentials.size and start + i / 3 >= @essentials[next].position {
@@ -183,8 +175,4 @@ proof fn whole_rows(start: Int, length: Int, size: Int, band_height: Int, height
   require size > 0, band_height > 0, start >= 0, start % (size * band_height) == 0
   require start < size * height, length == min(size * band_height, size * height - start)
   claim start % size == 0 and length % size == 0
-
-  spec top = start / (size * band_height) * band_height
-  prove start == size * top
-  prove length == size * min(band_height, height - top)
 }

@@ -61,14 +61,7 @@ pub proof fn a_changed_byte_breaks_the_seal(file: [u8], at: Size, byte: u8) {
   claim not is_sealed(file.with_item_at(at, byte))
 
   spec end = file.size - 4
-  spec changed = file.with_item_at(at, byte)
-  if at < end {
-    crc.crc32_shows_change(0, file[..end], at, byte)
-    prove changed[..end] == file[..end].with_item_at(at, byte)
-    prove changed[end..] == file[end..]
-  } else {
-    prove changed[..end] == file[..end]
-  }
+  if at < end { crc.crc32_shows_change(0, file[..end], at, byte) }
 }
 
 pub fn decode(file: [u8]) -> Sketch fails Problem {

@@ -86,7 +86,6 @@ fn band_error(
   size = 3 * original.width
   var band = Band.new(enlarger, top), row = List.filled(size, u8(0)), error = 0
   for y in top..bottom {
-    invariant identical(band.enlarger, enlarger)
     invariant error == error_above(restored, original, y) - error_above(restored, original, top)
 
     sketch.fill_row(edit band, y, edit row)
@@ -94,7 +93,6 @@ fn band_error(
       prove (y * size + i) / size == y and (y * size + i) % size == i
     }
 
-    prove row == restored[y * size..y * size + size]
     proof picture.errors_add_up(restored, original.samples, y * size, y * size + size)
     error += squared_error(row, original.row(y))
   }

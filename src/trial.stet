@@ -66,7 +66,6 @@ pub fn Trial.play(take self, rounds: Size) -> Trial {
   spec start = self
   var played = self
   for done in 0..rounds {
-    invariant played.best.request == start.best.request
     invariant start.after_rounds(done) is some(expected) and identical(played, expected)
 
     if played.best.error == 0 {

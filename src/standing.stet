@@ -3,7 +3,7 @@
 // It measures what the decoder reads from the file, but a row at a time, with no whole picture. It
 // keeps the sketch and its nodes' colors for the next draft.
 import parallel
-import ./judge { Request, has_error, sketch_in }
+import ./judge { Request, has_error, restored_from, sketch_in }
 import ./lattice { Band, Enlarger, Planes }
 import ./picture { Picture, exact_error, squared_error }
 import ./sketch { Sketch }
@@ -36,6 +36,11 @@ pub fn Standing.of(request: read Request, take file: List<u8>) -> Standing? {
 pub fn Standing.offer(edit self, take file: List<u8>) {
   claim @request == old @request
   claim identical(self, old self) or (@file == file and @error < old @error)
+  claim if file.size <= @request.budget and file != old @file {
+    if restored_from(file) returns restored {
+      @error <= exact_error(restored.samples, @request.original.samples)
+    }
+  }
 
   if file == @file { return }
   offered = Standing.of(@request, file) else return

@@ -84,6 +84,10 @@ fn Start.of(request: read Request) -> Start fails OverBudget {
     }
   }
 
+  claim if succeeds and result.plain.error != 0 {
+    any best_trial(_, _, _) returned winner { identical(result.leader, winner) }
+  }
+
   background = Background.of(request.original, request.marked)
   file = plain_file(request, background)
   plain = Best.of(request, file) else fail OverBudget { needed: file.size }

@@ -5,7 +5,7 @@
 - **What is "the preview"?** The spec says that it shows which pixels carry the picture, and that the decoder reproduces it. Here it's one picture with both: the restored picture on the left, and the kept pixels on the right. The decoder writes the left half, and the whole preview if it's asked to.
 - **What is "the measured error", and how large is "a move"?** The error is the sum of the squared differences from the original, over the red, green and blue of every pixel. Decoding the whole picture after each pixel's move would take minutes. So one pixel's step is kept only if the error falls in a window around it, and a batch of steps, or of trades between distant pixels, only if the whole restored picture's error falls. A kept batch may include a change that wouldn't have helped by itself.
 - **Should essential pixels spread?** Here they don't. They're laid on top of the restored picture, so that a marked label stays crisp and has no halo.
-- **How large may a picture be?** The spec gives no limit, but a tiny file could otherwise ask the decoder for any amount of memory. Here it's 8192 pixels each way. A forged file of that size can still take gigabytes and several seconds.
+- **How large may a picture be?** The spec gives no limit, but a tiny file could otherwise ask the decoder for any amount of memory. Here it's 8192 pixels each way. A forged file of that size can still take gigabytes and several seconds, or up to seven times as long if it's made never to settle.
 
 ## Rules that must always hold
 1. The file is never larger than the budget that I gave.
@@ -20,6 +20,7 @@
 - The budget covers the whole file, and the smallest file takes about 17 bytes. The preview isn't counted.
 - Essential pixels come first. If they take the whole budget, the rest of the picture is one color.
 - An essential area that's partly outside the picture is refused, and so is a mask of another size.
+- A restored node is within about one shade of plain averaging, before rounding. The owner accepts that much.
 - Other kept pixels are rounded to a palette of up to 256 colors, which the encoder chooses.
 - In the preview, kept pixels are drawn as dots that grow with the lattice's spacing, and essential pixels at their true size.
 - The same picture and options always give the same file.

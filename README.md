@@ -28,25 +28,33 @@ Encoding takes about half a second for each 1,000 bytes on four cores with AVX-5
 ## How it works
 
 - **Restoring.** Pixels are kept on a lattice. Its other nodes are filled by averaging neighbors, on coarse grids first (`spread`), and the pixels between nodes are blended from them (`lattice`, `sketch`).
-- **Choosing.** The encoder adds pixels where the picture is badly restored (`placing`). Then, in rounds, it tunes the palette (`tuning`), nudges pixels to better places and colors (`moves`), and trades the least useful ones for better ones. It measures each change in a window around it (`draft`, `influence`, `settling`), prices its bits (`pricing`), and measures each batch on the whole restored picture (`standing`). Several lattices and palette sizes compete (`search`, `trial`), and the winner's real file is decoded and checked (`judge`).
-- **Writing.** An arithmetic coder stores positions and colors in about 4 to 6 bits a pixel. The format is at the top of src/sketch_file.stet.
+- **Choosing.** The encoder adds pixels where the picture is badly restored (`placing`). Then, in rounds, it tunes the palette (`tuning`), nudges pixels to better places and colors (`moves`), and trades the least useful ones for better ones. It measures each change in a window around it (`draft`, `influence`, `settling`), prices its bits (`pricing`), and measures each batch on the whole picture that its file restores (`standing`). Several lattices and palette sizes compete (`search`, `trial`), and the winner's file is checked (`judge`).
+- **Writing.** An arithmetic coder stores positions and colors in about 4 to 6 bits a pixel. The format is at the top of src/sketch_file.stet. It has two versions, and the second is used only for a picture whose colors take longer to settle.
 
 The busy parts are vector code. src/plain has a plain version of the same method, which is easier to read, and which only the tests use.
 
 ## How far it can be trusted
 
-**Proved**
-- A file that `encode` saves is never larger than the budget.
-- `encode` saves only that file, and the preview that's drawn from its bytes. `decode` draws its preview from the bytes that it reads, by the same function, so the same file gives the same preview.
-- A round of moves either leaves the kept pixels and the palette as they were, or lowers the error that the search measures. That this is the decoded file's error isn't proved. It's tested, and checked on every run for the winner.
+The proofs are about runs that finish. None of them says that the program can't panic.
 
-**Checked on every run,** with a proof that no saved file skips the check: the decoded picture has the original's size, and its exact colors at the marked pixels. Finding which pixels the options mark is only tested.
+**Proved**
+- **The budget.** A file that `encode` saves is never larger than the budget, and nor is any trial's best file.
+- **The preview.** `encode` saves only that file, and the preview that's drawn from its bytes. `decode` draws its preview from the bytes that it reads, by the same function, so the same file gives the same preview. Its left half is the decoded picture. This stops at the pixels: writing them as a PNG is only tested, and so are the dots on the right.
+- **The error.** It's the exact sum of the squared differences between the original and what the decoder makes of a file. A round of moves either leaves a trial's file as it was, or lowers that error. A larger `--rounds` never gives a larger error.
+- **The winner.** The trial with the least error wins. The saved file has the error of its last round, or that of the picture of one color if that's less. That a trial gets started, and that its rounds find anything better, is only tested.
+- **The marks.** The marked pixels are exactly those in an area or not white in the mask. This starts at the areas' numbers and the PNGs' pixels: reading those is only tested.
+- **Refusals.** `encode` refuses only outputs that clash, a PNG that it can't decode, marks that don't fit the picture, or a budget that's below the size of a file of one color with the essential pixels. The refusal names that size, and a budget of that size is accepted. That this file is small is only tested. Neither command succeeds without saving its outputs.
+- **Damage.** `decode` saves nothing unless the file's checksum is right, and a change to any one byte is always refused. Other damage has about one chance in four billion of passing the checksum.
+- **Overwriting.** Before a path is saved, the system has said that it isn't any file that the run reads, or has saved. Another program could still move a file in between.
+- **The coder** never runs out of values for either bit. That a sketch reads back from its file is only tested, but nothing above rests on it, since every file is measured as it's read.
+
+**Checked on every run,** with a proof that no saved file skips the check: the decoded picture has the original's size, and its exact colors at the marked pixels. If it hadn't, `encode` would panic and save nothing.
 
 **Only tested**
 - The fast code gives the same files and pictures as the plain version, bit for bit.
-- The error adds up correctly.
-- A request whose essential pixels fit is met, the budget is well used, and the pictures are good.
-- Spreading comes within half a shade of plain averaging on small grids, and a window's measure is close to the decoder's.
-- Files read back, a damaged one is refused, and a forged one doesn't make the decoder panic.
-- A saved sample still decodes to the same pixels, with and without vector code, and the number of cores doesn't change a file. Only x86-64 has been tried.
-- PNGs are read and written correctly, and an output never replaces an input.
+- The budget is well used, and the pictures are good.
+- Before rounding, spreading comes within half a shade of plain averaging on small grids. On lattices of tens of thousands of nodes it comes within one shade, on three files and forty layouts of long lines. That's for version 2, and so for what `encode` now writes. An older file in version 1 can be much further away (samples/unsettled.spx).
+- A window's measure is close to the decoder's. One pixel's step is proved to be chosen only if that measure falls.
+- Files read back, one that's cut short or has lost or gained a byte is refused, and a forged one doesn't make the decoder panic.
+- Saved samples of both versions still decode to the same pixels, with and without vector code, and the number of cores doesn't change a file. Only x86-64 has been tried.
+- PNGs are read and written correctly.

@@ -1,7 +1,7 @@
 # Notes
 
 ## Open questions about the spec
-- **May some files need a newer decoder?** The first version of the format doesn't always settle at its neighbors' averages: about 3 real files in 100 were 5 to 100 shades away before rounding and clamping, where the owner accepts 1.3. So there's now a version 2, which spreads until it has settled. A file is written in version 2 only if version 1 would give it another error, as 3 of the chapter's 12 are. A decoder from before this change refuses those, and says why. Version 1 files decode as they always did. To write only version 1 again, make `:first` the default version of a `Sketch`, here and in src/plain.
+- **May some files need a newer decoder?** The first version of the format doesn't always settle at its neighbors' averages: 3 of 91 real files were 12 to 102 shades away before rounding and clamping, where the owner accepts 1.3. So there's now a version 2, which spreads until it has settled. A file is written in version 2 only if version 1 would give it another error, as 3 of the chapter's 12 are. A decoder from before this change refuses those, and says why. Version 1 files decode as they always did. To write only version 1 again, make `:first` the default version of a `Sketch`, here and in src/plain.
 - **What is "the preview"?** The spec says that it shows which pixels carry the picture, and that the decoder reproduces it. Here it's one picture with both: the restored picture on the left, and the kept pixels on the right. The decoder writes the left half, and the whole preview if it's asked to.
 - **What is "the measured error", and how large is "a move"?** The error is the sum of the squared differences from the original, over the red, green and blue of every pixel. Decoding the whole picture after each pixel's move would take minutes. So one pixel's step is kept only if the error falls in a window around it, and a batch of steps, or of trades between distant pixels, only if the whole restored picture's error falls. A kept batch may include a change that wouldn't have helped by itself.
 - **Should essential pixels spread?** Here they don't. They're laid on top of the restored picture, so that a marked label stays crisp and has no halo.

@@ -44,7 +44,7 @@ The proofs are about runs that finish. None of them says that the program can't 
 - **The winner.** The trial with the least error wins. The saved file has the error of its last round, or that of the picture of one color if that's less. That a trial gets started, and that its rounds find anything better, is only tested.
 - **The marks.** The marked pixels are exactly those in an area or not white in the mask. This starts at the areas' numbers and the PNGs' pixels: reading those is only tested.
 - **Refusals.** `encode` refuses only outputs that clash, a PNG that it can't decode, marks that don't fit the picture, or a budget that's below the size of a file of one color with the essential pixels. The refusal names that size, and a budget of that size is accepted. That this file is small is only tested. Neither command succeeds without saving its outputs.
-- **Damage.** `decode` saves nothing unless the file's checksum is right, and a change to any one byte is always refused. Other damage has about one chance in four billion of passing the checksum.
+- **Damage.** `decode` saves nothing unless the file's checksum is right, and a change to any one byte is always refused. Other damage is only tested, and could pass the checksum by a rare chance.
 - **Overwriting.** Before a path is saved, the system has said that it isn't any file that the run reads, or has saved. Another program could still move a file in between.
 - **The coder** never runs out of values for either bit. That a sketch reads back from its file is only tested, but nothing above rests on it, since every file is measured as it's read.
 

@@ -155,3 +155,17 @@ test "neither of encode's outputs may be either of its inputs" with scenarios {
     expect read_file_bytes("out.spx") is none and read_file_bytes("preview.png") is none
   })
 }
+
+test "a second mask doesn't take the first one's place" with scenarios {
+  with_tool(() => {
+    var label = Picture.filled(4, 3, picture.white)
+    label.paint(5, [0, 0, 0])
+    write_file("in.png", png.encode(landscape(4, 3)))
+    write_file("label.png", png.encode(label))
+    write_file("blank.png", png.encode(Picture.filled(4, 3, picture.white)))
+    masks = "--mask label.png --mask blank.png"
+    expect run_command("encode in.png out.spx preview.png {masks}").stdout.contains(" 1 essential")
+    expect run_command("encode in.png out.spx label.png {masks}")
+      == refusal("writing label.png would overwrite label.png")
+  })
+}

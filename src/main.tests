@@ -169,3 +169,26 @@ test "a second mask doesn't take the first one's place" with scenarios {
       == refusal("writing label.png would overwrite label.png")
   })
 }
+
+test "however the marks are given, each one is kept" with scenarios {
+  with_tool(() => {
+    original = Picture {
+      width: 4,
+      height: 3,
+      samples: List.filled_by(36, i => u8.wrap(i * i * 37)),
+    }
+
+    write_file("in.png", png.encode(original))
+    var command = "encode in.png out.spx preview.png --rounds 0 --budget 50"
+    for at in [11, 0, 6, 0] {
+      var mask = Picture.filled(4, 3, picture.white)
+      mask.paint(at, [0, 0, 0])
+      write_file("{at}.png", png.encode(mask))
+      command.add(each(" --essential {at % 4},{at / 4}", " --mask {at}.png"))
+    }
+
+    expect run_command(command).exit_code == 0
+    expect sketch_file.decode(saved("out.spx")).essentials
+      == Request { original, budget: 50, marked: [0, 6, 11] }.essentials()
+  })
+}

@@ -16,7 +16,7 @@ Fits a textbook illustration into a kilobyte or two. It keeps a few well-chosen 
 |-|-|
 | `--budget BYTES` | The most that FILE may take. It's 2000 by default. |
 | `--essential X,Y` or `X,Y,W,H` | Keep this pixel or rectangle exactly. 0,0 is the top left. It can be repeated. |
-| `--mask PNG` | Keep exactly each pixel that isn't pure white or clear in this picture, which has the same size. |
+| `--mask PNG` | Keep exactly each pixel that isn't pure white or clear in this picture, which has the same size. It can be repeated. |
 | `--rounds N` | How many more rounds of moves to try after the first few. It's 10 by default. |
 
 `decode FILE PICTURE` writes the restored PNG, and with `--preview PNG` the preview too.
@@ -42,7 +42,7 @@ The proofs are about runs that finish. None of them says that the program can't 
 - **The preview.** `encode` saves only that file, and the preview that's drawn from its bytes. `decode` draws its preview from the bytes that it reads, by the same function, so the same file gives the same preview. Its left half is the decoded picture. This stops at the pixels: writing them as a PNG is only tested, and so are the dots on the right.
 - **The error.** It's the exact sum of the squared differences between the original and what the decoder makes of a file. A round of moves either leaves a trial's file as it was, or lowers that error. A larger `--rounds` never gives a larger error.
 - **The winner.** The trial with the least error wins. The saved file has the error of its last round, or that of the picture of one color if that's less. That a trial gets started, and that its rounds find anything better, is only tested.
-- **The marks.** The marked pixels are exactly those in an area or not white in the mask. This starts at the areas' numbers and the PNGs' pixels: reading those is only tested.
+- **The marks.** The marked pixels are exactly those in an area or not white in a mask. This starts at the areas' numbers and the PNGs' pixels: reading those is only tested.
 - **Refusals.** `encode` refuses only outputs that clash, a PNG that it can't decode, marks that don't fit the picture, or a budget that's below the size of a file of one color with the essential pixels. The refusal names that size, and a budget of that size is accepted. That this file is small is only tested. Neither command succeeds without saving its outputs.
 - **Damage.** `decode` saves nothing unless the file's checksum is right, and a change to any one byte is always refused. Other damage is only tested, and could pass the checksum by a rare chance.
 - **Overwriting.** Before a path is saved, the system has said that it isn't any file that the run reads, or has saved. Another program could still move a file in between.

@@ -41,7 +41,7 @@ data Encode {
   budget: Size = 2000,          // the most bytes that FILE may have
   rounds: Size = 10,            // how many more rounds of moves to try, after the first few
   essential: List<marks.Area>,  // keep this pixel or rectangle exactly
-  mask: cli.File?,              // keep exactly each pixel that isn't white in this picture
+  masks: List<cli.File>,        // keep exactly each pixel that isn't white in this picture
 }
 
 data Decode {
@@ -51,7 +51,7 @@ data Decode {
 Command is cli.Cli
 
 Encode is cli.Cli {
-  budget as "--budget BYTES", essential as "--essential X,Y[,W,H]", mask as "--mask PNG"
+  budget as "--budget BYTES", essential as "--essential X,Y[,W,H]", masks as "--mask PNG"
 }
 
 Decode is cli.Cli { preview as "--preview PNG" }
@@ -97,9 +97,9 @@ fn encode(source: cli.File, file: cli.File, preview_file: cli.File, options: Enc
       or search.best_file failed _
   }
 
-  check_outputs(with_option(source, options.mask), [file, preview_file])
+  check_outputs([source].list() + options.masks, [file, preview_file])
   prove are_apart(file.path(), source.path()) and are_apart(preview_file.path(), source.path())
-  prove if options.mask is some(mask) {
+  prove every mask in options.masks {
     are_apart(file.path(), mask.path()) and are_apart(preview_file.path(), mask.path())
   }
 
@@ -122,32 +122,54 @@ spec fn was_read(picture: Picture, file: cli.File) -> Bool {
   }
 }
 
-// Whether the request has just the pixels that the options' areas and this mask mark.
-spec fn has_marks(request: Request, options: Encode, mask: Picture?) -> Bool {
+// Whether the request has just the pixels that the options' areas and these masks mark.
+spec fn has_marks(request: Request, options: Encode, masks: [Picture]) -> Bool {
   (width, height) = (request.original.width, request.original.height)
-  request.marked == marks.essential_positions(options.essential, mask, width, width * height)
+  request.marked == marks.essential_positions(options.essential, masks, width, width * height)
 }
 
 fn read_request(source: cli.File, options: Encode) -> Request {
+  claim every io.read(path, _) returned _ {
+    path == source.path() or any mask in options.masks { path == mask.path() }
+  }
+
   claim if succeeds {
     was_read(result.original, source) and result.budget == options.budget
   }
 
   claim if succeeds {
-    if options.mask is some(painted) {
-      any read_picture(file) returned mask { file == painted and has_marks(result, options, mask) }
-    } else {
-      has_marks(result, options, none)
+    any read_pictures(files) returned masks {
+      files == options.masks and has_marks(result, options, masks)
     }
   }
 
   original = read_picture(source)
-  mask = options.mask.map(painted => read_picture(painted))
-  marked = marks.positions(original, options.essential, mask) catch problem {
+  masks = read_pictures(options.masks)
+  marked = marks.positions(original, options.essential, masks) catch problem {
     fail Refusal { message: problem.message() }
   }
 
   Request { original, budget: options.budget, marked }
+}
+
+fn read_pictures(files: [cli.File]) -> List<Picture> {
+  claim every io.read(path, _) returned _ {
+    any file in files { path == file.path() }
+  }
+
+  claim if succeeds {
+    result.size == files.size and every index, file in files { was_read(result[index], file) }
+  }
+
+  var pictures = List<Picture>()
+  for done, file in files {
+    invariant pictures.size == done
+    invariant every index in 0..done { was_read(pictures[index], files[index]) }
+
+    pictures.push(read_picture(file))
+  }
+
+  pictures
 }
 
 fn read_picture(source: cli.File) -> Picture {

@@ -1,4 +1,4 @@
-// The teacher's two ways to mark pixels as essential: rectangles, and a painted mask.
+// The teacher's two ways to mark pixels as essential: rectangles, and painted masks.
 import ./picture { Color, Picture, white }
 import ./spread { each_neighbor }
 
@@ -35,10 +35,10 @@ pub fn Problem.message(self) -> Text {
   }
 }
 
-// Whether the teacher marked this pixel: it's in an area, or it isn't white in the mask.
-pub spec fn is_essential(areas: [Area], mask: Picture?, x: Int, y: Int) -> Bool {
+// Whether the teacher marked this pixel: it's in an area, or it isn't white in a mask.
+pub spec fn is_essential(areas: [Area], masks: [Picture], x: Int, y: Int) -> Bool {
   (any area in areas { covers(area, x, y) })
-    or (mask is some(painted) and is_painted(painted.samples, y * painted.width + x))
+    or (any mask in masks { is_painted(mask.samples, y * mask.width + x) })
 }
 
 spec fn covers(area: Area, x: Int, y: Int) -> Bool {
@@ -53,40 +53,39 @@ spec fn is_painted(samples: [u8], position: Int) -> Bool {
 }
 
 // The position of every essential pixel before `end`, in order.
-pub spec fn essential_positions(areas: [Area], mask: Picture?, width: Int, end: Int) -> [Int] {
+pub spec fn essential_positions(areas: [Area], masks: [Picture], width: Int, end: Int) -> [Int] {
   require width > 0
 
-  range_list(0, end).filter(at => is_essential(areas, mask, at % width, at / width))
+  range_list(0, end).filter(at => is_essential(areas, masks, at % width, at / width))
 }
 
 // No pixel that the teacher marked is left out of that list.
-pub proof fn no_mark_is_lost(original: Picture, areas: [Area], mask: Picture?, x: Size, y: Size) {
-  require x < original.width, y < original.height, is_essential(areas, mask, x, y)
-  claim essential_positions(areas, mask, original.width, original.width * original.height)
+pub proof fn no_mark_is_lost(original: Picture, areas: [Area], masks: [Picture], x: Size, y: Size) {
+  require x < original.width, y < original.height, is_essential(areas, masks, x, y)
+  claim essential_positions(areas, masks, original.width, original.width * original.height)
     .has(y * original.width + x)
 
   spec at = y * original.width + x
   prove range_list(0, original.width * original.height)[at] == at
 }
 
-// Whether every area is inside the picture, and any mask is the same size.
-pub spec fn marks_fit(original: Picture, areas: [Area], mask: Picture?) -> Bool {
+// Whether every area is inside the picture, and every mask is the same size.
+pub spec fn marks_fit(original: Picture, areas: [Area], masks: [Picture]) -> Bool {
   (every area in areas {
     area.left + area.width <= original.width and area.top + area.height <= original.height
   })
-    and if mask is some(painted) {
-      painted.width == original.width and painted.height == original.height
+    and every mask in masks {
+      mask.width == original.width and mask.height == original.height
     }
 }
 
-pub fn positions(original: Picture, areas: [Area], mask: Picture?) -> List<Size> fails Problem {
-  claim succeeds == marks_fit(original, areas, mask)
+pub fn positions(original: Picture, areas: [Area], masks: [Picture]) -> List<Size> fails Problem {
+  claim succeeds == marks_fit(original, areas, masks)
   claim if succeeds {
-    result == essential_positions(areas, mask, original.width, original.width * original.height)
+    result == essential_positions(areas, masks, original.width, original.width * original.height)
   }
 
-  if mask is some(painted)
-      and (painted.width != original.width or painted.height != original.height) {
+  if masks.any(mask => mask.width != original.width or mask.height != original.height) {
     fail :mask_size
   }
 
@@ -101,23 +100,23 @@ pub fn positions(original: Picture, areas: [Area], mask: Picture?) -> List<Size>
   spec width = original.width
   for y in 0..original.height {
     invariant is_marked.size == width
-    invariant marked == essential_positions(areas, mask, width, width * y)
+    invariant marked == essential_positions(areas, masks, width, width * y)
 
-    mark_row(areas, mask, blank, y, edit is_marked)
+    mark_row(areas, masks, blank, y, edit is_marked)
     prove every at in width * y..width * y + width {
       at % width == at - width * y and at / width == y
     }
 
     if not is_marked.has(true) {
       prove every end in width * y..width * y + width + 1 {
-        marked == essential_positions(areas, mask, width, end)
+        marked == essential_positions(areas, masks, width, end)
       }
 
       continue
     }
 
     for x in 0..is_marked.size {
-      invariant marked == essential_positions(areas, mask, width, width * y + x)
+      invariant marked == essential_positions(areas, masks, width, width * y + x)
 
       if is_marked[x] { marked.push(y * original.width + x) }
     }
@@ -127,14 +126,19 @@ pub fn positions(original: Picture, areas: [Area], mask: Picture?) -> List<Size>
 }
 
 // `blank` is a white row, since most of a mask's rows can be passed over whole.
-fn mark_row(areas: [Area], mask: Picture?, blank: [u8], y: Size, edit is_marked: [Bool]) {
+fn mark_row(areas: [Area], masks: [Picture], blank: [u8], y: Size, edit is_marked: [Bool]) {
   proved require every sample in blank { sample == 255 }
-  proved require if mask is some(painted) { painted.width == is_marked.size }
-  claim every x in 0..is_marked.size { is_marked[x] == is_essential(areas, mask, x, y) }
+  proved require every mask in masks { mask.width == is_marked.size }
+  claim every x in 0..is_marked.size { is_marked[x] == is_essential(areas, masks, x, y) }
 
   is_marked.fill(false)
-  if mask is some(painted) and painted.row(y) != blank {
-    for x in 0..is_marked.size { is_marked[x] = painted.color(y * painted.width + x) != white }
+  for done, mask in masks {
+    invariant every x in 0..is_marked.size { is_marked[x] == is_essential([], masks[..done], x, y) }
+
+    if mask.row(y) == blank { continue }
+    for x in 0..is_marked.size {
+      if mask.color(y * mask.width + x) != white { is_marked[x] = true }
+    }
   }
 
   for area in areas {

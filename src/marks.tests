@@ -23,11 +23,11 @@ test "a pixel is marked if any area or the mask has it" (
 
   if areas.first_where(area => area.left + area.width > 8 or area.top + area.height > 7)
       is some(bad) {
-    expect positions(original, areas, mask) fails Problem.outside(bad)
+    expect positions(original, areas, [mask]) fails Problem.outside(bad)
     return
   }
 
-  marked = positions(original, areas, mask)
+  marked = positions(original, areas, [mask])
   expect marked.is_sorted()
   for position in 0..56 {
     (x, y) = (position % 8, position / 8)
@@ -39,7 +39,9 @@ test "a pixel is marked if any area or the mask has it" (
 }
 
 test "a mask of another shape is refused" {
-  expect positions(Picture.filled(2, 3, white), [], Picture.filled(3, 2, white)) fails :mask_size
+  expect positions(Picture.filled(2, 3, white), [], [Picture.filled(3, 2, white)]) fails :mask_size
+  masks = [Picture.filled(2, 3, white), Picture.filled(2, 4, white)]
+  expect positions(Picture.filled(2, 3, white), [], masks) fails :mask_size
 }
 
 test "the background has no trace of a marked line" {

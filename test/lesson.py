@@ -1,6 +1,7 @@
 #!/usr/bin/env python3
 """Sends a real illustration through the built program, and checks the rules from outside."""
 import os
+import subprocess
 import zlib
 
 from support import SAMPLES, contents, png_size, read_png, run
@@ -44,6 +45,12 @@ assert png_size("first.png") == (800, 300)
 os.symlink("second.png", "link.png")
 assert "would overwrite" in run("decode", "lesson.spx", "link.png", "--preview", "second.png", exit_code=1)
 assert contents("second.png") == contents("restored.png")
+
+# An output that's sent down a pipe has nothing after it.
+run("encode", source, "small.spx", "small.png", "--budget", "100")
+for outputs, expected in [(["/dev/stdout", "other.png"], "small.spx"), (["other.spx", "/dev/stdout"], "small.png")]:
+    piped = subprocess.check_output([os.environ["PROGRAM"], "encode", source, *outputs, "--budget", "100"])
+    assert piped == contents(expected), piped[-80:]
 
 # Vector code gives the same pixels as the plain build does in src/sketch_file.tests.
 run("decode", f"{SAMPLES}/volcano.spx", "sample.png")

@@ -20,6 +20,11 @@ claim before io.read(_, _) { not io.save called }
 
 claim before io.save(path, _, _) { overwrites_nothing(path) }
 
+// Nothing is printed into an output, which would add to its size and spoil it.
+claim before Console.print(_) {
+  every io.save(path, _, _) returned _ { io.is_same_file(path, stdout_path()) returned false }
+}
+
 spec fn overwrites_nothing(path: Path) -> Bool {
   (every io.read(other, _) returned _ { are_apart(path, other) })
     and after io.save(other, _, _) returned _ { are_apart(path, other) }
@@ -29,6 +34,8 @@ spec fn overwrites_nothing(path: Path) -> Bool {
 spec fn are_apart(output: Path, other: Path) -> Bool {
   io.is_same_file(output, other) returned false and io.is_within(output, other) returned false
 }
+
+fn stdout_path() -> Path { "/dev/stdout" }
 
 // Keeps a few of a picture's pixels in a tiny file, and restores the rest from them.
 type Command =

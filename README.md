@@ -10,7 +10,7 @@ Fits a textbook illustration into a kilobyte or two. It keeps a few well-chosen 
     tmp/sparsepix encode samples/volcano.png tmp/volcano.spx tmp/preview.png --budget 1500 --essential 184,86,32,6
     tmp/sparsepix decode tmp/volcano.spx tmp/volcano.png
 
-`encode PICTURE FILE PREVIEW` reads a PNG, writes the small file and its preview, and prints the size and the error (the root mean square, in shades from 0 to 255).
+`encode PICTURE FILE PREVIEW` reads a PNG, writes the small file and its preview, and prints the size and the error (the root mean square, in shades from 0 to 255). It doesn't print those if FILE or PREVIEW is `/dev/stdout`.
 
 | Option | Meaning |
 |-|-|

@@ -119,8 +119,10 @@ fn encode(source: cli.File, file: cli.File, preview_file: cli.File, options: Enc
   io.save(preview_file.path(), preview_png(best.sketch()))
   check_output(file, [preview_file])
   io.save(file.path(), best.file)
-  Console.print(summary(request, best))
+  if not is_stdout(file) and not is_stdout(preview_file) { Console.print(summary(request, best)) }
 }
+
+fn is_stdout(output: cli.File) -> Bool { io.is_same_file(output.path(), stdout_path()) }
 
 // Whether this picture was read from this file.
 spec fn was_read(picture: Picture, file: cli.File) -> Bool {

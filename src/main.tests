@@ -192,3 +192,23 @@ test "however the marks are given, each one is kept" with scenarios {
       == Request { original, budget: 50, marked: [0, 6, 11] }.essentials()
   })
 }
+
+// Whether the teacher has a preview that isn't what the pupils would get from the file beside it.
+fn has_wrong_preview() -> Bool {
+  shown = png.decode(saved("preview.png")) catch _ { return false }
+  shown != preview.draw(sketch_file.decode(saved("out.spx")))
+}
+
+fn write_older_lesson() {
+  write_file("out.spx", ramp_file())
+  write_file("preview.png", png.encode(preview.draw(sketch_file.decode(ramp_file()))))
+}
+
+test "a file that can't be saved leaves no preview of itself beside an older one" with scenarios {
+  with_tool(() => {
+    write_older_lesson()
+    write_file("in.png", png.encode(Picture.filled(5, 4, [10, 120, 230])))
+    expect run_command("encode in.png missing/out.spx preview.png").exit_code == 2
+    expect saved("out.spx") == ramp_file() and not has_wrong_preview()
+  })
+}

@@ -212,3 +212,32 @@ test "a file that can't be saved leaves no preview of itself beside an older one
     expect saved("out.spx") == ramp_file() and not has_wrong_preview()
   })
 }
+
+test "whatever fails, a preview is never left beside another picture's file" with scenarios {
+  with_tool(() => {
+    write_older_lesson()
+    write_file("in.png", png.encode(Picture.filled(5, 4, [10, 120, 230])))
+    var exit_code = 1
+    simulate(() => {
+      exit_code = run_command("encode in.png out.spx preview.png").exit_code
+    })
+
+    expect not has_wrong_preview()
+    if exit_code == 0 { expect png.decode(saved("preview.png")).width == 10 }
+  })
+}
+
+test "whatever fails, a preview is never left beside another decoded picture" with scenarios {
+  with_tool(() => {
+    write_file("ramp.spx", ramp_file())
+    write_file("out.png", png.encode(Picture.filled(1, 1, [9, 9, 9])))
+    write_file("preview.png", png.encode(Picture.filled(2, 1, [9, 9, 9])))
+    simulate(() => {
+      _ = run_command("decode ramp.spx out.png --preview preview.png")
+    })
+
+    restored = png.decode(saved("out.png"))
+    shown = png.decode(saved("preview.png")) catch _ { return }
+    expect shown.row(0).starts_with(restored.row(0))
+  })
+}

@@ -24,5 +24,5 @@
 - Other kept pixels are rounded to a palette of up to 256 colors, which the encoder chooses.
 - In the preview, kept pixels are drawn as dots that grow with the lattice's spacing, and essential pixels at their true size.
 - The same picture and options always give the same file.
-- An output replaces an older file of its name, whole or not at all. `encode` saves the preview first, so if it then can't save the file, the new preview stays.
-- Two outputs that are the same file are refused before anything is written. If that shows only once the file exists, as with a link to a missing file, the first is saved and the second is refused.
+- An output replaces an older file of its name, whole or not at all. The preview is emptied first and saved last, so a run that fails while saving may leave it empty. `decode --preview` draws it again.
+- Two outputs that are the same file are refused before anything is written. If that shows only once the file exists, as with a link to a missing file, the other output is saved and the preview is refused.

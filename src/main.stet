@@ -15,7 +15,7 @@ import ./sketch_file
 claim never uses files except [io.read, io.save, io.is_same_file, io.is_within]
 claim never uses io.save except [encode, decode]
 
-// Nothing is saved over an input, or over another output.
+// Nothing is saved over an input, or over another output that isn't empty.
 claim before io.read(_, _) { not io.save called }
 
 claim before io.save(path, _, _) { overwrites_nothing(path) }
@@ -26,8 +26,12 @@ claim before Console.print(_) {
 }
 
 spec fn overwrites_nothing(path: Path) -> Bool {
-  (every io.read(other, _) returned _ { are_apart(path, other) })
-    and after io.save(other, _, _) returned _ { are_apart(path, other) }
+  is_no_input(path)
+    and after io.save(other, bytes, _) returned _ { bytes.is_empty() or are_apart(path, other) }
+}
+
+spec fn is_no_input(path: Path) -> Bool {
+  every io.read(other, _) returned _ { are_apart(path, other) }
 }
 
 // Whether the system has said that these paths lead to different files.
@@ -84,8 +88,8 @@ fn encode(source: cli.File, file: cli.File, preview_file: cli.File, options: Enc
               }
           } else {
             path == preview_file.path()
-              and sketch_file.decode(best.file) returns sketch
-              and bytes == preview_png(sketch)
+              and (bytes.is_empty()
+                or (sketch_file.decode(best.file) returns sketch and bytes == preview_png(sketch)))
           }
       }
     }
@@ -93,7 +97,7 @@ fn encode(source: cli.File, file: cli.File, preview_file: cli.File, options: Enc
 
   // It doesn't succeed with an output left unsaved.
   claim if succeeds {
-    io.save(file.path()) returned _ and io.save(preview_file.path()) returned _
+    io.save(file.path()) returned _ and ends_with_preview(preview_file)
   }
 
   // It has no other reasons to refuse than these.
@@ -111,14 +115,14 @@ fn encode(source: cli.File, file: cli.File, preview_file: cli.File, options: Enc
   }
 
   request = read_request(source, options)
+  prove is_no_input(file.path()) and is_no_input(preview_file.path())
+
   best = search.best_file(request, options.rounds) catch over {
     needer = if request.marked.is_empty() { "a file needs" } else { "the essential pixels need" }
     fail Refusal { message: "{needer} {over.needed} bytes, and the budget is {request.budget}" }
   }
 
-  io.save(preview_file.path(), preview_png(best.sketch()))
-  check_output(file, [preview_file])
-  io.save(file.path(), best.file)
+  save_with_preview(file, best.file, preview_file, preview_png(best.sketch()))
   if not is_stdout(file) and not is_stdout(preview_file) { Console.print(summary(request, best)) }
 }
 
@@ -209,14 +213,14 @@ fn decode(file: cli.File, out: cli.File, options: Decode) {
         and ((path == out.path() and bytes == png.encode(judge.restored_from(contents)))
           or (options.preview is some(wanted)
             and path == wanted.path()
-            and bytes == preview_png(sketch)))
+            and (bytes.is_empty() or bytes == preview_png(sketch))))
     }
   }
 
   // It doesn't succeed with an output left unsaved.
   claim if succeeds {
     io.save(out.path()) returned _
-      and if options.preview is some(wanted) { io.save(wanted.path()) returned _ }
+      and if options.preview is some(wanted) { ends_with_preview(wanted) }
   }
 
   check_outputs([file], with_option(out, options.preview))
@@ -225,10 +229,32 @@ fn decode(file: cli.File, out: cli.File, options: Decode) {
     fail Refusal { message: "{file}: {problem.message}" }
   }
 
-  io.save(out.path(), png.encode(sketch.restore()))
-  if options.preview is some(wanted) {
-    check_output(wanted, [out])
-    io.save(wanted.path(), preview_png(sketch))
+  restored = png.encode(sketch.restore())
+  match options.preview {
+    some(wanted) => save_with_preview(out, restored, wanted, preview_png(sketch))
+    none => io.save(out.path(), restored)
+  }
+}
+
+// Two files can't be replaced in one step, so the preview is emptied first. Then wherever a run
+// stops, it leaves no preview beside a file that it doesn't show.
+fn save_with_preview(out: cli.File, contents: [u8], preview_file: cli.File, drawn: [u8]) {
+  claim before io.save(_, bytes, _) {
+    bytes.is_empty() or io.save(preview_file.path(), []) returned _
+  }
+
+  io.save(preview_file.path(), [])
+  prove every io.save(_, bytes, _) returned _ { bytes.is_empty() }
+
+  io.save(out.path(), contents)
+  check_output(preview_file, [out])
+  io.save(preview_file.path(), drawn)
+}
+
+// Whether the last save put a preview in this file, and didn't just empty it.
+spec fn ends_with_preview(file: cli.File) -> Bool {
+  any preview_png(_) returned drawn {
+    last io.save(path, bytes, _) returned _ and path == file.path() and bytes == drawn
   }
 }
 
@@ -241,7 +267,7 @@ fn with_option(operand: cli.File, option: cli.File?) -> List<cli.File> {
 // Refuses an output that would replace an input or another output.
 //
 // Two names for a file that isn't there yet may look different, as when one is a link to the other.
-// So a command checks its second output again, once it has saved the first.
+// So the preview's name is checked again, once the other output has been saved.
 fn check_outputs(inputs: [cli.File], outputs: [cli.File]) {
   claim if succeeds {
     every index, output in outputs {

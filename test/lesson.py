@@ -41,7 +41,8 @@ for link in ["hard.png", "soft.png"]:
 # A link to an output that isn't there yet is found out once the first output has been saved.
 os.symlink("first.png", "second.spx")
 assert "would overwrite" in run("encode", source, "second.spx", "first.png", "--budget", "50", exit_code=1)
-assert png_size("first.png") == (800, 300)
+run("decode", "second.spx", "whole.png")
+assert png_size("whole.png") == (400, 300)
 os.symlink("second.png", "link.png")
 assert "would overwrite" in run("decode", "lesson.spx", "link.png", "--preview", "second.png", exit_code=1)
 assert contents("second.png") == contents("restored.png")

@@ -152,3 +152,7 @@ test "any picture is read and written as the plain version does it" (
 
   expect decode(file) == expected and encode(expected) == plain.encode(expected)
 }
+
+test "only as many bits of the clear color count as a sample has" {
+  expect grays(file_of((2, 1), 8, 0, [0, 7, 8], chunk("tRNS", [0xff, 7]))) == [255, 8]
+}

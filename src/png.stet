@@ -268,7 +268,7 @@ fn Chunks.color(self, row: [u8], column: Size) -> Color fails Problem {
 
   // Without an alpha channel or a palette, the transparency chunk names one color that's clear.
   is_clear = @transparency.size == 2 * channels
-    and samples[..channels] == @transparency.chunks(2).map(pair => Int(pair.load_be16(0)))
+    and samples[..channels] == @transparency.chunks(2).map(pair => Int(pair.load_be16(0)) & full)
   opacity = if is_clear { 0 } else { full }
 
   [first, second, third, fourth] = samples

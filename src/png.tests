@@ -156,3 +156,7 @@ test "any picture is read and written as the plain version does it" (
 test "only as many bits of the clear color count as a sample has" {
   expect grays(file_of((2, 1), 8, 0, [0, 7, 8], chunk("tRNS", [0xff, 7]))) == [255, 8]
 }
+
+test "a chunk that has to be understood, and isn't, is refused" {
+  expect decode(file_of((2, 1), 8, 0, [0, 7, 8], chunk("CgBI", [0; 4]))) fails _
+}

@@ -160,3 +160,16 @@ test "only as many bits of the clear color count as a sample has" {
 test "a chunk that has to be understood, and isn't, is refused" {
   expect decode(file_of((2, 1), 8, 0, [0, 7, 8], chunk("CgBI", [0; 4]))) fails _
 }
+
+test "any other chunk is passed over only if its name starts with a small letter" {
+  first = u8(Int('A') + each(0..26) + each(0, 32))
+  (extra, file) = (chunk([first, 'x', 'Y', each('z', 'Z')], [1]), file_of((1, 1), 8, 0, [0, 7]))
+  at = each(signature.size, signature.size + 25, file.size - 12)
+  changed = concat([file[..at], extra, file[at..]])
+  if first is 'a'..='z' {
+    expect grays(changed) == [7]
+  } else {
+    expect decode(changed) fails _
+    expect plain.decode(changed) fails _
+  }
+}

@@ -8,6 +8,7 @@ const signature: [u8] = [0x89, 'P', 'N', 'G', '\r', '\n', 0x1a, '\n']
 pub table Problem | message: Str {
   not_png         | "it isn't a PNG picture"
   damaged         | "the PNG picture is damaged or incomplete"
+  unknown_chunk   | "the PNG picture needs an extension that sparsepix doesn't know"
   too_large       | "the picture is over {max_side} pixels wide or high"
 }
 
@@ -23,7 +24,7 @@ type Depth = Int where 1 <= it <= 16
 
 data Header { width: Side, height: Side, depth: Depth, layout: Layout, is_interlaced: Bool }
 
-// The chunks that say what the pixels are. All others, such as color profiles, are ignored.
+// The chunks that say what the pixels are. Optional ones, such as color profiles, are ignored.
 data Chunks { header: Header, palette: [u8], transparency: [u8], compressed: List<u8> }
 
 // The pixels that are stored together: from (left, top), every `across` and `down` pixels.
@@ -122,11 +123,15 @@ fn read_chunks(file: [u8]) -> Chunks fails Problem {
     name = rest[4..8]
     body = rest[8..8 + size]
     rest = rest[12 + size..]
-    if name == "IHDR" { header = read_header(body) }
-    if name == "PLTE" { palette = body }
-    if name == "tRNS" { transparency = body }
-    if name == "IDAT" { compressed.extend(body) }
-    if name == "IEND" { break }
+    match name {
+      "IHDR" => header = read_header(body)
+      "PLTE" => palette = body
+      "tRNS" => transparency = body
+      "IDAT" => compressed.extend(body)
+      "IEND" => break
+      // A capital marks a chunk that may change what the pixels mean.
+      else => if name[0] is 'A'..='Z' { fail Problem.unknown_chunk }
+    }
   }
 
   Chunks { header: header else fail Problem.damaged, palette, transparency, compressed }

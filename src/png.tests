@@ -158,7 +158,7 @@ test "only as many bits of the clear color count as a sample has" {
 }
 
 test "a chunk that has to be understood, and isn't, is refused" {
-  expect decode(file_of((2, 1), 8, 0, [0, 7, 8], chunk("CgBI", [0; 4]))) fails _
+  expect decode(file_of((2, 1), 8, 0, [0, 7, 8], chunk("CgBI", [0; 4]))) fails :unknown_chunk
 }
 
 test "any other chunk is passed over only if its name starts with a small letter" {
@@ -169,7 +169,7 @@ test "any other chunk is passed over only if its name starts with a small letter
   if first is 'a'..='z' {
     expect grays(changed) == [7]
   } else {
-    expect decode(changed) fails _
-    expect plain.decode(changed) fails _
+    expect decode(changed) fails :unknown_chunk
+    expect plain.decode(changed) fails :unknown_chunk
   }
 }

@@ -241,3 +241,17 @@ test "whatever fails, a preview is never left beside another decoded picture" wi
     expect shown.row(0).starts_with(restored.row(0))
   })
 }
+
+test "an option that takes one value is refused if it's given two" with scenarios {
+  with_tool(() => {
+    write_file("in.png", png.encode(landscape(4, 3)))
+    write_file("ramp.spx", ramp_file())
+    command = each(
+      "encode in.png out preview.png --budget 20 --budget 50",
+      "encode in.png out preview.png --rounds 1 --rounds 0",
+      "decode ramp.spx out --preview one.png --preview two.png",
+    )
+
+    expect run_command(command).exit_code == 2 and read_file_bytes("out") is none
+  })
+}

@@ -310,7 +310,7 @@ fn run(command: Command) {
 }
 
 fn main() -> u8 {
-  command = cli.read<Command>("sparsepix") catch e { return cli.report(e) }
+  command = cli.read<Command>("sparsepix", reject_repeats: true) catch e { return cli.report(e) }
   run(command) catch e {
     return match e {
       Refusal(refusal) => io.report(1, "sparsepix: {system.unquoted_line(refusal.message)}")

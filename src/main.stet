@@ -102,7 +102,9 @@ fn encode(source: cli.File, file: cli.File, preview_file: cli.File, options: Enc
 
   // It has no other reasons to refuse than these.
   claim if fails Refusal(_) {
-    check_output failed _
+    clashes(file, [source].list() + options.masks)
+      or clashes(preview_file, [source].list() + options.masks)
+      or clashes(preview_file, [file])
       or png.decode failed _
       or marks.positions failed _
       or search.best_file failed _
@@ -223,6 +225,13 @@ fn decode(file: cli.File, out: cli.File, options: Decode) {
       and if options.preview is some(wanted) { ends_with_preview(wanted) }
   }
 
+  // It has no other reasons to refuse than these.
+  claim if fails Refusal(_) {
+    clashes(out, [file])
+      or (options.preview is some(wanted) and (clashes(wanted, [file]) or clashes(wanted, [out])))
+      or any io.read(_, _) returned contents { sketch_file.decode(contents) fails _ }
+  }
+
   check_outputs([file], with_option(out, options.preview))
   contents = io.read(file.path())
   sketch = sketch_file.decode(contents) catch problem {
@@ -275,6 +284,10 @@ fn check_outputs(inputs: [cli.File], outputs: [cli.File]) {
     }
   }
 
+  claim if fails Refusal(_) {
+    any index, output in outputs { clashes(output, inputs) or clashes(output, outputs[..index]) }
+  }
+
   for index, output in outputs {
     invariant every done in 0..index {
       is_apart_from(outputs[done], inputs) and is_apart_from(outputs[done], outputs[..done])
@@ -287,6 +300,7 @@ fn check_outputs(inputs: [cli.File], outputs: [cli.File]) {
 
 fn check_output(output: cli.File, others: [cli.File]) {
   claim if succeeds { is_apart_from(output, others) }
+  claim if fails Refusal(_) { clashes(output, others) }
 
   for done, other in others {
     invariant is_apart_from(output, others[..done])
@@ -300,6 +314,14 @@ fn check_output(output: cli.File, others: [cli.File]) {
 
 spec fn is_apart_from(output: cli.File, others: [cli.File]) -> Bool {
   every other in others { are_apart(output.path(), other.path()) }
+}
+
+// Whether the system has said that this output is one of the others, or is inside it.
+spec fn clashes(output: cli.File, others: [cli.File]) -> Bool {
+  any other in others {
+    io.is_same_file(output.path(), other.path()) returned true
+      or io.is_within(output.path(), other.path()) returned true
+  }
 }
 
 fn run(command: Command) {

@@ -89,7 +89,7 @@ fn encode(source: cli.File, file: cli.File, preview_file: cli.File, options: Enc
           } else {
             path == preview_file.path()
               and (bytes.is_empty()
-                or (sketch_file.decode(best.file) returns sketch and bytes == preview_png(sketch)))
+                or (sketch_file.decode(best.file) returns sketch and is_preview(bytes, sketch)))
           }
       }
     }
@@ -215,7 +215,7 @@ fn decode(file: cli.File, out: cli.File, options: Decode) {
         and ((path == out.path() and bytes == png.encode(judge.restored_from(contents)))
           or (options.preview is some(wanted)
             and path == wanted.path()
-            and (bytes.is_empty() or bytes == preview_png(sketch))))
+            and (bytes.is_empty() or is_preview(bytes, sketch))))
     }
   }
 
@@ -258,6 +258,10 @@ fn save_with_preview(out: cli.File, contents: [u8], preview_file: cli.File, draw
   io.save(out.path(), contents)
   check_output(preview_file, [out])
   io.save(preview_file.path(), drawn)
+}
+
+spec fn is_preview(bytes: [u8], sketch: Sketch) -> Bool {
+  bytes == png.encode(preview.draw(sketch))
 }
 
 // Whether the last save put a preview in this file, and didn't just empty it.
@@ -325,6 +329,14 @@ spec fn clashes(output: cli.File, others: [cli.File]) -> Bool {
 }
 
 fn run(command: Command) {
+  // Each operand is used as what the command line says that it is.
+  claim if succeeds {
+    match command {
+      :encode(source, file, shown, options) => encode(source, file, shown, options) returned _
+      :decode(file, out, options) => decode(file, out, options) returned _
+    }
+  }
+
   match command {
     :encode(source, file, preview_file, options) => encode(source, file, preview_file, options)
     :decode(file, out, options) => decode(file, out, options)
@@ -332,6 +344,11 @@ fn run(command: Command) {
 }
 
 fn main() -> u8 {
+  // Once the command line has been read, an exit code of 0 means that its command succeeded.
+  claim after cli.read<Command>(_, _, _, _, _) returned command {
+    result != 0 or run(command) returned _
+  }
+
   command = cli.read<Command>("sparsepix", reject_repeats: true) catch e { return cli.report(e) }
   run(command) catch e {
     return match e {

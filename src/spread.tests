@@ -1,9 +1,12 @@
 import codec
 import math
 import random
+import ./judge { Request }
 import ./lattice { Lattice }
+import ./picture { Picture, white }
 import ./plain/sketch_file as plain_file
 import ./plain/spread as plain
+import ./search
 import ./sketch { Sketch, Version }
 import ./sketch_file
 
@@ -165,6 +168,25 @@ fn fences(seed: u8) -> Sketch {
 test "fences on lattices of real sizes come within one shade" {
   set_time_limit(120s)
   expect_to_settle(fences(u8(each(0..40))), 0)
+}
+
+// On a lattice this thin, either version can swing far past the averages. The encoder leaves such a
+// file behind for its error, unless the swing is past white or black, where it doesn't show.
+test "what the encoder makes of a long, thin picture shows within one shade" {
+  set_time_limit(120s)
+  var rng = random.new(each(0..8)), strip = Picture.filled(1000, 2, white)
+  for _ in 0..5 {
+    (left, shade) = (rng.below(990), u8(rng.below(256)))
+    for i in 0..2 + 2 * rng.below(10) { strip.paint(1000 * (i % 2) + left + i / 2, [shade; 3]) }
+  }
+
+  sketch = search.best_file(Request { original: strip, budget: 100, marked: [] }, 0).sketch()
+  shown = sketch.spread_colors()[0].map(value => value.clamp(0.0, 255.0))
+  is_held = sketch.kept.map(shade => shade is not none)
+  expect is_held.has(true)
+  for node, exact in exactly_averaged(sketch.lattice.columns(), is_held, shown) {
+    expect (F64(shown[node]) - exact).abs() < 1.0
+  }
 }
 
 test "two held columns give an even ramp across a wide gap" {

@@ -16,14 +16,14 @@ Fits a textbook illustration into a kilobyte or two. It keeps a few well-chosen 
 |-|-|
 | `--budget BYTES` | The most that FILE may take. It's 2000 by default. |
 | `--essential X,Y` or `X,Y,W,H` | Keep this pixel or rectangle exactly. 0,0 is the top left. It can be repeated. |
-| `--mask PNG` | Keep exactly each pixel that isn't pure white or clear in this picture, which has the same size. It can be repeated. |
+| `--mask PNG` | Keep exactly each pixel that isn't pure white when this picture, which has the same size, is laid on a white page. It can be repeated. |
 | `--rounds N` | How many more rounds of moves to try after the first few. It's 10 by default. |
 
 `decode FILE PICTURE` writes the restored PNG, and with `--preview PNG` the preview too.
 
-The exit code is 1 if a request is refused or a file is damaged, and 2 for a wrong command line or a file that can't be read or written. If the essential pixels don't fit, the message says how many bytes they need.
+The exit code is 1 if a request is refused or a file is damaged, and 2 for a wrong command line or a file that can't be read or written. Only `--essential` and `--mask` can be given twice. If the essential pixels don't fit, the message says how many bytes they need.
 
-Encoding takes about half a second for each 1,000 bytes on four cores with AVX-512, and under twice that with AVX2. Decoding takes 5 to 35 ms with the preview. A chapter of twelve illustrations, up to 1600 × 1200, takes 11 seconds and at most 67 MB (test/chapter.py). The largest picture, 8192 × 8192, takes 4 seconds and 600 MB to encode in 2,000 bytes, and a tenth of a second to decode.
+Encoding takes about half a second for each 1,000 bytes on four cores with AVX-512, and under twice that with AVX2. Decoding takes 5 to 35 ms with the preview. A chapter of twelve illustrations, up to 1600 × 1200, takes 11 seconds and at most 67 MB (test/chapter.py). The largest picture, 8192 × 8192, takes 4 seconds and 600 MB to encode in 2,000 bytes, and a tenth of a second to decode. Marked pixels add to that: with all of that picture marked, the refusal takes half a minute and 2.8 GB.
 
 ## How it works
 
@@ -38,23 +38,24 @@ The busy parts are vector code. src/plain has a plain version of the same method
 The proofs are about runs that finish. None of them says that the program can't panic.
 
 **Proved**
-- **The budget.** A file that `encode` saves is never larger than the budget, and nor is any trial's best file.
+- **The budget.** A file that `encode` saves is never larger than the budget, and nor is any trial's best file. The summary is printed only once the system has said that no output is standard output.
 - **The preview.** `encode` saves only that file, and the preview that's drawn from its bytes. `decode` draws its preview from the bytes that it reads, by the same function, so the same file gives the same preview. Its left half is the decoded picture. This stops at the pixels: writing them as a PNG is only tested, and so are the dots on the right.
 - **The error.** It's the exact sum of the squared differences between the original and what the decoder makes of a file. A round of moves either leaves a trial's file as it was, or lowers that error. A larger `--rounds` never gives a larger error.
 - **The winner.** The trial with the least error wins. The saved file has the error of its last round, or that of the picture of one color if that's less. That a trial gets started, and that its rounds find anything better, is only tested.
 - **The marks.** The marked pixels are exactly those in an area or not white in a mask. This starts at the areas' numbers and the PNGs' pixels: reading those is only tested.
-- **Refusals.** `encode` refuses only outputs that clash, a PNG that it can't decode, marks that don't fit the picture, or a budget that's below the size of a file of one color with the essential pixels. The refusal names that size, and a budget of that size is accepted. That this file is small is only tested. Neither command succeeds without saving its outputs.
+- **Refusals.** `encode` refuses only outputs that clash, a PNG that it can't decode, marks that don't fit the picture, or a budget that's below the size of its plainest file. A budget of that size is accepted. That this file is small, with one color and the essential pixels, and that the message gives its size, is only tested. `decode` refuses only outputs that clash, or a file that it can't decode. Once a command line has been parsed, the exit code is 0 only if its outputs were saved.
 - **Damage.** `decode` saves nothing unless the file's checksum is right, and a change to any one byte is always refused. Other damage is only tested, and could pass the checksum by a rare chance.
-- **Overwriting.** Before a path is saved, the system has said that it isn't any file that the run reads, or has saved. Another program could still move a file in between.
+- **Overwriting.** Before a path is saved, the system has said that it isn't any file that the run reads, or has saved any bytes in. Another program could still move a file in between.
 - **The coder** never runs out of values for either bit. That a sketch reads back from its file is only tested, but nothing above rests on it, since every file is measured as it's read.
 
 **Checked on every run,** with a proof that no saved file skips the check: the decoded picture has the original's size, and its exact colors at the marked pixels. If it hadn't, `encode` would panic and save nothing.
 
 **Only tested**
 - The fast code gives the same files and pictures as the plain version, bit for bit.
-- The budget is well used, and the pictures are good.
-- Before rounding, spreading comes within half a shade of plain averaging on small grids. On lattices of tens of thousands of nodes it comes within one shade, on three files and forty layouts of long lines. That's for version 2, and so for what `encode` now writes. An older file in version 1 can be much further away (samples/unsettled.spx).
+- The budget is nearly filled for the volcano and a small landscape, and the pictures are good. A sparse drawing can leave most of it unused (NOTES.md).
+- Before rounding, spreading comes within half a shade of plain averaging on small grids. On lattices of tens of thousands of nodes it comes within one shade, on three files and forty layouts of long lines. That's for version 2. On a lattice that's only a few nodes thick, even that can be far off, so there the test is of what `encode` writes, once it's clamped to 0 to 255. An older file in version 1 can be much further away (samples/unsettled.spx).
 - A window's measure is close to the decoder's. One pixel's step is proved to be chosen only if that measure falls.
 - Files read back, one that's cut short or has lost or gained a byte is refused, and a forged one doesn't make the decoder panic.
 - Saved samples of both versions still decode to the same pixels, with and without vector code, and the number of cores doesn't change a file. Only x86-64 has been tried.
-- PNGs are read and written correctly.
+- A run that's killed, loses power or meets a failing disk leaves no preview beside a file that it doesn't show.
+- PNGs of every layout and depth are read as the standard says (test/pngs.py), and written ones read back.

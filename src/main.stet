@@ -176,15 +176,7 @@ fn read_pictures(files: [cli.File]) -> List<Picture> {
     result.size == files.size and every index, file in files { was_read(result[index], file) }
   }
 
-  var pictures = List<Picture>()
-  for done, file in files {
-    invariant pictures.size == done
-    invariant every index in 0..done { was_read(pictures[index], files[index]) }
-
-    pictures.push(read_picture(file))
-  }
-
-  pictures
+  files.map(file => read_picture(file))
 }
 
 fn read_picture(source: cli.File) -> Picture {
@@ -293,10 +285,6 @@ fn check_outputs(inputs: [cli.File], outputs: [cli.File]) {
   }
 
   for index, output in outputs {
-    invariant every done in 0..index {
-      is_apart_from(outputs[done], inputs) and is_apart_from(outputs[done], outputs[..done])
-    }
-
     check_output(output, inputs)
     check_output(output, outputs[..index])
   }
@@ -306,9 +294,7 @@ fn check_output(output: cli.File, others: [cli.File]) {
   claim if succeeds { is_apart_from(output, others) }
   claim if fails Refusal(_) { clashes(output, others) }
 
-  for done, other in others {
-    invariant is_apart_from(output, others[..done])
-
+  for other in others {
     // Only `is_within` can compare files that don't exist yet.
     if io.is_same_file(output.path(), other.path()) or io.is_within(output.path(), other.path()) {
       fail Refusal { message: "writing {output} would overwrite {other}" }

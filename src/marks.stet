@@ -132,9 +132,7 @@ fn mark_row(areas: [Area], masks: [Picture], blank: [u8], y: Size, edit is_marke
   claim every x in 0..is_marked.size { is_marked[x] == is_essential(areas, masks, x, y) }
 
   is_marked.fill(false)
-  for done, mask in masks {
-    invariant every x in 0..is_marked.size { is_marked[x] == is_essential([], masks[..done], x, y) }
-
+  for mask in masks {
     if mask.row(y) == blank { continue }
     for x in 0..is_marked.size {
       if mask.color(y * mask.width + x) != white { is_marked[x] = true }

@@ -91,6 +91,7 @@ fn band_error(
   size = 3 * original.width
   var band = Band.new(enlarger, top), row = List.filled(size, u8(0)), error = 0
   for y in top..bottom {
+    // So far it has the error of the band's rows above this one.
     invariant error == error_above(restored, original, y) - error_above(restored, original, top)
 
     sketch.fill_row(edit band, y, edit row)

@@ -255,3 +255,15 @@ test "an option that takes one value is refused if it's given two" with scenario
     expect run_command(command).exit_code == 2 and read_file_bytes("out") is none
   })
 }
+
+test "an original that's named as an output by mistake is left as it was" with scenarios {
+  with_tool(() => {
+    original = png.encode(landscape(4, 3))
+    for name in ["a.png", "b.png", "c.png"] { write_file(name, original) }
+    write_file("lesson.spx", ramp_file())
+
+    run = run_command(each("encode a.png b.png c.png", "decode lesson.spx b.png"))
+    expect saved("b.png") == original and saved("c.png") == original
+    expect run.exit_code == 1 and run.stderr.contains("b.png") and run.stderr.contains("--force")
+  })
+}

@@ -12,7 +12,7 @@ import ./sketch { Sketch }
 import ./sketch_file
 
 // Files are written only by the two commands, and read only whole, by name.
-claim never uses files except [io.read, io.save, io.is_same_file, io.is_within]
+claim never uses files except [io.read, io.save, io.stat, io.is_same_file, io.is_within]
 claim never uses io.save except [encode, decode]
 
 // Nothing is saved over an input, or over another output that isn't empty.
@@ -39,6 +39,20 @@ spec fn are_apart(output: Path, other: Path) -> Bool {
   io.is_same_file(output, other) returned false and io.is_within(output, other) returned false
 }
 
+// Whether the system has said that there are no bytes to lose at this path.
+spec fn is_vacant(path: Path) -> Bool {
+  any io.stat(asked) returned found { asked == path and not has_bytes(found) }
+}
+
+// An input may be slow to arrive, so what the system said before it came isn't enough.
+spec fn is_still_vacant(path: Path) -> Bool {
+  io.read called and after io.read(_, _) returned _ { is_vacant(path) }
+}
+
+spec fn has_bytes(found: io.Stat?) -> Bool {
+  found is some(stat) and stat.kind is :file and stat.size > 0
+}
+
 fn stdout_path() -> Path { "/dev/stdout" }
 
 // Keeps a few of a picture's pixels in a tiny file, and restores the rest from them.
@@ -53,10 +67,12 @@ data Encode {
   rounds: Size = 10,            // how many more rounds of moves to try, after the first few
   essential: List<marks.Area>,  // keep this pixel or rectangle exactly
   masks: List<cli.File>,        // keep exactly each pixel that isn't white in this picture
+  force: Bool,                  // replace outputs that are already there
 }
 
 data Decode {
   preview: cli.File?,  // also write the preview that `encode` wrote
+  force: Bool,         // replace outputs that are already there
 }
 
 Command is cli.Cli
@@ -72,6 +88,12 @@ data Refusal { message: Text }
 
 fn encode(source: cli.File, file: cli.File, preview_file: cli.File, options: Encode) {
   claim before io.save(path, _, _) { overwrites_nothing(path) }
+
+  // Only --force replaces a file, and nobody waits for an input to be told so.
+  claim before io.save(path, _, _) { options.force or is_still_vacant(path) }
+  claim before io.read(_, _) {
+    options.force or (is_vacant(file.path()) and is_vacant(preview_file.path()))
+  }
 
   // Nothing is saved but a file that the judge passed, and the preview that's drawn from its bytes.
   claim before io.save(path, bytes, _) {
@@ -197,6 +219,13 @@ fn summary(request: Request, best: judge.Best) -> Text {
 
 fn decode(file: cli.File, out: cli.File, options: Decode) {
   claim before io.save(path, _, _) { overwrites_nothing(path) }
+
+  // Only --force replaces a file, and nobody waits for an input to be told so.
+  claim before io.save(path, _, _) { options.force or is_still_vacant(path) }
+  claim before io.read(_, _) {
+    options.force
+      or (is_vacant(out.path()) and if options.preview is some(wanted) { is_vacant(wanted.path()) })
+  }
 
   // Nothing is saved but the picture that the judge measured, and the same preview as `encode`'s.
   claim before io.save(path, bytes, _) {

@@ -1,0 +1,84 @@
+#!/usr/bin/env python3
+"""Gives each output of each command everything that a name can lead to on a real disk."""
+import os
+import pty
+import shutil
+import subprocess
+import tempfile
+
+from support import SAMPLES, contents, run, write_png
+
+PROGRAM = os.environ["PROGRAM"]
+
+
+def put(path, text):
+    with open(path, "w") as file:
+        file.write(text)
+
+
+def start_again():
+    os.chdir(tempfile.mkdtemp(dir=TOP))
+    write_png("in.png", [bytes([1, 2, 3])])
+    shutil.copy(f"{SAMPLES}/volcano.spx", "in.spx")
+    put("mine", "x")
+    put("empty", "")
+    os.link("mine", "hard")
+    for link, target in [("soft", "mine"), ("softer", "soft"), ("to-empty", "empty"), ("to-new", "new")]:
+        os.symlink(target, link)
+
+
+def files():
+    return {name: os.path.isfile(name) and (contents(name), os.stat(name).st_mtime_ns) for name in os.listdir()}
+
+
+def commands(output):
+    """Yields each command line that writes `output`, in a fresh folder. Any other output is "other"."""
+    for arguments in [
+        ["encode", "in.png", output, "other"],
+        ["encode", "in.png", "other", output],
+        ["decode", "in.spx", output],
+        ["decode", "in.spx", output, "--preview", "other"],
+        ["decode", "in.spx", "other", "--preview", output],
+    ]:
+        start_again()
+        yield arguments
+
+
+def refusal(arguments, exit_code):
+    before = files()
+    message = run(*arguments, exit_code=exit_code)
+    assert files() == before, arguments
+    return message
+
+
+with tempfile.TemporaryDirectory() as TOP:
+    for output in ["mine", "hard", "soft", "softer"]:
+        for arguments in commands(output):
+            message = refusal(arguments, 1)
+            assert output in message and "--force" in message, message
+
+            # The refusal comes first, so it's the same with no input to read.
+            assert refusal([arguments[0], "missing", *arguments[2:]], 1) == message
+
+            run(*arguments, "--force")
+            assert len(contents(output)) > 1, arguments
+
+    for output in ["new", "empty", "to-new", "to-empty"]:
+        for arguments in commands(output):
+            run(*arguments)
+            assert contents(output), arguments
+
+    _, terminal = pty.openpty()
+    for output in ["/dev/null", "/dev/stdout", os.ttyname(terminal)]:
+        start_again()
+        subprocess.run([PROGRAM, "encode", "in.png", output, "other"], stdout=subprocess.PIPE, check=True)
+
+    # A file that turns up during the run is safe too. The input is more than a pipe holds, so the
+    # run has begun to read it by the time that it's all been sent.
+    for arguments in commands("late"):
+        if arguments[0] == "encode":
+            tool = subprocess.Popen([PROGRAM, "encode", "/dev/stdin", *arguments[2:]], stdin=subprocess.PIPE)
+            tool.stdin.write(contents("in.png") + bytes(1 << 21))
+            put("late", "x")
+            tool.stdin.close()
+            assert tool.wait() == 1 and contents("late") == b"x" and not os.path.exists("other")

@@ -1,7 +1,7 @@
 # Notes
 
 ## Open questions about the spec
-- **Should an output replace a file that's already there?** Here it does, unless the same run reads that file. So `decode lesson.spx volcano.png` replaces the original volcano.png, and `encode *.png` in a folder of three pictures replaces two of them. The alternative is to refuse unless `--force` is given, which every second try at a picture would then need.
+- **Should a named pipe work as an output?** The ticket says that a pipe needs no `--force`, and none does. But only a pipe on a standard stream, such as `/dev/stdout`, can be written. One from `mkfifo` or `>(command)` gives exit code 2, with or without `--force`.
 - **Should a mask that marks nothing be refused?** Here it's accepted, and the summary says "0 essential". That's what happens to white paint on a clear layer.
 - **Should the search try harder when bytes are left over?** It never tries more than 160 nodes for each byte of room. So a thin black line on an 800 × 600 page takes 369 of 1,000 bytes and is blurred, with an error of 5.1, and a checkerboard of single pixels can stall with most of the budget unused. Trying finer lattices would take longer, and change some files.
 
@@ -11,7 +11,7 @@
 3. The pixels that I marked as essential have their exact colors, or I'm refused and nothing is written.
 4. Moves are kept only if the measured error falls, so a longer search never gives me a worse picture.
 5. A file that was damaged on its way is refused, and never shown as a wrong picture.
-6. A run never overwrites the picture, the masks or the file that it reads.
+6. No file of mine is replaced unless I say `--force`, and never one that the run reads.
 7. A version 1 file always decodes as it did.
 
 ## Other rules
@@ -28,7 +28,8 @@
 - Other kept pixels are rounded to a palette of up to 256 colors, which the encoder chooses.
 - In the preview, kept pixels are drawn as dots that grow with the lattice's spacing, and essential pixels at their true size.
 - The same picture and options always give the same file.
-- An output replaces an older file of its name, whole or not at all. The preview is emptied first and saved last, so a run that fails while saving may leave it empty. `decode --preview` draws it again.
+- Without `--force`, outputs are checked before any input is read, and again just before saving. The refusal names each one that has bytes, and that includes `/dev/stdout` if it leads to such a file, as after `>>`.
+- With `--force`, an output replaces an older file of its name, whole or not at all. The preview is emptied first and saved last, so a run that fails while saving may leave it empty. `decode --preview` draws it again.
 - If the summary can't be printed, the outputs are still saved, and the exit code is 101, or 141 for a closed pipe.
 - Two outputs that are the same file are refused before anything is written. If that shows only once the file exists, as with a link to a missing file, the other output is saved and the preview is refused.
 - Two runs that write the same outputs at once aren't kept apart, and an input that never ends is read without end.

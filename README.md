@@ -18,8 +18,11 @@ Fits a textbook illustration into a kilobyte or two. It keeps a few well-chosen 
 | `--essential X,Y` or `X,Y,W,H` | Keep this pixel or rectangle exactly. 0,0 is the top left. It can be repeated. |
 | `--mask PNG` | Keep exactly each pixel that isn't pure white when this picture, which has the same size, is laid on a white page. It can be repeated. |
 | `--rounds N` | How many more rounds of moves to try after the first few. It's 10 by default. |
+| `--force` | Replace outputs that are already there. |
 
-`decode FILE PICTURE` writes the restored PNG, and with `--preview PNG` the preview too.
+`decode FILE PICTURE` writes the restored PNG, and with `--preview PNG` the preview too. It takes `--force` as well.
+
+Without `--force`, a run is refused if an output leads, directly or by a link, to an ordinary file with any bytes in it. An empty file, a terminal, a device or a pipe on standard output doesn't need it. An output that's an input or another output is refused either way.
 
 The exit code is 1 if a request is refused or a file is damaged, and 2 for a wrong command line or a file that can't be read or written. Only `--essential` and `--mask` can be given twice. If the essential pixels don't fit, the message says how many bytes they need.
 
@@ -43,9 +46,9 @@ The proofs are about runs that finish. None of them says that the program can't 
 - **The error.** It's the exact sum of the squared differences between the original and what the decoder makes of a file. A round of moves either leaves a trial's file as it was, or lowers that error. A larger `--rounds` never gives a larger error.
 - **The winner.** The trial with the least error wins. The saved file has the error of its last round, or that of the picture of one color if that's less. That a trial gets started, and that its rounds find anything better, is only tested.
 - **The marks.** The marked pixels are exactly those in an area or not white in a mask. This starts at the areas' numbers and the PNGs' pixels: reading those is only tested.
-- **Refusals.** `encode` refuses only outputs that clash, a PNG that it can't decode, marks that don't fit the picture, or a budget that's below the size of its plainest file. A budget of that size is accepted. That this file is small, with one color and the essential pixels, and that the message gives its size, is only tested. `decode` refuses only outputs that clash, or a file that it can't decode. Once a command line has been parsed, the exit code is 0 only if its outputs were saved.
+- **Refusals.** `encode` refuses only outputs that clash or need `--force`, a PNG that it can't decode, marks that don't fit the picture, or a budget that's below the size of its plainest file. A budget of that size is accepted. That this file is small, with one color and the essential pixels, and that the message gives its size, is only tested. `decode` refuses only outputs that clash or need `--force`, or a file that it can't decode. Once a command line has been parsed, the exit code is 0 only if its outputs were saved.
 - **Damage.** `decode` saves nothing unless the file's checksum is right, and a change to any one byte is always refused. Other damage is only tested, and could pass the checksum by a rare chance.
-- **Overwriting.** Before a path is saved, the system has said that it isn't any file that the run reads, or has saved any bytes in. Another program could still move a file in between.
+- **Overwriting.** Before a path is saved, the system has said that it isn't any file that the run reads, or has saved any bytes in. Without `--force`, it has also said that the path leads to no ordinary file with bytes in it, both before any input was read and after they all were. Another program could still put a file there in between. The messages are only tested.
 - **The coder** never runs out of values for either bit. That a sketch reads back from its file is only tested, but nothing above rests on it, since every file is measured as it's read.
 
 **Checked on every run,** with a proof that no saved file skips the check: the decoded picture has the original's size, and its exact colors at the marked pixels. If it hadn't, `encode` would panic and save nothing.

@@ -127,12 +127,14 @@ fn encode(source: cli.File, file: cli.File, preview_file: cli.File, options: Enc
     clashes(file, [source].list() + options.masks)
       or clashes(preview_file, [source].list() + options.masks)
       or clashes(preview_file, [file])
+      or (not options.force and (is_taken(file.path()) or is_taken(preview_file.path())))
       or png.decode failed _
       or marks.positions failed _
       or search.best_file failed _
   }
 
   check_outputs([source].list() + options.masks, [file, preview_file])
+  if not options.force { check_vacant([file, preview_file]) }
   prove are_apart(file.path(), source.path()) and are_apart(preview_file.path(), source.path())
   prove every mask in options.masks {
     are_apart(file.path(), mask.path()) and are_apart(preview_file.path(), mask.path())
@@ -146,7 +148,9 @@ fn encode(source: cli.File, file: cli.File, preview_file: cli.File, options: Enc
     fail Refusal { message: "{needer} {over.needed} bytes, and the budget is {request.budget}" }
   }
 
-  save_with_preview(file, best.file, preview_file, preview_png(best.sketch()))
+  drawn = preview_png(best.sketch())
+  if not options.force { check_vacant([file, preview_file]) }
+  save_with_preview(file, best.file, preview_file, drawn)
   if not is_stdout(file) and not is_stdout(preview_file) { Console.print(summary(request, best)) }
 }
 
@@ -250,16 +254,22 @@ fn decode(file: cli.File, out: cli.File, options: Decode) {
   claim if fails Refusal(_) {
     clashes(out, [file])
       or (options.preview is some(wanted) and (clashes(wanted, [file]) or clashes(wanted, [out])))
+      or (not options.force
+        and (is_taken(out.path()) or (options.preview is some(wanted) and is_taken(wanted.path()))))
       or any io.read(_, _) returned contents { sketch_file.decode(contents) fails _ }
   }
 
-  check_outputs([file], with_option(out, options.preview))
+  outputs = with_option(out, options.preview)
+  check_outputs([file], outputs)
+  if not options.force { check_vacant(outputs) }
+
   contents = io.read(file.path())
   sketch = sketch_file.decode(contents) catch problem {
     fail Refusal { message: "{file}: {problem.message}" }
   }
 
   restored = png.encode(sketch.restore())
+  if not options.force { check_vacant(outputs) }
   match options.preview {
     some(wanted) => save_with_preview(out, restored, wanted, preview_png(sketch))
     none => io.save(out.path(), restored)
@@ -341,6 +351,33 @@ spec fn clashes(output: cli.File, others: [cli.File]) -> Bool {
     io.is_same_file(output.path(), other.path()) returned true
       or io.is_within(output.path(), other.path()) returned true
   }
+}
+
+// Refuses outputs that have bytes to lose, and names them all. A command asks before it starts, and
+// again before it saves, since a file may have turned up in between.
+fn check_vacant(outputs: [cli.File]) {
+  claim if succeeds {
+    every output in outputs { is_vacant(output.path()) }
+  }
+
+  claim if fails Refusal(_) {
+    any output in outputs { is_taken(output.path()) }
+  }
+
+  var taken = List<Text>()
+  for output in outputs {
+    if io.stat(output.path()) is some(stat) and stat.kind is :file and stat.size > 0 {
+      taken.push("{output}")
+    }
+  }
+
+  if not taken.is_empty() {
+    fail Refusal { message: "{taken.join(" and ")} would be replaced, which needs --force" }
+  }
+}
+
+spec fn is_taken(path: Path) -> Bool {
+  any io.stat(asked) returned found { asked == path and has_bytes(found) }
 }
 
 fn run(command: Command) {

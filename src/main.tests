@@ -51,9 +51,10 @@ test "decode refuses what it can't read, and writes nothing" with scenarios {
 test "decode doesn't write one file over another" with scenarios {
   with_tool(() => {
     write_file("ramp.spx", ramp_file())
-    expect run_command("decode ramp.spx ./ramp.spx")
+    force = each("", " --force")
+    expect run_command("decode ramp.spx ./ramp.spx{force}")
       == refusal("writing ./ramp.spx would overwrite ramp.spx")
-    expect run_command("decode ramp.spx out.png --preview ./out.png")
+    expect run_command("decode ramp.spx out.png --preview ./out.png{force}")
       == refusal("writing ./out.png would overwrite out.png")
     expect saved("ramp.spx") == ramp_file() and read_file_bytes("out.png") is none
   })
@@ -107,8 +108,8 @@ test "essential pixels keep their exact colors, or the request is refused" with 
     expect read_file_bytes("out.spx") is none and read_file_bytes("preview.png") is none
 
     for budget in [37, 60] {
-      expect run_command("{command} --mask mask.png --budget {budget}").exit_code == 0
-      expect run_command("decode out.spx out.png --preview again.png") == CommandResult {}
+      expect run_command("{command} --mask mask.png --budget {budget} --force").exit_code == 0
+      expect run_command("decode out.spx out.png --preview again.png --force") == CommandResult {}
       expect saved("out.spx").size <= budget and saved("again.png") == saved("preview.png")
       restored = png.decode(saved("out.png"))
       for position in marked { expect restored.color(position) == original.color(position) }
@@ -134,7 +135,7 @@ test "whatever fails, a picture is written whole or not at all" with scenarios {
   with_tool(() => {
     write_file("ramp.spx", ramp_file())
     write_file("out.png", "an older picture")
-    check_all_or_nothing("decode ramp.spx out.png")
+    check_all_or_nothing("decode ramp.spx out.png --force")
   })
 }
 
@@ -144,9 +145,10 @@ test "neither of encode's outputs may be either of its inputs" with scenarios {
       (png.encode(landscape(4, 3)), png.encode(Picture.filled(4, 3, picture.white)))
     write_file("in.png", original)
     write_file("mask.png", mask)
+    force = each("", " --force")
     for input in ["in.png", "mask.png"] {
       for outputs in ["./{input} preview.png", "out.spx ./{input}"] {
-        expect run_command("encode in.png {outputs} --mask mask.png")
+        expect run_command("encode in.png {outputs} --mask mask.png{force}")
           == refusal("writing ./{input} would overwrite {input}")
       }
     }
@@ -208,7 +210,7 @@ test "a file that can't be saved leaves no preview of itself beside an older one
   with_tool(() => {
     write_older_lesson()
     write_file("in.png", png.encode(Picture.filled(5, 4, [10, 120, 230])))
-    expect run_command("encode in.png missing/out.spx preview.png").exit_code == 2
+    expect run_command("encode in.png missing/out.spx preview.png --force").exit_code == 2
     expect saved("out.spx") == ramp_file() and not has_wrong_preview()
   })
 }
@@ -219,7 +221,7 @@ test "whatever fails, a preview is never left beside another picture's file" wit
     write_file("in.png", png.encode(Picture.filled(5, 4, [10, 120, 230])))
     var exit_code = 1
     simulate(() => {
-      exit_code = run_command("encode in.png out.spx preview.png").exit_code
+      exit_code = run_command("encode in.png out.spx preview.png --force").exit_code
     })
 
     expect not has_wrong_preview()
@@ -233,7 +235,7 @@ test "whatever fails, a preview is never left beside another decoded picture" wi
     write_file("out.png", png.encode(Picture.filled(1, 1, [9, 9, 9])))
     write_file("preview.png", png.encode(Picture.filled(2, 1, [9, 9, 9])))
     simulate(() => {
-      _ = run_command("decode ramp.spx out.png --preview preview.png")
+      _ = run_command("decode ramp.spx out.png --preview preview.png --force")
     })
 
     restored = png.decode(saved("out.png"))
@@ -265,5 +267,26 @@ test "an original that's named as an output by mistake is left as it was" with s
     run = run_command(each("encode a.png b.png c.png", "decode lesson.spx b.png"))
     expect saved("b.png") == original and saved("c.png") == original
     expect run.exit_code == 1 and run.stderr.contains("b.png") and run.stderr.contains("--force")
+  })
+}
+
+test "decode needs --force once its output has bytes, and that spares inputs" with scenarios {
+  with_tool(() => {
+    write_file("page.spx", ramp_file())
+    write_file("page.png", "")
+    expect run_command("decode page.spx page.png") == CommandResult {}
+    expect run_command("decode page.spx page.png")
+      == refusal("page.png would be replaced, which needs --force")
+    expect run_command("decode page.spx page.png --force") == CommandResult {}
+    expect run_command("encode page.png f.spx page.png --force")
+      == refusal("writing page.png would overwrite page.png")
+  })
+}
+
+test "the refusal names every file that --force would replace, and reads none" with scenarios {
+  with_tool(() => {
+    for name in ["a.png", "b.png", "c.png"] { write_file(name, "not a picture") }
+    expect run_command("encode a.png b.png c.png")
+      == refusal("b.png and c.png would be replaced, which needs --force")
   })
 }

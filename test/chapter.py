@@ -30,7 +30,7 @@ CHECKSUMS = {
 
 def seconds_for(*arguments):
     start = time.monotonic()
-    run(*arguments)
+    run(*arguments, "--force")
     return time.monotonic() - start
 
 

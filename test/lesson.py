@@ -25,7 +25,7 @@ assert summary.endswith(f"192 essential, error {error:.2f}\n"), summary
 assert error < 7, error
 
 # The number of cores makes no difference to the file.
-run("encode", source, "one-core.spx", "preview.png", *request, STET_CORES="1")
+run("encode", source, "one-core.spx", "preview.png", *request, "--force", STET_CORES="1")
 assert contents("one-core.spx") == contents("lesson.spx")
 
 refusal = run("encode", source, "no.spx", "no.png", "--budget", "500", "--essential", "0,0,400,300", exit_code=1)
@@ -62,5 +62,5 @@ for version, checksum in [(1, 0x685c70b3), (2, 0x5b7f2459)]:
     unsealed = b"SP" + bytes([version]) + contents(f"{SAMPLES}/unsettled.spx")[3:-4]
     with open("graph.spx", "wb") as file:
         file.write(unsealed + zlib.crc32(unsealed).to_bytes(4, "big"))
-    run("decode", "graph.spx", "graph.png")
+    run("decode", "graph.spx", "graph.png", "--force")
     assert zlib.crc32(b"".join(read_png("graph.png"))) == checksum, version

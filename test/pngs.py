@@ -74,6 +74,6 @@ for layout, depths in DEPTHS.items():
         for seed in range(16):
             rows = write_any_png("any.png", layout, depth, random.Random(seed))
             everything = f"0,0,{len(rows[0]) // 3},{len(rows)}"
-            run("encode", "any.png", "any.spx", "preview.png", "--essential", everything)
-            run("decode", "any.spx", "restored.png")
+            run("encode", "any.png", "any.spx", "preview.png", "--essential", everything, "--force")
+            run("decode", "any.spx", "restored.png", "--force")
             assert read_png("restored.png") == rows, (layout, depth, seed)

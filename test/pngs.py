@@ -3,13 +3,14 @@
 
 Each file is made from known pixels, as the PNG standard says, so it shares no slip with the reader.
 """
+import os
 import random
 import struct
 import zlib
 from fractions import Fraction
 
 from illustrations import average, paeth
-from support import read_png, run, write_chunks
+from support import read_png, run, write_chunks, write_png
 
 GRAY, RGB, INDEXED, GRAY_ALPHA, RGB_ALPHA = 0, 2, 3, 4, 6
 CHANNELS = {GRAY: 1, RGB: 3, INDEXED: 1, GRAY_ALPHA: 2, RGB_ALPHA: 4}
@@ -77,3 +78,11 @@ for layout, depths in DEPTHS.items():
             run("encode", "any.png", "any.spx", "preview.png", "--essential", everything, "--force")
             run("decode", "any.spx", "restored.png", "--force")
             assert read_png("restored.png") == rows, (layout, depth, seed)
+
+# White paint on a clear layer marks nothing, since it doesn't show on a white page.
+write_png("gray.png", [bytes([9] * 6)])
+header = struct.pack(">IIBBBBB", 2, 1, 8, RGB_ALPHA, 0, 0, 0)
+write_chunks("layer.png", [(b"IHDR", header), (b"IDAT", zlib.compress(bytes([0, 255, 255, 255, 255, 0, 0, 0, 0])))])
+refusal = run("encode", "gray.png", "no.spx", "no.png", "--mask", "layer.png", exit_code=1)
+assert all(word in refusal for word in ["layer.png", "white", "clear"]), refusal
+assert not os.path.exists("no.spx") and not os.path.exists("no.png")

@@ -290,3 +290,19 @@ test "the refusal names every file that --force would replace, and reads none" w
       == refusal("b.png and c.png would be replaced, which needs --force")
   })
 }
+
+test "a mask that marks nothing is refused by name, whatever else is marked" with scenarios {
+  with_tool(() => {
+    var label = Picture.filled(4, 3, picture.white)
+    write_file("blank.png", png.encode(label))
+    label.paint(11, [255, 255, 254])
+    write_file("label.png", png.encode(label))
+    write_file("in.png", png.encode(landscape(4, 3)))
+
+    before = each("", " --essential 0,0", " --mask label.png")
+    after = each("", " --mask label.png")
+    expect run_command("encode in.png out.spx preview.png{before} --mask blank.png{after}")
+      == refusal("the mask blank.png marks no pixel, since white and clear don't count as marks")
+    expect read_file_bytes("out.spx") is none and read_file_bytes("preview.png") is none
+  })
+}

@@ -52,6 +52,11 @@ spec fn is_painted(samples: [u8], position: Int) -> Bool {
       or samples[3 * position + 2] != 255)
 }
 
+// A mask with no paint that shows isn't what the teacher meant to give.
+spec fn has_paint(mask: Picture) -> Bool {
+  any position in 0..mask.width * mask.height { is_painted(mask.samples, position) }
+}
+
 // The position of every essential pixel before `end`, in order.
 pub spec fn essential_positions(areas: [Area], masks: [Picture], width: Int, end: Int) -> [Int] {
   require width > 0
@@ -80,7 +85,7 @@ pub spec fn marks_fit(original: Picture, areas: [Area], masks: [Picture]) -> Boo
 }
 
 pub fn positions(original: Picture, areas: [Area], masks: [Picture]) -> List<Size> fails Problem {
-  claim succeeds == marks_fit(original, areas, masks)
+  claim succeeds == (marks_fit(original, areas, masks) and every mask in masks { has_paint(mask) })
   claim if succeeds {
     result == essential_positions(areas, masks, original.width, original.width * original.height)
   }

@@ -2,7 +2,6 @@
 
 ## Open questions about the spec
 - **Should a named pipe work as an output?** The ticket says that a pipe needs no `--force`, and none does. But only a pipe on a standard stream, such as `/dev/stdout`, can be written. One from `mkfifo` or `>(command)` gives exit code 2, with or without `--force`.
-- **Should a mask that marks nothing be refused?** Here it's accepted, and the summary says "0 essential". That's what happens to white paint on a clear layer.
 - **Should the search try harder when bytes are left over?** It never tries more than 160 nodes for each byte of room. So a thin black line on an 800 × 600 page takes 369 of 1,000 bytes and is blurred, with an error of 5.1, and a checkerboard of single pixels can stall with most of the budget unused. Trying finer lattices would take longer, and change some files.
 
 ## Rules that must always hold
@@ -23,7 +22,7 @@
 - A picture is read as 8-bit color on a white page, and color profiles and a camera's note of which way is up are ignored. A PNG with a critical chunk that isn't in the standard is refused. So an essential pixel's exact color is the one after 16-bit samples are rounded and transparency is blended with white.
 - The budget covers the whole file, and the smallest file takes about 17 bytes. The preview isn't counted.
 - Essential pixels come first. If they take the whole budget, the rest of the picture is one color.
-- An essential area that's partly outside the picture is refused, and so is a mask of another size.
+- An essential area that's partly outside the picture is refused, and so is a mask of another size. So is a mask that marks no pixel, even if other masks or areas mark some. In a mask that marks some, white paint still marks nothing.
 - A restored node is within about one shade of plain averaging, before rounding. The owner accepts that much.
 - Other kept pixels are rounded to a palette of up to 256 colors, which the encoder chooses.
 - In the preview, kept pixels are drawn as dots that grow with the lattice's spacing, and essential pixels at their true size.

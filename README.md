@@ -16,7 +16,7 @@ Fits a textbook illustration into a kilobyte or two. It keeps a few well-chosen 
 |-|-|
 | `--budget BYTES` | The most that FILE may take. It's 2000 by default. |
 | `--essential X,Y` or `X,Y,W,H` | Keep this pixel or rectangle exactly. 0,0 is the top left. It can be repeated. |
-| `--mask PNG` | Keep exactly each pixel that isn't pure white when this picture, which has the same size, is laid on a white page. It can be repeated. |
+| `--mask PNG` | Keep exactly each pixel that isn't pure white when this picture, which has the same size, is laid on a white page. So white and clear aren't marks, and a mask with nothing else is refused. It can be repeated. |
 | `--rounds N` | How many more rounds of moves to try after the first few. It's 10 by default. |
 | `--force` | Replace outputs that are already there. |
 
@@ -45,8 +45,8 @@ The proofs are about runs that finish. None of them says that the program can't 
 - **The preview.** `encode` saves only that file, and the preview that's drawn from its bytes. `decode` draws its preview from the bytes that it reads, by the same function, so the same file gives the same preview. Its left half is the decoded picture. This stops at the pixels: writing them as a PNG is only tested, and so are the dots on the right.
 - **The error.** It's the exact sum of the squared differences between the original and what the decoder makes of a file. A round of moves either leaves a trial's file as it was, or lowers that error. A larger `--rounds` never gives a larger error.
 - **The winner.** The trial with the least error wins. The saved file has the error of its last round, or that of the picture of one color if that's less. That a trial gets started, and that its rounds find anything better, is only tested.
-- **The marks.** The marked pixels are exactly those in an area or not white in a mask. This starts at the areas' numbers and the PNGs' pixels: reading those is only tested.
-- **Refusals.** `encode` refuses only outputs that clash or need `--force`, a PNG that it can't decode, marks that don't fit the picture, or a budget that's below the size of its plainest file. A budget of that size is accepted. That this file is small, with one color and the essential pixels, and that the message gives its size, is only tested. `decode` refuses only outputs that clash or need `--force`, or a file that it can't decode. Once a command line has been parsed, the exit code is 0 only if its outputs were saved.
+- **The marks.** The marked pixels are exactly those in an area or not white in a mask, and every mask marks at least one. This starts at the areas' numbers and the PNGs' pixels: reading those is only tested.
+- **Refusals.** `encode` refuses only outputs that clash or need `--force`, a PNG that it can't decode, marks that don't fit the picture, a mask that marks nothing, or a budget that's below the size of its plainest file. A budget of that size is accepted. That this file is small, with one color and the essential pixels, and that the message gives its size, is only tested. `decode` refuses only outputs that clash or need `--force`, or a file that it can't decode. Once a command line has been parsed, the exit code is 0 only if its outputs were saved.
 - **Damage.** `decode` saves nothing unless the file's checksum is right, and a change to any one byte is always refused. Other damage is only tested, and could pass the checksum by a rare chance.
 - **Overwriting.** Before a path is saved, the system has said that it isn't any file that the run reads, or has saved any bytes in. Without `--force`, it has also said that the path leads to no ordinary file with bytes in it, both before any input was read and after they all were. Another program could still put a file there in between. The messages are only tested.
 - **The coder** never runs out of values for either bit. That a sketch reads back from its file is only tested, but nothing above rests on it, since every file is measured as it's read.

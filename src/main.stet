@@ -187,7 +187,7 @@ fn read_request(source: cli.File, options: Encode) -> Request {
   original = read_picture(source)
   masks = read_pictures(options.masks)
   marked = marks.positions(original, options.essential, masks) catch problem {
-    fail Refusal { message: problem.message() }
+    fail Refusal { message: problem.message(options.masks.map(mask => "{mask}")) }
   }
 
   Request { original, budget: options.budget, marked }

@@ -161,12 +161,14 @@ test "neither of encode's outputs may be either of its inputs" with scenarios {
 test "a second mask doesn't take the first one's place" with scenarios {
   with_tool(() => {
     var label = Picture.filled(4, 3, picture.white)
+    var arrow = label
     label.paint(5, [0, 0, 0])
+    arrow.paint(6, [0, 0, 0])
     write_file("in.png", png.encode(landscape(4, 3)))
     write_file("label.png", png.encode(label))
-    write_file("blank.png", png.encode(Picture.filled(4, 3, picture.white)))
-    masks = "--mask label.png --mask blank.png"
-    expect run_command("encode in.png out.spx preview.png {masks}").stdout.contains(" 1 essential")
+    write_file("arrow.png", png.encode(arrow))
+    masks = "--mask label.png --mask arrow.png"
+    expect run_command("encode in.png out.spx preview.png {masks}").stdout.contains(" 2 essential")
     expect run_command("encode in.png out.spx label.png {masks}")
       == refusal("writing label.png would overwrite label.png")
   })

@@ -26,12 +26,14 @@ pub Area is FromText {
   }
 }
 
-pub type Problem = outside(Area) | mask_size
+pub type Problem = outside(Area) | mask_size | blank_mask(index: Size)
 
-pub fn Problem.message(self) -> Text {
+pub fn Problem.message(self, mask_names: [Text]) -> Text {
   match self {
     :outside(area) => "the essential area {area} isn't all inside the picture"
     :mask_size => "the mask isn't the same size as the picture"
+    :blank_mask(index) =>
+      "the mask {mask_names[index]} marks no pixel, since white and clear don't count as marks"
   }
 }
 
@@ -100,6 +102,8 @@ pub fn positions(original: Picture, areas: [Area], masks: [Picture]) -> List<Siz
     }
   }
 
+  if masks.find_where(mask => is_blank(mask)) is some(index) { fail :blank_mask(index) }
+
   var marked = List<Size>(), is_marked = List.filled(original.width, false)
   blank = white.repeat(original.width)
   spec width = original.width
@@ -128,6 +132,16 @@ pub fn positions(original: Picture, areas: [Area], masks: [Picture]) -> List<Siz
   }
 
   marked
+}
+
+fn is_blank(mask: Picture) -> Bool {
+  claim result == not has_paint(mask)
+
+  for position in 0..mask.pixel_count() {
+    if mask.color(position) != white { return false }
+  }
+
+  true
 }
 
 // `blank` is a white row, since most of a mask's rows can be passed over whole.

@@ -27,7 +27,12 @@ test "a pixel is marked if any area or the mask has it" (
     return
   }
 
-  marked = positions(original, areas, [mask])
+  if painted.is_empty() {
+    expect positions(original, areas, [mask]) fails Problem.blank_mask(0)
+  }
+
+  masks: List<Picture> = if painted.is_empty() { [] } else { [mask] }
+  marked = positions(original, areas, masks)
   expect marked.is_sorted()
   for position in 0..56 {
     (x, y) = (position % 8, position / 8)

@@ -26,12 +26,13 @@ pub Area is FromText {
   }
 }
 
-pub type Problem = outside(Area) | mask_size
+pub type Problem = outside(Area) | mask_size | blank_mask
 
 pub fn Problem.message(self) -> Text {
   match self {
     :outside(area) => "the essential area {area} isn't all inside the picture"
     :mask_size => "the mask isn't the same size as the picture"
+    :blank_mask => "the mask marks no pixel, since white and clear don't count as marks"
   }
 }
 
@@ -41,6 +42,7 @@ pub fn positions(original: Picture, areas: [Area], mask: Picture?) -> List<Size>
   if mask is some(painted) {
     if painted.width != original.width or painted.height != original.height { fail :mask_size }
     for position in 0..is_marked.size { is_marked[position] = painted.color(position) != white }
+    if not is_marked.has(true) { fail :blank_mask }
   }
 
   for area in areas {

@@ -1,5 +1,7 @@
 #!/usr/bin/env python3
 """Checks that a thin line comes back sharp, if the budget has room for it."""
+import random
+
 from support import contents, run, write_png
 
 
@@ -17,3 +19,18 @@ def error_of(width, height, points, color, budget):
 for y_of in [lambda x: 301, lambda x: 100 + (x - 100) * 2 // 3]:
     error = error_of(800, 600, [(x, y_of(x)) for x in range(100, 700)], bytes(3), 1000)
     assert error < 0.5, error
+
+# Lines of any slope and dark color, on pages of other shapes. A blurred line loses about half of
+# its ink, and a sharp one no more than a few pixels' worth.
+for seed in range(8):
+    rng = random.Random(seed)
+    width, height, length = rng.randrange(400, 700), rng.randrange(400, 700), rng.randrange(120, 200)
+    left, top, rise = rng.randrange(200), rng.randrange(200, 400), rng.randrange(-length, length)
+    points = [(left + step, min(top + step * rise // length, height - 1)) for step in range(length)]
+    if seed % 2:
+        width, height, points = height, width, [(y, x) for x, y in points]
+
+    color = bytes(rng.randrange(128) for _ in range(3))
+    error = error_of(width, height, points, color, 500)
+    pixels_lost = error**2 * 3 * width * height / sum((255 - sample) ** 2 for sample in color)
+    assert pixels_lost < 5, (seed, pixels_lost)

@@ -2,7 +2,7 @@
 
 ## Open questions about the spec
 - **Should a named pipe work as an output?** The ticket says that a pipe needs no `--force`, and none does. But only a pipe on a standard stream, such as `/dev/stdout`, can be written. One from `mkfifo` or `>(command)` gives exit code 2, with or without `--force`.
-- **Should the search try harder when bytes are left over?** It never tries more than 160 nodes for each byte of room. So a thin black line on an 800 × 600 page takes 369 of 1,000 bytes and is blurred, with an error of 5.1, and a checkerboard of single pixels can stall with most of the budget unused. Trying finer lattices would take longer, and change some files.
+- **Is 4 million nodes enough for a thin line?** The ticket gives no limit on the finer lattices, but one of every pixel of the largest picture would take about 6 GB. So they stop at 2²² nodes, which is every pixel of 2048 × 2048, and takes about 13 seconds and 400 MB. On a larger picture, a line one pixel thick can stay blurred with bytes to spare.
 
 ## Rules that must always hold
 1. The file is never larger than the budget that I gave.
@@ -21,6 +21,7 @@
 - A side is at most 8192 pixels. A forged file of that size can take gigabytes and several seconds to refuse, or up to seven times as long if it's made never to settle.
 - A picture is read as 8-bit color on a white page, and color profiles and a camera's note of which way is up are ignored. A PNG with a critical chunk that isn't in the standard is refused. So an essential pixel's exact color is the one after 16-bit samples are rounded and transparency is blended with white.
 - The budget covers the whole file, and the smallest file takes about 17 bytes. The preview isn't counted.
+- Much of the budget counts as left if that's over 5%. It's judged after the first few rounds, so `--rounds` doesn't affect which lattices are tried.
 - Essential pixels come first. If they take the whole budget, the rest of the picture is one color.
 - An essential area that's partly outside the picture is refused, and so is a mask of another size. So is a mask that marks no pixel, even if other masks or areas mark some. In a mask that marks some, white paint still marks nothing.
 - A restored node is within about one shade of plain averaging, before rounding. The owner accepts that much.

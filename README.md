@@ -28,10 +28,17 @@ The exit code is 1 if a request is refused or a file is damaged, and 2 for a wro
 
 Encoding takes about half a second for each 1,000 bytes on four cores with AVX-512, and under twice that with AVX2. Decoding takes 5 to 35 ms with the preview. A chapter of twelve illustrations, up to 1600 × 1200, takes 11 seconds and at most 67 MB (test/chapter.py). The largest picture, 8192 × 8192, takes 4 seconds and 600 MB to encode in 2,000 bytes, and a tenth of a second to decode. Marked pixels add to that: with all of that picture marked, the refusal takes half a minute and 2.8 GB.
 
+### Thin lines and spare bytes
+
+If over 5% of the budget is left and the picture isn't exact, the search tries finer lattices too. So a black line one pixel thick and 600 long, on a page of 800 × 600, is sharp in 1,000 bytes. That takes under 2 seconds, or about 13 at 2048 × 2048. These limits remain:
+- The finer lattices stop at about 4 million nodes. On a picture with more pixels than 2048 × 2048, such a line can stay blurred with bytes to spare.
+- A sharp line takes a little over a byte for each pixel of its length, and a pixel or two of it may still be missed. With fewer bytes, it's blurred or partly lost.
+- A checkerboard of single pixels, or a lone dot, can still stall with most of the budget unused.
+
 ## How it works
 
 - **Restoring.** Pixels are kept on a lattice. Its other nodes are filled by averaging neighbors, on coarse grids first (`spread`), and the pixels between nodes are blended from them (`lattice`, `sketch`).
-- **Choosing.** The encoder adds pixels where the picture is badly restored (`placing`). Then, in rounds, it tunes the palette (`tuning`), nudges pixels to better places and colors (`moves`), and trades the least useful ones for better ones. It measures each change in a window around it (`draft`, `influence`, `settling`), prices its bits (`pricing`), and measures each batch on the whole picture that its file restores (`standing`). Several lattices and palette sizes compete (`search`, `trial`), and the winner's file is checked (`judge`).
+- **Choosing.** The encoder adds pixels where the picture is badly restored (`placing`). Then, in rounds, it tunes the palette (`tuning`), nudges pixels to better places and colors (`moves`), and trades the least useful ones for better ones. It measures each change in a window around it (`draft`, `influence`, `settling`), prices its bits (`pricing`), and measures each batch on the whole picture that its file restores (`standing`). Several lattices and palette sizes compete (`search`, `trial`), and so do finer lattices if bytes are left. The winner's file is checked (`judge`).
 - **Writing.** An arithmetic coder stores positions and colors in about 4 to 6 bits a pixel. The format is at the top of src/sketch_file.stet. It has two versions, and the second is used only for a picture whose colors take longer to settle.
 
 The busy parts are vector code. src/plain has a plain version of the same method, which is easier to read, and which only the tests use.
@@ -44,7 +51,7 @@ The proofs are about runs that finish. None of them says that the program can't 
 - **The budget.** A file that `encode` saves is never larger than the budget, and nor is any trial's best file. The summary is printed only once the system has said that no output is standard output.
 - **The preview.** `encode` saves only that file, and the preview that's drawn from its bytes. `decode` draws its preview from the bytes that it reads, by the same function, so the same file gives the same preview. Its left half is the decoded picture. This stops at the pixels: writing them as a PNG is only tested, and so are the dots on the right.
 - **The error.** It's the exact sum of the squared differences between the original and what the decoder makes of a file. A round of moves either leaves a trial's file as it was, or lowers that error. A larger `--rounds` never gives a larger error.
-- **The winner.** The trial with the least error wins. The saved file has the error of its last round, or that of the picture of one color if that's less. That a trial gets started, and that its rounds find anything better, is only tested.
+- **The winner.** The trial with the least error wins. The saved file has the error of its last round, or that of the picture of one color if that's less. If it's inexact and has over 5% of the budget left before its last rounds, a lattice of every pixel was among those tried, for a picture of up to 2048 × 2048 pixels. That a trial gets started, and that its rounds find anything better, is only tested.
 - **The marks.** The marked pixels are exactly those in an area or not white in a mask, and every mask marks at least one. This starts at the areas' numbers and the PNGs' pixels: reading those is only tested.
 - **Refusals.** `encode` refuses only outputs that clash or need `--force`, a PNG that it can't decode, marks that don't fit the picture, a mask that marks nothing, or a budget that's below the size of its plainest file. A budget of that size is accepted. That this file is small, with one color and the essential pixels, and that the message gives its size, is only tested. `decode` refuses only outputs that clash or need `--force`, or a file that it can't decode. Once a command line has been parsed, the exit code is 0 only if its outputs were saved.
 - **Damage.** `decode` saves nothing unless the file's checksum is right, and a change to any one byte is always refused. Other damage is only tested, and could pass the checksum by a rare chance.
@@ -55,7 +62,7 @@ The proofs are about runs that finish. None of them says that the program can't 
 
 **Only tested**
 - The fast code gives the same files and pictures as the plain version, bit for bit.
-- The budget is nearly filled for the volcano and a small landscape, and the pictures are good. A sparse drawing can leave most of it unused (NOTES.md).
+- The budget is nearly filled for the volcano and a small landscape, and the pictures are good. Thin lines of several slopes and colors come back sharp (test/lines.py).
 - Before rounding, spreading comes within half a shade of plain averaging on small grids. On lattices of tens of thousands of nodes it comes within one shade, on three files and forty layouts of long lines. That's for version 2. On a lattice that's only a few nodes thick, even that can be far off, so there the test is of what `encode` writes, once it's clamped to 0 to 255. An older file in version 1 can be much further away (samples/unsettled.spx).
 - A window's measure is close to the decoder's. One pixel's step is proved to be chosen only if that measure falls.
 - Files read back, one that's cut short or has lost or gained a byte is refused, and a forged one doesn't make the decoder panic.

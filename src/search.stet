@@ -5,8 +5,9 @@
 // there are.
 import parallel
 import ./judge { Best, Request }
+import ./lattice { Lattice }
 import ./marks { Background }
-import ./picture { Side, max_side }
+import ./picture { Picture, Side, max_side }
 import ./sketch { Sketch, max_colors }
 import ./sketch_file
 import ./trial { Settings, Trial, empty_sketch, target_for }
@@ -20,6 +21,14 @@ const fine_densities = [80, 160]
 const palette_percents = [30, 60, 150, 220]
 
 const trial_rounds = 5
+
+// A trial that's short of bytes leaves less than this much of the budget. One that leaves more has
+// run out of places worth keeping, as with a line that's thinner than its lattice can show.
+const spare_percent = 5
+
+// The largest lattice that's tried for the sake of spare bytes, since each node takes time and
+// about 90 bytes of memory. It has every pixel of a picture of 2048 x 2048.
+const max_finer_nodes = 1 << 22
 
 // Even a picture of one color, with the essential pixels on it, takes `needed` bytes.
 pub data OverBudget { needed: Size }
@@ -112,6 +121,15 @@ fn best_trial(request: read Request, background: Background, room: Size) -> Tria
   claim if result is some(winner) { winner.best.request == request }
   claim race called and every race(_, _, _, _) returned winner { is_no_worse(result, winner) }
 
+  // Bytes aren't left beside an inexact picture until a lattice of every pixel has been tried.
+  claim if result is some(winner) and winner.best.error > 0 and winner.settings.spacing > 1 {
+    20 * winner.best.file.size >= 19 * request.budget
+      or request.original.width * request.original.height > 2048 * 2048
+      or any race(_, _, _, entrants) returned _ {
+        any tried in entrants { tried.spacing == 1 }
+      }
+  }
+
   color_count = (room.isqrt() / 2).clamp(2, max_colors)
   usual = usual_densities.map(density => Settings {
     spacing: spacing_for(background, room, density),
@@ -133,7 +151,33 @@ fn best_trial(request: read Request, background: Background, room: Size) -> Tria
     Settings { ..leader.settings, color_count: (color_count * percent / 100).clamp(2, max_colors) }
   })
 
-  race(request, background, leader, palettes)
+  leader = try race(request, background, leader, palettes)
+  if not wants_finer_lattice(leader) { return leader }
+
+  finer = finer_spacings(request.original, leader.settings.spacing)
+  race(request, background, leader, finer.map(spacing => Settings { spacing, color_count }))
+}
+
+fn wants_finer_lattice(leader: Trial) -> Bool {
+  budget = leader.best.request.budget
+  leader.best.error > 0 and 100 * (budget - leader.best.file.size) > spare_percent * budget
+}
+
+// Each has about twice the nodes of the one before. All are tried, since a thin line may be as
+// blurred on every lattice but the last.
+fn finer_spacings(original: Picture, coarsest: Side) -> List<Side> {
+  claim if coarsest > 1 and original.width * original.height <= max_finer_nodes {
+    result.last() == 1
+  }
+
+  var spacings = List<Side>(), spacing = coarsest
+  while spacing > 1 {
+    spacing = 2 * spacing / 3
+    lattice = Lattice { width: original.width, height: original.height, spacing }
+    if lattice.node_count() <= max_finer_nodes { spacings.push(spacing) }
+  }
+
+  spacings
 }
 
 fn spacing_for(background: Background, room: Size, density: Int) -> Side {

@@ -84,3 +84,11 @@ test "every budget is nearly filled, and buys more than a picture of one color" 
     expect budget - 2 <= best.file.size <= budget and error_of(best, request) < flat.error
   }
 }
+
+test "the search finds the plain search's file where only a finer lattice is sharp" {
+  set_time_limit(120s)
+  var original = Picture.filled(150, 120, [255, 255, 255])
+  for x in 40..50 { original.paint(150 * 61 + x, [0, 0, 0]) }
+  expect_plain_answer(original, 65, [], 0)
+  expect best_file(Request { original, budget: 65, marked: [] }, 0).sketch().lattice.spacing == 1
+}

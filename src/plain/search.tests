@@ -5,6 +5,7 @@
 // there are.
 import parallel
 import ./judge { Best, Request }
+import ./lattice { Lattice }
 import ./marks
 import ../picture { Picture, Side, max_side }
 import ./sketch { Sketch, max_colors }
@@ -20,6 +21,14 @@ const fine_densities = [80, 160]
 const palette_percents = [30, 60, 150, 220]
 
 const trial_rounds = 5
+
+// A trial that's short of bytes leaves less than this much of the budget. One that leaves more has
+// run out of places worth keeping, as with a line that's thinner than its lattice can show.
+const spare_percent = 5
+
+// The largest lattice that's tried for the sake of spare bytes, since each node takes time and
+// about 90 bytes of memory. It has every pixel of a picture of 2048 x 2048.
+const max_finer_nodes = 1 << 22
 
 // Even a picture of one color, with the essential pixels on it, takes `needed` bytes.
 pub data OverBudget { needed: Size }
@@ -71,7 +80,29 @@ fn best_trial(request: read Request, background: Picture, room: Size) -> Trial? 
     Settings { ..leader.settings, color_count: (color_count * percent / 100).clamp(2, max_colors) }
   })
 
-  race(request, background, leader, palettes)
+  leader = try race(request, background, leader, palettes)
+  if not wants_finer_lattice(leader) { return leader }
+
+  finer = finer_spacings(request.original, leader.settings.spacing)
+  race(request, background, leader, finer.map(spacing => Settings { spacing, color_count }))
+}
+
+fn wants_finer_lattice(leader: Trial) -> Bool {
+  budget = leader.best.request.budget
+  leader.best.error > 0 and 100 * (budget - leader.best.file.size) > spare_percent * budget
+}
+
+// Each has about twice the nodes of the one before. All are tried, since a thin line may be as
+// blurred on every lattice but the last.
+fn finer_spacings(original: Picture, coarsest: Side) -> List<Side> {
+  var spacings = List<Side>(), spacing = coarsest
+  while spacing > 1 {
+    spacing = 2 * spacing / 3
+    lattice = Lattice { width: original.width, height: original.height, spacing }
+    if lattice.node_count() <= max_finer_nodes { spacings.push(spacing) }
+  }
+
+  spacings
 }
 
 fn spacing_for(background: Picture, room: Size, density: Int) -> Side {

@@ -20,6 +20,11 @@ for y_of in [lambda x: 301, lambda x: 100 + (x - 100) * 2 // 3]:
     error = error_of(800, 600, [(x, y_of(x)) for x in range(100, 700)], bytes(3), 1000)
     assert error < 0.5, error
 
+# On these slopes, a coarse lattice's rounds spend every spare byte, and the line is as blurred.
+for start, end in [(480, 252), (389, 556), (286, 186)]:
+    error = error_of(800, 600, [(100 + x, start + (end - start) * x // 600) for x in range(600)], bytes(3), 1000)
+    assert error < 1, (start, end, error)
+
 # Lines of any slope and dark color, on pages of other shapes. A blurred line loses about half of
 # its ink, and a sharp one no more than a few pixels' worth.
 for seed in range(8):

@@ -21,7 +21,7 @@
 - A side is at most 8192 pixels. A forged file of that size can take gigabytes and several seconds to refuse, or up to seven times as long if it's made never to settle.
 - A picture is read as 8-bit color on a white page, and color profiles and a camera's note of which way is up are ignored. A PNG with a critical chunk that isn't in the standard is refused. So an essential pixel's exact color is the one after 16-bit samples are rounded and transparency is blended with white.
 - The budget covers the whole file, and the smallest file takes about 17 bytes. The preview isn't counted.
-- Much of the budget counts as left if that's over 5%. It's judged after the first few rounds, so `--rounds` doesn't affect which lattices are tried.
+- Much of the budget counts as left if that's over 5%. It's judged before and after the first few rounds, and either will do, so `--rounds` doesn't affect which lattices are tried.
 - Essential pixels come first. If they take the whole budget, the rest of the picture is one color.
 - An essential area that's partly outside the picture is refused, and so is a mask of another size. So is a mask that marks no pixel, even if other masks or areas mark some. In a mask that marks some, white paint still marks nothing.
 - A restored node is within about one shade of plain averaging, before rounding. The owner accepts that much.

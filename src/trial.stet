@@ -19,6 +19,7 @@ pub data Settings { spacing: Side, color_count: Size }
 pub type Trial {
   pub readonly settings: Settings,
   pub readonly best: Standing,
+  pub readonly first_size: Size,  // of its file before any rounds
   target: Target,
   price: F32,
   rng: Rng,
@@ -35,7 +36,14 @@ pub fn Trial.start(request: read Request, background: Background, settings: Sett
   var draft = placing.grow(target, empty, request.budget, edit rng)
   file = try placing.trim(edit draft, request.budget)
   price = draft.price
-  Trial { settings, best: try Standing.of(request, file), target, price, rng }
+  Trial {
+    settings,
+    first_size: file.size,
+    best: try Standing.of(request, file),
+    target,
+    price,
+    rng,
+  }
 }
 
 // Plays one round: it tunes the palette, nudges pixels, and trades them. Each of the three is taken

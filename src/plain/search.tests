@@ -87,9 +87,12 @@ fn best_trial(request: read Request, background: Picture, room: Size) -> Trial? 
   race(request, background, leader, finer.map(spacing => Settings { spacing, color_count }))
 }
 
+// Bytes that the first choice of pixels had no use for count as spare, since the rounds may spend
+// them on pixels that hardly help.
 fn wants_finer_lattice(leader: Trial) -> Bool {
   budget = leader.best.request.budget
-  leader.best.error > 0 and 100 * (budget - leader.best.file.size) > spare_percent * budget
+  spare = budget - min(leader.first_size, leader.best.file.size)
+  leader.best.error > 0 and 100 * spare > spare_percent * budget
 }
 
 // Each has about twice the nodes of the one before. All are tried, since a thin line may be as

@@ -16,6 +16,7 @@ pub data Settings { spacing: Side, color_count: Size }
 pub type Trial {
   pub readonly settings: Settings,
   pub readonly best: Best,
+  pub readonly first_size: Size,  // of its file before any rounds
   target: Target,
   price: F32,
   rng: Rng,
@@ -31,7 +32,7 @@ pub fn Trial.start(request: read Request, background: Picture, settings: Setting
   var draft = placing.grow(target, empty, request.budget, edit rng)
   placing.trim(edit draft, request.budget)
   (best, price) = (try Best.of(request, draft.sketch), draft.price)
-  Trial { settings, best, target, price, rng }
+  Trial { settings, first_size: best.file.size, best, target, price, rng }
 }
 
 // Plays one round: it tunes the palette, nudges pixels, and trades them. Each of the three is taken

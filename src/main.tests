@@ -1,6 +1,6 @@
 // These tests run the real main on a simulated machine.
 import server/scenarios {
-  CommandResult, check_all_or_nothing, read_file_bytes, run_command, write_file,
+  CommandResult, check_all_or_nothing, read_file, read_file_bytes, run_command, write_file,
 }
 import ./lattice { Lattice }
 import ./picture { Picture }
@@ -306,5 +306,16 @@ test "a mask that marks nothing is refused by name, whatever else is marked" wit
     expect run_command("encode in.png out.spx preview.png{before} --mask blank.png{after}")
       == refusal("the mask blank.png marks no pixel, since white and clear don't count as marks")
     expect read_file_bytes("out.spx") is none and read_file_bytes("preview.png") is none
+  })
+}
+
+test "a mistyped folder stops the run before the preview is made or emptied" with scenarios {
+  with_tool(() => {
+    write_file("in.png", png.encode(landscape(4, 3)))
+    write_file("older.png", "an older preview")
+    (shown, force) = (each("older.png", "new.png"), each(" --force", ""))
+    run = run_command("encode in.png nodir/out.spx {shown}{force}")
+    expect read_file("older.png") == "an older preview" and read_file("new.png") is none
+    expect run.exit_code == 2 and run.stderr.contains("nodir")
   })
 }

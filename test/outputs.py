@@ -22,7 +22,10 @@ def start_again():
     shutil.copy(f"{SAMPLES}/volcano.spx", "in.spx")
     put("mine", "x")
     put("empty", "")
+    os.mkdir("folder")
     os.link("mine", "hard")
+    os.symlink("nodir/new", "astray")
+    os.symlink("astray", "further")
     for link, target in [("soft", "mine"), ("softer", "soft"), ("to-empty", "empty"), ("to-new", "new")]:
         os.symlink(target, link)
 
@@ -63,7 +66,14 @@ with tempfile.TemporaryDirectory() as TOP:
             run(*arguments, "--force")
             assert len(contents(output)) > 1, arguments
 
-    for output in ["new", "empty", "to-new", "to-empty"]:
+    # A name that no file can be saved under stops the run, and the other output isn't touched.
+    for output in ["nodir/new", "folder/nodir/new", "nodir/../new", "nodir/", "nodir/.", "mine/new", "astray", "further", "folder"]:
+        for arguments in commands(output):
+            assert output in refusal(arguments, 2)
+            put("other", "x")
+            assert output in refusal(arguments, 2) and output in refusal([*arguments, "--force"], 2)
+
+    for output in ["new", "folder/new", "empty", "to-new", "to-empty"]:
         for arguments in commands(output):
             run(*arguments)
             assert contents(output), arguments

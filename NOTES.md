@@ -28,6 +28,7 @@
 - Other kept pixels are rounded to a palette of up to 256 colors, which the encoder chooses.
 - In the preview, kept pixels are drawn as dots that grow with the lattice's spacing, and essential pixels at their true size.
 - The same picture and options always give the same file.
+- An output that's a folder, or whose folder doesn't exist, stops the run with exit code 2 before anything is read or written. That's found after a clash with an input or another output, and before the need for `--force`. For a link into a missing folder, the message is "access is denied".
 - Without `--force`, outputs are checked before any input is read, and again just before saving. The refusal names each one that has bytes, and that includes `/dev/stdout` if it leads to such a file, as after `>>`.
 - With `--force`, an output replaces an older file of its name, whole or not at all. The preview is emptied first and saved last, so a run that fails while saving may leave it empty. `decode --preview` draws it again.
 - If the summary can't be printed, the outputs are still saved, and the exit code is 101, or 141 for a closed pipe.

@@ -24,7 +24,7 @@ Fits a textbook illustration into a kilobyte or two. It keeps a few well-chosen 
 
 Without `--force`, a run is refused if an output leads, directly or by a link, to an ordinary file with any bytes in it. An empty file, a terminal, a device or a pipe on standard output doesn't need it. An output that's an input or another output is refused either way.
 
-The exit code is 1 if a request is refused or a file is damaged, and 2 for a wrong command line or a file that can't be read or written. Only `--essential` and `--mask` can be given twice. If the essential pixels don't fit, the message says how many bytes they need.
+The exit code is 1 if a request is refused or a file is damaged, and 2 for a wrong command line or a file that can't be read or written. An output whose folder doesn't exist stops the run before any output is made or changed, even with `--force`. Only `--essential` and `--mask` can be given twice. If the essential pixels don't fit, the message says how many bytes they need.
 
 Encoding takes about half a second for each 1,000 bytes on four cores with AVX-512, and under twice that with AVX2. Decoding takes 5 to 35 ms with the preview. A chapter of twelve illustrations, up to 1600 × 1200, takes 11 seconds and at most 67 MB (test/chapter.py). The largest picture, 8192 × 8192, takes 4 seconds and 600 MB to encode in 2,000 bytes, and a tenth of a second to decode. Marked pixels add to that: with all of that picture marked, the refusal takes half a minute and 2.8 GB.
 
@@ -67,5 +67,6 @@ The proofs are about runs that finish. None of them says that the program can't 
 - A window's measure is close to the decoder's. One pixel's step is proved to be chosen only if that measure falls.
 - Files read back, one that's cut short or has lost or gained a byte is refused, and a forged one doesn't make the decoder panic.
 - Saved samples of both versions still decode to the same pixels, with and without vector code, and the number of cores doesn't change a file. Only x86-64 has been tried.
+- An output whose folder doesn't exist, or that is a folder, leaves every file as it was (test/outputs.py).
 - A run that's killed, loses power or meets a failing disk leaves no preview beside a file that it doesn't show.
 - PNGs of every layout and depth are read as the standard says (test/pngs.py), and written ones read back.

@@ -1,7 +1,9 @@
 // The sparsepix command. Only this file touches files or prints.
 import cli
+import file_details
 import io
 import system
+import unix { FileInfo }
 import ./judge { Request }
 import ./marks
 import ./picture { Picture }
@@ -11,8 +13,17 @@ import ./search
 import ./sketch { Sketch }
 import ./sketch_file
 
-// Files are written only by the two commands, and read only whole, by name.
-claim never uses files except [io.read, io.save, io.stat, io.is_same_file, io.is_within]
+// Files are written only by the two commands, and read only whole, by name. The rest only looks.
+claim never uses files except [
+  io.read,
+  io.save,
+  io.stat,
+  io.is_same_file,
+  io.is_within,
+  file_details.resolve_link,
+  FileInfo.open_parent,
+]
+
 claim never uses io.save except [encode, decode]
 
 // Nothing is saved over an input, or over another output that isn't empty.
@@ -134,11 +145,13 @@ fn encode(source: cli.File, file: cli.File, preview_file: cli.File, options: Enc
   }
 
   check_outputs([source].list() + options.masks, [file, preview_file])
-  if not options.force { check_vacant([file, preview_file]) }
   prove are_apart(file.path(), source.path()) and are_apart(preview_file.path(), source.path())
   prove every mask in options.masks {
     are_apart(file.path(), mask.path()) and are_apart(preview_file.path(), mask.path())
   }
+
+  check_folders([file, preview_file])
+  if not options.force { check_vacant([file, preview_file]) }
 
   request = read_request(source, options)
   prove is_no_input(file.path()) and is_no_input(preview_file.path())
@@ -261,6 +274,7 @@ fn decode(file: cli.File, out: cli.File, options: Decode) {
 
   outputs = with_option(out, options.preview)
   check_outputs([file], outputs)
+  check_folders(outputs)
   if not options.force { check_vacant(outputs) }
 
   contents = io.read(file.path())
@@ -350,6 +364,25 @@ spec fn clashes(output: cli.File, others: [cli.File]) -> Bool {
   any other in others {
     io.is_same_file(output.path(), other.path()) returned true
       or io.is_within(output.path(), other.path()) returned true
+  }
+}
+
+// Fails as a save would, if an output is a folder or has none to go in. The save itself would find
+// out only after another output had been changed.
+fn check_folders(outputs: [cli.File]) {
+  for output in outputs {
+    path = output.path()
+    if io.stat(path) is some(stat) {
+      if stat.kind is :folder { fail io.error(path, :is_folder) }
+      continue
+    }
+
+    target = file_details.resolve_link(path)
+    if target.display().ends_with("/") { fail io.error(path, :missing) }
+
+    // The limits in package.stet allow this for a file that's named, but not a `stat` of its
+    // folder.
+    if FileInfo.open_parent(target, :read) is :failed(reason) { fail io.error(path, reason) }
   }
 }
 

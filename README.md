@@ -24,13 +24,13 @@ Fits a textbook illustration into a kilobyte or two. It keeps a few well-chosen 
 
 Without `--force`, a run is refused if an output leads, directly or by a link, to an ordinary file with any bytes in it. An empty file, a terminal, a device or a pipe on standard output doesn't need it. An output that's an input or another output is refused either way.
 
-The exit code is 1 if a request is refused or a file is damaged, and 2 for a wrong command line or a file that can't be read or written. An output whose folder doesn't exist stops the run before any output is made or changed, even with `--force`. Only `--essential` and `--mask` can be given twice. If the essential pixels don't fit, the message says how many bytes they need.
+The exit code is 1 if a request is refused or a file is damaged, and 2 for a wrong command line or a file that can't be read or written. An output whose folder doesn't exist stops the run before any output is made or changed, even with `--force`. Of the options that take a value, only `--essential` and `--mask` can be given twice. If the essential pixels don't fit, the message says how many bytes they need.
 
 Encoding takes about half a second for each 1,000 bytes on four cores with AVX-512, and under twice that with AVX2. Decoding takes 5 to 35 ms with the preview. A chapter of twelve illustrations, up to 1600 × 1200, takes 11 seconds and at most 67 MB (test/chapter.py). The largest picture, 8192 × 8192, takes 4 seconds and 600 MB to encode in 2,000 bytes, and a tenth of a second to decode. Marked pixels add to that: with all of that picture marked, the refusal takes half a minute and 2.8 GB.
 
 ### Thin lines and spare bytes
 
-If over 5% of the budget is left and the picture isn't exact, the search tries finer lattices too. So a black line one pixel thick and 600 long, on a page of 800 × 600, is sharp in 1,000 bytes. That takes under 2 seconds, or about 13 at 2048 × 2048. These limits remain:
+If over 5% of the budget is left and the picture isn't exact, the search tries finer lattices too. So a black line one pixel thick and 600 long, on a page of 800 × 600, is sharp in 1,000 bytes. That takes under 2 seconds. A thin line takes about 13 at 2048 × 2048, and up to 11 seconds and 800 MB at 8192 × 8192. These limits remain:
 - The finer lattices stop at about 4 million nodes. On a picture with more pixels than 2048 × 2048, such a line can stay blurred with bytes to spare.
 - A sharp line takes a little over a byte for each pixel of its length, and a pixel or two of it may still be missed. With fewer bytes, it's blurred or partly lost.
 - A checkerboard of single pixels, or a lone dot, can still stall with most of the budget unused.

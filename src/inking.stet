@@ -1,0 +1,34 @@
+// The pixels that are drawn in ink, on top of the restored picture.
+import ./picture { Color }
+
+pub const max_inks = 8
+
+// The pixels of a row from `start` up to `end`, in one ink.
+pub data Stroke { start: u16, end: u16, color: Color }
+
+// Each row's strokes, from left to right. With no inked pixels, there are no rows either.
+pub data Inking { rows: List<List<Stroke>> = [] }
+
+pub fn Inking.of(take rows: List<List<Stroke>>) -> Inking {
+  if rows.all(row => row.is_empty()) { Inking {} } else { Inking { rows } }
+}
+
+pub fn Inking.is_empty(self) -> Bool { @rows.is_empty() }
+
+pub fn Inking.row(self, y: Size) -> [Stroke] {
+  if @is_empty() { [] } else { @rows[y] }
+}
+
+pub fn Inking.pixel_count(self) -> Size {
+  @rows.sum(row => row.sum(stroke => Int(stroke.end - stroke.start)))
+}
+
+// Returns the inks that have any pixels, in reading order.
+pub fn Inking.colors(self) -> List<Color> {
+  var colors = List<Color>()
+  for row in @rows {
+    for stroke in row { colors.push_unique(stroke.color) }
+  }
+
+  colors
+}

@@ -1,0 +1,33 @@
+// Ink as a color for each pixel, for the tests of several modules.
+import ./inking { Inking, Stroke }
+import ./picture { Color }
+
+// A rectangle's left, top, width and height, and which of eight inks it's in, if any.
+pub type Blot = (u8, u8, u8, u8, u8)
+
+// Returns each pixel's ink. The blots wrap around the page's edges.
+pub fn blotted(width: Size, height: Size, blots: [Blot]) -> List<Color?> {
+  var pixels = List<Color?>.filled(width * height, none)
+  for (left, top, across, down, kind) in blots {
+    ink: Color? = if kind % 9 == 8 { none } else { [kind % 9 * 30, 7, 255 - kind % 9] }
+    for y in Int(top)..=Int(top) + Int(down) % height {
+      for x in Int(left)..=Int(left) + Int(across) % width {
+        pixels[y % height * width + x % width] = ink
+      }
+    }
+  }
+
+  pixels
+}
+
+pub fn inking_of(width: Size, pixels: [Color?]) -> Inking {
+  var rows = List.filled(pixels.size / width, List<Stroke>())
+  for position, ink in pixels {
+    (color, x) = (ink else continue, u16(position % width))
+    edit row = rows[position / width]
+    if x == 0 or pixels[position - 1] != ink { row.push(Stroke { start: x, end: x, color }) }
+    row[row.size - 1].end += 1
+  }
+
+  Inking.of(rows)
+}

@@ -32,3 +32,14 @@ pub fn Inking.colors(self) -> List<Color> {
 
   colors
 }
+
+// The same as `row`, for claims.
+pub spec fn Inking.strokes(self, y: Int) -> [Stroke] {
+  if 0 <= y < @rows.size { @rows[y] } else { [] }
+}
+
+// The color that these strokes leave on a pixel of their row.
+pub spec fn ink_in(strokes: [Stroke], x: Int) -> Color? {
+  last = try strokes.find_last_where(stroke => stroke.start <= x < stroke.end)
+  strokes[last].color
+}

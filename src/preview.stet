@@ -2,14 +2,14 @@
 import ./picture { Color, Picture, squared_error }
 import ./sketch { Sketch }
 
-// The kept pixels are shown on whichever of these is the least like any color in the palette.
+// The kept pixels are shown on whichever of these is the least like any shade or ink.
 const backdrops: [Color; 4] = [[128, 128, 128], [72, 76, 88], [184, 188, 200], [64, 104, 120]]
 
 pub fn draw(sketch: Sketch) -> Picture {
   // Its left half is the picture that the pupils get, and no dot strays onto it.
   claim if sketch.restore() returns restored { is_left_half(restored, result) }
 
-  backdrop = backdrop_for(sketch.palette).repeat(sketch.lattice.width)
+  backdrop = backdrop_for(sketch.palette + sketch.inking.colors()).repeat(sketch.lattice.width)
   var preview = sketch.restore_beside(backdrop)
   spec (width, colors) = (sketch.lattice.width, sketch.spread_colors())
   draw_carriers(sketch, edit preview)
@@ -59,6 +59,13 @@ fn draw_carriers(sketch: Sketch, edit preview: Picture) {
       for dot_x in max(left, 0)..min(left + size, lattice.width) {
         paint_on_right(edit preview, dot_x, dot_y, color)
       }
+    }
+  }
+
+  for y, row in sketch.inking.rows {
+    for stroke in row {
+      if stroke.end > lattice.width { panic("a stroke is inside its picture") }
+      for x in stroke.start..stroke.end { paint_on_right(edit preview, x, y, stroke.color) }
     }
   }
 

@@ -1,3 +1,4 @@
+import ./inking { Inking, Stroke }
 import ./lattice { Lattice }
 import ./plain/preview as plain
 import ./plain/sketch_file as plain_file
@@ -39,4 +40,18 @@ test "the right half shows the kept and essential pixels, and nothing else" {
 
 test "it's the plain version's preview" (recipe: Recipe) {
   expect draw(recipe.sketch()) == plain.draw(plain_file.decode(sketch_file.encode(recipe.sketch())))
+}
+
+test "ink is shown at its true size, over the dots, on a backdrop that doesn't hide it" {
+  (ink, slate): (Color, Color) = ([184, 188, 200], [64, 104, 120])
+  preview = draw(Sketch {
+    lattice: Lattice { width: 5, height: 1, spacing: 4 },
+    palette: [[0, 0, 0]],
+    kept: [0, none],
+    essentials: [],
+    inking: Inking.of([[Stroke { start: 1, end: 3, color: ink }]]),
+    version: :inked,
+  })
+
+  expect List.filled_by(5, x => preview.color(5 + x)) == [[0, 0, 0], ink, ink, slate, slate]
 }

@@ -1,5 +1,6 @@
 // All that a file holds of a picture, and how the picture is restored from it.
 import parallel
+import ./inking { Inking, Stroke, ink_in }
 import ./lattice { Band, Enlarger, Lattice, Planes, enlarged }
 import ./picture { Color, Picture }
 import ./spread { Spreader }
@@ -14,10 +15,12 @@ pub data Essential { position: Size, color: Color }
 pub type Essentials = List<Essential>
   where every i in 1..it.size { it[i - 1].position < it[i].position }
 
-// The file format's versions differ only in how many extra cycles a spread may take to settle.
-pub table Version | number: u8 | extra_cycles: Size {
-  first           | 1          | 0
-  settling        | 2          | 60
+// The file format's versions differ only in how many extra cycles a spread may take to settle, and
+// in whether there's a place for ink.
+pub table Version | number: u8 | extra_cycles: Size | holds_ink: Bool {
+  first           | 1          | 0                  | false
+  settling        | 2          | 60                 | false
+  inked           | 3          | 60                 | true
 }
 
 pub data Sketch {
@@ -25,8 +28,9 @@ pub data Sketch {
   palette: Palette,
   kept: List<u8?>,  // for each node, its color's place in the palette, or none if it isn't kept
   essentials: Essentials,
+  inking: Inking = Inking {},
   version: Version = :settling,
-}
+} where version.holds_ink or inking.rows.is_empty()
 
 pub fn Sketch.kept_count(self) -> Size { @kept.count(shade => shade is not none) }
 
@@ -75,13 +79,20 @@ pub spec fn Sketch.samples(self, colors: Planes) -> [u8] {
   range_list(0, size * @lattice.height).map(at => @sample(colors, at / size, at % size))
 }
 
-// Essential pixels are laid on top and don't spread, so that a marked label stays crisp.
+// Inked and then essential pixels are laid on top and don't spread, so that a label stays crisp.
 pub spec fn Sketch.sample(self, colors: Planes, y: Int, i: Int) -> u8 {
   if not (0 <= y < @lattice.height and 0 <= i < 3 * @lattice.width) { return 0 }
   match @essentials.find_where(essential => essential.position == y * @lattice.width + i / 3) {
     some(found) => @essentials[found].color[i % 3]
-    none => enlarged(@lattice, colors, y, i)
+    none => @inked_sample(colors, @inking.strokes(y), y, i)
   }
+}
+
+// A sample with only these strokes on top of it.
+spec fn Sketch.inked_sample(self, colors: Planes, strokes: [Stroke], y: Size, i: Size) -> u8 {
+  require y < @lattice.height, i < 3 * @lattice.width
+
+  if ink_in(strokes, i / 3) is some(ink) { ink[i % 3] } else { enlarged(@lattice, colors, y, i) }
 }
 
 // Whether rows of `size` samples each start with a row of the restored picture, from row `top` on.
@@ -146,6 +157,10 @@ pub fn Sketch.fill_row(self, edit band: Band, y: Size, edit row: [u8]) {
   claim every i in 0..row.size { row[i] == @sample(band.enlarger.colors, y, i) }
 
   band.fill_row(y, edit row)
+  for stroke in @inking.row(y) {
+    for x in stroke.start..stroke.end { row.chunk(x, 3).copy_from(stroke.color) }
+  }
+
   (start, end) = (y * @lattice.width, (y + 1) * @lattice.width)
   proof in_order(@essentials)
   var next = @essentials.partition_point(essential => essential.position < start)
@@ -153,7 +168,7 @@ pub fn Sketch.fill_row(self, edit band: Band, y: Size, edit row: [u8]) {
     invariant every i in 0..row.size {
       row[i]
         == if next < @essentials.size and start + i / 3 >= @essentials[next].position {
-          enlarged(@lattice, band.enlarger.colors, y, i)
+          @inked_sample(band.enlarger.colors, @inking.strokes(y), y, i)
         } else {
           @sample(band.enlarger.colors, y, i)
         }

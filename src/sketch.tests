@@ -24,7 +24,7 @@ test "with no kept pixels, the picture is the palette's first color" {
   expect sketch.restore() == Picture.filled(2, 2, [1, 2, 3])
 }
 
-test "kept and essential pixels come out in their stored colors" (recipe: Recipe) {
+test "kept, inked and essential pixels come out in their stored colors" (recipe: Recipe) {
   sketch = recipe.sketch()
   var expected = Map<Int, Color>()
   for node, shade in sketch.kept {
@@ -34,8 +34,18 @@ test "kept and essential pixels come out in their stored colors" (recipe: Recipe
     }
   }
 
+  for position, ink in recipe.inked() { expected[position] = ink else continue }
   for essential in sketch.essentials { expected[essential.position] = essential.color }
 
   restored = sketch.restore()
   for position, color in expected { expect restored.color(position) == color }
+}
+
+test "ink changes no pixel but its own" (recipe: Recipe) {
+  inked = Recipe { ..recipe, version: :inked }
+  (restored, bare) =
+    (inked.sketch().restore(), Recipe { ..recipe, version: :settling }.sketch().restore())
+  for position, ink in inked.inked() {
+    if ink is none { expect restored.color(position) == bare.color(position) }
+  }
 }

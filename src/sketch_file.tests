@@ -50,7 +50,10 @@ test "a file that's cut short, added to or changed in any bit is refused" {
     for bit in 0..8 {
       var changed = copy file
       changed[at] ^= u8(1) << bit
-      expect decode(changed) fails expected
+
+      // One bit turns version 2 into version 3, and then it's the checksum that shows the damage.
+      problem: Problem = if changed.starts_with(['S', 'P', 3]) { :damaged } else { expected }
+      expect decode(changed) fails problem
     }
   }
 }
@@ -90,7 +93,7 @@ test "a file that hasn't settled keeps its pixels in version 1, and gets others 
 
 test "a later version's file is refused" {
   var file = copy volcano[..volcano.size - checksum_size]
-  file[2] = each(0, 3, 255)
+  file[2] = each(0, 4, 255)
   file.put_be32(crc.crc32(0, file))
   expect decode(file) fails :not_a_sketch
 }

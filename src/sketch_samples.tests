@@ -1,4 +1,5 @@
 // Generated sketches, for the tests of several modules.
+import ./inking_samples { Blot, blotted, inking_of }
 import ./lattice { Lattice }
 import ./picture { Color }
 import ./sketch { Essential, Sketch, Version }
@@ -13,6 +14,7 @@ pub data Recipe {
   colors: List<Color>,
   kept: List<(u8, u8)>,             // a node and a shade
   runs: List<(u8, Small, Color?)>,  // of essential pixels, in one color or in many
+  blots: List<Blot> = [],           // of ink, if the version holds any
   version: Version = :settling,
 }
 
@@ -35,6 +37,11 @@ pub fn Recipe.sketch(self) -> Sketch {
     palette,
     kept,
     essentials: essentials.sorted_by(each => each.position),
+    inking: inking_of(@width, @inked()),
     version: @version,
   }
+}
+
+pub fn Recipe.inked(self) -> List<Color?> {
+  blotted(@width, @height, if @version.holds_ink { @blots } else { [] })
 }

@@ -3,7 +3,7 @@ import ../picture { Color, Picture }
 import ./error { squared_error }
 import ./sketch { Sketch }
 
-// The kept pixels are shown on whichever of these is the least like any color in the palette.
+// The kept pixels are shown on whichever of these is the least like any shade or ink.
 const backdrops: [Color; 4] = [[128, 128, 128], [72, 76, 88], [184, 188, 200], [64, 104, 120]]
 
 pub fn draw(sketch: Sketch) -> Picture {
@@ -20,7 +20,8 @@ pub fn draw(sketch: Sketch) -> Picture {
 
 fn draw_carriers(sketch: Sketch) -> Picture {
   lattice = sketch.lattice
-  var carriers = Picture.filled(lattice.width, lattice.height, backdrop_for(sketch.palette))
+  backdrop = backdrop_for(sketch.palette + sketch.inked.filter_map(ink => ink))
+  var carriers = Picture.filled(lattice.width, lattice.height, backdrop)
 
   // A single pixel would be lost in a large picture, so the dots grow with the spacing.
   size = (3 * lattice.spacing + 2) / 4
@@ -35,6 +36,7 @@ fn draw_carriers(sketch: Sketch) -> Picture {
     }
   }
 
+  for position, ink in sketch.inked { carriers.paint(position, ink else continue) }
   for essential in sketch.essentials { carriers.paint(essential.position, essential.color) }
   carriers
 }

@@ -10,10 +10,12 @@ pub type Palette = List<Color> where 1 <= it.size <= max_colors
 // A pixel that the teacher marked. It can be anywhere, and its color isn't rounded.
 pub data Essential { position: Size, color: Color }
 
-// The file format's versions differ only in how many extra cycles a spread may take to settle.
-pub table Version | number: u8 | extra_cycles: Size {
-  first           | 1          | 0
-  settling        | 2          | 60
+// The file format's versions differ only in how many extra cycles a spread may take to settle, and
+// in whether there's a place for ink.
+pub table Version | number: u8 | extra_cycles: Size | holds_ink: Bool {
+  first           | 1          | 0                  | false
+  settling        | 2          | 60                 | false
+  inked           | 3          | 60                 | true
 }
 
 pub data Sketch {
@@ -21,6 +23,7 @@ pub data Sketch {
   palette: Palette,
   kept: List<u8?>,  // for each node, its color's place in the palette, or none if it isn't kept
   essentials: List<Essential>,  // in order of position
+  inked: List<Color?> = [],  // for each pixel, its ink, in a version that holds any
   version: Version = :settling,
 }
 
@@ -49,9 +52,10 @@ pub fn Sketch.spread_colors(self) -> List<List<F32>> {
   })
 }
 
-// Essential pixels are laid on top and don't spread, so that a marked label stays crisp.
+// Inked and then essential pixels are laid on top and don't spread, so that a label stays crisp.
 pub fn Sketch.restore(self) -> Picture {
   var restored = @lattice.enlarge(@spread_colors())
+  for position, ink in @inked { restored.paint(position, ink else continue) }
   for essential in @essentials { restored.paint(essential.position, essential.color) }
   restored
 }

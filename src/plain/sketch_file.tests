@@ -1,15 +1,17 @@
 // The file that's sent to the school.
 //
-//   3 bytes   "SP" and the format's version, 1 or 2 (sketch.stet)
+//   3 bytes   "SP" and the format's version, 1 to 3 (sketch.stet)
 //   the body  one stream of the arithmetic coder:
 //               the width, height and spacing, each less one, in 13 bits
 //               the number of colors less one, in 8 bits, and each color's 3 bytes
 //               the kept pixels (kept_code.stet)
 //               the essential pixels (essential_code.stet)
+//               in version 3, the inked pixels (ink_code.stet)
 //   4 bytes   the CRC-32 of all that's before it, high byte first
 import crc
 import ./coder { Coder, Reader, Writer, plain_bits }
 import ./essential_code
+import ./ink_code
 import ./kept_code
 import ./lattice { Lattice }
 import ../picture { Color, white }
@@ -36,6 +38,11 @@ pub fn encode(sketch: Sketch) -> List<u8> {
     sketch.lattice.height,
     sketch.essentials,
   )
+
+  if sketch.version.holds_ink {
+    _ = ink_code.code(edit writer, sketch.lattice.width, sketch.inked)
+  }
+
   sealed(sketch.version, writer.finish())
 }
 
@@ -62,8 +69,15 @@ pub fn decode(file: [u8]) -> Sketch fails Problem {
 
   essentials =
     essential_code.code(edit reader, lattice.width, lattice.height, []) else fail Problem.damaged
+
+  var inked = List<Color?>()
+  if version.holds_ink {
+    bare = List<Color?>.filled(lattice.width * lattice.height, none)
+    inked = ink_code.code(edit reader, lattice.width, bare) else fail Problem.damaged
+  }
+
   if not reader.is_at_end() { fail Problem.damaged }
-  Sketch { lattice, palette, kept, essentials, version }
+  Sketch { lattice, palette, kept, essentials, inked, version }
 }
 
 fn code_lattice<C: Coder>(edit coder: C, given: Lattice) -> Lattice {

@@ -26,6 +26,12 @@ pub fn Picture.color(self, position: Size) -> Color {
   [@samples[3 * position], @samples[3 * position + 1], @samples[3 * position + 2]]
 }
 
+// The same for claims, with white outside the picture.
+pub spec fn Picture.color_at(self, position: Int) -> Color {
+  if not (0 <= 3 * position < @samples.size - 2) { return white }
+  [@samples[3 * position], @samples[3 * position + 1], @samples[3 * position + 2]]
+}
+
 pub fn Picture.paint(edit self, position: Size, color: Color) {
   for channel in 0..3 { @samples[3 * position + channel] = color[channel] }
 }

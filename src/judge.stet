@@ -1,12 +1,13 @@
 // Decides which file is the best so far. The search may propose anything, but a file gets past here
 // only by what the real decoder makes of its bytes.
+import ./inking { Inking }
 import ./picture { Picture, exact_error, squared_error }
 import ./sketch { Essential, Sketch }
 import ./sketch_file
 
 // What the teacher asks for. The budget is in bytes, and `marked` has the essential positions, in
 // order.
-pub data Request { original: Picture, budget: Size, marked: List<Size> }
+pub data Request { original: Picture, budget: Size, marked: List<Size>, inking: Inking = Inking {} }
 
 pub fn Request.essentials(self) -> List<Essential> {
   @marked.map(position => Essential { position, color: @original.color(position) })
@@ -36,7 +37,8 @@ pub type Best {
   claim if restored_from(@file) returns restored { is_faithful(restored, @request) }
   claim has_error(@file, @request, @error)
 
-// Whether the picture has the original's shape, and its exact samples at every marked pixel.
+// Whether the picture has the original's shape, its exact samples at every marked pixel, and the
+// ink's at every inked one.
 pub spec fn is_faithful(restored: Picture, request: Request) -> Bool {
   original = request.original
   restored.width == original.width
@@ -47,6 +49,31 @@ pub spec fn is_faithful(restored: Picture, request: Request) -> Bool {
         and restored.samples[3 * position + 1] == original.samples[3 * position + 1]
         and restored.samples[3 * position + 2] == original.samples[3 * position + 2]
     }
+    and shows_ink(restored, request.inking)
+}
+
+spec fn shows_ink(restored: Picture, inking: Inking) -> Bool {
+  every y, row in inking.rows {
+    every stroke in row {
+      every x in stroke.start..stroke.end {
+        restored.color_at(y * restored.width + x) == stroke.color
+      }
+    }
+  }
+}
+
+fn check_ink(restored: Picture, inking: Inking) {
+  claim shows_ink(restored, inking)
+
+  for y, row in inking.rows {
+    for stroke in row {
+      for x in stroke.start..stroke.end {
+        if restored.color(y * restored.width + x) != stroke.color {
+          panic("every sketch has the request's ink")
+        }
+      }
+    }
+  }
 }
 
 // Returns none if the file is over the budget.
@@ -68,6 +95,7 @@ pub fn Best.of(request: read Request, take file: List<u8>) -> Best? {
     }
   }
 
+  check_ink(restored, request.inking)
   Best { request, file, error: squared_error(restored.samples, request.original.samples) }
 }
 

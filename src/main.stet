@@ -4,6 +4,7 @@ import file_details
 import io
 import system
 import unix { FileInfo }
+import ./inks
 import ./judge { Request }
 import ./marks
 import ./picture { Picture }
@@ -78,6 +79,7 @@ data Encode {
   rounds: Size = 10,            // how many more rounds of moves to try, after the first few
   essential: List<marks.Area>,  // keep this pixel or rectangle exactly
   masks: List<cli.File>,        // keep exactly each pixel that isn't white in this picture
+  inks: inks.Inks,              // draw the pixels within TOLERANCE of this color exactly in it
   force: Bool,                  // replace outputs that are already there
 }
 
@@ -89,7 +91,10 @@ data Decode {
 Command is cli.Cli
 
 Encode is cli.Cli {
-  budget as "--budget BYTES", essential as "--essential X,Y[,W,H]", masks as "--mask PNG"
+  budget as "--budget BYTES",
+  essential as "--essential X,Y[,W,H]",
+  masks as "--mask PNG",
+  inks as "--ink RRGGBB[,TOLERANCE]"
 }
 
 Decode is cli.Cli { preview as "--preview PNG" }
@@ -141,6 +146,7 @@ fn encode(source: cli.File, file: cli.File, preview_file: cli.File, options: Enc
       or (not options.force and (is_taken(file.path()) or is_taken(preview_file.path())))
       or png.decode failed _
       or marks.positions failed _
+      or inks.apply failed _
       or search.best_file failed _
   }
 
@@ -157,14 +163,23 @@ fn encode(source: cli.File, file: cli.File, preview_file: cli.File, options: Enc
   prove is_no_input(file.path()) and is_no_input(preview_file.path())
 
   best = search.best_file(request, options.rounds) catch over {
-    needer = if request.marked.is_empty() { "a file needs" } else { "the essential pixels need" }
+    needer = who_needs(not request.marked.is_empty(), not request.inking.is_empty())
     fail Refusal { message: "{needer} {over.needed} bytes, and the budget is {request.budget}" }
   }
 
   drawn = preview_png(best.sketch())
   if not options.force { check_vacant([file, preview_file]) }
   save_with_preview(file, best.file, preview_file, drawn)
-  if not is_stdout(file) and not is_stdout(preview_file) { Console.print(summary(request, best)) }
+  if not is_stdout(file) and not is_stdout(preview_file) {
+    Console.print(summary(request, options, best))
+  }
+}
+
+table who_needs(is_marked: Bool, is_inked: Bool) -> Str {
+  false | false => "a file needs"
+  true  | false => "the essential pixels need"
+  false | true  => "the inked pixels need"
+  true  | true  => "the essential and inked pixels need"
 }
 
 fn is_stdout(output: cli.File) -> Bool { io.is_same_file(output.path(), stdout_path()) }
@@ -197,13 +212,21 @@ fn read_request(source: cli.File, options: Encode) -> Request {
     }
   }
 
+  claim if succeeds {
+    inks.is_inking(result.inking, result.original, options.inks, result.marked)
+  }
+
   original = read_picture(source)
   masks = read_pictures(options.masks)
   marked = marks.positions(original, options.essential, masks) catch problem {
     fail Refusal { message: problem.message(options.masks.map(mask => "{mask}")) }
   }
 
-  Request { original, budget: options.budget, marked }
+  inking = inks.apply(original, options.inks, marked) catch absent {
+    fail Refusal { message: absent.message() }
+  }
+
+  Request { original, budget: options.budget, marked, inking }
 }
 
 fn read_pictures(files: [cli.File]) -> List<Picture> {
@@ -226,12 +249,13 @@ fn read_picture(source: cli.File) -> Picture {
   png.decode(contents) catch problem { fail Refusal { message: "{source}: {problem.message}" } }
 }
 
-fn summary(request: Request, best: judge.Best) -> Text {
+fn summary(request: Request, options: Encode, best: judge.Best) -> Text {
   sketch = best.sketch()
   mean_error = F64(best.error) / F64(request.original.samples.size)
+  inked = if options.inks.is_empty() { "" } else { "{sketch.inking.pixel_count()} inked, " }
   "{best.file.size} of {request.budget} bytes: {sketch.kept_count().with_noun("pixel")} kept in "
     + "{sketch.palette.size.with_noun("color")}, {sketch.essentials.size} essential, "
-    + "error {mean_error.sqrt().to_fixed(2)}"
+    + "{inked}error {mean_error.sqrt().to_fixed(2)}"
 }
 
 fn decode(file: cli.File, out: cli.File, options: Decode) {

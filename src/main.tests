@@ -319,3 +319,67 @@ test "a mistyped folder stops the run before the preview is made or emptied" wit
     expect run.exit_code == 2 and run.stderr.contains("nodir")
   })
 }
+
+fn write_white_page() {
+  write_file("page.png", png.encode(Picture.filled(400, 298, picture.white)))
+}
+
+test "an ink that takes no pixel, or doesn't fit, is refused, and nothing is written"
+    with scenarios {
+  with_tool(() => {
+    write_white_page()
+    command = "encode page.png f.spx p.png"
+    nearest = "takes no pixel, since the picture's nearest color is ffffff, at a distance of"
+    expect run_command("{command} --ink FAFBFE,4") == refusal("the ink fafbfe,4 {nearest} 5")
+    expect run_command("{command} --ink ffffff --ink 14141e")
+      == refusal("the ink 14141e,0 {nearest} 235")
+    expect run_command("{command} --ink fafbfe,5 --budget 12")
+      == refusal("the inked pixels need 22 bytes, and the budget is 12")
+    expect read_file_bytes("f.spx") is none and read_file_bytes("p.png") is none
+  })
+}
+
+test "a malformed, repeated or ninth ink is a wrong command line" with scenarios {
+  with_tool(() => {
+    write_file("in.png", png.encode(landscape(4, 3)))
+    eight = List.filled_by(8, i => "00000{i},255").join(" --ink ")
+    wrong = each("ffffff,256", "fff", "ffffff --ink FFFFFF,10", "{eight} --ink 000008,255")
+    run = run_command("encode in.png f.spx p.png --ink {wrong}")
+    expect run.exit_code == 2 and run.stderr.contains("--ink") and read_file_bytes("f.spx") is none
+    expect run_command("encode in.png f.spx p.png --ink {eight}").stdout.contains(" 12 inked")
+  })
+}
+
+test "a run that inks no pixel writes what a run with no ink does" with scenarios {
+  with_tool(() => {
+    write_white_page()
+    (marks, inks) = ("--essential 0,0,400,298", "--ink FAFBFE,5 --ink 000000,255")
+    expect run_command("encode page.png f.spx p.png {inks} {marks}").stdout
+      == "34 of 2000 bytes: 0 pixels kept in 1 color, 119200 essential, 0 inked, error 0.00\n"
+    expect run_command("encode page.png bare.spx bare.png {marks}").exit_code == 0
+    expect saved("f.spx") == saved("bare.spx") and saved("p.png") == saved("bare.png")
+  })
+}
+
+test "inked pixels come back in their ink, and essential ones in their own colors" with scenarios {
+  with_tool(() => {
+    var original = landscape(12, 9)
+    for i in 0..9 { original.paint(13 * i, [u8(i), 0, 0]) }
+    write_file("in.png", png.encode(original))
+
+    command = "encode in.png out.spx preview.png --rounds 1 --ink 000000,7 --essential 2,2"
+    expect run_command("{command} --budget 28")
+      == refusal("the essential and inked pixels need 29 bytes, and the budget is 28")
+    expect read_file_bytes("out.spx") is none and read_file_bytes("preview.png") is none
+
+    budget = each(29, 60)
+    expect run_command("{command} --budget {budget}").stdout.contains(" 1 essential, 7 inked, ")
+    expect run_command("decode out.spx out.png --preview again.png") == CommandResult {}
+    expect saved("out.spx").size <= budget and saved("again.png") == saved("preview.png")
+    (restored, shown) = (png.decode(saved("out.png")), png.decode(saved("preview.png")))
+    for i in 0..8 {
+      expected: picture.Color = if i == 2 { [2, 0, 0] } else { [0, 0, 0] }
+      expect restored.color(13 * i) == expected and shown.color(25 * i + 12) == expected
+    }
+  })
+}

@@ -1,9 +1,13 @@
 // The teacher's two ways to mark pixels as essential: rectangles, and painted masks.
+import ./inking { Inking }
 import ./picture { Color, Picture, white }
 import ./spread { each_neighbor }
 
 // Enough to smooth over lines and lettering.
 const background_sweeps = 16
+
+// Enough under ink, whose pixels start from a better guess.
+const ink_sweeps = 4
 
 // Written as X,Y for one pixel, or as X,Y,WIDTH,HEIGHT. The top left pixel is 0,0.
 pub data Area { left: Size, top: Size, width: Size, height: Size } where width > 0 and height > 0
@@ -163,40 +167,94 @@ fn mark_row(areas: [Area], masks: [Picture], blank: [u8], y: Size, edit is_marke
   }
 }
 
-// A picture with its marked pixels painted over in the colors around them. The marked pixels go on
+// A picture with its marked and inked pixels painted over in the colors around them. Those go on
 // top in the end, so the search aims for this, and wastes nothing on what they hide.
 pub type Background {
   pub readonly original: read Picture,
-  // a copy of each row that has a marked pixel, and nothing for the others
+  // a copy of each row that has such a pixel, and nothing for the others
   painted: List<List<u8>>,
 }
 
-pub fn Background.of(original: read Picture, marked: [Size]) -> Background {
+pub fn Background.of(
+  original: read Picture,
+  marked: [Size],
+  inking: Inking = Inking {},
+) -> Background {
   from original
+
+  if not inking.is_empty() {
+    return Background.under(original, hidden_by(original, marked, inking))
+  }
 
   var background = Background { original, painted: List.filled(original.height, []) }
   for position in marked {
-    y = position / original.width
-    if background.painted[y].is_empty() { background.painted[y].extend(original.row(y)) }
-    if position > 0 { background.paint(position, background.color(position - 1)) }
+    background.paint(position, background.color(max(position - 1, 0)))
   }
 
-  for _ in 0..background_sweeps {
-    for position in marked {
+  background.smooth(marked, background_sweeps)
+  background
+}
+
+fn hidden_by(original: Picture, marked: [Size], inking: Inking) -> List<Bool> {
+  var is_hidden = List.filled(original.pixel_count(), false)
+  for position in marked { is_hidden[position] = true }
+  for y, row in inking.rows {
+    for stroke in row {
+      is_hidden.chunk(y, original.width)[stroke.start..stroke.end].fill(true)
+    }
+  }
+
+  is_hidden
+}
+
+// Ink may cover wide areas, which a few sweeps can't cross, and any streaks that were left there
+// would attract kept pixels. So each hidden pixel starts from the background at half the size.
+fn Background.under(original: read Picture, is_hidden: [Bool]) -> Background {
+  from original
+
+  var background = Background { original, painted: List.filled(original.height, []) }
+  if not is_hidden.has(true) or original.pixel_count() == 1 { return background }
+
+  var half = Picture.filled(original.width.ceil_div(2), original.height.ceil_div(2), white)
+  var is_half_hidden = List.filled(half.pixel_count(), true), hidden = List<Size>()
+  for position in 0..is_hidden.size {
+    if is_hidden[position] {
+      hidden.push(position)
+    } else {
+      half.paint(halved(position, original.width), original.color(position))
+      is_half_hidden[halved(position, original.width)] = false
+    }
+  }
+
+  coarse = Background.under(half, is_half_hidden)
+  for position in hidden {
+    background.paint(position, coarse.color(halved(position, original.width)))
+  }
+
+  background.smooth(hidden, ink_sweeps)
+  background
+}
+
+// Returns the position of the same place in a picture of half the size.
+fn halved(position: Size, width: Size) -> Size {
+  position / width / 2 * width.ceil_div(2) + position % width / 2
+}
+
+fn Background.smooth(edit self, hidden: [Size], sweeps: Size) {
+  for _ in 0..sweeps {
+    for position in hidden {
       var sums = [0; 3], count = 0
-      each_neighbor(position, original.width, original.pixel_count(), neighbor => {
-        for channel, sample in background.color(neighbor) { sums[channel] += sample }
+      each_neighbor(position, @original.width, @original.pixel_count(), neighbor => {
+        for channel, sample in @color(neighbor) { sums[channel] += sample }
         count += 1
       })
 
       if count == 0 { continue }
       var average = white
       for channel, sum in sums { average[channel] = u8((sum + count / 2) / count) }
-      background.paint(position, average)
+      @paint(position, average)
     }
   }
-
-  background
 }
 
 pub fn Background.row(self, y: Size) -> [u8] {
@@ -209,5 +267,7 @@ fn Background.color(self, position: Size) -> Color {
 }
 
 fn Background.paint(edit self, position: Size, color: Color) {
-  @painted[position / @original.width].chunk(position % @original.width, 3).copy_from(color)
+  y = position / @original.width
+  if @painted[y].is_empty() { @painted[y].extend(@original.row(y)) }
+  @painted[y].chunk(position % @original.width, 3).copy_from(color)
 }

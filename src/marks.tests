@@ -1,4 +1,5 @@
 import random
+import ./inking_samples { Blot, blotted, inking_of }
 import ./plain/marks as plain
 
 type Near = Int where 0 <= it <= 6
@@ -63,5 +64,38 @@ test "the background is the plain version's" (width: Length, height: Length, pic
   original = Picture { width, height, samples: rng.bytes(3 * width * height) }
   marked = List<Size>.filled_by(width * height, at => at).filter(at => (picks >> at) & 1 == 1)
   (background, expected) = (Background.of(original, marked), plain.background(original, marked))
+  for y in 0..height { expect background.row(y) == expected.row(y) }
+}
+
+type Wide = Int where 1 <= it <= 40
+
+test "the background has no trace of ink, however wide, and wherever it is" (
+  width: Wide,
+  height: Wide,
+  blots: List<Blot>,
+  shown: u16,
+) {
+  var inked = blotted(width, height, blots), original = Picture.filled(width, height, [200, 100, 0])
+  inked[Int(shown) % inked.size] = none
+  for position, ink in inked { original.paint(position, ink else continue) }
+  background = Background.of(original, [], inking_of(width, inked))
+  for y in 0..height {
+    expect background.row(y) == Picture.filled(width, 1, [200, 100, 0]).samples
+  }
+}
+
+test "the background under ink is the plain version's" (
+  width: Wide,
+  height: Wide,
+  blots: List<Blot>,
+  seed: u8,
+) {
+  var rng = random.new(seed)
+  original = Picture { width, height, samples: rng.bytes(3 * width * height) }
+  inked = blotted(width, height, blots)
+  marked =
+    List<Size>.filled_by(inked.size, at => at).filter(at => inked[at] is none and rng.below(9) == 0)
+  background = Background.of(original, marked, inking_of(width, inked))
+  expected = plain.background(original, marked, inked)
   for y in 0..height { expect background.row(y) == expected.row(y) }
 }

@@ -8,7 +8,7 @@ import ./judge { Best, Request }
 import ./lattice { Lattice }
 import ./marks { Background }
 import ./picture { Picture, Side, max_side }
-import ./sketch { Sketch, max_colors }
+import ./sketch { max_colors }
 import ./sketch_file
 import ./trial { Settings, Trial, empty_sketch, target_for }
 
@@ -30,7 +30,7 @@ const spare_percent = 5
 // about 90 bytes of memory. It has every pixel of a picture of 2048 x 2048.
 const max_finer_nodes = 1 << 22
 
-// Even a picture of one color, with the essential pixels on it, takes `needed` bytes.
+// Even a picture of one color, with the essential and inked pixels on it, takes `needed` bytes.
 pub data OverBudget { needed: Size }
 
 // What's known before the last rounds: the plainest file, and the trial that won, if one could.
@@ -97,7 +97,7 @@ fn Start.of(request: read Request) -> Start fails OverBudget {
     any best_trial(_, _, _) returned winner { identical(result.leader, winner) }
   }
 
-  background = Background.of(request.original, request.marked)
+  background = Background.of(request.original, request.marked, request.inking)
   file = plain_file(request, background)
   plain = Best.of(request, file) else fail OverBudget { needed: file.size }
   room = request.budget - plain.file.size
@@ -106,13 +106,13 @@ fn Start.of(request: read Request) -> Start fails OverBudget {
 }
 
 fn plainest(request: Request) -> List<u8> {
-  plain_file(request, Background.of(request.original, request.marked))
+  plain_file(request, Background.of(request.original, request.marked, request.inking))
 }
 
 // Returns the smallest file that the request allows, which has one color and no kept pixels.
 fn plain_file(request: Request, background: Background) -> List<u8> {
   empty = empty_sketch(request, target_for(background, max_side), 1)
-  sketch_file.encode(Sketch { ..empty, version: :first })
+  sketch_file.encode(empty.in_oldest_version())
 }
 
 // `room` is how many bytes there are for the palette and the kept pixels.

@@ -1,3 +1,4 @@
+import ./inking_samples { Blot, blotted, inking_of }
 import ./picture { Color, Picture, squared_error }
 import ./picture_samples { landscape }
 import ./plain/judge as plain_judge
@@ -91,4 +92,29 @@ test "the search finds the plain search's file where only a finer lattice is sha
   for x in 40..50 { original.paint(150 * 61 + x, [0, 0, 0]) }
   expect_plain_answer(original, 65, [], 0)
   expect best_file(Request { original, budget: 65, marked: [] }, 0).sketch().lattice.spacing == 1
+}
+
+test "any ink is refused with the budget that it needs, or drawn as the plain search draws it" (
+  width: Tiny,
+  height: Tiny,
+  blots: List<Blot>,
+  room: u8,
+) {
+  set_time_limit(120s)
+  original = landscape(2 * width, 2 * height)
+  var inked = blotted(2 * width, 2 * height, blots)
+  inked[1] = none
+  request = Request { original, budget: 0, marked: [1], inking: inking_of(2 * width, inked) }
+  var needed: Size = 0
+  _ = best_file(request, 0) catch over { needed = over.needed }
+  expect best_file(Request { ..request, budget: needed - 1 }, 0) fails OverBudget { .. }
+
+  budget = needed + each(0, Int(room) % 40)
+  met = Request { ..request, budget }
+  best = best_file(met, 1)
+  restored = sketch_file.decode(best.file).restore()
+  expect best.file.size <= budget and restored.color(1) == original.color(1)
+  for position, ink in inked { expect ink is none or restored.color(position) == ink }
+  expect best.file
+    == plain_search.best_file(plain_judge.Request { original, budget, marked: [1], inked }, 1).file
 }

@@ -32,6 +32,11 @@ pub data Sketch {
   version: Version = :settling,
 } where version.holds_ink or inking.rows.is_empty()
 
+// Returns the sketch in the oldest version that can hold it.
+pub fn Sketch.in_oldest_version(take self) -> Sketch {
+  if @version.holds_ink { self } else { Sketch { ..self, version: :first } }
+}
+
 pub fn Sketch.kept_count(self) -> Size { @kept.count(shade => shade is not none) }
 
 pub fn Sketch.kept_nodes(self) -> List<Size> {

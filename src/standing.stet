@@ -47,12 +47,12 @@ pub fn Standing.offer(edit self, take file: List<u8>) {
   if offered.error < @error { self = offered }
 }
 
-// Returns the file in the first version if that makes no difference to its error, as it usually
+// Returns the file in the oldest version if that makes no difference to its error, as it usually
 // doesn't, so that a school with an older decoder can read it.
 pub fn Standing.file_to_send(self) -> List<u8> {
   claim result.size <= @request.budget and has_error(result, @request, @error)
 
-  older = Standing.of(@request, sketch_file.encode(Sketch { ..@sketch, version: :first }))
+  older = Standing.of(@request, sketch_file.encode(@sketch.in_oldest_version()))
   if older is some(same) and same.error == @error { same.file } else { @file }
 }
 

@@ -115,12 +115,14 @@ pub fn target_for(background: Background, spacing: Side) -> Target {
   Target.of(background, Lattice { width: original.width, height: original.height, spacing })
 }
 
-// Returns a sketch with a palette and the essential pixels, but no kept ones.
+// Returns a sketch with a palette and the essential and inked pixels, but no kept ones.
 pub fn empty_sketch(request: Request, target: Target, color_count: Size) -> Sketch {
   Sketch {
     lattice: target.lattice,
     palette: palette.choose(target.averages(), color_count),
     kept: List.filled(target.lattice.node_count(), none),
     essentials: request.essentials(),
+    inking: request.inking,
+    version: if request.inking.is_empty() { :settling } else { :inked },
   }
 }

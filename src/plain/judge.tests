@@ -1,13 +1,15 @@
 // Decides which file is the best so far. The search may propose anything, but a file gets past here
 // only by what the real decoder makes of its bytes.
-import ../picture { Picture }
+import ../picture { Color, Picture }
 import ./error { squared_error }
 import ./sketch { Essential, Sketch }
 import ./sketch_file
 
 // What the teacher asks for. The budget is in bytes, and `marked` has the essential positions, in
-// order.
-pub data Request { original: Picture, budget: Size, marked: List<Size> }
+// order. `inked` has each pixel's ink, or is empty.
+pub data Request { original: Picture, budget: Size, marked: List<Size>, inked: List<Color?> = [] }
+
+pub fn Request.has_ink(self) -> Bool { @inked.any(ink => ink is not none) }
 
 pub fn Request.essentials(self) -> List<Essential> {
   @marked.map(position => Essential { position, color: @original.color(position) })
@@ -40,6 +42,12 @@ pub fn Best.of(request: read Request, sketch: Sketch) -> Best? {
   for position in request.marked {
     if restored.color(position) != request.original.color(position) {
       panic("every sketch has the request's essential pixels")
+    }
+  }
+
+  for position, ink in request.inked {
+    if ink is some(color) and restored.color(position) != color {
+      panic("every sketch has the request's ink")
     }
   }
 

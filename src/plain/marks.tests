@@ -1,9 +1,12 @@
 // The teacher's two ways to mark pixels as essential: rectangles, and a painted mask.
-import ../picture { Picture, white }
+import ../picture { Color, Picture, white }
 import ./spread { each_neighbor }
 
 // Enough to smooth over lines and lettering.
 const background_sweeps = 16
+
+// Enough under ink, whose pixels start from a better guess.
+const ink_sweeps = 4
 
 // Written as X,Y for one pixel, or as X,Y,WIDTH,HEIGHT. The top left pixel is 0,0.
 pub data Area { left: Size, top: Size, width: Size, height: Size } where width > 0 and height > 0
@@ -63,16 +66,49 @@ pub fn positions(original: Picture, areas: [Area], mask: Picture?) -> List<Size>
   marked
 }
 
-// Returns the picture with its marked pixels painted over in the colors around them. The marked
-// pixels go on top in the end, so the search aims for this, and wastes nothing on what they hide.
-pub fn background(original: Picture, marked: [Size]) -> Picture {
+// Returns the picture with its marked and inked pixels painted over in the colors around them.
+// Those go on top in the end, so the search aims for this, and wastes nothing on what they hide.
+pub fn background(original: Picture, marked: [Size], inked: [Color?] = []) -> Picture {
+  if inked.any(ink => ink is not none) {
+    return under(
+      original,
+      List.filled_by(inked.size, at => inked[at] is not none or marked.has(at)),
+    )
+  }
+
   var painted = original
   for position in marked {
     if position > 0 { painted.paint(position, painted.color(position - 1)) }
   }
 
-  for _ in 0..background_sweeps {
-    for position in marked {
+  smoothed(painted, marked, background_sweeps)
+}
+
+// Ink may cover wide areas, so each hidden pixel starts from the background at half the size. That
+// has the last pixel that shows in each square of four.
+fn under(original: Picture, is_hidden: [Bool]) -> Picture {
+  if is_hidden.size == 1 { return original }
+
+  (width, half_width) = (original.width, original.width.ceil_div(2))
+  squares = List.filled_by(is_hidden.size, at => at / width / 2 * half_width + at % width / 2)
+  var half = Picture.filled(half_width, original.height.ceil_div(2), white)
+  var is_half_hidden = List.filled(half.pixel_count(), true)
+  for position, square in squares {
+    if is_hidden[position] { continue }
+    half.paint(square, original.color(position))
+    is_half_hidden[square] = false
+  }
+
+  coarse = under(half, is_half_hidden)
+  hidden = List<Size>.filled_by(is_hidden.size, at => at).filter(at => is_hidden[at])
+  var painted = original
+  for position in hidden { painted.paint(position, coarse.color(squares[position])) }
+  smoothed(painted, hidden, ink_sweeps)
+}
+
+fn smoothed(take painted: Picture, hidden: [Size], sweeps: Size) -> Picture {
+  for _ in 0..sweeps {
+    for position in hidden {
       var sums = [0; 3], count = 0
       each_neighbor(position, painted.width, painted.pixel_count(), neighbor => {
         for channel, sample in painted.color(neighbor) { sums[channel] += sample }

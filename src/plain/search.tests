@@ -30,11 +30,11 @@ const spare_percent = 5
 // about 90 bytes of memory. It has every pixel of a picture of 2048 x 2048.
 const max_finer_nodes = 1 << 22
 
-// Even a picture of one color, with the essential pixels on it, takes `needed` bytes.
+// Even a picture of one color, with the essential and inked pixels on it, takes `needed` bytes.
 pub data OverBudget { needed: Size }
 
 pub fn best_file(request: read Request, rounds: Size) -> Best fails OverBudget {
-  background = marks.background(request.original, request.marked)
+  background = marks.background(request.original, request.marked, request.inked)
   plain = plain_sketch(request, background)
   var best = Best.of(request, plain) else fail OverBudget { needed: sketch_file.encode(plain).size }
   if best.error == 0 { return best }
@@ -46,7 +46,7 @@ pub fn best_file(request: read Request, rounds: Size) -> Best fails OverBudget {
   }
 
   // An older decoder can read the first version, which usually gives the same picture.
-  older = Sketch { ..winner.best.sketch(), version: :first }
+  older = winner.best.sketch().in_oldest_version()
   is_same = Best.of(request, older)?.error == winner.best.error
   _ = best.offer(if is_same { older } else { winner.best.sketch() })
   best
@@ -54,7 +54,7 @@ pub fn best_file(request: read Request, rounds: Size) -> Best fails OverBudget {
 
 // Returns the smallest sketch that the request allows, which has one color and no kept pixels.
 fn plain_sketch(request: Request, background: Picture) -> Sketch {
-  Sketch { ..empty_sketch(request, target_for(background, max_side), 1), version: :first }
+  empty_sketch(request, target_for(background, max_side), 1).in_oldest_version()
 }
 
 // `room` is how many bytes there are for the palette and the kept pixels.

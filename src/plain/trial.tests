@@ -60,12 +60,14 @@ pub fn target_for(background: Picture, spacing: Side) -> Target {
   Target.of(background, Lattice { width: background.width, height: background.height, spacing })
 }
 
-// Returns a sketch with a palette and the essential pixels, but no kept ones.
+// Returns a sketch with a palette and the essential and inked pixels, but no kept ones.
 pub fn empty_sketch(request: Request, target: Target, color_count: Size) -> Sketch {
   Sketch {
     lattice: target.lattice,
     palette: palette.choose(target.averages(), color_count),
     kept: List.filled(target.lattice.node_count(), none),
     essentials: request.essentials(),
+    inked: request.inked,
+    version: if request.has_ink() { :inked } else { :settling },
   }
 }

@@ -91,6 +91,12 @@ test "a file that hasn't settled keeps its pixels in version 1, and gets others 
     == 0x5b7f2459
 }
 
+const inked: [u8] = embed "../samples/inked.spx"
+
+test "a file from version 3 still gives the same pixels" {
+  expect crc.crc32(0, decode(inked).restore().samples) == 0xdcd675e7
+}
+
 test "a later version's file is refused" {
   var file = copy volcano[..volcano.size - checksum_size]
   file[2] = each(0, 4, 255)

@@ -37,7 +37,7 @@ def seconds_for(*arguments):
 with tempfile.TemporaryDirectory() as folder:
     os.chdir(folder)
     total = 0
-    for name, options in list(draw_chapter()):
+    for name, _, options in list(draw_chapter()):
         encoding = seconds_for("encode", f"{name}.png", "out.spx", "preview.png", *options)
         decoding = seconds_for("decode", "out.spx", "out.png", "--preview", "again.png")
         rows = zlib.decompressobj().decompress(contents("preview.png")[41:])

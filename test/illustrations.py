@@ -155,10 +155,12 @@ CHAPTER = [
 ]
 
 
-def draw_chapter():
-    """Writes the pictures in the current folder, and yields each one's name and `encode` options."""
+def draw_chapter(only=None):
+    """Writes the pictures in the current folder, and yields each one's name, canvas and `encode` options."""
     for seed, (kind, width, height, budget, marking) in enumerate(CHAPTER):
         rng, name = random.Random(seed), f"{kind.__name__}-{width}"
+        if only and name not in only:
+            continue
         canvas, options = kind(width, height, rng), ["--budget", str(budget)]
         places = [] if kind is photograph else [(width * (1 + i) // 6, height * (1 + 3 * i % 4) // 6) for i in range(4)]
         labels = [canvas.label(x, y, rng) for x, y in places]
@@ -172,4 +174,4 @@ def draw_chapter():
                 mask.box(*label, INK)
             mask.save(f"{name}-mask.png", [2])
             options += ["--mask", f"{name}-mask.png"]
-        yield name, options
+        yield name, canvas, options

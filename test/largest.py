@@ -19,5 +19,13 @@ assert contents("again.png") == contents("preview.png")
 assert png_size("restored.png") == (SIDE, SIDE)
 assert read_png("restored.png", 2)[1][-3:] == bytes([255, 0, 0])
 
+# The whole mountain is ink, and so is the red pixel.
+summary = run("encode", "huge.png", "ink.spx", "ink.png", "--ink", "8c6446", "--ink", "ff0000")
+inked = sum(y // 2 * 2 for y in range(SIDE)) + 1
+assert summary.endswith(f" 0 pixels kept in 1 color, 0 essential, {inked} inked, error 0.00\n"), summary
+run("decode", "ink.spx", "inked.png", "--preview", "ink-again.png")
+assert contents("ink-again.png") == contents("ink.png")
+assert read_png("inked.png", 20) == rows[:20]
+
 write_png("wide.png", [SKY * (SIDE + 1)])
 assert "over 8192 pixels" in run("encode", "wide.png", "no.spx", "no.png", exit_code=1)

@@ -40,6 +40,10 @@ pub spec fn Inking.strokes(self, y: Int) -> [Stroke] {
 
 // The color that these strokes leave on a pixel of their row.
 pub spec fn ink_in(strokes: [Stroke], x: Int) -> Color? {
-  last = try strokes.find_last_where(stroke => stroke.start <= x < stroke.end)
-  strokes[last].color
+  claim if result is some(color) {
+    any stroke in strokes { stroke.start <= x < stroke.end and stroke.color == color }
+  }
+
+  last = try strokes.last()
+  if last.start <= x < last.end { last.color } else { ink_in(strokes[..strokes.size - 1], x) }
 }

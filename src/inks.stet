@@ -2,6 +2,7 @@
 import codec
 import parallel
 import ./inking { Inking, Stroke, ink_in, max_inks }
+import ./judge { Request, is_faithful }
 import ./picture { Color, Picture }
 
 // Written as RRGGBB, or as RRGGBB,TOLERANCE.
@@ -75,47 +76,120 @@ spec fn is_inked_row(
   y: Int,
 ) -> Bool {
   every x in 0..original.width {
-    if marked.has(y * original.width + x) {
-      ink_in(row, x) is none
-    } else {
-      is_its_ink(inks, original.color_at(y * original.width + x), ink_in(row, x))
-    }
+    is_drawn_right(original, inks, marked, y * original.width + x, ink_in(row, x))
   }
+}
+
+spec fn is_drawn_right(
+  original: Picture,
+  inks: [Ink],
+  marked: [Size],
+  position: Int,
+  drawn: Color?,
+) -> Bool {
+  if marked.has(position) {
+    drawn is none
+  } else {
+    is_its_ink(inks, original.color_at(position), drawn)
+  }
+}
+
+// What the judge checks is enough: a pixel that's within any ink's tolerance, and isn't essential,
+// is restored in the ink that wins it.
+pub proof fn no_ink_is_lost(request: Request, inks: [Ink], restored: Picture, x: Size, y: Size) {
+  require is_inking(request.inking, request.original, inks, request.marked)
+  require is_faithful(restored, request), x < restored.width, y < restored.height
+
+  spec position = y * restored.width + x
+  spec (color, shown) = (request.original.color_at(position), restored.color_at(position))
+  claim if not request.marked.has(position) and any ink in inks { reaches(ink, color) } {
+    is_its_ink(inks, color, shown)
+  }
+
+  // A pixel that already has an ink's color is never spoiled, whatever other inks or marks there
+  // are.
+  claim if any ink in inks { ink.color == color } { shown == color }
 }
 
 spec fn is_present(ink: Ink, original: Picture) -> Bool {
   any position in 0..original.width * original.height { reaches(ink, original.color_at(position)) }
 }
 
+// Whether no pixel is nearer to the ink than the color that's given, and no earlier one is as near.
+spec fn is_nearest(absent: Absent, original: Picture) -> Bool {
+  any first in 0..original.width * original.height {
+    original.color_at(first) == absent.nearest
+      and is_first_nearest(absent.ink, original, first, original.width * original.height)
+  }
+}
+
+spec fn is_first_nearest(ink: Ink, original: Picture, first: Int, end: Int) -> Bool {
+  every other in 0..end {
+    (distance(ink.color, original.color_at(first)), first)
+      <= (distance(ink.color, original.color_at(other)), other)
+  }
+}
+
 // `marked` has the essential positions, which are never inked.
 pub fn apply(original: Picture, inks: [Ink], marked: [Size]) -> Inking fails Absent {
   claim succeeds == every ink in inks { is_present(ink, original) }
   claim if succeeds { is_inking(result, original, inks, marked) }
+  claim if fails Absent(absent) {
+    inks.has(absent.ink) and not is_present(absent.ink, original) and is_nearest(absent, original)
+  }
 
   if inks.is_empty() { return Inking {} }
   for ink in inks { check_present(ink, original) }
 
   var is_marked = List.filled(original.pixel_count(), false)
-  for position in marked { is_marked[position] = true }
+  for index, position in marked {
+    invariant is_marked.size == original.width * original.height
+    invariant every at in 0..is_marked.size { is_marked[at] == marked[..index].has(at) }
+
+    is_marked[position] = true
+  }
+
   Inking.of(parallel.filled_by(original.height, y => inked_row(original, inks, is_marked, y)))
 }
 
 fn check_present(ink: Ink, original: Picture) fails Absent {
   claim succeeds == is_present(ink, original)
+  claim if fails Absent(absent) { absent.ink == ink and is_nearest(absent, original) }
 
-  var nearest = original.color(0)
+  var nearest: Size = 0, least = ink.distance_to(original.color(0))
   for position in 0..original.pixel_count() {
-    color = original.color(position)
-    if ink.distance_to(color) <= ink.tolerance { return }
-    if ink.distance_to(color) < ink.distance_to(nearest) { nearest = color }
+    invariant least == distance(ink.color, original.color_at(nearest))
+    invariant nearest < original.pixel_count()
+      and is_first_nearest(ink, original, nearest, position)
+
+    away = ink.distance_to(original.color(position))
+    if away <= ink.tolerance { return }
+    if away < least { (nearest, least) = (position, away) }
   }
 
-  fail Absent { ink, nearest }
+  fail Absent { ink, nearest: original.color(nearest) }
 }
 
 fn inked_row(original: Picture, inks: [Ink], is_marked: [Bool], y: Size) -> List<Stroke> {
+  claim every x in 0..original.width {
+    if is_marked[y * original.width + x] {
+      ink_in(result, x) is none
+    } else {
+      is_its_ink(inks, original.color_at(y * original.width + x), ink_in(result, x))
+    }
+  }
+
   var strokes = List<Stroke>()
   for x in 0..original.width {
+    invariant every stroke in strokes { stroke.start < stroke.end <= x }
+    invariant every done in 0..x {
+      if is_marked[y * original.width + done] {
+        ink_in(strokes, done) is none
+      } else {
+        is_its_ink(inks, original.color_at(y * original.width + done), ink_in(strokes, done))
+      }
+    }
+
     position = y * original.width + x
     if is_marked[position] { continue }
     color = ink_for(inks, original.color(position)) else continue
@@ -133,9 +207,20 @@ inline fn ink_for(inks: [Ink], color: Color) -> Color? {
   claim is_its_ink(inks, color, result)
 
   var winner: Color? = none, least = 256
-  for ink in inks {
+  spec var chosen = 0
+  for index, ink in inks {
+    invariant match winner {
+      some(shown) => wins(inks[..index], chosen, color)
+        and shown == inks[chosen].color
+        and least == distance(shown, color)
+      none => least == 256 and every earlier in inks[..index] { not reaches(earlier, color) }
+    }
+
     away = ink.distance_to(color)
-    if away <= ink.tolerance and away < least { (winner, least) = (ink.color, away) }
+    if away <= ink.tolerance and away < least {
+      (winner, least) = (ink.color, away)
+      spec chosen = index
+    }
   }
 
   winner

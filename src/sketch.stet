@@ -162,10 +162,7 @@ pub fn Sketch.fill_row(self, edit band: Band, y: Size, edit row: [u8]) {
   claim every i in 0..row.size { row[i] == @sample(band.enlarger.colors, y, i) }
 
   band.fill_row(y, edit row)
-  for stroke in @inking.row(y) {
-    for x in stroke.start..stroke.end { row.chunk(x, 3).copy_from(stroke.color) }
-  }
-
+  draw_strokes(@inking.row(y), edit row)
   (start, end) = (y * @lattice.width, (y + 1) * @lattice.width)
   proof in_order(@essentials)
   var next = @essentials.partition_point(essential => essential.position < start)
@@ -181,6 +178,27 @@ pub fn Sketch.fill_row(self, edit band: Band, y: Size, edit row: [u8]) {
 
     row.chunk(essential.position - start, 3).copy_from(essential.color)
     next += 1
+  }
+}
+
+fn draw_strokes(strokes: [Stroke], edit row: [u8]) {
+  claim every i in 0..row.size {
+    row[i] == if ink_in(strokes, i / 3) is some(ink) { ink[i % 3] } else { (old row)[i] }
+  }
+
+  for index, stroke in strokes {
+    invariant every i in 0..row.size {
+      row[i] == if ink_in(strokes[..index], i / 3) is some(ink) { ink[i % 3] } else { (old row)[i] }
+    }
+
+    spec before = row
+    for x in Int(stroke.start)..stroke.end {
+      invariant every i in 0..row.size {
+        row[i] == if stroke.start <= i / 3 < x { stroke.color[i % 3] } else { before[i] }
+      }
+
+      row.chunk(x, 3).copy_from(stroke.color)
+    }
   }
 }
 

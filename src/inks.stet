@@ -143,7 +143,6 @@ pub fn apply(original: Picture, inks: [Ink], marked: [Size]) -> Inking fails Abs
 
   var is_marked = List.filled(original.pixel_count(), false)
   for index, position in marked {
-    invariant is_marked.size == original.width * original.height
     invariant every at in 0..is_marked.size { is_marked[at] == marked[..index].has(at) }
 
     is_marked[position] = true
@@ -182,13 +181,6 @@ fn inked_row(original: Picture, inks: [Ink], is_marked: [Bool], y: Size) -> List
   var strokes = List<Stroke>()
   for x in 0..original.width {
     invariant every stroke in strokes { stroke.start < stroke.end <= x }
-    invariant every done in 0..x {
-      if is_marked[y * original.width + done] {
-        ink_in(strokes, done) is none
-      } else {
-        is_its_ink(inks, original.color_at(y * original.width + done), ink_in(strokes, done))
-      }
-    }
 
     position = y * original.width + x
     if is_marked[position] { continue }

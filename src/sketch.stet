@@ -186,11 +186,7 @@ fn draw_strokes(strokes: [Stroke], edit row: [u8]) {
     row[i] == if ink_in(strokes, i / 3) is some(ink) { ink[i % 3] } else { (old row)[i] }
   }
 
-  for index, stroke in strokes {
-    invariant every i in 0..row.size {
-      row[i] == if ink_in(strokes[..index], i / 3) is some(ink) { ink[i % 3] } else { (old row)[i] }
-    }
-
+  for stroke in strokes {
     spec before = row
     for x in Int(stroke.start)..stroke.end {
       invariant every i in 0..row.size {

@@ -17,6 +17,7 @@ Fits a textbook illustration into a kilobyte or two. It keeps a few well-chosen 
 | `--budget BYTES` | The most that FILE may take. It's 2000 by default. |
 | `--essential X,Y` or `X,Y,W,H` | Keep this pixel or rectangle exactly. 0,0 is the top left. It can be repeated. |
 | `--mask PNG` | Keep exactly each pixel that isn't pure white when this picture, which has the same size, is laid on a white page. So white and clear aren't marks, and a mask with nothing else is refused. It can be repeated. |
+| `--ink RRGGBB` or `RRGGBB,TOLERANCE` | Draw every pixel of this color, or within the tolerance of it, in exactly this color. It can be given for up to eight colors. See [Ink](#ink). |
 | `--rounds N` | How many more rounds of moves to try after the first few. It's 10 by default. |
 | `--force` | Replace outputs that are already there. |
 
@@ -24,13 +25,31 @@ Fits a textbook illustration into a kilobyte or two. It keeps a few well-chosen 
 
 Without `--force`, a run is refused if an output leads, directly or by a link, to an ordinary file with any bytes in it. An empty file, a terminal, a device or a pipe on standard output doesn't need it. An output that's an input or another output is refused either way.
 
-The exit code is 1 if a request is refused or a file is damaged, and 2 for a wrong command line or a file that can't be read or written. An output whose folder doesn't exist stops the run before any output is made or changed, even with `--force`. Of the options that take a value, only `--essential` and `--mask` can be given twice. If the essential pixels don't fit, the message says how many bytes they need.
+The exit code is 1 if a request is refused or a file is damaged, and 2 for a wrong command line or a file that can't be read or written. An output whose folder doesn't exist stops the run before any output is made or changed, even with `--force`. Of the options that take a value, only `--essential`, `--mask` and `--ink` can be given twice. If the essential and inked pixels don't fit, the message says how many bytes they need.
 
 Encoding takes about half a second for each 1,000 bytes on four cores with AVX-512, and under twice that with AVX2. Decoding takes 5 to 35 ms with the preview. A chapter of twelve illustrations, up to 1600 × 1200, takes 11 seconds and at most 67 MB (test/chapter.py). The largest picture, 8192 × 8192, takes 4 seconds and 600 MB to encode in 2,000 bytes, and a tenth of a second to decode. Marked pixels add to that: with all of that picture marked, the refusal takes half a minute and 2.8 GB.
 
+### Ink
+
+To keep lettering and outlines crisp, name their color in hexadecimal, as in `--ink 14141e`. For smooth-edged black lettering, try `--ink 000000,128`. But beware:
+- **That takes every dark pixel,** and not just the letters. A shadow or a dark green field turns black too.
+- **Ink can leave too few bytes for the rest,** since it comes first in the budget. Its cost grows with the length of its edges, so a page of text or a speckled photograph takes many.
+
+The tolerance is from 0 to 255, and is 0 by default. A pixel is inked if none of its red, green and blue is further than that from the ink's. The nearest such ink wins, and a tie goes to the one given first. An essential pixel is never inked. An ink with no pixel within its tolerance is refused, and the message gives the picture's nearest color. The summary counts the inked pixels, and its error is still measured against the original.
+
+| Picture (test/ink.py) | Inks | Budget | Error without | Error with | Time with |
+|-|-|-|-|-|-|
+| Diagram, 400 × 300 | 14141e | 1000 | 25.34 | 5.31 | 1.1 times as long |
+| Diagram, 800 × 600 | 14141e | 2000 | 15.57 | 1.96 | 1.8 times |
+| Graph, 1000 × 750 | 14141e, d7d7d7 | 2000 | 12.60 | 5.13 | 1.3 times |
+
+A black line 600 pixels long, with a slope of 2 in 3, is exact in 41 bytes. At 8192 × 8192, a run with ink takes 10 to 20 seconds and up to 1.1 GB, and refusing a picture of inked noise takes 1.8 GB.
+
+A file with inked pixels is in version 3, so pupils need this decoder or a later one.
+
 ### Thin lines and spare bytes
 
-If over 5% of the budget is left and the picture isn't exact, the search tries finer lattices too. So a black line one pixel thick and 600 long, on a page of 800 × 600, is sharp in 1,000 bytes. That takes under 2 seconds. A thin line takes about 13 at 2048 × 2048, and up to 11 seconds and 800 MB at 8192 × 8192. These limits remain:
+If over 5% of the budget is left and the picture isn't exact, the search tries finer lattices too. So even without `--ink`, a black line one pixel thick and 600 long, on a page of 800 × 600, is sharp in 1,000 bytes. That takes under 2 seconds. A thin line takes about 13 at 2048 × 2048, and up to 11 seconds and 800 MB at 8192 × 8192. These limits remain:
 - The finer lattices stop at about 4 million nodes. On a picture with more pixels than 2048 × 2048, such a line can stay blurred with bytes to spare.
 - A sharp line takes a little over a byte for each pixel of its length, and a pixel or two of it may still be missed. With fewer bytes, it's blurred or partly lost.
 - A checkerboard of single pixels, or a lone dot, can still stall with most of the budget unused.
@@ -38,8 +57,9 @@ If over 5% of the budget is left and the picture isn't exact, the search tries f
 ## How it works
 
 - **Restoring.** Pixels are kept on a lattice. Its other nodes are filled by averaging neighbors, on coarse grids first (`spread`), and the pixels between nodes are blended from them (`lattice`, `sketch`).
+- **Inking.** The pixels that the inks take (`inks`) are laid on top as strokes (`inking`), and the search aims for the picture with them painted over (`marks`). Each is coded by its neighbors, and a blank stretch in one step (`ink_code`).
 - **Choosing.** The encoder adds pixels where the picture is badly restored (`placing`). Then, in rounds, it tunes the palette (`tuning`), nudges pixels to better places and colors (`moves`), and trades the least useful ones for better ones. It measures each change in a window around it (`draft`, `influence`, `settling`), prices its bits (`pricing`), and measures each batch on the whole picture that its file restores (`standing`). Several lattices and palette sizes compete (`search`, `trial`), and so do finer lattices if bytes are left. The winner's file is checked (`judge`).
-- **Writing.** An arithmetic coder stores positions and colors in about 4 to 6 bits a pixel. The format is at the top of src/sketch_file.stet. It has two versions, and the second is used only for a picture whose colors take longer to settle.
+- **Writing.** An arithmetic coder stores positions and colors in about 4 to 6 bits a pixel. The format is at the top of src/sketch_file.stet. It has three versions. The third is used only for ink, and the second only for a picture whose colors take longer to settle.
 
 The busy parts are vector code. src/plain has a plain version of the same method, which is easier to read, and which only the tests use.
 
@@ -49,24 +69,26 @@ The proofs are about runs that finish. None of them says that the program can't 
 
 **Proved**
 - **The budget.** A file that `encode` saves is never larger than the budget, and nor is any trial's best file. The summary is printed only once the system has said that no output is standard output.
-- **The preview.** `encode` saves only that file, and the preview that's drawn from its bytes. `decode` draws its preview from the bytes that it reads, by the same function, so the same file gives the same preview. Its left half is the decoded picture. This stops at the pixels: writing them as a PNG is only tested, and so are the dots on the right.
+- **The preview.** `encode` saves only that file, and the preview that's drawn from its bytes. `decode` draws its preview from the bytes that it reads, by the same function, so the same file gives the same preview. Its left half is the decoded picture. This stops at the pixels: writing them as a PNG is only tested, and so are the dots and the ink on the right.
 - **The error.** It's the exact sum of the squared differences between the original and what the decoder makes of a file. A round of moves either leaves a trial's file as it was, or lowers that error. A larger `--rounds` never gives a larger error.
 - **The winner.** The trial with the least error wins. The saved file has the error of its last round, or that of the picture of one color if that's less. If it's inexact and has over 5% of the budget left before its last rounds, a lattice of every pixel was among those tried, for a picture of up to 2048 × 2048 pixels. That a trial gets started, and that its rounds find anything better, is only tested.
 - **The marks.** The marked pixels are exactly those in an area or not white in a mask, and every mask marks at least one. This starts at the areas' numbers and the PNGs' pixels: reading those is only tested.
-- **Refusals.** `encode` refuses only outputs that clash or need `--force`, a PNG that it can't decode, marks that don't fit the picture, a mask that marks nothing, or a budget that's below the size of its plainest file. A budget of that size is accepted. That this file is small, with one color and the essential pixels, and that the message gives its size, is only tested. `decode` refuses only outputs that clash or need `--force`, or a file that it can't decode. Once a command line has been parsed, the exit code is 0 only if its outputs were saved.
+- **The ink.** The inked pixels are exactly those that aren't essential and are within an ink's tolerance, and each gets the nearest such ink, or the first in a tie. An ink is refused just when no pixel is within its tolerance, with the first of the picture's nearest colors. This starts at the inks' numbers: reading those, the message's wording and the summary's count are only tested.
+- **Refusals.** `encode` refuses only outputs that clash or need `--force`, a PNG that it can't decode, marks that don't fit the picture, a mask that marks nothing, an ink with no pixel, or a budget that's below the size of its plainest file. A budget of that size is accepted. That this file is small, with one color and the essential and inked pixels, and that the message gives its size, is only tested. `decode` refuses only outputs that clash or need `--force`, or a file that it can't decode. Once a command line has been parsed, the exit code is 0 only if its outputs were saved.
 - **Damage.** `decode` saves nothing unless the file's checksum is right, and a change to any one byte is always refused. Other damage is only tested, and could pass the checksum by a rare chance.
 - **Overwriting.** Before a path is saved, the system has said that it isn't any file that the run reads, or has saved any bytes in. Without `--force`, it has also said that the path leads to no ordinary file with bytes in it, both before any input was read and after they all were. Another program could still put a file there in between. The messages are only tested.
 - **The coder** never runs out of values for either bit. That a sketch reads back from its file is only tested, but nothing above rests on it, since every file is measured as it's read.
 
-**Checked on every run,** with a proof that no saved file skips the check: the decoded picture has the original's size, and its exact colors at the marked pixels. If it hadn't, `encode` would panic and save nothing.
+**Checked on every run,** with a proof that no saved file skips the check: the decoded picture has the original's size, its exact colors at the marked pixels, and the ink's at the inked ones. It follows that a pixel which already has an ink's color is never changed. If it hadn't, `encode` would panic and save nothing.
 
 **Only tested**
 - The fast code gives the same files and pictures as the plain version, bit for bit.
 - The budget is nearly filled for the volcano and a small landscape, and the pictures are good. Thin lines of several slopes and colors come back sharp (test/lines.py).
+- Ink changes no pixel but its own, and is cheap enough for the errors above (test/ink.py). A run that inks no pixel writes what it would without `--ink`. The times were measured by hand.
 - Before rounding, spreading comes within half a shade of plain averaging on small grids. On lattices of tens of thousands of nodes it comes within one shade, on three files and forty layouts of long lines. That's for version 2. On a lattice that's only a few nodes thick, even that can be far off, so there the test is of what `encode` writes, once it's clamped to 0 to 255. An older file in version 1 can be much further away (samples/unsettled.spx).
 - A window's measure is close to the decoder's. One pixel's step is proved to be chosen only if that measure falls.
 - Files read back, one that's cut short or has lost or gained a byte is refused, and a forged one doesn't make the decoder panic.
-- Saved samples of both versions still decode to the same pixels, with and without vector code, and the number of cores doesn't change a file. Only x86-64 has been tried.
+- Saved samples of all three versions still decode to the same pixels, with and without vector code, and the number of cores doesn't change a file. Only x86-64 has been tried.
 - An output whose folder doesn't exist, or that is a folder, leaves every file as it was (test/outputs.py).
 - A run that's killed, loses power or meets a failing disk leaves no preview beside a file that it doesn't show.
 - PNGs of every layout and depth are read as the standard says (test/pngs.py), and written ones read back.

@@ -1,0 +1,20 @@
+import random
+import ./plain/gray as plain
+
+test "a color's gray is its weighed average, with a half going up" {
+  expect gray_of([0xff, 0, 0]) == [0x4c; 3] and gray_of([0xca, 0x4a, 0x4c]) == [0x71; 3]
+  expect gray_of([0, 0, 250]) == [29; 3]  // This is 28.5.
+  expect gray_of([0, 1, 8]) == [1; 3]     // This is 1.499.
+}
+
+test "a gray stays as it is" {
+  for shade in 0..256 { expect gray_of([u8(shade); 3]) == [u8(shade); 3] }
+}
+
+type Length = Int where 1 <= it <= 20
+
+test "the gray picture is the plain version's" (width: Length, height: Length, seed: u8) {
+  var rng = random.new(seed)
+  original = Picture { width, height, samples: rng.bytes(3 * width * height) }
+  expect grayed(original) == plain.grayed(original)
+}

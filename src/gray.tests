@@ -1,5 +1,9 @@
 import random
+import ./picture_samples { landscape }
 import ./plain/gray as plain
+import ./plain/judge as plain_judge
+import ./plain/search as plain_search
+import ./search
 
 test "a color's gray is its weighed average, with a half going up" {
   expect gray_of([0xff, 0, 0]) == [0x4c; 3] and gray_of([0xca, 0x4a, 0x4c]) == [0x71; 3]
@@ -17,4 +21,23 @@ test "the gray picture is the plain version's" (width: Length, height: Length, s
   var rng = random.new(seed)
   original = Picture { width, height, samples: rng.bytes(3 * width * height) }
   expect grayed(original) == plain.grayed(original)
+}
+
+test "the search finds a gray file, which is the plain search's for the gray picture" (
+  width: Length,
+  height: Length,
+  dabs: List<(u16, Color)>,
+  room: u8,
+) {
+  set_time_limit(120s)
+  var original = landscape(width, height)
+  for (at, color) in dabs { original.paint(Int(at) % (width * height), color) }
+
+  budget = 17 + Int(room) % 50
+  best = search.best_file(apply(Request { original, budget, marked: [] }), 1)
+  expect best.file.size <= budget and best.sketch().palette.all(color => is_gray(color))
+
+  request = plain_judge.Request { original: plain.grayed(original), budget, marked: [] }
+  expected = plain_search.best_file(request, 1)
+  expect best.file == expected.file and best.error == expected.error
 }

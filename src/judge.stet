@@ -1,13 +1,19 @@
 // Decides which file is the best so far. The search may propose anything, but a file gets past here
 // only by what the real decoder makes of its bytes.
 import ./inking { Inking }
-import ./picture { Picture, exact_error, squared_error }
+import ./picture { Picture, exact_error, is_gray, squared_error }
 import ./sketch { Essential, Sketch }
 import ./sketch_file
 
 // What the teacher asks for. The budget is in bytes, and `marked` has the essential positions, in
 // order.
-pub data Request { original: Picture, budget: Size, marked: List<Size>, inking: Inking = Inking {} }
+pub data Request {
+  original: Picture,
+  budget: Size,
+  marked: List<Size>,
+  inking: Inking = Inking {},
+  is_gray: Bool = false,  // whether no restored pixel may have color
+}
 
 pub fn Request.essentials(self) -> List<Essential> {
   @marked.map(position => Essential { position, color: @original.color(position) })
@@ -76,6 +82,12 @@ fn check_ink(restored: Picture, inking: Inking) {
   }
 }
 
+fn check_gray(restored: Picture) {
+  for position in 0..restored.pixel_count() {
+    if not is_gray(restored.color(position)) { panic("a gray request's sketches are gray") }
+  }
+}
+
 // Returns none if the file is over the budget.
 pub fn Best.of(request: read Request, take file: List<u8>) -> Best? {
   from request
@@ -96,6 +108,7 @@ pub fn Best.of(request: read Request, take file: List<u8>) -> Best? {
   }
 
   check_ink(restored, request.inking)
+  if request.is_gray { check_gray(restored) }
   Best { request, file, error: squared_error(restored.samples, request.original.samples) }
 }
 

@@ -4,6 +4,7 @@ import file_details
 import io
 import system
 import unix { FileInfo }
+import ./gray
 import ./inks
 import ./judge { Request }
 import ./marks
@@ -80,6 +81,7 @@ data Encode {
   essential: List<marks.Area>,  // keep this pixel or rectangle exactly
   masks: List<cli.File>,        // keep exactly each pixel that isn't white in this picture
   inks: inks.Inks,              // draw the pixels within TOLERANCE of this color exactly in it
+  gray: Bool,                   // send the picture in shades of gray
   force: Bool,                  // replace outputs that are already there
 }
 
@@ -147,6 +149,7 @@ fn encode(source: cli.File, file: cli.File, preview_file: cli.File, options: Enc
       or png.decode failed _
       or marks.positions failed _
       or inks.apply failed _
+      or gray.apply failed _
       or search.best_file failed _
   }
 
@@ -159,7 +162,7 @@ fn encode(source: cli.File, file: cli.File, preview_file: cli.File, options: Enc
   check_folders([file, preview_file])
   if not options.force { check_vacant([file, preview_file]) }
 
-  request = read_request(source, options)
+  request = to_send(read_request(source, options), options)
   prove is_no_input(file.path()) and is_no_input(preview_file.path())
 
   best = search.best_file(request, options.rounds) catch over {
@@ -227,6 +230,11 @@ fn read_request(source: cli.File, options: Encode) -> Request {
   }
 
   Request { original, budget: options.budget, marked, inking }
+}
+
+fn to_send(take request: Request, options: Encode) -> Request {
+  if not options.gray { return request }
+  gray.apply(request) catch clash { fail Refusal { message: clash.message() } }
 }
 
 fn read_pictures(files: [cli.File]) -> List<Picture> {

@@ -383,3 +383,85 @@ test "inked pixels come back in their ink, and essential ones in their own color
     }
   })
 }
+
+fn write_brick_page() {
+  write_file("brick.png", png.encode(Picture.filled(400, 298, [0xca, 0x4a, 0x4c])))
+}
+
+test "--gray sends a page's gray, and the lost color isn't error" with scenarios {
+  with_tool(() => {
+    write_brick_page()
+    expect run_command("encode brick.png f.spx p.png --gray").stdout
+      == "17 of 2000 bytes: 0 pixels kept in 1 color, 0 essential, error 0.00\n"
+    expect run_command("decode f.spx out.png --preview again.png") == CommandResult {}
+    expect png.decode(saved("out.png")) == Picture.filled(400, 298, [0x71; 3])
+    expect saved("again.png") == saved("p.png")
+
+    inked = run_command("encode out.png g.spx q.png --ink 000000")
+    expect inked.exit_code == 1 and inked.stderr.contains("717171")
+  })
+}
+
+test "--gray keeps to the budget, and needs --force like any run" with scenarios {
+  with_tool(() => {
+    write_brick_page()
+    command = "encode brick.png g.spx q.png --gray"
+    expect run_command("{command} --budget 16")
+      == refusal("a file needs 17 bytes, and the budget is 16")
+    expect run_command("{command} --budget 17").stdout
+      == "17 of 17 bytes: 0 pixels kept in 1 color, 0 essential, error 0.00\n"
+    expect run_command(command) == refusal("g.spx and q.png would be replaced, which needs --force")
+  })
+}
+
+test "--gray is only for encode, and takes no value" with scenarios {
+  with_tool(() => {
+    write_file("ramp.spx", ramp_file())
+    write_file("in.png", png.encode(landscape(4, 3)))
+    run = run_command(each("decode ramp.spx out --gray", "encode in.png out p.png --gray=50"))
+    expect run.exit_code == 2 and run.stderr.contains("--gray") and read_file_bytes("out") is none
+    expect run_command("encode --help").stdout.contains("--gray")
+  })
+}
+
+// Red, nearly black, gray and black, above white and a mask that marks just the gray pixel,
+// faintly.
+fn write_swatches() {
+  var original = Picture.filled(4, 2, picture.white), mask = Picture.filled(4, 2, picture.white)
+  colors: [picture.Color; 4] = [[255, 0, 0], [20, 20, 30], [90, 90, 90], [0, 0, 0]]
+  for position, color in colors { original.paint(position, color) }
+  mask.paint(2, [255, 255, 254])
+  write_file("in.png", png.encode(original))
+  write_file("mask.png", png.encode(mask))
+}
+
+test "--gray is refused if it would change an essential pixel or an ink" with scenarios {
+  with_tool(() => {
+    write_swatches()
+    command = "encode in.png f.spx p.png --gray --budget {each(0, 2000)}"
+    expect run_command("{command} --essential 1,0,3,2")
+      == refusal("--gray can't keep the essential pixel 1,0 exactly, since 14141e isn't gray")
+    expect run_command("{command} --mask in.png --ink fffffe,1")
+      == refusal("--gray can't keep the essential pixel 0,0 exactly, since ff0000 isn't gray")
+    expect run_command("{command} --ink 000000 --ink 14141e")
+      == refusal("--gray can't keep the ink 14141e exactly, since it isn't gray")
+    expect run_command("{command} --ink fffffe,1")
+      == refusal("--gray can't keep the ink fffffe exactly, since it isn't gray")
+    expect read_file_bytes("f.spx") is none and read_file_bytes("p.png") is none
+  })
+}
+
+test "with --gray, masks and inks take the pixels that they take without it" with scenarios {
+  with_tool(() => {
+    write_swatches()
+    command = "encode in.png f.spx p.png --gray --budget 60"
+    expect run_command("{command} --ink 4c4c4c").stderr.contains("nearest color is 5a5a5a")
+
+    // The red pixel's gray is within this tolerance, but its color isn't. The second ink has color,
+    // and loses its one pixel to the first.
+    expect run_command("{command} --mask mask.png --ink 000000,128 --ink 000001,1").stdout
+      .ends_with(" 1 essential, 2 inked, error 7.42\n")
+    expect run_command("decode f.spx out.png") == CommandResult {}
+    expect png.decode(saved("out.png")).row(0) == [76, 76, 76, 0, 0, 0, 90, 90, 90, 0, 0, 0]
+  })
+}

@@ -27,5 +27,14 @@ run("decode", "ink.spx", "inked.png", "--preview", "ink-again.png")
 assert contents("ink-again.png") == contents("ink.png")
 assert read_png("inked.png", 20) == rows[:20]
 
+# In gray, the sky is a9a9a9.
+summary = run("encode", "huge.png", "gray.spx", "gray.png", "--gray", "--rounds", "2")
+assert len(contents("gray.spx")) <= 2000
+assert float(summary.split()[-1]) < 4, summary
+run("decode", "gray.spx", "grayed.png", "--preview", "gray-again.png")
+assert contents("gray-again.png") == contents("gray.png")
+top = read_png("grayed.png", 20)
+assert all(row[0::3] == row[1::3] == row[2::3] for row in top) and top[0][:3].hex() == "a9a9a9"
+
 write_png("wide.png", [SKY * (SIDE + 1)])
 assert "over 8192 pixels" in run("encode", "wide.png", "no.spx", "no.png", exit_code=1)

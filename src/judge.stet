@@ -41,6 +41,7 @@ pub type Best {
 }
   claim @file.size <= @request.budget
   claim if restored_from(@file) returns restored { is_faithful(restored, @request) }
+  claim if @request.is_gray and restored_from(@file) returns restored { is_all_gray(restored) }
   claim has_error(@file, @request, @error)
 
 // Whether the picture has the original's shape, its exact samples at every marked pixel, and the
@@ -82,7 +83,13 @@ fn check_ink(restored: Picture, inking: Inking) {
   }
 }
 
+pub spec fn is_all_gray(restored: Picture) -> Bool {
+  every position in 0..restored.width * restored.height { is_gray(restored.color_at(position)) }
+}
+
 fn check_gray(restored: Picture) {
+  claim is_all_gray(restored)
+
   for position in 0..restored.pixel_count() {
     if not is_gray(restored.color(position)) { panic("a gray request's sketches are gray") }
   }

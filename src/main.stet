@@ -120,11 +120,12 @@ fn encode(source: cli.File, file: cli.File, preview_file: cli.File, options: Enc
         from == source
           and asked == options
           and rounds == options.rounds
-          and best.request == request
+          and is_to_send(best.request, request, options)
           and if path == file.path() and bytes == best.file {
             bytes.size <= options.budget
               and if judge.restored_from(bytes) returns restored {
                 judge.is_faithful(restored, request)
+                  and if options.gray { judge.is_all_gray(restored) }
               }
           } else {
             path == preview_file.path()
@@ -232,7 +233,15 @@ fn read_request(source: cli.File, options: Encode) -> Request {
   Request { original, budget: options.budget, marked, inking }
 }
 
+// Whether `sent` is what was asked for, in gray if the options say so, and otherwise untouched.
+spec fn is_to_send(sent: Request, asked: Request, options: Encode) -> Bool {
+  if options.gray { gray.is_in_gray(sent, asked) } else { sent == asked }
+}
+
 fn to_send(take request: Request, options: Encode) -> Request {
+  claim if succeeds { is_to_send(result, old request, options) }
+  claim if not options.gray { succeeds }
+
   if not options.gray { return request }
   gray.apply(request) catch clash { fail Refusal { message: clash.message() } }
 }

@@ -11,7 +11,11 @@ pub type Color = [u8; 3]
 
 pub const white: Color = [255, 255, 255]
 
-pub fn is_gray(color: Color) -> Bool { color[0] == color[1] == color[2] }
+pub fn is_gray(color: Color) -> Bool {
+  claim result == (color == [color[0]; 3])
+
+  color[0] == color[1] == color[2]
+}
 
 // The samples are each pixel's red, green and blue, row by row from the top left. A pixel's
 // position is `y * width + x`.

@@ -18,6 +18,7 @@ Fits a textbook illustration into a kilobyte or two. It keeps a few well-chosen 
 | `--essential X,Y` or `X,Y,W,H` | Keep this pixel or rectangle exactly. 0,0 is the top left. It can be repeated. |
 | `--mask PNG` | Keep exactly each pixel that isn't pure white when this picture, which has the same size, is laid on a white page. So white and clear aren't marks, and a mask with nothing else is refused. It can be repeated. |
 | `--ink RRGGBB` or `RRGGBB,TOLERANCE` | Draw every pixel of this color, or within the tolerance of it, in exactly this color. It can be given for up to eight colors. See [Ink](#ink). |
+| `--gray` | Send the picture in shades of gray. See [Gray](#gray). |
 | `--rounds N` | How many more rounds of moves to try after the first few. It's 10 by default. |
 | `--force` | Replace outputs that are already there. |
 
@@ -47,6 +48,14 @@ A black line 600 pixels long, with a slope of 2 in 3, is exact in 41 bytes. At 8
 
 A file with inked pixels is in version 3, so pupils need this decoder or a later one.
 
+### Gray
+
+For a black-and-white photocopier, `--gray` sends the picture in shades of gray, so the preview's left half shows if two colors come out alike. The right half's backdrop may still have color. A color's gray is (299 × red + 587 × green + 114 × blue) ÷ 1000, to the nearest whole number with a half going up, after transparency is blended with white. The error is measured against the gray picture, and pupils need no new decoder.
+
+Essential and inked pixels still have to be exact, so **`--gray` is refused if an essential pixel isn't gray, or an ink that isn't gray takes a pixel.** Inks take pixels by the colors that they had before. So for lettering in 14141e, name a gray that reaches it, as in `--gray --ink 151515,9`.
+
+The volcano in 1,000 bytes has an error of 4.72, and takes about as long as it does in color. The largest picture takes up to 11 seconds and 600 MB.
+
 ### Thin lines and spare bytes
 
 If over 5% of the budget is left and the picture isn't exact, the search tries finer lattices too. So even without `--ink`, a black line one pixel thick and 600 long, on a page of 800 × 600, is sharp in 1,000 bytes. That takes under 2 seconds. A thin line takes about 13 at 2048 × 2048, and up to 11 seconds and 800 MB at 8192 × 8192. These limits remain:
@@ -58,6 +67,7 @@ If over 5% of the budget is left and the picture isn't exact, the search tries f
 
 - **Restoring.** Pixels are kept on a lattice. Its other nodes are filled by averaging neighbors, on coarse grids first (`spread`), and the pixels between nodes are blended from them (`lattice`, `sketch`).
 - **Inking.** The pixels that the inks take (`inks`) are laid on top as strokes (`inking`), and the search aims for the picture with them painted over (`marks`). Each is coded by its neighbors, and a blank stretch in one step (`ink_code`).
+- **Graying.** With `--gray`, the picture is turned gray once the marks and inks have their pixels (`gray`). The search and the file are the same as for any other picture.
 - **Choosing.** The encoder adds pixels where the picture is badly restored (`placing`). Then, in rounds, it tunes the palette (`tuning`), nudges pixels to better places and colors (`moves`), and trades the least useful ones for better ones. It measures each change in a window around it (`draft`, `influence`, `settling`), prices its bits (`pricing`), and measures each batch on the whole picture that its file restores (`standing`). Several lattices and palette sizes compete (`search`, `trial`), and so do finer lattices if bytes are left. The winner's file is checked (`judge`).
 - **Writing.** An arithmetic coder stores positions and colors in about 4 to 6 bits a pixel. The format is at the top of src/sketch_file.stet. It has three versions. The third is used only for ink, and the second only for a picture whose colors take longer to settle.
 
@@ -70,21 +80,23 @@ The proofs are about runs that finish. None of them says that the program can't 
 **Proved**
 - **The budget.** A file that `encode` saves is never larger than the budget, and nor is any trial's best file. The summary is printed only once the system has said that no output is standard output.
 - **The preview.** `encode` saves only that file, and the preview that's drawn from its bytes. `decode` draws its preview from the bytes that it reads, by the same function, so the same file gives the same preview. Its left half is the decoded picture. This stops at the pixels: writing them as a PNG is only tested, and so are the dots and the ink on the right.
-- **The error.** It's the exact sum of the squared differences between the original and what the decoder makes of a file. A round of moves either leaves a trial's file as it was, or lowers that error. A larger `--rounds` never gives a larger error.
+- **The error.** It's the exact sum of the squared differences between the original, or its gray copy with `--gray`, and what the decoder makes of a file. A round of moves either leaves a trial's file as it was, or lowers that error. A larger `--rounds` never gives a larger error.
 - **The winner.** The trial with the least error wins. The saved file has the error of its last round, or that of the picture of one color if that's less. If it's inexact and has over 5% of the budget left before its last rounds, a lattice of every pixel was among those tried, for a picture of up to 2048 × 2048 pixels. That a trial gets started, and that its rounds find anything better, is only tested.
 - **The marks.** The marked pixels are exactly those in an area or not white in a mask, and every mask marks at least one. This starts at the areas' numbers and the PNGs' pixels: reading those is only tested.
-- **The ink.** The inked pixels are exactly those that aren't essential and are within an ink's tolerance, and each gets the nearest such ink, or the first in a tie. An ink is refused just when no pixel is within its tolerance, with the first of the picture's nearest colors. This starts at the inks' numbers: reading those, the message's wording and the summary's count are only tested.
-- **Refusals.** `encode` refuses only outputs that clash or need `--force`, a PNG that it can't decode, marks that don't fit the picture, a mask that marks nothing, an ink with no pixel, or a budget that's below the size of its plainest file. A budget of that size is accepted. That this file is small, with one color and the essential and inked pixels, and that the message gives its size, is only tested. `decode` refuses only outputs that clash or need `--force`, or a file that it can't decode. Once a command line has been parsed, the exit code is 0 only if its outputs were saved.
+- **The ink.** The inked pixels are exactly those that aren't essential and are within an ink's tolerance, and each gets the nearest such ink, or the first in a tie. Apart from a clash with `--gray`, an ink is refused just when no pixel is within its tolerance, with the first of the picture's nearest colors. This starts at the inks' numbers: reading those, the message's wording and the summary's count are only tested.
+- **The gray.** With `--gray`, the search aims for a picture in which each pixel is the gray of the one that was read, with the same budget, marks and ink. Turning it gray is refused just when an essential pixel, or an ink that takes a pixel, isn't gray. Without `--gray`, the search gets the picture as it was read. Which pixel or ink the message names is only tested.
+- **Refusals.** `encode` refuses only outputs that clash or need `--force`, a PNG that it can't decode, marks that don't fit the picture, a mask that marks nothing, an ink with no pixel, an exact color that `--gray` can't keep, or a budget that's below the size of its plainest file. A budget of that size is accepted. That this file is small, with one color and the essential and inked pixels, and that the message gives its size, is only tested. `decode` refuses only outputs that clash or need `--force`, or a file that it can't decode. Once a command line has been parsed, the exit code is 0 only if its outputs were saved.
 - **Damage.** `decode` saves nothing unless the file's checksum is right, and a change to any one byte is always refused. Other damage is only tested, and could pass the checksum by a rare chance.
 - **Overwriting.** Before a path is saved, the system has said that it isn't any file that the run reads, or has saved any bytes in. Without `--force`, it has also said that the path leads to no ordinary file with bytes in it, both before any input was read and after they all were. Another program could still put a file there in between. The messages are only tested.
 - **The coder** never runs out of values for either bit. That a sketch reads back from its file is only tested, but nothing above rests on it, since every file is measured as it's read.
 
-**Checked on every run,** with a proof that no saved file skips the check: the decoded picture has the original's size, its exact colors at the marked pixels, and the ink's at the inked ones. It follows that a pixel which already has an ink's color is never changed. If it hadn't, `encode` would panic and save nothing.
+**Checked on every run,** with a proof that no saved file skips the check: the decoded picture has the original's size, its exact colors at the marked pixels, and the ink's at the inked ones. With `--gray`, those are still the colors that were read or named, and every pixel is gray. It follows that a pixel which already has an ink's color is never changed. If a check failed, `encode` would panic and save nothing.
 
 **Only tested**
 - The fast code gives the same files and pictures as the plain version, bit for bit.
 - The budget is nearly filled for the volcano and a small landscape, and the pictures are good. Thin lines of several slopes and colors come back sharp (test/lines.py).
 - Ink changes no pixel but its own, and is cheap enough for the errors above (test/ink.py). A run that inks no pixel writes what it would without `--ink`. The times were measured by hand.
+- The search keeps a gray picture gray, and the volcano's file is the one that a gray copy of it gives (test/gray.py). Its time was measured by hand. Without `--gray`, the chapter's files and previews are unchanged (test/chapter.py).
 - Before rounding, spreading comes within half a shade of plain averaging on small grids. On lattices of tens of thousands of nodes it comes within one shade, on three files and forty layouts of long lines. That's for version 2. On a lattice that's only a few nodes thick, even that can be far off, so there the test is of what `encode` writes, once it's clamped to 0 to 255. An older file in version 1 can be much further away (samples/unsettled.spx).
 - A window's measure is close to the decoder's. One pixel's step is proved to be chosen only if that measure falls.
 - Files read back, one that's cut short or has lost or gained a byte is refused, and a forged one doesn't make the decoder panic.

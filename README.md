@@ -75,20 +75,26 @@ The busy parts are vector code. src/plain has a plain version of the same method
 
 ## How far it can be trusted
 
-The proofs are about runs that finish. None of them says that the program can't panic.
+The proofs are about runs that finish. None of them says that the program can't panic. They start at the options' values and the PNGs' pixels, and stop at the pixels that are saved. So reading the command line, reading and writing PNGs, and all that's printed, including the summary's numbers, are only tested.
 
 **Proved**
-- **The budget.** A file that `encode` saves is never larger than the budget, and nor is any trial's best file. The summary is printed only once the system has said that no output is standard output.
-- **The preview.** `encode` saves only that file, and the preview that's drawn from its bytes. `decode` draws its preview from the bytes that it reads, by the same function, so the same file gives the same preview. Its left half is the decoded picture. This stops at the pixels: writing them as a PNG is only tested, and so are the dots and the ink on the right.
-- **The error.** It's the exact sum of the squared differences between the original, or its gray copy with `--gray`, and what the decoder makes of a file. A round of moves either leaves a trial's file as it was, or lowers that error. A larger `--rounds` never gives a larger error.
-- **The winner.** The trial with the least error wins. The saved file has the error of its last round, or that of the picture of one color if that's less. If it's inexact and has over 5% of the budget left before its last rounds, a lattice of every pixel was among those tried, for a picture of up to 2048 × 2048 pixels. That a trial gets started, and that its rounds find anything better, is only tested.
-- **The marks.** The marked pixels are exactly those in an area or not white in a mask, and every mask marks at least one. This starts at the areas' numbers and the PNGs' pixels: reading those is only tested.
-- **The ink.** The inked pixels are exactly those that aren't essential and are within an ink's tolerance, and each gets the nearest such ink, or the first in a tie. Apart from a clash with `--gray`, an ink is refused just when no pixel is within its tolerance, with the first of the picture's nearest colors. This starts at the inks' numbers: reading those, the message's wording and the summary's count are only tested.
-- **The gray.** With `--gray`, the search aims for a picture in which each pixel is the gray of the one that was read, with the same budget, marks and ink. Turning it gray is refused just when an essential pixel, or an ink that takes a pixel, isn't gray. Without `--gray`, the search gets the picture as it was read. Which pixel or ink the message names is only tested.
-- **Refusals.** `encode` refuses only outputs that clash or need `--force`, a PNG that it can't decode, marks that don't fit the picture, a mask that marks nothing, an ink with no pixel, an exact color that `--gray` can't keep, or a budget that's below the size of its plainest file. A budget of that size is accepted. That this file is small, with one color and the essential and inked pixels, and that the message gives its size, is only tested. `decode` refuses only outputs that clash or need `--force`, or a file that it can't decode. Once a command line has been parsed, the exit code is 0 only if its outputs were saved.
+- **The budget.** The file that `encode` saves is never larger than the budget. The summary is never printed into an output.
+- **The preview.** `encode` and `decode` draw it from the file's bytes in the same way, so the same file gives the same preview. Its left half is the decoded picture. The dots and the ink on the right are only tested, and so is getting the same pixels on another processor.
+- **The error.** The search goes by the exact sum of the squared differences between the decoded picture and the original, or its gray copy with `--gray`. A round of moves is kept only if it lowers that error. A larger `--rounds` never gives a larger error, though a larger `--budget` can.
+- **The winner.** Several lattices and palettes each get a short trial. The one with the least error gets the remaining rounds, and the saved file is no worse than its result. If that trial is inexact and leaves over 5% of the budget, a lattice of every pixel was tried too, for a picture of up to 2048 × 2048. That the search finds a good picture, or uses the budget, isn't proved: a small detail can be blurred or lose its color with bytes to spare, so look at the preview.
+- **The marks.** The essential pixels are exactly those that are in an area or aren't white in a mask, and every mask marks at least one.
+- **The ink.** The inked pixels are exactly those that aren't essential and are within an ink's tolerance. Each gets the nearest such ink, or the first in a tie. An ink is refused for having no pixel just when none is within its tolerance, and the picture's nearest color is then found.
+- **The gray.** With `--gray`, the search aims for each pixel's gray, with the same budget, marks and ink. `--gray` is refused just when an essential pixel, or an ink that takes a pixel, isn't gray. Without it, the search aims for the picture as it was read.
+- **Refusals.** Apart from a wrong command line, or a file that can't be read or written, a run is refused only for:
+  - an output that's an input or another output, or that needs `--force`
+  - a PNG or a small file that can't be decoded
+  - marks that don't fit the picture, a mask that marks nothing, or an ink with no pixel
+  - an exact color that `--gray` can't keep
+  - a budget below the size of the plainest file. That size itself is accepted. That this file is small, with just one color and the essential and inked pixels, is only tested.
+- **Success.** `encode` and `decode` give exit code 0 only if their outputs were saved.
 - **Damage.** `decode` saves nothing unless the file's checksum is right, and a change to any one byte is always refused. Other damage is only tested, and could pass the checksum by a rare chance.
-- **Overwriting.** Before a path is saved, the system has said that it isn't any file that the run reads, or has saved any bytes in. Without `--force`, it has also said that the path leads to no ordinary file with bytes in it, both before any input was read and after they all were. Another program could still put a file there in between. The messages are only tested.
-- **The coder** never runs out of values for either bit. That a sketch reads back from its file is only tested, but nothing above rests on it, since every file is measured as it's read.
+- **Overwriting.** Nothing is saved until the system has said that the output is neither an input nor another output that has been written. Without `--force`, it has also said that no ordinary file with bytes in it is there, both before the inputs were read and after. Another program, or a second run of this one, could still put a file there just before the save.
+- **The arithmetic coder** always has room for its next bit. That a file reads back as what was written is only tested. But nothing above rests on that, since every file is decoded before it's measured.
 
 **Checked on every run,** with a proof that no saved file skips the check: the decoded picture has the original's size, its exact colors at the marked pixels, and the ink's at the inked ones. With `--gray`, those are still the colors that were read or named, and every pixel is gray. It follows that a pixel which already has an ink's color is never changed. If a check failed, `encode` would panic and save nothing.
 

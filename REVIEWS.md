@@ -40,3 +40,30 @@ These are at or near a gap that README.md or NOTES.md names. Each was tried, and
 - The chapter in color and in gray, 8192 × 8192 with `--gray`, an ink and an area, and flags, grids, stripes, checkerboards and scattered dots. The slowest was a flag of three stripes at 2048 × 2048, which took 83 seconds in 10,000 bytes. This machine took about three times as long as README.md says on the chapter.
 - 900 damaged files, which were all refused, and 900 forged ones, of which none caused a panic.
 - Links, hard links, a loop of links, odd and long names, devices, outputs that are inputs or standard output, `encode` piped into `decode`, files cut short or doubled, and odd values of the options.
+
+## 2027-01-09, a second look, at 4928275
+
+One more bug, also in how good the picture is. Nothing broke any of the nine rules in NOTES.md. The code is the same as in the review above, so its two bugs stand.
+
+### Bug
+
+**Marking an area as essential can draw a false line beside it, and make the rest of the picture worse.** It's worst if the area touches the left edge.
+- **Input.** A white 800 × 600 PNG with 15 black bars at x = 600 to 799, each 20 high, whose tops are at y = 0, 40 and so on to 560. Run `encode PICTURE FILE PREVIEW --budget 1000 --essential 0,100,300,400`. The area is all white, and 300 pixels from the nearest bar.
+- **Right answer.** White paper around the area, as there is without the mark. NOTES.md says that essential pixels "need no kept pixels", and are laid on top "so that a label has no halo". Marking `1,100,299,400`, which is just one column less, leaves the paper white, with an error of 22.25.
+- **What it did.** `1000 of 1000 bytes: 3,812 pixels kept in 4 colors, 120000 essential, error 27.11`. A gray line runs under the whole area, where the original is blank: 150,500 is b6b6b6, and it fades out over four rows. There are smudges down the area's right side too, and the preview shows kept pixels along both. A mask of the same area and `--rounds 100` each give the same error and line. In the default 2,000 bytes the smudges are fainter, but the error is 22.37, against 13.52 with one column less.
+- **Also, in color.** With one 0000ff block at x = 600 to 799, top to bottom, in place of the bars, `--budget 200 --essential 0,200,200,200` draws a blue line on the blank paper: 126,400 is 9090ff. With `1,200,199,200` there's none. Labels at the left of a photograph and of a graph got such lines too, in 1,000 and in 2,000 bytes.
+- **Also, in the middle of the page.** Draw ten black bars at x = 50 to 299, each 10 high, whose tops are at y = 120, 160 and so on to 480. Marking the blank area that they touch, `300,100,400,400`, gives an error of 18.26 in 2,000 bytes. It's 12.18 for `301,100,399,400`, and 12.25 with no mark. In 1,000 bytes, there are also smudges on the area's far side: 700,448 is e2e2e2.
+
+### For the owner to decide
+
+- **A PNG with spare bytes after its compressed pixels is refused as "damaged or incomplete".** Add four zero bytes to the end of the IDAT chunk of samples/volcano.png, and correct its length and checksum. libpng (with a warning), Go and Java all read the same pixels as before. README.md says that PNGs are read as the standard says. As I recall, its third edition tells decoders to ignore such bytes, but there was no copy here to check. None of the real PNGs that I tried was refused for this.
+- **A large essential area takes about ten times as long, even if it's blank.** A white 4000 × 3000 page with one disk took 8 seconds, and 75 with its blank lower half marked. At 8192 × 8192, marking a blank 4000 × 2000 took it from 9 seconds to 96. README.md says only that marked pixels add to the time. This machine is slower than the one that README.md's times come from.
+- **Essential pixels can be invisible in the preview's right half,** since the backdrop is chosen without regard to them. A marked 808080 box, on a white page with a black disk, was drawn on a backdrop of 808080.
+
+### What was tried, and held
+- Over 4,000 PNGs that other programs wrote, including Go's copy of PngSuite, each marked whole and compared with Go's reader. The one that only Go accepted is its own sample of an invalid palette. Also 90 made with every zlib strategy, odd flushes, empty and one-byte IDAT chunks, animation chunks, or a second PNG on the end.
+- 36 real screenshots, charts and diagrams of up to 3024 × 1608, in the default budget. Each took under 6 seconds.
+- About 2,800 runs on real pictures, with areas, inks or `--gray`, at 0, 3 and 25 rounds. A separate script checked the budget, the preview's left half, the essential pixels, the printed error, and that more rounds were never worse.
+- The same file and preview on one, three and four cores, and under valgrind, which has no AVX-512.
+- Budgets of up to a million bytes on the volcano, and 100,000 on a photograph, which took 99 seconds. Budgets and areas of up to 2⁶⁴, on a small picture. Color bars and spectra from 8192 × 1 to 6 × 3000.
+- Closed standard streams, a limit on file size, and `-` as a name. `--force` keeps a file's permissions.

@@ -1,8 +1,7 @@
 # Notes
 
 ## Open questions about the spec
-- **What should `--gray` do with an essential pixel or an ink that has color?** The ticket wants the whole picture gray, and rules 3 and 8 want those pixels exact. So the run is refused, which breaks neither. Turning them gray would need a change to those rules, and leaving them in color would hide what the photocopier does to them.
-- **With `--gray`, should an ink take pixels by their grays?** It takes them by their own colors, as it does without `--gray`, so `000000,128` doesn't turn a red curve black. But then `4c4c4c` doesn't take that curve either.
+None.
 
 ## Rules that must always hold
 1. The file is never larger than the budget that I gave.
@@ -11,9 +10,10 @@
 4. Moves are kept only if the measured error falls, so a longer search never gives me a worse picture.
 5. A file that was damaged on its way is refused, and never shown as a wrong picture.
 6. No file of mine is replaced unless I say `--force`, and never one that the run reads.
-7. Files of versions 1 and 2 always decode as they did.
+7. Files of versions 1 to 3 always decode as they did, and a decoder that knows those three reads every new file.
 8. Every pixel that my inks take reaches my pupils in exactly its ink's color, or I'm refused and nothing is written.
 9. With `--gray`, every pixel that my pupils decode is gray, or I'm refused and nothing is written. That's no exception to rules 3 and 8.
+10. If all that I leave unmarked is one color, my marks never discolor it.
 
 ## Other rules
 - A file with inked pixels is written in version 3, which spreads as version 2 does. A run that inks no pixel writes the same file and preview as it would without `--ink`.
@@ -24,7 +24,8 @@
 - A pixel is inked if it isn't essential, and none of its red, green and blue is further from an ink's than that ink's tolerance. The nearest such ink wins, and a tie goes to the one given first.
 - An ink with no pixel at all within its tolerance is refused, but one that only loses its pixels to other inks or to essential pixels isn't. The message gives the picture's nearest color, and a tie goes to the first in reading order. If several inks have no pixel, it names the first. Marks are checked before inks, and the budget after them.
 - A color's gray is (299 × red + 587 × green + 114 × blue) ÷ 1000, with a half rounded up. It's taken after transparency is blended with white. Masks aren't turned gray, so they mark the same pixels with `--gray`.
-- `--gray` is refused if an essential pixel isn't gray, or an ink that isn't gray takes a pixel. An ink that loses all its pixels doesn't count. The message names the first such essential pixel in reading order, or else the ink of the first such inked one. That's checked after marks and inks, and before the budget.
+- With `--gray`, an ink takes pixels by their own colors, and not by their grays. So `000000,128` doesn't turn a red curve black, and `4c4c4c` doesn't take it either.
+- `--gray` is refused if an essential pixel isn't gray, or an ink that isn't gray takes a pixel. Neither is turned gray or left in color. An ink that loses all its pixels doesn't count. The message names the first such essential pixel in reading order, or else the ink of the first such inked one. That's checked after marks and inks, and before the budget.
 - A side is at most 8192 pixels. A forged file of that size can take gigabytes and several seconds to refuse, or up to seven times as long if it's made never to settle.
 - A picture is read as 8-bit color on a white page, and color profiles and a camera's note of which way is up are ignored. A PNG with a critical chunk that isn't in the standard is refused. So an essential pixel's exact color is the one after 16-bit samples are rounded and transparency is blended with white.
 - The budget covers the whole file, and the smallest file takes about 17 bytes. The preview isn't counted.

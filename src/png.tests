@@ -173,3 +173,27 @@ test "any other chunk is passed over only if its name starts with a small letter
     expect plain.decode(changed) fails :unknown_chunk
   }
 }
+
+// Returns a file of 2 x 1 gray pixels, with an IDAT chunk for each piece.
+fn file_in_pieces(pieces: [List<u8>]) -> List<u8> {
+  header = file_of((2, 1), 8, 0, [])[..signature.size + 25].list()
+  header + pieces.flat_map(piece => chunk("IDAT", piece)) + chunk("IEND", [])
+}
+
+test "spare bytes after the compressed pixels are ignored" (junk: List<u8>, cut: u8) {
+  pixels = gzip.compress([0, 7, 8], :zlib)
+  spare: List<u8> = each([0, 0, 0, 0], junk, pixels)
+  whole = pixels + spare
+  at = each(pixels.size, whole.size, Int(cut) % whole.size)
+  file = file_in_pieces([copy whole[..at], copy whole[at..]])
+  expect grays(file) == [7, 8] and plain.decode(file) == decode(file)
+}
+
+test "spare bytes don't excuse a wrong checksum, or too few or too many pixels" {
+  spare: List<u8> = each([], [0, 0, 0, 0], gzip.compress([8], :zlib))
+  var wrong = gzip.compress([0, 7, 8], :zlib)
+  unchecked = copy wrong[..wrong.size - 4]
+  wrong[wrong.size - 1] ^= 1
+  (few, many) = (gzip.compress([0, 7], :zlib), gzip.compress([0, 7, 8, 9], :zlib))
+  expect decode(file_in_pieces([each(wrong, unchecked, few, many), spare])) fails :damaged
+}

@@ -10,7 +10,7 @@ import zlib
 from fractions import Fraction
 
 from illustrations import average, paeth
-from support import read_png, run, write_chunks, write_png
+from support import SAMPLES, contents, read_png, run, write_chunks, write_png
 
 GRAY, RGB, INDEXED, GRAY_ALPHA, RGB_ALPHA = 0, 2, 3, 4, 6
 CHANNELS = {GRAY: 1, RGB: 3, INDEXED: 1, GRAY_ALPHA: 2, RGB_ALPHA: 4}
@@ -86,3 +86,15 @@ write_chunks("layer.png", [(b"IHDR", header), (b"IDAT", zlib.compress(bytes([0, 
 refusal = run("encode", "gray.png", "no.spx", "no.png", "--mask", "layer.png", exit_code=1)
 assert all(word in refusal for word in ["layer.png", "white", "clear"]), refusal
 assert not os.path.exists("no.spx") and not os.path.exists("no.png")
+
+# Spare bytes after the compressed pixels change no output, in a picture or in a mask.
+volcano = read_png(f"{SAMPLES}/volcano.png")
+mask = [b"\xff" * 1200] * 299 + [bytes(30) + b"\xff" * 1170]
+header, outputs = struct.pack(">IIBBBBB", 400, 300, 8, RGB, 0, 0, 0), set()
+for within, further in [(b"", []), (bytes(4), []), (b"", [(b"IDAT", bytes(4))])]:
+    for path, rows in [("spare.png", volcano), ("mask.png", mask)]:
+        compressed = zlib.compress(b"".join(b"\0" + row for row in rows))
+        write_chunks(path, [(b"IHDR", header), (b"IDAT", compressed + within), *further])
+    summary = run("encode", "spare.png", "spare.spx", "preview.png", "--mask", "mask.png", "--budget", "200", "--force")
+    outputs.add((summary, contents("spare.spx"), contents("preview.png")))
+assert len(outputs) == 1

@@ -27,7 +27,7 @@ None.
 - With `--gray`, an ink takes pixels by their own colors, and not by their grays. So `000000,128` doesn't turn a red curve black, and `4c4c4c` doesn't take it either.
 - `--gray` is refused if an essential pixel isn't gray, or an ink that isn't gray takes a pixel. Neither is turned gray or left in color. An ink that loses all its pixels doesn't count. The message names the first such essential pixel in reading order, or else the ink of the first such inked one. That's checked after marks and inks, and before the budget.
 - A side is at most 8192 pixels. A forged file of that size can take gigabytes and several seconds to refuse, or up to seven times as long if it's made never to settle.
-- A picture is read as 8-bit color on a white page, and color profiles and a camera's note of which way is up are ignored. A PNG with a critical chunk that isn't in the standard is refused. So an essential pixel's exact color is the one after 16-bit samples are rounded and transparency is blended with white.
+- A picture is read as 8-bit color on a white page, and color profiles and a camera's note of which way is up are ignored. Spare bytes after a PNG's compressed pixels are ignored, in a mask too. A PNG with a critical chunk that isn't in the standard is refused. So an essential pixel's exact color is the one after 16-bit samples are rounded and transparency is blended with white.
 - The budget covers the whole file, and the smallest file takes about 17 bytes. The preview isn't counted.
 - Much of the budget counts as left if that's over 5%. It's judged before and after the first few rounds, and either will do, so `--rounds` doesn't affect which lattices are tried.
 - The finer lattices stop at 2²² nodes, which is every pixel of 2048 × 2048.

@@ -77,7 +77,10 @@ pub fn decode(file: [u8]) -> Picture fails Problem {
   header = chunks.header
   passes = header.passes()
   size = passes.sum(pass => header.rows(pass) * (1 + header.row_size(pass)))
-  var stored = gzip.decompress(chunks.compressed, size, :zlib) catch _ { fail Problem.damaged }
+  var stored = gzip.decompress(chunks.compressed, size, :zlib, allow_trailing_data: true) catch _ {
+    fail Problem.damaged
+  }
+
   if stored.size != size { fail Problem.damaged }
   (width, height, colors) = (header.width, header.height, chunks.color_table())
 

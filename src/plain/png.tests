@@ -63,7 +63,10 @@ pub fn decode(file: [u8]) -> Picture fails Problem {
   header = chunks.header
   passes = header.passes()
   size = passes.sum(pass => header.rows(pass) * (1 + header.row_size(pass)))
-  filtered = gzip.decompress(chunks.compressed, size, :zlib) catch _ { fail Problem.damaged }
+  filtered = gzip.decompress(chunks.compressed, size, :zlib, allow_trailing_data: true) catch _ {
+    fail Problem.damaged
+  }
+
   if filtered.size != size { fail Problem.damaged }
 
   var decoded = Picture.filled(header.width, header.height, picture.white), at: Size = 0

@@ -465,3 +465,33 @@ test "with --gray, masks and inks take the pixels that they take without it" wit
     expect png.decode(saved("out.png")).row(0) == [76, 76, 76, 0, 0, 0, 90, 90, 90, 0, 0, 0]
   })
 }
+
+// The left half is one color, and the right half is gray. The marks leave only gray.
+const nearly_all = "--essential 0,0,400,298 --essential 400,0,400,290"
+
+fn two_halves(left: picture.Color) -> Picture {
+  gray: picture.Color = [128; 3]
+  Picture { width: 800, height: 298, samples: (left.repeat(400) + gray.repeat(400)).repeat(298) }
+}
+
+test "marks that leave one color need no kept pixels, and don't discolor it" with scenarios {
+  set_time_limit(120s)
+  with_tool(() => {
+    original = two_halves([0xca, 0x4a, 0x4c])
+    write_file("two.png", png.encode(original))
+    expect run_command("encode two.png g.spx q.png {nearly_all} --budget 62")
+      == refusal("the essential pixels need 63 bytes, and the budget is 62")
+    expect run_command("encode two.png g.spx q.png {nearly_all} --budget 63").stdout
+      == "63 of 63 bytes: 0 pixels kept in 1 color, 235200 essential, error 0.00\n"
+    expect run_command("encode two.png f.spx p.png {nearly_all}").stdout
+      == "63 of 2000 bytes: 0 pixels kept in 1 color, 235200 essential, error 0.00\n"
+    expect run_command("decode g.spx out.png") == CommandResult {}
+    expect png.decode(saved("out.png")) == original
+    expect run_command("encode out.png h.spx r.png --essential 0,0,400,298").stdout
+      == "46 of 2000 bytes: 0 pixels kept in 1 color, 119200 essential, error 0.00\n"
+
+    write_file("pale.png", png.encode(two_halves(picture.white)))
+    expect run_command("encode pale.png i.spx s.png --gray {nearly_all}").stdout
+      == "56 of 2000 bytes: 0 pixels kept in 1 color, 235200 essential, error 0.00\n"
+  })
+}

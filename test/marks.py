@@ -1,0 +1,39 @@
+#!/usr/bin/env python3
+"""Checks that marking blank paper draws nothing on the rest of it."""
+from illustrations import Canvas
+from support import read_png, run, write_png
+
+BLACK = (0, 0, 0)
+
+
+def page_with(bars):
+    page = Canvas(800, 600)
+    for bar in bars:
+        page.box(*bar, BLACK)
+    return page
+
+
+def send(page, bars, budget, *marks):
+    """Returns the error, after checking the paper that's over 20 pixels from any bar."""
+    write_png("page.png", page.rows)
+    summary = run("encode", "page.png", "page.spx", "preview.png", "--budget", str(budget), *marks, "--force")
+    run("decode", "page.spx", "out.png", "--force")
+
+    far = page_with((left - 20, top - 20, width + 40, height + 40) for left, top, width, height in bars)
+    for y, (row, is_far) in enumerate(zip(read_png("out.png"), far.rows)):
+        assert all(sample >= 247 for sample, counts in zip(row, is_far) if counts), (bars, marks, y)
+    return float(summary.split()[-1])
+
+
+def area_option(area):
+    return "--essential", ",".join(map(str, area))
+
+
+for bars, area, budget, limit in [
+    ([(600, top, 200, 20) for top in range(0, 600, 40)], (0, 100, 300, 400), 1000, 26),
+    ([(50, top, 250, 10) for top in range(120, 520, 40)], (300, 100, 400, 400), 2000, 14),
+]:
+    write_png("mask.png", page_with([area]).rows)
+    for marks in [area_option(area), ("--mask", "mask.png")]:
+        error = send(page_with(bars), bars, budget, *marks)
+        assert error < limit, (marks, error)

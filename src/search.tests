@@ -118,3 +118,36 @@ test "any ink is refused with the budget that it needs, or drawn as the plain se
   expect best.file
     == plain_search.best_file(plain_judge.Request { original, budget, marked: [1], inked }, 1).file
 }
+
+test "if all that's neither marked nor inked is one color, it comes back with no kept pixels" (
+  width: Length,
+  height: Length,
+  color: Color,
+  corner: (u8, u8),
+  marks: List<Blot>,
+  blots: List<Blot>,
+  has_ink: Bool,
+) {
+  set_time_limit(120s)
+  var original = Picture.filled(width, height, color), marked = List<Size>()
+  var inked = blotted(width, height, if has_ink { blots.first_items(3) } else { [] })
+
+  // An ink's tolerance may take pixels of other colors.
+  for position, ink in inked {
+    if ink is not none { original.paint(position, [9, 9, 9]) }
+  }
+
+  at_corner: List<Blot> = each([], [(0, 0, corner.0, corner.1, 1)])
+  for position, label in blotted(width, height, at_corner + marks.first_items(3).list()) {
+    original.paint(position, label else continue)
+    marked.push(position)
+    inked[position] = none
+  }
+
+  best = best_file(Request { original, budget: 5000, marked, inking: inking_of(width, inked) }, 0)
+  restored = best.sketch().restore()
+  expect best.sketch().kept_count() == 0
+  for position, ink in inked {
+    expect restored.color(position) == (ink else original.color(position))
+  }
+}

@@ -1,5 +1,7 @@
 #!/usr/bin/env python3
 """Checks that marking blank paper draws nothing on the rest of it."""
+import random
+
 from illustrations import Canvas
 from support import read_png, run, write_png
 
@@ -37,3 +39,23 @@ for bars, area, budget, limit in [
     for marks in [area_option(area), ("--mask", "mask.png")]:
         error = send(page_with(bars), bars, budget, *marks)
         assert error < limit, (marks, error)
+
+# Bars anywhere, and a blank area that they touch, on any side and up to any edge. The bars have more
+# shades than a palette can hold, so that no file is exact.
+for seed in range(6):
+    rng = random.Random(seed)
+    edge, depth, thickness = rng.randrange(150, 300), rng.randrange(100, 300), rng.randrange(8, 16)
+    top, bottom = rng.choice([0, 60]), rng.choice([540, 600])
+    boxes = [(40, y, edge - 40, thickness) for y in range(rng.randrange(80, 120), 500, 50)]
+    boxes.append((edge, top, depth, bottom - top))
+    if seed % 2:
+        boxes = [(600 - x - width, y, width, height) for x, y, width, height in boxes]
+    if seed % 3 == 0:
+        boxes = [(y, x, height, width) for x, y, width, height in boxes]
+
+    *bars, area = boxes
+    page = page_with(bars)
+    for left, top, width, height in bars:
+        for _ in range(100):
+            page.box(left + rng.randrange(width), top + rng.randrange(height), 1, 1, rng.choices(range(8), k=3))
+    send(page, bars, 1000, *area_option(area))

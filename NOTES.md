@@ -20,7 +20,8 @@ None.
 - Any other file is written in version 2, which spreads until it has settled, only if version 1 would give it another error. A decoder refuses a version that's newer than itself, and says why. Version 2 can diverge on a lattice that's a few nodes thick and a thousand long, and the encoder drops such files for their error. There's to be no new version for that.
 - The preview has two halves: the restored picture on the left, and the kept pixels on the right. The decoder writes the left half, and the whole preview if it's asked to.
 - The error is the sum of the squared differences from the original, over the red, green and blue of every pixel. With `--gray`, it's from the gray picture. One pixel's step is kept only if the error falls in a window around it, and a batch of steps or trades only if the whole picture's error falls. So a kept batch may include a change that wouldn't have helped by itself.
-- Essential and inked pixels don't spread, and need no kept pixels. They're laid on top of the restored picture, so that a label has no halo.
+- Essential and inked pixels don't spread, and need no kept pixels. They're laid on top of the restored picture, so that a label has no halo. What's under them has no effect on the rest.
+- If all the pixels that are neither essential nor inked have one color, none is kept, and they come back in that color, or its gray with `--gray`.
 - A pixel is inked if it isn't essential, and none of its red, green and blue is further from an ink's than that ink's tolerance. The nearest such ink wins, and a tie goes to the one given first.
 - An ink with no pixel at all within its tolerance is refused, but one that only loses its pixels to other inks or to essential pixels isn't. The message gives the picture's nearest color, and a tie goes to the first in reading order. If several inks have no pixel, it names the first. Marks are checked before inks, and the budget after them.
 - A color's gray is (299 × red + 587 × green + 114 × blue) ÷ 1000, with a half rounded up. It's taken after transparency is blended with white. Masks aren't turned gray, so they mark the same pixels with `--gray`.

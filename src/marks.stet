@@ -3,11 +3,8 @@ import ./inking { Inking }
 import ./picture { Color, Picture, white }
 import ./spread { each_neighbor }
 
-// Enough to smooth over lines and lettering.
-const background_sweeps = 16
-
-// Enough under ink, whose pixels start from a better guess.
-const ink_sweeps = 4
+// Enough to smooth hidden pixels, since they start from a good guess.
+const sweeps = 4
 
 // Written as X,Y for one pixel, or as X,Y,WIDTH,HEIGHT. The top left pixel is 0,0.
 pub data Area { left: Size, top: Size, width: Size, height: Size } where width > 0 and height > 0
@@ -182,17 +179,15 @@ pub fn Background.of(
 ) -> Background {
   from original
 
-  if not inking.is_empty() {
-    return Background.under(original, hidden_by(original, marked, inking))
-  }
+  if marked.is_empty() and inking.is_empty() { return Background.unpainted(original) }
+  is_hidden = hidden_by(original, marked, inking)
+  Background.under(original, is_hidden, paper_of(original, is_hidden))
+}
 
-  var background = Background { original, painted: List.filled(original.height, []) }
-  for position in marked {
-    background.paint(position, background.color(max(position - 1, 0)))
-  }
+fn Background.unpainted(original: read Picture) -> Background {
+  from original
 
-  background.smooth(marked, background_sweeps)
-  background
+  Background { original, painted: List.filled(original.height, []) }
 }
 
 fn hidden_by(original: Picture, marked: [Size], inking: Inking) -> List<Bool> {
@@ -207,12 +202,35 @@ fn hidden_by(original: Picture, marked: [Size], inking: Inking) -> List<Bool> {
   is_hidden
 }
 
-// Ink may cover wide areas, which a few sweeps can't cross, and any streaks that were left there
-// would attract kept pixels. So each hidden pixel starts from the background at half the size.
-fn Background.under(original: read Picture, is_hidden: [Bool]) -> Background {
+// Returns the median red, green and blue of the pixels that show. On a page, that's the paper.
+fn paper_of(original: Picture, is_hidden: [Bool]) -> Color {
+  var counts = [[0; 256]; 3], total = 0
+  for position in 0..is_hidden.size {
+    if is_hidden[position] { continue }
+    for channel, sample in original.color(position) { counts[channel][sample] += 1 }
+    total += 1
+  }
+
+  var paper = [u8(0); 3]
+  for channel, edit median in paper {
+    var up_to_it = counts[channel][0]
+    while 2 * up_to_it < total {
+      median += 1
+      up_to_it += counts[channel][median]
+    }
+  }
+
+  paper
+}
+
+// A few sweeps can't cross a wide area, and any streaks that were left there would attract kept
+// pixels. So each hidden pixel starts from the background at half the size. That has what's nearest
+// to the paper in each square of four, so that a bar which touches the area isn't carried across
+// it.
+fn Background.under(original: read Picture, is_hidden: [Bool], paper: Color) -> Background {
   from original
 
-  var background = Background { original, painted: List.filled(original.height, []) }
+  var background = Background.unpainted(original)
   if not is_hidden.has(true) or original.pixel_count() == 1 { return background }
 
   var half = Picture.filled(original.width.ceil_div(2), original.height.ceil_div(2), white)
@@ -221,18 +239,37 @@ fn Background.under(original: read Picture, is_hidden: [Bool]) -> Background {
     if is_hidden[position] {
       hidden.push(position)
     } else {
-      half.paint(halved(position, original.width), original.color(position))
-      is_half_hidden[halved(position, original.width)] = false
+      (square, color) = (halved(position, original.width), original.color(position))
+      half.paint(
+        square,
+        if is_half_hidden[square] {
+          color
+        } else {
+          nearest_between(color, half.color(square), paper)
+        },
+      )
+
+      is_half_hidden[square] = false
     }
   }
 
-  coarse = Background.under(half, is_half_hidden)
+  coarse = Background.under(half, is_half_hidden, paper)
   for position in hidden {
     background.paint(position, coarse.color(halved(position, original.width)))
   }
 
-  background.smooth(hidden, ink_sweeps)
+  background.smooth(hidden)
   background
+}
+
+// Returns the color between these two that's nearest to the paper.
+fn nearest_between(one: Color, other: Color, paper: Color) -> Color {
+  var nearest = paper
+  for channel, edit sample in nearest {
+    sample = sample.clamp(min(one[channel], other[channel]), max(one[channel], other[channel]))
+  }
+
+  nearest
 }
 
 // Returns the position of the same place in a picture of half the size.
@@ -240,7 +277,7 @@ fn halved(position: Size, width: Size) -> Size {
   position / width / 2 * width.ceil_div(2) + position % width / 2
 }
 
-fn Background.smooth(edit self, hidden: [Size], sweeps: Size) {
+fn Background.smooth(edit self, hidden: [Size]) {
   for _ in 0..sweeps {
     for position in hidden {
       var sums = [0; 3], count = 0

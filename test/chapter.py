@@ -14,13 +14,13 @@ from support import contents, run
 # The checksums of the file and of the preview's rows, as the plain version in src/plain makes them.
 CHECKSUMS = {
     "diagram-400": (0x2229dcf8, 0x2dbf7589),
-    "diagram-800": (0xdf612a68, 0xa8e45f48),
-    "diagram-1600": (0x5a4c1802, 0x1b44b323),
-    "graph-640": (0x8458d160, 0xd679df01),
+    "diagram-800": (0x1603685c, 0xf149a612),
+    "diagram-1600": (0x39065dcd, 0x26ebdea6),
+    "graph-640": (0xba47fd7a, 0xe56e0579),
     "graph-1000": (0x980ef6f8, 0xb3904398),
     "graph-1200": (0x9435264f, 0x4e840203),
     "drawing-400": (0x773c73f6, 0xa4d60f64),
-    "drawing-1024": (0x6e571fae, 0x84d24af9),
+    "drawing-1024": (0x4c70a836, 0xce60692b),
     "drawing-1400": (0x29c8b796, 0xd97640bf),
     "photograph-600": (0x26994925, 0x682c5dd5),
     "photograph-800": (0xda871064, 0x8322a2f0),
@@ -28,22 +28,25 @@ CHECKSUMS = {
 }
 
 
-def seconds_for(*arguments):
+def timed(*arguments):
     start = time.monotonic()
-    run(*arguments, "--force")
-    return time.monotonic() - start
+    printed = run(*arguments, "--force")
+    return time.monotonic() - start, printed
 
 
 with tempfile.TemporaryDirectory() as folder:
     os.chdir(folder)
-    total = 0
+    total, errors = 0, []
     for name, _, options in list(draw_chapter()):
-        encoding = seconds_for("encode", f"{name}.png", "out.spx", "preview.png", *options)
-        decoding = seconds_for("decode", "out.spx", "out.png", "--preview", "again.png")
+        encoding, summary = timed("encode", f"{name}.png", "out.spx", "preview.png", *options)
+        decoding, _ = timed("decode", "out.spx", "out.png", "--preview", "again.png")
         rows = zlib.decompressobj().decompress(contents("preview.png")[41:])
         assert (zlib.crc32(contents("out.spx")[:-4]), zlib.crc32(rows)) == CHECKSUMS[name], name
         assert contents("again.png") == contents("preview.png"), name
         print(f"{name:16} encode {encoding:6.3f} s, decode {decoding:5.3f} s")
         total += encoding + decoding
+        errors.append(float(summary.split()[-1]))
 
+    # The owner allows 5% over a mean error of 12.36, whatever the checksums become.
+    assert sum(errors) / len(errors) <= 1.05 * 12.36, errors
     print(f"{total:.2f} s in all")

@@ -2,11 +2,8 @@
 import ../picture { Color, Picture, white }
 import ./spread { each_neighbor }
 
-// Enough to smooth over lines and lettering.
-const background_sweeps = 16
-
-// Enough under ink, whose pixels start from a better guess.
-const ink_sweeps = 4
+// Enough to smooth hidden pixels, since they start from a good guess.
+const sweeps = 4
 
 // Written as X,Y for one pixel, or as X,Y,WIDTH,HEIGHT. The top left pixel is 0,0.
 pub data Area { left: Size, top: Size, width: Size, height: Size } where width > 0 and height > 0
@@ -69,44 +66,50 @@ pub fn positions(original: Picture, areas: [Area], mask: Picture?) -> List<Size>
 // Returns the picture with its marked and inked pixels painted over in the colors around them.
 // Those go on top in the end, so the search aims for this, and wastes nothing on what they hide.
 pub fn background(original: Picture, marked: [Size], inked: [Color?] = []) -> Picture {
-  if inked.any(ink => ink is not none) {
-    return under(
-      original,
-      List.filled_by(inked.size, at => inked[at] is not none or marked.has(at)),
-    )
+  var is_hidden = List.filled_by(original.pixel_count(), at => inked.get(at) is some(some(_)))
+  for position in marked { is_hidden[position] = true }
+
+  // The paper has the median red, green and blue of the pixels that show.
+  shown = List<Size>.filled_by(is_hidden.size, at => at).filter(at => not is_hidden[at])
+  var paper = white
+  for channel, edit sample in paper {
+    samples = shown.map(at => original.color(at)[channel]).sorted()
+    sample = samples.get((samples.size - 1) / 2) else 0
   }
 
-  var painted = original
-  for position in marked {
-    if position > 0 { painted.paint(position, painted.color(position - 1)) }
-  }
-
-  smoothed(painted, marked, background_sweeps)
+  under(original, is_hidden, paper)
 }
 
-// Ink may cover wide areas, so each hidden pixel starts from the background at half the size. That
-// has the last pixel that shows in each square of four.
-fn under(original: Picture, is_hidden: [Bool]) -> Picture {
+// Each hidden pixel starts from the background at half the size. For each square of four, that has
+// the paper, but no darker or lighter than the pixels that show there.
+fn under(original: Picture, is_hidden: [Bool], paper: Color) -> Picture {
   if is_hidden.size == 1 { return original }
 
   (width, half_width) = (original.width, original.width.ceil_div(2))
   squares = List.filled_by(is_hidden.size, at => at / width / 2 * half_width + at % width / 2)
   var half = Picture.filled(half_width, original.height.ceil_div(2), white)
-  var is_half_hidden = List.filled(half.pixel_count(), true)
+  var shown = List.filled(half.pixel_count(), List<Color>())
   for position, square in squares {
-    if is_hidden[position] { continue }
-    half.paint(square, original.color(position))
-    is_half_hidden[square] = false
+    if not is_hidden[position] { shown[square].push(original.color(position)) }
   }
 
-  coarse = under(half, is_half_hidden)
+  for square, colors in shown {
+    if colors.is_empty() { continue }
+    for channel in 0..3 {
+      samples = colors.map(color => color[channel]).sorted()
+      half.samples[3 * square + channel] =
+        paper[channel].clamp(samples[0], samples[samples.size - 1])
+    }
+  }
+
+  coarse = under(half, shown.map(colors => colors.is_empty()), paper)
   hidden = List<Size>.filled_by(is_hidden.size, at => at).filter(at => is_hidden[at])
   var painted = original
   for position in hidden { painted.paint(position, coarse.color(squares[position])) }
-  smoothed(painted, hidden, ink_sweeps)
+  smoothed(painted, hidden)
 }
 
-fn smoothed(take painted: Picture, hidden: [Size], sweeps: Size) -> Picture {
+fn smoothed(take painted: Picture, hidden: [Size]) -> Picture {
   for _ in 0..sweeps {
     for position in hidden {
       var sums = [0; 3], count = 0

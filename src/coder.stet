@@ -144,6 +144,14 @@ pub fn plain_bits<C: Coder>(edit coder: C, width: Size, value: Size) -> Size {
   coded
 }
 
+// Codes true bits up to the first false one, but no more than `limit` bits in all. Returns how many
+// were true, which for a Writer is `count` or else the limit.
+pub fn trues<C: Coder>(edit coder: C, edit odds: Odds, count: Size, limit: Size) -> Size {
+  var coded: Size = 0
+  while coded < limit and coder.bit(edit odds, coded < count) { coded += 1 }
+  coded
+}
+
 // What's been learned about the sizes of one kind of number.
 pub data NumberOdds { is_longer: [Odds; max_bits] = [Odds {}; max_bits] }
 

@@ -18,7 +18,6 @@ fn scene(seed: u8) -> (Picture, Sketch) {
     kept: List.filled_by(lattice.node_count(), _ => {
       if rng.below(5) == 0 { u8(rng.below(4)) } else { none }
     }),
-    essentials: [],
   }
 
   samples = List.filled_by(3 * 79 * 16, i => u8.wrap(i / 3 % 79 * 9 + i % 3 * 70))
@@ -80,7 +79,6 @@ fn expect_plain_edits(lattice: Lattice, one_in: Size, seed: u8, steps: [Step]) {
     } else {
       none
     }),
-    essentials: [],
   }
 
   plain_sketch = plain_file.decode(sketch_file.encode(sketch))

@@ -1,16 +1,26 @@
-// The pixels that are drawn in ink, on top of the restored picture.
+// Pixels that are drawn in exact colors, on top of the restored picture. A file has one layer of
+// inked pixels, and one of essential pixels.
 import ./picture { Color }
 
 pub const max_inks = 8
 
-// The pixels of a row from `start` up to `end`, in one ink.
+// The pixels of a row from `start` up to `end`, in one color.
 pub data Stroke { start: u16, end: u16, color: Color }
 
-// Each row's strokes, from left to right. With no inked pixels, there are no rows either.
+// Each row's strokes, from left to right. With no pixels, there are no rows either.
 pub data Inking { rows: List<List<Stroke>> = [] }
 
 pub fn Inking.of(take rows: List<List<Stroke>>) -> Inking {
   if rows.all(row => row.is_empty()) { Inking {} } else { Inking { rows } }
+}
+
+// Adds a stroke on the right of a row, as part of the last one if it carries that on.
+pub inline fn add(edit row: List<Stroke>, stroke: Stroke) {
+  if row.last() is some(last) and last.end == stroke.start and last.color == stroke.color {
+    row[row.size - 1].end = stroke.end
+  } else {
+    row.push(stroke)
+  }
 }
 
 pub fn Inking.is_empty(self) -> Bool { @rows.is_empty() }

@@ -31,3 +31,14 @@ pub fn inking_of(width: Size, pixels: [Color?]) -> Inking {
 
   Inking.of(rows)
 }
+
+// Returns a layer of `count` pixels, given the position and the color of each.
+pub fn dotted(width: Size, height: Size, count: Size, dot: fn(Size) -> (Size, Color)) -> Inking {
+  var pixels = List<Color?>.filled(width * height, none)
+  for i in 0..count {
+    (position, color) = dot(i)
+    pixels[position] = color
+  }
+
+  inking_of(width, pixels)
+}

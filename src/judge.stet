@@ -1,8 +1,8 @@
 // Decides which file is the best so far. The search may propose anything, but a file gets past here
 // only by what the real decoder makes of its bytes.
-import ./inking { Inking }
+import ./inking { Inking, Stroke }
 import ./picture { Picture, exact_error, is_gray, squared_error }
-import ./sketch { Essential, Sketch }
+import ./sketch { Sketch }
 import ./sketch_file
 
 // What the teacher asks for. The budget is in bytes, and `marked` has the essential positions, in
@@ -15,8 +15,14 @@ pub data Request {
   is_gray: Bool = false,  // whether no restored pixel may have color
 }
 
-pub fn Request.essentials(self) -> List<Essential> {
-  @marked.map(position => Essential { position, color: @original.color(position) })
+pub fn Request.essentials(self) -> Inking {
+  var rows = List.filled(@original.height, List<Stroke>())
+  for position in @marked {
+    (x, y) = (u16(position % @original.width), position / @original.width)
+    inking.add(edit rows[y], Stroke { start: x, end: x + 1, color: @original.color(position) })
+  }
+
+  Inking.of(rows)
 }
 
 pub fn sketch_in(file: [u8]) -> Sketch {

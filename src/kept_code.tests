@@ -7,7 +7,7 @@ type Node = Int where 0 <= it < 60
 
 fn sketch_of(columns: Side, color_count: Size, kept: List<u8?>) -> Sketch {
   lattice = Lattice { width: columns, height: kept.size / columns, spacing: 1 }
-  Sketch { lattice, palette: List.filled(color_count, [0; 3]), kept, essentials: [] }
+  Sketch { lattice, palette: List.filled(color_count, [0; 3]), kept }
 }
 
 // Prices every node, and not just those that depend on one.

@@ -271,7 +271,7 @@ fn summary(request: Request, options: Encode, best: judge.Best) -> Text {
   mean_error = F64(best.error) / F64(request.original.samples.size)
   inked = if options.inks.is_empty() { "" } else { "{sketch.inking.pixel_count()} inked, " }
   "{best.file.size} of {request.budget} bytes: {sketch.kept_count().with_noun("pixel")} kept in "
-    + "{sketch.palette.size.with_noun("color")}, {sketch.essentials.size} essential, "
+    + "{sketch.palette.size.with_noun("color")}, {sketch.essentials.pixel_count()} essential, "
     + "{inked}error {mean_error.sqrt().to_fixed(2)}"
 }
 

@@ -20,7 +20,6 @@ fn ramp_file() -> List<u8> {
     lattice: Lattice { width: 3, height: 1, spacing: 1 },
     palette: [[0, 0, 0], [200, 100, 50]],
     kept: [0, none, 1],
-    essentials: [],
   })
 }
 

@@ -13,7 +13,6 @@ fn nudged(original: Str, kept: Str) -> Text {
     lattice,
     palette: [[0, 0, 0], white],
     kept: kept.bytes.map(mark => "bw".find(mark).map(shade => u8(shade))),
-    essentials: [],
   }
 
   var draft = Draft.new(target, sketch, 0.0)

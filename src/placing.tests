@@ -12,7 +12,6 @@ fn empty(target: Target) -> Sketch {
     lattice: grid,
     palette: palette.choose(target.averages(), 5),
     kept: List.filled(grid.node_count(), none),
-    essentials: [],
   }
 }
 

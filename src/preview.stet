@@ -1,4 +1,5 @@
 // The teacher's preview: the restored picture, and beside it the pixels that carry it.
+import ./inking { Inking }
 import ./picture { Color, Picture, squared_error }
 import ./sketch { Sketch }
 
@@ -62,16 +63,19 @@ fn draw_carriers(sketch: Sketch, edit preview: Picture) {
     }
   }
 
-  for y, row in sketch.inking.rows {
+  draw_layer(sketch.inking, edit preview)
+  draw_layer(sketch.essentials, edit preview)
+}
+
+fn draw_layer(layer: Inking, edit preview: Picture) {
+  proved require preview.width % 2 == 0
+  claim keeps_left_half(old preview, preview)
+
+  for y, row in layer.rows {
     for stroke in row {
-      if stroke.end > lattice.width { panic("a stroke is inside its picture") }
+      if stroke.end > preview.width / 2 { panic("a stroke is inside its picture") }
       for x in stroke.start..stroke.end { paint_on_right(edit preview, x, y, stroke.color) }
     }
-  }
-
-  for essential in sketch.essentials {
-    (x, y) = (essential.position % lattice.width, essential.position / lattice.width)
-    paint_on_right(edit preview, x, y, essential.color)
   }
 }
 

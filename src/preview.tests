@@ -2,7 +2,6 @@ import ./inking { Inking, Stroke }
 import ./lattice { Lattice }
 import ./plain/preview as plain
 import ./plain/sketch_file as plain_file
-import ./sketch { Essential }
 import ./sketch_file
 import ./sketch_samples { Recipe }
 
@@ -18,7 +17,7 @@ test "the right half shows the kept and essential pixels, and nothing else" {
     lattice: Lattice { width: 9, height: 5, spacing: 4 },
     palette: [[128, 128, 128], [70, 70, 90]],
     kept: [0, none, none, none, 1, none],
-    essentials: [Essential { position: 16, color: [255, 0, 0] }],
+    essentials: Inking.of([[], [Stroke { start: 7, end: 8, color: [255, 0, 0] }], [], [], []]),
   }
 
   preview = draw(sketch)
@@ -48,7 +47,6 @@ test "ink is shown at its true size, over the dots, on a backdrop that doesn't h
     lattice: Lattice { width: 5, height: 1, spacing: 4 },
     palette: [[0, 0, 0]],
     kept: [0, none],
-    essentials: [],
     inking: Inking.of([[Stroke { start: 1, end: 3, color: ink }]]),
     version: :inked,
   })

@@ -9,12 +9,6 @@ pub const max_colors = 256
 
 pub type Palette = List<Color> where 1 <= it.size <= max_colors
 
-// A pixel that the teacher marked. It can be anywhere, and its color isn't rounded.
-pub data Essential { position: Size, color: Color }
-
-pub type Essentials = List<Essential>
-  where every i in 1..it.size { it[i - 1].position < it[i].position }
-
 // The file format's versions differ only in how many extra cycles a spread may take to settle, and
 // in whether there's a place for ink.
 pub table Version | number: u8 | extra_cycles: Size | holds_ink: Bool {
@@ -27,7 +21,8 @@ pub data Sketch {
   lattice: Lattice,
   palette: Palette,
   kept: List<u8?>,  // for each node, its color's place in the palette, or none if it isn't kept
-  essentials: Essentials,
+  // the pixels that the teacher marked, whose colors aren't rounded
+  essentials: Inking = Inking {},
   inking: Inking = Inking {},
   version: Version = :settling,
 } where version.holds_ink or inking.rows.is_empty()
@@ -87,17 +82,8 @@ pub spec fn Sketch.samples(self, colors: Planes) -> [u8] {
 // Inked and then essential pixels are laid on top and don't spread, so that a label stays crisp.
 pub spec fn Sketch.sample(self, colors: Planes, y: Int, i: Int) -> u8 {
   if not (0 <= y < @lattice.height and 0 <= i < 3 * @lattice.width) { return 0 }
-  match @essentials.find_where(essential => essential.position == y * @lattice.width + i / 3) {
-    some(found) => @essentials[found].color[i % 3]
-    none => @inked_sample(colors, @inking.strokes(y), y, i)
-  }
-}
-
-// A sample with only these strokes on top of it.
-spec fn Sketch.inked_sample(self, colors: Planes, strokes: [Stroke], y: Size, i: Size) -> u8 {
-  require y < @lattice.height, i < 3 * @lattice.width
-
-  if ink_in(strokes, i / 3) is some(ink) { ink[i % 3] } else { enlarged(@lattice, colors, y, i) }
+  top = ink_in(@essentials.strokes(y), i / 3) else ink_in(@inking.strokes(y), i / 3)
+  if top is some(color) { color[i % 3] } else { enlarged(@lattice, colors, y, i) }
 }
 
 // Whether rows of `size` samples each start with a row of the restored picture, from row `top` on.
@@ -163,22 +149,7 @@ pub fn Sketch.fill_row(self, edit band: Band, y: Size, edit row: [u8]) {
 
   band.fill_row(y, edit row)
   draw_strokes(@inking.row(y), edit row)
-  (start, end) = (y * @lattice.width, (y + 1) * @lattice.width)
-  proof in_order(@essentials)
-  var next = @essentials.partition_point(essential => essential.position < start)
-  while @essentials.get(next) is some(essential) and essential.position < end {
-    invariant every i in 0..row.size {
-      row[i]
-        == if next < @essentials.size and start + i / 3 >= @essentials[next].position {
-          @inked_sample(band.enlarger.colors, @inking.strokes(y), y, i)
-        } else {
-          @sample(band.enlarger.colors, y, i)
-        }
-    }
-
-    row.chunk(essential.position - start, 3).copy_from(essential.color)
-    next += 1
-  }
+  draw_strokes(@essentials.row(y), edit row)
 }
 
 fn draw_strokes(strokes: [Stroke], edit row: [u8]) {
@@ -195,12 +166,6 @@ fn draw_strokes(strokes: [Stroke], edit row: [u8]) {
 
       row.chunk(x, 3).copy_from(stroke.color)
     }
-  }
-}
-
-proof fn in_order(essentials: Essentials) {
-  claim every j in 0..essentials.size {
-    every i in 0..j { essentials[i].position < essentials[j].position }
   }
 }
 

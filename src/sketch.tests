@@ -6,7 +6,6 @@ test "colors spread evenly between kept pixels" {
     lattice: Lattice { width: 6, height: 1, spacing: 2 },
     palette: [[0, 240, 9], [120, 0, 9]],
     kept: [0, none, none, 1],
-    essentials: [],
   }
 
   expect sketch.restore().samples
@@ -18,7 +17,6 @@ test "with no kept pixels, the picture is the palette's first color" {
     lattice: Lattice { width: 2, height: 2, spacing: 5 },
     palette: [[1, 2, 3], [4, 5, 6]],
     kept: [none, none, none, none],
-    essentials: [],
   }
 
   expect sketch.restore() == Picture.filled(2, 2, [1, 2, 3])
@@ -35,7 +33,7 @@ test "kept, inked and essential pixels come out in their stored colors" (recipe:
   }
 
   for position, ink in recipe.inked() { expected[position] = ink else continue }
-  for essential in sketch.essentials { expected[essential.position] = essential.color }
+  for position, color in recipe.marked() { expected[position] = color else continue }
 
   restored = sketch.restore()
   for position, color in expected { expect restored.color(position) == color }

@@ -88,8 +88,8 @@ pub fn decode(file: [u8]) -> Sketch fails Problem {
   kept = kept_code.read(edit reader, lattice.columns(), lattice.rows(), palette.size)
   if kept.any(shade => shade is some(index) and index >= palette.size) { fail Problem.damaged }
 
-  essentials =
-    essential_code.code(edit reader, lattice.width, lattice.height, []) else fail Problem.damaged
+  essentials = essential_code.code(edit reader, lattice.width, lattice.height, Inking {})
+    else fail Problem.damaged
 
   var inking = Inking {}
   if version.holds_ink {

@@ -1,4 +1,5 @@
-import ./sketch { Essential }
+import ./inking_samples { Blot, blotted, dotted, inking_of }
+import ./plain/sketch_file as plain
 import ./sketch_samples { Recipe }
 
 const volcano: [u8] = embed "../samples/volcano.spx"
@@ -19,14 +20,29 @@ test "a sketch reads back" (recipe: Recipe) {
   expect decode(encode(recipe.sketch())) == recipe.sketch()
 }
 
+test "essential pixels are written bit for bit as the plain version writes them" (
+  recipe: Recipe,
+  blots: List<Blot>,
+) {
+  marked = each(recipe.marked(), blotted(recipe.width, recipe.height, blots))
+  file = encode(Sketch { ..recipe.sketch(), essentials: inking_of(recipe.width, marked) })
+  read_plainly = plain.decode(file)
+  expect plain.encode(read_plainly) == file
+  expect read_plainly.essentials.map(pixel => (Int(pixel.position), pixel.color))
+    == List.filled_by(marked.size, at => at).filter_map(at => marked[at].map(color => (at, color)))
+}
+
 test "a sketch with every color, on the widest picture, reads back" {
   sketch = Sketch {
     lattice: Lattice { width: 8192, height: 2, spacing: 7 },
     palette: List.filled_by(256, i => [u8(i), u8(255 - i), 7]),
     kept: List.filled_by(2 * 1172, node => if node % 5 < 3 { u8.wrap(node * 7) } else { none }),
-    essentials: List.filled_by(400, i => {
-      Essential { position: 16_383 - 40 * (399 - i), color: [u8(i % 70), u8(i % 70 * 3), 0] }
-    }),
+    essentials: dotted(
+      8192,
+      2,
+      400,
+      i => (16_383 - 40 * (399 - i), [u8(i % 70), u8(i % 70 * 3), 0]),
+    ),
   }
 
   expect decode(encode(sketch)) == sketch
@@ -34,11 +50,8 @@ test "a sketch with every color, on the widest picture, reads back" {
 
 test "a marked rectangle of one color takes only a few bytes" {
   var marked = sample()
-  marked.essentials = List.filled_by(70, i => {
-    Essential { position: 13 * (1 + i / 10) + i % 10, color: white }
-  })
-
-  expect encode(marked).size <= encode(Sketch { ..marked, essentials: [] }).size + 8
+  marked.essentials = dotted(13, 9, 70, i => (13 * (1 + i / 10) + i % 10, white))
+  expect encode(marked).size <= encode(Sketch { ..marked, essentials: Inking {} }).size + 8
 }
 
 test "a file that's cut short, added to or changed in any bit is refused" {
@@ -72,8 +85,14 @@ test "a forged file is refused, or can be restored" (recipe: Recipe, changes: Li
   file = encode(recipe.sketch())
   var body = copy file[header_size..file.size - checksum_size]
   for (at, byte) in changes { body[4 + Int(at) % (body.size - 4)] = byte }
-  sketch = decode(sealed(recipe.version, body)) catch :damaged { return }
+  forged = sealed(recipe.version, body)
+  sketch = decode(forged) catch :damaged {
+    expect plain.decode(forged) fails :damaged
+    return
+  }
+
   expect sketch.restore().width == recipe.width
+  expect sketch.restore() == plain.decode(forged).restore()
 }
 
 // If this fails, files that schools already have would look different, so the format needs a new

@@ -2,7 +2,7 @@
 import ./inking_samples { Blot, blotted, inking_of }
 import ./lattice { Lattice }
 import ./picture { Color }
-import ./sketch { Essential, Sketch, Version }
+import ./sketch { Sketch, Version }
 
 pub type Small = Int where 1 <= it <= 14
 
@@ -24,22 +24,25 @@ pub fn Recipe.sketch(self) -> Sketch {
   var kept = List<u8?>.filled(lattice.node_count(), none)
   for (node, shade) in @kept { kept[Int(node) % kept.size] = u8(Int(shade) % palette.size) }
 
-  var marked = Map<Int, Color>()
-  for (start, length, color) in @runs {
-    for at in Int(start)..Int(start) + length {
-      marked[at % (@width * @height)] = color else [u8.wrap(at * 90), 255, u8.wrap(at / 3)]
-    }
-  }
-
-  essentials = marked.map((position, color) => Essential { position, color })
   Sketch {
     lattice,
     palette,
     kept,
-    essentials: essentials.sorted_by(each => each.position),
+    essentials: inking_of(@width, @marked()),
     inking: inking_of(@width, @inked()),
     version: @version,
   }
+}
+
+pub fn Recipe.marked(self) -> List<Color?> {
+  var pixels = List<Color?>.filled(@width * @height, none)
+  for (start, length, color) in @runs {
+    for at in Int(start)..Int(start) + length {
+      pixels[at % pixels.size] = color else [u8.wrap(at * 90), 255, u8.wrap(at / 3)]
+    }
+  }
+
+  pixels
 }
 
 pub fn Recipe.inked(self) -> List<Color?> {

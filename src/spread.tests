@@ -162,7 +162,7 @@ fn fences(seed: u8) -> Sketch {
     for y in top..=top + rng.below(lattice.height - top) { kept[y * lattice.width + left] = shade }
   }
 
-  Sketch { lattice, palette: [[0; 3], [255; 3], [90; 3]], kept, essentials: [] }
+  Sketch { lattice, palette: [[0; 3], [255; 3], [90; 3]], kept }
 }
 
 test "fences on lattices of real sizes come within one shade" {

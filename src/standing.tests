@@ -1,7 +1,7 @@
 import random
+import ./inking_samples { dotted }
 import ./lattice { Lattice }
 import ./plain/judge as plain_judge
-import ./sketch { Essential }
 import ./sketch_file
 import ./sketch_samples { Recipe }
 
@@ -30,10 +30,7 @@ test "it's the same over several bands of rows, at any spacing" {
     } else {
       none
     }),
-    essentials: List.filled_by(407, i => Essential {
-      position: 17 * i + 20,
-      color: [u8.wrap(i), 1, 2],
-    }),
+    essentials: dotted(23, 301, 407, i => (17 * i + 20, [u8.wrap(i), 1, 2])),
   }
 
   expect_decoded_error(sketch, 1)
@@ -41,7 +38,7 @@ test "it's the same over several bands of rows, at any spacing" {
 
 fn gray(shade: u8) -> Sketch {
   lattice = Lattice { width: 1, height: 1, spacing: 1 }
-  Sketch { lattice, palette: [[shade; 3]], kept: [none], essentials: [] }
+  Sketch { lattice, palette: [[shade; 3]], kept: [none] }
 }
 
 test "an offer is kept only if it fits, and the error falls" {

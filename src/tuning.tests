@@ -7,7 +7,6 @@ fn ramp(colors: List<Color>) -> Sketch {
     lattice: Lattice { width: 9, height: 1, spacing: 2 },
     palette: colors,
     kept: [0, none, none, none, 1],
-    essentials: [],
   }
 }
 

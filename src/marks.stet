@@ -1,7 +1,6 @@
 // The teacher's two ways to mark pixels as essential: rectangles, and painted masks.
 import ./inking { Inking }
 import ./picture { Color, Picture, white }
-import ./spread { each_neighbor }
 
 // Enough to smooth hidden pixels, since they start from a good guess.
 const sweeps = 4
@@ -233,33 +232,38 @@ fn Background.under(original: read Picture, is_hidden: [Bool], paper: Color) -> 
   var background = Background.unpainted(original)
   if not is_hidden.has(true) or original.pixel_count() == 1 { return background }
 
-  var half = Picture.filled(original.width.ceil_div(2), original.height.ceil_div(2), white)
-  var is_half_hidden = List.filled(half.pixel_count(), true), hidden = List<Size>()
-  for position in 0..is_hidden.size {
-    if is_hidden[position] {
-      hidden.push(position)
-    } else {
-      (square, color) = (halved(position, original.width), original.color(position))
-      half.paint(
-        square,
-        if is_half_hidden[square] {
-          color
-        } else {
-          nearest_between(color, half.color(square), paper)
-        },
-      )
+  (half, is_half_hidden) = halved(original, is_hidden, paper)
+  coarse = Background.under(half, is_half_hidden, paper)
+  for y, edit row in background.painted {
+    hidden = is_hidden.chunk(y, original.width)
+    if not hidden.has(true) { continue }
+    row.extend(original.row(y))
+    guesses = coarse.row(y / 2)
+    for x in 0..hidden.size {
+      if hidden[x] { row.chunk(x, 3).copy_from(guesses.chunk(x / 2, 3)) }
+    }
+  }
 
+  for _ in 0..sweeps { background.smooth(is_hidden) }
+  background
+}
+
+// Returns the picture at half the size, and which of its pixels are hidden.
+fn halved(original: Picture, is_hidden: [Bool], paper: Color) -> (Picture, List<Bool>) {
+  var half = Picture.filled(original.width.ceil_div(2), original.height.ceil_div(2), white)
+  var is_half_hidden = List.filled(half.pixel_count(), true)
+  for y in 0..original.height {
+    for x in 0..original.width {
+      (position, square) = (y * original.width + x, y / 2 * half.width + x / 2)
+      if is_hidden[position] { continue }
+      color = original.color(position)
+      other = if is_half_hidden[square] { color } else { half.color(square) }
+      half.paint(square, nearest_between(color, other, paper))
       is_half_hidden[square] = false
     }
   }
 
-  coarse = Background.under(half, is_half_hidden, paper)
-  for position in hidden {
-    background.paint(position, coarse.color(halved(position, original.width)))
-  }
-
-  background.smooth(hidden)
-  background
+  (half, is_half_hidden)
 }
 
 // Returns the color between these two that's nearest to the paper.
@@ -272,39 +276,34 @@ fn nearest_between(one: Color, other: Color, paper: Color) -> Color {
   nearest
 }
 
-// Returns the position of the same place in a picture of half the size.
-fn halved(position: Size, width: Size) -> Size {
-  position / width / 2 * width.ceil_div(2) + position % width / 2
+// Gives each hidden pixel in turn the average of its neighbors.
+fn Background.smooth(edit self, is_hidden: [Bool]) {
+  for y in 0..@original.height {
+    if @painted[y].is_empty() { continue }
+    var row = replace(edit @painted[y], [])
+    above: [u8] = if y > 0 { @row(y - 1) } else { [] }
+    below: [u8] = if y + 1 < @original.height { @row(y + 1) } else { [] }
+    smooth_row(edit row, above, below, is_hidden.chunk(y, @original.width))
+    @painted[y] = row
+  }
 }
 
-fn Background.smooth(edit self, hidden: [Size]) {
-  for _ in 0..sweeps {
-    for position in hidden {
-      var sums = [0; 3], count = 0
-      each_neighbor(position, @original.width, @original.pixel_count(), neighbor => {
-        for channel, sample in @color(neighbor) { sums[channel] += sample }
+// A row that's outside the picture is empty.
+fn smooth_row(edit row: [u8], above: [u8], below: [u8], is_hidden: [Bool]) {
+  for x in 0..is_hidden.size {
+    if not is_hidden[x] { continue }
+    for i in 3 * x..3 * x + 3 {
+      var sum = u32(0), count = u32(0)
+      for neighbor in [row.get(i - 3), row.get(i + 3), above.get(i), below.get(i)] {
+        sum += neighbor else continue
         count += 1
-      })
+      }
 
-      if count == 0 { continue }
-      var average = white
-      for channel, sum in sums { average[channel] = u8((sum + count / 2) / count) }
-      @paint(position, average)
+      row[i] = u8(if count == 4 { (sum + 2) / 4 } else { (sum + count / 2) / count })
     }
   }
 }
 
 pub fn Background.row(self, y: Size) -> [u8] {
   if @painted[y].is_empty() { @original.row(y) } else { @painted[y] }
-}
-
-fn Background.color(self, position: Size) -> Color {
-  samples = @row(position / @original.width).chunk(position % @original.width, 3)
-  [samples[0], samples[1], samples[2]]
-}
-
-fn Background.paint(edit self, position: Size, color: Color) {
-  y = position / @original.width
-  if @painted[y].is_empty() { @painted[y].extend(@original.row(y)) }
-  @painted[y].chunk(position % @original.width, 3).copy_from(color)
 }

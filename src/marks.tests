@@ -144,5 +144,7 @@ test "bars that touch a marked area don't reach across it" (
   }
 
   background = Background.of(original, marked)
-  for position in far { expect background.color(position) == paper }
+  for position in far {
+    expect background.row(position / 64).chunk(position % 64, 3) == paper
+  }
 }

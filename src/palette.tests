@@ -32,3 +32,17 @@ test "it chooses the plain version's palette, and the same shades" (
     expect Swatches.of(twice).nearest(tone) == plain.nearest(twice, tone)
   }
 }
+
+test "a few colors are all chosen, however little of a large page they cover" (
+  paper: Color,
+  details: List<(u16, Color)>,
+) {
+  var page = List.filled(8 * max_samples, plain.tone_of(paper)), colors = Set<Color>.of([paper])
+  for i, (at, color) in details.first_items(4) {
+    page[4 * Int(at) + i] = plain.tone_of(color)
+    colors.add(color)
+  }
+
+  chosen = choose(page, 5)
+  expect Set.of(chosen) == colors and chosen == plain.choose(page, 5)
+}

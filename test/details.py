@@ -1,5 +1,7 @@
 #!/usr/bin/env python3
 """Checks that thin lines and dots come back in their own colors, while bytes are left."""
+import random
+
 from illustrations import Canvas
 from support import contents, read_png, run, write_png
 
@@ -26,7 +28,7 @@ def check(page, details, *options):
     write_png("page.png", page.rows)
     summary = run("encode", "page.png", "page.spx", "preview.png", *options, "--force")
     run("decode", "page.spx", "out.png", "--force")
-    assert contents("page.spx")[2] < 3, "only ink needs version 3"
+    assert contents("page.spx")[2] < 3 or "--ink" in options, "only ink needs version 3"
 
     rows = read_png("out.png", 1 + max(y for points, _, _ in details for _, y in points))
     for points, color, may_miss in details:
@@ -44,3 +46,30 @@ check(Canvas(800, 600), [dot(100, 100, RED), dot(200, 200, GREEN), dot(300, 300,
 for length in [50, 100, 150]:
     for options in [(), ("--budget", "20000")]:
         check(Canvas(1600, 1200), [level(300, 300, length, BLACK)], *options)
+
+
+def any_detail(rng, left, top, width, height):
+    """Returns a dot or a line of any slope that's inside this box, in a strong color or a pale one."""
+    color = tuple(rng.choices(range(rng.choice([0, 0, 0, 200]), 256), k=3))
+    if rng.random() < 0.4:
+        side = rng.randint(1, 5)
+        return dot(left + rng.choice([0, width - side]), top + rng.choice([0, height - side]), color, side)
+    length = rng.randint(5, min(width, height, 150))
+    rise = rng.choice([0, 0, length, rng.randrange(length)])
+    points = [(step, step * rise // length) for step in range(length)]
+    is_steep = rng.random() < 0.5
+    return [(left + y, top + x) if is_steep else (left + x, top + y) for x, y in points], color, 3
+
+
+# Up to 30 details anywhere, up to the edges of pages of any size, and beside shapes, marks and ink.
+for seed in range(24):
+    rng = random.Random(seed)
+    width, height = (2048, 2048) if seed % 6 == 0 else (rng.randint(300, 2048), rng.randint(300, 2048))
+    across, down = width // 6, height // 6
+    boxes = [(x * (width - across) // 5, y * (height - down) // 5, across, down) for x in range(6) for y in range(6)]
+    (left, top, _, _), *boxes = rng.sample(boxes, rng.choice([2, 4, 8, 31]))
+
+    page, radius = Canvas(width, height, (255, 255, 255) if seed % 5 else (250, 240, 210)), min(across, down, 100) // 2 - 1
+    page.disk(left + radius, top + radius, radius, (20, 20, 20))
+    options = [[], ["--gray"], ["--ink", "141414"], ["--essential", f"{left},{top},{radius},{radius}"]][seed % 4]
+    check(page, [any_detail(rng, *box) for box in boxes], *options, "--budget", "4000" if len(boxes) == 30 else "2000")

@@ -14,14 +14,14 @@ from support import contents, run
 # The checksums of the file and of the preview's rows, as the plain version in src/plain makes them.
 CHECKSUMS = {
     "diagram-400": (0x2229dcf8, 0x2dbf7589),
-    "diagram-800": (0x1603685c, 0xf149a612),
-    "diagram-1600": (0x39065dcd, 0x26ebdea6),
-    "graph-640": (0xba47fd7a, 0xe56e0579),
-    "graph-1000": (0x980ef6f8, 0xb3904398),
-    "graph-1200": (0x9435264f, 0x4e840203),
+    "diagram-800": (0xc166a813, 0xef0c7191),
+    "diagram-1600": (0xb23ebfa4, 0xaedd23e2),
+    "graph-640": (0x1ca59524, 0xcef82b18),
+    "graph-1000": (0x8528976d, 0x6271227d),
+    "graph-1200": (0xd1edf7b7, 0x46e7915d),
     "drawing-400": (0x773c73f6, 0xa4d60f64),
     "drawing-1024": (0x4c70a836, 0xce60692b),
-    "drawing-1400": (0x29c8b796, 0xd97640bf),
+    "drawing-1400": (0x2309d375, 0x74d6e876),
     "photograph-600": (0x26994925, 0x682c5dd5),
     "photograph-800": (0xda871064, 0x8322a2f0),
     "photograph-1600": (0xb75b1334, 0xfdbd57ca),

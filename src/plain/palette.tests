@@ -1,5 +1,5 @@
 // Chooses the few colors that kept pixels are rounded to.
-import random
+import random { Rng }
 import ../picture { Color }
 import ./sketch { Palette, max_colors }
 import ./target { Tone, tone_by }
@@ -33,12 +33,25 @@ pub fn nearest(colors: [Color], tone: Tone) -> u8 {
   u8(colors.find_min_by(color => squared_distance(tone, color)) else panic("a palette has a color"))
 }
 
+// If there are too many tones to look at, a stretch of one color counts once. Otherwise nearly all
+// of a page's samples would be its paper, and a small detail's color would never be seen.
+fn sample_of(tones: [Tone], edit rng: Rng) -> List<Tone> {
+  if tones.size <= max_samples { return rng.sample(tones, tones.size) }
+
+  var changes = List<Tone>()
+  for i, tone in tones {
+    if i == 0 or rounded(tone) != rounded(tones[i - 1]) { changes.push(tone) }
+  }
+
+  rng.sample(changes, min(changes.size, max_samples))
+}
+
 // Returns at most `count` colors that are close to the tones, by k-means.
 pub fn choose(tones: [Tone], count: Size) -> Palette {
   require tones.size > 0, 1 <= count <= max_colors
 
   var rng = random.new(1)
-  samples = rng.sample(tones, min(tones.size, max_samples))
+  samples = sample_of(tones, edit rng)
 
   // Each new color is drawn with a lean toward the samples that are furthest from those so far.
   var colors: List<Color> = [rounded(samples[0])]

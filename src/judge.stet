@@ -1,8 +1,9 @@
 // Decides which file is the best so far. The search may propose anything, but a file gets past here
 // only by what the real decoder makes of its bytes.
 import ./inking { Inking, Stroke }
+import ./lattice { Lattice }
 import ./picture { Picture, exact_error, is_gray, squared_error }
-import ./sketch { Sketch }
+import ./sketch { Palette, Sketch, Version }
 import ./sketch_file
 
 // What the teacher asks for. The budget is in bytes, and `marked` has the essential positions, in
@@ -23,6 +24,17 @@ pub fn Request.essentials(self) -> Inking {
   }
 
   Inking.of(rows)
+}
+
+// Returns a sketch of these kept pixels, with the request's essential and inked ones on top.
+pub fn Request.sketch(
+  self,
+  lattice: Lattice,
+  take palette: Palette,
+  take kept: List<u8?>,
+) -> Sketch {
+  version: Version = if @inking.is_empty() { :settling } else { :inked }
+  Sketch { lattice, palette, kept, essentials: @essentials(), inking: @inking, version }
 }
 
 pub fn sketch_in(file: [u8]) -> Sketch {

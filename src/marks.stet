@@ -183,6 +183,35 @@ pub fn Background.of(
   Background.under(original, is_hidden, paper_of(original, is_hidden))
 }
 
+// The same in flat colors, which add few edges to trace, and the paper's color. Each hidden stretch
+// of a row gets the color that's at both its ends, or else the paper's.
+pub fn Background.flat(
+  original: read Picture,
+  marked: [Size],
+  inking: Inking,
+) -> (Background, Color) {
+  from original
+
+  is_hidden = hidden_by(original, marked, inking)
+  var background = Background.unpainted(original)
+  paper = paper_of(original, is_hidden)
+  for y, edit row in background.painted {
+    hidden = is_hidden.chunk(y, original.width)
+    if not hidden.has(true) { continue }
+    row.extend(original.row(y))
+    var end: Size = 0
+    while hidden[end..].find(true) is some(gap) {
+      start = end + gap
+      end = start + (hidden[start..].find(false) else hidden.size - start)
+      is_between = start > 0 and end < hidden.size and row.chunk(start - 1, 3) == row.chunk(end, 3)
+      color = if is_between { original.color(y * original.width + end) } else { paper }
+      for x in start..end { row.chunk(x, 3).copy_from(color) }
+    }
+  }
+
+  (background, paper)
+}
+
 fn Background.unpainted(original: read Picture) -> Background {
   from original
 

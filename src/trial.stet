@@ -117,12 +117,6 @@ pub fn target_for(background: Background, spacing: Side) -> Target {
 
 // Returns a sketch with a palette and the essential and inked pixels, but no kept ones.
 pub fn empty_sketch(request: Request, target: Target, color_count: Size) -> Sketch {
-  Sketch {
-    lattice: target.lattice,
-    palette: palette.choose(target.averages(), color_count),
-    kept: List.filled(target.lattice.node_count(), none),
-    essentials: request.essentials(),
-    inking: request.inking,
-    version: if request.inking.is_empty() { :settling } else { :inked },
-  }
+  kept = List<u8?>.filled(target.lattice.node_count(), none)
+  request.sketch(target.lattice, palette.choose(target.averages(), color_count), kept)
 }

@@ -66,10 +66,35 @@ pub fn positions(original: Picture, areas: [Area], mask: Picture?) -> List<Size>
 // Returns the picture with its marked and inked pixels painted over in the colors around them.
 // Those go on top in the end, so the search aims for this, and wastes nothing on what they hide.
 pub fn background(original: Picture, marked: [Size], inked: [Color?] = []) -> Picture {
+  is_hidden = hidden_by(original, marked, inked)
+  under(original, is_hidden, paper_of(original, is_hidden))
+}
+
+// The same in flat colors, and the paper's color. A hidden pixel gets the color that shows on both
+// its left and its right, or else the paper's.
+pub fn flat_background(original: Picture, marked: [Size], inked: [Color?]) -> (Picture, Color) {
+  is_hidden = hidden_by(original, marked, inked)
+  paper = paper_of(original, is_hidden)
+  var painted = original
+  for position in 0..is_hidden.size {
+    if not is_hidden[position] { continue }
+    row = List<Size>.filled_by(original.width, x => position - position % original.width + x)
+    left = row.last_where(at => at < position and not is_hidden[at]).map(at => original.color(at))
+    right = row.first_where(at => at > position and not is_hidden[at]).map(at => original.color(at))
+    painted.paint(position, if left == right { left else paper } else { paper })
+  }
+
+  (painted, paper)
+}
+
+fn hidden_by(original: Picture, marked: [Size], inked: [Color?]) -> List<Bool> {
   var is_hidden = List.filled_by(original.pixel_count(), at => inked.get(at) is some(some(_)))
   for position in marked { is_hidden[position] = true }
+  is_hidden
+}
 
-  // The paper has the median red, green and blue of the pixels that show.
+// The paper has the median red, green and blue of the pixels that show.
+fn paper_of(original: Picture, is_hidden: [Bool]) -> Color {
   shown = List<Size>.filled_by(is_hidden.size, at => at).filter(at => not is_hidden[at])
   var paper = white
   for channel, edit sample in paper {
@@ -77,7 +102,7 @@ pub fn background(original: Picture, marked: [Size], inked: [Color?] = []) -> Pi
     sample = samples.get((samples.size - 1) / 2) else 0
   }
 
-  under(original, is_hidden, paper)
+  paper
 }
 
 // Each hidden pixel starts from the background at half the size. For each square of four, that has

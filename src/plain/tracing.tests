@@ -1,0 +1,40 @@
+// Traces a drawing in flat colors, by keeping the pixels on both sides of every edge.
+import ./judge { Request }
+import ./lattice { Lattice }
+import ./marks
+import ../picture { Color }
+import ./sketch { Sketch, max_colors }
+import ./spread { each_neighbor }
+
+// A solid tracing also keeps all that isn't paper, and a framed one the picture's border too.
+pub type Style = outline | solid | framed
+
+// Returns none if the picture has no edge, or more colors than a palette can hold.
+pub fn sketch_of(request: Request, style: Style) -> Sketch? {
+  (width, height) = (request.original.width, request.original.height)
+  (page, paper) = marks.flat_background(request.original, request.marked, request.inked)
+  var palette = List<Color>(), kept = List<u8?>.filled(width * height, none)
+  for at in 0..kept.size {
+    (color, x, y) = (page.color(at), at % width, at / width)
+    var is_kept = style is :solid | :framed and color != paper
+    if style is :framed and not (0 < x < width - 1 and 0 < y < height - 1) { is_kept = true }
+    each_neighbor(at, width, kept.size, neighbor => {
+      if page.color(neighbor) != color { is_kept = true }
+    })
+
+    if not is_kept { continue }
+    palette.push_unique(color)
+    if palette.size > max_colors { return none }
+    kept[at] = u8(palette.find(color) else panic("it was just listed"))
+  }
+
+  if palette.size < 2 { return none }
+  Sketch {
+    lattice: Lattice { width, height, spacing: 1 },
+    palette,
+    kept,
+    essentials: request.essentials(),
+    inked: request.inked,
+    version: if request.has_ink() { :inked } else { :settling },
+  }
+}

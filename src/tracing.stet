@@ -1,0 +1,45 @@
+// Traces a drawing in flat colors, by keeping the pixels on both sides of every edge.
+//
+// Each area is then fenced in by its own color, so it comes back as it was, however small or pale
+// it is. An edge takes a few bits for each pixel of its length.
+import ./judge { Request }
+import ./lattice { Lattice }
+import ./marks { Background }
+import ./picture { Color }
+import ./sketch { Sketch }
+
+// Spreading stops a little short of plain averaging, so the inside of an outline can tint the paper
+// by a shade. Each style here takes more bytes than the last, and leaves less to spreading. A solid
+// one leaves only paper, which comes out exact if the first kept pixel is paper too.
+pub table Style | is_solid: Bool | has_frame: Bool {
+  outline       | false          | false
+  solid         | true           | false
+  framed        | true           | true
+}
+
+// Returns none if the picture has no edge, or more colors than a palette can hold.
+pub fn sketch_of(request: Request, style: Style) -> Sketch? {
+  (page, paper) = Background.flat(request.original, request.marked, request.inking)
+  (width, height) = (request.original.width, request.original.height)
+  var shades = Map<Color, u8>(), kept = List<u8?>.filled(width * height, none)
+  for y in 0..height {
+    (above, row, below) = (page.row(max(y - 1, 0)), page.row(y), page.row(min(y + 1, height - 1)))
+    for x in 0..width {
+      color = color_in(row, x)
+      is_edge = color_in(above, x) != color
+        or color_in(below, x) != color
+        or color_in(row, max(x - 1, 0)) != color
+        or color_in(row, min(x + 1, width - 1)) != color
+      is_border = x == 0 or y == 0 or x + 1 == width or y + 1 == height
+      if is_edge or (style.is_solid and color != paper) or (style.has_frame and is_border) {
+        if not shades.has(color) { shades[color] = try u8.of(shades.size) }
+        kept[y * width + x] = shades.get(color)
+      }
+    }
+  }
+
+  if shades.size < 2 { return none }
+  request.sketch(Lattice { width, height, spacing: 1 }, shades.keys(), kept)
+}
+
+inline fn color_in(row: [u8], x: Size) -> Color { [row[3 * x], row[3 * x + 1], row[3 * x + 2]] }

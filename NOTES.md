@@ -30,6 +30,8 @@ None.
 - A side is at most 8192 pixels. A forged file of that size can take gigabytes and several seconds to refuse, or up to seven times as long if it's made never to settle.
 - A picture is read as 8-bit color on a white page, and color profiles and a camera's note of which way is up are ignored. Spare bytes after a PNG's compressed pixels are ignored, in a mask too. A PNG with a critical chunk that isn't in the standard is refused. So an essential pixel's exact color is the one after 16-bit samples are rounded and transparency is blended with white.
 - The budget covers the whole file, and the smallest file takes about 17 bytes. The preview isn't counted.
+- A picture of up to 2²² pixels and 256 colors is traced, if that fits the budget and comes back within two shades at every pixel. There's then no search, even if one could give a lower error, so `--rounds` makes no difference. What's under essential and inked pixels isn't traced.
+- A tracing keeps the pixels on both sides of every edge. If that isn't exact, and the budget allows, it also keeps all that isn't paper, and then the picture's border. The paper is the median red, green and blue of the pixels that aren't essential or inked.
 - Much of the budget counts as left if that's over 5%. It's judged before and after the first few rounds, and either will do, so `--rounds` doesn't affect which lattices are tried.
 - The finer lattices stop at 2²² nodes, which is every pixel of 2048 × 2048.
 - Essential and inked pixels come first. If they take the whole budget, the rest of the picture is one color.

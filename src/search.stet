@@ -1,8 +1,8 @@
 // Looks for the best file that fits the budget.
 //
-// The best spacing and palette size depend on the picture, so several of each get a short trial, on
-// all cores, and the winner gets the rest of the rounds. The file doesn't depend on how many cores
-// there are.
+// A drawing in flat colors is traced, if that fits. Otherwise the best spacing and palette size
+// depend on the picture, so several of each get a short trial, on all cores, and the winner gets
+// the rest of the rounds. The file doesn't depend on how many cores there are.
 import parallel
 import ./judge { Best, Request }
 import ./lattice { Lattice }
@@ -10,6 +10,7 @@ import ./marks { Background }
 import ./picture { Picture, Side, max_side }
 import ./sketch { max_colors }
 import ./sketch_file
+import ./tracing
 import ./trial { Settings, Trial, empty_sketch, target_for }
 
 // How many nodes to try for each byte of room. Most pictures do best with one of the usual ones,
@@ -26,15 +27,16 @@ const trial_rounds = 5
 // run out of places worth keeping, as with a line that's thinner than its lattice can show.
 const spare_percent = 5
 
-// The largest lattice that's tried for the sake of spare bytes, since each node takes time and
-// about 90 bytes of memory. It has every pixel of a picture of 2048 x 2048.
+// The largest lattice that's traced, or tried for the sake of spare bytes, since each node takes
+// time and about 90 bytes of memory. It has every pixel of a picture of 2048 x 2048.
 const max_finer_nodes = 1 << 22
 
 // Even a picture of one color, with the essential and inked pixels on it, takes `needed` bytes.
 pub data OverBudget { needed: Size }
 
-// What's known before the last rounds: the plainest file, and the trial that won, if one could.
-data Start { plain: Best, leader: Trial? }
+// What's known before the last rounds: a file that took no search, which is a tracing or else the
+// plainest, and the trial that won, if one was needed and could.
+data Start { direct: Best, leader: Trial? }
 
 pub fn best_file(request: read Request, rounds: Size) -> Best fails OverBudget {
   claim if succeeds { result.request == request }
@@ -49,15 +51,15 @@ pub fn best_file(request: read Request, rounds: Size) -> Best fails OverBudget {
     Start.of(request) returns start and result.error == start.error_after(rounds)
   }
 
-  Start { plain, leader } = Start.of(request)
-  var best = plain
+  Start { direct, leader } = Start.of(request)
+  var best = direct
   if take leader is some(winner) { _ = best.offer(winner.play(rounds).best.file_to_send()) }
   best
 }
 
 spec fn Start.error_after(self, rounds: Int) -> Int? {
-  leader = @leader else return @plain.error
-  min(@plain.error, (try leader.after_rounds(rounds)).best.error)
+  leader = @leader else return @direct.error
+  min(@direct.error, (try leader.after_rounds(rounds)).best.error)
 }
 
 pub proof fn more_rounds_are_never_worse(request: Request, fewer: Size, more: Size) {
@@ -81,7 +83,7 @@ pub proof fn the_needed_budget_is_enough(request: Request) {
 fn Start.of(request: read Request) -> Start fails OverBudget {
   from request
   claim if succeeds {
-    result.plain.request == request
+    result.direct.request == request
       and if result.leader is some(leader) { leader.best.request == request }
   }
 
@@ -89,20 +91,30 @@ fn Start.of(request: read Request) -> Start fails OverBudget {
     if plain.size > request.budget {
       fails OverBudget { needed: plain.size }
     } else {
-      succeeds and result.plain.file == plain
+      succeeds and (result.direct.file == plain or result.is_traced())
     }
   }
 
-  claim if succeeds and result.plain.error != 0 {
+  claim if succeeds and result.direct.error != 0 and not result.is_traced() {
     any best_trial(_, _, _) returned winner { identical(result.leader, winner) }
   }
 
   background = Background.of(request.original, request.marked, request.inking)
   file = plain_file(request, background)
   plain = Best.of(request, file) else fail OverBudget { needed: file.size }
-  room = request.budget - plain.file.size
-  leader = if plain.error == 0 { none } else { best_trial(request, background, room) }
-  Start { plain, leader }
+  if plain.error == 0 { return Start { direct: plain, leader: none } }
+
+  // No trial may beat a tracing, since a lost dot is less error than paper that's off by a shade.
+  if request.original.pixel_count() <= max_finer_nodes
+      and tracing.file_for(request) is some(traced) {
+    return Start { direct: Best.of(request, traced) else panic("a tracing fits"), leader: none }
+  }
+
+  Start { direct: plain, leader: best_trial(request, background, request.budget - plain.file.size) }
+}
+
+spec fn Start.is_traced(self) -> Bool {
+  @leader is none and if tracing.file_for(@direct.request) returns traced { traced == @direct.file }
 }
 
 fn plainest(request: Request) -> List<u8> {

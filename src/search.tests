@@ -90,8 +90,16 @@ test "the search finds the plain search's file where only a finer lattice is sha
   set_time_limit(120s)
   var original = Picture.filled(150, 120, [255, 255, 255])
   for x in 40..50 { original.paint(150 * 61 + x, [0, 0, 0]) }
-  expect_plain_answer(original, 65, [], 0)
-  expect best_file(Request { original, budget: 65, marked: [] }, 0).sketch().lattice.spacing == 1
+
+  // With more shades in a corner than a palette can hold, the page can't be traced.
+  (shade_count, budget): (Size, Size) = each((0, 65), (343, 80))
+  for i in 0..shade_count {
+    shade: Color = [u8(255 - i % 7), u8(255 - i / 7 % 7), u8(255 - i / 49)]
+    original.paint(150 * (119 - i / 19) + i % 19, shade)
+  }
+
+  expect_plain_answer(original, budget, [], 0)
+  expect best_file(Request { original, budget, marked: [] }, 0).sketch().lattice.spacing == 1
 }
 
 test "any ink is refused with the budget that it needs, or drawn as the plain search draws it" (

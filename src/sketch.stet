@@ -152,7 +152,7 @@ pub fn Sketch.fill_row(self, edit band: Band, y: Size, edit row: [u8]) {
   draw_strokes(@essentials.row(y), edit row)
 }
 
-fn draw_strokes(strokes: [Stroke], edit row: [u8]) {
+pub fn draw_strokes(strokes: [Stroke], edit row: [u8]) {
   claim every i in 0..row.size {
     row[i] == if ink_in(strokes, i / 3) is some(ink) { ink[i % 3] } else { (old row)[i] }
   }

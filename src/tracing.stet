@@ -2,23 +2,54 @@
 //
 // Each area is then fenced in by its own color, so it comes back as it was, however small or pale
 // it is. An edge takes a few bits for each pixel of its length.
-import ./judge { Request }
+import ./judge { Request, restored_from }
 import ./lattice { Lattice }
 import ./marks { Background }
-import ./picture { Color }
+import ./picture { Color, Picture }
 import ./sketch { Sketch }
+import ./sketch_file
+import ./standing { Standing }
+
+// How many shades a tracing may be off by, at any pixel.
+const max_miss = 2
 
 // Spreading stops a little short of plain averaging, so the inside of an outline can tint the paper
 // by a shade. Each style here takes more bytes than the last, and leaves less to spreading. A solid
 // one leaves only paper, which comes out exact if the first kept pixel is paper too.
-pub table Style | is_solid: Bool | has_frame: Bool {
-  outline       | false          | false
-  solid         | true           | false
-  framed        | true           | true
+table Style | is_solid: Bool | has_frame: Bool {
+  outline   | false          | false
+  solid     | true           | false
+  framed    | true           | true
+}
+
+// Returns the closest tracing that fits the budget, or none if there's none that's close enough.
+pub fn file_for(request: Request) -> List<u8>? {
+  var closest: List<u8>? = none, least_miss = max_miss + 1
+  for style in Style.all {
+    traced = sketch_of(request, style) else break
+    file = (Standing.of(request, sketch_file.encode(traced)) else break).file_to_send()
+    miss = largest_miss(restored_from(file), request)
+    if miss < least_miss { (closest, least_miss) = (file, miss) }
+    if miss == 0 { break }
+  }
+
+  closest
+}
+
+// Returns how far the furthest sample is from the original's, or from its ink's if it has one.
+fn largest_miss(restored: Picture, request: Request) -> Int {
+  var largest = 0
+  for y in 0..request.original.height {
+    var wanted = copy request.original.row(y)
+    sketch.draw_strokes(request.inking.row(y), edit wanted)
+    for i, sample in restored.row(y) { largest = max(largest, (Int(sample) - wanted[i]).abs()) }
+  }
+
+  largest
 }
 
 // Returns none if the picture has no edge, or more colors than a palette can hold.
-pub fn sketch_of(request: Request, style: Style) -> Sketch? {
+fn sketch_of(request: Request, style: Style) -> Sketch? {
   (page, paper) = Background.flat(request.original, request.marked, request.inking)
   (width, height) = (request.original.width, request.original.height)
   var shades = Map<Color, u8>(), kept = List<u8?>.filled(width * height, none)

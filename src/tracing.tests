@@ -1,9 +1,8 @@
 import ./inking_samples { Blot, blotted, inking_of }
-import ./picture { Picture, white }
+import ./picture { white }
 import ./plain/judge as plain_judge
 import ./plain/sketch_file as plain_file
 import ./plain/tracing as plain
-import ./sketch_file
 
 type Length = Int where 1 <= it <= 30
 
@@ -86,4 +85,18 @@ test "a traced drawing comes back within a shade, and is the plain version's" (d
       expect (Int(restored.color(position)[channel]) - sample).abs() <= 1
     }
   }
+}
+
+test "the tracing that's sent is the plain version's, at any budget" (drawing: Drawing, room: u8) {
+  budget = each(20 + Int(room), 5000)
+  expect file_for(drawing.request(budget)) == plain.best_for(drawing.plain_request(budget))?.file
+}
+
+test "a dot whose outline would tint the paper is sent exactly, even in the first corner" {
+  corner = each(0, 300 * 7 + 7)
+  var original = Picture.filled(300, 200, white)
+  for i in 0..25 { original.paint(corner + 300 * (i / 5) + i % 5, [0, 0, 255]) }
+  request = Request { original, budget: 2000, marked: [] }
+  expect sketch_of(request, :outline)?.restore() != original
+  expect restored_from(file_for(request) else panic("it fits")) == original
 }

@@ -2,13 +2,15 @@
 """Checks that a thin line comes back sharp, if the budget has room for it."""
 import random
 
-from support import contents, run, write_png
+from support import contents, run, speckle, write_png
 
 
-def error_of(width, height, points, color, budget):
+def error_of(width, height, points, color, budget, is_speckled=False):
     rows = [bytearray(b"\xff" * 3 * width) for _ in range(height)]
     for x, y in points:
         rows[y][3 * x : 3 * x + 3] = color
+    if is_speckled:
+        speckle(rows)
     write_png("line.png", rows)
 
     summary = run("encode", "line.png", "line.spx", "preview.png", "--budget", str(budget), "--force")
@@ -17,8 +19,9 @@ def error_of(width, height, points, color, budget):
 
 
 for y_of in [lambda x: 301, lambda x: 100 + (x - 100) * 2 // 3]:
-    error = error_of(800, 600, [(x, y_of(x)) for x in range(100, 700)], bytes(3), 1000)
-    assert error < 0.5, error
+    for is_speckled in [False, True]:
+        error = error_of(800, 600, [(x, y_of(x)) for x in range(100, 700)], bytes(3), 1000, is_speckled)
+        assert error < 0.5, error
 
 # On these slopes, a coarse lattice's rounds spend every spare byte, and the line is as blurred.
 for start, end in [(480, 252), (389, 556), (286, 186)]:

@@ -36,6 +36,13 @@ def write_png(path, rows):
     write_chunks(path, [(b"IHDR", header), (b"IDAT", zlib.compress(b"".join(b"\0" + row for row in rows), 1))])
 
 
+def speckle(rows):
+    """Gives a corner of a white page more shades than a palette can hold, so that it can't be traced."""
+    for i in range(7**3):
+        y, x = -1 - i // 19, i % 19
+        rows[y][3 * x : 3 * x + 3] = bytes([255 - i % 7, 255 - i // 7 % 7, 255 - i // 49])
+
+
 def png_size(path):
     return struct.unpack(">II", contents(path)[16:24])
 

@@ -65,3 +65,9 @@ pub fn Best.offer(edit self, sketch: Sketch) -> Bool {
 pub fn Best.sketch(self) -> Sketch {
   sketch_file.decode(@file) catch _ { panic("the encoder's own file can be read") }
 }
+
+// An older decoder can read the first version, which usually gives the same picture.
+pub fn Best.sketch_to_send(self) -> Sketch {
+  older = @sketch().in_oldest_version()
+  if Best.of(@request, older)?.error == @error { older } else { @sketch() }
+}

@@ -1,8 +1,8 @@
 // Looks for the best file that fits the budget.
 //
-// The best spacing and palette size depend on the picture, so several of each get a short trial, on
-// all cores, and the winner gets the rest of the rounds. The file doesn't depend on how many cores
-// there are.
+// A drawing in flat colors is traced, if that fits. Otherwise the best spacing and palette size
+// depend on the picture, so several of each get a short trial, on all cores, and the winner gets
+// the rest of the rounds. The file doesn't depend on how many cores there are.
 import parallel
 import ./judge { Best, Request }
 import ./lattice { Lattice }
@@ -10,6 +10,7 @@ import ./marks
 import ../picture { Picture, Side, max_side }
 import ./sketch { Sketch, max_colors }
 import ./sketch_file
+import ./tracing
 import ./trial { Settings, Trial, empty_sketch, target_for }
 
 // How many nodes to try for each byte of room. Most pictures do best with one of the usual ones,
@@ -26,8 +27,8 @@ const trial_rounds = 5
 // run out of places worth keeping, as with a line that's thinner than its lattice can show.
 const spare_percent = 5
 
-// The largest lattice that's tried for the sake of spare bytes, since each node takes time and
-// about 90 bytes of memory. It has every pixel of a picture of 2048 x 2048.
+// The largest lattice that's traced, or tried for the sake of spare bytes, since each node takes
+// time and about 90 bytes of memory. It has every pixel of a picture of 2048 x 2048.
 const max_finer_nodes = 1 << 22
 
 // Even a picture of one color, with the essential and inked pixels on it, takes `needed` bytes.
@@ -38,6 +39,10 @@ pub fn best_file(request: read Request, rounds: Size) -> Best fails OverBudget {
   plain = plain_sketch(request, background)
   var best = Best.of(request, plain) else fail OverBudget { needed: sketch_file.encode(plain).size }
   if best.error == 0 { return best }
+  if request.original.pixel_count() <= max_finer_nodes
+      and tracing.best_for(request) is some(traced) {
+    return traced
+  }
 
   var winner = best_trial(request, background, request.budget - best.file.size) else return best
   for _ in 0..rounds {
@@ -45,10 +50,7 @@ pub fn best_file(request: read Request, rounds: Size) -> Best fails OverBudget {
     winner.improve()
   }
 
-  // An older decoder can read the first version, which usually gives the same picture.
-  older = winner.best.sketch().in_oldest_version()
-  is_same = Best.of(request, older)?.error == winner.best.error
-  _ = best.offer(if is_same { older } else { winner.best.sketch() })
+  _ = best.offer(winner.best.sketch_to_send())
   best
 }
 

@@ -1,5 +1,5 @@
 // Traces a drawing in flat colors, by keeping the pixels on both sides of every edge.
-import ./judge { Request }
+import ./judge { Best, Request }
 import ./lattice { Lattice }
 import ./marks
 import ../picture { Color }
@@ -8,6 +8,27 @@ import ./spread { each_neighbor }
 
 // A solid tracing also keeps all that isn't paper, and a framed one the picture's border too.
 pub type Style = outline | solid | framed
+
+// Returns the closest tracing that fits, if no sample is over two shades off. A tie goes to the
+// first, and the styles stop at one that doesn't fit.
+pub fn best_for(request: read Request) -> Best? {
+  from request
+
+  var wanted = copy request.original
+  for position, ink in request.inked { wanted.paint(position, ink else continue) }
+
+  var closest: Best? = none, least_miss = 3
+  for style in Style.all {
+    fitting = Best.of(request, sketch_of(request, style) else break) else break
+    sent = Best.of(request, fitting.sketch_to_send()) else break
+    restored = judge.restored_from(sent.file).samples
+    miss =
+      List.filled_by(restored.size, i => (Int(restored[i]) - wanted.samples[i]).abs()).max() else 0
+    if miss < least_miss { (closest, least_miss) = (sent, miss) }
+  }
+
+  closest
+}
 
 // Returns none if the picture has no edge, or more colors than a palette can hold.
 pub fn sketch_of(request: Request, style: Style) -> Sketch? {

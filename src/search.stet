@@ -51,6 +51,13 @@ pub fn best_file(request: read Request, rounds: Size) -> Best fails OverBudget {
     Start.of(request) returns start and result.error == start.error_after(rounds)
   }
 
+  // Nothing takes a tracing's place but an exact file.
+  claim if succeeds and request.original.width * request.original.height <= 2048 * 2048 {
+    if tracing.file_for(request) returns traced and traced is some(close) {
+      result.error == 0 or result.file == close
+    }
+  }
+
   Start { direct, leader } = Start.of(request)
   var best = direct
   if take leader is some(winner) { _ = best.offer(winner.play(rounds).best.file_to_send()) }
@@ -99,6 +106,12 @@ fn Start.of(request: read Request) -> Start fails OverBudget {
     any best_trial(_, _, _) returned winner { identical(result.leader, winner) }
   }
 
+  claim if succeeds and request.original.width * request.original.height <= 2048 * 2048 {
+    if tracing.file_for(request) returns traced and traced is some(close) {
+      result.leader is none and (result.direct.error == 0 or result.direct.file == close)
+    }
+  }
+
   background = Background.of(request.original, request.marked, request.inking)
   file = plain_file(request, background)
   plain = Best.of(request, file) else fail OverBudget { needed: file.size }
@@ -113,8 +126,12 @@ fn Start.of(request: read Request) -> Start fails OverBudget {
   Start { direct: plain, leader: best_trial(request, background, request.budget - plain.file.size) }
 }
 
+// A file may go without a search if it's within two shades at every pixel.
 spec fn Start.is_traced(self) -> Bool {
-  @leader is none and if tracing.file_for(@direct.request) returns traced { traced == @direct.file }
+  @leader is none
+    and if judge.restored_from(@direct.file) returns restored {
+      tracing.is_within(restored, @direct.request, 2)
+    }
 }
 
 fn plainest(request: Request) -> List<u8> {

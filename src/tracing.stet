@@ -2,6 +2,7 @@
 //
 // Each area is then fenced in by its own color, so it comes back as it was, however small or pale
 // it is. An edge takes a few bits for each pixel of its length.
+import ./inking { ink_in }
 import ./judge { Request, restored_from }
 import ./lattice { Lattice }
 import ./marks { Background }
@@ -22,10 +23,34 @@ table Style | is_solid: Bool | has_frame: Bool {
   framed    | true           | true
 }
 
+// Whether every sample that isn't inked is within this many shades of the original's.
+pub spec fn is_within(restored: Picture, request: Request, shades: Int) -> Bool {
+  every y in 0..request.original.height { is_row_within(restored, request, y, shades) }
+}
+
+spec fn is_row_within(restored: Picture, request: Request, y: Int, shades: Int) -> Bool {
+  size = 3 * request.original.width
+  every i in 0..size {
+    at = y * size + i
+    ink_in(request.inking.strokes(y), i / 3) is not none
+      or (0 <= at < min(restored.samples.size, request.original.samples.size)
+        and -shades <= Int(restored.samples[at]) - request.original.samples[at] <= shades)
+  }
+}
+
+spec fn will_do(file: [u8], request: Request) -> Bool {
+  file.size <= request.budget
+    and if restored_from(file) returns restored { is_within(restored, request, 2) }
+}
+
 // Returns the closest tracing that fits the budget, or none if there's none that's close enough.
 pub fn file_for(request: Request) -> List<u8>? {
+  claim if result is some(file) { will_do(file, request) }
+
   var closest: List<u8>? = none, least_miss = max_miss + 1
   for style in Style.all {
+    invariant least_miss <= 3 and if closest is some(file) { will_do(file, request) }
+
     traced = sketch_of(request, style) else break
     file = (Standing.of(request, sketch_file.encode(traced)) else break).file_to_send()
     miss = largest_miss(restored_from(file), request)
@@ -38,6 +63,9 @@ pub fn file_for(request: Request) -> List<u8>? {
 
 // Returns how far the furthest sample is from the original's, or from its ink's if it has one.
 fn largest_miss(restored: Picture, request: Request) -> Int {
+  require restored.width == request.original.width
+  claim is_within(restored, request, result)
+
   var largest = 0
   for y in 0..request.original.height {
     var wanted = copy request.original.row(y)

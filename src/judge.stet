@@ -2,6 +2,7 @@
 // only by what the real decoder makes of its bytes.
 import ./inking { Inking, Stroke }
 import ./lattice { Lattice }
+import ./marks { is_covered }
 import ./picture { Picture, exact_error, is_gray, squared_error }
 import ./sketch { Palette, Sketch, Version }
 import ./sketch_file
@@ -110,6 +111,38 @@ fn check_gray(restored: Picture) {
 
   for position in 0..restored.pixel_count() {
     if not is_gray(restored.color(position)) { panic("a gray request's sketches are gray") }
+  }
+}
+
+// Whether a pixel that's neither essential nor inked is changed only if another has another color.
+pub spec fn keeps_sole_color(restored: Picture, request: Request) -> Bool {
+  original = request.original
+  every at in 0..original.width * original.height {
+    is_covered(original.width, request.marked, request.inking, at)
+      or restored.color_at(at) == original.color_at(at)
+      or any other in 0..original.width * original.height {
+        not is_covered(original.width, request.marked, request.inking, other)
+          and original.color_at(other) != original.color_at(at)
+      }
+  }
+}
+
+// This is only for the file that's sent, since a trial may do worse than the plainest file.
+pub fn Best.check_sole_color(self) {
+  claim if restored_from(@file) returns restored { keeps_sole_color(restored, @request) }
+
+  original = @request.original
+  is_hidden = marks.hidden_by(original, @request.marked, @request.inking)
+  sole = original.color(is_hidden.find(false) else return)
+  for at in 0..is_hidden.size {
+    if not is_hidden[at] and original.color(at) != sole { return }
+  }
+
+  restored = restored_from(@file)
+  for at in 0..is_hidden.size {
+    if not is_hidden[at] and restored.color(at) != sole {
+      panic("the plainest file has the one color")
+    }
   }
 }
 

@@ -1,5 +1,5 @@
 // The teacher's two ways to mark pixels as essential: rectangles, and painted masks.
-import ./inking { Inking }
+import ./inking { Inking, Stroke }
 import ./picture { Color, Picture, white }
 
 // Enough to smooth hidden pixels, since they start from a good guess.
@@ -218,11 +218,43 @@ fn Background.unpainted(original: read Picture) -> Background {
   Background { original, painted: List.filled(original.height, []) }
 }
 
-fn hidden_by(original: Picture, marked: [Size], inking: Inking) -> List<Bool> {
+// Whether the pixel at this position is essential or inked.
+pub spec fn is_covered(width: Int, marked: [Size], inking: Inking, at: Int) -> Bool {
+  marked.has(at) or is_inked(width, inking.rows, at)
+}
+
+spec fn is_inked(width: Int, rows: [List<Stroke>], at: Int) -> Bool {
+  any y, row in rows { is_stroked(row, at - y * width) }
+}
+
+spec fn is_stroked(strokes: [Stroke], x: Int) -> Bool {
+  any stroke in strokes { stroke.start <= x < stroke.end }
+}
+
+pub fn hidden_by(original: Picture, marked: [Size], inking: Inking) -> List<Bool> {
+  claim result.size == original.width * original.height
+  claim every at, is_hidden in result {
+    is_hidden == is_covered(original.width, marked, inking, at)
+  }
+
   var is_hidden = List.filled(original.pixel_count(), false)
-  for position in marked { is_hidden[position] = true }
+  for done, position in marked {
+    invariant every at, is_set in is_hidden { is_set == marked[..done].has(at) }
+
+    is_hidden[position] = true
+  }
+
   for y, row in inking.rows {
-    for stroke in row {
+    invariant every at, is_set in is_hidden {
+      is_set == (marked.has(at) or is_inked(original.width, inking.rows[..y], at))
+    }
+
+    spec before = is_hidden
+    for done, stroke in row {
+      invariant is_hidden.size == before.size and every at, is_set in is_hidden {
+        is_set == (before[at] or is_stroked(row[..done], at - y * original.width))
+      }
+
       is_hidden.chunk(y, original.width)[stroke.start..stroke.end].fill(true)
     }
   }

@@ -58,9 +58,15 @@ pub fn best_file(request: read Request, rounds: Size) -> Best fails OverBudget {
     }
   }
 
+  // If all that's neither essential nor inked is one color, it comes back in that color.
+  claim if succeeds and judge.restored_from(result.file) returns restored {
+    judge.keeps_sole_color(restored, request)
+  }
+
   Start { direct, leader } = Start.of(request)
   var best = direct
   if take leader is some(winner) { _ = best.offer(winner.play(rounds).best.file_to_send()) }
+  best.check_sole_color()
   best
 }
 

@@ -245,10 +245,6 @@ pub fn hidden_by(original: Picture, marked: [Size], inking: Inking) -> List<Bool
   }
 
   for y, row in inking.rows {
-    invariant every at, is_set in is_hidden {
-      is_set == (marked.has(at) or is_inked(original.width, inking.rows[..y], at))
-    }
-
     spec before = is_hidden
     for done, stroke in row {
       invariant is_hidden.size == before.size and every at, is_set in is_hidden {

@@ -1,7 +1,7 @@
 # Notes
 
 ## Open questions about the spec
-None.
+- **Should a detail be sharp when bytes are left, but too few for a lattice of every pixel?** That lattice alone takes up to 1,400 bytes at 2048 × 2048, so such a page is blurred and leaves bytes. Sending the detail as ink would be far cheaper, but it would put version 3 and inked pixels in a file that I asked no ink for. So it's a limit in README.md.
 
 ## Rules that must always hold
 1. The file is never larger than the budget that I gave.

@@ -1,8 +1,5 @@
 # Notes
 
-## Open questions about the spec
-- **Should a detail be sharp when bytes are left, but too few for a lattice of every pixel?** That lattice alone takes up to 1,400 bytes at 2048 × 2048, so such a page is blurred and leaves bytes. Sending the detail as ink would be far cheaper, but it would put version 3 and inked pixels in a file that I asked no ink for. So it's a limit in README.md.
-
 ## Rules that must always hold
 1. The file is never larger than the budget that I gave.
 2. What my pupils decode is exactly what I saw in the preview.
@@ -16,6 +13,7 @@
 10. If all that I leave unmarked is one color, my marks never discolor it.
 
 ## Other rules
+- A file has ink only if I asked for it. So a detail may stay blurred, with bytes to spare, when too few are left for a lattice of every pixel.
 - A file with inked pixels is written in version 3, which spreads as version 2 does. A run that inks no pixel writes the same file and preview as it would without `--ink`.
 - Any other file is written in version 2, which spreads until it has settled, only if version 1 would give it another error. A decoder refuses a version that's newer than itself, and says why. Version 2 can diverge on a lattice that's a few nodes thick and a thousand long, and the encoder drops such files for their error. There's to be no new version for that.
 - The preview has two halves: the restored picture on the left, and the kept pixels on the right. The decoder writes the left half, and the whole preview if it's asked to.

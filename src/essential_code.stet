@@ -3,7 +3,7 @@
 // Each pixel has a bit for whether it's the color of the one before. The search codes them all for
 // every file that it tries, so a stretch of such bits goes through one short loop.
 import ./coder { Coder, NumberOdds, Odds, number, trues }
-import ./inking { Inking, Stroke }
+import ./layer { Layer, Stroke }
 import ./picture { Color, Side, white }
 
 const max_recent_colors = 64
@@ -11,8 +11,8 @@ const max_recent_colors = 64
 // `length` marked pixels that follow `gap` unmarked ones.
 data Run { gap: Size, length: Size }
 
-// The marked pixels of a row from `start` up to `end`.
-data Span { start: u16, end: u16 }
+// The part of a run that's in one row, from `start` up to `end`.
+data Segment { start: u16, end: u16 }
 
 type ColorModel {
   recent: List<Color> = [white],  // the latest colors, newest first
@@ -25,19 +25,19 @@ type ColorModel {
 
 // Returns the pixels that are in the file, or none if they run off the picture. A Reader's `given`
 // is empty.
-pub fn code<C: Coder>(edit coder: C, width: Side, height: Side, given: Inking) -> Inking? {
+pub fn code<C: Coder>(edit coder: C, width: Side, height: Side, given: Layer) -> Layer? {
   var model = ColorModel {}, rows = List<List<Stroke>>()
-  for y, spans in try code_positions(edit coder, width, height, runs_of(given, width)) {
+  for y, segments in try code_positions(edit coder, width, height, runs_of(given, width)) {
     above: [Stroke] = if y > 0 { rows[y - 1] } else { [] }
-    row = try model.code_row(edit coder, spans, above, given.row(y))
+    row = try model.code_row(edit coder, segments, above, given.row(y))
     rows.push(row)
   }
 
-  Inking.of(rows)
+  Layer.of(rows)
 }
 
 // A run goes on from the end of one row to the start of the next.
-fn runs_of(essentials: Inking, width: Side) -> List<Run> {
+fn runs_of(essentials: Layer, width: Side) -> List<Run> {
   var runs = List<Run>(), end: Size = 0
   for y, row in essentials.rows {
     for stroke in row {
@@ -51,16 +51,16 @@ fn runs_of(essentials: Inking, width: Side) -> List<Run> {
   runs
 }
 
-// Returns each row's spans. A rectangle's rows are all the same run, so a run that repeats the last
-// one costs very little.
+// Returns each row's segments. A rectangle's rows are all the same run, so a run that repeats the
+// last one costs very little.
 fn code_positions<C: Coder>(
   edit coder: C,
   width: Side,
   height: Side,
   given: [Run],
-) -> List<List<Span>>? {
+) -> List<List<Segment>>? {
   var counts = NumberOdds {}, gaps = NumberOdds {}, lengths = NumberOdds {}, repeats = Odds.new()
-  var rows = List.filled(height, List<Span>()), run = Run { gap: 0, length: 1 }, end: Size = 0
+  var rows = List.filled(height, List<Segment>()), run = Run { gap: 0, length: 1 }, end: Size = 0
   for index in 0..number(edit coder, edit counts, given.size) {
     next = given.get(index) else run
     if not coder.bit(edit repeats, next == run) {
@@ -72,7 +72,7 @@ fn code_positions<C: Coder>(
     end = start + run.length
     if end > width * height { return none }
     for y in start / width..end.ceil_div(width) {
-      rows[y].push(Span {
+      rows[y].push(Segment {
         start: u16(max(start - y * width, 0)),
         end: u16(min(end - y * width, width)),
       })
@@ -82,28 +82,29 @@ fn code_positions<C: Coder>(
   rows
 }
 
-// Returns the strokes that the file has for these spans, or none if it names a color that it lacks.
+// Returns the strokes that the file has for these segments, or none if it names a color that it
+// lacks.
 fn ColorModel.code_row<C: Coder>(
   edit self,
   edit coder: C,
-  spans: [Span],
+  segments: [Segment],
   above: [Stroke],
   given: [Stroke],
 ) -> List<Stroke>? {
   var coded = List<Stroke>(), next_above: Size = 0, next_given: Size = 0
-  for span in spans {
-    var x = span.start
-    while x < span.end {
+  for segment in segments {
+    var x = segment.start
+    while x < segment.end {
       // The odds stay the same up to `end`.
       (over, over_end) = stretch_at(above, edit next_above, x)
-      (end, previous) = (min(over_end, span.end), @recent[0])
+      (end, previous) = (min(over_end, segment.end), @recent[0])
       context = if over is none { 0 } else if over == previous { 1 } else { 2 }
 
       (color, color_end) = stretch_at(given, edit next_given, x)
       repeats = if color == previous { color_end - x } else { 0 }
       same = u16(trues(edit coder, edit @is_previous[context], repeats, end - x))
       if same > 0 {
-        inking.add(edit coded, Stroke { start: x, end: x + same, color: previous })
+        layer.add(edit coded, Stroke { start: x, end: x + same, color: previous })
       }
 
       x += same
@@ -111,7 +112,7 @@ fn ColorModel.code_row<C: Coder>(
 
       wanted = stretch_at(given, edit next_given, x).0 else white
       changed = try @code_change(edit coder, if context == 2 { over } else { none }, wanted)
-      inking.add(edit coded, Stroke { start: x, end: x + 1, color: changed })
+      layer.add(edit coded, Stroke { start: x, end: x + 1, color: changed })
       x += 1
       if changed != previous {
         @recent.retain(other => other != changed)

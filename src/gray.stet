@@ -32,7 +32,7 @@ spec fn is_gray_copy(turned: Picture, original: Picture) -> Bool {
 // Whether every pixel that has to be exact is gray already.
 spec fn has_no_clash(request: Request) -> Bool {
   (every position in request.marked { is_gray(request.original.color_at(position)) })
-    and every row in request.inking.rows {
+    and every row in request.inked.rows {
       every stroke in row { is_gray(stroke.color) }
     }
 }
@@ -41,7 +41,7 @@ spec fn has_no_clash(request: Request) -> Bool {
 pub spec fn is_in_gray(sent: Request, asked: Request) -> Bool {
   sent.is_gray
     and is_gray_copy(sent.original, asked.original)
-    and (sent.budget, sent.marked, sent.inking) == (asked.budget, asked.marked, asked.inking)
+    and (sent.budget, sent.marked, sent.inked) == (asked.budget, asked.marked, asked.inked)
     and has_no_clash(asked)
 }
 
@@ -63,14 +63,14 @@ pub fn apply(take request: Request) -> Request fails Clash {
     if not is_gray(color) { fail :essential(position % width, position / width, color) }
   }
 
-  for row in request.inking.rows {
+  for row in request.inked.rows {
     for stroke in row {
       if not is_gray(stroke.color) { fail :ink(stroke.color) }
     }
   }
 
-  Request { original, budget, marked, inking, .. } = take request
-  Request { original: grayed(original), budget, marked, inking, is_gray: true }
+  Request { original, budget, marked, inked, .. } = take request
+  Request { original: grayed(original), budget, marked, inked, is_gray: true }
 }
 
 fn gray_of(color: Color) -> Color {

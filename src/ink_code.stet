@@ -5,8 +5,10 @@
 // where none of them does is coded in one step, so the bytes and the time both follow the length of
 // the outlines, and not the size of the page.
 import ./coder { Coder, NumberOdds, Odds, number, plain_bits }
-import ./inking { Inking, Stroke, max_inks }
+import ./layer { Layer, Stroke }
 import ./picture { Color, Side, white }
+
+pub const max_inks = 8
 
 // A pixel's cell is 0 if it has no ink, and otherwise one more than its ink's place in the file.
 const cell_kinds = max_inks + 1
@@ -32,7 +34,7 @@ type InkOdds {
 }
 
 // Returns the ink that's in the file, or none if it makes no sense. A Reader's `given` is empty.
-pub fn code<C: Coder>(edit coder: C, width: Side, height: Side, given: Inking) -> Inking? {
+pub fn code<C: Coder>(edit coder: C, width: Side, height: Side, given: Layer) -> Layer? {
   colors = try code_colors(edit coder, given.colors())
   blank = List.filled(width + 2 * margin, u8(0))
   var rows = Rows { far: blank, near: blank, own: blank }, coded = List<List<Stroke>>()
@@ -56,7 +58,7 @@ pub fn code<C: Coder>(edit coder: C, width: Side, height: Side, given: Inking) -
     swap(edit rows.near, edit rows.own)
   }
 
-  Inking.of(coded)
+  Layer.of(coded)
 }
 
 fn code_colors<C: Coder>(edit coder: C, given: [Color]) -> List<Color>? {

@@ -1,23 +1,23 @@
 import random
 import ./coder { Reader, Writer }
-import ./inking_samples { Blot, blotted, inking_of }
+import ./layer_samples { Blot, blotted, layer_of }
 import ./plain/coder as plain_coder
 import ./plain/ink_code as plain
 
-fn written(width: Side, height: Side, inking: Inking) -> List<u8> {
+fn written(width: Side, height: Side, layer: Layer) -> List<u8> {
   var writer = Writer.new()
-  expect code(edit writer, width, height, inking) == inking
+  expect code(edit writer, width, height, layer) == layer
   bytes = writer.finish()
 
   var reader = Reader.new(bytes)
-  expect code(edit reader, width, height, Inking {}) == inking and reader.is_at_end()
+  expect code(edit reader, width, height, Layer {}) == layer and reader.is_at_end()
   bytes
 }
 
 fn expect_plain_bytes(width: Side, pixels: [Color?]) {
   var writer = plain_coder.Writer.new()
   _ = plain.code(edit writer, width, pixels)
-  expect written(width, pixels.size / width, inking_of(width, pixels)) == writer.finish()
+  expect written(width, pixels.size / width, layer_of(width, pixels)) == writer.finish()
 }
 
 type Width = Int where 1 <= it <= 100
@@ -47,12 +47,12 @@ test "any bytes are read as the plain version reads them" (
 ) {
   var reader = Reader.new(bytes), plain_reader = plain_coder.Reader.new(bytes)
   expected = plain.code(edit plain_reader, width, blotted(width, height, []))
-  found = code(edit reader, width, height, Inking {})
+  found = code(edit reader, width, height, Layer {})
   expect (found is none) == (expected is none)
-  if found is some(inking) and expected is some(pixels) {
+  if found is some(layer) and expected is some(pixels) {
     // A forged file may list one color twice, and so cut a stroke in two.
     var drawn = blotted(width, height, [])
-    for y, row in inking.rows {
+    for y, row in layer.rows {
       for stroke in row {
         drawn.chunk(y, width)[stroke.start..stroke.end].fill(stroke.color)
       }
@@ -63,7 +63,7 @@ test "any bytes are read as the plain version reads them" (
 }
 
 test "a solid block costs little, even across the widest picture" {
-  block = Inking.of(List.filled(300, [Stroke { start: 0, end: 8192, color: [1, 2, 3] }]))
+  block = Layer.of(List.filled(300, [Stroke { start: 0, end: 8192, color: [1, 2, 3] }]))
   expect written(8192, 300, block).size <= 10
   expect block.pixel_count() == 300 * 8192 and block.colors() == [[1, 2, 3]]
 }

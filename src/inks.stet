@@ -1,8 +1,9 @@
 // The inks that the teacher names, and which pixels each of them takes.
 import codec
 import parallel
-import ./inking { Inking, Stroke, ink_in, max_inks }
+import ./ink_code { max_inks }
 import ./judge { Request, is_faithful }
+import ./layer { Layer, Stroke, drawn_at }
 import ./picture { Color, Picture }
 
 // Written as RRGGBB, or as RRGGBB,TOLERANCE.
@@ -64,8 +65,8 @@ spec fn is_its_ink(inks: [Ink], color: Color, drawn: Color?) -> Bool {
 }
 
 // Whether these are just the pixels that the inks take, each in its own ink's color.
-pub spec fn is_inking(inking: Inking, original: Picture, inks: [Ink], marked: [Size]) -> Bool {
-  every y in 0..original.height { is_inked_row(inking.strokes(y), original, inks, marked, y) }
+pub spec fn is_inked_right(inked: Layer, original: Picture, inks: [Ink], marked: [Size]) -> Bool {
+  every y in 0..original.height { is_inked_row(inked.strokes(y), original, inks, marked, y) }
 }
 
 spec fn is_inked_row(
@@ -76,7 +77,7 @@ spec fn is_inked_row(
   y: Int,
 ) -> Bool {
   every x in 0..original.width {
-    is_drawn_right(original, inks, marked, y * original.width + x, ink_in(row, x))
+    is_drawn_right(original, inks, marked, y * original.width + x, drawn_at(row, x))
   }
 }
 
@@ -97,7 +98,7 @@ spec fn is_drawn_right(
 // What the judge checks is enough: a pixel that's within any ink's tolerance, and isn't essential,
 // is restored in the ink that wins it.
 pub proof fn no_ink_is_lost(request: Request, inks: [Ink], restored: Picture, x: Size, y: Size) {
-  require is_inking(request.inking, request.original, inks, request.marked)
+  require is_inked_right(request.inked, request.original, inks, request.marked)
   require is_faithful(restored, request), x < restored.width, y < restored.height
 
   spec position = y * restored.width + x
@@ -131,14 +132,14 @@ spec fn is_first_nearest(ink: Ink, original: Picture, first: Int, end: Int) -> B
 }
 
 // `marked` has the essential positions, which are never inked.
-pub fn apply(original: Picture, inks: [Ink], marked: [Size]) -> Inking fails Absent {
+pub fn apply(original: Picture, inks: [Ink], marked: [Size]) -> Layer fails Absent {
   claim succeeds == every ink in inks { is_present(ink, original) }
-  claim if succeeds { is_inking(result, original, inks, marked) }
+  claim if succeeds { is_inked_right(result, original, inks, marked) }
   claim if fails Absent(absent) {
     inks.has(absent.ink) and not is_present(absent.ink, original) and is_nearest(absent, original)
   }
 
-  if inks.is_empty() { return Inking {} }
+  if inks.is_empty() { return Layer {} }
   for ink in inks { check_present(ink, original) }
 
   var is_marked = List.filled(original.pixel_count(), false)
@@ -148,7 +149,7 @@ pub fn apply(original: Picture, inks: [Ink], marked: [Size]) -> Inking fails Abs
     is_marked[position] = true
   }
 
-  Inking.of(parallel.filled_by(original.height, y => inked_row(original, inks, is_marked, y)))
+  Layer.of(parallel.filled_by(original.height, y => inked_row(original, inks, is_marked, y)))
 }
 
 fn check_present(ink: Ink, original: Picture) fails Absent {
@@ -172,9 +173,9 @@ fn check_present(ink: Ink, original: Picture) fails Absent {
 fn inked_row(original: Picture, inks: [Ink], is_marked: [Bool], y: Size) -> List<Stroke> {
   claim every x in 0..original.width {
     if is_marked[y * original.width + x] {
-      ink_in(result, x) is none
+      drawn_at(result, x) is none
     } else {
-      is_its_ink(inks, original.color_at(y * original.width + x), ink_in(result, x))
+      is_its_ink(inks, original.color_at(y * original.width + x), drawn_at(result, x))
     }
   }
 

@@ -1,5 +1,5 @@
 import random
-import ./inking_samples { inking_of }
+import ./layer_samples { layer_of }
 import ./plain/inks as plain
 
 fn gray(shade: u8, tolerance: u8) -> Ink { Ink { color: [shade; 3], tolerance } }
@@ -8,8 +8,8 @@ fn grays(shades: [u8]) -> Picture {
   Picture { width: shades.size, height: 1, samples: shades.flat_map(shade => [shade; 3].list()) }
 }
 
-fn inked_grays(shades: [u8?]) -> Inking {
-  inking_of(shades.size, shades.map(shade => shade.map(sample => [sample; 3])))
+fn inked_grays(shades: [u8?]) -> Layer {
+  layer_of(shades.size, shades.map(shade => shade.map(sample => [sample; 3])))
 }
 
 test "inks are read from text" {
@@ -60,5 +60,5 @@ test "the inked pixels are the plain version's" (
     return
   }
 
-  expect apply(original, inks, marked) == inking_of(width, expected)
+  expect apply(original, inks, marked) == layer_of(width, expected)
 }

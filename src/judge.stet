@@ -1,30 +1,30 @@
 // Decides which file is the best so far. The search may propose anything, but a file gets past here
 // only by what the real decoder makes of its bytes.
-import ./inking { Inking, Stroke }
 import ./lattice { Lattice }
+import ./layer { Layer, Stroke }
 import ./marks { is_covered }
 import ./picture { Picture, exact_error, is_gray, squared_error }
 import ./sketch { Palette, Sketch, Version }
 import ./sketch_file
 
 // What the teacher asks for. The budget is in bytes, and `marked` has the essential positions, in
-// order.
+// order. `inked` has the pixels that the inks take.
 pub data Request {
   original: Picture,
   budget: Size,
   marked: List<Size>,
-  inking: Inking = Inking {},
+  inked: Layer = Layer {},
   is_gray: Bool = false,  // whether no restored pixel may have color
 }
 
-pub fn Request.essentials(self) -> Inking {
+pub fn Request.essentials(self) -> Layer {
   var rows = List.filled(@original.height, List<Stroke>())
   for position in @marked {
     (x, y) = (u16(position % @original.width), position / @original.width)
-    inking.add(edit rows[y], Stroke { start: x, end: x + 1, color: @original.color(position) })
+    layer.add(edit rows[y], Stroke { start: x, end: x + 1, color: @original.color(position) })
   }
 
-  Inking.of(rows)
+  Layer.of(rows)
 }
 
 // Returns a sketch of these kept pixels, with the request's essential and inked ones on top.
@@ -34,8 +34,8 @@ pub fn Request.sketch(
   take palette: Palette,
   take kept: List<u8?>,
 ) -> Sketch {
-  version: Version = if @inking.is_empty() { :settling } else { :inked }
-  Sketch { lattice, palette, kept, essentials: @essentials(), inking: @inking, version }
+  version: Version = if @inked.is_empty() { :settling } else { :inked }
+  Sketch { lattice, palette, kept, essentials: @essentials(), inked: @inked, version }
 }
 
 pub fn sketch_in(file: [u8]) -> Sketch {
@@ -75,11 +75,11 @@ pub spec fn is_faithful(restored: Picture, request: Request) -> Bool {
         and restored.samples[3 * position + 1] == original.samples[3 * position + 1]
         and restored.samples[3 * position + 2] == original.samples[3 * position + 2]
     }
-    and shows_ink(restored, request.inking)
+    and shows_ink(restored, request.inked)
 }
 
-spec fn shows_ink(restored: Picture, inking: Inking) -> Bool {
-  every y, row in inking.rows {
+spec fn shows_ink(restored: Picture, inked: Layer) -> Bool {
+  every y, row in inked.rows {
     every stroke in row {
       every x in stroke.start..stroke.end {
         restored.color_at(y * restored.width + x) == stroke.color
@@ -88,10 +88,10 @@ spec fn shows_ink(restored: Picture, inking: Inking) -> Bool {
   }
 }
 
-fn check_ink(restored: Picture, inking: Inking) {
-  claim shows_ink(restored, inking)
+fn check_ink(restored: Picture, inked: Layer) {
+  claim shows_ink(restored, inked)
 
-  for y, row in inking.rows {
+  for y, row in inked.rows {
     for stroke in row {
       for x in stroke.start..stroke.end {
         if restored.color(y * restored.width + x) != stroke.color {
@@ -118,10 +118,10 @@ fn check_gray(restored: Picture) {
 pub spec fn keeps_sole_color(restored: Picture, request: Request) -> Bool {
   original = request.original
   every at in 0..original.width * original.height {
-    is_covered(original.width, request.marked, request.inking, at)
+    is_covered(original.width, request.marked, request.inked, at)
       or restored.color_at(at) == original.color_at(at)
       or any other in 0..original.width * original.height {
-        not is_covered(original.width, request.marked, request.inking, other)
+        not is_covered(original.width, request.marked, request.inked, other)
           and original.color_at(other) != original.color_at(at)
       }
   }
@@ -132,7 +132,7 @@ pub fn Best.check_sole_color(self) {
   claim if restored_from(@file) returns restored { keeps_sole_color(restored, @request) }
 
   original = @request.original
-  is_hidden = marks.hidden_by(original, @request.marked, @request.inking)
+  is_hidden = marks.hidden_by(original, @request.marked, @request.inked)
   sole = original.color(is_hidden.find(false) else return)
   for at in 0..is_hidden.size {
     if not is_hidden[at] and original.color(at) != sole { return }
@@ -165,7 +165,7 @@ pub fn Best.of(request: read Request, take file: List<u8>) -> Best? {
     }
   }
 
-  check_ink(restored, request.inking)
+  check_ink(restored, request.inked)
   if request.is_gray { check_gray(restored) }
   Best { request, file, error: squared_error(restored.samples, request.original.samples) }
 }

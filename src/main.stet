@@ -167,7 +167,7 @@ fn encode(source: cli.File, file: cli.File, preview_file: cli.File, options: Enc
   prove is_no_input(file.path()) and is_no_input(preview_file.path())
 
   best = search.best_file(request, options.rounds) catch over {
-    needer = who_needs(not request.marked.is_empty(), not request.inking.is_empty())
+    needer = who_needs(not request.marked.is_empty(), not request.inked.is_empty())
     fail Refusal { message: "{needer} {over.needed} bytes, and the budget is {request.budget}" }
   }
 
@@ -217,7 +217,7 @@ fn read_request(source: cli.File, options: Encode) -> Request {
   }
 
   claim if succeeds {
-    inks.is_inking(result.inking, result.original, options.inks, result.marked)
+    inks.is_inked_right(result.inked, result.original, options.inks, result.marked)
   }
 
   original = read_picture(source)
@@ -226,11 +226,11 @@ fn read_request(source: cli.File, options: Encode) -> Request {
     fail Refusal { message: problem.message(options.masks.map(mask => "{mask}")) }
   }
 
-  inking = inks.apply(original, options.inks, marked) catch absent {
+  inked = inks.apply(original, options.inks, marked) catch absent {
     fail Refusal { message: absent.message() }
   }
 
-  Request { original, budget: options.budget, marked, inking }
+  Request { original, budget: options.budget, marked, inked }
 }
 
 // Whether `sent` is what was asked for, in gray if the options say so, and otherwise untouched.
@@ -269,7 +269,7 @@ fn read_picture(source: cli.File) -> Picture {
 fn summary(request: Request, options: Encode, best: judge.Best) -> Text {
   sketch = best.sketch()
   mean_error = F64(best.error) / F64(request.original.samples.size)
-  inked = if options.inks.is_empty() { "" } else { "{sketch.inking.pixel_count()} inked, " }
+  inked = if options.inks.is_empty() { "" } else { "{sketch.inked.pixel_count()} inked, " }
   "{best.file.size} of {request.budget} bytes: {sketch.kept_count().with_noun("pixel")} kept in "
     + "{sketch.palette.size.with_noun("color")}, {sketch.essentials.pixel_count()} essential, "
     + "{inked}error {mean_error.sqrt().to_fixed(2)}"

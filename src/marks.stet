@@ -1,5 +1,5 @@
 // The teacher's two ways to mark pixels as essential: rectangles, and painted masks.
-import ./inking { Inking, Stroke }
+import ./layer { Layer, Stroke }
 import ./picture { Color, Picture, white }
 
 // Enough to smooth hidden pixels, since they start from a good guess.
@@ -174,12 +174,12 @@ pub type Background {
 pub fn Background.of(
   original: read Picture,
   marked: [Size],
-  inking: Inking = Inking {},
+  inked: Layer = Layer {},
 ) -> Background {
   from original
 
-  if marked.is_empty() and inking.is_empty() { return Background.unpainted(original) }
-  is_hidden = hidden_by(original, marked, inking)
+  if marked.is_empty() and inked.is_empty() { return Background.unpainted(original) }
+  is_hidden = hidden_by(original, marked, inked)
   Background.under(original, is_hidden, paper_of(original, is_hidden))
 }
 
@@ -188,11 +188,11 @@ pub fn Background.of(
 pub fn Background.flat(
   original: read Picture,
   marked: [Size],
-  inking: Inking,
+  inked: Layer,
 ) -> (Background, Color) {
   from original
 
-  is_hidden = hidden_by(original, marked, inking)
+  is_hidden = hidden_by(original, marked, inked)
   var background = Background.unpainted(original)
   paper = paper_of(original, is_hidden)
   for y, edit row in background.painted {
@@ -219,8 +219,8 @@ fn Background.unpainted(original: read Picture) -> Background {
 }
 
 // Whether the pixel at this position is essential or inked.
-pub spec fn is_covered(width: Int, marked: [Size], inking: Inking, at: Int) -> Bool {
-  marked.has(at) or is_inked(width, inking.rows, at)
+pub spec fn is_covered(width: Int, marked: [Size], inked: Layer, at: Int) -> Bool {
+  marked.has(at) or is_inked(width, inked.rows, at)
 }
 
 spec fn is_inked(width: Int, rows: [List<Stroke>], at: Int) -> Bool {
@@ -231,11 +231,9 @@ spec fn is_stroked(strokes: [Stroke], x: Int) -> Bool {
   any stroke in strokes { stroke.start <= x < stroke.end }
 }
 
-pub fn hidden_by(original: Picture, marked: [Size], inking: Inking) -> List<Bool> {
+pub fn hidden_by(original: Picture, marked: [Size], inked: Layer) -> List<Bool> {
   claim result.size == original.width * original.height
-  claim every at, is_hidden in result {
-    is_hidden == is_covered(original.width, marked, inking, at)
-  }
+  claim every at, is_hidden in result { is_hidden == is_covered(original.width, marked, inked, at) }
 
   var is_hidden = List.filled(original.pixel_count(), false)
   for done, position in marked {
@@ -244,7 +242,7 @@ pub fn hidden_by(original: Picture, marked: [Size], inking: Inking) -> List<Bool
     is_hidden[position] = true
   }
 
-  for y, row in inking.rows {
+  for y, row in inked.rows {
     spec before = is_hidden
     for done, stroke in row {
       invariant is_hidden.size == before.size and every at, is_set in is_hidden {

@@ -1,5 +1,5 @@
 import random
-import ./inking_samples { Blot, blotted, inking_of }
+import ./layer_samples { Blot, blotted, layer_of }
 import ./plain/marks as plain
 
 type Near = Int where 0 <= it <= 6
@@ -78,7 +78,7 @@ test "the background has no trace of ink, however wide, and wherever it is" (
   var inked = blotted(width, height, blots), original = Picture.filled(width, height, [200, 100, 0])
   inked[Int(shown) % inked.size] = none
   for position, ink in inked { original.paint(position, ink else continue) }
-  background = Background.of(original, [], inking_of(width, inked))
+  background = Background.of(original, [], layer_of(width, inked))
   for y in 0..height {
     expect background.row(y) == Picture.filled(width, 1, [200, 100, 0]).samples
   }
@@ -95,7 +95,7 @@ test "the background under ink is the plain version's" (
   inked = blotted(width, height, blots)
   marked =
     List<Size>.filled_by(inked.size, at => at).filter(at => inked[at] is none and rng.below(9) == 0)
-  background = Background.of(original, marked, inking_of(width, inked))
+  background = Background.of(original, marked, layer_of(width, inked))
   expected = plain.background(original, marked, inked)
   for y in 0..height { expect background.row(y) == expected.row(y) }
 }

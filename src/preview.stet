@@ -1,5 +1,5 @@
 // The teacher's preview: the restored picture, and beside it the pixels that carry it.
-import ./inking { Inking }
+import ./layer { Layer }
 import ./picture { Color, Picture, squared_error }
 import ./sketch { Sketch }
 
@@ -10,7 +10,7 @@ pub fn draw(sketch: Sketch) -> Picture {
   // Its left half is the picture that the pupils get, and no dot strays onto it.
   claim if sketch.restore() returns restored { is_left_half(restored, result) }
 
-  backdrop = backdrop_for(sketch.palette + sketch.inking.colors()).repeat(sketch.lattice.width)
+  backdrop = backdrop_for(sketch.palette + sketch.inked.colors()).repeat(sketch.lattice.width)
   var preview = sketch.restore_beside(backdrop)
   spec (width, colors) = (sketch.lattice.width, sketch.spread_colors())
   draw_carriers(sketch, edit preview)
@@ -63,11 +63,11 @@ fn draw_carriers(sketch: Sketch, edit preview: Picture) {
     }
   }
 
-  draw_layer(sketch.inking, edit preview)
+  draw_layer(sketch.inked, edit preview)
   draw_layer(sketch.essentials, edit preview)
 }
 
-fn draw_layer(layer: Inking, edit preview: Picture) {
+fn draw_layer(layer: Layer, edit preview: Picture) {
   proved require preview.width % 2 == 0
   claim keeps_left_half(old preview, preview)
 

@@ -1,5 +1,5 @@
-import ./inking { Inking, Stroke }
 import ./lattice { Lattice }
+import ./layer { Layer, Stroke }
 import ./plain/preview as plain
 import ./plain/sketch_file as plain_file
 import ./sketch_file
@@ -17,7 +17,7 @@ test "the right half shows the kept and essential pixels, and nothing else" {
     lattice: Lattice { width: 9, height: 5, spacing: 4 },
     palette: [[128, 128, 128], [70, 70, 90]],
     kept: [0, none, none, none, 1, none],
-    essentials: Inking.of([[], [Stroke { start: 7, end: 8, color: [255, 0, 0] }], [], [], []]),
+    essentials: Layer.of([[], [Stroke { start: 7, end: 8, color: [255, 0, 0] }], [], [], []]),
   }
 
   preview = draw(sketch)
@@ -47,7 +47,7 @@ test "ink is shown at its true size, over the dots, on a backdrop that doesn't h
     lattice: Lattice { width: 5, height: 1, spacing: 4 },
     palette: [[0, 0, 0]],
     kept: [0, none],
-    inking: Inking.of([[Stroke { start: 1, end: 3, color: ink }]]),
+    inked: Layer.of([[Stroke { start: 1, end: 3, color: ink }]]),
     version: :inked,
   })
 

@@ -118,7 +118,7 @@ fn Start.of(request: read Request) -> Start fails OverBudget {
     }
   }
 
-  background = Background.of(request.original, request.marked, request.inking)
+  background = Background.of(request.original, request.marked, request.inked)
   file = plain_file(request, background)
   plain = Best.of(request, file) else fail OverBudget { needed: file.size }
   if plain.error == 0 { return Start { direct: plain, leader: none } }
@@ -141,7 +141,7 @@ spec fn Start.is_traced(self) -> Bool {
 }
 
 fn plainest(request: Request) -> List<u8> {
-  plain_file(request, Background.of(request.original, request.marked, request.inking))
+  plain_file(request, Background.of(request.original, request.marked, request.inked))
 }
 
 // Returns the smallest file that the request allows, which has one color and no kept pixels.

@@ -1,4 +1,4 @@
-import ./inking_samples { Blot, blotted, inking_of }
+import ./layer_samples { Blot, blotted, layer_of }
 import ./picture { Color, Picture, squared_error }
 import ./picture_samples { landscape }
 import ./plain/judge as plain_judge
@@ -112,7 +112,7 @@ test "any ink is refused with the budget that it needs, or drawn as the plain se
   original = landscape(2 * width, 2 * height)
   var inked = blotted(2 * width, 2 * height, blots)
   inked[1] = none
-  request = Request { original, budget: 0, marked: [1], inking: inking_of(2 * width, inked) }
+  request = Request { original, budget: 0, marked: [1], inked: layer_of(2 * width, inked) }
   var needed: Size = 0
   _ = best_file(request, 0) catch over { needed = over.needed }
   expect best_file(Request { ..request, budget: needed - 1 }, 0) fails OverBudget { .. }
@@ -152,7 +152,7 @@ test "if all that's neither marked nor inked is one color, it comes back with no
     inked[position] = none
   }
 
-  best = best_file(Request { original, budget: 5000, marked, inking: inking_of(width, inked) }, 0)
+  best = best_file(Request { original, budget: 5000, marked, inked: layer_of(width, inked) }, 0)
   restored = best.sketch().restore()
   expect best.sketch().kept_count() == 0
   for position, ink in inked {

@@ -1,7 +1,7 @@
 // All that a file holds of a picture, and how the picture is restored from it.
 import parallel
-import ./inking { Inking, Stroke, ink_in }
 import ./lattice { Band, Enlarger, Lattice, Planes, enlarged }
+import ./layer { Layer, Stroke, drawn_at }
 import ./picture { Color, Picture }
 import ./spread { Spreader }
 
@@ -21,11 +21,10 @@ pub data Sketch {
   lattice: Lattice,
   palette: Palette,
   kept: List<u8?>,  // for each node, its color's place in the palette, or none if it isn't kept
-  // the pixels that the teacher marked, whose colors aren't rounded
-  essentials: Inking = Inking {},
-  inking: Inking = Inking {},
+  essentials: Layer = Layer {},  // the pixels that the teacher marked, in their own colors
+  inked: Layer = Layer {},  // the pixels that the inks take, in the inks' colors
   version: Version = :settling,
-} where version.holds_ink or inking.rows.is_empty()
+} where version.holds_ink or inked.rows.is_empty()
 
 // Returns the sketch in the oldest version that can hold it.
 pub fn Sketch.in_oldest_version(take self) -> Sketch {
@@ -82,7 +81,7 @@ pub spec fn Sketch.samples(self, colors: Planes) -> [u8] {
 // Inked and then essential pixels are laid on top and don't spread, so that a label stays crisp.
 pub spec fn Sketch.sample(self, colors: Planes, y: Int, i: Int) -> u8 {
   if not (0 <= y < @lattice.height and 0 <= i < 3 * @lattice.width) { return 0 }
-  top = ink_in(@essentials.strokes(y), i / 3) else ink_in(@inking.strokes(y), i / 3)
+  top = drawn_at(@essentials.strokes(y), i / 3) else drawn_at(@inked.strokes(y), i / 3)
   if top is some(color) { color[i % 3] } else { enlarged(@lattice, colors, y, i) }
 }
 
@@ -148,13 +147,13 @@ pub fn Sketch.fill_row(self, edit band: Band, y: Size, edit row: [u8]) {
   claim every i in 0..row.size { row[i] == @sample(band.enlarger.colors, y, i) }
 
   band.fill_row(y, edit row)
-  draw_strokes(@inking.row(y), edit row)
+  draw_strokes(@inked.row(y), edit row)
   draw_strokes(@essentials.row(y), edit row)
 }
 
 pub fn draw_strokes(strokes: [Stroke], edit row: [u8]) {
   claim every i in 0..row.size {
-    row[i] == if ink_in(strokes, i / 3) is some(ink) { ink[i % 3] } else { (old row)[i] }
+    row[i] == if drawn_at(strokes, i / 3) is some(color) { color[i % 3] } else { (old row)[i] }
   }
 
   for stroke in strokes {

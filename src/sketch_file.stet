@@ -12,9 +12,9 @@ import crc
 import ./coder { Coder, Reader, Writer, plain_bits }
 import ./essential_code
 import ./ink_code
-import ./inking { Inking }
 import ./kept_code { Nodes }
 import ./lattice { Lattice }
+import ./layer { Layer }
 import ./picture { Color, white }
 import ./sketch { Palette, Sketch, Version }
 
@@ -44,7 +44,7 @@ pub fn encode_with(sketch: Sketch, nodes: Nodes) -> List<u8> {
   )
 
   if sketch.version.holds_ink {
-    _ = ink_code.code(edit writer, sketch.lattice.width, sketch.lattice.height, sketch.inking)
+    _ = ink_code.code(edit writer, sketch.lattice.width, sketch.lattice.height, sketch.inked)
   }
 
   sealed(sketch.version, writer.finish())
@@ -88,17 +88,17 @@ pub fn decode(file: [u8]) -> Sketch fails Problem {
   kept = kept_code.read(edit reader, lattice.columns(), lattice.rows(), palette.size)
   if kept.any(shade => shade is some(index) and index >= palette.size) { fail Problem.damaged }
 
-  essentials = essential_code.code(edit reader, lattice.width, lattice.height, Inking {})
+  essentials = essential_code.code(edit reader, lattice.width, lattice.height, Layer {})
     else fail Problem.damaged
 
-  var inking = Inking {}
+  var inked = Layer {}
   if version.holds_ink {
-    inking =
-      ink_code.code(edit reader, lattice.width, lattice.height, Inking {}) else fail Problem.damaged
+    inked =
+      ink_code.code(edit reader, lattice.width, lattice.height, Layer {}) else fail Problem.damaged
   }
 
   if not reader.is_at_end() { fail Problem.damaged }
-  Sketch { lattice, palette, kept, essentials, inking, version }
+  Sketch { lattice, palette, kept, essentials, inked, version }
 }
 
 fn code_lattice<C: Coder>(edit coder: C, given: Lattice) -> Lattice {

@@ -1,4 +1,4 @@
-import ./inking_samples { Blot, blotted, dotted, inking_of }
+import ./layer_samples { Blot, blotted, dotted, layer_of }
 import ./plain/sketch_file as plain
 import ./sketch_samples { Recipe }
 
@@ -25,7 +25,7 @@ test "essential pixels are written bit for bit as the plain version writes them"
   blots: List<Blot>,
 ) {
   marked = each(recipe.marked(), blotted(recipe.width, recipe.height, blots))
-  file = encode(Sketch { ..recipe.sketch(), essentials: inking_of(recipe.width, marked) })
+  file = encode(Sketch { ..recipe.sketch(), essentials: layer_of(recipe.width, marked) })
   read_plainly = plain.decode(file)
   expect plain.encode(read_plainly) == file
   expect read_plainly.essentials.map(pixel => (Int(pixel.position), pixel.color))
@@ -51,7 +51,7 @@ test "a sketch with every color, on the widest picture, reads back" {
 test "a marked rectangle of one color takes only a few bytes" {
   var marked = sample()
   marked.essentials = dotted(13, 9, 70, i => (13 * (1 + i / 10) + i % 10, white))
-  expect encode(marked).size <= encode(Sketch { ..marked, essentials: Inking {} }).size + 8
+  expect encode(marked).size <= encode(Sketch { ..marked, essentials: Layer {} }).size + 8
 }
 
 test "a file that's cut short, added to or changed in any bit is refused" {

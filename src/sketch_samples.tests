@@ -1,6 +1,6 @@
 // Generated sketches, for the tests of several modules.
-import ./inking_samples { Blot, blotted, inking_of }
 import ./lattice { Lattice }
+import ./layer_samples { Blot, blotted, layer_of }
 import ./picture { Color }
 import ./sketch { Sketch, Version }
 
@@ -28,8 +28,8 @@ pub fn Recipe.sketch(self) -> Sketch {
     lattice,
     palette,
     kept,
-    essentials: inking_of(@width, @marked()),
-    inking: inking_of(@width, @inked()),
+    essentials: layer_of(@width, @marked()),
+    inked: layer_of(@width, @inked()),
     version: @version,
   }
 }

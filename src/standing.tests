@@ -1,6 +1,6 @@
 import random
-import ./inking_samples { dotted }
 import ./lattice { Lattice }
+import ./layer_samples { dotted }
 import ./plain/judge as plain_judge
 import ./sketch_file
 import ./sketch_samples { Recipe }

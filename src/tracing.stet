@@ -2,9 +2,9 @@
 //
 // Each area is then fenced in by its own color, so it comes back as it was, however small or pale
 // it is. An edge takes a few bits for each pixel of its length.
-import ./inking { ink_in }
 import ./judge { Request, restored_from }
 import ./lattice { Lattice }
+import ./layer { drawn_at }
 import ./marks { Background }
 import ./picture { Color, Picture }
 import ./sketch { Sketch }
@@ -32,7 +32,7 @@ spec fn is_row_within(restored: Picture, request: Request, y: Int, shades: Int) 
   size = 3 * request.original.width
   every i in 0..size {
     at = y * size + i
-    ink_in(request.inking.strokes(y), i / 3) is not none
+    drawn_at(request.inked.strokes(y), i / 3) is not none
       or (0 <= at < min(restored.samples.size, request.original.samples.size)
         and -shades <= Int(restored.samples[at]) - request.original.samples[at] <= shades)
   }
@@ -69,7 +69,7 @@ fn largest_miss(restored: Picture, request: Request) -> Int {
   var largest = 0
   for y in 0..request.original.height {
     var wanted = copy request.original.row(y)
-    sketch.draw_strokes(request.inking.row(y), edit wanted)
+    sketch.draw_strokes(request.inked.row(y), edit wanted)
     for i, sample in restored.row(y) { largest = max(largest, (Int(sample) - wanted[i]).abs()) }
   }
 
@@ -78,7 +78,7 @@ fn largest_miss(restored: Picture, request: Request) -> Int {
 
 // Returns none if the picture has no edge, or more colors than a palette can hold.
 fn sketch_of(request: Request, style: Style) -> Sketch? {
-  (page, paper) = Background.flat(request.original, request.marked, request.inking)
+  (page, paper) = Background.flat(request.original, request.marked, request.inked)
   (width, height) = (request.original.width, request.original.height)
   var shades = Map<Color, u8>(), kept = List<u8?>.filled(width * height, none)
   for y in 0..height {

@@ -1,4 +1,4 @@
-import ./inking_samples { Blot, blotted, inking_of }
+import ./layer_samples { Blot, blotted, layer_of }
 import ./picture { white }
 import ./plain/judge as plain_judge
 import ./plain/sketch_file as plain_file
@@ -23,7 +23,7 @@ fn Drawing.marked(self) -> List<Size> {
 fn Drawing.request(self, budget: Size) -> Request {
   samples = blotted(@width, @height, @shapes).flat_map(color => (color else white).list())
   original = Picture { width: @width, height: @height, samples }
-  Request { original, budget, marked: @marked(), inking: inking_of(@width, @inked()) }
+  Request { original, budget, marked: @marked(), inked: layer_of(@width, @inked()) }
 }
 
 fn Drawing.plain_request(self, budget: Size) -> plain_judge.Request {

@@ -1,5 +1,5 @@
-// Ink as a color for each pixel, for the tests of several modules.
-import ./inking { Inking, Stroke }
+// Layers as a color for each pixel, for the tests of several modules.
+import ./layer { Layer, Stroke }
 import ./picture { Color }
 
 // A rectangle's left, top, width and height, and which of eight inks it's in, if any.
@@ -20,7 +20,7 @@ pub fn blotted(width: Size, height: Size, blots: [Blot]) -> List<Color?> {
   pixels
 }
 
-pub fn inking_of(width: Size, pixels: [Color?]) -> Inking {
+pub fn layer_of(width: Size, pixels: [Color?]) -> Layer {
   var rows = List.filled(pixels.size / width, List<Stroke>())
   for position, ink in pixels {
     (color, x) = (ink else continue, u16(position % width))
@@ -29,16 +29,16 @@ pub fn inking_of(width: Size, pixels: [Color?]) -> Inking {
     row[row.size - 1].end += 1
   }
 
-  Inking.of(rows)
+  Layer.of(rows)
 }
 
 // Returns a layer of `count` pixels, given the position and the color of each.
-pub fn dotted(width: Size, height: Size, count: Size, dot: fn(Size) -> (Size, Color)) -> Inking {
+pub fn dotted(width: Size, height: Size, count: Size, dot: fn(Size) -> (Size, Color)) -> Layer {
   var pixels = List<Color?>.filled(width * height, none)
   for i in 0..count {
     (position, color) = dot(i)
     pixels[position] = color
   }
 
-  inking_of(width, pixels)
+  layer_of(width, pixels)
 }

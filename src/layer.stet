@@ -2,16 +2,14 @@
 // inked pixels, and one of essential pixels.
 import ./picture { Color }
 
-pub const max_inks = 8
-
 // The pixels of a row from `start` up to `end`, in one color.
 pub data Stroke { start: u16, end: u16, color: Color }
 
 // Each row's strokes, from left to right. With no pixels, there are no rows either.
-pub data Inking { rows: List<List<Stroke>> = [] }
+pub data Layer { rows: List<List<Stroke>> = [] }
 
-pub fn Inking.of(take rows: List<List<Stroke>>) -> Inking {
-  if rows.all(row => row.is_empty()) { Inking {} } else { Inking { rows } }
+pub fn Layer.of(take rows: List<List<Stroke>>) -> Layer {
+  if rows.all(row => row.is_empty()) { Layer {} } else { Layer { rows } }
 }
 
 // Adds a stroke on the right of a row, as part of the last one if it carries that on.
@@ -23,18 +21,18 @@ pub inline fn add(edit row: List<Stroke>, stroke: Stroke) {
   }
 }
 
-pub fn Inking.is_empty(self) -> Bool { @rows.is_empty() }
+pub fn Layer.is_empty(self) -> Bool { @rows.is_empty() }
 
-pub fn Inking.row(self, y: Size) -> [Stroke] {
+pub fn Layer.row(self, y: Size) -> [Stroke] {
   if @is_empty() { [] } else { @rows[y] }
 }
 
-pub fn Inking.pixel_count(self) -> Size {
+pub fn Layer.pixel_count(self) -> Size {
   @rows.sum(row => row.sum(stroke => Int(stroke.end - stroke.start)))
 }
 
-// Returns the inks that have any pixels, in reading order.
-pub fn Inking.colors(self) -> List<Color> {
+// Returns each color once, in reading order.
+pub fn Layer.colors(self) -> List<Color> {
   var colors = List<Color>()
   for row in @rows {
     for stroke in row { colors.push_unique(stroke.color) }
@@ -44,16 +42,16 @@ pub fn Inking.colors(self) -> List<Color> {
 }
 
 // The same as `row`, for claims.
-pub spec fn Inking.strokes(self, y: Int) -> [Stroke] {
+pub spec fn Layer.strokes(self, y: Int) -> [Stroke] {
   if 0 <= y < @rows.size { @rows[y] } else { [] }
 }
 
 // The color that these strokes leave on a pixel of their row.
-pub spec fn ink_in(strokes: [Stroke], x: Int) -> Color? {
+pub spec fn drawn_at(strokes: [Stroke], x: Int) -> Color? {
   claim if result is some(color) {
     any stroke in strokes { stroke.start <= x < stroke.end and stroke.color == color }
   }
 
   last = try strokes.last()
-  if last.start <= x < last.end { last.color } else { ink_in(strokes[..strokes.size - 1], x) }
+  if last.start <= x < last.end { last.color } else { drawn_at(strokes[..strokes.size - 1], x) }
 }

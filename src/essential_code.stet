@@ -3,7 +3,7 @@
 // Each pixel has a bit for whether it's the color of the one before. The search codes them all for
 // every file that it tries, so a stretch of such bits goes through one short loop.
 import ./coder { Coder, NumberOdds, Odds, number, trues }
-import ./layer { Layer, Stroke }
+import ./layer { Layer, Stroke, is_in_order }
 import ./picture { Color, Side, white }
 
 const max_recent_colors = 64
@@ -91,6 +91,9 @@ fn ColorModel.code_row<C: Coder>(
   above: [Stroke],
   given: [Stroke],
 ) -> List<Stroke>? {
+  proved require is_in_order(above) and is_in_order(given)
+  claim if result is some(row) { is_in_order(row) }
+
   var coded = List<Stroke>(), next_above: Size = 0, next_given: Size = 0
   for segment in segments {
     var x = segment.start
@@ -128,6 +131,8 @@ fn ColorModel.code_row<C: Coder>(
 // Returns the color that the strokes have at `x`, if any, and where that stretch ends. `next` moves
 // past those that are on its left.
 inline fn stretch_at(strokes: [Stroke], edit next: Size, x: u16) -> (Color?, u16) {
+  proved require is_in_order(strokes)
+
   while strokes.get(next) is some(stroke) {
     if x < stroke.start { return (none, stroke.start) }
     if x < stroke.end { return (stroke.color, stroke.end) }

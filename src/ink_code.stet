@@ -133,6 +133,8 @@ fn code_cell<C: Coder>(edit coder: C, edit odds: [Odds], ink_count: u8, left: u8
 }
 
 fn strokes_in(cells: [u8], colors: [Color]) -> List<Stroke> {
+  claim layer.is_in_order(result)
+
   var strokes = List<Stroke>(), start: Size = 0
   while cells.get(start) is some(cell) {
     end = run_end(cells, start, cell)

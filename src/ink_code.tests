@@ -10,7 +10,7 @@ fn written(width: Side, height: Side, layer: Layer) -> List<u8> {
   bytes = writer.finish()
 
   var reader = Reader.new(bytes)
-  expect code(edit reader, width, height, Layer {}) == layer and reader.is_at_end()
+  expect code(edit reader, width, height, Layer.empty()) == layer and reader.is_at_end()
   bytes
 }
 
@@ -47,7 +47,7 @@ test "any bytes are read as the plain version reads them" (
 ) {
   var reader = Reader.new(bytes), plain_reader = plain_coder.Reader.new(bytes)
   expected = plain.code(edit plain_reader, width, blotted(width, height, []))
-  found = code(edit reader, width, height, Layer {})
+  found = code(edit reader, width, height, Layer.empty())
   expect (found is none) == (expected is none)
   if found is some(layer) and expected is some(pixels) {
     // A forged file may list one color twice, and so cut a stroke in two.

@@ -139,7 +139,7 @@ pub fn apply(original: Picture, inks: [Ink], marked: [Size]) -> Layer fails Abse
     inks.has(absent.ink) and not is_present(absent.ink, original) and is_nearest(absent, original)
   }
 
-  if inks.is_empty() { return Layer {} }
+  if inks.is_empty() { return Layer.empty() }
   for ink in inks { check_present(ink, original) }
 
   var is_marked = List.filled(original.pixel_count(), false)
@@ -171,6 +171,7 @@ fn check_present(ink: Ink, original: Picture) fails Absent {
 }
 
 fn inked_row(original: Picture, inks: [Ink], is_marked: [Bool], y: Size) -> List<Stroke> {
+  claim layer.is_in_order(result)
   claim every x in 0..original.width {
     if is_marked[y * original.width + x] {
       drawn_at(result, x) is none
@@ -186,11 +187,7 @@ fn inked_row(original: Picture, inks: [Ink], is_marked: [Bool], y: Size) -> List
     position = y * original.width + x
     if is_marked[position] { continue }
     color = ink_for(inks, original.color(position)) else continue
-    if strokes.last() is some(last) and last.end == x and last.color == color {
-      strokes[strokes.size - 1].end += 1
-    } else {
-      strokes.push(Stroke { start: u16(x), end: u16(x + 1), color })
-    }
+    layer.add(edit strokes, Stroke { start: u16(x), end: u16(x + 1), color })
   }
 
   strokes

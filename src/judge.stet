@@ -13,7 +13,7 @@ pub data Request {
   original: Picture,
   budget: Size,
   marked: List<Size>,
-  inked: Layer = Layer {},
+  inked: Layer = Layer.empty(),
   is_gray: Bool = false,  // whether no restored pixel may have color
 }
 

@@ -5,15 +5,29 @@ import ./picture { Color }
 // The pixels of a row from `start` up to `end`, in one color.
 pub data Stroke { start: u16, end: u16, color: Color }
 
-// Each row's strokes, from left to right. With no pixels, there are no rows either.
-pub data Layer { rows: List<List<Stroke>> = [] }
+// Each row's strokes. With no pixels, there are no rows either.
+pub type Layer { pub readonly rows: List<List<Stroke>> }
+  claim every row in @rows { is_in_order(row) }
+
+// Whether the strokes go from left to right, and none is empty or overlaps another.
+pub spec fn is_in_order(strokes: [Stroke]) -> Bool {
+  (every stroke in strokes { stroke.start < stroke.end })
+    and every i in 1..strokes.size { strokes[i - 1].end <= strokes[i].start }
+}
+
+pub fn Layer.empty() -> Layer { Layer { rows: [] } }
 
 pub fn Layer.of(take rows: List<List<Stroke>>) -> Layer {
-  if rows.all(row => row.is_empty()) { Layer {} } else { Layer { rows } }
+  proved require every row in rows { is_in_order(row) }
+
+  if rows.all(row => row.is_empty()) { Layer.empty() } else { Layer { rows } }
 }
 
 // Adds a stroke on the right of a row, as part of the last one if it carries that on.
 pub inline fn add(edit row: List<Stroke>, stroke: Stroke) {
+  require (row.last()?.end else 0) <= stroke.start < stroke.end
+  claim if is_in_order(old row) { is_in_order(row) }
+
   if row.last() is some(last) and last.end == stroke.start and last.color == stroke.color {
     row[row.size - 1].end = stroke.end
   } else {

@@ -174,7 +174,7 @@ pub type Background {
 pub fn Background.of(
   original: read Picture,
   marked: [Size],
-  inked: Layer = Layer {},
+  inked: Layer = Layer.empty(),
 ) -> Background {
   from original
 

@@ -21,8 +21,8 @@ pub data Sketch {
   lattice: Lattice,
   palette: Palette,
   kept: List<u8?>,  // for each node, its color's place in the palette, or none if it isn't kept
-  essentials: Layer = Layer {},  // the pixels that the teacher marked, in their own colors
-  inked: Layer = Layer {},  // the pixels that the inks take, in the inks' colors
+  essentials: Layer = Layer.empty(),  // the pixels that the teacher marked, in their own colors
+  inked: Layer = Layer.empty(),  // the pixels that the inks take, in the inks' colors
   version: Version = :settling,
 } where version.holds_ink or inked.rows.is_empty()
 

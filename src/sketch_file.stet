@@ -88,13 +88,13 @@ pub fn decode(file: [u8]) -> Sketch fails Problem {
   kept = kept_code.read(edit reader, lattice.columns(), lattice.rows(), palette.size)
   if kept.any(shade => shade is some(index) and index >= palette.size) { fail Problem.damaged }
 
-  essentials = essential_code.code(edit reader, lattice.width, lattice.height, Layer {})
+  essentials = essential_code.code(edit reader, lattice.width, lattice.height, Layer.empty())
     else fail Problem.damaged
 
-  var inked = Layer {}
+  var inked = Layer.empty()
   if version.holds_ink {
-    inked =
-      ink_code.code(edit reader, lattice.width, lattice.height, Layer {}) else fail Problem.damaged
+    inked = ink_code.code(edit reader, lattice.width, lattice.height, Layer.empty())
+      else fail Problem.damaged
   }
 
   if not reader.is_at_end() { fail Problem.damaged }

@@ -51,7 +51,7 @@ test "a sketch with every color, on the widest picture, reads back" {
 test "a marked rectangle of one color takes only a few bytes" {
   var marked = sample()
   marked.essentials = dotted(13, 9, 70, i => (13 * (1 + i / 10) + i % 10, white))
-  expect encode(marked).size <= encode(Sketch { ..marked, essentials: Layer {} }).size + 8
+  expect encode(marked).size <= encode(Sketch { ..marked, essentials: Layer.empty() }).size + 8
 }
 
 test "a file that's cut short, added to or changed in any bit is refused" {

@@ -74,7 +74,7 @@ Any other picture is searched. If over 5% of the budget is left and it isn't exa
 ## How it works
 
 - **Restoring.** Pixels are kept on a lattice. Its other nodes are filled by averaging neighbors, on coarse grids first (`spread`), and the pixels between nodes are blended from them (`lattice`, `sketch`).
-- **Inking.** The pixels that the inks take (`inks`) are laid on top as strokes (`layer`), and the search aims for the picture with them and the essential pixels painted over (`marks`). Each is coded by its neighbors, and a blank stretch in one step (`ink_code`).
+- **Inking.** The pixels that the inks take (`inks`) are laid on top as strokes (`layer`), and the search aims for the picture with them and the essential pixels painted over (`background`). Each is coded by its neighbors, and a blank stretch in one step (`ink_code`).
 - **Graying.** With `--gray`, the picture is turned gray once the marks and inks have their pixels (`gray`). The search and the file are the same as for any other picture.
 - **Tracing.** A drawing in flat colors keeps its edges (`tracing`). If spreading from those would tint the paper, it keeps its shapes' insides too. A tracing that fits is sent with no search.
 - **Choosing.** Otherwise the encoder adds pixels where the picture is badly restored (`placing`). Then, in rounds, it tunes the palette (`tuning`), nudges pixels to better places and colors (`moves`), and trades the least useful ones for better ones. It measures each change in a window around it (`draft`, `influence`, `settling`), prices its bits (`pricing`), and measures each batch on the whole picture that its file restores (`standing`). Several lattices and palette sizes compete (`search`, `trial`), and so do finer lattices if bytes are left. The winner's file is checked (`judge`).

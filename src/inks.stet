@@ -1,6 +1,7 @@
 // The inks that the teacher names, and which pixels each of them takes.
 import codec
 import parallel
+import ./cover { hidden_by }
 import ./ink_code { max_inks }
 import ./judge { Request, is_faithful }
 import ./layer { Layer, Stroke, drawn_at }
@@ -142,13 +143,7 @@ pub fn apply(original: Picture, inks: [Ink], marked: [Size]) -> Layer fails Abse
   if inks.is_empty() { return Layer.empty() }
   for ink in inks { check_present(ink, original) }
 
-  var is_marked = List.filled(original.pixel_count(), false)
-  for index, position in marked {
-    invariant every at in 0..is_marked.size { is_marked[at] == marked[..index].has(at) }
-
-    is_marked[position] = true
-  }
-
+  is_marked = hidden_by(original, marked, Layer.empty())
   Layer.of(parallel.filled_by(original.height, y => inked_row(original, inks, is_marked, y)))
 }
 

@@ -1,8 +1,8 @@
 // Decides which file is the best so far. The search may propose anything, but a file gets past here
 // only by what the real decoder makes of its bytes.
+import ./cover { hidden_by, is_covered }
 import ./lattice { Lattice }
 import ./layer { Layer, Stroke }
-import ./marks { is_covered }
 import ./picture { Picture, exact_error, is_gray, squared_error }
 import ./sketch { Palette, Sketch, Version }
 import ./sketch_file
@@ -132,7 +132,7 @@ pub fn Best.check_sole_color(self) {
   claim if restored_from(@file) returns restored { keeps_sole_color(restored, @request) }
 
   original = @request.original
-  is_hidden = marks.hidden_by(original, @request.marked, @request.inked)
+  is_hidden = hidden_by(original, @request.marked, @request.inked)
   sole = original.color(is_hidden.find(false) else return)
   for at in 0..is_hidden.size {
     if not is_hidden[at] and original.color(at) != sole { return }

@@ -4,9 +4,9 @@
 // depend on the picture, so several of each get a short trial, on all cores, and the winner gets
 // the rest of the rounds. The file doesn't depend on how many cores there are.
 import parallel
+import ./background { Background }
 import ./judge { Best, Request }
 import ./lattice { Lattice }
-import ./marks { Background }
 import ./picture { Picture, Side, max_side }
 import ./sketch { max_colors }
 import ./sketch_file

@@ -4,9 +4,9 @@
 // from node values `v` is exactly `v·weigh(v) - 2 v·sums + a constant`, apart from rounding, where
 // `sums` adds up the original under each tent, and `weigh` accounts for how the tents overlap.
 import cpu/simd512
+import ./background { Background }
 import ./free_nodes { window_side }
 import ./lattice { Axis, Lattice, Planes, Span }
-import ./marks { Background }
 
 // Red, green and blue, before rounding. It may be a color, or a change to one.
 pub type Tone = [F32; 3]

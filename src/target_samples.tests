@@ -1,6 +1,6 @@
 // The target of a picture with no marked pixels, for the tests of several modules.
+import ./background { Background }
 import ./lattice { Lattice }
-import ./marks { Background }
 import ./picture { Picture }
 import ./target { Target }
 

@@ -2,10 +2,11 @@
 //
 // Each area is then fenced in by its own color, so it comes back as it was, however small or pale
 // it is. An edge takes a few bits for each pixel of its length.
+import ./background { Background, paper_of }
+import ./cover { hidden_by }
 import ./judge { Request, restored_from }
 import ./lattice { Lattice }
 import ./layer { drawn_at }
-import ./marks { Background }
 import ./picture { Color, Picture }
 import ./sketch { Sketch }
 import ./sketch_file
@@ -78,7 +79,9 @@ fn largest_miss(restored: Picture, request: Request) -> Int {
 
 // Returns none if the picture has no edge, or more colors than a palette can hold.
 fn sketch_of(request: Request, style: Style) -> Sketch? {
-  (page, paper) = Background.flat(request.original, request.marked, request.inked)
+  is_hidden = hidden_by(request.original, request.marked, request.inked)
+  paper = paper_of(request.original, is_hidden)
+  page = flat_background(request.original, is_hidden, paper)
   (width, height) = (request.original.width, request.original.height)
   var shades = Map<Color, u8>(), kept = List<u8?>.filled(width * height, none)
   for y in 0..height {
@@ -99,6 +102,24 @@ fn sketch_of(request: Request, style: Style) -> Sketch? {
 
   if shades.size < 2 { return none }
   request.sketch(Lattice { width, height, spacing: 1 }, shades.keys(), kept)
+}
+
+// Paints over the hidden pixels in flat colors, which add few edges to trace. Each hidden stretch
+// of a row gets the color that's at both its ends, or else the paper's.
+fn flat_background(original: read Picture, is_hidden: [Bool], paper: Color) -> Background {
+  from original
+
+  Background.painted_by(original, is_hidden, (_, hidden, edit row) => {
+    var end: Size = 0
+    while hidden[end..].find(true) is some(gap) {
+      start = end + gap
+      end = start + (hidden[start..].find(false) else hidden.size - start)
+      is_between =
+        start > 0 and end < hidden.size and color_in(row, start - 1) == color_in(row, end)
+      color = if is_between { color_in(row, end) } else { paper }
+      for x in start..end { row.chunk(x, 3).copy_from(color) }
+    }
+  })
 }
 
 inline fn color_in(row: [u8], x: Size) -> Color { [row[3 * x], row[3 * x + 1], row[3 * x + 2]] }

@@ -1,9 +1,9 @@
 // A search on one lattice, with one size of palette.
 import random { Rng }
+import ./background { Background }
 import ./draft { Draft }
 import ./judge { Request }
 import ./lattice { Lattice }
-import ./marks { Background }
 import ./moves
 import ./palette
 import ./picture { Side }

@@ -4,9 +4,9 @@
 // depend on the picture, so several of each get a short trial, on all cores, and the winner gets
 // the rest of the rounds. The file doesn't depend on how many cores there are.
 import parallel
+import ./background { background_of }
 import ./judge { Best, Request }
 import ./lattice { Lattice }
-import ./marks
 import ../picture { Picture, Side, max_side }
 import ./sketch { Sketch, max_colors }
 import ./sketch_file
@@ -35,7 +35,7 @@ const max_finer_nodes = 1 << 22
 pub data OverBudget { needed: Size }
 
 pub fn best_file(request: read Request, rounds: Size) -> Best fails OverBudget {
-  background = marks.background(request.original, request.marked, request.inked)
+  background = background_of(request.original, request.marked, request.inked)
   plain = plain_sketch(request, background)
   var best = Best.of(request, plain) else fail OverBudget { needed: sketch_file.encode(plain).size }
   if best.error == 0 { return best }

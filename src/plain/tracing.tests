@@ -1,8 +1,8 @@
 // Traces a drawing in flat colors, by keeping the pixels on both sides of every edge.
+import ./background { hidden_by, paper_of }
 import ./judge { Best, Request }
 import ./lattice { Lattice }
-import ./marks
-import ../picture { Color }
+import ../picture { Color, Picture }
 import ./sketch { Sketch, max_colors }
 import ./spread { each_neighbor }
 
@@ -33,7 +33,9 @@ pub fn best_for(request: read Request) -> Best? {
 // Returns none if the picture has no edge, or more colors than a palette can hold.
 pub fn sketch_of(request: Request, style: Style) -> Sketch? {
   (width, height) = (request.original.width, request.original.height)
-  (page, paper) = marks.flat_background(request.original, request.marked, request.inked)
+  is_hidden = hidden_by(request.original, request.marked, request.inked)
+  paper = paper_of(request.original, is_hidden)
+  page = flat_background(request.original, is_hidden, paper)
   var palette = List<Color>(), kept = List<u8?>.filled(width * height, none)
   for at in 0..kept.size {
     (color, x, y) = (page.color(at), at % width, at / width)
@@ -58,4 +60,18 @@ pub fn sketch_of(request: Request, style: Style) -> Sketch? {
     inked: request.inked,
     version: if request.has_ink() { :inked } else { :settling },
   }
+}
+
+// A hidden pixel gets the color that shows on both its left and its right, or else the paper's.
+fn flat_background(original: Picture, is_hidden: [Bool], paper: Color) -> Picture {
+  var painted = original
+  for position in 0..is_hidden.size {
+    if not is_hidden[position] { continue }
+    row = List<Size>.filled_by(original.width, x => position - position % original.width + x)
+    left = row.last_where(at => at < position and not is_hidden[at]).map(at => original.color(at))
+    right = row.first_where(at => at > position and not is_hidden[at]).map(at => original.color(at))
+    painted.paint(position, if left == right { left else paper } else { paper })
+  }
+
+  painted
 }

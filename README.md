@@ -77,7 +77,7 @@ Any other picture is searched. If over 5% of the budget is left and it isn't exa
 - **Inking.** The pixels that the inks take (`inks`) are laid on top as strokes (`layer`), and the search aims for the picture with them and the essential pixels painted over (`background`). Each is coded by its neighbors, and a blank stretch in one step (`ink_code`).
 - **Graying.** With `--gray`, the picture is turned gray once the marks and inks have their pixels (`gray`). The search and the file are the same as for any other picture.
 - **Tracing.** A drawing in flat colors keeps its edges (`tracing`). If spreading from those would tint the paper, it keeps its shapes' insides too. A tracing that fits is sent with no search.
-- **Choosing.** Otherwise the encoder adds pixels where the picture is badly restored (`placing`). Then, in rounds, it tunes the palette (`tuning`), nudges pixels to better places and colors (`moves`), and trades the least useful ones for better ones. It measures each change in a window around it (`draft`, `influence`, `settling`), prices its bits (`pricing`), and measures each batch on the whole picture that its file restores (`standing`). Several lattices and palette sizes compete (`search`, `trial`), and so do finer lattices if bytes are left. The winner's file is checked (`judge`).
+- **Choosing.** Otherwise the encoder adds pixels where the picture is badly restored (`placing`). Then, in rounds, it tunes the palette (`tuning`), nudges pixels to better places and colors (`moves`), and trades the least useful ones for better ones. It measures each change in a window around it (`draft`, `influence`, `settling`), prices its bits (`pricing`), and measures each batch on the whole picture that its file restores (`standing`). Several lattices and palette sizes compete (`race`, `trial`), and so do finer lattices if bytes are left. The winner's file is checked (`judge`).
 - **Writing.** An arithmetic coder stores positions and colors in about 4 to 6 bits a pixel. The format is at the top of src/sketch_file.stet. It has three versions. The third is used only for ink, and the second only for a picture whose colors take longer to settle.
 
 The busy parts are vector code. src/plain has a plain version of the same method, which is easier to read, and which only the tests use.

@@ -91,7 +91,7 @@ The proofs are about runs that finish. None of them says that the program can't 
 - **The preview.** `encode` and `decode` draw it from the file's bytes in the same way, so the same file gives the same preview. Its left half is the decoded picture. The dots and the ink on the right are only tested, and so is getting the same pixels on another processor.
 - **The error.** The search goes by the exact sum of the squared differences between the decoded picture and the original, or its gray copy with `--gray`. A round of moves is kept only if it lowers that error. A larger `--rounds` never gives a larger error, though a larger `--budget` can.
 - **The tracing.** If one is found, for a picture of up to 2048 × 2048, nothing takes its place but an exact file. It's measured on every run, and is sent only if every pixel that isn't inked is within two shades. That one is found for a drawing in flat colors is only tested.
-- **The winner.** Unless the picture is traced, or its plainest file is exact, several lattices and palettes each get a short trial. The one with the least error gets the remaining rounds, and the saved file is no worse than its result. If that trial is inexact and leaves over 5% of the budget, a lattice of every pixel was tried too, for a picture of up to 2048 × 2048. That the search finds a good picture, or uses the budget, isn't proved: see the [limits](#thin-lines-and-small-details) above.
+- **The winner.** Unless the picture is traced, or its smallest file is exact, several lattices and palettes each get a short trial. The one with the least error gets the remaining rounds, and the saved file is no worse than its result. If that trial is inexact and leaves over 5% of the budget, a lattice of every pixel was tried too, for a picture of up to 2048 × 2048. That the search finds a good picture, or uses the budget, isn't proved: see the [limits](#thin-lines-and-small-details) above.
 - **The marks.** The essential pixels are exactly those that are in an area or aren't white in a mask, and every mask marks at least one.
 - **The ink.** The inked pixels are exactly those that aren't essential and are within an ink's tolerance. Each gets the nearest such ink, or the first in a tie. An ink is refused for having no pixel just when none is within its tolerance, and the picture's nearest color is then found.
 - **The gray.** With `--gray`, the search aims for each pixel's gray, with the same budget, marks and ink. `--gray` is refused just when an essential pixel, or an ink that takes a pixel, isn't gray. Without it, the search aims for the picture as it was read.
@@ -100,7 +100,7 @@ The proofs are about runs that finish. None of them says that the program can't 
   - a PNG or a small file that can't be decoded
   - marks that don't fit the picture, a mask that marks nothing, or an ink with no pixel
   - an exact color that `--gray` can't keep
-  - a budget below the size of the plainest file. That size itself is accepted. That this file is small, with just one color and the essential and inked pixels, is only tested.
+  - a budget below the size of the smallest file. That size itself is accepted. That this file is small, with just one color and the essential and inked pixels, is only tested.
 - **Success.** `encode` and `decode` give exit code 0 only if their outputs were saved.
 - **Damage.** `decode` saves nothing unless the file's checksum is right, and a change to any one byte is always refused. Other damage is only tested, and could pass the checksum by a rare chance.
 - **Overwriting.** Nothing is saved until the system has said that the output is neither an input nor another output that has been written. Without `--force`, it has also said that no ordinary file with bytes in it is there, both before the inputs were read and after. Another program, or a second run of this one, could still put a file there just before the save.

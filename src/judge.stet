@@ -127,7 +127,7 @@ pub spec fn keeps_sole_color(restored: Picture, request: Request) -> Bool {
   }
 }
 
-// This is only for the file that's sent, since a trial may do worse than the plainest file.
+// This is only for the file that's sent, since a trial may do worse than the smallest file.
 pub fn Best.check_sole_color(self) {
   claim if restored_from(@file) returns restored { keeps_sole_color(restored, @request) }
 
@@ -141,7 +141,7 @@ pub fn Best.check_sole_color(self) {
   restored = restored_from(@file)
   for at in 0..is_hidden.size {
     if not is_hidden[at] and restored.color(at) != sole {
-      panic("the plainest file has the one color")
+      panic("the smallest file has the one color")
     }
   }
 }

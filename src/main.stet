@@ -172,7 +172,11 @@ fn encode(source: cli.File, file: cli.File, preview_file: cli.File, options: Enc
   }
 
   drawn = preview_png(best.sketch())
+  prove sketch_file.decode(best.file) returns sketch and is_preview(drawn, sketch)
+
   if not options.force { check_vacant([file, preview_file]) }
+  prove is_no_input(file.path())
+  prove is_no_input(preview_file.path())
   save_with_preview(file, best.file, preview_file, drawn)
   if not is_stdout(file) and not is_stdout(preview_file) {
     Console.print(summary(request, options, best))

@@ -28,6 +28,10 @@ pub fn Picture.filled(width: Size, height: Size, color: Color) -> Picture {
 
 pub fn Picture.pixel_count(self) -> Size { @samples.size / 3 }
 
+// Whether it's of a size that's promised a tracing, and a lattice of every pixel. The claims take
+// the size from here, and not from the limits in the code that they check.
+pub spec fn Picture.is_small_enough_for_details(self) -> Bool { @width * @height <= 2048 * 2048 }
+
 pub fn Picture.color(self, position: Size) -> Color {
   [@samples[3 * position], @samples[3 * position + 1], @samples[3 * position + 2]]
 }

@@ -37,7 +37,7 @@ pub fn best_trial(request: read Request, background: Background, room: Size) -> 
   // Bytes aren't left beside an inexact picture until a lattice of every pixel has been tried.
   claim if result is some(winner) and winner.best.error > 0 and winner.settings.spacing > 1 {
     20 * winner.best.file.size >= 19 * request.budget
-      or request.original.width * request.original.height > 2048 * 2048
+      or not request.original.is_small_enough_for_details()
       or any race(_, _, _, entrants) returned _ {
         any tried in entrants { tried.spacing == 1 }
       }

@@ -11,31 +11,32 @@ import ./sketch_file
 import ./tracing
 import ./trial { Trial, empty_sketch, target_for }
 
-// The largest lattice that's traced, since each node takes time and memory.
-const max_finer_nodes = 1 << 22
-
 // Even a picture of one color, with the essential and inked pixels on it, takes `needed` bytes.
 pub data OverBudget { needed: Size }
 
 // What's known before the last rounds: a file that took no search, which is a tracing or else the
-// plainest, and the trial that won, if one was needed and could.
+// smallest, and the trial that won, if one was needed and could.
 data Start { direct: Best, leader: Trial? }
 
 pub fn best_file(request: read Request, rounds: Size) -> Best fails OverBudget {
   claim if succeeds { result.request == request }
 
-  // It refuses only if even the plainest file is too large, and says how large that is.
-  claim if plainest(request) returns plain {
-    if plain.size > request.budget { fails OverBudget { needed: plain.size } } else { succeeds }
+  // It refuses only if even the smallest file is too large, and says how large that is.
+  claim if smallest_for(request) returns smallest {
+    if smallest.size > request.budget {
+      fails OverBudget { needed: smallest.size }
+    } else {
+      succeeds
+    }
   }
 
-  // The judge never drops the winner, unless the plainest file is as good.
+  // The judge never drops the winner, unless the smallest file is as good.
   claim if succeeds {
     Start.of(request) returns start and result.error == start.error_after(rounds)
   }
 
   // Nothing takes a tracing's place but an exact file.
-  claim if succeeds and request.original.width * request.original.height <= 2048 * 2048 {
+  claim if succeeds and request.original.is_small_enough_for_details() {
     if tracing.file_for(request) returns traced and traced is some(close) {
       result.error == 0 or result.file == close
     }
@@ -71,8 +72,10 @@ pub proof fn more_rounds_are_never_worse(request: Request, fewer: Size, more: Si
 
 // A teacher who's refused can ask again with the budget that the refusal named.
 pub proof fn the_needed_budget_is_enough(request: Request) {
-  claim if plainest(request) returns plain {
-    if plainest(Request { ..request, budget: plain.size }) returns again { again == plain }
+  claim if smallest_for(request) returns smallest {
+    if smallest_for(Request { ..request, budget: smallest.size }) returns again {
+      again == smallest
+    }
   }
 }
 
@@ -83,11 +86,11 @@ fn Start.of(request: read Request) -> Start fails OverBudget {
       and if result.leader is some(leader) { leader.best.request == request }
   }
 
-  claim if plainest(request) returns plain {
-    if plain.size > request.budget {
-      fails OverBudget { needed: plain.size }
+  claim if smallest_for(request) returns smallest {
+    if smallest.size > request.budget {
+      fails OverBudget { needed: smallest.size }
     } else {
-      succeeds and (result.direct.file == plain or result.is_traced())
+      succeeds and (result.direct.file == smallest or result.is_traced())
     }
   }
 
@@ -95,40 +98,43 @@ fn Start.of(request: read Request) -> Start fails OverBudget {
     any best_trial(_, _, _) returned winner { identical(result.leader, winner) }
   }
 
-  claim if succeeds and request.original.width * request.original.height <= 2048 * 2048 {
+  claim if succeeds and request.original.is_small_enough_for_details() {
     if tracing.file_for(request) returns traced and traced is some(close) {
       result.leader is none and (result.direct.error == 0 or result.direct.file == close)
     }
   }
 
   background = Background.of(request.original, request.marked, request.inked)
-  file = plain_file(request, background)
-  plain = Best.of(request, file) else fail OverBudget { needed: file.size }
-  if plain.error == 0 { return Start { direct: plain, leader: none } }
+  smallest = smallest_in_budget(request, background)
+  if smallest.error == 0 { return Start { direct: smallest, leader: none } }
 
   // No trial may beat a tracing, since a lost dot is less error than paper that's off by a shade.
-  if request.original.pixel_count() <= max_finer_nodes
-      and tracing.file_for(request) is some(traced) {
-    return Start { direct: Best.of(request, traced) else panic("a tracing fits"), leader: none }
-  }
+  if tracing.best_for(request) is some(traced) { return Start { direct: traced, leader: none } }
 
-  Start { direct: plain, leader: best_trial(request, background, request.budget - plain.file.size) }
+  room = request.budget - smallest.file.size
+  Start { direct: smallest, leader: best_trial(request, background, room) }
 }
 
-// A file may go without a search if it's within two shades at every pixel.
+// A file may go without a race if it's as close as a tracing has to be.
 spec fn Start.is_traced(self) -> Bool {
-  @leader is none
-    and if judge.restored_from(@direct.file) returns restored {
-      tracing.is_within(restored, @direct.request, 2)
-    }
+  @leader is none and tracing.is_close(@direct.file, @direct.request)
 }
 
-fn plainest(request: Request) -> List<u8> {
-  plain_file(request, Background.of(request.original, request.marked, request.inked))
+// This is the only refusal that a search gives.
+fn smallest_in_budget(request: read Request, background: Background) -> Best fails OverBudget {
+  from request
+
+  file = smallest_file(request, background)
+  Best.of(request, file) else fail OverBudget { needed: file.size }
+}
+
+// The same as `smallest_file`, for claims.
+fn smallest_for(request: Request) -> List<u8> {
+  smallest_file(request, Background.of(request.original, request.marked, request.inked))
 }
 
 // Returns the smallest file that the request allows, which has one color and no kept pixels.
-fn plain_file(request: Request, background: Background) -> List<u8> {
+fn smallest_file(request: Request, background: Background) -> List<u8> {
   empty = empty_sketch(request, target_for(background, max_side), 1)
   sketch_file.encode(empty.in_oldest_version())
 }

@@ -4,13 +4,16 @@
 // it is. An edge takes a few bits for each pixel of its length.
 import ./background { Background, paper_of }
 import ./cover { hidden_by }
-import ./judge { Request, restored_from }
+import ./judge { Best, Request, restored_from }
 import ./lattice { Lattice }
 import ./layer { drawn_at }
 import ./picture { Color, Picture }
 import ./sketch { Sketch }
 import ./sketch_file
 import ./standing { Standing }
+
+// The largest picture that's traced, since each pixel is a node, which takes time and memory.
+const max_pixels = 1 << 22
 
 // How many shades a tracing may be off by, at any pixel.
 const max_miss = 2
@@ -24,8 +27,13 @@ table Style | is_solid: Bool | has_frame: Bool {
   framed    | true           | true
 }
 
-// Whether every sample that isn't inked is within this many shades of the original's.
-pub spec fn is_within(restored: Picture, request: Request, shades: Int) -> Bool {
+// Whether the pupils get every pixel that isn't inked within two shades. This is the promise that
+// `max_miss` has to keep, so it has a number of its own.
+pub spec fn is_close(file: [u8], request: Request) -> Bool {
+  if restored_from(file) returns restored { is_within(restored, request, 2) }
+}
+
+spec fn is_within(restored: Picture, request: Request, shades: Int) -> Bool {
   every y in 0..request.original.height { is_row_within(restored, request, y, shades) }
 }
 
@@ -39,23 +47,30 @@ spec fn is_row_within(restored: Picture, request: Request, y: Int, shades: Int) 
   }
 }
 
-spec fn will_do(file: [u8], request: Request) -> Bool {
-  file.size <= request.budget
-    and if restored_from(file) returns restored { is_within(restored, request, 2) }
+// Returns the tracing to send, or none if the picture is too large or `file_for` finds none.
+pub fn best_for(request: read Request) -> Best? {
+  from request
+  claim if result is some(best) { best.request == request and is_close(best.file, request) }
+  claim if request.original.is_small_enough_for_details() and file_for(request) returns traced {
+    if traced is some(file) { result is some(best) and best.file == file }
+  }
+
+  if request.original.pixel_count() > max_pixels { return none }
+  Best.of(request, try file_for(request)) else panic("a tracing fits")
 }
 
 // Returns the closest tracing that fits the budget, or none if there's none that's close enough.
 pub fn file_for(request: Request) -> List<u8>? {
-  claim if result is some(file) { will_do(file, request) }
+  claim if result is some(file) { file.size <= request.budget and is_close(file, request) }
 
-  var closest: List<u8>? = none, least_miss = max_miss + 1
+  var closest: List<u8>? = none, least_miss = Int.max_value()
   for style in Style.all {
-    invariant least_miss <= 3 and if closest is some(file) { will_do(file, request) }
+    invariant if closest is some(file) { file.size <= request.budget and is_close(file, request) }
 
     traced = sketch_of(request, style) else break
     file = (Standing.of(request, sketch_file.encode(traced)) else break).file_to_send()
     miss = largest_miss(restored_from(file), request)
-    if miss < least_miss { (closest, least_miss) = (file, miss) }
+    if miss <= max_miss and miss < least_miss { (closest, least_miss) = (file, miss) }
     if miss == 0 { break }
   }
 

@@ -27,8 +27,8 @@ const trial_rounds = 5
 // run out of places worth keeping, as with a line that's thinner than its lattice can show.
 const spare_percent = 5
 
-// The largest lattice that's traced, or tried for the sake of spare bytes, since each node takes
-// time and about 90 bytes of memory. It has every pixel of a picture of 2048 x 2048.
+// The largest lattice that's tried for the sake of spare bytes, since each node takes time and
+// about 90 bytes of memory. It has every pixel of a picture of 2048 x 2048.
 const max_finer_nodes = 1 << 22
 
 // Even a picture of one color, with the essential and inked pixels on it, takes `needed` bytes.
@@ -36,13 +36,11 @@ pub data OverBudget { needed: Size }
 
 pub fn best_file(request: read Request, rounds: Size) -> Best fails OverBudget {
   background = background_of(request.original, request.marked, request.inked)
-  plain = plain_sketch(request, background)
-  var best = Best.of(request, plain) else fail OverBudget { needed: sketch_file.encode(plain).size }
+  smallest = smallest_sketch(request, background)
+  var best = Best.of(request, smallest)
+    else fail OverBudget { needed: sketch_file.encode(smallest).size }
   if best.error == 0 { return best }
-  if request.original.pixel_count() <= max_finer_nodes
-      and tracing.best_for(request) is some(traced) {
-    return traced
-  }
+  if tracing.best_for(request) is some(traced) { return traced }
 
   var winner = best_trial(request, background, request.budget - best.file.size) else return best
   for _ in 0..rounds {
@@ -55,7 +53,7 @@ pub fn best_file(request: read Request, rounds: Size) -> Best fails OverBudget {
 }
 
 // Returns the smallest sketch that the request allows, which has one color and no kept pixels.
-fn plain_sketch(request: Request, background: Picture) -> Sketch {
+fn smallest_sketch(request: Request, background: Picture) -> Sketch {
   empty_sketch(request, target_for(background, max_side), 1).in_oldest_version()
 }
 

@@ -9,10 +9,12 @@ import ./spread { each_neighbor }
 // A solid tracing also keeps all that isn't paper, and a framed one the picture's border too.
 pub type Style = outline | solid | framed
 
-// Returns the closest tracing that fits, if no sample is over two shades off. A tie goes to the
-// first, and the styles stop at one that doesn't fit.
+// Returns the closest tracing that fits, if the picture isn't too large and no sample is over two
+// shades off. A tie goes to the first, and the styles stop at one that doesn't fit.
 pub fn best_for(request: read Request) -> Best? {
   from request
+
+  if request.original.pixel_count() > 2048 * 2048 { return none }
 
   var wanted = copy request.original
   for position, ink in request.inked { wanted.paint(position, ink else continue) }

@@ -12,7 +12,6 @@ import ./lattice { Planes }
 import ./palette { Swatches, squared_distance }
 import ./sketch { Sketch }
 import ./sketch_file
-import ./spread { each_neighbor }
 import ./target { Target, Tone, tone_by }
 
 // The most bits that choosing another shade is expected to save.
@@ -251,4 +250,13 @@ pub fn Draft.apply(edit self, wanted: Edit) {
 
 fn Draft.shift_to(self, node: Size, shade: u8) -> Tone {
   tone_by(channel => F32(@sketch.palette[shade][channel]) - @colors[channel][node])
+}
+
+// Visits the nodes to the left, to the right, above and below.
+pub inline fn each_neighbor(node: Size, columns: Size, node_count: Size, visit: fn(Size)) {
+  x = node % columns
+  if x > 0 { visit(node - 1) }
+  if x + 1 < columns { visit(node + 1) }
+  if node >= columns { visit(node - columns) }
+  if node + columns < node_count { visit(node + columns) }
 }

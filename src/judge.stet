@@ -1,5 +1,8 @@
-// Decides which file is the best so far. The search may propose anything, but a file gets past here
-// only by what the real decoder makes of its bytes.
+// What the teacher asks for (`Request`), and the check that a file meets it (`Best`). The search
+// may propose anything, but a file gets past here only by what the real decoder makes of its bytes.
+//
+// That check restores the whole picture, so it's kept for the few files that might be sent. A trial
+// compares its hundreds of files by `Standing` (standing.stet), which checks only size and error.
 import ./cover { hidden_by, is_covered }
 import ./lattice { Lattice }
 import ./layer { Layer, Stroke }

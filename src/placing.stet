@@ -4,9 +4,8 @@
 // is weighed by its cost: the error that it adds, plus its bits at the draft's price.
 import parallel
 import random { Rng }
-import ./draft { Draft, Edit }
+import ./draft { Draft, Edit, each_neighbor }
 import ./sketch { Sketch }
-import ./spread { each_neighbor }
 import ./target { Target }
 
 // How many places are tried for each pixel that's wanted.

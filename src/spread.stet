@@ -196,14 +196,6 @@ inline fn Level.is_settled(self, corrections: [Vector]) -> Bool {
   largest.all(size => size <= settled_correction)
 }
 
-pub inline fn each_neighbor(node: Size, columns: Size, node_count: Size, visit: fn(Size)) {
-  x = node % columns
-  if x > 0 { visit(node - 1) }
-  if x + 1 < columns { visit(node + 1) }
-  if node >= columns { visit(node - columns) }
-  if node + columns < node_count { visit(node + columns) }
-}
-
 // Finds the first coarse level's values from its pull.
 simd fn Spreader.solve_coarse(self, edit works: [Work], edit scratch: [Vector]) {
   for depth in 1..works.size {

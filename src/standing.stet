@@ -1,7 +1,8 @@
 // A trial's best file so far, which gives way only to one that fits and has less error.
 //
 // It measures what the decoder reads from the file, but a row at a time, with no whole picture. It
-// keeps the sketch and its nodes' colors for the next draft.
+// keeps the sketch and its nodes' colors for the next draft. It doesn't check exact colors, so a
+// file still has to become a `Best` (judge.stet) before it's sent.
 import parallel
 import ./judge { Request, has_error, restored_from, sketch_in }
 import ./lattice { Band, Enlarger, Planes }

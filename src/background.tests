@@ -1,5 +1,6 @@
 import random
-import ./layer_samples { Blot, blotted, layer_of }
+import ./layer_samples { Blot, blotted, covered_by, layer_of }
+import ./picture_samples { noise }
 import ./plain/background as plain
 
 type Length = Int where 1 <= it <= 4
@@ -15,7 +16,7 @@ test "the background has no trace of a marked line" {
 
 test "the background is the plain version's" (width: Length, height: Length, picks: u16, seed: u8) {
   var rng = random.new(seed)
-  original = Picture { width, height, samples: rng.bytes(3 * width * height) }
+  original = noise(width, height, edit rng)
   marked = List<Size>.filled_by(width * height, at => at).filter(at => (picks >> at) & 1 == 1)
   (background, expected) = (Background.of(original, marked), plain.background_of(original, marked))
   for y in 0..height { expect background.row(y) == expected.row(y) }
@@ -45,19 +46,13 @@ test "the background under ink is the plain version's" (
   seed: u8,
 ) {
   var rng = random.new(seed)
-  original = Picture { width, height, samples: rng.bytes(3 * width * height) }
+  original = noise(width, height, edit rng)
   inked = blotted(width, height, blots)
   marked =
     List<Size>.filled_by(inked.size, at => at).filter(at => inked[at] is none and rng.below(9) == 0)
   background = Background.of(original, marked, layer_of(width, inked))
   expected = plain.background_of(original, marked, inked)
   for y in 0..height { expect background.row(y) == expected.row(y) }
-}
-
-// Returns the positions that these blots cover, in order.
-fn covered_by(width: Size, height: Size, blots: [Blot]) -> List<Size> {
-  covering = blotted(width, height, blots)
-  List<Size>.filled_by(covering.size, at => at).filter(at => covering[at] is not none)
 }
 
 test "nothing that marks hide has any effect on the background" (
@@ -68,7 +63,7 @@ test "nothing that marks hide has any effect on the background" (
   seed: u8,
 ) {
   var rng = random.new(seed)
-  original = Picture { width, height, samples: rng.bytes(3 * width * height) }
+  original = noise(width, height, edit rng)
   marked = covered_by(width, height, blots).filter(at => at != Int(shown) % (width * height))
   var relabeled = copy original
   for position in marked { relabeled.paint(position, [seed, 0, 255]) }

@@ -1,5 +1,6 @@
 import ./lattice { Lattice }
 import ./picture { Picture, squared_error }
+import ./picture_samples { noise }
 import ./plain/draft as plain
 import ./plain/sketch_file as plain_file
 import ./plain/target as plain_target
@@ -70,7 +71,7 @@ type Step = toggle(u16) | hold(u16)
 fn expect_plain_edits(lattice: Lattice, one_in: Size, seed: u8, steps: [Step]) {
   var rng = random.new(seed)
   (width, height, node_count) = (lattice.width, lattice.height, lattice.node_count())
-  original = Picture { width, height, samples: rng.bytes(3 * width * height) }
+  original = noise(width, height, edit rng)
   sketch = Sketch {
     lattice,
     palette: List.filled_by(19, i => [u8(13 * i), u8(rng.below(256)), 100]),

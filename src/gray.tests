@@ -1,5 +1,5 @@
 import random
-import ./picture_samples { landscape }
+import ./picture_samples { landscape, noise }
 import ./plain/gray as plain
 import ./plain/judge as plain_judge
 import ./plain/search as plain_search
@@ -19,7 +19,7 @@ type Length = Int where 1 <= it <= 20
 
 test "the gray picture is the plain version's" (width: Length, height: Length, seed: u8) {
   var rng = random.new(seed)
-  original = Picture { width, height, samples: rng.bytes(3 * width * height) }
+  original = noise(width, height, edit rng)
   expect grayed(original) == plain.grayed(original)
 }
 

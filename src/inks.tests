@@ -1,5 +1,6 @@
 import random
 import ./layer_samples { layer_of }
+import ./picture_samples { noise }
 import ./plain/inks as plain
 
 fn gray(shade: u8, tolerance: u8) -> Ink { Ink { color: [shade; 3], tolerance } }
@@ -51,7 +52,8 @@ test "the inked pixels are the plain version's" (
   seed: u8,
 ) {
   var rng = random.new(seed)
-  original = Picture { width, height, samples: rng.bytes(3 * width * height).map(byte => byte % 5) }
+  var original = noise(width, height, edit rng)
+  for edit sample in original.samples { sample %= 5 }
   marked = List<Size>.filled_by(width * height, at => at).filter(_ => rng.below(5) == 0)
   inks = named.first_items(max_inks)
     .map(((red, green, blue, tolerance)) => Ink { color: [red, green, blue], tolerance })

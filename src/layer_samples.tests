@@ -20,6 +20,12 @@ pub fn blotted(width: Size, height: Size, blots: [Blot]) -> List<Color?> {
   pixels
 }
 
+// Returns the positions that these blots cover, in order.
+pub fn covered_by(width: Size, height: Size, blots: [Blot]) -> List<Size> {
+  covering = blotted(width, height, blots)
+  List<Size>.filled_by(covering.size, at => at).filter(at => covering[at] is not none)
+}
+
 pub fn layer_of(width: Size, pixels: [Color?]) -> Layer {
   var rows = List.filled(pixels.size / width, List<Stroke>())
   for position, ink in pixels {

@@ -1,4 +1,5 @@
-// A small illustration, for the tests of several modules.
+// Small pictures, for the tests of several modules.
+import random { Rng }
 import ./picture { Color, Picture }
 
 // A yellow sun in a sky that fades toward green ground.
@@ -13,4 +14,8 @@ pub fn landscape(width: Size, height: Size) -> Picture {
   }
 
   drawn
+}
+
+pub fn noise(width: Size, height: Size, edit rng: Rng) -> Picture {
+  Picture { width, height, samples: rng.bytes(3 * width * height) }
 }

@@ -1,6 +1,7 @@
 import random
 import ./lattice { Lattice }
 import ./layer_samples { dotted }
+import ./picture_samples { noise }
 import ./plain/judge as plain_judge
 import ./sketch_file
 import ./sketch_samples { Recipe }
@@ -8,7 +9,7 @@ import ./sketch_samples { Recipe }
 fn expect_decoded_error(sketch: Sketch, seed: u8) {
   var rng = random.new(seed)
   (width, height) = (sketch.lattice.width, sketch.lattice.height)
-  original = Picture { width, height, samples: rng.bytes(3 * width * height) }
+  original = noise(width, height, edit rng)
   file = sketch_file.encode(sketch)
   restored = plain_judge.restored_from(file)
   expect sketch.restore() == restored

@@ -1,6 +1,7 @@
 import random
 import ./lattice { Band, Enlarger }
 import ./picture { Picture }
+import ./picture_samples { noise }
 import ./plain/lattice as plain_lattice
 import ./plain/target as plain
 import ./sketch_samples { Small }
@@ -26,7 +27,7 @@ test "slopes predict the error over all the pixels" (
 ) {
   var rng = random.new(seed)
   lattice = Lattice { width, height, spacing: if is_spaced { 2 } else { 1 } }
-  original = Picture { width, height, samples: rng.bytes(3 * width * height) }
+  original = noise(width, height, edit rng)
 
   // With multiples of 4 at this spacing, enlarging doesn't have to round.
   before = List.filled_by(3, _ => List.filled_by(lattice.node_count(), _ => F32(4 * rng.below(64))))
@@ -62,7 +63,7 @@ test "the sums are exactly the plain version's" (
   seed: u8,
 ) {
   var rng = random.new(seed)
-  original = Picture { width, height, samples: rng.bytes(3 * width * height) }
+  original = noise(width, height, edit rng)
   expected = plain.Target.of(original, plain_lattice.Lattice { width, height, spacing })
   target = target_of(original, Lattice { width, height, spacing })
   expect target.sums == expected.sums and target.averages() == expected.averages()

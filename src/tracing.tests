@@ -1,4 +1,4 @@
-import ./layer_samples { Blot, blotted, layer_of }
+import ./layer_samples { Blot, blotted, covered_by, layer_of }
 import ./picture { white }
 import ./plain/judge as plain_judge
 import ./plain/sketch_file as plain_file
@@ -15,10 +15,7 @@ fn Drawing.inked(self) -> List<Color?> {
   inked
 }
 
-fn Drawing.marked(self) -> List<Size> {
-  covering = blotted(@width, @height, [@marks else return []])
-  List<Size>.filled_by(covering.size, at => at).filter(at => covering[at] is not none)
-}
+fn Drawing.marked(self) -> List<Size> { covered_by(@width, @height, [@marks else return []]) }
 
 fn Drawing.request(self, budget: Size) -> Request {
   samples = blotted(@width, @height, @shapes).flat_map(color => (color else white).list())

@@ -23,6 +23,8 @@ fn ramp_file() -> List<u8> {
   })
 }
 
+// ---- Sending and restoring a picture ----
+
 test "decode writes the picture and the preview" with scenarios {
   with_tool(() => {
     write_file("ramp.spx", ramp_file())
@@ -30,6 +32,17 @@ test "decode writes the picture and the preview" with scenarios {
     expect png.decode(saved("out.png"))
       == Picture { width: 3, height: 1, samples: [0, 0, 0, 100, 50, 25, 200, 100, 50] }
     expect png.decode(saved("preview.png")).row(0)[9..] == [0, 0, 0, 184, 188, 200, 200, 100, 50]
+  })
+}
+
+test "a picture of one color comes back exactly, with the same preview" with scenarios {
+  with_tool(() => {
+    original = Picture.filled(5, 4, [10, 120, 230])
+    write_file("sky.png", png.encode(original))
+    expect run_command("encode sky.png sky.spx preview.png --budget 30").stdout
+      == "17 of 30 bytes: 0 pixels kept in 1 color, 0 essential, error 0.00\n"
+    expect run_command("decode sky.spx out.png --preview again.png") == CommandResult {}
+    expect png.decode(saved("out.png")) == original and saved("again.png") == saved("preview.png")
   })
 }
 
@@ -44,29 +57,6 @@ test "decode refuses what it can't read, and writes nothing" with scenarios {
     expect run_command("decode missing out.png")
       == CommandResult { exit_code: 2, stderr: "sparsepix: \"missing\": no such file or folder\n" }
     expect read_file_bytes("out.png") is none
-  })
-}
-
-test "decode doesn't write one file over another" with scenarios {
-  with_tool(() => {
-    write_file("ramp.spx", ramp_file())
-    force = each("", " --force")
-    expect run_command("decode ramp.spx ./ramp.spx{force}")
-      == refusal("writing ./ramp.spx would overwrite ramp.spx")
-    expect run_command("decode ramp.spx out.png --preview ./out.png{force}")
-      == refusal("writing ./out.png would overwrite out.png")
-    expect saved("ramp.spx") == ramp_file() and read_file_bytes("out.png") is none
-  })
-}
-
-test "a picture of one color comes back exactly, with the same preview" with scenarios {
-  with_tool(() => {
-    original = Picture.filled(5, 4, [10, 120, 230])
-    write_file("sky.png", png.encode(original))
-    expect run_command("encode sky.png sky.spx preview.png --budget 30").stdout
-      == "17 of 30 bytes: 0 pixels kept in 1 color, 0 essential, error 0.00\n"
-    expect run_command("decode sky.spx out.png --preview again.png") == CommandResult {}
-    expect png.decode(saved("out.png")) == original and saved("again.png") == saved("preview.png")
   })
 }
 
@@ -89,52 +79,31 @@ test "encode refuses what it can't do, and writes nothing" with scenarios {
   })
 }
 
-test "essential pixels keep their exact colors, or the request is refused" with scenarios {
-  with_tool(() => {
-    var original = landscape(12, 9), mask = Picture.filled(12, 9, picture.white)
-    marked = [0, 14, 15, 26, 27, 107]
-    for position in marked {
-      original.paint(position, [u8(position), 1, u8(255 - position)])
-    }
-
-    mask.paint(107, [255, 0, 0])
-    write_file("in.png", png.encode(original))
-    write_file("mask.png", png.encode(mask))
-
-    command = "encode in.png out.spx preview.png --rounds 1 --essential 0,0 --essential 2,1,2,2"
-    expect run_command("{command} --mask mask.png --budget 36")
-      == refusal("the essential pixels need 37 bytes, and the budget is 36")
-    expect read_file_bytes("out.spx") is none and read_file_bytes("preview.png") is none
-
-    for budget in [37, 60] {
-      expect run_command("{command} --mask mask.png --budget {budget} --force").exit_code == 0
-      expect run_command("decode out.spx out.png --preview again.png --force") == CommandResult {}
-      expect saved("out.spx").size <= budget and saved("again.png") == saved("preview.png")
-      restored = png.decode(saved("out.png"))
-      for position in marked { expect restored.color(position) == original.color(position) }
-    }
-  })
-}
-
-test "marks that don't fit the picture are refused" with scenarios {
+test "an option that takes one value is refused if it's given two" with scenarios {
   with_tool(() => {
     write_file("in.png", png.encode(landscape(4, 3)))
-    write_file("mask.png", png.encode(landscape(3, 4)))
-    expect run_command("encode in.png out.spx preview.png --essential 4,0")
-      == refusal("the essential area 4,0,1,1 isn't all inside the picture")
-    expect run_command("encode in.png out.spx preview.png --mask mask.png")
-      == refusal("the mask isn't the same size as the picture")
-    expect run_command("encode in.png out.spx mask.png --mask mask.png")
-      == refusal("writing mask.png would overwrite mask.png")
-    expect run_command("encode in.png out.spx preview.png --essential 1,2,3").exit_code == 2
+    write_file("ramp.spx", ramp_file())
+    command = each(
+      "encode in.png out preview.png --budget 20 --budget 50",
+      "encode in.png out preview.png --rounds 1 --rounds 0",
+      "decode ramp.spx out --preview one.png --preview two.png",
+    )
+
+    expect run_command(command).exit_code == 2 and read_file_bytes("out") is none
   })
 }
 
-test "whatever fails, a picture is written whole or not at all" with scenarios {
+// ---- Outputs that would replace something, or have nowhere to go ----
+
+test "decode doesn't write one file over another" with scenarios {
   with_tool(() => {
     write_file("ramp.spx", ramp_file())
-    write_file("out.png", "an older picture")
-    check_all_or_nothing("decode ramp.spx out.png --force")
+    force = each("", " --force")
+    expect run_command("decode ramp.spx ./ramp.spx{force}")
+      == refusal("writing ./ramp.spx would overwrite ramp.spx")
+    expect run_command("decode ramp.spx out.png --preview ./out.png{force}")
+      == refusal("writing ./out.png would overwrite out.png")
+    expect saved("ramp.spx") == ramp_file() and read_file_bytes("out.png") is none
   })
 }
 
@@ -157,44 +126,51 @@ test "neither of encode's outputs may be either of its inputs" with scenarios {
   })
 }
 
-test "a second mask doesn't take the first one's place" with scenarios {
+test "an original that's named as an output by mistake is left as it was" with scenarios {
   with_tool(() => {
-    var label = Picture.filled(4, 3, picture.white)
-    var arrow = label
-    label.paint(5, [0, 0, 0])
-    arrow.paint(6, [0, 0, 0])
+    original = png.encode(landscape(4, 3))
+    for name in ["a.png", "b.png", "c.png"] { write_file(name, original) }
+    write_file("lesson.spx", ramp_file())
+
+    run = run_command(each("encode a.png b.png c.png", "decode lesson.spx b.png"))
+    expect saved("b.png") == original and saved("c.png") == original
+    expect run.exit_code == 1 and run.stderr.contains("b.png") and run.stderr.contains("--force")
+  })
+}
+
+test "decode needs --force once its output has bytes, and that spares inputs" with scenarios {
+  with_tool(() => {
+    write_file("page.spx", ramp_file())
+    write_file("page.png", "")
+    expect run_command("decode page.spx page.png") == CommandResult {}
+    expect run_command("decode page.spx page.png")
+      == refusal("page.png would be replaced, which needs --force")
+    expect run_command("decode page.spx page.png --force") == CommandResult {}
+    expect run_command("encode page.png f.spx page.png --force")
+      == refusal("writing page.png would overwrite page.png")
+  })
+}
+
+test "the refusal names every file that --force would replace, and reads none" with scenarios {
+  with_tool(() => {
+    for name in ["a.png", "b.png", "c.png"] { write_file(name, "not a picture") }
+    expect run_command("encode a.png b.png c.png")
+      == refusal("b.png and c.png would be replaced, which needs --force")
+  })
+}
+
+test "a mistyped folder stops the run before the preview is made or emptied" with scenarios {
+  with_tool(() => {
     write_file("in.png", png.encode(landscape(4, 3)))
-    write_file("label.png", png.encode(label))
-    write_file("arrow.png", png.encode(arrow))
-    masks = "--mask label.png --mask arrow.png"
-    expect run_command("encode in.png out.spx preview.png {masks}").stdout.contains(" 2 essential")
-    expect run_command("encode in.png out.spx label.png {masks}")
-      == refusal("writing label.png would overwrite label.png")
+    write_file("older.png", "an older preview")
+    (shown, force) = (each("older.png", "new.png"), each(" --force", ""))
+    run = run_command("encode in.png nodir/out.spx {shown}{force}")
+    expect read_file("older.png") == "an older preview" and read_file("new.png") is none
+    expect run.exit_code == 2 and run.stderr.contains("nodir")
   })
 }
 
-test "however the marks are given, each one is kept" with scenarios {
-  with_tool(() => {
-    original = Picture {
-      width: 4,
-      height: 3,
-      samples: List.filled_by(36, i => u8.wrap(i * i * 37)),
-    }
-
-    write_file("in.png", png.encode(original))
-    var command = "encode in.png out.spx preview.png --rounds 0 --budget 50"
-    for at in [11, 0, 6, 0] {
-      var mask = Picture.filled(4, 3, picture.white)
-      mask.paint(at, [0, 0, 0])
-      write_file("{at}.png", png.encode(mask))
-      command.add(each(" --essential {at % 4},{at / 4}", " --mask {at}.png"))
-    }
-
-    expect run_command(command).exit_code == 0
-    expect sketch_file.decode(saved("out.spx")).essentials
-      == Request { original, budget: 50, marked: [0, 6, 11] }.essentials()
-  })
-}
+// ---- Runs that fail or are stopped while they save ----
 
 // Whether the teacher has a preview that isn't what the pupils would get from the file beside it.
 fn has_wrong_preview() -> Bool {
@@ -205,6 +181,14 @@ fn has_wrong_preview() -> Bool {
 fn write_older_lesson() {
   write_file("out.spx", ramp_file())
   write_file("preview.png", png.encode(preview.draw(sketch_file.decode(ramp_file()))))
+}
+
+test "whatever fails, a picture is written whole or not at all" with scenarios {
+  with_tool(() => {
+    write_file("ramp.spx", ramp_file())
+    write_file("out.png", "an older picture")
+    check_all_or_nothing("decode ramp.spx out.png --force")
+  })
 }
 
 test "a file that can't be saved leaves no preview of itself beside an older one" with scenarios {
@@ -245,50 +229,85 @@ test "whatever fails, a preview is never left beside another decoded picture" wi
   })
 }
 
-test "an option that takes one value is refused if it's given two" with scenarios {
+// ---- Essential pixels ----
+
+test "essential pixels keep their exact colors, or the request is refused" with scenarios {
+  with_tool(() => {
+    var original = landscape(12, 9), mask = Picture.filled(12, 9, picture.white)
+    marked = [0, 14, 15, 26, 27, 107]
+    for position in marked {
+      original.paint(position, [u8(position), 1, u8(255 - position)])
+    }
+
+    mask.paint(107, [255, 0, 0])
+    write_file("in.png", png.encode(original))
+    write_file("mask.png", png.encode(mask))
+
+    command = "encode in.png out.spx preview.png --rounds 1 --essential 0,0 --essential 2,1,2,2"
+    expect run_command("{command} --mask mask.png --budget 36")
+      == refusal("the essential pixels need 37 bytes, and the budget is 36")
+    expect read_file_bytes("out.spx") is none and read_file_bytes("preview.png") is none
+
+    for budget in [37, 60] {
+      expect run_command("{command} --mask mask.png --budget {budget} --force").exit_code == 0
+      expect run_command("decode out.spx out.png --preview again.png --force") == CommandResult {}
+      expect saved("out.spx").size <= budget and saved("again.png") == saved("preview.png")
+      restored = png.decode(saved("out.png"))
+      for position in marked { expect restored.color(position) == original.color(position) }
+    }
+  })
+}
+
+test "however the marks are given, each one is kept" with scenarios {
+  with_tool(() => {
+    original = Picture {
+      width: 4,
+      height: 3,
+      samples: List.filled_by(36, i => u8.wrap(i * i * 37)),
+    }
+
+    write_file("in.png", png.encode(original))
+    var command = "encode in.png out.spx preview.png --rounds 0 --budget 50"
+    for at in [11, 0, 6, 0] {
+      var mask = Picture.filled(4, 3, picture.white)
+      mask.paint(at, [0, 0, 0])
+      write_file("{at}.png", png.encode(mask))
+      command.add(each(" --essential {at % 4},{at / 4}", " --mask {at}.png"))
+    }
+
+    expect run_command(command).exit_code == 0
+    expect sketch_file.decode(saved("out.spx")).essentials
+      == Request { original, budget: 50, marked: [0, 6, 11] }.essentials()
+  })
+}
+
+test "a second mask doesn't take the first one's place" with scenarios {
+  with_tool(() => {
+    var label = Picture.filled(4, 3, picture.white)
+    var arrow = label
+    label.paint(5, [0, 0, 0])
+    arrow.paint(6, [0, 0, 0])
+    write_file("in.png", png.encode(landscape(4, 3)))
+    write_file("label.png", png.encode(label))
+    write_file("arrow.png", png.encode(arrow))
+    masks = "--mask label.png --mask arrow.png"
+    expect run_command("encode in.png out.spx preview.png {masks}").stdout.contains(" 2 essential")
+    expect run_command("encode in.png out.spx label.png {masks}")
+      == refusal("writing label.png would overwrite label.png")
+  })
+}
+
+test "marks that don't fit the picture are refused" with scenarios {
   with_tool(() => {
     write_file("in.png", png.encode(landscape(4, 3)))
-    write_file("ramp.spx", ramp_file())
-    command = each(
-      "encode in.png out preview.png --budget 20 --budget 50",
-      "encode in.png out preview.png --rounds 1 --rounds 0",
-      "decode ramp.spx out --preview one.png --preview two.png",
-    )
-
-    expect run_command(command).exit_code == 2 and read_file_bytes("out") is none
-  })
-}
-
-test "an original that's named as an output by mistake is left as it was" with scenarios {
-  with_tool(() => {
-    original = png.encode(landscape(4, 3))
-    for name in ["a.png", "b.png", "c.png"] { write_file(name, original) }
-    write_file("lesson.spx", ramp_file())
-
-    run = run_command(each("encode a.png b.png c.png", "decode lesson.spx b.png"))
-    expect saved("b.png") == original and saved("c.png") == original
-    expect run.exit_code == 1 and run.stderr.contains("b.png") and run.stderr.contains("--force")
-  })
-}
-
-test "decode needs --force once its output has bytes, and that spares inputs" with scenarios {
-  with_tool(() => {
-    write_file("page.spx", ramp_file())
-    write_file("page.png", "")
-    expect run_command("decode page.spx page.png") == CommandResult {}
-    expect run_command("decode page.spx page.png")
-      == refusal("page.png would be replaced, which needs --force")
-    expect run_command("decode page.spx page.png --force") == CommandResult {}
-    expect run_command("encode page.png f.spx page.png --force")
-      == refusal("writing page.png would overwrite page.png")
-  })
-}
-
-test "the refusal names every file that --force would replace, and reads none" with scenarios {
-  with_tool(() => {
-    for name in ["a.png", "b.png", "c.png"] { write_file(name, "not a picture") }
-    expect run_command("encode a.png b.png c.png")
-      == refusal("b.png and c.png would be replaced, which needs --force")
+    write_file("mask.png", png.encode(landscape(3, 4)))
+    expect run_command("encode in.png out.spx preview.png --essential 4,0")
+      == refusal("the essential area 4,0,1,1 isn't all inside the picture")
+    expect run_command("encode in.png out.spx preview.png --mask mask.png")
+      == refusal("the mask isn't the same size as the picture")
+    expect run_command("encode in.png out.spx mask.png --mask mask.png")
+      == refusal("writing mask.png would overwrite mask.png")
+    expect run_command("encode in.png out.spx preview.png --essential 1,2,3").exit_code == 2
   })
 }
 
@@ -308,19 +327,74 @@ test "a mask that marks nothing is refused by name, whatever else is marked" wit
   })
 }
 
-test "a mistyped folder stops the run before the preview is made or emptied" with scenarios {
+// The left half is one color, and the right half is gray. The marks leave only gray.
+const nearly_all = "--essential 0,0,400,298 --essential 400,0,400,290"
+
+fn two_halves(left: picture.Color) -> Picture {
+  gray: picture.Color = [128; 3]
+  Picture { width: 800, height: 298, samples: (left.repeat(400) + gray.repeat(400)).repeat(298) }
+}
+
+test "marks that leave one color need no kept pixels, and don't discolor it" with scenarios {
+  set_time_limit(120s)
   with_tool(() => {
-    write_file("in.png", png.encode(landscape(4, 3)))
-    write_file("older.png", "an older preview")
-    (shown, force) = (each("older.png", "new.png"), each(" --force", ""))
-    run = run_command("encode in.png nodir/out.spx {shown}{force}")
-    expect read_file("older.png") == "an older preview" and read_file("new.png") is none
-    expect run.exit_code == 2 and run.stderr.contains("nodir")
+    original = two_halves([0xca, 0x4a, 0x4c])
+    write_file("two.png", png.encode(original))
+    expect run_command("encode two.png g.spx q.png {nearly_all} --budget 62")
+      == refusal("the essential pixels need 63 bytes, and the budget is 62")
+    expect run_command("encode two.png g.spx q.png {nearly_all} --budget 63").stdout
+      == "63 of 63 bytes: 0 pixels kept in 1 color, 235200 essential, error 0.00\n"
+    expect run_command("encode two.png f.spx p.png {nearly_all}").stdout
+      == "63 of 2000 bytes: 0 pixels kept in 1 color, 235200 essential, error 0.00\n"
+    expect run_command("decode g.spx out.png") == CommandResult {}
+    expect png.decode(saved("out.png")) == original
+    expect run_command("encode out.png h.spx r.png --essential 0,0,400,298").stdout
+      == "46 of 2000 bytes: 0 pixels kept in 1 color, 119200 essential, error 0.00\n"
+
+    write_file("pale.png", png.encode(two_halves(picture.white)))
+    expect run_command("encode pale.png i.spx s.png --gray {nearly_all}").stdout
+      == "56 of 2000 bytes: 0 pixels kept in 1 color, 235200 essential, error 0.00\n"
   })
 }
 
+// ---- Ink ----
+
 fn write_white_page() {
   write_file("page.png", png.encode(Picture.filled(400, 298, picture.white)))
+}
+
+test "inked pixels come back in their ink, and essential ones in their own colors" with scenarios {
+  with_tool(() => {
+    var original = landscape(12, 9)
+    for i in 0..9 { original.paint(13 * i, [u8(i), 0, 0]) }
+    write_file("in.png", png.encode(original))
+
+    command = "encode in.png out.spx preview.png --rounds 1 --ink 000000,7 --essential 2,2"
+    expect run_command("{command} --budget 28")
+      == refusal("the essential and inked pixels need 29 bytes, and the budget is 28")
+    expect read_file_bytes("out.spx") is none and read_file_bytes("preview.png") is none
+
+    budget = each(29, 60)
+    expect run_command("{command} --budget {budget}").stdout.contains(" 1 essential, 7 inked, ")
+    expect run_command("decode out.spx out.png --preview again.png") == CommandResult {}
+    expect saved("out.spx").size <= budget and saved("again.png") == saved("preview.png")
+    (restored, shown) = (png.decode(saved("out.png")), png.decode(saved("preview.png")))
+    for i in 0..8 {
+      expected: picture.Color = if i == 2 { [2, 0, 0] } else { [0, 0, 0] }
+      expect restored.color(13 * i) == expected and shown.color(25 * i + 12) == expected
+    }
+  })
+}
+
+test "a run that inks no pixel writes what a run with no ink does" with scenarios {
+  with_tool(() => {
+    write_white_page()
+    (marks, inks) = ("--essential 0,0,400,298", "--ink FAFBFE,5 --ink 000000,255")
+    expect run_command("encode page.png f.spx p.png {inks} {marks}").stdout
+      == "34 of 2000 bytes: 0 pixels kept in 1 color, 119200 essential, 0 inked, error 0.00\n"
+    expect run_command("encode page.png bare.spx bare.png {marks}").exit_code == 0
+    expect saved("f.spx") == saved("bare.spx") and saved("p.png") == saved("bare.png")
+  })
 }
 
 test "an ink that takes no pixel, or doesn't fit, is refused, and nothing is written"
@@ -349,39 +423,7 @@ test "a malformed, repeated or ninth ink is a wrong command line" with scenarios
   })
 }
 
-test "a run that inks no pixel writes what a run with no ink does" with scenarios {
-  with_tool(() => {
-    write_white_page()
-    (marks, inks) = ("--essential 0,0,400,298", "--ink FAFBFE,5 --ink 000000,255")
-    expect run_command("encode page.png f.spx p.png {inks} {marks}").stdout
-      == "34 of 2000 bytes: 0 pixels kept in 1 color, 119200 essential, 0 inked, error 0.00\n"
-    expect run_command("encode page.png bare.spx bare.png {marks}").exit_code == 0
-    expect saved("f.spx") == saved("bare.spx") and saved("p.png") == saved("bare.png")
-  })
-}
-
-test "inked pixels come back in their ink, and essential ones in their own colors" with scenarios {
-  with_tool(() => {
-    var original = landscape(12, 9)
-    for i in 0..9 { original.paint(13 * i, [u8(i), 0, 0]) }
-    write_file("in.png", png.encode(original))
-
-    command = "encode in.png out.spx preview.png --rounds 1 --ink 000000,7 --essential 2,2"
-    expect run_command("{command} --budget 28")
-      == refusal("the essential and inked pixels need 29 bytes, and the budget is 28")
-    expect read_file_bytes("out.spx") is none and read_file_bytes("preview.png") is none
-
-    budget = each(29, 60)
-    expect run_command("{command} --budget {budget}").stdout.contains(" 1 essential, 7 inked, ")
-    expect run_command("decode out.spx out.png --preview again.png") == CommandResult {}
-    expect saved("out.spx").size <= budget and saved("again.png") == saved("preview.png")
-    (restored, shown) = (png.decode(saved("out.png")), png.decode(saved("preview.png")))
-    for i in 0..8 {
-      expected: picture.Color = if i == 2 { [2, 0, 0] } else { [0, 0, 0] }
-      expect restored.color(13 * i) == expected and shown.color(25 * i + 12) == expected
-    }
-  })
-}
+// ---- Gray ----
 
 fn write_brick_page() {
   write_file("brick.png", png.encode(Picture.filled(400, 298, [0xca, 0x4a, 0x4c])))
@@ -462,35 +504,5 @@ test "with --gray, masks and inks take the pixels that they take without it" wit
       .ends_with(" 1 essential, 2 inked, error 7.42\n")
     expect run_command("decode f.spx out.png") == CommandResult {}
     expect png.decode(saved("out.png")).row(0) == [76, 76, 76, 0, 0, 0, 90, 90, 90, 0, 0, 0]
-  })
-}
-
-// The left half is one color, and the right half is gray. The marks leave only gray.
-const nearly_all = "--essential 0,0,400,298 --essential 400,0,400,290"
-
-fn two_halves(left: picture.Color) -> Picture {
-  gray: picture.Color = [128; 3]
-  Picture { width: 800, height: 298, samples: (left.repeat(400) + gray.repeat(400)).repeat(298) }
-}
-
-test "marks that leave one color need no kept pixels, and don't discolor it" with scenarios {
-  set_time_limit(120s)
-  with_tool(() => {
-    original = two_halves([0xca, 0x4a, 0x4c])
-    write_file("two.png", png.encode(original))
-    expect run_command("encode two.png g.spx q.png {nearly_all} --budget 62")
-      == refusal("the essential pixels need 63 bytes, and the budget is 62")
-    expect run_command("encode two.png g.spx q.png {nearly_all} --budget 63").stdout
-      == "63 of 63 bytes: 0 pixels kept in 1 color, 235200 essential, error 0.00\n"
-    expect run_command("encode two.png f.spx p.png {nearly_all}").stdout
-      == "63 of 2000 bytes: 0 pixels kept in 1 color, 235200 essential, error 0.00\n"
-    expect run_command("decode g.spx out.png") == CommandResult {}
-    expect png.decode(saved("out.png")) == original
-    expect run_command("encode out.png h.spx r.png --essential 0,0,400,298").stdout
-      == "46 of 2000 bytes: 0 pixels kept in 1 color, 119200 essential, error 0.00\n"
-
-    write_file("pale.png", png.encode(two_halves(picture.white)))
-    expect run_command("encode pale.png i.spx s.png --gray {nearly_all}").stdout
-      == "56 of 2000 bytes: 0 pixels kept in 1 color, 235200 essential, error 0.00\n"
   })
 }

@@ -1,6 +1,6 @@
-// These tests run the real main on a simulated machine.
+// These tests run the real main on a simulated machine. They're grouped by subject.
 import server/scenarios {
-  CommandResult, check_all_or_nothing, read_file, read_file_bytes, run_command, write_file,
+  CommandResult, check_all_or_nothing, main_host, read_file_bytes, run_command, write_file,
 }
 import ./lattice { Lattice }
 import ./picture { Picture }
@@ -11,8 +11,23 @@ fn with_tool(scene: fn()) { scenarios.run(main, autostart: false, scene) }
 
 fn saved(name: Str) -> List<u8> { read_file_bytes(name) else panic("{name} wasn't written") }
 
-fn refusal(message: Str) -> CommandResult {
-  CommandResult { exit_code: 1, stderr: "sparsepix: {message}\n" }
+// Runs a command that mustn't make, change or remove any file.
+fn run_without_writing(command: Str) -> CommandResult {
+  before = main_host().edit_disk(disk => disk.files)
+  run = run_command(command)
+  expect main_host().edit_disk(disk => disk.files) == before
+  run
+}
+
+fn expect_refusal(command: Str, message: Str) {
+  expect run_without_writing(command)
+    == CommandResult { exit_code: 1, stderr: "sparsepix: {message}\n" }
+}
+
+// The exit code is 2 for a wrong command line, or a file that can't be read or written.
+fn expect_mistake(command: Str, culprit: Str) {
+  run = run_without_writing(command)
+  expect run.exit_code == 2 and run.stderr.contains(culprit)
 }
 
 fn ramp_file() -> List<u8> {
@@ -46,36 +61,30 @@ test "a picture of one color comes back exactly, with the same preview" with sce
   })
 }
 
-test "decode refuses what it can't read, and writes nothing" with scenarios {
+test "decode refuses what it can't read" with scenarios {
   with_tool(() => {
     write_file("short.spx", ramp_file()[..12])
     write_file("words.txt", "hello")
-    expect run_command("decode short.spx out.png")
-      == refusal("short.spx: the file is damaged or incomplete")
-    expect run_command("decode words.txt out.png")
-      == refusal("words.txt: it isn't a file that this version of sparsepix can decode")
-    expect run_command("decode missing out.png")
+    expect_refusal("decode short.spx out.png", "short.spx: the file is damaged or incomplete")
+    expect_refusal(
+      "decode words.txt out.png",
+      "words.txt: it isn't a file that this version of sparsepix can decode",
+    )
+    expect run_without_writing("decode missing out.png")
       == CommandResult { exit_code: 2, stderr: "sparsepix: \"missing\": no such file or folder\n" }
-    expect read_file_bytes("out.png") is none
   })
 }
 
-test "encode refuses what it can't do, and writes nothing" with scenarios {
+test "encode refuses what it can't read or fit" with scenarios {
   with_tool(() => {
-    original = png.encode(Picture.filled(5, 4, [10, 120, 230]))
-    write_file("sky.png", original)
+    write_file("sky.png", png.encode(Picture.filled(5, 4, [10, 120, 230])))
     write_file("words.txt", "hello")
-    expect run_command("encode sky.png out.spx preview.png --budget 16")
-      == refusal("a file needs 17 bytes, and the budget is 16")
-    expect run_command("encode words.txt out.spx preview.png")
-      == refusal("words.txt: it isn't a PNG picture")
-    expect run_command("encode sky.png out.spx sky.png")
-      == refusal("writing sky.png would overwrite sky.png")
-    expect run_command("encode sky.png out.spx out.spx")
-      == refusal("writing out.spx would overwrite out.spx")
-    expect run_command("encode sky.png out.spx preview.png --budget -1").exit_code == 2
-    expect read_file_bytes("out.spx") is none and read_file_bytes("preview.png") is none
-    expect saved("sky.png") == original
+    expect_refusal(
+      "encode sky.png out.spx preview.png --budget 16",
+      "a file needs 17 bytes, and the budget is 16",
+    )
+    expect_refusal("encode words.txt out.spx preview.png", "words.txt: it isn't a PNG picture")
+    expect_mistake("encode sky.png out.spx preview.png --budget -1", "--budget")
   })
 }
 
@@ -83,46 +92,40 @@ test "an option that takes one value is refused if it's given two" with scenario
   with_tool(() => {
     write_file("in.png", png.encode(landscape(4, 3)))
     write_file("ramp.spx", ramp_file())
-    command = each(
-      "encode in.png out preview.png --budget 20 --budget 50",
-      "encode in.png out preview.png --rounds 1 --rounds 0",
-      "decode ramp.spx out --preview one.png --preview two.png",
-    )
-
-    expect run_command(command).exit_code == 2 and read_file_bytes("out") is none
+    expect_mistake("encode in.png out preview.png --budget 20 --budget 50", "--budget")
+    expect_mistake("encode in.png out preview.png --rounds 1 --rounds 0", "--rounds")
+    expect_mistake("decode ramp.spx out --preview one.png --preview two.png", "--preview")
   })
 }
 
 // ---- Outputs that would replace something, or have nowhere to go ----
 
-test "decode doesn't write one file over another" with scenarios {
+test "no output may be an input or the other output, even with --force" with scenarios {
   with_tool(() => {
+    write_file("in.png", png.encode(landscape(4, 3)))
     write_file("ramp.spx", ramp_file())
-    force = each("", " --force")
-    expect run_command("decode ramp.spx ./ramp.spx{force}")
-      == refusal("writing ./ramp.spx would overwrite ramp.spx")
-    expect run_command("decode ramp.spx out.png --preview ./out.png{force}")
-      == refusal("writing ./out.png would overwrite out.png")
-    expect saved("ramp.spx") == ramp_file() and read_file_bytes("out.png") is none
-  })
-}
 
-test "neither of encode's outputs may be either of its inputs" with scenarios {
-  with_tool(() => {
-    (original, mask) =
-      (png.encode(landscape(4, 3)), png.encode(Picture.filled(4, 3, picture.white)))
-    write_file("in.png", original)
-    write_file("mask.png", mask)
-    force = each("", " --force")
-    for input in ["in.png", "mask.png"] {
-      for outputs in ["./{input} preview.png", "out.spx ./{input}"] {
-        expect run_command("encode in.png {outputs} --mask mask.png{force}")
-          == refusal("writing ./{input} would overwrite {input}")
-      }
+    // The clash is what's reported, even if the masks are blank or of another size.
+    mask = each(landscape(4, 3), Picture.filled(4, 3, picture.white), landscape(3, 4))
+    for name in ["label.png", "arrow.png"] { write_file(name, png.encode(mask)) }
+
+    (here, force) = (each("", "./"), each("", " --force"))
+    masks = "--mask label.png --mask arrow.png"
+    var clashes: List<(Text, Text)> = [
+      ("encode in.png out.spx {here}out.spx", "out.spx"),
+      ("encode in.png out.spx {here}in.png", "in.png"),
+      ("decode ramp.spx {here}ramp.spx", "ramp.spx"),
+      ("decode ramp.spx out.png --preview {here}out.png", "out.png"),
+    ]
+
+    for input in ["in.png", "label.png", "arrow.png"] {
+      clashes.push(("encode in.png {here}{input} preview.png {masks}", input))
+      clashes.push(("encode in.png out.spx {here}{input} {masks}", input))
     }
 
-    expect saved("in.png") == original and saved("mask.png") == mask
-    expect read_file_bytes("out.spx") is none and read_file_bytes("preview.png") is none
+    for (command, name) in clashes {
+      expect_refusal("{command}{force}", "writing {here}{name} would overwrite {name}")
+    }
   })
 }
 
@@ -132,30 +135,28 @@ test "an original that's named as an output by mistake is left as it was" with s
     for name in ["a.png", "b.png", "c.png"] { write_file(name, original) }
     write_file("lesson.spx", ramp_file())
 
-    run = run_command(each("encode a.png b.png c.png", "decode lesson.spx b.png"))
-    expect saved("b.png") == original and saved("c.png") == original
+    run = run_without_writing(each("encode a.png b.png c.png", "decode lesson.spx b.png"))
     expect run.exit_code == 1 and run.stderr.contains("b.png") and run.stderr.contains("--force")
   })
 }
 
-test "decode needs --force once its output has bytes, and that spares inputs" with scenarios {
+test "decode needs --force once its output has bytes" with scenarios {
   with_tool(() => {
     write_file("page.spx", ramp_file())
     write_file("page.png", "")
     expect run_command("decode page.spx page.png") == CommandResult {}
-    expect run_command("decode page.spx page.png")
-      == refusal("page.png would be replaced, which needs --force")
+    expect_refusal("decode page.spx page.png", "page.png would be replaced, which needs --force")
     expect run_command("decode page.spx page.png --force") == CommandResult {}
-    expect run_command("encode page.png f.spx page.png --force")
-      == refusal("writing page.png would overwrite page.png")
   })
 }
 
 test "the refusal names every file that --force would replace, and reads none" with scenarios {
   with_tool(() => {
     for name in ["a.png", "b.png", "c.png"] { write_file(name, "not a picture") }
-    expect run_command("encode a.png b.png c.png")
-      == refusal("b.png and c.png would be replaced, which needs --force")
+    expect_refusal(
+      "encode a.png b.png c.png",
+      "b.png and c.png would be replaced, which needs --force",
+    )
   })
 }
 
@@ -164,9 +165,7 @@ test "a mistyped folder stops the run before the preview is made or emptied" wit
     write_file("in.png", png.encode(landscape(4, 3)))
     write_file("older.png", "an older preview")
     (shown, force) = (each("older.png", "new.png"), each(" --force", ""))
-    run = run_command("encode in.png nodir/out.spx {shown}{force}")
-    expect read_file("older.png") == "an older preview" and read_file("new.png") is none
-    expect run.exit_code == 2 and run.stderr.contains("nodir")
+    expect_mistake("encode in.png nodir/out.spx {shown}{force}", "nodir")
   })
 }
 
@@ -244,9 +243,10 @@ test "essential pixels keep their exact colors, or the request is refused" with 
     write_file("mask.png", png.encode(mask))
 
     command = "encode in.png out.spx preview.png --rounds 1 --essential 0,0 --essential 2,1,2,2"
-    expect run_command("{command} --mask mask.png --budget 36")
-      == refusal("the essential pixels need 37 bytes, and the budget is 36")
-    expect read_file_bytes("out.spx") is none and read_file_bytes("preview.png") is none
+    expect_refusal(
+      "{command} --mask mask.png --budget 36",
+      "the essential pixels need 37 bytes, and the budget is 36",
+    )
 
     for budget in [37, 60] {
       expect run_command("{command} --mask mask.png --budget {budget} --force").exit_code == 0
@@ -292,8 +292,6 @@ test "a second mask doesn't take the first one's place" with scenarios {
     write_file("arrow.png", png.encode(arrow))
     masks = "--mask label.png --mask arrow.png"
     expect run_command("encode in.png out.spx preview.png {masks}").stdout.contains(" 2 essential")
-    expect run_command("encode in.png out.spx label.png {masks}")
-      == refusal("writing label.png would overwrite label.png")
   })
 }
 
@@ -301,13 +299,15 @@ test "marks that don't fit the picture are refused" with scenarios {
   with_tool(() => {
     write_file("in.png", png.encode(landscape(4, 3)))
     write_file("mask.png", png.encode(landscape(3, 4)))
-    expect run_command("encode in.png out.spx preview.png --essential 4,0")
-      == refusal("the essential area 4,0,1,1 isn't all inside the picture")
-    expect run_command("encode in.png out.spx preview.png --mask mask.png")
-      == refusal("the mask isn't the same size as the picture")
-    expect run_command("encode in.png out.spx mask.png --mask mask.png")
-      == refusal("writing mask.png would overwrite mask.png")
-    expect run_command("encode in.png out.spx preview.png --essential 1,2,3").exit_code == 2
+    expect_refusal(
+      "encode in.png out.spx preview.png --essential 4,0",
+      "the essential area 4,0,1,1 isn't all inside the picture",
+    )
+    expect_refusal(
+      "encode in.png out.spx preview.png --mask mask.png",
+      "the mask isn't the same size as the picture",
+    )
+    expect_mistake("encode in.png out.spx preview.png --essential 1,2,3", "--essential")
   })
 }
 
@@ -321,15 +321,17 @@ test "a mask that marks nothing is refused by name, whatever else is marked" wit
 
     before = each("", " --essential 0,0", " --mask label.png")
     after = each("", " --mask label.png")
-    expect run_command("encode in.png out.spx preview.png{before} --mask blank.png{after}")
-      == refusal("the mask blank.png marks no pixel, since white and clear don't count as marks")
-    expect read_file_bytes("out.spx") is none and read_file_bytes("preview.png") is none
+    expect_refusal(
+      "encode in.png out.spx preview.png{before} --mask blank.png{after}",
+      "the mask blank.png marks no pixel, since white and clear don't count as marks",
+    )
   })
 }
 
-// The left half is one color, and the right half is gray. The marks leave only gray.
+// These marks leave only gray on a picture of two halves.
 const nearly_all = "--essential 0,0,400,298 --essential 400,0,400,290"
 
+// The left half is one color, and the right half is gray.
 fn two_halves(left: picture.Color) -> Picture {
   gray: picture.Color = [128; 3]
   Picture { width: 800, height: 298, samples: (left.repeat(400) + gray.repeat(400)).repeat(298) }
@@ -340,8 +342,10 @@ test "marks that leave one color need no kept pixels, and don't discolor it" wit
   with_tool(() => {
     original = two_halves([0xca, 0x4a, 0x4c])
     write_file("two.png", png.encode(original))
-    expect run_command("encode two.png g.spx q.png {nearly_all} --budget 62")
-      == refusal("the essential pixels need 63 bytes, and the budget is 62")
+    expect_refusal(
+      "encode two.png g.spx q.png {nearly_all} --budget 62",
+      "the essential pixels need 63 bytes, and the budget is 62",
+    )
     expect run_command("encode two.png g.spx q.png {nearly_all} --budget 63").stdout
       == "63 of 63 bytes: 0 pixels kept in 1 color, 235200 essential, error 0.00\n"
     expect run_command("encode two.png f.spx p.png {nearly_all}").stdout
@@ -370,9 +374,10 @@ test "inked pixels come back in their ink, and essential ones in their own color
     write_file("in.png", png.encode(original))
 
     command = "encode in.png out.spx preview.png --rounds 1 --ink 000000,7 --essential 2,2"
-    expect run_command("{command} --budget 28")
-      == refusal("the essential and inked pixels need 29 bytes, and the budget is 28")
-    expect read_file_bytes("out.spx") is none and read_file_bytes("preview.png") is none
+    expect_refusal(
+      "{command} --budget 28",
+      "the essential and inked pixels need 29 bytes, and the budget is 28",
+    )
 
     budget = each(29, 60)
     expect run_command("{command} --budget {budget}").stdout.contains(" 1 essential, 7 inked, ")
@@ -397,18 +402,17 @@ test "a run that inks no pixel writes what a run with no ink does" with scenario
   })
 }
 
-test "an ink that takes no pixel, or doesn't fit, is refused, and nothing is written"
-    with scenarios {
+test "an ink that takes no pixel, or doesn't fit, is refused" with scenarios {
   with_tool(() => {
     write_white_page()
     command = "encode page.png f.spx p.png"
     nearest = "takes no pixel, since the picture's nearest color is ffffff, at a distance of"
-    expect run_command("{command} --ink FAFBFE,4") == refusal("the ink fafbfe,4 {nearest} 5")
-    expect run_command("{command} --ink ffffff --ink 14141e")
-      == refusal("the ink 14141e,0 {nearest} 235")
-    expect run_command("{command} --ink fafbfe,5 --budget 12")
-      == refusal("the inked pixels need 22 bytes, and the budget is 12")
-    expect read_file_bytes("f.spx") is none and read_file_bytes("p.png") is none
+    expect_refusal("{command} --ink FAFBFE,4", "the ink fafbfe,4 {nearest} 5")
+    expect_refusal("{command} --ink ffffff --ink 14141e", "the ink 14141e,0 {nearest} 235")
+    expect_refusal(
+      "{command} --ink fafbfe,5 --budget 12",
+      "the inked pixels need 22 bytes, and the budget is 12",
+    )
   })
 }
 
@@ -417,8 +421,7 @@ test "a malformed, repeated or ninth ink is a wrong command line" with scenarios
     write_file("in.png", png.encode(landscape(4, 3)))
     eight = List.filled_by(8, i => "00000{i},255").join(" --ink ")
     wrong = each("ffffff,256", "fff", "ffffff --ink FFFFFF,10", "{eight} --ink 000008,255")
-    run = run_command("encode in.png f.spx p.png --ink {wrong}")
-    expect run.exit_code == 2 and run.stderr.contains("--ink") and read_file_bytes("f.spx") is none
+    expect_mistake("encode in.png f.spx p.png --ink {wrong}", "--ink")
     expect run_command("encode in.png f.spx p.png --ink {eight}").stdout.contains(" 12 inked")
   })
 }
@@ -447,11 +450,10 @@ test "--gray keeps to the budget, and needs --force like any run" with scenarios
   with_tool(() => {
     write_brick_page()
     command = "encode brick.png g.spx q.png --gray"
-    expect run_command("{command} --budget 16")
-      == refusal("a file needs 17 bytes, and the budget is 16")
+    expect_refusal("{command} --budget 16", "a file needs 17 bytes, and the budget is 16")
     expect run_command("{command} --budget 17").stdout
       == "17 of 17 bytes: 0 pixels kept in 1 color, 0 essential, error 0.00\n"
-    expect run_command(command) == refusal("g.spx and q.png would be replaced, which needs --force")
+    expect_refusal(command, "g.spx and q.png would be replaced, which needs --force")
   })
 }
 
@@ -459,8 +461,8 @@ test "--gray is only for encode, and takes no value" with scenarios {
   with_tool(() => {
     write_file("ramp.spx", ramp_file())
     write_file("in.png", png.encode(landscape(4, 3)))
-    run = run_command(each("decode ramp.spx out --gray", "encode in.png out p.png --gray=50"))
-    expect run.exit_code == 2 and run.stderr.contains("--gray") and read_file_bytes("out") is none
+    expect_mistake("decode ramp.spx out --gray", "--gray")
+    expect_mistake("encode in.png out p.png --gray=50", "--gray")
     expect run_command("encode --help").stdout.contains("--gray")
   })
 }
@@ -480,15 +482,22 @@ test "--gray is refused if it would change an essential pixel or an ink" with sc
   with_tool(() => {
     write_swatches()
     command = "encode in.png f.spx p.png --gray --budget {each(0, 2000)}"
-    expect run_command("{command} --essential 1,0,3,2")
-      == refusal("--gray can't keep the essential pixel 1,0 exactly, since 14141e isn't gray")
-    expect run_command("{command} --mask in.png --ink fffffe,1")
-      == refusal("--gray can't keep the essential pixel 0,0 exactly, since ff0000 isn't gray")
-    expect run_command("{command} --ink 000000 --ink 14141e")
-      == refusal("--gray can't keep the ink 14141e exactly, since it isn't gray")
-    expect run_command("{command} --ink fffffe,1")
-      == refusal("--gray can't keep the ink fffffe exactly, since it isn't gray")
-    expect read_file_bytes("f.spx") is none and read_file_bytes("p.png") is none
+    expect_refusal(
+      "{command} --essential 1,0,3,2",
+      "--gray can't keep the essential pixel 1,0 exactly, since 14141e isn't gray",
+    )
+    expect_refusal(
+      "{command} --mask in.png --ink fffffe,1",
+      "--gray can't keep the essential pixel 0,0 exactly, since ff0000 isn't gray",
+    )
+    expect_refusal(
+      "{command} --ink 000000 --ink 14141e",
+      "--gray can't keep the ink 14141e exactly, since it isn't gray",
+    )
+    expect_refusal(
+      "{command} --ink fffffe,1",
+      "--gray can't keep the ink fffffe exactly, since it isn't gray",
+    )
   })
 }
 

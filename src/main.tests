@@ -38,6 +38,18 @@ fn ramp_file() -> List<u8> {
   })
 }
 
+// A file of a brick-red page, 400 x 298, whose bytes happen to be text.
+fn brick_file() -> List<u8> {
+  colors = "a brick page, whose unused colors make it text. ".repeat(4).trim_suffix("xt. ").bytes
+  concat(["SP\u{1}\u{c7d40}A~kkg", colors, "hlh\u{f4},d$0"])
+}
+
+// Writes that page as half.png, and its preview as two.png, whose right half is gray.
+fn write_brick_and_preview() {
+  write_file("brick.spx", brick_file())
+  expect run_command("decode brick.spx half.png --preview two.png") == CommandResult {}
+}
+
 // ---- Sending and restoring a picture ----
 
 test "decode writes the picture and the preview" with scenarios {
@@ -58,6 +70,34 @@ test "a picture of one color comes back exactly, with the same preview" with sce
       == "17 of 30 bytes: 0 pixels kept in 1 color, 0 essential, error 0.00\n"
     expect run_command("decode sky.spx out.png --preview again.png") == CommandResult {}
     expect png.decode(saved("out.png")) == original and saved("again.png") == saved("preview.png")
+  })
+}
+
+test "a tracing is exact, and the same in any rounds and any budget that it fits" with scenarios {
+  set_time_limit(120s)
+  with_tool(() => {
+    write_brick_and_preview()
+    expect run_command("encode two.png f.spx p.png").stdout
+      == "107 of 2000 bytes: 596 pixels kept in 2 colors, 0 essential, error 0.00\n"
+    expect run_command("encode two.png g.spx q.png --budget 107 --rounds 0").stdout
+      == "107 of 107 bytes: 596 pixels kept in 2 colors, 0 essential, error 0.00\n"
+    expect saved("f.spx") == saved("g.spx")
+    expect run_command("decode f.spx out.png") == CommandResult {}
+    expect saved("out.png") == saved("two.png")
+  })
+}
+
+test "decode refuses a changed byte, and a later version" with scenarios {
+  with_tool(() => {
+    var torn = brick_file(), later = brick_file()
+    (torn[14], later[2]) = ('t', 4)
+    write_file("torn.spx", torn)
+    write_file("later.spx", later)
+    expect_refusal("decode torn.spx out.png", "torn.spx: the file is damaged or incomplete")
+    expect_refusal(
+      "decode later.spx out.png",
+      "later.spx: it isn't a file that this version of sparsepix can decode",
+    )
   })
 }
 
@@ -311,6 +351,18 @@ test "marks that don't fit the picture are refused" with scenarios {
   })
 }
 
+test "an area that's one pixel over the edge is refused, and so is a narrower mask" with scenarios {
+  with_tool(() => {
+    write_brick_and_preview()
+    command = "encode two.png h.spx r.png"
+    expect_refusal(
+      "{command} --essential 799,297,2,1",
+      "the essential area 799,297,2,1 isn't all inside the picture",
+    )
+    expect_refusal("{command} --mask half.png", "the mask isn't the same size as the picture")
+  })
+}
+
 test "a mask that marks nothing is refused by name, whatever else is marked" with scenarios {
   with_tool(() => {
     var label = Picture.filled(4, 3, picture.white)
@@ -497,6 +549,16 @@ test "--gray is refused if it would change an essential pixel or an ink" with sc
     expect_refusal(
       "{command} --ink fffffe,1",
       "--gray can't keep the ink fffffe exactly, since it isn't gray",
+    )
+  })
+}
+
+test "--gray names the first essential pixel with color, and passes over gray ones" with scenarios {
+  with_tool(() => {
+    write_brick_and_preview()
+    expect_refusal(
+      "encode two.png h.spx r.png --gray --essential 500,0 --essential 399,7,2,2",
+      "--gray can't keep the essential pixel 399,7 exactly, since ca4a4c isn't gray",
     )
   })
 }

@@ -30,4 +30,4 @@ for seed in range(24):
     page, radius = Canvas(width, height, (255, 255, 255) if seed % 5 else (250, 240, 210)), min(across, down, 100) // 2 - 1
     page.disk(left + radius, top + radius, radius, (20, 20, 20))
     options = [[], ["--gray"], ["--ink", "141414"], ["--essential", f"{left},{top},{radius},{radius}"]][seed % 4]
-    check(page, [any_detail(rng, *box) for box in boxes], *options, "--budget", "4000" if len(boxes) == 30 else "2000")
+    check(page, [any_detail(rng, *box) for box in boxes], *options, budget=4000 if len(boxes) == 30 else 2000)

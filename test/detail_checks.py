@@ -1,5 +1,5 @@
 """Draws lines and dots on a page, and checks each one's own pixels in what the pupils get."""
-from support import contents, read_png, run, write_png
+from support import gray_of, send
 
 BLACK, RED, GREEN, BLUE = (0, 0, 0), (255, 0, 0), (0, 160, 0), (0, 0, 255)
 
@@ -13,21 +13,14 @@ def dot(left, top, color, side=3):
     return [(left + x, top + y) for x in range(side) for y in range(side)], color, 0
 
 
-def gray_of(red, green, blue):
-    return [(299 * red + 587 * green + 114 * blue + 500) // 1000] * 3
-
-
-def check(page, details, *options):
+def check(page, details, *options, budget=None):
     for points, color, _ in details:
         for x, y in points:
             page.box(x, y, 1, 1, color)
-    write_png("page.png", page.rows)
-    summary = run("encode", "page.png", "page.spx", "preview.png", *options, "--force")
-    run("decode", "page.spx", "out.png", "--force")
-    assert contents("page.spx")[2] < 3 or "--ink" in options, "only ink needs version 3"
 
-    rows = read_png("out.png", 1 + max(y for points, _, _ in details for _, y in points))
+    sent = send(page.rows, *options, budget=budget)
+    rows = sent.rows(1 + max(y for points, _, _ in details for _, y in points))
     for points, color, may_miss in details:
         wanted = gray_of(*color) if "--gray" in options else color
         missed = [(x, y) for x, y in points if any(abs(a - b) > 16 for a, b in zip(rows[y][3 * x : 3 * x + 3], wanted))]
-        assert len(missed) <= may_miss, (page.width, page.height, color, missed[:4], options, summary)
+        assert len(missed) <= may_miss, (page.width, page.height, color, missed[:4], options, sent.summary)

@@ -6,13 +6,13 @@ from support import speckle
 
 axis = level(100, 300, 600, BLACK)
 check(Canvas(1600, 1200), [axis, level(400, 101, 40, RED), level(400, 151, 40, GREEN), level(400, 201, 40, BLUE)])
-for options in [(), ("--budget", "20000"), ("--gray",)]:
-    check(Canvas(1600, 1200), [axis, level(400, 251, 20, RED)], *options)
+for options, budget in [([], None), ([], 20000), (["--gray"], None)]:
+    check(Canvas(1600, 1200), [axis, level(400, 251, 20, RED)], *options, budget=budget)
 check(Canvas(800, 600), [dot(100, 100, RED), dot(200, 200, GREEN), dot(300, 300, BLUE)])
 
 for length in [50, 100, 150]:
-    for options in [(), ("--budget", "20000")]:
-        check(Canvas(1600, 1200), [level(300, 300, length, BLACK)], *options)
+    for budget in [None, 20000]:
+        check(Canvas(1600, 1200), [level(300, 300, length, BLACK)], budget=budget)
 
 # A page that can't be traced still gets its details' colors from the search.
 for page, details in [

@@ -1,8 +1,9 @@
 """Draws the twelve illustrations of a textbook chapter, the same ones every time."""
 import math
 import random
-import struct
 import zlib
+
+from support import header_chunk, write_chunks
 
 WHITE, INK = (255, 255, 255), (20, 20, 30)
 FILLS = [(230, 80, 70), (70, 130, 210), (250, 200, 70), (90, 180, 110), (170, 120, 200), (240, 150, 80)]
@@ -50,12 +51,7 @@ class Canvas:
             stored.append(bytes([kind]) + bytes((a - b) & 255 for a, b in zip(row, guesses[kind])))
             above = row
 
-        header = struct.pack(">IIBBBBB", self.width, self.height, 8, 2, 0, 0, 0)
-        chunks = [b"IHDR" + header, b"IDAT" + zlib.compress(b"".join(stored)), b"IEND"]
-        with open(path, "wb") as file:
-            file.write(b"\x89PNG\r\n\x1a\n")
-            for chunk in chunks:
-                file.write(struct.pack(">I", len(chunk) - 4) + chunk + struct.pack(">I", zlib.crc32(chunk)))
+        write_chunks(path, [header_chunk(self.width, self.height), (b"IDAT", zlib.compress(b"".join(stored)))])
 
 
 def average(left, above):

@@ -1,6 +1,6 @@
 #!/usr/bin/env python3
 """Sends the largest picture that's allowed through both commands."""
-from support import contents, png_size, read_png, run, write_png
+from support import png_size, run, send, write_png
 
 SIDE = 8192
 SKY, ROCK = bytes([120, 180, 240]), bytes([140, 100, 70])
@@ -10,30 +10,21 @@ rows = [SKY * (SIDE // 2 - y // 2) + ROCK * (y // 2 * 2) + SKY * (SIDE // 2 - y 
 rows[1] = rows[1][:-3] + bytes([255, 0, 0])
 write_png("huge.png", rows)
 
-summary = run("encode", "huge.png", "huge.spx", "preview.png", "--essential", "8191,1", "--rounds", "2")
-assert len(contents("huge.spx")) <= 2000
-assert float(summary.split()[-1]) < 4, summary
-
-run("decode", "huge.spx", "restored.png", "--preview", "again.png")
-assert contents("again.png") == contents("preview.png")
-assert png_size("restored.png") == (SIDE, SIDE)
-assert read_png("restored.png", 2)[1][-3:] == bytes([255, 0, 0])
+sent = send("huge.png", "--essential", "8191,1", "--rounds", "2")
+assert sent.printed_error() < 4, sent.summary
+assert png_size(sent.restored) == (SIDE, SIDE)
+assert sent.rows(2)[1][-3:] == bytes([255, 0, 0])
 
 # The whole mountain is ink, and so is the red pixel.
-summary = run("encode", "huge.png", "ink.spx", "ink.png", "--ink", "8c6446", "--ink", "ff0000")
+sent = send("huge.png", "--ink", "8c6446", "--ink", "ff0000")
 inked = sum(y // 2 * 2 for y in range(SIDE)) + 1
-assert summary.endswith(f" 0 pixels kept in 1 color, 0 essential, {inked} inked, error 0.00\n"), summary
-run("decode", "ink.spx", "inked.png", "--preview", "ink-again.png")
-assert contents("ink-again.png") == contents("ink.png")
-assert read_png("inked.png", 20) == rows[:20]
+assert sent.summary.endswith(f" 0 pixels kept in 1 color, 0 essential, {inked} inked, error 0.00\n"), sent.summary
+assert sent.rows(20) == rows[:20]
 
 # In gray, the sky is a9a9a9.
-summary = run("encode", "huge.png", "gray.spx", "gray.png", "--gray", "--rounds", "2")
-assert len(contents("gray.spx")) <= 2000
-assert float(summary.split()[-1]) < 4, summary
-run("decode", "gray.spx", "grayed.png", "--preview", "gray-again.png")
-assert contents("gray-again.png") == contents("gray.png")
-top = read_png("grayed.png", 20)
+sent = send("huge.png", "--gray", "--rounds", "2")
+assert sent.printed_error() < 4, sent.summary
+top = sent.rows(20)
 assert all(row[0::3] == row[1::3] == row[2::3] for row in top) and top[0][:3].hex() == "a9a9a9"
 
 write_png("wide.png", [SKY * (SIDE + 1)])

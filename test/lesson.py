@@ -4,29 +4,24 @@ import os
 import subprocess
 import zlib
 
-from support import SAMPLES, contents, png_size, read_png, run
+from support import SAMPLES, contents, png_size, read_png, run, send
 
 source = f"{SAMPLES}/volcano.png"
-request = ["--budget", "1000", "--essential", "184,86,32,6"]
-summary = run("encode", source, "lesson.spx", "preview.png", *request)
-assert 990 <= len(contents("lesson.spx")) <= 1000
+label = "--essential", "184,86,32,6"
+sent = send(source, *label, budget=1000)
+assert len(sent.file) >= 990
 
-run("decode", "lesson.spx", "restored.png", "--preview", "again.png")
-original, restored = read_png(source), read_png("restored.png")
-assert contents("again.png") == contents("preview.png")
-assert [row[: 3 * 400] for row in read_png("preview.png")] == restored
+original, restored = read_png(source), sent.rows()
+assert sent.preview_halves()[0] == restored
+assert " 192 essential, error " in sent.summary, sent.summary
 for y in range(86, 92):
     assert restored[y][3 * 184 : 3 * 216] == original[y][3 * 184 : 3 * 216]
 
 # The error that it reports is the real one. The bound catches a search that has got worse.
-pairs = list(zip(b"".join(original), b"".join(restored)))
-error = (sum((a - b) ** 2 for a, b in pairs) / len(pairs)) ** 0.5
-assert summary.endswith(f"192 essential, error {error:.2f}\n"), summary
-assert error < 7, error
+assert sent.error_from(original) < 7, sent.summary
 
 # The number of cores makes no difference to the file.
-run("encode", source, "one-core.spx", "preview.png", *request, "--force", STET_CORES="1")
-assert contents("one-core.spx") == contents("lesson.spx")
+assert send(source, *label, budget=1000, STET_CORES="1") == sent
 
 refusal = run("encode", source, "no.spx", "no.png", "--budget", "500", "--essential", "0,0,400,300", exit_code=1)
 assert "the essential pixels need" in refusal
@@ -42,9 +37,9 @@ for link in ["hard.png", "soft.png"]:
 os.symlink("first.png", "second.spx")
 assert "would overwrite" in run("encode", source, "second.spx", "first.png", "--budget", "50", exit_code=1)
 run("decode", "second.spx", "whole.png")
-assert png_size("whole.png") == (400, 300)
+assert png_size(contents("whole.png")) == (400, 300)
 os.symlink("second.png", "link.png")
-assert "would overwrite" in run("decode", "lesson.spx", "link.png", "--preview", "second.png", exit_code=1)
+assert "would overwrite" in run("decode", "sent.spx", "link.png", "--preview", "second.png", exit_code=1)
 assert contents("second.png") == contents("restored.png")
 
 # An output that's sent down a pipe has nothing after it.

@@ -2,7 +2,7 @@
 """Checks that a thin line comes back sharp, if the budget has room for it."""
 import random
 
-from support import contents, run, speckle, write_png
+from support import send, speckle
 
 
 def error_of(width, height, points, color, budget, is_speckled=False):
@@ -11,11 +11,7 @@ def error_of(width, height, points, color, budget, is_speckled=False):
         rows[y][3 * x : 3 * x + 3] = color
     if is_speckled:
         speckle(rows)
-    write_png("line.png", rows)
-
-    summary = run("encode", "line.png", "line.spx", "preview.png", "--budget", str(budget), "--force")
-    assert len(contents("line.spx")) <= budget
-    return float(summary.split()[-1])
+    return send(rows, budget=budget).printed_error()
 
 
 for y_of in [lambda x: 301, lambda x: 100 + (x - 100) * 2 // 3]:

@@ -3,7 +3,7 @@
 import random
 
 from illustrations import Canvas
-from support import read_png, run, write_png
+from support import send, write_png
 
 BLACK = (0, 0, 0)
 
@@ -15,16 +15,13 @@ def page_with(bars):
     return page
 
 
-def send(page, bars, budget, *marks):
+def check_paper(page, bars, budget, *marks):
     """Returns the error, after checking the paper that's over 20 pixels from any bar."""
-    write_png("page.png", page.rows)
-    summary = run("encode", "page.png", "page.spx", "preview.png", "--budget", str(budget), *marks, "--force")
-    run("decode", "page.spx", "out.png", "--force")
-
+    sent = send(page.rows, *marks, budget=budget)
     far = page_with((left - 20, top - 20, width + 40, height + 40) for left, top, width, height in bars)
-    for y, (row, is_far) in enumerate(zip(read_png("out.png"), far.rows)):
+    for y, (row, is_far) in enumerate(zip(sent.rows(), far.rows)):
         assert all(sample >= 247 for sample, counts in zip(row, is_far) if counts), (bars, marks, y)
-    return float(summary.split()[-1])
+    return sent.printed_error()
 
 
 def area_option(area):
@@ -37,7 +34,7 @@ for bars, area, budget, limit in [
 ]:
     write_png("mask.png", page_with([area]).rows)
     for marks in [area_option(area), ("--mask", "mask.png")]:
-        error = send(page_with(bars), bars, budget, *marks)
+        error = check_paper(page_with(bars), bars, budget, *marks)
         assert error < limit, (marks, error)
 
 # Bars anywhere, and a blank area that they touch, on any side and up to any edge. The bars have more
@@ -58,4 +55,4 @@ for seed in range(6):
     for left, top, width, height in bars:
         for _ in range(100):
             page.box(left + rng.randrange(width), top + rng.randrange(height), 1, 1, rng.choices(range(8), k=3))
-    send(page, bars, 1000, *area_option(area))
+    check_paper(page, bars, 1000, *area_option(area))

@@ -10,7 +10,7 @@ import zlib
 from fractions import Fraction
 
 from illustrations import average, paeth
-from support import SAMPLES, contents, read_png, run, write_chunks, write_png
+from support import SAMPLES, header_chunk, read_png, run, send, write_chunks, write_png
 
 GRAY, RGB, INDEXED, GRAY_ALPHA, RGB_ALPHA = 0, 2, 3, 4, 6
 CHANNELS = {GRAY: 1, RGB: 3, INDEXED: 1, GRAY_ALPHA: 2, RGB_ALPHA: 4}
@@ -65,8 +65,8 @@ def write_any_png(path, layout, depth, rng):
     compressed = zlib.compress(
         b"".join(filtered([line[x::across] for line in pixels[y::down]], depth, rng) for x, y, across, down in passes)
     )
-    header, cut = struct.pack(">IIBBBBB", width, height, depth, layout, 0, 0, is_interlaced), rng.randrange(len(compressed))
-    write_chunks(path, [(b"IHDR", header), *extra, (b"IDAT", compressed[:cut]), (b"IDAT", compressed[cut:])])
+    header, cut = header_chunk(width, height, depth, layout, is_interlaced), rng.randrange(len(compressed))
+    write_chunks(path, [header, *extra, (b"IDAT", compressed[:cut]), (b"IDAT", compressed[cut:])])
     return [b"".join(map(color, line)) for line in pixels]
 
 
@@ -75,14 +75,12 @@ for layout, depths in DEPTHS.items():
         for seed in range(16):
             rows = write_any_png("any.png", layout, depth, random.Random(seed))
             everything = f"0,0,{len(rows[0]) // 3},{len(rows)}"
-            run("encode", "any.png", "any.spx", "preview.png", "--essential", everything, "--force")
-            run("decode", "any.spx", "restored.png", "--force")
-            assert read_png("restored.png") == rows, (layout, depth, seed)
+            assert send("any.png", "--essential", everything).rows() == rows, (layout, depth, seed)
 
 # White paint on a clear layer marks nothing, since it doesn't show on a white page.
 write_png("gray.png", [bytes([9] * 6)])
-header = struct.pack(">IIBBBBB", 2, 1, 8, RGB_ALPHA, 0, 0, 0)
-write_chunks("layer.png", [(b"IHDR", header), (b"IDAT", zlib.compress(bytes([0, 255, 255, 255, 255, 0, 0, 0, 0])))])
+header = header_chunk(2, 1, layout=RGB_ALPHA)
+write_chunks("layer.png", [header, (b"IDAT", zlib.compress(bytes([0, 255, 255, 255, 255, 0, 0, 0, 0])))])
 refusal = run("encode", "gray.png", "no.spx", "no.png", "--mask", "layer.png", exit_code=1)
 assert all(word in refusal for word in ["layer.png", "white", "clear"]), refusal
 assert not os.path.exists("no.spx") and not os.path.exists("no.png")
@@ -90,11 +88,10 @@ assert not os.path.exists("no.spx") and not os.path.exists("no.png")
 # Spare bytes after the compressed pixels change no output, in a picture or in a mask.
 volcano = read_png(f"{SAMPLES}/volcano.png")
 mask = [b"\xff" * 1200] * 299 + [bytes(30) + b"\xff" * 1170]
-header, outputs = struct.pack(">IIBBBBB", 400, 300, 8, RGB, 0, 0, 0), set()
+header, outputs = header_chunk(400, 300), set()
 for within, further in [(b"", []), (bytes(4), []), (b"", [(b"IDAT", bytes(4))])]:
     for path, rows in [("spare.png", volcano), ("mask.png", mask)]:
         compressed = zlib.compress(b"".join(b"\0" + row for row in rows))
-        write_chunks(path, [(b"IHDR", header), (b"IDAT", compressed + within), *further])
-    summary = run("encode", "spare.png", "spare.spx", "preview.png", "--mask", "mask.png", "--budget", "200", "--force")
-    outputs.add((summary, contents("spare.spx"), contents("preview.png")))
+        write_chunks(path, [header, (b"IDAT", compressed + within), *further])
+    outputs.add(send("spare.png", "--mask", "mask.png", budget=200))
 assert len(outputs) == 1

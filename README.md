@@ -110,7 +110,7 @@ The proofs are about runs that finish. None of them says that the program can't 
 
 **Only tested**
 - The fast code gives the same files and pictures as the plain version, bit for bit.
-- The budget is nearly filled for the volcano and a small landscape, and the pictures are good. Thin lines and dots of any slope, place and color come back within 16 shades (test/lines.py, test/details.py and test/any_details.py).
+- The budget is nearly filled for the volcano and a small landscape, and the pictures are good. Thin lines and dots of any slope, place and color come back within 16 shades (test/lines.py and test/details.py).
 - Paper stays white beside a marked area, and what marks hide has no effect on the rest (test/marks.py). A page of one color under its marks and ink needs no kept pixels. Three kinds of large marks each take at most four times the processor's time that no marks do (test/marking_time.py).
 - Ink changes no pixel but its own, and is cheap enough for the errors above (test/ink.py). A run that inks no pixel writes what it would without `--ink`. The times were measured by hand.
 - The search keeps a gray picture gray, and the volcano's file is the one that a gray copy of it gives (test/gray.py). Its time was measured by hand.

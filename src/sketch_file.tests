@@ -96,7 +96,7 @@ test "a forged file is refused, or can be restored" (recipe: Recipe, changes: Li
 }
 
 // If this fails, files that schools already have would look different, so the format needs a new
-// version. test/lesson.py checks the same file with the optimized build.
+// version. test/versions.py checks the same file with the optimized build.
 test "a file from version 1 still gives the same pixels" {
   expect crc.crc32(0, decode(volcano).restore().samples) == 0x62826b34
 }

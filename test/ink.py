@@ -1,9 +1,7 @@
 #!/usr/bin/env python3
 """Checks from outside that ink comes back exactly, and that it's cheap."""
-import zlib
-
 from illustrations import draw_chapter
-from support import SAMPLES, read_png, run, send
+from support import send
 
 WHITE, BLACK = b"\xff" * 3, bytes(3)
 
@@ -43,7 +41,3 @@ assert sent.rows() == rows
 page = [WHITE * 400] * 298
 assert send(page, *ink_options("fafbfe,5", "fffffa,5")).summary.endswith(" 119200 inked, error 3.74\n")
 assert send(page, *ink_options("fffffa,5", "fafbfe,5")).summary.endswith(" 119200 inked, error 2.89\n")
-
-# Vector code gives the same pixels as the plain build does in src/sketch_file.tests.
-run("decode", f"{SAMPLES}/inked.spx", "sample.png")
-assert zlib.crc32(b"".join(read_png("sample.png"))) == 0xdcd675e7

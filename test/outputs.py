@@ -6,9 +6,10 @@ import shutil
 import subprocess
 import tempfile
 
-from support import SAMPLES, contents, run, write_png
+from support import SAMPLES, contents, png_size, run, write_png
 
 PROGRAM = os.environ["PROGRAM"]
+VOLCANO = f"{SAMPLES}/volcano.png"
 
 
 def put(path, text):
@@ -92,3 +93,27 @@ with tempfile.TemporaryDirectory() as TOP:
             put("late", "x")
             tool.stdin.close()
             assert tool.wait() == 1 and contents("late") == b"x" and not os.path.exists("other")
+
+    # A link to an input is the same file under another name.
+    start_again()
+    os.link("in.png", "hard.png")
+    os.symlink("in.png", "soft.png")
+    for link in ["hard.png", "soft.png"]:
+        assert "would overwrite" in refusal(["encode", "in.png", "other", link], 1)
+
+    # A link to an output that isn't there yet is found out once the first output has been saved.
+    start_again()
+    assert "would overwrite" in run("encode", VOLCANO, "to-new", "new", "--budget", "50", exit_code=1)
+    run("decode", "to-new", "whole.png")
+    assert png_size(contents("whole.png")) == (400, 300)
+
+    start_again()
+    assert "would overwrite" in run("decode", "in.spx", "to-new", "--preview", "new", exit_code=1)
+    run("decode", "in.spx", "whole.png")
+    assert contents("new") == contents("whole.png")
+
+    # An output that's sent down a pipe has nothing after it.
+    run("encode", VOLCANO, "small.spx", "small.png", "--budget", "100")
+    for outputs, expected in [(["/dev/stdout", "other.png"], "small.spx"), (["other.spx", "/dev/stdout"], "small.png")]:
+        piped = subprocess.check_output([PROGRAM, "encode", VOLCANO, *outputs, "--budget", "100"])
+        assert piped == contents(expected), piped[-80:]

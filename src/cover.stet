@@ -21,11 +21,7 @@ pub fn hidden_by(original: Picture, marked: [Size], inked: Layer) -> List<Bool> 
   claim every at, is_hidden in result { is_hidden == is_covered(original.width, marked, inked, at) }
 
   var is_hidden = List.filled(original.pixel_count(), false)
-  for done, position in marked {
-    invariant every at, is_set in is_hidden { is_set == marked[..done].has(at) }
-
-    is_hidden[position] = true
-  }
+  for position in marked { is_hidden[position] = true }
 
   for y, row in inked.rows {
     spec before = is_hidden
